@@ -1,0 +1,48 @@
+import test_tabs { css }
+import server/scenarios { anonymous, kill, start }
+import ./account { joined, signed_in }
+import ./main { play }
+
+with scenarios
+
+pub fn book(title: Str) -> CampaignDetails {
+  CampaignDetails { title, author: "Octavia E. Butler" }
+}
+
+test "a coordinator starts campaigns, and the newest is listed first" with test_tabs {
+  play(() => {
+    cora = signed_in("admin")
+    tab = cora.open_tab("/")
+    expect tab.has_text(css("main"), "There's no campaign yet.")
+    _ = cora.send(Server.campaigns.start(book("Kindred")))
+    tab.click("Start a campaign")
+    tab.type("Title", " ")
+    tab.type("Author", "Emily St. John Mandel")
+    tab.click("Open for lending")
+    expect tab.is_visible("Enter a title of up to 200 characters.")
+    tab.type("Title", "Station Eleven")
+    tab.click("Open for lending")
+    tab.visit("/")
+    expect tab.texts(css(".campaign h2")) == ["Station Eleven", "Kindred"]
+  })
+}
+
+test "only a coordinator starts a campaign" with test_tabs {
+  play(() => {
+    (ann, starting) = (joined("ann"), Server.campaigns.start(book("Kindred")))
+    expect not ann.open_tab("/").is_visible("Start a campaign")
+    expect ann.send(starting) fails e and e.kind is :forbidden
+    expect anonymous().send(starting) fails e and e.kind is :signed_out
+  })
+}
+
+test "a campaign is started once, even if it's sent again after the server is killed" {
+  play(() => {
+    same_call = signed_in("admin").with_header("idempotency-key", "k1")
+    _ = same_call.send(Server.campaigns.start(book("Kindred")))
+    kill()
+    start([])
+    _ = same_call.send(Server.campaigns.start(book("Kindred")))
+    expect signed_in("admin").send(Server.campaigns.list()).size == 1
+  })
+}
