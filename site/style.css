@@ -26,6 +26,13 @@ h1, h2, h3 { overflow-wrap: anywhere }
 .campaign { position: relative; display: flex; gap: 1.25rem }
 .campaign > div:last-child { display: grid; align-content: start; justify-items: start; gap: 0.375rem }
 
+/* Partners */
+.partner-link { display: inline-flex; align-items: center; gap: 0.5rem; color: inherit; font-weight: 500; text-decoration: none }
+.partner-link:hover { text-decoration: underline }
+.partner-link svg { flex: none; color: var(--muted-foreground) }
+.facts { display: grid; grid-template-columns: repeat(auto-fit, minmax(min(16rem, 100%), 1fr)); gap: 1rem }
+.facts dd { margin: 0; white-space: pre-line; overflow-wrap: anywhere }
+
 /* Signing in */
 .sign-in { width: 100%; max-width: 24rem; margin-inline: auto }
 .signed-out { visibility: hidden }

@@ -14,6 +14,8 @@ test "each route keeps users apart" with scenarios {
     :shared("/_calls/account/join"),
     :shared("/_calls/reset/*"),
     :shared("/_calls/campaigns/list"),
+    :shared("/_calls/partners/list"),
+    :shared("/_calls/partners/one"),
   ])
 }
 
@@ -49,7 +51,10 @@ fn set_up_users(name: Str) -> Customer {
   Customer {
     people: [user],
     staff: [copy admin, copy clerk],  // They may see every user's data.
-    staff_only: ["/_calls/people/*", "/_calls/campaigns/start"],
+    staff_only: [
+      "/_calls/people/*", "/_calls/campaigns/start", "/_calls/partners/add",
+      "/_calls/partners/remove",
+    ],
     refused: [(signed_out, "/_calls/account/me"), (clerk, only_for_admins)],
     leavers: [(leaver, admin.new_call(Server.people.set_disabled(leaver_id, true)))],
   }

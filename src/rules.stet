@@ -13,3 +13,7 @@ pub fn own_names(before: State, after: State, tx: Tx) -> Bool {
 pub fn coordinators_run_campaigns(before: State, after: State, tx: Tx) -> Bool {
   after.campaigns.all_changes(before.campaigns, (_, _, _) => is_by_coordinator(tx))
 }
+
+pub fn partners_are_managed(before: State, after: State, tx: Tx) -> Bool {
+  after.partners.all_changes(before.partners, (_, _, _) => is_by_coordinator(tx))
+}

@@ -1,7 +1,7 @@
 // These tests break each rule on purpose. The mutations never do, so nothing else would notice if a
 // rule were weakened or removed.
 import server/saved_state
-import ./state { Campaign, CampaignDetails, Stage }
+import ./state { Campaign, CampaignDetails, Partner, PartnerDetails, Stage }
 
 const now = Moment.epoch() + 1000h
 
@@ -36,4 +36,11 @@ test "only a coordinator starts or changes a campaign" {
   expect refusal(State {}, "cora", db => db.campaigns.put("read", campaign_at(:lending))) == ""
   expect refusal(State {}, "ann", db => db.campaigns.put("read", campaign_at(:lending))) == rule
   expect refusal(city(:lending), "ann", db => db.campaigns.remove("read")) == rule
+}
+
+test "only a coordinator adds, edits or removes a partner" {
+  rule = "only a coordinator adds, edits or removes a partner"
+  cafe = Partner { details: PartnerDetails { name: "Cafe" } }
+  expect refusal(State {}, "cora", db => db.partners.put("cafe", cafe)) == ""
+  expect refusal(State {}, "ann", db => db.partners.put("cafe", cafe)) == rule
 }

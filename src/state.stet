@@ -1,8 +1,10 @@
 // What the server saves. Rows are held in memory, and each change is synced to a log on disk before
 // the reply is sent. rules.stet says how they may change.
+import unicode
 import server/members
 import server/saved_state
 import server/store
+import ../share/words { PartnerKind }
 import ./roles { Role }
 import ./rules
 
@@ -14,6 +16,25 @@ pub type Title = Text
   where not it.is_blank() and it.char_count() <= 200, "Enter a title of up to 200 characters."
 
 pub type Directions = Text where it.char_count() <= 500, "Keep this to 500 characters."
+
+// ## Partners
+
+// `address` says where and when to bring copies, and `contact` whom to ask.
+pub data PartnerDetails {
+  name: UserName,
+  kind: PartnerKind = :library,
+  address: Directions = "",
+  contact: Directions = "",
+}
+
+pub data Partner { details: PartnerDetails }
+pub data PartnerIndexes { name: store.Index<Text> }
+
+pub PartnerIndexes is store.Indexes<Text, Partner> {
+  fn add_keys(edit self, _id: Text, partner: Partner) {
+    @name.add_unique(unicode.name_key(partner.details.name))
+  }
+}
 
 // ## Campaigns
 
@@ -31,6 +52,7 @@ pub type State {
   // By user id. Show these to others, and not email addresses.
   pub names: store.Table<Text, UserName> = store.Table(),
   pub campaigns: store.Table<Text, Campaign> = store.Table(),
+  pub partners: store.Table<Text, Partner, store.InMemory, PartnerIndexes> = store.Table(),
 }
 
 pub State is store.Tables
@@ -56,7 +78,7 @@ pub State is saved_state.Stored {
   // nothing is saved. Those with `proved require` are also proved of every mutation.
   fn rules(before: State, after: State, edit tx: saved_state.Tx) {
     // A new table won't compile until it's listed here, as a reminder to give it a rule.
-    State { names: _, campaigns: _ } = after
+    State { names: _, campaigns: _, partners: _ } = after
 
     kept_names = tx.keeps_rule(
       "only a coordinator sets someone else's name",
@@ -69,5 +91,11 @@ pub State is saved_state.Stored {
       rules.coordinators_run_campaigns(before, after, tx),
     )
     proved require kept_campaigns
+
+    kept_partners = tx.keeps_rule(
+      "only a coordinator adds, edits or removes a partner",
+      rules.partners_are_managed(before, after, tx),
+    )
+    proved require kept_partners
   }
 }

@@ -4,6 +4,8 @@ import site
 import ./layout { Layout }
 import ./account_screen
 import ./home_screen
+import ./partner_screen
+import ./partners_screen
 import ./people_screen
 import ./reset_screens
 import ./welcome { Welcome }

@@ -40,6 +40,10 @@ pub view Shell(children: view()) in Layout {
           <Icon name={icons.book_open}/>
           "Campaigns"
         </a>
+        <a href="/partners" aria-current={if @section == "partners" { "page" }}>
+          <Icon name={icons.landmark}/>
+          "Partners"
+        </a>
         if @me.is_coordinator {
           <a href="/people" aria-current={if @section == "people" { "page" }}>
             <Icon name={icons.users}/>

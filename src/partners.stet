@@ -1,0 +1,59 @@
+// The libraries, schools and shops that take part. They stay from one campaign to the next.
+import calls { Edit, Seen }
+import unicode
+import server/backend { Staff, Tx, User }
+import ./access
+import ./state { State }
+
+pub type PartnerDetails = state.PartnerDetails
+
+pub data Partner { key id: Text, details: PartnerDetails }
+pub data PartnerPage { partner: Partner, may_edit: Bool, may_remove: Bool }
+
+export query list(user: User, db: State) -> List<Partner> {
+  access.partners(db, access.viewer(user)).map(((id, details)) => Partner { id, details })
+}
+
+export query one(user: User, db: State, id: Text) -> PartnerPage {
+  viewer = access.viewer(user)
+  PartnerPage {
+    partner: Partner { id, details: access.partner(db, viewer, id) },
+    may_edit: viewer.may_manage(id),
+    may_remove: viewer.is_coordinator,
+  }
+}
+
+// Returns the new partner's id.
+export mutation add(_: Staff, edit db: State, edit tx: Tx, details: PartnerDetails) -> Text {
+  id = tx.new_id()
+  check_name_is_free(db, id, details.name)
+  db.partners.insert(id, state.Partner { details })
+  id
+}
+
+export mutation update(
+  user: User,
+  edit db: State,
+  id: Text,
+  change: Edit<PartnerDetails>,
+) -> PartnerDetails {
+  details = change.over(access.partner_to_manage(db, access.viewer(user), id))
+  check_name_is_free(db, id, details.name)
+  db.partners.put(id, state.Partner { details })
+  details
+}
+
+export mutation remove(_: Staff, edit db: State, seen: Seen<Partner>) {
+  id = seen.value.id
+  details = db.partners.get(id)?.details else return
+  seen.check_unchanged(Partner { id, details })
+  db.partners.remove(id)
+}
+
+// Handovers go by name, so two partners mustn't share one.
+pub fn check_name_is_free(db: State, id: Str, name: Str) {
+  if db.partners.find(it => it.name, unicode.name_key(name)) is some((other_id, _))
+      and other_id != id {
+    fail calls.invalid("There's already a partner with that name.", field: "name")
+  }
+}
