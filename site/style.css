@@ -19,6 +19,7 @@ h2 { font-size: 1.3rem }
 h1, h2, h3 { overflow-wrap: anywhere }
 .brand { font-family: var(--font-heading); font-size: 1.15rem }
 .me { display: flex; align-items: center; gap: 0.5rem; color: inherit; text-decoration: none }
+.me small { display: block; line-height: 1.1 }
 .short-form { max-width: 28rem }
 
 /* The list of campaigns */

@@ -3,16 +3,36 @@
 import calls
 import server/backend { User }
 import ./roles { Role }
-import ./state { Campaign, PartnerDetails, State }
+import ./state { Campaign, PartnerDetails, Request, State }
 
-// Who is asking. Only this module can make one, so an export can't skip the check.
-pub check Viewer { pub readonly id: Text, pub readonly is_coordinator: Bool }
-
-pub fn viewer(user: User) -> Viewer {
-  Viewer { id: user.id, is_coordinator: user.role >= Role.coordinator.rank() }
+// A coordinator, or someone who speaks for a partner. Only this module can make one, so an export
+// can't skip the check.
+pub check Viewer {
+  pub readonly id: Text,
+  pub readonly partner_id: Text?,
+  pub readonly is_coordinator: Bool,
 }
 
+// Returns none for a newcomer.
+pub fn find_viewer(db: State, user: User) -> Viewer? {
+  (partner_id, is_coordinator) = (db.partner_of(user.id), user.role >= Role.coordinator.rank())
+  if partner_id is none and not is_coordinator { return none }
+  Viewer { id: user.id, partner_id, is_coordinator }
+}
+
+pub fn viewer(db: State, user: User) -> Viewer {
+  find_viewer(db, user)
+    else fail calls.forbidden("That's only for people who have joined a partner.")
+}
+
+pub fn Viewer.speaks_for(self, partner_id: Str) -> Bool { @partner_id == partner_id }
+
 // ## Partners
+
+// Even a newcomer sees these, to choose their own.
+pub fn partner_names(db: State) -> List<(Text, Text)> {
+  db.partners.all().map(row => (row.key(), Text(row.value().details.name)))
+}
 
 pub fn partners(db: State, _viewer: Viewer) -> List<(Text, PartnerDetails)> {
   db.partners.all().map(row => (row.key(), row.value().details))
@@ -22,11 +42,48 @@ pub fn partner(db: State, _viewer: Viewer, id: Str) -> PartnerDetails {
   db.partners.get(id)?.details else fail calls.not_found("There's no such partner.")
 }
 
-pub fn Viewer.may_manage(self, _partner_id: Str) -> Bool { @is_coordinator }
+pub fn Viewer.may_manage(self, partner_id: Str) -> Bool {
+  @is_coordinator or @speaks_for(partner_id)
+}
 
 pub fn partner_to_manage(db: State, viewer: Viewer, id: Str) -> PartnerDetails {
-  if not viewer.may_manage(id) { fail calls.forbidden("Only a coordinator can do that.") }
+  if not viewer.may_manage(id) {
+    fail calls.forbidden("Only its own people or a coordinator can change a partner.")
+  }
+
   partner(db, viewer, id)
+}
+
+// ## Seats
+
+// The ids of those who speak for a partner.
+pub fn people_at(db: State, _viewer: Viewer, partner_id: Str) -> List<Text> {
+  db.seats.all_with_key(it => it.partner, partner_id).keys()
+}
+
+pub fn Viewer.may_unseat(self, person_id: Str) -> Bool { @is_coordinator or @id == person_id }
+
+pub fn own_request(db: State, user: User) -> Request? { db.requests.get(user.id) }
+
+// A coordinator who could seat themselves could report for anyone. They may add their own partner,
+// since nobody else speaks for that yet.
+fn Viewer.may_decide(self, person_id: Str, request: Request) -> Bool {
+  match request.wish {
+    :join(partner_id) => @may_manage(partner_id) and person_id != @id
+    :add(_) => @is_coordinator
+  }
+}
+
+pub fn requests_to_decide(db: State, viewer: Viewer) -> List<(Text, Request)> {
+  db.requests.all().to_list().filter(((id, request)) => viewer.may_decide(id, request))
+}
+
+pub fn request_to_decide(db: State, viewer: Viewer, person_id: Str) -> Request {
+  if db.requests.get(person_id) is some(request) and viewer.may_decide(person_id, request) {
+    return request
+  }
+
+  fail calls.not_found("That request has been answered or withdrawn, or isn't yours to answer.")
 }
 
 // ## Campaigns

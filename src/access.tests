@@ -3,7 +3,9 @@ import server/scenarios { anonymous }
 import server/two_worlds
 import ./account { joined, signed_in }
 import ./main { play }
+import ./partners { PartnerDetails, add_partner }
 import ./people { invited }
+import ./seats { seat }
 
 // This fails if a user can see or change what's another's, or use what's only for staff. It finds
 // each export by itself, so keep it when you replace the example. If the app is meant to share
@@ -16,6 +18,8 @@ test "each route keeps users apart" with scenarios {
     :shared("/_calls/campaigns/list"),
     :shared("/_calls/partners/list"),
     :shared("/_calls/partners/one"),
+    :shared("/_calls/seats/application"),
+    :shared("/_calls/seats/ask"),
   ])
 }
 
@@ -48,6 +52,10 @@ fn set_up_users(name: Str) -> Customer {
   expect signed_out.post("/_calls/sign_out", "").status() == 204
   ((clerk, _), (leaver, leaver_id)) =
     (invited("clerk-{name}", :coordinator), invited("left-{name}", :coordinator))
+  partner_id = add_partner(admin, "{name} library")
+  seat(admin, user, partner_id)
+  joined("new-{name}").send(Server.seats.ask(partner_id))
+  joined("founder-{name}").send(Server.seats.propose(PartnerDetails { name: "{name} shop" }))
   Customer {
     people: [user],
     staff: [copy admin, copy clerk],  // They may see every user's data.

@@ -11,10 +11,15 @@ pub type UserName = state.UserName
 
 pub fn name_of(db: State, user_id: Str) -> Text { db.names.get(user_id) else "" }
 
-pub data Me { name: Text, is_coordinator: Bool }
+pub data MyPartner { id: Text, name: Text }
+pub data Me { name: Text, partner: MyPartner?, is_coordinator: Bool, is_newcomer: Bool }
 
 export query me(user: User, db: State) -> Me {
-  Me { name: name_of(db, user.id), is_coordinator: access.viewer(user).is_coordinator }
+  name = name_of(db, user.id)
+  viewer = access.find_viewer(db, user)
+    else return Me { name, partner: none, is_coordinator: false, is_newcomer: true }
+  partner = viewer.partner_id.map(id => MyPartner { id, name: access.partner(db, viewer, id).name })
+  Me { name, partner, is_coordinator: viewer.is_coordinator, is_newcomer: false }
 }
 
 export query is_admin(user: User) -> Bool { user.role >= Role.admin.rank() }

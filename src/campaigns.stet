@@ -7,8 +7,10 @@ pub type CampaignDetails = state.CampaignDetails
 
 pub data ListedCampaign { key id: Text, details: CampaignDetails, stage: Stage }
 
+// A newcomer gets an empty list and not a refusal, since the first screen is also where they join.
 export query list(user: User, db: State) -> List<ListedCampaign> {
-  access.campaigns(db, access.viewer(user))
+  viewer = access.find_viewer(db, user) else return []
+  access.campaigns(db, viewer)
     .map(((id, saved)) => ListedCampaign { id, details: saved.details, stage: saved.stage })
 }
 

@@ -3,21 +3,29 @@ import calls { Edit, Seen }
 import unicode
 import server/backend { Staff, Tx, User }
 import ./access
+import ./account
 import ./state { State }
 
 pub type PartnerDetails = state.PartnerDetails
 
 pub data Partner { key id: Text, details: PartnerDetails }
-pub data PartnerPage { partner: Partner, may_edit: Bool, may_remove: Bool }
+pub data Colleague { key id: Text, name: Text, is_me: Bool, may_remove: Bool }
+pub data PartnerPage { partner: Partner, people: List<Colleague>, may_edit: Bool, may_remove: Bool }
 
 export query list(user: User, db: State) -> List<Partner> {
-  access.partners(db, access.viewer(user)).map(((id, details)) => Partner { id, details })
+  access.partners(db, access.viewer(db, user)).map(((id, details)) => Partner { id, details })
 }
 
 export query one(user: User, db: State, id: Text) -> PartnerPage {
-  viewer = access.viewer(user)
+  viewer = access.viewer(db, user)
   PartnerPage {
     partner: Partner { id, details: access.partner(db, viewer, id) },
+    people: access.people_at(db, viewer, id).map(person_id => Colleague {
+      id: person_id,
+      name: account.name_of(db, person_id),
+      is_me: person_id == viewer.id,
+      may_remove: viewer.may_unseat(person_id),
+    }),
     may_edit: viewer.may_manage(id),
     may_remove: viewer.is_coordinator,
   }
@@ -25,6 +33,10 @@ export query one(user: User, db: State, id: Text) -> PartnerPage {
 
 // Returns the new partner's id.
 export mutation add(_: Staff, edit db: State, edit tx: Tx, details: PartnerDetails) -> Text {
+  insert(edit db, edit tx, details)
+}
+
+pub fn insert(edit db: State, edit tx: Tx, details: PartnerDetails) -> Text {
   id = tx.new_id()
   check_name_is_free(db, id, details.name)
   db.partners.insert(id, state.Partner { details })
@@ -37,7 +49,7 @@ export mutation update(
   id: Text,
   change: Edit<PartnerDetails>,
 ) -> PartnerDetails {
-  details = change.over(access.partner_to_manage(db, access.viewer(user), id))
+  details = change.over(access.partner_to_manage(db, access.viewer(db, user), id))
   check_name_is_free(db, id, details.name)
   db.partners.put(id, state.Partner { details })
   details
@@ -47,6 +59,11 @@ export mutation remove(_: Staff, edit db: State, seen: Seen<Partner>) {
   id = seen.value.id
   details = db.partners.get(id)?.details else return
   seen.check_unchanged(Partner { id, details })
+  if db.seats.count_by(it => it.partner, id) > 0 {
+    fail calls.invalid("People still speak for {details.name}. Remove them first.")
+  }
+
+  _ = db.requests.remove_range_by(it => it.partner, :exactly(id))
   db.partners.remove(id)
 }
 

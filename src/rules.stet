@@ -6,6 +6,10 @@ import ./state { State }
 
 fn is_by_coordinator(tx: Tx) -> Bool { tx.role >= Role.coordinator.rank() }
 
+fn is_by_partner(db: State, tx: Tx, partner_id: Str) -> Bool {
+  db.partner_of(tx.user_id) == partner_id
+}
+
 pub fn own_names(before: State, after: State, tx: Tx) -> Bool {
   after.names.all_changes(before.names, (id, _, _) => id == tx.user_id or is_by_coordinator(tx))
 }
@@ -15,5 +19,27 @@ pub fn coordinators_run_campaigns(before: State, after: State, tx: Tx) -> Bool {
 }
 
 pub fn partners_are_managed(before: State, after: State, tx: Tx) -> Bool {
-  after.partners.all_changes(before.partners, (_, _, _) => is_by_coordinator(tx))
+  after.partners.all_changes(before.partners, (id, old_partner, new_partner) => {
+    is_edit = old_partner is not none and new_partner is not none
+    is_by_coordinator(tx) or (is_edit and is_by_partner(before, tx, id))
+  })
+}
+
+pub fn seats_are_granted(before: State, after: State, tx: Tx) -> Bool {
+  after.seats.all_changes(before.seats, (person_id, old_seat, new_seat) => {
+    is_own = person_id == tx.user_id
+    seat = new_seat else return is_own or is_by_coordinator(tx)
+    if is_own {
+      return is_by_coordinator(tx) and not before.partners.has(seat.partner_id)
+    }
+
+    is_by_coordinator(tx) or (old_seat is none and is_by_partner(before, tx, seat.partner_id))
+  })
+}
+
+pub fn own_requests(before: State, after: State, tx: Tx) -> Bool {
+  after.requests.all_changes(
+    before.requests,
+    (id, _, request) => request is none or id == tx.user_id,
+  )
 }

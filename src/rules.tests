@@ -1,7 +1,7 @@
 // These tests break each rule on purpose. The mutations never do, so nothing else would notice if a
 // rule were weakened or removed.
 import server/saved_state
-import ./state { Campaign, CampaignDetails, Partner, PartnerDetails, Stage }
+import ./state { Campaign, CampaignDetails, Partner, PartnerDetails, Request, Seat, Stage }
 
 const now = Moment.epoch() + 1000h
 
@@ -9,9 +9,17 @@ fn campaign_at(stage: Stage) -> Campaign {
   Campaign { details: CampaignDetails { title: "Kindred", author: "Octavia E. Butler" }, stage }
 }
 
-// There's one campaign, whose id is "read".
+fn partner(name: Str) -> Partner { Partner { details: PartnerDetails { name } } }
+fn seat(partner_id: Str) -> Seat { Seat { partner_id } }
+
+// Ann speaks for the library, and Bo for the shop. There's one campaign, whose id is "read".
 fn city(stage: Stage) -> State {
   var sample = State {}
+  for (user_id, partner_id) in [("ann", "library"), ("bo", "shop")] {
+    sample.partners.put(partner_id, partner(partner_id))
+    sample.seats.put(user_id, seat(partner_id))
+  }
+
   sample.campaigns.put("read", campaign_at(stage))
   sample
 }
@@ -38,9 +46,29 @@ test "only a coordinator starts or changes a campaign" {
   expect refusal(city(:lending), "ann", db => db.campaigns.remove("read")) == rule
 }
 
-test "only a coordinator adds, edits or removes a partner" {
-  rule = "only a coordinator adds, edits or removes a partner"
-  cafe = Partner { details: PartnerDetails { name: "Cafe" } }
-  expect refusal(State {}, "cora", db => db.partners.put("cafe", cafe)) == ""
-  expect refusal(State {}, "ann", db => db.partners.put("cafe", cafe)) == rule
+test "a partner is managed by a coordinator, and edited by its people" {
+  (rule, before) =
+    ("a partner is managed by a coordinator, and edited by its people", city(:lending))
+  expect refusal(before, "cora", db => db.partners.put("cafe", partner("Cafe"))) == ""
+  expect refusal(before, "ann", db => db.partners.put("library", partner("Main"))) == ""
+  expect refusal(before, "ann", db => db.partners.put(each("cafe", "shop"), partner("Mine")))
+    == rule
+  expect refusal(before, "ann", db => db.partners.remove("library")) == rule
+}
+
+test "only a coordinator or a colleague lets someone into a partner" {
+  (rule, before) = ("only a coordinator or a colleague lets someone into a partner", city(:lending))
+  expect refusal(before, each("ann", "cora"), db => db.seats.put("di", seat("library"))) == ""
+  expect refusal(before, each("bo", "di"), db => db.seats.put("di", seat("library"))) == rule
+  expect refusal(before, "cora", db => db.seats.put("cora", seat("library"))) == rule
+  expect refusal(before, "ann", db => db.seats.put("bo", seat("library"))) == rule
+  expect refusal(before, "ann", db => db.seats.remove("bo")) == rule
+  expect refusal(before, "bo", db => db.seats.remove("bo")) == ""
+}
+
+test "nobody asks for a seat in another's name" {
+  request = Request { wish: :join("shop"), email: "di@example.com" }
+  expect refusal(city(:lending), "di", db => db.requests.put("di", request)) == ""
+  expect refusal(city(:lending), "cora", db => db.requests.put("di", request))
+    == "nobody asks for a seat in another's name"
 }

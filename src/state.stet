@@ -36,6 +36,25 @@ pub PartnerIndexes is store.Indexes<Text, Partner> {
   }
 }
 
+// The partner that someone speaks for.
+pub data Seat { partner_id: Text }
+pub data SeatIndexes { partner: store.Index<Text> }
+
+pub SeatIndexes is store.Indexes<Text, Seat> {
+  fn add_keys(edit self, _user_id: Text, seat: Seat) { @partner.add(seat.partner_id) }
+}
+
+// Someone is waiting for a seat, at a partner that exists or at one that they'd like added.
+pub type Wish = join(Text) | add(PartnerDetails)
+pub data Request { wish: Wish, email: Text }
+pub data RequestIndexes { partner: store.Index<Text> }
+
+pub RequestIndexes is store.Indexes<Text, Request> {
+  fn add_keys(edit self, _user_id: Text, request: Request) {
+    if request.wish is :join(partner_id) { @partner.add(partner_id) }
+  }
+}
+
 // ## Campaigns
 
 // `drop_off` says where to bring the extras that go to the campaign.
@@ -53,9 +72,20 @@ pub type State {
   pub names: store.Table<Text, UserName> = store.Table(),
   pub campaigns: store.Table<Text, Campaign> = store.Table(),
   pub partners: store.Table<Text, Partner, store.InMemory, PartnerIndexes> = store.Table(),
+
+  // By user id.
+  pub seats: store.Table<Text, Seat, store.InMemory, SeatIndexes> = store.Table(),
+  pub requests: store.Table<Text, Request, store.InMemory, RequestIndexes> = store.Table(),
 }
 
 pub State is store.Tables
+
+pub fn State.partner_of(self, user_id: Str) -> Text? {
+  // The rules and the code both call this, so only this claim would notice a mistake in it.
+  claim result == @seats.row(user_id)?.partner_id
+
+  @seats.get(user_id)?.partner_id
+}
 
 pub const database = saved_state.Database<State>.new()
 
@@ -78,7 +108,7 @@ pub State is saved_state.Stored {
   // nothing is saved. Those with `proved require` are also proved of every mutation.
   fn rules(before: State, after: State, edit tx: saved_state.Tx) {
     // A new table won't compile until it's listed here, as a reminder to give it a rule.
-    State { names: _, campaigns: _, partners: _ } = after
+    State { names: _, campaigns: _, partners: _, seats: _, requests: _ } = after
 
     kept_names = tx.keeps_rule(
       "only a coordinator sets someone else's name",
@@ -93,9 +123,21 @@ pub State is saved_state.Stored {
     proved require kept_campaigns
 
     kept_partners = tx.keeps_rule(
-      "only a coordinator adds, edits or removes a partner",
+      "a partner is managed by a coordinator, and edited by its people",
       rules.partners_are_managed(before, after, tx),
     )
     proved require kept_partners
+
+    kept_seats = tx.keeps_rule(
+      "only a coordinator or a colleague lets someone into a partner",
+      rules.seats_are_granted(before, after, tx),
+    )
+    proved require kept_seats
+
+    kept_requests = tx.keeps_rule(
+      "nobody asks for a seat in another's name",
+      rules.own_requests(before, after, tx),
+    )
+    proved require kept_requests
   }
 }

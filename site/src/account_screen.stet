@@ -1,12 +1,19 @@
 // A user's own account.
 import ../../src/account
+import ./join_partner { JoinPartner }
 import ./layout { Field, Shell }
 
 view AccountScreen() at "/account" in Shell {
+  live me = await Server.account.me()
   var is_changed = false
 
   <title>"Your account"</title>
   <h1>"Your account"</h1>
+  if @me.partner is some(partner) {
+    <p>"You speak for " <a href="/partners/{partner.id}">{partner.name}</a> "."</p>
+  } else {
+    <JoinPartner/>
+  }
   <form
     class="card short-form"
     on.submit={

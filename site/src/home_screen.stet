@@ -1,14 +1,32 @@
-// The first screen lists the campaigns.
+// The first screen lists the campaigns, and whoever is waiting to be let in.
 import icons { Icon }
 import ../../src/account
 import ../../src/campaigns { ListedCampaign }
+import ../../src/seats
+import ./applicants { Applicants }
 import ./campaign_forms { NewCampaignDialog }
 import ./cover { Cover }
+import ./join_partner { JoinPartner }
 import ./layout { Shell }
 
 view HomeScreen() at "/" in Shell {
   live me = await Server.account.me()
   live listed = await Server.campaigns.list()
+  live waiting = await Server.seats.applicants()
+
+  if @me.is_newcomer {
+    <hgroup>
+      <h1>"Welcome, {@me.name}"</h1>
+      <p>"Tell us whom you speak for, and you'll see the campaigns once you've been let in."</p>
+    </hgroup>
+    <JoinPartner/>
+  } else {
+    <Campaigns listed={@listed} may_start={@me.is_coordinator}/>
+    <Applicants waiting={@waiting}/>
+  }
+}
+
+view Campaigns(listed: List<ListedCampaign>, may_start: Bool) {
   var is_starting = false
 
   <header>
@@ -16,20 +34,20 @@ view HomeScreen() at "/" in Shell {
       <h1>"Campaigns"</h1>
       <p>"One book at a time, lent to the whole city."</p>
     </hgroup>
-    if @me.is_coordinator {
+    if may_start {
       <button class="primary" on.click={@is_starting = true}>
         <Icon name={icons.plus}/>
         "Start a campaign"
       </button>
     }
   </header>
-  if @listed.is_empty() {
+  if listed.is_empty() {
     <p class="empty">
       "There's no campaign yet. It will be here once a coordinator has chosen a book."
     </p>
   }
   <ul class="campaigns">
-    for campaign in @listed { <CampaignCard campaign={campaign}/> }
+    for campaign in listed { <CampaignCard campaign={campaign}/> }
   </ul>
   if @is_starting { <NewCampaignDialog on.close={@is_starting = false}/> }
 }

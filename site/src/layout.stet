@@ -40,10 +40,12 @@ pub view Shell(children: view()) in Layout {
           <Icon name={icons.book_open}/>
           "Campaigns"
         </a>
-        <a href="/partners" aria-current={if @section == "partners" { "page" }}>
-          <Icon name={icons.landmark}/>
-          "Partners"
-        </a>
+        if not @me.is_newcomer {
+          <a href="/partners" aria-current={if @section == "partners" { "page" }}>
+            <Icon name={icons.landmark}/>
+            "Partners"
+          </a>
+        }
         if @me.is_coordinator {
           <a href="/people" aria-current={if @section == "people" { "page" }}>
             <Icon name={icons.users}/>
@@ -54,7 +56,10 @@ pub view Shell(children: view()) in Layout {
       <div class="row">
         <a class="me" href="/account" aria-label="Your account">
           <Avatar name={@me.name}/>
-          <span class="wide-only">{@me.name}</span>
+          <span class="wide-only">
+            {@me.name}
+            if @me.partner is some(partner) { <small class="muted">{partner.name}</small> }
+          </span>
         </a>
         <button class="ghost small" on.click={Server.sign_out("/")}>"Sign out"</button>
       </div>

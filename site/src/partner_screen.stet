@@ -1,8 +1,10 @@
-// One partner's details.
+// One partner's details and people.
+import avatar { Avatar }
 import calls
 import router
 import widgets/dialog
-import ../../src/partners
+import ../../src/partners { Colleague, Partner }
+import ../../src/seats
 import ./layout { Shell }
 import ./partner_forms { EditPartnerDialog }
 
@@ -36,9 +38,45 @@ view PartnerScreen(id: Text) at "/partners/{id}" in Shell {
     <Fact label="Where and when to bring copies" text={@details.address}/>
     <Fact label="Contact" text={@details.contact}/>
   </dl>
+  <section>
+    <h2>"Who speaks for it"</h2>
+    if @shown.people.is_empty() {
+      <p class="empty">"Nobody yet. They can create an account, and ask to join."</p>
+    }
+    <ul class="list">
+      for person in @shown.people { <ColleagueRow person={person} partner={@shown.partner}/> }
+    </ul>
+  </section>
   if @is_editing {
     <EditPartnerDialog partner={@shown.partner} on.close={@is_editing = false}/>
   }
+}
+
+view ColleagueRow(person: Colleague, partner: Partner) {
+  fn unseat() {
+    is_sure = await dialog.confirm(
+      if person.is_me { "Leave {partner.details.name}?" } else { "Remove {person.name}?" },
+      detail: "What has been recorded for {partner.details.name} stays.",
+      accept: if person.is_me { "Leave" } else { "Remove" },
+      is_destructive: true,
+    )
+    if not is_sure { return }
+    is_leaving = person.is_me
+    await Server.seats.remove(partner.id, person.id)
+    if is_leaving { router.push("/") }
+  }
+
+  <li>
+    <Avatar name={person.name}/>
+    <div class="name">{person.name}</div>
+    if person.is_me {
+      <button class="ghost" on.click={await unseat()}>"Leave this partner"</button>
+    } else if person.may_remove {
+      <button class="ghost" aria-label="Remove {person.name}" on.click={await unseat()}>
+        "Remove"
+      </button>
+    }
+  </li>
 }
 
 view Fact(label: Str, text: Str) {

@@ -1,0 +1,116 @@
+import test_tabs { css, role }
+import server/scenarios { TestClient, becomes_true }
+import ./account { joined, signed_in }
+import ./campaigns { book }
+import ./main { play }
+import ./partners { add_partner }
+import ./people { invited }
+
+with scenarios
+
+fn last_applicant(decider: TestClient) -> Seen<Applicant> {
+  Seen.of(decider.send(Server.seats.applicants()).last() else panic("nobody is waiting"))
+}
+
+// Has someone ask to join a partner, and lets them in.
+pub fn seat(coordinator: TestClient, person: TestClient, partner_id: Str) {
+  person.send(Server.seats.ask(partner_id))
+  name = person.send(Server.account.me()).name
+  waiting = coordinator.send(Server.seats.applicants())
+  coordinator.send(
+    Server.seats.admit(Seen.of(waiting.first_where(it => it.name == name) else never))
+  )
+}
+
+test "a newcomer adds their shop, and then lets a colleague in" with test_tabs {
+  play(() => {
+    ann = joined("ann").open_tab("/")
+    ann.type("Name", "Bay Books")
+    ann.type("Kind", "shop")
+    ann.click("Ask to add it")
+    expect ann.is_visible("You've asked to join Bay Books")
+    cora = signed_in("admin").open_tab("/")
+    expect cora.is_visible("ann would like to add Bay Books (Shop)")
+    cora.click("Let in ann@example.com")
+
+    bo = joined("bo").open_tab("/")
+    bo.type("Partner", "bay")
+    bo.click(role(:option, "Bay Books"))
+    bo.click("Ask to join")
+    expect becomes_true(15s, () => ann.is_visible("bo would like to join Bay Books"))
+    ann.click("Let in bo@example.com")
+    expect becomes_true(15s, () => bo.texts(css("h1")) == ["Campaigns"])
+
+    bo.click("Partners")
+    bo.click("Bay Books")
+    expect bo.texts(css(".list .name")) == ["ann", "bo"] and not bo.is_visible("Remove ann")
+    bo.click("Leave this partner")
+    bo.click("Leave")
+    expect bo.is_visible("Welcome, bo")
+  })
+}
+
+test "a newcomer sees no campaign or partner's details, even after asking" {
+  play(() => {
+    (cora, mal) = (signed_in("admin"), joined("mal"))
+    _ = cora.send(Server.campaigns.start(book("Kindred")))
+    shop = add_partner(cora, "Bay Books")
+    mal.send(Server.seats.ask(shop))
+    expect mal.send(Server.campaigns.list()).is_empty()
+    expect mal.send(Server.partners.one(shop)) fails e and e.kind is :forbidden
+    expect mal.send(Server.seats.admit(last_applicant(cora))) fails e and e.kind is :forbidden
+  })
+}
+
+test "another partner's people can't see or answer a request, or remove anyone" {
+  play(() => {
+    (cora, ann, (bo, bo_id)) = (signed_in("admin"), joined("ann"), invited("bo"))
+    shop = add_partner(cora, "Bay Books")
+    seat(cora, ann, add_partner(cora, "Central Library"))
+    bo.send(Server.seats.ask(shop))
+    expect ann.send(Server.seats.applicants()).is_empty()
+    expect ann.send(Server.seats.admit(last_applicant(cora))) fails e and e.kind is :not_found
+    expect ann.send(Server.seats.decline(last_applicant(cora))) fails e and e.kind is :not_found
+    cora.send(Server.seats.admit(last_applicant(cora)))
+    expect ann.send(Server.seats.remove(shop, bo_id)) fails e and e.kind is :forbidden
+    expect ann.send(Server.seats.ask(shop)) fails e
+      and e.message == "You already speak for a partner."
+  })
+}
+
+test "a coordinator may add their own partner, but can't let themselves into another" {
+  play(() => {
+    (cora, (dev, _)) = (signed_in("admin"), invited("dev", :coordinator))
+    cora.send(Server.seats.ask(add_partner(cora, "Bay Books")))
+    expect cora.send(Server.seats.admit(last_applicant(dev))) fails e and e.kind is :not_found
+    cora.send(Server.seats.propose(PartnerDetails { name: "Central Library" }))
+    cora.send(Server.seats.admit(last_applicant(cora)))
+    expect cora.send(Server.account.me()).partner?.name == "Central Library"
+  })
+}
+
+test "a request that has changed since it was seen isn't granted" {
+  play(() => {
+    (cora, mal) = (signed_in("admin"), joined("mal"))
+    mal.send(Server.seats.ask(add_partner(cora, "Bay Books")))
+    seen = last_applicant(cora)
+    mal.send(Server.seats.ask(add_partner(cora, "Central Library")))
+    expect cora.send(Server.seats.admit(seen)) fails e and e.code == "changed_elsewhere"
+    cora.send(Server.seats.decline(last_applicant(cora)))
+    expect mal.send(Server.seats.application()).asked_for is none
+  })
+}
+
+test "a partner isn't removed while it has people, and its requests go with it" {
+  play(() => {
+    (cora, (ann, ann_id), bo) = (signed_in("admin"), invited("ann"), joined("bo"))
+    shop = add_partner(cora, "Bay Books")
+    seat(cora, ann, shop)
+    bo.send(Server.seats.ask(shop))
+    removal = Server.partners.remove(Seen.of(cora.send(Server.partners.one(shop)).partner))
+    expect cora.send(removal) fails e and e.message.contains("Remove them first")
+    cora.send(Server.seats.remove(shop, ann_id))
+    cora.send(removal)
+    expect bo.send(Server.seats.application()).asked_for is none
+  })
+}
