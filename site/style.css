@@ -26,6 +26,22 @@ h1, h2, h3 { overflow-wrap: anywhere }
 .campaigns { display: grid; grid-template-columns: repeat(auto-fill, minmax(min(24rem, 100%), 1fr)); gap: 1rem; padding: 0; list-style: none }
 .campaign { position: relative; display: flex; gap: 1.25rem }
 .campaign > div:last-child { display: grid; align-content: start; justify-items: start; gap: 0.375rem }
+.campaign:hover { border-color: var(--ring) }
+.campaign h2 a { color: inherit; text-decoration: none }
+.campaign h2 a::after { content: ""; position: absolute; inset: 0 }
+
+/* One campaign */
+.campaign-head { display: flex; align-items: start; gap: 1.5rem }
+.tasks { display: grid; grid-template-columns: repeat(auto-fit, minmax(min(22rem, 100%), 1fr)); gap: 1rem }
+.tasks:empty { display: none }
+.task { display: flex; flex-direction: column; gap: 1rem; max-width: none }
+.task > footer { display: flex; flex-wrap: wrap; justify-content: start; gap: 0.5rem; margin-top: auto }
+.task.to-do { border-color: var(--ring); box-shadow: 0 0 0 3px var(--selected) }
+.copies-fields { display: grid; grid-template-columns: repeat(2, minmax(0, 11rem)); gap: 1rem }
+
+.regular { --edition: var(--regular) }
+.large_print { --edition: var(--large-print) }
+.edition::before { content: ""; display: inline-block; width: 0.4em; height: 0.85em; margin-inline-end: 0.45em; border-radius: 1.5px; background: var(--edition); vertical-align: -0.05em }
 
 /* Partners */
 .partner-link { display: inline-flex; align-items: center; gap: 0.5rem; color: inherit; font-weight: 500; text-decoration: none }

@@ -92,3 +92,17 @@ pub fn request_to_decide(db: State, viewer: Viewer, person_id: Str) -> Request {
 pub fn campaigns(db: State, _viewer: Viewer) -> List<(Text, Campaign)> {
   db.campaigns.all().reversed().to_list()
 }
+
+pub fn no_such_campaign() -> calls.CallError { calls.not_found("There's no such campaign.") }
+
+pub fn campaign(db: State, _viewer: Viewer, id: Str) -> Campaign {
+  db.campaigns.get(id) else fail no_such_campaign()
+}
+
+pub fn campaign_to_report_in(db: State, viewer: Viewer, id: Str, partner_id: Str) -> Campaign {
+  if not viewer.speaks_for(partner_id) {
+    fail calls.forbidden("Only a partner's own people can report its copies.")
+  }
+
+  campaign(db, viewer, id)
+}

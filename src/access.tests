@@ -1,11 +1,15 @@
+import calls { Edit }
 import server/access_test { Customer }
 import server/scenarios { anonymous }
 import server/two_worlds
+import ../share/copies { Copies, no_copies }
 import ./account { joined, signed_in }
+import ./campaigns { book }
 import ./main { play }
 import ./partners { PartnerDetails, add_partner }
 import ./people { invited }
 import ./seats { seat }
+import ./figures
 
 // This fails if a user can see or change what's another's, or use what's only for staff. It finds
 // each export by itself, so keep it when you replace the example. If the app is meant to share
@@ -16,10 +20,14 @@ test "each route keeps users apart" with scenarios {
     :shared("/_calls/account/join"),
     :shared("/_calls/reset/*"),
     :shared("/_calls/campaigns/list"),
+    :shared("/_calls/campaigns/one"),
+    :shared("/_calls/figures/tally"),
     :shared("/_calls/partners/list"),
     :shared("/_calls/partners/one"),
     :shared("/_calls/seats/application"),
     :shared("/_calls/seats/ask"),
+    // Any partner may take part in any campaign, but only under its own id.
+    :shared_input("/_calls/figures/*", "campaign_id"),
   ])
 }
 
@@ -56,12 +64,15 @@ fn set_up_users(name: Str) -> Customer {
   seat(admin, user, partner_id)
   joined("new-{name}").send(Server.seats.ask(partner_id))
   joined("founder-{name}").send(Server.seats.propose(PartnerDetails { name: "{name} shop" }))
+  campaign_id = admin.send(Server.campaigns.start(book("Kindred")))
+  ten = Copies { regular: 10, large_print: 0 }
+  _ = user.send(Server.figures.record_loan(campaign_id, partner_id, Edit.of(no_copies, ten)))
   Customer {
     people: [user],
     staff: [copy admin, copy clerk],  // They may see every user's data.
     staff_only: [
-      "/_calls/people/*", "/_calls/campaigns/start", "/_calls/partners/add",
-      "/_calls/partners/remove",
+      "/_calls/people/*", "/_calls/campaigns/start", "/_calls/campaigns/update",
+      "/_calls/campaigns/delete", "/_calls/partners/add", "/_calls/partners/remove",
     ],
     refused: [(signed_out, "/_calls/account/me"), (clerk, only_for_admins)],
     leavers: [(leaver, admin.new_call(Server.people.set_disabled(leaver_id, true)))],

@@ -1,17 +1,35 @@
-// Starting a campaign, and the list of them.
+// Starting a campaign, and describing it.
+import calls { Edit, Seen }
 import server/backend { Staff, Tx, User }
 import ./access
 import ./state { Campaign, Stage, State }
 
 pub type CampaignDetails = state.CampaignDetails
 
-pub data ListedCampaign { key id: Text, details: CampaignDetails, stage: Stage }
+// A campaign as someone saw it, which the page passes back with a decision.
+pub data Shown { key id: Text, details: CampaignDetails, stage: Stage, revision: Int }
+
+pub fn Shown.new(id: Str, saved: Campaign) -> Shown {
+  Shown { id, details: saved.details, stage: saved.stage, revision: saved.revision }
+}
+
+pub data ListedCampaign { campaign: Shown, copies_lent: Int, lenders: Int }
 
 // A newcomer gets an empty list and not a refusal, since the first screen is also where they join.
 export query list(user: User, db: State) -> List<ListedCampaign> {
   viewer = access.find_viewer(db, user) else return []
-  access.campaigns(db, viewer)
-    .map(((id, saved)) => ListedCampaign { id, details: saved.details, stage: saved.stage })
+  access.campaigns(db, viewer).map(((id, saved)) => {
+    loans = db.loans.all().under(id).values()
+    ListedCampaign {
+      campaign: Shown(id, saved),
+      copies_lent: loans.sum(loan => loan.lent.regular + loan.lent.large_print),
+      lenders: loans.size,
+    }
+  })
+}
+
+export query one(user: User, db: State, id: Text) -> Shown {
+  Shown(id, access.campaign(db, access.viewer(db, user), id))
 }
 
 // Returns the new campaign's id.
@@ -19,4 +37,28 @@ export mutation start(_: Staff, edit db: State, edit tx: Tx, details: CampaignDe
   id = tx.new_id()
   db.campaigns.insert(id, Campaign { details })
   id
+}
+
+export mutation update(
+  _: Staff,
+  edit db: State,
+  id: Text,
+  change: Edit<CampaignDetails>,
+) -> CampaignDetails {
+  saved = db.campaigns.get(id) else fail access.no_such_campaign()
+  details = change.over(saved.details)
+  db.campaigns.put(id, Campaign { ..saved, details })
+  details
+}
+
+// This is for one that was started by mistake.
+export mutation delete(_: Staff, edit db: State, seen: Seen<Shown>) {
+  id = seen.value.id
+  saved = db.campaigns.get(id) else return
+  seen.check_unchanged(Shown(id, saved))
+  if saved.stage is not :lending or db.loans.count_under(id) > 0 {
+    fail calls.invalid("Partners have taken part in this campaign, so it can't be deleted.")
+  }
+
+  db.campaigns.remove(id)
 }

@@ -1,6 +1,7 @@
 import test_tabs { css }
 import server/scenarios { anonymous, kill, start }
 import ./account { joined, signed_in }
+import ./city { new_city }
 import ./main { play }
 
 with scenarios
@@ -44,5 +45,27 @@ test "a campaign is started once, even if it's sent again after the server is ki
     start([])
     _ = same_call.send(Server.campaigns.start(book("Kindred")))
     expect signed_in("admin").send(Server.campaigns.list()).size == 1
+  })
+}
+
+test "a coordinator edits a campaign, and deletes it only while it has no loans" with test_tabs {
+  play(() => {
+    town = new_city()
+    town.lend(town.shop, 5, 0)
+    tab = town.cora.open_tab(town.address())
+    tab.click("Campaign options")
+    tab.click("Edit details")
+    tab.type("Title", "Dawn")
+    tab.click("Save")
+    expect tab.texts(css("h1")) == ["Dawn"]
+
+    deleting = Server.campaigns.delete(town.seen())
+    expect town.cora.send(deleting) fails e and e.message.contains("it can't be deleted")
+    expect town.shop.person.send(deleting) fails e and e.kind is :forbidden
+    town.lend(town.shop, 0, 0)
+    tab.click("Campaign options")
+    tab.click("Delete campaign")
+    tab.click("Delete")
+    expect tab.has_text(css("main"), "There's no campaign yet.")
   })
 }

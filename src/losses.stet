@@ -3,8 +3,7 @@
 // A lender's exact share is `missing * lent / total`. To stay in whole numbers, everything here is
 // multiplied by `total`, so that one copy is worth `total`. A lender's shortfall is how far their
 // loss is below that share.
-
-pub type CopyCount = Int where 0 <= it <= 100_000, "Enter a whole number from 0 to 100,000."
+import ../share/copies { CopyCount }
 
 // Returns how many copies each lender goes without.
 pub fn share(missing: Int, lent: [CopyCount]) -> List<Int> {

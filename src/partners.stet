@@ -2,6 +2,7 @@
 import calls { Edit, Seen }
 import unicode
 import server/backend { Staff, Tx, User }
+import ../share/words { PartnerKind }
 import ./access
 import ./account
 import ./state { State }
@@ -9,6 +10,15 @@ import ./state { State }
 pub type PartnerDetails = state.PartnerDetails
 
 pub data Partner { key id: Text, details: PartnerDetails }
+
+// Enough of a partner to name it in a list.
+pub data Label { id: Text, name: Text, kind: PartnerKind }
+
+pub fn Label.new(db: State, viewer: access.Viewer, id: Str) -> Label {
+  details = access.partner(db, viewer, id)
+  Label { id, name: details.name, kind: details.kind }
+}
+
 pub data Colleague { key id: Text, name: Text, is_me: Bool, may_remove: Bool }
 pub data PartnerPage { partner: Partner, people: List<Colleague>, may_edit: Bool, may_remove: Bool }
 
@@ -59,6 +69,10 @@ export mutation remove(_: Staff, edit db: State, seen: Seen<Partner>) {
   id = seen.value.id
   details = db.partners.get(id)?.details else return
   seen.check_unchanged(Partner { id, details })
+  if db.campaigns.all().keys().any(campaign_id => db.taking_part(campaign_id).has(id)) {
+    fail calls.invalid("{details.name} has taken part in a campaign, so it has to stay.")
+  }
+
   if db.seats.count_by(it => it.partner, id) > 0 {
     fail calls.invalid("People still speak for {details.name}. Remove them first.")
   }

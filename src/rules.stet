@@ -43,3 +43,10 @@ pub fn own_requests(before: State, after: State, tx: Tx) -> Bool {
     (id, _, request) => request is none or id == tx.user_id,
   )
 }
+
+pub fn own_loans(before: State, after: State, tx: Tx) -> Bool {
+  after.loans.all_changes(before.loans, (key, _, _) => {
+    (campaign_id, partner_id) = key
+    is_by_partner(before, tx, partner_id) and before.stage_of(campaign_id) is some(:lending)
+  })
+}

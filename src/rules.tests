@@ -1,7 +1,8 @@
 // These tests break each rule on purpose. The mutations never do, so nothing else would notice if a
 // rule were weakened or removed.
 import server/saved_state
-import ./state { Campaign, CampaignDetails, Partner, PartnerDetails, Request, Seat, Stage }
+import ../share/copies { Copies }
+import ./state { Loan, Campaign, CampaignDetails, Partner, PartnerDetails, Request, Seat, Stage }
 
 const now = Moment.epoch() + 1000h
 
@@ -71,4 +72,18 @@ test "nobody asks for a seat in another's name" {
   expect refusal(city(:lending), "di", db => db.requests.put("di", request)) == ""
   expect refusal(city(:lending), "cora", db => db.requests.put("di", request))
     == "nobody asks for a seat in another's name"
+}
+
+const library_key: (Text, Text) = ("read", "library")
+const ten = Copies { regular: 10, large_print: 0 }
+
+test "a partner records only its own loan, while lending is open" {
+  rule = "a partner records only its own loan, while lending is open"
+  expect refusal(city(:lending), "ann", db => db.loans.put(library_key, Loan { lent: ten })) == ""
+  expect refusal(city(:lending), each("bo", "cora", "di"), db => db.loans.put(library_key, Loan {
+    lent: ten,
+  })) == rule
+
+  expect refusal(city(:counting(now)), "ann", db => db.loans.put(library_key, Loan { lent: ten }))
+    == rule
 }

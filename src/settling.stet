@@ -1,5 +1,6 @@
 // Settles one edition: what each partner goes without, and who hands how many to whom.
-import ./losses { CopyCount }
+import ../share/copies { CopyCount }
+import ./losses
 import ./moves { Move }
 
 // A partner's figures for one edition.

@@ -4,6 +4,7 @@ import unicode
 import server/members
 import server/saved_state
 import server/store
+import ../share/copies { Copies, no_copies }
 import ../share/words { PartnerKind }
 import ./roles { Role }
 import ./rules
@@ -65,6 +66,9 @@ pub type Stage = lending | counting(deadline: Moment) | closed
 // `revision` goes up with each change of stage, so that a late request can't undo a newer one.
 pub data Campaign { details: CampaignDetails, stage: Stage = :lending, revision: Int = 0 }
 
+// A partner that lends nothing has no Loan.
+pub data Loan { lent: Copies }
+
 // ## The tables
 
 pub type State {
@@ -76,6 +80,9 @@ pub type State {
   // By user id.
   pub seats: store.Table<Text, Seat, store.InMemory, SeatIndexes> = store.Table(),
   pub requests: store.Table<Text, Request, store.InMemory, RequestIndexes> = store.Table(),
+
+  // By campaign and partner.
+  pub loans: store.Table<(Text, Text), Loan> = store.Table(),
 }
 
 pub State is store.Tables
@@ -85,6 +92,17 @@ pub fn State.partner_of(self, user_id: Str) -> Text? {
   claim result == @seats.row(user_id)?.partner_id
 
   @seats.get(user_id)?.partner_id
+}
+
+pub fn State.stage_of(self, campaign_id: Str) -> Stage? { @campaigns.get(campaign_id)?.stage }
+
+pub fn State.lent_by(self, campaign_id: Str, partner_id: Str) -> Copies {
+  @loans.get((campaign_id, partner_id))?.lent else no_copies
+}
+
+// The ids of the partners that have reported anything, in the order that they were added.
+pub fn State.taking_part(self, campaign_id: Str) -> List<Text> {
+  @loans.all().under(campaign_id).map(row => row.key().1)
 }
 
 pub const database = saved_state.Database<State>.new()
@@ -108,7 +126,7 @@ pub State is saved_state.Stored {
   // nothing is saved. Those with `proved require` are also proved of every mutation.
   fn rules(before: State, after: State, edit tx: saved_state.Tx) {
     // A new table won't compile until it's listed here, as a reminder to give it a rule.
-    State { names: _, campaigns: _, partners: _, seats: _, requests: _ } = after
+    State { names: _, campaigns: _, partners: _, seats: _, requests: _, loans: _ } = after
 
     kept_names = tx.keeps_rule(
       "only a coordinator sets someone else's name",
@@ -139,5 +157,11 @@ pub State is saved_state.Stored {
       rules.own_requests(before, after, tx),
     )
     proved require kept_requests
+
+    kept_loans = tx.keeps_rule(
+      "a partner records only its own loan, while lending is open",
+      rules.own_loans(before, after, tx),
+    )
+    proved require kept_loans
   }
 }

@@ -3,6 +3,7 @@ import calls { CallError }
 import site
 import ./layout { Layout }
 import ./account_screen
+import ./campaign_screen
 import ./home_screen
 import ./partner_screen
 import ./partners_screen

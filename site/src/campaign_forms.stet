@@ -1,7 +1,8 @@
 // The dialogs in which a coordinator describes a campaign.
 import editing { Draft }
+import router
 import widgets/dialog
-import ../../src/campaigns { CampaignDetails }
+import ../../src/campaigns { CampaignDetails, Shown }
 import ./layout { Field }
 
 pub view NewCampaignDialog(on.close) {
@@ -13,14 +14,36 @@ pub view NewCampaignDialog(on.close) {
       edits={edit @draft}
       key={1}
       on.submit={
-        _ = await Server.campaigns.start(form)
-        on.close()
+        id = await Server.campaigns.start(form)
+        router.push("/campaigns/{id}")
       }
     >
       <CampaignFields details={edit @draft}/>
       <footer>
         <button type="button" on.click={on.close()}>"Cancel"</button>
         <button class="primary">"Open for lending"</button>
+      </footer>
+    </form>
+  </dialog.Dialog>
+}
+
+pub view EditCampaignDialog(campaign: Shown, on.close) {
+  var draft = Draft.of(campaign.details)
+
+  <dialog.Dialog aria-label="Campaign's details" on.close={on.close()}>
+    <h2>"Campaign's details"</h2>
+    <form
+      edits={edit @draft}
+      key={campaign.id}
+      on.submit={
+        await Server.campaigns.update(campaign.id, form)
+        on.close()
+      }
+    >
+      <CampaignFields details={edit @draft}/>
+      <footer>
+        <button type="button" on.click={on.close()}>"Cancel"</button>
+        <button class="primary">"Save"</button>
       </footer>
     </form>
   </dialog.Dialog>

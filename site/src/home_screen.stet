@@ -47,17 +47,26 @@ view Campaigns(listed: List<ListedCampaign>, may_start: Bool) {
     </p>
   }
   <ul class="campaigns">
-    for campaign in listed { <CampaignCard campaign={campaign}/> }
+    for item in listed key item.campaign.id { <CampaignCard listed={item}/> }
   </ul>
   if @is_starting { <NewCampaignDialog on.close={@is_starting = false}/> }
 }
 
-view CampaignCard(campaign: ListedCampaign) {
+view CampaignCard(listed: ListedCampaign) {
+  live campaign = listed.campaign
+
   <li class="card campaign">
-    <Cover book={campaign.details}/>
+    <Cover book={@campaign.details}/>
     <div>
-      <h2>{campaign.details.title}</h2>
-      <p class="muted">"by {campaign.details.author}"</p>
+      <h2><a href="/campaigns/{@campaign.id}">{@campaign.details.title}</a></h2>
+      <p class="muted">"by {@campaign.details.author}"</p>
+      <p class="lent">
+        if listed.lenders == 0 {
+          "No copies lent yet"
+        } else {
+          "{listed.copies_lent.with_noun("copy", "copies")} from {listed.lenders.with_noun("partner", "partners")}"
+        }
+      </p>
     </div>
   </li>
 }

@@ -1,15 +1,15 @@
 // A partner's name, with the icon for its kind.
 import icons { Icon }
-import ../../share/words { PartnerKind }
+import ../../src/partners { Label }
 
-pub view PartnerLink(id: Str, name: Str, kind: PartnerKind) {
-  <a class="partner-link" href="/partners/{id}">
-    match kind {
+pub view PartnerLink(partner: Label) {
+  <a class="partner-link" href="/partners/{partner.id}">
+    match partner.kind {
       :library => <Icon name={icons.landmark}/>
       :school => <Icon name={icons.graduation_cap}/>
       :shop => <Icon name={icons.store}/>
       :other => <Icon name={icons.building}/>
     }
-    {name}
+    {partner.name}
   </a>
 }

@@ -4,7 +4,7 @@ import icons { Icon }
 import extra/data_table
 import ../../share/words { PartnerKind }
 import ../../src/account
-import ../../src/partners { Partner }
+import ../../src/partners { Label, Partner }
 import ./layout { Shell }
 import ./partner_forms { NewPartnerDialog }
 import ./partner_link { PartnerLink }
@@ -57,7 +57,7 @@ view Directory(everyone: List<Partner>) {
     <data_table.Table table={@table} label="Partners" empty="There are no partners yet.">
       view cell(row, field) {
         match field {
-          "name" => <PartnerLink id={row.id} name={row.name} kind={row.kind}/>
+          "name" => <PartnerLink partner={Label { id: row.id, name: row.name, kind: row.kind }}/>
           "kind" => "{row.kind.label}"
           else => "{@table.cell_text(row, field)}"
         }

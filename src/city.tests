@@ -1,0 +1,64 @@
+// A small city for scenes to play in. Cora coordinates, and one person speaks for each partner.
+import calls { Edit, ExportCall, Seen }
+import test_tabs { BrowserTab, css }
+import server/scenarios { TestClient }
+import ../share/copies { Copies, CopyCount }
+import ./account { joined, signed_in }
+import ./campaigns { Shown, book }
+import ./figures { Figures }
+import ./partners { add_partner }
+import ./seats { seat }
+
+pub data Lender { id: Text, person: TestClient }
+pub data City { cora: TestClient, campaign_id: Text, library: Lender, school: Lender, shop: Lender }
+
+pub fn new_lender(cora: TestClient, partner_name: Str, person_name: Str) -> Lender {
+  lender = Lender { id: add_partner(cora, partner_name), person: joined(person_name) }
+  seat(cora, lender.person, lender.id)
+  lender
+}
+
+// Its campaign has just opened for lending.
+pub fn new_city() -> City {
+  cora = signed_in("admin")
+  City {
+    campaign_id: cora.send(Server.campaigns.start(book("Kindred"))),
+    library: new_lender(cora, "Central Library", "ann"),
+    school: new_lender(cora, "Hill School", "bo"),
+    shop: new_lender(cora, "Bay Books", "cy"),
+    cora,
+  }
+}
+
+pub fn City.address(self) -> Text { "/campaigns/{@campaign_id}" }
+pub fn City.seen(self) -> Seen<Shown> { Seen.of(@cora.send(Server.campaigns.one(@campaign_id))) }
+
+pub fn City.figures(self, lender: Lender) -> Figures {
+  lender.person.send(Server.figures.tally(@campaign_id)).own else panic("they have a seat")
+}
+
+pub fn City.loan(
+  self,
+  lender: Lender,
+  regular: CopyCount,
+  large_print: CopyCount,
+) -> ExportCall<Copies> {
+  change = Edit.of(@figures(lender).lent, Copies { regular, large_print })
+  Server.figures.record_loan(@campaign_id, lender.id, change)
+}
+
+pub fn City.lend(self, lender: Lender, regular: CopyCount, large_print: CopyCount) {
+  _ = lender.person.send(@loan(lender, regular, large_print))
+}
+
+// That's 100 regular copies, and 10 in large print.
+pub fn City.lend_as_usual(self) {
+  @lend(@library, 50, 8)
+  @lend(@school, 30, 0)
+  @lend(@shop, 20, 2)
+}
+
+// Each row of the table that's showing, with bars between its cells.
+pub fn table_rows(tab: BrowserTab) -> List<Text> {
+  tab.texts(css("tbody td")).chunks(tab.count(css("thead th"))).map(cells => cells.join(" | "))
+}
