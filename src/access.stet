@@ -2,6 +2,8 @@
 // test the user themselves.
 import calls
 import server/backend { User }
+import server/private_rows
+import ../share/copies { Copies }
 import ./roles { Role }
 import ./state { Campaign, PartnerDetails, Request, State }
 
@@ -105,4 +107,15 @@ pub fn campaign_to_report_in(db: State, viewer: Viewer, id: Str, partner_id: Str
   }
 
   campaign(db, viewer, id)
+}
+
+// ## Counts
+
+// Returns none if the partner hasn't reported, or if the viewer may not see its count.
+pub fn held_by(db: State, viewer: Viewer, campaign_id: Str, partner_id: Str) -> Copies? {
+  claim if result is not none { viewer.is_coordinator or viewer.partner_id == partner_id }
+
+  if not viewer.is_coordinator and not viewer.speaks_for(partner_id) { return none }
+  stored = try db.counts.get((campaign_id, partner_id))
+  stored.read(private_rows.read_as(partner_id))?.held
 }

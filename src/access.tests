@@ -1,15 +1,13 @@
-import calls { Edit }
 import server/access_test { Customer }
-import server/scenarios { anonymous }
+import server/scenarios { TestClient, anonymous }
 import server/two_worlds
-import ../share/copies { Copies, no_copies }
 import ./account { joined, signed_in }
 import ./campaigns { book }
+import ./city { City, Lender, new_city }
 import ./main { play }
 import ./partners { PartnerDetails, add_partner }
 import ./people { invited }
 import ./seats { seat }
-import ./figures
 
 // This fails if a user can see or change what's another's, or use what's only for staff. It finds
 // each export by itself, so keep it when you replace the example. If the app is meant to share
@@ -47,6 +45,22 @@ test "only staff can tell what a member's email address is" with scenarios {
   })
 }
 
+test "until the count is closed, no other partner can tell what a count is" with scenarios {
+  set_time_limit(5m)
+  two_worlds.run(play, worlds => {
+    town = new_city()
+    town.lend_as_usual()
+    town.open_count()
+    town.report(town.school, 45, 0)
+    _ = worlds.secretly_either(
+      owner: town.library.person,
+      outsiders: [copy town.school.person, joined("mal"), anonymous()],
+      () => town.library.person.post_call(town.count(town.library, 20, 3)),
+      () => town.library.person.post_call(town.count(town.library, 70, 0)),
+    )
+  })
+}
+
 // List what a lower role may use after `except`, so that a route that's added later is refused too.
 const only_for_admins = """
   /_calls/people/* except /_calls/people/list /_calls/people/invite /_calls/people/withdraw
@@ -64,17 +78,28 @@ fn set_up_users(name: Str) -> Customer {
   seat(admin, user, partner_id)
   joined("new-{name}").send(Server.seats.ask(partner_id))
   joined("founder-{name}").send(Server.seats.propose(PartnerDetails { name: "{name} shop" }))
-  campaign_id = admin.send(Server.campaigns.start(book("Kindred")))
-  ten = Copies { regular: 10, large_print: 0 }
-  _ = user.send(Server.figures.record_loan(campaign_id, partner_id, Edit.of(no_copies, ten)))
+  add_campaigns(admin, Lender { id: partner_id, person: user })
   Customer {
     people: [user],
     staff: [copy admin, copy clerk],  // They may see every user's data.
     staff_only: [
       "/_calls/people/*", "/_calls/campaigns/start", "/_calls/campaigns/update",
-      "/_calls/campaigns/delete", "/_calls/partners/add", "/_calls/partners/remove",
+      "/_calls/campaigns/delete", "/_calls/stages/*", "/_calls/partners/add",
+      "/_calls/partners/remove",
     ],
     refused: [(signed_out, "/_calls/account/me"), (clerk, only_for_admins)],
     leavers: [(leaver, admin.new_call(Server.people.set_disabled(leaver_id, true)))],
+  }
+}
+
+// Leaves a campaign at each stage, with the lender in it.
+fn add_campaigns(admin: TestClient, lender: Lender) {
+  for stage in 0..2 {
+    campaign_id = admin.send(Server.campaigns.start(book("Kindred")))
+    town = City { cora: admin, campaign_id, library: lender, school: lender, shop: lender }
+    town.lend(lender, 10, 0)
+    if stage == 0 { continue }
+    town.open_count()
+    town.report(lender, 12, 0)
   }
 }

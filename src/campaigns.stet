@@ -56,7 +56,7 @@ export mutation delete(_: Staff, edit db: State, seen: Seen<Shown>) {
   id = seen.value.id
   saved = db.campaigns.get(id) else return
   seen.check_unchanged(Shown(id, saved))
-  if saved.stage is not :lending or db.loans.count_under(id) > 0 {
+  if saved.stage is not :lending or not db.taking_part(id).is_empty() {
     fail calls.invalid("Partners have taken part in this campaign, so it can't be deleted.")
   }
 

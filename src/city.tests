@@ -1,6 +1,7 @@
 // A small city for scenes to play in. Cora coordinates, and one person speaks for each partner.
 import calls { Edit, ExportCall, Seen }
 import test_tabs { BrowserTab, css }
+import time
 import server/scenarios { TestClient }
 import ../share/copies { Copies, CopyCount }
 import ./account { joined, signed_in }
@@ -8,6 +9,10 @@ import ./campaigns { Shown, book }
 import ./figures { Figures }
 import ./partners { add_partner }
 import ./seats { seat }
+import ./stages
+
+// Scenes start on the morning of March 1.
+pub const deadline = time.parse("2027-03-02T09:00:00Z") else panic("that's a time")
 
 pub data Lender { id: Text, person: TestClient }
 pub data City { cora: TestClient, campaign_id: Text, library: Lender, school: Lender, shop: Lender }
@@ -56,6 +61,22 @@ pub fn City.lend_as_usual(self) {
   @lend(@library, 50, 8)
   @lend(@school, 30, 0)
   @lend(@shop, 20, 2)
+}
+
+pub fn City.open_count(self) { @cora.send(Server.stages.open_count(@seen(), deadline)) }
+
+pub fn City.count(
+  self,
+  lender: Lender,
+  regular: CopyCount,
+  large_print: CopyCount,
+) -> ExportCall<Copies?> {
+  change = Edit.of(@figures(lender).held, some(Copies { regular, large_print }))
+  Server.figures.record_count(@campaign_id, lender.id, change)
+}
+
+pub fn City.report(self, lender: Lender, regular: CopyCount, large_print: CopyCount) {
+  _ = lender.person.send(@count(lender, regular, large_print))
 }
 
 // Each row of the table that's showing, with bars between its cells.

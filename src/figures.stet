@@ -1,27 +1,40 @@
 // What each partner reports for a campaign.
 import calls { Edit }
-import server/backend { User }
+import server/backend { Now, User }
+import server/private_rows { Private }
 import ../share/copies { Copies, no_copies }
-import ./access
+import ./access { Viewer }
 import ./partners { Label }
-import ./state { Loan, State }
+import ./state { Count, Loan, State }
 
-pub data Figures { partner: Label, lent: Copies }
+// `held` is none if the partner hasn't counted, or if its count is hidden from the user.
+pub data Figures { partner: Label, lent: Copies, held: Copies?, has_lent: Bool, has_counted: Bool }
 
 // `own` is for the user's partner, even if that has reported nothing and so isn't in `partners`.
-pub data Tally { partners: List<Figures>, own: Figures? }
+pub data Tally { partners: List<Figures>, own: Figures?, is_overdue: Bool }
 
-export query tally(user: User, db: State, campaign_id: Text) -> Tally {
+export query tally(user: User, db: State, now: Now, campaign_id: Text) -> Tally {
   viewer = access.viewer(db, user)
-  _ = access.campaign(db, viewer, campaign_id)
+  campaign = access.campaign(db, viewer, campaign_id)
   Tally {
-    partners: db.taking_part(campaign_id).map(id => figures_of(db, viewer, campaign_id, id)),
+    partners: all_figures(db, viewer, campaign_id),
     own: viewer.partner_id.map(id => figures_of(db, viewer, campaign_id, id)),
+    is_overdue: campaign.stage is :counting(deadline) and now > deadline,
   }
 }
 
-fn figures_of(db: State, viewer: access.Viewer, campaign_id: Str, partner_id: Str) -> Figures {
-  Figures { partner: Label(db, viewer, partner_id), lent: db.lent_by(campaign_id, partner_id) }
+pub fn all_figures(db: State, viewer: Viewer, campaign_id: Str) -> List<Figures> {
+  db.taking_part(campaign_id).map(id => figures_of(db, viewer, campaign_id, id))
+}
+
+fn figures_of(db: State, viewer: Viewer, campaign_id: Str, partner_id: Str) -> Figures {
+  Figures {
+    partner: Label(db, viewer, partner_id),
+    lent: db.lent_by(campaign_id, partner_id),
+    held: access.held_by(db, viewer, campaign_id, partner_id),
+    has_lent: db.loans.has((campaign_id, partner_id)),
+    has_counted: db.counts.has((campaign_id, partner_id)),
+  }
 }
 
 // This takes the whole loan, and not an addition to it.
@@ -45,4 +58,25 @@ export mutation record_loan(
   }
 
   lent
+}
+
+// A partner that lent nothing may report too, since copies end up anywhere.
+export mutation record_count(
+  user: User,
+  edit db: State,
+  campaign_id: Text,
+  partner_id: Text,
+  change: Edit<Copies?>,
+) -> Copies? {
+  viewer = access.viewer(db, user)
+  match access.campaign_to_report_in(db, viewer, campaign_id, partner_id).stage {
+    :lending => fail calls.invalid("The count isn't open yet.")
+    :closed => fail calls.invalid("The count has been closed, so it can't be changed.")
+    :counting(_) => {}
+  }
+
+  held = change.over(access.held_by(db, viewer, campaign_id, partner_id))
+    else fail calls.invalid("Enter how many you hold of each edition, even if it's 0.")
+  db.counts.put((campaign_id, partner_id), Private(partner_id, Count { held }))
+  held
 }

@@ -2,7 +2,7 @@
 // after it, and `State.rules` gives each its name.
 import server/saved_state { Tx }
 import ./roles { Role }
-import ./state { State }
+import ./state { Stage, State }
 
 fn is_by_coordinator(tx: Tx) -> Bool { tx.role >= Role.coordinator.rank() }
 
@@ -49,4 +49,29 @@ pub fn own_loans(before: State, after: State, tx: Tx) -> Bool {
     (campaign_id, partner_id) = key
     is_by_partner(before, tx, partner_id) and before.stage_of(campaign_id) is some(:lending)
   })
+}
+
+pub fn own_counts(before: State, after: State, tx: Tx) -> Bool {
+  after.counts.all_changes(before.counts, (key, _, count) => {
+    (campaign_id, partner_id) = key
+    is_by_partner(before, tx, partner_id)
+      and count?.owner == partner_id
+      and before.stage_of(campaign_id) is some(:counting(_))
+  })
+}
+
+pub fn stages_are_in_order(before: State, after: State, tx: Tx) -> Bool {
+  after.campaigns.all_changes(before.campaigns, (_, old_campaign, new_campaign) => {
+    (from, to) = (old_campaign?.stage, new_campaign?.stage)
+    from == to or may_step(from, to, tx.now)
+  })
+}
+
+// A stage is none before the campaign is started, and after it's deleted.
+table may_step(from: Stage?, to: Stage?, now: Moment) -> Bool {
+  none               | some(:lending)                  | _ => true
+  some(:lending)     | none                            | _ => true
+  some(_)            | some(:counting(deadline))       | _ => deadline > now
+  some(:counting(_)) | some(:lending) or some(:closed) | _ => true
+  _                  | _                               | _ => false
 }

@@ -1,8 +1,11 @@
 // These tests break each rule on purpose. The mutations never do, so nothing else would notice if a
 // rule were weakened or removed.
+import server/private_rows { Private }
 import server/saved_state
 import ../share/copies { Copies }
-import ./state { Loan, Campaign, CampaignDetails, Partner, PartnerDetails, Request, Seat, Stage }
+import ./state {
+  Count, Loan, Campaign, CampaignDetails, Partner, PartnerDetails, Request, Seat, Stage,
+}
 
 const now = Moment.epoch() + 1000h
 
@@ -86,4 +89,31 @@ test "a partner records only its own loan, while lending is open" {
 
   expect refusal(city(:counting(now)), "ann", db => db.loans.put(library_key, Loan { lent: ten }))
     == rule
+}
+
+fn report(edit db: State, owner: Str, held: Copies) {
+  db.counts.put(library_key, Private(owner, Count { held }))
+}
+
+test "a partner reports only its own count, while the count is open" {
+  (rule, counting) =
+    ("a partner reports only its own count, while the count is open", city(:counting(now)))
+  expect refusal(counting, "ann", db => report(edit db, "library", ten)) == ""
+  expect refusal(counting, each("bo", "cora", "di"), db => report(edit db, "library", ten)) == rule
+  expect refusal(counting, "ann", db => report(edit db, "shop", ten)) == rule
+  expect refusal(city(:lending), "ann", db => report(edit db, "library", ten)) == rule
+  expect refusal(city(:closed), "ann", db => report(edit db, "library", ten)) == rule
+}
+
+fn step(from: Stage, to: Stage) -> Text {
+  refusal(city(from), "cora", db => db.campaigns.put("read", campaign_at(to)))
+}
+
+test "a campaign moves one stage at a time" {
+  rule = "a campaign moves one stage at a time"
+  expect step(:lending, :counting(now + 1h)) == "" and step(:counting(now), :lending) == ""
+  expect step(:lending, :counting(now)) == rule
+  expect step(:lending, :closed) == rule and step(:closed, :lending) == rule
+  expect refusal(State {}, "cora", db => db.campaigns.put("read", campaign_at(:closed))) == rule
+  expect refusal(city(:closed), "cora", db => db.campaigns.remove("read")) == rule
 }

@@ -2,6 +2,7 @@
 // the reply is sent. rules.stet says how they may change.
 import unicode
 import server/members
+import server/private_rows { Private }
 import server/saved_state
 import server/store
 import ../share/copies { Copies, no_copies }
@@ -69,6 +70,9 @@ pub data Campaign { details: CampaignDetails, stage: Stage = :lending, revision:
 // A partner that lends nothing has no Loan.
 pub data Loan { lent: Copies }
 
+// How many copies a partner says that it's holding, whoever lent them.
+pub data Count { held: Copies }
+
 // ## The tables
 
 pub type State {
@@ -83,6 +87,7 @@ pub type State {
 
   // By campaign and partner.
   pub loans: store.Table<(Text, Text), Loan> = store.Table(),
+  pub counts: store.Table<(Text, Text), Private<Count>> = store.Table(),  // owned by the partner
 }
 
 pub State is store.Tables
@@ -102,7 +107,8 @@ pub fn State.lent_by(self, campaign_id: Str, partner_id: Str) -> Copies {
 
 // The ids of the partners that have reported anything, in the order that they were added.
 pub fn State.taking_part(self, campaign_id: Str) -> List<Text> {
-  @loans.all().under(campaign_id).map(row => row.key().1)
+  keys = @loans.all().under(campaign_id).keys() + @counts.all().under(campaign_id).keys()
+  Set.of(keys.map(key => key.1)).keys().sorted()
 }
 
 pub const database = saved_state.Database<State>.new()
@@ -126,7 +132,8 @@ pub State is saved_state.Stored {
   // nothing is saved. Those with `proved require` are also proved of every mutation.
   fn rules(before: State, after: State, edit tx: saved_state.Tx) {
     // A new table won't compile until it's listed here, as a reminder to give it a rule.
-    State { names: _, campaigns: _, partners: _, seats: _, requests: _, loans: _ } = after
+    State { names: _, campaigns: _, partners: _, seats: _, requests: _, loans: _, counts: _ } =
+      after
 
     kept_names = tx.keeps_rule(
       "only a coordinator sets someone else's name",
@@ -163,5 +170,17 @@ pub State is saved_state.Stored {
       rules.own_loans(before, after, tx),
     )
     proved require kept_loans
+
+    kept_counts = tx.keeps_rule(
+      "a partner reports only its own count, while the count is open",
+      rules.own_counts(before, after, tx),
+    )
+    proved require kept_counts
+
+    kept_stages = tx.keeps_rule(
+      "a campaign moves one stage at a time",
+      rules.stages_are_in_order(before, after, tx),
+    )
+    proved require kept_stages
   }
 }

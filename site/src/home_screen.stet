@@ -8,6 +8,7 @@ import ./campaign_forms { NewCampaignDialog }
 import ./cover { Cover }
 import ./join_partner { JoinPartner }
 import ./layout { Shell }
+import ./stage { StageBadge }
 
 view HomeScreen() at "/" in Shell {
   live me = await Server.account.me()
@@ -58,6 +59,7 @@ view CampaignCard(listed: ListedCampaign) {
   <li class="card campaign">
     <Cover book={@campaign.details}/>
     <div>
+      <StageBadge stage={@campaign.stage}/>
       <h2><a href="/campaigns/{@campaign.id}">{@campaign.details.title}</a></h2>
       <p class="muted">"by {@campaign.details.author}"</p>
       <p class="lent">

@@ -1,13 +1,34 @@
 // A campaign's first tab: what the user has to do, and what everyone has reported.
+import locale
 import ../../share/copies { Edition }
 import ../../src/campaigns { Shown }
 import ../../src/figures { Tally }
+import ./count_controls { CountProgressCard, OpenCountCard }
 import ./figures_table { FiguresTable }
-import ./own_figures { LoanCard }
+import ./own_figures { CountCard, LoanCard }
 
-pub view Overview(campaign: Shown, tally: Tally) {
+pub view Overview(campaign: Shown, tally: Tally, is_coordinator: Bool) {
+  if campaign.stage is :counting(deadline) {
+    <p class="alert" class.warning={tally.is_overdue}>
+      if tally.is_overdue {
+        "Counts were due by {locale.date_time(deadline)}. The count may now be closed without those that are missing."
+      } else {
+        "Counts are due by {locale.date_time(deadline)}. Until the count is closed, only coordinators see another partner's."
+      }
+    </p>
+  }
   <div class="tasks">
-    if tally.own is some(own) { <LoanCard campaign_id={campaign.id} own={own}/> }
+    match campaign.stage {
+      :lending => {
+        if tally.own is some(own) { <LoanCard campaign_id={campaign.id} own={own}/> }
+        if is_coordinator { <OpenCountCard campaign={campaign}/> }
+      }
+      :counting(_) => {
+        if tally.own is some(own) { <CountCard campaign_id={campaign.id} own={own}/> }
+        if is_coordinator { <CountProgressCard campaign={campaign} tally={tally}/> }
+      }
+      :closed => {}
+    }
   </div>
   <dl class="stats">
     for edition in Edition.all {
@@ -18,5 +39,9 @@ pub view Overview(campaign: Shown, tally: Tally) {
     }
     <div><dt>"Partners taking part"</dt><dd>{tally.partners.size}</dd></div>
   </dl>
-  <FiguresTable partners={tally.partners}/>
+  <FiguresTable
+    partners={tally.partners}
+    shows_held={is_coordinator and campaign.stage is not :lending}
+    shows_progress={campaign.stage is :counting(_)}
+  />
 }

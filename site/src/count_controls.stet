@@ -1,0 +1,83 @@
+// The card from which a coordinator opens the count and follows it.
+import calls
+import locale
+import widgets/dialog
+import ../../src/campaigns { Shown }
+import ../../src/figures { Tally }
+import ../../src/stages
+import ./layout { Field }
+
+pub view OpenCountCard(campaign: Shown) {
+  live decision = calls.deciding_on(campaign)
+
+  <form class="card task" on.submit={await Server.stages.open_count(@decision.seen, form)}>
+    <hgroup>
+      <h2>"When the read is over"</h2>
+      <p>"Opening the count fixes the loans, and asks each partner how many copies it holds."</p>
+    </hgroup>
+    <Field label="Counts are due by" name="deadline" type="datetime-local" required/>
+    <footer><button>"Open the count"</button></footer>
+  </form>
+}
+
+pub view CountProgressCard(campaign: Shown, tally: Tally) {
+  live decision = calls.deciding_on(campaign)
+  live lenders = tally.partners.count(row => row.has_lent)
+  live silent =
+    tally.partners.filter(row => not row.has_counted).map(row => row.partner.name).sorted()
+  var is_moving = false
+
+  fn reopen_lending() {
+    is_sure = await dialog.confirm(
+      "Reopen lending?",
+      detail: "Partners can then correct their loans. The counts so far are kept for when you open the count again.",
+      accept: "Reopen",
+    )
+    if is_sure { await Server.stages.reopen_lending(@decision.seen) }
+  }
+
+  <div class="card task">
+    <hgroup>
+      <h2>
+        "{@lenders - @silent.size} of {@lenders.with_noun("lender has", "lenders have")} counted"
+      </h2>
+      if not @silent.is_empty() { <p>"Waiting for {locale.list(@silent)}."</p> }
+    </hgroup>
+    <progress
+      aria-label="Lenders that have counted"
+      value={@lenders - @silent.size}
+      max={@lenders}
+    ></progress>
+    <footer>
+      <button class="ghost" on.click={@is_moving = true}>"Move the deadline"</button>
+      <button class="ghost" on.click={await reopen_lending()}>"Reopen lending"</button>
+    </footer>
+  </div>
+  if @is_moving {
+    <DeadlineDialog
+      title="Move the deadline"
+      accept="Move it"
+      on.choose={await Server.stages.open_count(@decision.seen, value)}
+      on.close={@is_moving = false}
+    />
+  }
+}
+
+pub view DeadlineDialog(title: Str, accept: Str, children: view(), on.choose: Moment, on.close) {
+  fn choose(deadline: Moment) {
+    await on.choose(deadline)
+    on.close()
+  }
+
+  <dialog.Dialog aria-label={title} on.close={on.close()}>
+    <h2>{title}</h2>
+    <form on.submit={await choose(form)}>
+      children()
+      <Field label="Counts are due by" name="deadline" type="datetime-local" required autofocus/>
+      <footer>
+        <button type="button" on.click={on.close()}>"Cancel"</button>
+        <button class="primary">{accept}</button>
+      </footer>
+    </form>
+  </dialog.Dialog>
+}

@@ -1,0 +1,47 @@
+// A coordinator moves a campaign from stage to stage.
+import calls { Seen }
+import server/backend { Staff, Tx }
+import ./access
+import ./campaigns { Shown }
+import ./state { Campaign, Stage, State }
+
+// Ends the lending. If the count is already open, this moves its deadline.
+export mutation open_count(
+  _: Staff,
+  edit db: State,
+  edit tx: Tx,
+  seen: Seen<Shown>,
+  deadline: Moment,
+) {
+  campaign = as_seen(db, seen)
+  if campaign.stage is :closed { fail calls.invalid("The count has been closed.") }
+  if db.loans.count_under(seen.value.id) == 0 {
+    fail calls.invalid("Nobody has lent any copies, so there's nothing to count.")
+  }
+
+  check_deadline(deadline, tx.now)
+  db.campaigns.put(seen.value.id, moved(campaign, :counting(deadline)))
+}
+
+// This lets a partner correct its loan. The counts that have come in are kept.
+export mutation reopen_lending(_: Staff, edit db: State, seen: Seen<Shown>) {
+  campaign = as_seen(db, seen)
+  if campaign.stage is not :counting(_) { fail calls.invalid("The count isn't open.") }
+  db.campaigns.put(seen.value.id, moved(campaign, :lending))
+}
+
+fn as_seen(db: State, seen: Seen<Shown>) -> Campaign {
+  campaign = db.campaigns.get(seen.value.id) else fail access.no_such_campaign()
+  seen.check_unchanged(Shown(seen.value.id, campaign))
+  campaign
+}
+
+fn moved(campaign: Campaign, stage: Stage) -> Campaign {
+  Campaign { ..campaign, stage, revision: campaign.revision + 1 }
+}
+
+fn check_deadline(deadline: Moment, now: Moment) {
+  if deadline <= now {
+    fail calls.invalid("Choose a time that hasn't passed.", field: "deadline")
+  }
+}
