@@ -32,6 +32,9 @@ h1, h2, h3 { overflow-wrap: anywhere }
 
 /* One campaign */
 .campaign-head { display: flex; align-items: start; gap: 1.5rem }
+.campaign-tab { --gap: 1.5rem }
+.settled { display: grid; grid-template-columns: minmax(0, 1fr); gap: 1rem }
+tr:has(.own) { --row-background: var(--selected) }
 .tasks { display: grid; grid-template-columns: repeat(auto-fit, minmax(min(22rem, 100%), 1fr)); gap: 1rem }
 .tasks:empty { display: none }
 .task { display: flex; flex-direction: column; gap: 1rem; max-width: none }

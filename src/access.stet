@@ -5,6 +5,7 @@ import server/backend { User }
 import server/private_rows
 import ../share/copies { Copies }
 import ./roles { Role }
+import ./settlement { Entry, Settlement }
 import ./state { Campaign, PartnerDetails, Request, State }
 
 // A coordinator, or someone who speaks for a partner. Only this module can make one, so an export
@@ -118,4 +119,24 @@ pub fn held_by(db: State, viewer: Viewer, campaign_id: Str, partner_id: Str) -> 
   if not viewer.is_coordinator and not viewer.speaks_for(partner_id) { return none }
   stored = try db.counts.get((campaign_id, partner_id))
   stored.read(private_rows.read_as(partner_id))?.held
+}
+
+// ## Settlements
+
+pub fn settlement(db: State, _viewer: Viewer, campaign_id: Str) -> Settlement? {
+  db.settlements.get(campaign_id)
+}
+
+// What closing the count now would save. It gives every count away, so it's only for coordinators.
+pub fn preview(db: State, viewer: Viewer, campaign_id: Str) -> Settlement? {
+  claim if result is not none { viewer.is_coordinator }
+
+  if not viewer.is_coordinator or db.stage_of(campaign_id) is not some(:counting(_)) { return none }
+  entries = db.taking_part(campaign_id).map(partner_id => Entry {
+    partner_id,
+    lent: db.lent_by(campaign_id, partner_id),
+    held: held_by(db, viewer, campaign_id, partner_id),
+  })
+
+  Settlement(entries)
 }

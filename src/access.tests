@@ -20,6 +20,7 @@ test "each route keeps users apart" with scenarios {
     :shared("/_calls/campaigns/list"),
     :shared("/_calls/campaigns/one"),
     :shared("/_calls/figures/tally"),
+    :shared("/_calls/statements/statement"),
     :shared("/_calls/partners/list"),
     :shared("/_calls/partners/one"),
     :shared("/_calls/seats/application"),
@@ -94,12 +95,13 @@ fn set_up_users(name: Str) -> Customer {
 
 // Leaves a campaign at each stage, with the lender in it.
 fn add_campaigns(admin: TestClient, lender: Lender) {
-  for stage in 0..2 {
+  for stage in 0..3 {
     campaign_id = admin.send(Server.campaigns.start(book("Kindred")))
     town = City { cora: admin, campaign_id, library: lender, school: lender, shop: lender }
     town.lend(lender, 10, 0)
     if stage == 0 { continue }
     town.open_count()
     town.report(lender, 12, 0)
+    if stage == 2 { admin.send(town.closing()) }
   }
 }

@@ -9,7 +9,7 @@ import ./campaigns { Shown, book }
 import ./figures { Figures }
 import ./partners { add_partner }
 import ./seats { seat }
-import ./stages
+import ./stages { Closing }
 
 // Scenes start on the morning of March 1.
 pub const deadline = time.parse("2027-03-02T09:00:00Z") else panic("that's a time")
@@ -79,7 +79,30 @@ pub fn City.report(self, lender: Lender, regular: CopyCount, large_print: CopyCo
   _ = lender.person.send(@count(lender, regular, large_print))
 }
 
-// Each row of the table that's showing, with bars between its cells.
-pub fn table_rows(tab: BrowserTab) -> List<Text> {
-  tab.texts(css("tbody td")).chunks(tab.count(css("thead th"))).map(cells => cells.join(" | "))
+pub fn City.closing(self) -> ExportCall<()> {
+  figures = @cora.send(Server.figures.tally(@campaign_id)).partners
+  Server.stages.close_count(Seen.of(Closing { campaign: @seen().value, figures }))
+}
+
+// Eleven regular copies are missing, and there are two extra in large print.
+pub fn counted_city() -> City {
+  town = new_city()
+  town.lend_as_usual()
+  town.open_count()
+  town.report(town.library, 20, 3)
+  town.report(town.school, 45, 7)
+  town.report(town.shop, 24, 2)
+  town
+}
+
+pub fn settled_city() -> City {
+  town = counted_city()
+  town.cora.send(town.closing())
+  town
+}
+
+// Each row of the table that's in `within`, with bars between its cells.
+pub fn table_rows(tab: BrowserTab, within: Str = "main") -> List<Text> {
+  cells = tab.texts(css("{within} tbody td"))
+  cells.chunks(tab.count(css("{within} thead th"))).map(row => row.join(" | "))
 }

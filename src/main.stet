@@ -17,8 +17,8 @@ import ./people
 import ./routes
 import ./state { database }
 
-// Only access.held_by can look inside a saved count.
-claim never uses private_rows.read_as except [access.held_by]
+// Only access.held_by, and the rules, can look inside a saved count.
+claim never uses private_rows.read_as except [access.held_by, state.State.rules]
 
 fn main() {
   system.private_file_modes()  // so that this machine's other users can't read what it saves

@@ -1,7 +1,10 @@
 // How saved rows may change. Each function judges one change, from the State before it to the State
 // after it, and `State.rules` gives each its name.
+import server/private_rows
 import server/saved_state { Tx }
+import ../share/copies { Copies }
 import ./roles { Role }
+import ./settlement { Entry, Settlement }
 import ./state { Stage, State }
 
 fn is_by_coordinator(tx: Tx) -> Bool { tx.role >= Role.coordinator.rank() }
@@ -74,4 +77,42 @@ table may_step(from: Stage?, to: Stage?, now: Moment) -> Bool {
   some(_)            | some(:counting(deadline))       | _ => deadline > now
   some(:counting(_)) | some(:lending) or some(:closed) | _ => true
   _                  | _                               | _ => false
+}
+
+pub fn closing_settles(before: State, after: State) -> Bool {
+  after.campaigns.all_changes(before.campaigns, (id, old_campaign, new_campaign) => {
+    is_closed = new_campaign?.stage is some(:closed)
+    is_closed == (old_campaign?.stage is some(:closed)) or is_closed == after.settlements.has(id)
+  })
+    and after.settlements.all_changes(before.settlements, (id, _, settled) => {
+      is_closed = after.stage_of(id) is some(:closed)
+      is_closed == (settled is not none) and is_closed != (before.stage_of(id) is some(:closed))
+    })
+}
+
+// This reads the figures for itself, so it would notice if the code that closes left any out.
+pub fn settlements_follow_figures(before: State, after: State) -> Bool {
+  after.settlements.all_changes(before.settlements, (id, _, settled) => {
+    if settled is none { return true }
+    entries = after.taking_part(id).map(partner_id => Entry {
+      partner_id,
+      lent: after.lent_by(id, partner_id),
+      held: held_by(after, id, partner_id),
+    })
+
+    settled == Settlement(entries)
+  })
+}
+
+fn held_by(db: State, campaign_id: Str, partner_id: Str) -> Copies? {
+  stored = try db.counts.get((campaign_id, partner_id))
+  stored.read(private_rows.read_as(stored.owner))?.held
+}
+
+pub fn lenders_are_waited_for(before: State, after: State, tx: Tx) -> Bool {
+  after.settlements.all_changes(before.settlements, (id, _, settled) => {
+    settled is none
+      or (before.stage_of(id) is some(:counting(deadline)) and tx.now > deadline)
+      or after.loans.all().under(id).keys().all(key => after.counts.has(key))
+  })
 }

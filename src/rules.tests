@@ -3,6 +3,7 @@
 import server/private_rows { Private }
 import server/saved_state
 import ../share/copies { Copies }
+import ./settlement { Entry, Settlement }
 import ./state {
   Count, Loan, Campaign, CampaignDetails, Partner, PartnerDetails, Request, Seat, Stage,
 }
@@ -116,4 +117,47 @@ test "a campaign moves one stage at a time" {
   expect step(:lending, :closed) == rule and step(:closed, :lending) == rule
   expect refusal(State {}, "cora", db => db.campaigns.put("read", campaign_at(:closed))) == rule
   expect refusal(city(:closed), "cora", db => db.campaigns.remove("read")) == rule
+}
+
+// The library has lent ten copies, and has counted `held`.
+fn city_to_close(deadline: Moment, held: Copies?) -> State {
+  var sample = city(:counting(deadline))
+  sample.loans.put(library_key, Loan { lent: ten })
+  if held is some(copies) { report(edit sample, "library", copies) }
+  sample
+}
+
+fn settled_with(held: Copies?) -> Settlement {
+  Settlement([Entry { partner_id: "library", lent: ten, held }])
+}
+
+fn close(edit db: State, held: Copies?) {
+  db.campaigns.put("read", campaign_at(:closed))
+  db.settlements.put("read", settled_with(held))
+}
+
+test "a campaign is settled just when it's closed, and a settlement is never edited" {
+  rule = "a campaign is settled just when it's closed, and a settlement is never edited"
+  counted = city_to_close(now, ten)
+  expect refusal(counted, "cora", db => close(edit db, ten)) == ""
+  expect refusal(counted, "cora", db => db.campaigns.put("read", campaign_at(:closed))) == rule
+  expect refusal(counted, "cora", db => db.settlements.put("read", settled_with(ten))) == rule
+
+  var closed = copy counted
+  close(edit closed, ten)
+  expect refusal(closed, "cora", db => db.settlements.put("read", settled_with(none))) == rule
+  expect refusal(closed, "cora", db => db.settlements.remove("read")) == rule
+}
+
+test "a settlement is worked out from the partners' own figures" {
+  expect refusal(city_to_close(now, ten), "cora", db => close(edit db, Copies {
+    ..ten,
+    regular: 9,
+  })) == "a settlement is worked out from the partners' own figures"
+}
+
+test "the count isn't closed early while a lender has yet to report" {
+  expect refusal(city_to_close(now - 1s, none), "cora", db => close(edit db, none)) == ""
+  expect refusal(city_to_close(now, none), "cora", db => close(edit db, none))
+    == "the count isn't closed early while a lender has yet to report"
 }

@@ -1,8 +1,9 @@
 // A coordinator moves a campaign from stage to stage.
 import calls { Seen }
-import server/backend { Staff, Tx }
+import server/backend { Staff, Tx, User }
 import ./access
 import ./campaigns { Shown }
+import ./figures { Figures }
 import ./state { Campaign, Stage, State }
 
 // Ends the lending. If the count is already open, this moves its deadline.
@@ -28,6 +29,42 @@ export mutation reopen_lending(_: Staff, edit db: State, seen: Seen<Shown>) {
   campaign = as_seen(db, seen)
   if campaign.stage is not :counting(_) { fail calls.invalid("The count isn't open.") }
   db.campaigns.put(seen.value.id, moved(campaign, :lending))
+}
+
+// Everything that a coordinator's decision to close rests on.
+pub data Closing { campaign: Shown, figures: List<Figures> }
+
+export mutation close_count(staff: Staff, edit db: State, edit tx: Tx, seen: Seen<Closing>) {
+  (id, viewer) = (seen.value.campaign.id, access.viewer(db, User.of_staff(staff)))
+  campaign = access.campaign(db, viewer, id)
+  seen.check_unchanged(Closing {
+    campaign: Shown(id, campaign),
+    figures: figures.all_figures(db, viewer, id),
+  })
+
+  :counting(deadline) = campaign.stage else fail calls.invalid("The count isn't open.")
+  settled = access.preview(db, viewer, id) else panic("a coordinator can preview an open count")
+  if not settled.uncounted.is_empty() and tx.now <= deadline {
+    fail calls.invalid("Some lenders haven't counted yet, and they have until the deadline.")
+  }
+
+  db.settlements.put(id, settled)
+  db.campaigns.put(id, moved(campaign, :closed))
+}
+
+// This lets a partner correct its count. The settlement is thrown away.
+export mutation reopen_count(
+  _: Staff,
+  edit db: State,
+  edit tx: Tx,
+  seen: Seen<Shown>,
+  deadline: Moment,
+) {
+  campaign = as_seen(db, seen)
+  if campaign.stage is not :closed { fail calls.invalid("The count hasn't been closed.") }
+  check_deadline(deadline, tx.now)
+  db.settlements.remove(seen.value.id)
+  db.campaigns.put(seen.value.id, moved(campaign, :counting(deadline)))
 }
 
 fn as_seen(db: State, seen: Seen<Shown>) -> Campaign {

@@ -9,6 +9,7 @@ import ../share/copies { Copies, no_copies }
 import ../share/words { PartnerKind }
 import ./roles { Role }
 import ./rules
+import ./settlement { Settlement }
 
 // A form shows the message that follows each `where`.
 pub type UserName = Text
@@ -88,6 +89,9 @@ pub type State {
   // By campaign and partner.
   pub loans: store.Table<(Text, Text), Loan> = store.Table(),
   pub counts: store.Table<(Text, Text), Private<Count>> = store.Table(),  // owned by the partner
+
+  // By campaign. Closing the count saves one, which is how the counts become public.
+  pub settlements: store.Table<Text, Settlement> = store.Table(),
 }
 
 pub State is store.Tables
@@ -132,8 +136,16 @@ pub State is saved_state.Stored {
   // nothing is saved. Those with `proved require` are also proved of every mutation.
   fn rules(before: State, after: State, edit tx: saved_state.Tx) {
     // A new table won't compile until it's listed here, as a reminder to give it a rule.
-    State { names: _, campaigns: _, partners: _, seats: _, requests: _, loans: _, counts: _ } =
-      after
+    State {
+      names: _,
+      campaigns: _,
+      partners: _,
+      seats: _,
+      requests: _,
+      loans: _,
+      counts: _,
+      settlements: _,
+    } = after
 
     kept_names = tx.keeps_rule(
       "only a coordinator sets someone else's name",
@@ -182,5 +194,20 @@ pub State is saved_state.Stored {
       rules.stages_are_in_order(before, after, tx),
     )
     proved require kept_stages
+
+    kept_settled = tx.keeps_rule(
+      "a campaign is settled just when it's closed, and a settlement is never edited",
+      rules.closing_settles(before, after),
+    )
+    proved require kept_settled
+
+    tx.guard_rule(
+      "a settlement is worked out from the partners' own figures",
+      rules.settlements_follow_figures(before, after),
+    )
+    tx.guard_rule(
+      "the count isn't closed early while a lender has yet to report",
+      rules.lenders_are_waited_for(before, after, tx),
+    )
   }
 }

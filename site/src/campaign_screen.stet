@@ -1,29 +1,66 @@
 // One campaign, from lending to the last handover.
+import widgets/tabs
 import ../../src/account
-import ../../src/campaigns
+import ../../src/campaigns { Shown }
 import ../../src/figures
+import ../../src/statements
 import ./coordinating { CampaignMenu }
 import ./cover { Cover }
 import ./layout { Shell }
 import ./overview { Overview }
+import ./settlement_tab { SettlementTab }
 import ./stage { StageSteps }
 
-view CampaignScreen(id: Text) at "/campaigns/{id}" in Shell {
+table Tab    | label: Str {
+  overview   | "Overview"
+  settlement | "Settlement"
+}
+
+view CampaignScreen(id: Text, edit tab: Tab = :overview) at "/campaigns/{id}" in Shell {
   live me = await Server.account.me()
   live campaign = await Server.campaigns.one(id)
   live tally = await Server.figures.tally(id)
+  live statement = await Server.statements.statement(id)
+  live offered = Tab.all.filter(it => it is not :settlement or @statement is not none)
+
+  // A tab can go while it's open, as when the count is reopened.
+  live open_tab: Tab = if @offered.has(@tab) { @tab } else { :overview }
 
   <title>{@campaign.details.title}</title>
+  <Heading campaign={@campaign} is_coordinator={@me.is_coordinator}/>
+  <tabs.Tabs
+    id="parts"
+    aria-label="Parts of the campaign"
+    items={@offered}
+    selected={@open_tab}
+    on.select={@tab = value}
+  >
+    view label(item) { "{item.label}" }
+  </tabs.Tabs>
+  <tabs.Panel id="parts" class="stack campaign-tab">
+    match @open_tab {
+      :overview => <Overview
+        campaign={@campaign}
+        tally={@tally}
+        is_coordinator={@me.is_coordinator}
+      />
+      :settlement => if @statement is some(shown) {
+        <SettlementTab statement={shown} is_preview={@campaign.stage is not :closed}/>
+      }
+    }
+  </tabs.Panel>
+}
+
+view Heading(campaign: Shown, is_coordinator: Bool) {
   <div class="campaign-head">
-    <Cover book={@campaign.details}/>
+    <Cover book={campaign.details}/>
     <div class="stack">
       <hgroup>
-        <h1>{@campaign.details.title}</h1>
-        <p>"by {@campaign.details.author}"</p>
+        <h1>{campaign.details.title}</h1>
+        <p>"by {campaign.details.author}"</p>
       </hgroup>
-      <StageSteps stage={@campaign.stage}/>
+      <StageSteps stage={campaign.stage}/>
     </div>
-    if @me.is_coordinator { <CampaignMenu campaign={@campaign}/> }
+    if is_coordinator { <CampaignMenu campaign={campaign}/> }
   </div>
-  <Overview campaign={@campaign} tally={@tally} is_coordinator={@me.is_coordinator}/>
 }

@@ -5,11 +5,14 @@ import router
 import widgets/dialog
 import widgets/menus
 import ../../src/campaigns { Shown }
+import ../../src/stages
 import ./campaign_forms { EditCampaignDialog }
+import ./count_controls { DeadlineDialog }
 
 pub view CampaignMenu(campaign: Shown) {
   live decision = calls.deciding_on(campaign)
   var is_editing = false
+  var is_reopening = false
 
   action delete() {
     skip if running
@@ -27,7 +30,22 @@ pub view CampaignMenu(campaign: Shown) {
     if campaign.stage is :lending {
       <menus.MenuItem on.click={delete()}>"Delete campaign"</menus.MenuItem>
     }
+    if campaign.stage is :closed {
+      <menus.MenuItem on.click={@is_reopening = true}>"Reopen the count"</menus.MenuItem>
+    }
   </menus.Menu>
+  if @is_reopening {
+    <DeadlineDialog
+      title="Reopen the count"
+      accept="Reopen"
+      on.choose={await Server.stages.reopen_count(@decision.seen, value)}
+      on.close={@is_reopening = false}
+    >
+      <p>
+        "The settlement and its handovers will be withdrawn, so that partners can correct their counts."
+      </p>
+    </DeadlineDialog>
+  }
   if @is_editing {
     <EditCampaignDialog campaign={campaign} on.close={@is_editing = false}/>
   }

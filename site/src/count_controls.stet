@@ -1,10 +1,10 @@
-// The card from which a coordinator opens the count and follows it.
+// The card from which a coordinator opens the count, follows it and closes it.
 import calls
 import locale
 import widgets/dialog
 import ../../src/campaigns { Shown }
 import ../../src/figures { Tally }
-import ../../src/stages
+import ../../src/stages { Closing }
 import ./layout { Field }
 
 pub view OpenCountCard(campaign: Shown) {
@@ -49,6 +49,11 @@ pub view CountProgressCard(campaign: Shown, tally: Tally) {
       max={@lenders}
     ></progress>
     <footer>
+      <CloseButton
+        closing={Closing { campaign, figures: tally.partners }}
+        silent={@silent}
+        is_overdue={tally.is_overdue}
+      />
       <button class="ghost" on.click={@is_moving = true}>"Move the deadline"</button>
       <button class="ghost" on.click={await reopen_lending()}>"Reopen lending"</button>
     </footer>
@@ -61,6 +66,29 @@ pub view CountProgressCard(campaign: Shown, tally: Tally) {
       on.close={@is_moving = false}
     />
   }
+}
+
+view CloseButton(closing: Closing, silent: List<Text>, is_overdue: Bool) {
+  live decision = calls.deciding_on(closing)
+
+  fn close() {
+    var detail = "The missing copies will be shared out, and every partner will see the counts and its handovers."
+    if not silent.is_empty() {
+      detail += " {locale.list(silent)} will be taken to hold no copies."
+    }
+
+    if await dialog.confirm("Close the count?", detail: detail, accept: "Close and settle") {
+      await Server.stages.close_count(@decision.seen)
+    }
+  }
+
+  <button
+    class.primary={silent.is_empty()}
+    disabled={not silent.is_empty() and not is_overdue}
+    on.click={await close()}
+  >
+    "Close the count"
+  </button>
 }
 
 pub view DeadlineDialog(title: Str, accept: Str, children: view(), on.choose: Moment, on.close) {

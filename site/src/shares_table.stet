@@ -1,0 +1,76 @@
+// Each partner's part in one edition's settlement.
+import fields
+import locale
+import extra/data_table
+import ../../src/partners { Label }
+import ../../src/statements { EditionStatement }
+import ./partner_link { PartnerLink }
+
+// `surplus` is how many more copies the partner holds than it gets back.
+data Row {
+  partner: Label,
+  is_own: Bool,
+  lent: Int,
+  exact_loss: F64,
+  loss: Int,
+  due: Int,
+  held: Int,
+  surplus: Int,
+}
+
+Row is fields.Fields
+
+fn rows_of(statement: EditionStatement) -> List<Row> {
+  (all_lent, missing) =
+    (statement.lines.sum(line => line.lent), statement.lines.sum(line => line.loss))
+  statement.lines.map(line => Row {
+    partner: line.partner,
+    is_own: line.is_own,
+    lent: line.lent,
+    exact_loss: if missing == 0 { 0.0 } else { F64(missing) * F64(line.lent) / F64(all_lent) },
+    loss: line.loss,
+    due: line.lent - line.loss,
+    held: line.held,
+    surplus: line.held - (line.lent - line.loss),
+  })
+}
+
+pub view SharesTable(statement: EditionStatement) {
+  live rows = rows_of(statement)
+  live columns = [
+    data_table.column("partner.name", "Partner", cell_class: "wrap"),
+    data_table.column("lent", "Lent"),
+    data_table.column("exact_loss", "Exact share"),
+    data_table.column("loss", "Goes without"),
+    data_table.column("due", "Gets back"),
+    data_table.column("held", "Counted"),
+    data_table.column("surplus", "To settle"),
+  ]
+  live table =
+    data_table.table(@rows, row => row.partner.id, @columns, default_sort: "partner.name")
+
+  <data_table.Table table={@table} label="{statement.edition.label} shares">
+    view cell(row, field) {
+      match field {
+        "partner.name" => <span class.own={row.is_own}><PartnerLink partner={row.partner}/></span>
+        "lent" => "{row.lent.with_commas()}"
+        "exact_loss" => <span class="muted">{locale.number(row.exact_loss, decimals: 2)}</span>
+        "loss" => "{row.loss.with_commas()}"
+        "due" => <b>{row.due.with_commas()}</b>
+        "held" => "{row.held.with_commas()}"
+        else => "{to_settle(row.surplus)}"
+      }
+    }
+  </data_table.Table>
+  if @table.page_count > 1 { <data_table.Footer table={@table}/> }
+}
+
+fn to_settle(surplus: Int) -> Text {
+  if surplus > 0 {
+    "Gives {surplus.with_commas()}"
+  } else if surplus < 0 {
+    "Receives {(-surplus).with_commas()}"
+  } else {
+    "Nothing"
+  }
+}

@@ -1,0 +1,135 @@
+// The figures here were worked out by hand.
+import test_tabs { css }
+import server/scenarios { becomes_true, wait }
+import ./city { counted_city, new_city, new_lender, settled_city, table_rows }
+import ./main { play }
+
+with scenarios
+
+test "closing the count shows every partner how each edition was settled" with test_tabs {
+  play(() => {
+    town = counted_city()
+    tab = town.shop.person.open_tab("{town.address()}?tab=settlement")
+    expect not tab.is_visible("Settlement")
+    cora = town.cora.open_tab(town.address())
+    cora.click("Close the count")
+    cora.click("Close and settle")
+    expect becomes_true(15s, () => tab.is_visible("Settlement"))
+
+    expect tab.texts(css(".verdict")) == [
+      "11 copies are missing, so each lender goes without about 11% of what it lent.",
+      "Nothing is missing, and 2 extra copies go to the campaign.",
+    ]
+    expect table_rows(tab, ".regular") == [
+      "Bay Books | 20 | 2.20 | 2 | 18 | 24 | Gives 6",
+      "Central Library | 50 | 5.50 | 6 | 44 | 20 | Receives 24",
+      "Hill School | 30 | 3.30 | 3 | 27 | 45 | Gives 18",
+    ]
+    expect table_rows(tab, ".large_print") == [
+      "Bay Books | 2 | 0.00 | 0 | 2 | 2 | Nothing",
+      "Central Library | 8 | 0.00 | 0 | 8 | 3 | Receives 5",
+      "Hill School | 0 | 0.00 | 0 | 0 | 7 | Gives 7",
+    ]
+    expect tab.texts(css(".own")) == ["Bay Books", "Bay Books"]
+  })
+}
+
+test "the shelves are drawn to scale" with test_tabs {
+  play(() => {
+    town = settled_city()
+    tab = town.shop.person.open_tab("{town.address()}?tab=settlement")
+    expect tab.texts(css("figcaption span"))
+      == ["100 lent", "89 came back", "11 missing", "10 lent", "10 came back", "2 extra"]
+    expect tab.count(css(".shelf span")) == 4
+    for (part, copies) in [
+      (".regular .back", 89),
+      (".regular .missing", 11),
+      (".large_print .back", 10),
+      (".large_print .extra", 2),
+    ] {
+      expect (tab.attribute(css("{part}:not(i)"), "style") else "").contains("flex-grow: {copies};")
+    }
+  })
+}
+
+test "only a coordinator gets a preview" with test_tabs {
+  play(() => {
+    town = counted_city()
+    expect town.shop.person.send(Server.statements.statement(town.campaign_id)) is none
+    tab = town.cora.open_tab(town.address())
+    tab.click("Settlement")
+    expect tab.has_text(css(".alert"), "This is a preview")
+    expect table_rows(tab, ".regular")[1]
+      == "Central Library | 50 | 5.50 | 6 | 44 | 20 | Receives 24"
+  })
+}
+
+test "a silent lender is waited for until the deadline, and then taken to hold nothing"
+    with test_tabs {
+  play(() => {
+    town = new_city()
+    town.lend(town.library, 30, 0)
+    town.lend(town.shop, 10, 0)
+    town.open_count()
+    town.report(town.library, 32, 0)
+    tab = town.cora.open_tab(town.address())
+    expect tab.is_disabled("Close the count")
+    expect town.cora.send(town.closing()) fails e and e.message.contains("have until the deadline")
+
+    tab.close()
+    wait(25h)
+    later = town.cora.open_tab(town.address())
+    later.click("Close the count")
+    expect later.has_text(css("dialog"), "Bay Books will be taken to hold no copies.")
+    later.click("Close and settle")
+    later.click("Settlement")
+    expect later.has_text(css(".alert"), "There's no count from Bay Books")
+    expect table_rows(later, ".regular") == [
+      "Bay Books | 10 | 2.00 | 2 | 8 | 0 | Receives 8",
+      "Central Library | 30 | 6.00 | 6 | 24 | 32 | Gives 8",
+    ]
+    expect later.texts(css(".large_print .verdict")) == ["No copies were lent."]
+  })
+}
+
+test "copies that turn up at a partner that lent none are counted" with test_tabs {
+  play(() => {
+    town = counted_city()
+    town.report(new_lender(town.cora, "Dock Cafe", "di"), 11, 0)
+    town.cora.send(town.closing())
+    tab = town.cora.open_tab("{town.address()}?tab=settlement")
+    expect tab.texts(css(".regular .verdict")) == ["Every copy came back."]
+    expect table_rows(tab, ".regular")[2] == "Dock Cafe | 0 | 0.00 | 0 | 0 | 11 | Gives 11"
+    expect table_rows(tab, ".large_print").size == 3
+  })
+}
+
+test "the count isn't closed on figures that the coordinator hasn't seen, or by a partner" {
+  play(() => {
+    town = counted_city()
+    stale = town.closing()
+    town.report(town.shop, 4, 2)
+    expect town.cora.send(stale) fails e and e.code == "changed_elsewhere"
+    expect town.shop.person.send(town.closing()) fails e and e.kind is :forbidden
+  })
+}
+
+test "a closed count is fixed until the coordinator reopens it" with test_tabs {
+  play(() => {
+    town = settled_city()
+    expect town.report(town.shop, 35, 2) fails e
+      and e.message.starts_with("The count has been closed")
+    expect town.cora.send(town.closing()) fails e and e.message == "The count isn't open."
+    expect town.open_count() fails e and e.message == "The count has been closed."
+
+    tab = town.cora.open_tab("{town.address()}?tab=settlement")
+    tab.click("Campaign options")
+    tab.click("Reopen the count")
+    tab.type("Counts are due by", "2027-03-09T12:00")
+    tab.click("Reopen")
+    expect town.shop.person.send(Server.statements.statement(town.campaign_id)) is none
+    town.report(town.shop, 35, 2)
+    town.cora.send(town.closing())
+    expect becomes_true(15s, () => tab.is_visible("Every copy came back."))
+  })
+}
