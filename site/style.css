@@ -40,6 +40,12 @@ tr:has(.own) { --row-background: var(--selected) }
 .task { display: flex; flex-direction: column; gap: 1rem; max-width: none }
 .task > footer { display: flex; flex-wrap: wrap; justify-content: start; gap: 0.5rem; margin-top: auto }
 .task.to-do { border-color: var(--ring); box-shadow: 0 0 0 3px var(--selected) }
+.handovers { grid-template-columns: repeat(auto-fill, minmax(min(20rem, 100%), 1fr)); margin: 0; padding: 0; list-style: none }
+.handover { --gap: 0.5rem; margin: 0; border-inline-start: 5px solid var(--edition) }
+.handover h3 { font-size: 1.15rem }
+.directions { white-space: pre-line; overflow-wrap: anywhere }
+.progress { display: grid; gap: 0.5rem }
+progress { width: 100% }
 .copies-fields { display: grid; grid-template-columns: repeat(2, minmax(0, 11rem)); gap: 1rem }
 
 .regular { --edition: var(--regular) }

@@ -6,6 +6,7 @@ import server/private_rows
 import ../share/copies { Copies }
 import ./roles { Role }
 import ./settlement { Entry, Settlement }
+import ./settling { Handover }
 import ./state { Campaign, PartnerDetails, Request, State }
 
 // A coordinator, or someone who speaks for a partner. Only this module can make one, so an export
@@ -139,4 +140,38 @@ pub fn preview(db: State, viewer: Viewer, campaign_id: Str) -> Settlement? {
   })
 
   Settlement(entries)
+}
+
+// ## Handovers
+
+// A coordinator receives the campaign's extras, unless they come from the coordinator's own
+// partner.
+pub fn Viewer.may_confirm(self, handover: Handover) -> Bool {
+  match handover.receiver {
+    :partner(id) => @speaks_for(id)
+    :campaign => @is_coordinator and not @speaks_for(handover.giver_id)
+  }
+}
+
+pub fn handover_to_send(db: State, viewer: Viewer, campaign_id: Str, number: Int) -> Handover {
+  handover = find_handover(db, campaign_id, number)
+  if not viewer.speaks_for(handover.giver_id) {
+    fail calls.forbidden("Only the partner that gives these copies can say that they've been sent.")
+  }
+
+  handover
+}
+
+pub fn handover_to_confirm(db: State, viewer: Viewer, campaign_id: Str, number: Int) -> Handover {
+  handover = find_handover(db, campaign_id, number)
+  if not viewer.may_confirm(handover) {
+    fail calls.forbidden("Only whoever receives these copies can confirm them.")
+  }
+
+  handover
+}
+
+fn find_handover(db: State, campaign_id: Str, number: Int) -> Handover {
+  db.handover(campaign_id, number)
+    else fail calls.not_found("That handover has been withdrawn, since the count was reopened.")
 }

@@ -3,11 +3,12 @@ import server/scenarios { TestClient, anonymous }
 import server/two_worlds
 import ./account { joined, signed_in }
 import ./campaigns { book }
-import ./city { City, Lender, new_city }
+import ./city { City, Lender, new_city, new_lender }
 import ./main { play }
 import ./partners { PartnerDetails, add_partner }
 import ./people { invited }
 import ./seats { seat }
+import ./handovers
 
 // This fails if a user can see or change what's another's, or use what's only for staff. It finds
 // each export by itself, so keep it when you replace the example. If the app is meant to share
@@ -21,6 +22,7 @@ test "each route keeps users apart" with scenarios {
     :shared("/_calls/campaigns/one"),
     :shared("/_calls/figures/tally"),
     :shared("/_calls/statements/statement"),
+    :shared("/_calls/handovers/list"),
     :shared("/_calls/partners/list"),
     :shared("/_calls/partners/one"),
     :shared("/_calls/seats/application"),
@@ -79,7 +81,11 @@ fn set_up_users(name: Str) -> Customer {
   seat(admin, user, partner_id)
   joined("new-{name}").send(Server.seats.ask(partner_id))
   joined("founder-{name}").send(Server.seats.propose(PartnerDetails { name: "{name} shop" }))
-  add_campaigns(admin, Lender { id: partner_id, person: user })
+  add_campaigns(
+    admin,
+    Lender { id: partner_id, person: user },
+    new_lender(admin, "{name} school", "next-door-{name}"),
+  )
   Customer {
     people: [user],
     staff: [copy admin, copy clerk],  // They may see every user's data.
@@ -93,15 +99,21 @@ fn set_up_users(name: Str) -> Customer {
   }
 }
 
-// Leaves a campaign at each stage, with the lender in it.
-fn add_campaigns(admin: TestClient, lender: Lender) {
+// Leaves a campaign at each stage. In the last, the lender has copies both to give and to receive.
+fn add_campaigns(admin: TestClient, lender: Lender, neighbor: Lender) {
   for stage in 0..3 {
     campaign_id = admin.send(Server.campaigns.start(book("Kindred")))
-    town = City { cora: admin, campaign_id, library: lender, school: lender, shop: lender }
+    town = City { cora: admin, campaign_id, library: lender, school: neighbor, shop: neighbor }
     town.lend(lender, 10, 0)
     if stage == 0 { continue }
     town.open_count()
-    town.report(lender, 12, 0)
-    if stage == 2 { admin.send(town.closing()) }
+    town.report(lender, 0, 4)
+    if stage == 1 { continue }
+    town.report(neighbor, 10, 0)
+    admin.send(town.closing())
+    lender.person.send(Server.handovers.confirm(town.handover(0), 1))
+    for is_sent in [true, false] {
+      lender.person.send(Server.handovers.set_sent(town.handover(1), is_sent))
+    }
   }
 }

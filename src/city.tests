@@ -7,6 +7,7 @@ import ../share/copies { Copies, CopyCount }
 import ./account { joined, signed_in }
 import ./campaigns { Shown, book }
 import ./figures { Figures }
+import ./handovers { Handover }
 import ./partners { add_partner }
 import ./seats { seat }
 import ./stages { Closing }
@@ -99,6 +100,15 @@ pub fn settled_city() -> City {
   town = counted_city()
   town.cora.send(town.closing())
   town
+}
+
+// The handovers in `settled_city`, by number.
+pub const school_to_library = 0   // 18 regular
+pub const shop_to_library = 1     // 6 regular
+pub const school_to_campaign = 3  // 2 in large print
+
+pub fn City.handover(self, number: Int) -> Seen<Handover> {
+  Seen.of(@cora.send(Server.handovers.list(@campaign_id))[number].handover)
 }
 
 // Each row of the table that's in `within`, with bars between its cells.

@@ -5,6 +5,7 @@ import ./account
 import ./account_mail
 import ./campaigns
 import ./figures
+import ./handovers
 import ./partners
 import ./people
 import ./reset
@@ -25,6 +26,7 @@ pub fn add(edit router: backend.Router) {
   account.add_routes(edit router)
   campaigns.add_routes(edit router)
   figures.add_routes(edit router)
+  handovers.add_routes(edit router)
   partners.add_routes(edit router)
   people.add_routes(edit router)
   reset.add_routes(edit router)

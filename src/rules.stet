@@ -116,3 +116,33 @@ pub fn lenders_are_waited_for(before: State, after: State, tx: Tx) -> Bool {
       or after.loans.all().under(id).keys().all(key => after.counts.has(key))
   })
 }
+
+pub fn givers_send(before: State, after: State, tx: Tx) -> Bool {
+  after.dispatches.all_changes(before.dispatches, (key, _, _) => {
+    before.handover(key.0, key.1) is some(handover) and is_by_partner(before, tx, handover.giver_id)
+  })
+}
+
+pub fn receivers_confirm(before: State, after: State, tx: Tx) -> Bool {
+  after.receipts.all_changes(before.receipts, (key, _, _) => {
+    handover = before.handover(key.0, key.1) else return false
+    match handover.receiver {
+      :partner(id) => is_by_partner(before, tx, id)
+      :campaign => is_by_coordinator(tx) and not is_by_partner(before, tx, handover.giver_id)
+    }
+  })
+}
+
+pub fn receipts_only_grow(before: State, after: State) -> Bool {
+  after.receipts.all_changes(before.receipts, (key, old_receipt, new_receipt) => {
+    handover = before.handover(key.0, key.1) else return false
+    new_receipt is some(receipt)
+      and (old_receipt?.copies else 0) < receipt.copies <= handover.copies
+  })
+}
+
+pub fn begun_settlements_stay(before: State, after: State) -> Bool {
+  after.settlements.all_changes(before.settlements, (id, _, settled) => {
+    settled is not none or not after.has_begun_handovers(id)
+  })
+}

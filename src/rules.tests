@@ -2,10 +2,11 @@
 // rule were weakened or removed.
 import server/private_rows { Private }
 import server/saved_state
-import ../share/copies { Copies }
+import ../share/copies { Copies, no_copies }
 import ./settlement { Entry, Settlement }
 import ./state {
-  Count, Loan, Campaign, CampaignDetails, Partner, PartnerDetails, Request, Seat, Stage,
+  Count, Dispatch, Loan, Receipt, Campaign, CampaignDetails, Partner, PartnerDetails, Request, Seat,
+  Stage,
 }
 
 const now = Moment.epoch() + 1000h
@@ -160,4 +161,64 @@ test "the count isn't closed early while a lender has yet to report" {
   expect refusal(city_to_close(now - 1s, none), "cora", db => close(edit db, none)) == ""
   expect refusal(city_to_close(now, none), "cora", db => close(edit db, none))
     == "the count isn't closed early while a lender has yet to report"
+}
+
+// The shop has to hand ten copies to the library, and then two to the campaign.
+fn city_handing_over() -> State {
+  var sample = city(:closed)
+  sample.settlements.put("read", Settlement([
+    Entry { partner_id: "library", lent: ten, held: no_copies },
+    Entry { partner_id: "shop", lent: no_copies, held: Copies { regular: 12, large_print: 0 } },
+  ]))
+  sample
+}
+
+fn receive(edit db: State, number: Int, copies: Int) {
+  db.receipts.put(("read", number), Receipt { copies })
+}
+
+test "only its giver says that a handover has been sent" {
+  expect refusal(city_handing_over(), "bo", db => db.dispatches.put(("read", 0), Dispatch {})) == ""
+  expect refusal(
+    city_handing_over(),
+    each("ann", "cora"),
+    db => db.dispatches.put(("read", 0), Dispatch {}),
+  ) == "only its giver says that a handover has been sent"
+}
+
+test "only its receiver confirms a handover" {
+  rule = "only its receiver confirms a handover"
+  var before = city_handing_over()
+  expect refusal(before, "ann", db => receive(edit db, 0, 10)) == ""
+  expect refusal(before, each("bo", "cora"), db => receive(edit db, 0, 10)) == rule
+  expect refusal(before, "cora", db => receive(edit db, 1, 2)) == ""
+  expect refusal(before, each("ann", "bo"), db => receive(edit db, 1, 2)) == rule
+  before.seats.put("cora", seat("shop"))
+  expect refusal(before, "cora", db => receive(edit db, 1, 2)) == rule
+}
+
+test "a confirmation is never taken back, or for more than the handover" {
+  rule = "a confirmation is never taken back, or for more than the handover"
+  var before = city_handing_over()
+  receive(edit before, 0, 4)
+  expect refusal(before, "ann", db => receive(edit db, 0, each(5, 10))) == ""
+  expect refusal(before, "ann", db => receive(edit db, 0, each(3, 11))) == rule
+  expect refusal(before, "ann", db => db.receipts.remove(("read", 0))) == rule
+}
+
+fn reopen(edit db: State) {
+  db.campaigns.put("read", campaign_at(:counting(now + 1h)))
+  db.settlements.remove("read")
+}
+
+test "the count isn't reopened once a handover has begun" {
+  var before = city_handing_over()
+  expect refusal(before, "cora", reopen) == ""
+  if each(true, false) {
+    receive(edit before, 0, 1)
+  } else {
+    before.dispatches.put(("read", 0), Dispatch {})
+  }
+
+  expect refusal(before, "cora", reopen) == "the count isn't reopened once a handover has begun"
 }

@@ -1,6 +1,6 @@
 // Settles a whole campaign, one edition at a time.
 import ../share/copies { Copies, Edition, no_copies }
-import ./settling { Outcome, Stake }
+import ./settling { Handover, Outcome, Stake }
 
 // What a partner has reported. `held` is none if it hasn't counted.
 pub data Entry { partner_id: Text, lent: Copies, held: Copies? }
@@ -20,6 +20,22 @@ pub fn Settlement.in_edition(self, edition: Edition) -> read Outcome {
   match edition {
     :regular => @regular
     :large_print => @large_print
+  }
+}
+
+// Handovers are numbered from 0, with those in regular print first.
+pub fn Settlement.handover_count(self) -> Int {
+  @regular.handovers.size + @large_print.handovers.size
+}
+
+pub fn Settlement.edition_of(self, number: Int) -> Edition {
+  if number < @regular.handovers.size { :regular } else { :large_print }
+}
+
+pub fn Settlement.handover(self, number: Int) -> Handover? {
+  match @edition_of(number) {
+    :regular => @regular.handovers.get(number)
+    :large_print => @large_print.handovers.get(number - @regular.handovers.size)
   }
 }
 

@@ -62,6 +62,10 @@ export mutation reopen_count(
 ) {
   campaign = as_seen(db, seen)
   if campaign.stage is not :closed { fail calls.invalid("The count hasn't been closed.") }
+  if db.has_begun_handovers(seen.value.id) {
+    fail calls.invalid("Copies have begun to change hands, so the count can't be reopened.")
+  }
+
   check_deadline(deadline, tx.now)
   db.settlements.remove(seen.value.id)
   db.campaigns.put(seen.value.id, moved(campaign, :counting(deadline)))

@@ -10,6 +10,7 @@ import ../share/words { PartnerKind }
 import ./roles { Role }
 import ./rules
 import ./settlement { Settlement }
+import ./settling { Handover }
 
 // A form shows the message that follows each `where`.
 pub type UserName = Text
@@ -74,6 +75,12 @@ pub data Loan { lent: Copies }
 // How many copies a partner says that it's holding, whoever lent them.
 pub data Count { held: Copies }
 
+// A giver has said that a handover is on its way.
+pub data Dispatch {}
+
+// How many of a handover's copies its receiver has confirmed so far.
+pub data Receipt { copies: Int }
+
 // ## The tables
 
 pub type State {
@@ -92,6 +99,10 @@ pub type State {
 
   // By campaign. Closing the count saves one, which is how the counts become public.
   pub settlements: store.Table<Text, Settlement> = store.Table(),
+
+  // By campaign and the handover's number in its settlement.
+  pub dispatches: store.Table<(Text, Int), Dispatch> = store.Table(),
+  pub receipts: store.Table<(Text, Int), Receipt> = store.Table(),
 }
 
 pub State is store.Tables
@@ -113,6 +124,18 @@ pub fn State.lent_by(self, campaign_id: Str, partner_id: Str) -> Copies {
 pub fn State.taking_part(self, campaign_id: Str) -> List<Text> {
   keys = @loans.all().under(campaign_id).keys() + @counts.all().under(campaign_id).keys()
   Set.of(keys.map(key => key.1)).keys().sorted()
+}
+
+pub fn State.handover(self, campaign_id: Str, number: Int) -> Handover? {
+  (try @settlements.get(campaign_id)).handover(number)
+}
+
+pub fn State.received(self, campaign_id: Str, number: Int) -> Int {
+  @receipts.get((campaign_id, number))?.copies else 0
+}
+
+pub fn State.has_begun_handovers(self, campaign_id: Str) -> Bool {
+  @dispatches.count_under(campaign_id) > 0 or @receipts.count_under(campaign_id) > 0
 }
 
 pub const database = saved_state.Database<State>.new()
@@ -145,6 +168,8 @@ pub State is saved_state.Stored {
       loans: _,
       counts: _,
       settlements: _,
+      dispatches: _,
+      receipts: _,
     } = after
 
     kept_names = tx.keeps_rule(
@@ -209,5 +234,29 @@ pub State is saved_state.Stored {
       "the count isn't closed early while a lender has yet to report",
       rules.lenders_are_waited_for(before, after, tx),
     )
+
+    kept_dispatches = tx.keeps_rule(
+      "only its giver says that a handover has been sent",
+      rules.givers_send(before, after, tx),
+    )
+    proved require kept_dispatches
+
+    kept_receivers = tx.keeps_rule(
+      "only its receiver confirms a handover",
+      rules.receivers_confirm(before, after, tx),
+    )
+    proved require kept_receivers
+
+    kept_receipts = tx.keeps_rule(
+      "a confirmation is never taken back, or for more than the handover",
+      rules.receipts_only_grow(before, after),
+    )
+    proved require kept_receipts
+
+    kept_begun = tx.keeps_rule(
+      "the count isn't reopened once a handover has begun",
+      rules.begun_settlements_stay(before, after),
+    )
+    proved require kept_begun
   }
 }

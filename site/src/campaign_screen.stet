@@ -1,11 +1,14 @@
 // One campaign, from lending to the last handover.
 import widgets/tabs
 import ../../src/account
-import ../../src/campaigns { Shown }
+import ../../src/campaigns
 import ../../src/figures
+import ../../src/handovers
 import ../../src/statements
 import ./coordinating { CampaignMenu }
 import ./cover { Cover }
+import ./handing_over { HandingOver }
+import ./handover_card { is_complete }
 import ./layout { Shell }
 import ./overview { Overview }
 import ./settlement_tab { SettlementTab }
@@ -21,13 +24,32 @@ view CampaignScreen(id: Text, edit tab: Tab = :overview) at "/campaigns/{id}" in
   live campaign = await Server.campaigns.one(id)
   live tally = await Server.figures.tally(id)
   live statement = await Server.statements.statement(id)
+  live handovers = await Server.handovers.list(id)
   live offered = Tab.all.filter(it => it is not :settlement or @statement is not none)
 
   // A tab can go while it's open, as when the count is reopened.
   live open_tab: Tab = if @offered.has(@tab) { @tab } else { :overview }
 
   <title>{@campaign.details.title}</title>
-  <Heading campaign={@campaign} is_coordinator={@me.is_coordinator}/>
+  <div class="campaign-head">
+    <Cover book={@campaign.details}/>
+    <div class="stack">
+      <hgroup>
+        <h1>{@campaign.details.title}</h1>
+        <p>"by {@campaign.details.author}"</p>
+      </hgroup>
+      <StageSteps
+        stage={@campaign.stage}
+        is_settled={@handovers.all(it => is_complete(it.handover))}
+      />
+    </div>
+    if @me.is_coordinator {
+      <CampaignMenu
+        campaign={@campaign}
+        has_begun={@handovers.any(it => it.is_sent or it.handover.received > 0)}
+      />
+    }
+  </div>
   <tabs.Tabs
     id="parts"
     aria-label="Parts of the campaign"
@@ -39,6 +61,10 @@ view CampaignScreen(id: Text, edit tab: Tab = :overview) at "/campaigns/{id}" in
   </tabs.Tabs>
   <tabs.Panel id="parts" class="stack campaign-tab">
     match @open_tab {
+      :overview if @campaign.stage is :closed => <HandingOver
+        listed={@handovers}
+        has_partner={@me.partner is not none}
+      />
       :overview => <Overview
         campaign={@campaign}
         tally={@tally}
@@ -49,18 +75,4 @@ view CampaignScreen(id: Text, edit tab: Tab = :overview) at "/campaigns/{id}" in
       }
     }
   </tabs.Panel>
-}
-
-view Heading(campaign: Shown, is_coordinator: Bool) {
-  <div class="campaign-head">
-    <Cover book={campaign.details}/>
-    <div class="stack">
-      <hgroup>
-        <h1>{campaign.details.title}</h1>
-        <p>"by {campaign.details.author}"</p>
-      </hgroup>
-      <StageSteps stage={campaign.stage}/>
-    </div>
-    if is_coordinator { <CampaignMenu campaign={campaign}/> }
-  </div>
 }

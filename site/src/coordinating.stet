@@ -9,7 +9,8 @@ import ../../src/stages
 import ./campaign_forms { EditCampaignDialog }
 import ./count_controls { DeadlineDialog }
 
-pub view CampaignMenu(campaign: Shown) {
+// `has_begun` says that a handover has been sent or received.
+pub view CampaignMenu(campaign: Shown, has_begun: Bool) {
   live decision = calls.deciding_on(campaign)
   var is_editing = false
   var is_reopening = false
@@ -30,7 +31,7 @@ pub view CampaignMenu(campaign: Shown) {
     if campaign.stage is :lending {
       <menus.MenuItem on.click={delete()}>"Delete campaign"</menus.MenuItem>
     }
-    if campaign.stage is :closed {
+    if campaign.stage is :closed and not has_begun {
       <menus.MenuItem on.click={@is_reopening = true}>"Reopen the count"</menus.MenuItem>
     }
   </menus.Menu>

@@ -1,4 +1,5 @@
-// A campaign's first tab: what the user has to do, and what everyone has reported.
+// A campaign's first tab until its count is closed: what the user has to do, and what everyone has
+// reported.
 import locale
 import ../../share/copies { Edition }
 import ../../src/campaigns { Shown }

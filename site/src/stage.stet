@@ -4,16 +4,16 @@ import ../../src/state { Stage }
 
 const step_names: List<Text> = ["Lend", "Count", "Hand over"]
 
-fn steps_done(stage: Stage) -> Int {
+fn steps_done(stage: Stage, is_settled: Bool) -> Int {
   match stage {
     :lending => 0
     :counting(_) => 1
-    :closed => 2
+    :closed => if is_settled { 3 } else { 2 }
   }
 }
 
-pub view StageSteps(stage: Stage) {
-  live done = steps_done(stage)
+pub view StageSteps(stage: Stage, is_settled: Bool) {
+  live done = steps_done(stage, is_settled)
 
   <ol class="steps" aria-label="Stages">
     for i, name in step_names key i {

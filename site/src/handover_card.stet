@@ -1,0 +1,116 @@
+// A handover in which the user is the giver or the receiver.
+import calls
+import widgets/dialog
+import widgets/toasts
+import ../../src/handovers { Handover, ListedHandover }
+import ./layout { Field }
+
+pub fn receiver_name(handover: Handover) -> Text { handover.receiver?.name else "the campaign" }
+
+pub fn is_complete(handover: Handover) -> Bool { handover.received == handover.copies }
+
+fn copies_text(handover: Handover) -> Text {
+  match handover.edition {
+    :regular => handover.copies.with_noun("regular copy", "regular copies")
+    :large_print => handover.copies.with_noun("large print copy", "large print copies")
+  }
+}
+
+pub view HandoverStatus(handover: Handover, is_sent: Bool) {
+  if is_complete(handover) {
+    <span class="status success">"Received"</span>
+  } else if handover.received > 0 {
+    <span class="status warning">
+      "{handover.received.with_commas()} of {handover.copies.with_commas()} received"
+    </span>
+  } else if is_sent {
+    <span class="status warning">"Sent, not yet confirmed"</span>
+  } else {
+    <span class="status">"Not sent yet"</span>
+  }
+}
+
+pub view HandoverCard(listed: ListedHandover) {
+  live handover = listed.handover
+  live decision = calls.deciding_on(@handover)
+  live title = if listed.is_giver {
+    "Bring {copies_text(@handover)} to {receiver_name(@handover)}"
+  } else if @handover.receiver is none {
+    "Take in {copies_text(@handover)} from {@handover.giver.name}, for the campaign"
+  } else {
+    "Take in {copies_text(@handover)} from {@handover.giver.name}"
+  }
+
+  var is_confirming = false
+
+  <li class="card task handover {@handover.edition.name}" tabindex="-1">
+    <div class="stack">
+      <h3>{@title}</h3>
+      <HandoverStatus handover={@handover} is_sent={listed.is_sent}/>
+      if listed.is_giver and not is_complete(@handover) and not listed.directions.is_blank() {
+        <p class="directions muted">{listed.directions}</p>
+      }
+    </div>
+    if not is_complete(@handover) {
+      <footer>
+        if listed.is_receiver {
+          <button
+            class="primary"
+            aria-label="Confirm receipt: {@title}"
+            on.click={@is_confirming = true}
+          >
+            "Confirm receipt"
+          </button>
+        } else {
+          verb = if listed.is_sent { "Mark as not sent" } else { "Mark as sent" }
+          <button
+            class={if listed.is_sent { "ghost" } else { "primary" }}
+            aria-label="{verb}: {@title}"
+            on.click={await Server.handovers.set_sent(@decision.seen, not listed.is_sent)}
+          >
+            {verb}
+          </button>
+        }
+      </footer>
+      if @is_confirming {
+        <ReceiptDialog
+          handover={@handover}
+          on.confirm={await Server.handovers.confirm(@decision.seen, value)}
+          on.close={@is_confirming = false}
+        />
+      }
+    }
+  </li>
+}
+
+view ReceiptDialog(handover: Handover, on.confirm: Int, on.close) {
+  live awaited = handover.copies - handover.received
+
+  fn confirm(arrived: Int) {
+    await on.confirm(arrived)
+    toasts.show("You've confirmed {arrived.with_noun("copy", "copies")}.", kind: :success)
+    await on.close()
+  }
+
+  <dialog.Dialog aria-label="Confirm receipt" on.close={on.close()}>
+    <h2>"Copies from {handover.giver.name}"</h2>
+    // allow(unchecked-edit): The number is only a suggestion, and it replaces nothing that's saved.
+    <form on.submit={await confirm(form)}>
+      <p>
+        "{@awaited.with_noun("copy is", "copies are")} still to come. Count what's in front of you, since a confirmation can't be taken back."
+      </p>
+      <Field
+        label="How many have just arrived?"
+        name="arrived"
+        inputmode="numeric"
+        value="{@awaited}"
+        required
+        autofocus
+      />
+      <footer>
+        <button type="button" on.click={on.close()}>"Cancel"</button>
+        <button class="primary">"Confirm"</button>
+      </footer>
+    </form>
+  </dialog.Dialog>
+}

@@ -1,0 +1,114 @@
+// Carrying out a settlement. A giver may say that copies are on their way, but only their receiver
+// completes a handover.
+import calls { Seen }
+import server/backend { User }
+import ../share/copies { Edition }
+import ./access { Viewer }
+import ./partners { Label }
+import ./settling
+import ./state { Dispatch, Receipt, State }
+
+// A handover as someone saw it, which the page passes back with a decision. `receiver` is none for
+// the extras that go to the campaign.
+pub data Handover {
+  campaign_id: Text,
+  number: Int,
+  edition: Edition,
+  giver: Label,
+  receiver: Label?,
+  copies: Int,
+  received: Int,
+}
+
+// `directions` says where to bring the copies.
+pub data ListedHandover {
+  handover: Handover,
+  directions: Text,
+  is_sent: Bool,
+  is_giver: Bool,
+  is_receiver: Bool,
+}
+
+// It's empty until the count is closed.
+export query list(user: User, db: State, campaign_id: Text) -> List<ListedHandover> {
+  all_listed(db, access.viewer(db, user), campaign_id)
+}
+
+pub fn all_listed(db: State, viewer: Viewer, campaign_id: Str) -> List<ListedHandover> {
+  drop_off = access.campaign(db, viewer, campaign_id).details.drop_off
+  settled = access.settlement(db, viewer, campaign_id) else return []
+  List.filled_by(settled.handover_count(), number => {
+    planned = settled.handover(number) else panic("handovers are numbered from 0")
+    ListedHandover {
+      handover: shown(db, viewer, campaign_id, number, planned),
+      directions: match planned.receiver {
+        :partner(id) => directions_to(access.partner(db, viewer, id))
+        :campaign => drop_off
+      },
+      is_sent: db.dispatches.has((campaign_id, number)),
+      is_giver: viewer.speaks_for(planned.giver_id),
+      is_receiver: viewer.may_confirm(planned),
+    }
+  })
+}
+
+fn directions_to(partner: state.PartnerDetails) -> Text {
+  [partner.address.trim(), partner.contact.trim()].filter(part => not part.is_empty()).join("\n")
+}
+
+fn shown(
+  db: State,
+  viewer: Viewer,
+  campaign_id: Str,
+  number: Int,
+  planned: settling.Handover,
+) -> Handover {
+  Handover {
+    campaign_id,
+    number,
+    edition: db.settlements.read(campaign_id, settled => settled.edition_of(number))
+      else panic("it has a settlement"),
+    giver: Label(db, viewer, planned.giver_id),
+    receiver: if planned.receiver is :partner(id) { Label(db, viewer, id) } else { none },
+    copies: planned.copies,
+    received: db.received(campaign_id, number),
+  }
+}
+
+export mutation set_sent(user: User, edit db: State, seen: Seen<Handover>, is_sent: Bool) {
+  (viewer, campaign_id, number) =
+    (access.viewer(db, user), seen.value.campaign_id, seen.value.number)
+  planned = access.handover_to_send(db, viewer, campaign_id, number)
+  seen.check_unchanged(shown(db, viewer, campaign_id, number, planned))
+  if db.received(campaign_id, number) == planned.copies {
+    fail calls.invalid("Those copies have already been received.")
+  }
+
+  if is_sent {
+    db.dispatches.put((campaign_id, number), Dispatch {})
+  } else {
+    db.dispatches.remove((campaign_id, number))
+  }
+}
+
+// `arrived` is how many have come since the last confirmation, which may not be all of them.
+export mutation confirm(user: User, edit db: State, seen: Seen<Handover>, arrived: Int) {
+  (viewer, campaign_id, number) =
+    (access.viewer(db, user), seen.value.campaign_id, seen.value.number)
+  planned = access.handover_to_confirm(db, viewer, campaign_id, number)
+  seen.check_unchanged(shown(db, viewer, campaign_id, number, planned))
+  received = db.received(campaign_id, number)
+  awaited = planned.copies - received
+  if awaited <= 0 {
+    fail calls.invalid("Those copies have already been received.")
+  }
+
+  if arrived < 1 or arrived > awaited {
+    fail calls.invalid(
+      "Enter a number from 1 to {awaited}, which is how many are still to come.",
+      field: "arrived",
+    )
+  }
+
+  db.receipts.put((campaign_id, number), Receipt { copies: received + arrived })
+}

@@ -1,0 +1,165 @@
+import test_tabs { css }
+import server/scenarios { becomes_true }
+import ./account { joined }
+import ./city {
+  counted_city, deadline, school_to_campaign, school_to_library, settled_city, shop_to_library,
+  table_rows,
+}
+import ./main { play }
+import ./people { invited }
+import ./seats { seat }
+import ./stages
+
+with scenarios
+
+test "everyone sees who hands how many to whom, and their own part" with test_tabs {
+  play(() => {
+    town = settled_city()
+    tab = town.school.person.open_tab(town.address())
+    expect table_rows(tab) == [
+      "Bay Books | Central Library | Regular print | 6 | Not sent yet",
+      "Hill School | Central Library | Regular print | 18 | Not sent yet",
+      "Hill School | Central Library | Large print | 5 | Not sent yet",
+      "Hill School | The campaign | Large print | 2 | Not sent yet",
+    ]
+    expect tab.texts(css(".handover h3")) == [
+      "Bring 18 regular copies to Central Library",
+      "Bring 5 large print copies to Central Library",
+      "Bring 2 large print copies to the campaign",
+    ]
+    expect tab.is_visible("0 of 4 handovers complete, with 31 copies still to be received")
+    expect town.cora.open_tab(town.address()).texts(css(".handover h3"))
+      == ["Take in 2 large print copies from Hill School, for the campaign"]
+  })
+}
+
+test "a handover is complete only when its receiver has confirmed every copy" with test_tabs {
+  play(() => {
+    town = settled_city()
+    (cy, ann) =
+      (town.shop.person.open_tab(town.address()), town.library.person.open_tab(town.address()))
+    cy.click("Mark as sent: Bring 6 regular copies to Central Library")
+    expect cy.texts(css(".handover .status")) == ["Sent, not yet confirmed"]
+    expect cy.is_visible("0 of 4 handovers complete, with 31 copies still to be received")
+
+    button = "Confirm receipt: Take in 6 regular copies from Bay Books"
+    ann.click(button)
+    ann.type("How many have just arrived?", "7")
+    ann.click("Confirm")
+    expect ann.has_text(css("dialog"), "Enter a number from 1 to 6")
+    ann.type("How many have just arrived?", "4")
+    ann.click("Confirm")
+    expect ann.is_visible("0 of 4 handovers complete, with 27 copies still to be received")
+    expect becomes_true(15s, () => cy.texts(css(".handover .status")) == ["4 of 6 received"])
+
+    ann.click(button)
+    expect ann.value("How many have just arrived?") == "2"
+    ann.click("Confirm")
+    expect ann.is_visible("1 of 4 handovers complete, with 25 copies still to be received")
+    expect becomes_true(15s, () => cy.texts(css(".handover .status")) == ["Received"])
+    expect cy.count(css(".handover button")) == 0
+  })
+}
+
+test "the campaign is settled by the last confirmation" with test_tabs {
+  play(() => {
+    town = settled_city()
+    for number, copies in [18, 6, 5] {
+      town.library.person.send(Server.handovers.confirm(town.handover(number), copies))
+    }
+
+    tab = town.cora.open_tab(town.address())
+    expect tab.texts(css("[aria-current=step] .step-name")) == ["Hand over"]
+    tab.click(css(".handover button"))
+    tab.click("Confirm")
+    expect tab.has_text(css(".alert"), "this campaign is settled")
+      and tab.count(css(".steps .done")) == 3
+  })
+}
+
+test "only the receiver confirms, and only the giver sends" {
+  play(() => {
+    town = settled_city()
+    seen = town.handover(shop_to_library)
+    for outsider in [copy town.cora, copy town.school.person, joined("mal")] {
+      expect outsider.send(Server.handovers.confirm(seen, 6)) fails e and e.kind is :forbidden
+      expect outsider.send(Server.handovers.set_sent(seen, true)) fails e and e.kind is :forbidden
+    }
+
+    expect town.shop.person.send(Server.handovers.confirm(seen, 6)) fails e and e.kind is :forbidden
+    expect town.library.person.send(Server.handovers.set_sent(seen, true)) fails e
+      and e.kind is :forbidden
+
+    // What the browser says about the handover doesn't make its sender the receiver.
+    forged = Seen.of(Handover { ..seen.value, receiver: seen.value.giver })
+    expect town.shop.person.send(Server.handovers.confirm(forged, 6)) fails e
+      and e.kind is :forbidden
+  })
+}
+
+test "a coordinator doesn't confirm the extras that their own partner gives" {
+  play(() => {
+    (town, (dev, _)) = (settled_city(), invited("dev", :coordinator))
+    seat(town.cora, dev, town.school.id)
+    confirming = Server.handovers.confirm(town.handover(school_to_campaign), 2)
+    expect dev.send(confirming) fails e and e.kind is :forbidden
+    expect town.library.person.send(confirming) fails e and e.kind is :forbidden
+    town.cora.send(confirming)
+  })
+}
+
+test "a receiver can't confirm none, fewer than none or more than there are" {
+  play(() => {
+    town = settled_city()
+    ann = town.library.person
+    for arrived in [0, -1, 19, Int.max_value()] {
+      expect ann.send(Server.handovers.confirm(town.handover(school_to_library), arrived)) fails e
+        and e.kind is :invalid
+    }
+
+    ann.send(Server.handovers.confirm(town.handover(school_to_library), 18))
+    expect ann.send(Server.handovers.confirm(town.handover(school_to_library), 1)) fails e
+      and e.message == "Those copies have already been received."
+  })
+}
+
+test "the count can't be reopened while a handover is sent, or once one is received"
+    with test_tabs {
+  play(() => {
+    town = settled_city()
+    (seen, reopening) =
+      (town.handover(shop_to_library), Server.stages.reopen_count(town.seen(), deadline))
+    town.shop.person.send(Server.handovers.set_sent(seen, true))
+    expect town.cora.send(reopening) fails e and e.message.contains("begun to change hands")
+    town.shop.person.send(Server.handovers.set_sent(seen, false))
+    town.library.person.send(Server.handovers.confirm(seen, 1))
+    expect town.cora.send(reopening) fails e and e.message.contains("begun to change hands")
+    tab = town.cora.open_tab(town.address())
+    tab.click("Campaign options")
+    expect not tab.is_visible("Reopen the count")
+  })
+}
+
+test "a handover from an earlier settlement can't be confirmed" {
+  play(() => {
+    town = settled_city()
+    stale = Server.handovers.confirm(town.handover(shop_to_library), 6)
+    town.cora.send(Server.stages.reopen_count(town.seen(), deadline))
+    expect town.library.person.send(stale) fails e and e.message.contains("the count was reopened")
+    town.report(town.shop, 30, 2)
+    town.cora.send(town.closing())
+    expect town.library.person.send(stale) fails e and e.code == "changed_elsewhere"
+  })
+}
+
+test "a campaign in which everyone holds their share is settled at once" with test_tabs {
+  play(() => {
+    town = counted_city()
+    town.report(town.library, 45, 8)
+    town.report(town.school, 27, 0)
+    town.report(town.shop, 18, 2)
+    town.cora.send(town.closing())
+    expect town.shop.person.open_tab(town.address())
+      .has_text(css(".alert"), "No copies need to change hands")
+  })
+}
