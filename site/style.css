@@ -15,17 +15,20 @@
 }
 
 h1 { font-size: 2rem }
-h2 { font-size: 1.3rem }
+h2 { font-family: var(--font-heading); font-size: 1.45rem; line-height: 1.2 }
 h1, h2, h3 { overflow-wrap: anywhere }
 .brand { font-family: var(--font-heading); font-size: 1.15rem }
 .me { display: flex; align-items: center; gap: 0.5rem; color: inherit; text-decoration: none }
 .me small { display: block; line-height: 1.1 }
+main > section { border-top: 1px solid var(--border) }
+.alert { max-width: none }
 .short-form { max-width: 28rem }
 
 /* The list of campaigns */
 .campaigns { display: grid; grid-template-columns: repeat(auto-fill, minmax(min(24rem, 100%), 1fr)); gap: 1rem; padding: 0; list-style: none }
 .campaign { position: relative; display: flex; gap: 1.25rem }
 .campaign > div:last-child { display: grid; align-content: start; justify-items: start; gap: 0.375rem }
+.campaign > div:last-child > * { margin: 0 }
 .campaign:hover { border-color: var(--ring) }
 .campaign h2 a { color: inherit; text-decoration: none }
 .campaign h2 a::after { content: ""; position: absolute; inset: 0 }
@@ -33,18 +36,23 @@ h1, h2, h3 { overflow-wrap: anywhere }
 /* One campaign */
 .campaign-head { display: flex; align-items: start; gap: 1.5rem }
 .campaign-tab { --gap: 1.5rem }
-.settled { display: grid; grid-template-columns: minmax(0, 1fr); gap: 1rem }
+.settled { display: grid; grid-template-columns: minmax(0, 1fr); gap: 1rem; margin-bottom: 1rem; padding: 0; border: 0 }
+.method p { max-width: 44rem }
 tr:has(.own) { --row-background: var(--selected) }
-.tasks { display: grid; grid-template-columns: repeat(auto-fit, minmax(min(22rem, 100%), 1fr)); gap: 1rem }
+.overview { display: flex; flex-wrap: wrap; align-items: start; gap: 1.5rem 2.5rem }
+.overview > .tasks { flex: 1 1 21rem }
+.overview > .stack { flex: 100 1 42rem; min-width: 0 }
+.tasks { display: grid; gap: 1rem }
 .tasks:empty { display: none }
 .task { display: flex; flex-direction: column; gap: 1rem; max-width: none }
-.task > footer { display: flex; flex-wrap: wrap; justify-content: start; gap: 0.5rem; margin-top: auto }
+.task > footer { display: flex; flex-wrap: wrap; justify-content: start; align-items: center; gap: 0.75rem 1rem; margin-top: auto; padding: 0; border: 0 }
 .task.to-do { border-color: var(--ring); box-shadow: 0 0 0 3px var(--selected) }
 .handovers { grid-template-columns: repeat(auto-fill, minmax(min(20rem, 100%), 1fr)); margin: 0; padding: 0; list-style: none }
-.handover { --gap: 0.5rem; margin: 0; border-inline-start: 5px solid var(--edition) }
+.handover { --gap: 0.5rem; margin: 0 }
 .handover h3 { font-size: 1.15rem }
 .directions { white-space: pre-line; overflow-wrap: anywhere }
 .progress { display: grid; gap: 0.5rem }
+.progress > *, .handover .stack > * { margin: 0 }
 progress { width: 100% }
 .copies-fields { display: grid; grid-template-columns: repeat(2, minmax(0, 11rem)); gap: 1rem }
 
@@ -52,8 +60,14 @@ progress { width: 100% }
 .large_print { --edition: var(--large-print) }
 .edition::before { content: ""; display: inline-block; width: 0.4em; height: 0.85em; margin-inline-end: 0.45em; border-radius: 1.5px; background: var(--edition); vertical-align: -0.05em }
 
+@media (max-width: 40rem) {
+  h1 { font-size: 1.6rem }
+  .campaign-head { --cover-size: 0.5rem; gap: 1rem }
+  .campaign { --cover-size: 0.6rem }
+}
+
 /* Partners */
-.partner-link { display: inline-flex; align-items: center; gap: 0.5rem; color: inherit; font-weight: 500; text-decoration: none }
+.partner-link { display: inline-flex; align-items: center; vertical-align: top; gap: 0.5rem; color: inherit; font-weight: 500; text-decoration: none }
 .partner-link:hover { text-decoration: underline }
 .partner-link svg { flex: none; color: var(--muted-foreground) }
 .facts { display: grid; grid-template-columns: repeat(auto-fit, minmax(min(16rem, 100%), 1fr)); gap: 1rem }

@@ -29,7 +29,7 @@ test "everyone sees who hands how many to whom, and their own part" with test_ta
     ]
     expect tab.is_visible("0 of 4 handovers complete, with 31 copies still to be received")
     expect town.cora.open_tab(town.address()).texts(css(".handover h3"))
-      == ["Take in 2 large print copies from Hill School, for the campaign"]
+      == ["Receive 2 large print copies from Hill School, for the campaign"]
   })
 }
 
@@ -42,7 +42,7 @@ test "a handover is complete only when its receiver has confirmed every copy" wi
     expect cy.texts(css(".handover .status")) == ["Sent, not yet confirmed"]
     expect cy.is_visible("0 of 4 handovers complete, with 31 copies still to be received")
 
-    button = "Confirm receipt: Take in 6 regular copies from Bay Books"
+    button = "Confirm receipt: Receive 6 regular copies from Bay Books"
     ann.click(button)
     ann.type("How many have just arrived?", "7")
     ann.click("Confirm")

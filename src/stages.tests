@@ -26,9 +26,9 @@ test "the coordinator opens the count, and follows it as it comes in" with test_
     expect becomes_true(15s, () => cora.is_visible("1 of 3 lenders have counted"))
     expect cora.is_visible("Waiting for Bay Books and Hill School.")
     expect table_rows(cora) == [
-      "Bay Books | 20 | – | 2 | – | Not reported",
-      "Central Library | 50 | 20 | 8 | 3 | Reported",
-      "Hill School | 30 | – | 0 | – | Not reported",
+      "Bay Books | 20 | Not yet | 2 | Not yet",
+      "Central Library | 50 | 20 | 8 | 3",
+      "Hill School | 30 | Not yet | 0 | Not yet",
     ]
     expect table_rows(town.shop.person.open_tab(town.address()))[1]
       == "Central Library | 50 | 8 | Reported"

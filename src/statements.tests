@@ -26,9 +26,9 @@ test "closing the count shows every partner how each edition was settled" with t
       "Hill School | 30 | 3.30 | 3 | 27 | 45 | Gives 18",
     ]
     expect table_rows(tab, ".large_print") == [
-      "Bay Books | 2 | 0.00 | 0 | 2 | 2 | Nothing",
-      "Central Library | 8 | 0.00 | 0 | 8 | 3 | Receives 5",
-      "Hill School | 0 | 0.00 | 0 | 0 | 7 | Gives 7",
+      "Bay Books | 2 | 2 | 2 | Nothing",
+      "Central Library | 8 | 8 | 3 | Receives 5",
+      "Hill School | 0 | 0 | 7 | Gives 7",
     ]
     expect tab.texts(css(".own")) == ["Bay Books", "Bay Books"]
   })
@@ -38,17 +38,14 @@ test "the shelves are drawn to scale" with test_tabs {
   play(() => {
     town = settled_city()
     tab = town.shop.person.open_tab("{town.address()}?tab=settlement")
-    expect tab.texts(css("figcaption span"))
-      == ["100 lent", "89 came back", "11 missing", "10 lent", "10 came back", "2 extra"]
-    expect tab.count(css(".shelf span")) == 4
-    for (part, copies) in [
-      (".regular .back", 89),
-      (".regular .missing", 11),
-      (".large_print .back", 10),
-      (".large_print .extra", 2),
-    ] {
-      expect (tab.attribute(css("{part}:not(i)"), "style") else "").contains("flex-grow: {copies};")
-    }
+    expect tab.texts(css(".regular figcaption span"))
+      == ["100 lent", "89 came back", "11 missing", "Each spine is about 2 copies"]
+    expect tab.count(css(".regular .shelf .back")) == 45
+      and tab.count(css(".regular .shelf .missing")) == 6
+    expect tab.texts(css(".large_print figcaption span")) == ["10 lent", "10 came back", "2 extra"]
+    expect tab.count(css(".large_print .shelf .back")) == 10
+      and tab.count(css(".large_print .shelf .extra")) == 2
+    expect tab.count(css(".shelf span")) == 63
   })
 }
 
@@ -99,7 +96,7 @@ test "copies that turn up at a partner that lent none are counted" with test_tab
     town.cora.send(town.closing())
     tab = town.cora.open_tab("{town.address()}?tab=settlement")
     expect tab.texts(css(".regular .verdict")) == ["Every copy came back."]
-    expect table_rows(tab, ".regular")[2] == "Dock Cafe | 0 | 0.00 | 0 | 0 | 11 | Gives 11"
+    expect table_rows(tab, ".regular")[2] == "Dock Cafe | 0 | 0 | 11 | Gives 11"
     expect table_rows(tab, ".large_print").size == 3
   })
 }

@@ -57,7 +57,9 @@ view CampaignScreen(id: Text, edit tab: Tab = :overview) at "/campaigns/{id}" in
     selected={@open_tab}
     on.select={@tab = value}
   >
-    view label(item) { "{item.label}" }
+    view label(item) {
+      if item is :overview and @campaign.stage is :closed { "Handovers" } else { "{item.label}" }
+    }
   </tabs.Tabs>
   <tabs.Panel id="parts" class="stack campaign-tab">
     match @open_tab {

@@ -48,14 +48,19 @@ pub view CountProgressCard(campaign: Shown, tally: Tally) {
       value={@lenders - @silent.size}
       max={@lenders}
     ></progress>
+    if not @silent.is_empty() and not tally.is_overdue {
+      <p class="muted">
+        "You can close the count once every lender has reported, or after the deadline."
+      </p>
+    }
     <footer>
       <CloseButton
         closing={Closing { campaign, figures: tally.partners }}
         silent={@silent}
         is_overdue={tally.is_overdue}
       />
-      <button class="ghost" on.click={@is_moving = true}>"Move the deadline"</button>
-      <button class="ghost" on.click={await reopen_lending()}>"Reopen lending"</button>
+      <button class="link" on.click={@is_moving = true}>"Move the deadline"</button>
+      <button class="link" on.click={await reopen_lending()}>"Reopen lending"</button>
     </footer>
   </div>
   if @is_moving {

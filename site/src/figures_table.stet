@@ -27,20 +27,22 @@ fn Row.new(figures: Figures) -> Row {
   }
 }
 
-fn columns_for(shows_held: Bool, shows_progress: Bool) -> List<Column> {
+// A coordinator sees the counts as they come in, and others see only who has reported.
+fn columns_for(is_counting: Bool, is_coordinator: Bool) -> List<Column> {
+  shows_held = is_counting and is_coordinator
   [
     data_table.column("partner.name", "Partner", cell_class: "wrap"),
     data_table.column("regular_lent", "Regular lent"),
     data_table.column("regular_held", "Regular held", hidden: not shows_held),
     data_table.column("large_lent", "Large print lent"),
     data_table.column("large_held", "Large print held", hidden: not shows_held),
-    data_table.column("has_counted", "Count", hidden: not shows_progress),
+    data_table.column("has_counted", "Count", hidden: shows_held or not is_counting),
   ]
 }
 
-pub view FiguresTable(partners: List<Figures>, shows_held: Bool, shows_progress: Bool) {
+pub view FiguresTable(partners: List<Figures>, is_counting: Bool, is_coordinator: Bool) {
   live rows = partners.map(figures => Row(figures))
-  live columns = columns_for(shows_held, shows_progress)
+  live columns = columns_for(is_counting, is_coordinator)
   live table =
     data_table.table(@rows, row => row.partner.id, @columns, default_sort: "partner.name")
 
@@ -64,4 +66,4 @@ pub view FiguresTable(partners: List<Figures>, shows_held: Bool, shows_progress:
   if @table.page_count > 1 { <data_table.Footer table={@table}/> }
 }
 
-fn figure(copies: Int?) -> Text { copies?.with_commas() else "–" }
+fn figure(copies: Int?) -> Text { copies?.with_commas() else "Not yet" }

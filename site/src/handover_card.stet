@@ -36,16 +36,16 @@ pub view HandoverCard(listed: ListedHandover) {
   live title = if listed.is_giver {
     "Bring {copies_text(@handover)} to {receiver_name(@handover)}"
   } else if @handover.receiver is none {
-    "Take in {copies_text(@handover)} from {@handover.giver.name}, for the campaign"
+    "Receive {copies_text(@handover)} from {@handover.giver.name}, for the campaign"
   } else {
-    "Take in {copies_text(@handover)} from {@handover.giver.name}"
+    "Receive {copies_text(@handover)} from {@handover.giver.name}"
   }
 
   var is_confirming = false
 
   <li class="card task handover {@handover.edition.name}" tabindex="-1">
     <div class="stack">
-      <h3>{@title}</h3>
+      <h3 class="edition">{@title}</h3>
       <HandoverStatus handover={@handover} is_sent={listed.is_sent}/>
       if listed.is_giver and not is_complete(@handover) and not listed.directions.is_blank() {
         <p class="directions muted">{listed.directions}</p>

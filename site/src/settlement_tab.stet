@@ -1,7 +1,8 @@
 // How the missing copies were shared, with enough detail for a partner to check it.
 import locale
-import ../../src/statements { EditionStatement, Line, Statement }
+import ../../src/statements { EditionStatement, Statement }
 import ./shares_table { SharesTable }
+import ./shelf { Shelf }
 
 pub view SettlementTab(statement: Statement, is_preview: Bool) {
   if is_preview {
@@ -13,7 +14,7 @@ pub view SettlementTab(statement: Statement, is_preview: Bool) {
     </p>
   }
   for edition in statement.editions { <EditionSection statement={edition}/> }
-  <details>
+  <details class="method">
     <summary>"How the losses are shared"</summary>
     <p>
       "A partner's exact share is the missing copies, times what it lent, divided by all that was lent. Each share is rounded down to whole copies, and those that are left over go to the largest remainders. In a tie the bigger lender bears the copy, and then the partner that was added first."
@@ -49,29 +50,4 @@ fn verdict(lent: Int, held: Int) -> Text {
     part = locale.percent(F64(lent - held) / F64(lent), max_decimals: 1)
     "{(lent - held).with_noun("copy is", "copies are")} missing, so each lender goes without about {part} of what it lent."
   }
-}
-
-data Part { key kind: Literal, words: Text, copies: Int }
-
-// Draws the copies as a shelf of books, on which those that are missing are pale.
-view Shelf(lent: Int, held: Int) {
-  live parts = [
-    Part { kind: "back", words: "came back", copies: min(lent, held) },
-    Part { kind: "missing", words: "missing", copies: lent - held },
-    Part { kind: "extra", words: "extra", copies: held - lent },
-  ].filter(part => part.copies > 0)
-
-  <figure>
-    <div class="shelf" aria-hidden="true">
-      for part in @parts {
-        <span class={part.kind} style.flex-grow="{part.copies}"></span>
-      }
-    </div>
-    <figcaption>
-      <span><b>{lent.with_commas()}</b> " lent"</span>
-      for part in @parts {
-        <span><i class={part.kind}></i> <b>{part.copies.with_commas()}</b> " {part.words}"</span>
-      }
-    </figcaption>
-  </figure>
 }

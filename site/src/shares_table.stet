@@ -37,11 +37,12 @@ fn rows_of(statement: EditionStatement) -> List<Row> {
 
 pub view SharesTable(statement: EditionStatement) {
   live rows = rows_of(statement)
+  live has_losses = statement.lines.any(line => line.loss > 0)
   live columns = [
     data_table.column("partner.name", "Partner", cell_class: "wrap"),
     data_table.column("lent", "Lent"),
-    data_table.column("exact_loss", "Exact share"),
-    data_table.column("loss", "Goes without"),
+    data_table.column("exact_loss", "Exact share of loss", hidden: not @has_losses),
+    data_table.column("loss", "Goes without", hidden: not @has_losses),
     data_table.column("due", "Gets back"),
     data_table.column("held", "Counted"),
     data_table.column("surplus", "To settle"),
