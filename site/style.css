@@ -29,6 +29,7 @@ main > section { border-top: 1px solid var(--border) }
 .campaign { position: relative; display: flex; gap: 1.25rem }
 .campaign > div:last-child { display: grid; align-content: start; justify-items: start; gap: 0.375rem }
 .campaign > div:last-child > * { margin: 0 }
+.next { display: flex; align-items: center; gap: 0.35rem; color: var(--primary-text); font-weight: 600 }
 .campaign:hover { border-color: var(--ring) }
 .campaign h2 a { color: inherit; text-decoration: none }
 .campaign h2 a::after { content: ""; position: absolute; inset: 0 }

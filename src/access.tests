@@ -1,3 +1,4 @@
+import calls { Seen }
 import server/access_test { Customer }
 import server/scenarios { TestClient, anonymous }
 import server/two_worlds
@@ -18,7 +19,7 @@ test "each route keeps users apart" with scenarios {
   access_test.run(play, set_up_users, [
     :shared("/_calls/account/join"),
     :shared("/_calls/reset/*"),
-    :shared("/_calls/campaigns/list"),
+    :shared("/_calls/home/summaries"),
     :shared("/_calls/campaigns/one"),
     :shared("/_calls/figures/tally"),
     :shared("/_calls/statements/statement"),
@@ -101,6 +102,8 @@ fn set_up_users(name: Str) -> Customer {
 
 // Leaves a campaign at each stage. In the last, the lender has copies both to give and to receive.
 fn add_campaigns(admin: TestClient, lender: Lender, neighbor: Lender) {
+  mistake = admin.send(Server.campaigns.start(book("Dawn")))
+  admin.send(Server.campaigns.delete(Seen.of(admin.send(Server.campaigns.one(mistake)))))
   for stage in 0..3 {
     campaign_id = admin.send(Server.campaigns.start(book("Kindred")))
     town = City { cora: admin, campaign_id, library: lender, school: neighbor, shop: neighbor }

@@ -13,21 +13,6 @@ pub fn Shown.new(id: Str, saved: Campaign) -> Shown {
   Shown { id, details: saved.details, stage: saved.stage, revision: saved.revision }
 }
 
-pub data ListedCampaign { campaign: Shown, copies_lent: Int, lenders: Int }
-
-// A newcomer gets an empty list and not a refusal, since the first screen is also where they join.
-export query list(user: User, db: State) -> List<ListedCampaign> {
-  viewer = access.find_viewer(db, user) else return []
-  access.campaigns(db, viewer).map(((id, saved)) => {
-    loans = db.loans.all().under(id).values()
-    ListedCampaign {
-      campaign: Shown(id, saved),
-      copies_lent: loans.sum(loan => loan.lent.regular + loan.lent.large_print),
-      lenders: loans.size,
-    }
-  })
-}
-
 export query one(user: User, db: State, id: Text) -> Shown {
   Shown(id, access.campaign(db, access.viewer(db, user), id))
 }

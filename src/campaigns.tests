@@ -3,6 +3,7 @@ import server/scenarios { anonymous, kill, start }
 import ./account { joined, signed_in }
 import ./city { new_city }
 import ./main { play }
+import ./home
 
 with scenarios
 
@@ -44,7 +45,7 @@ test "a campaign is started once, even if it's sent again after the server is ki
     kill()
     start([])
     _ = same_call.send(Server.campaigns.start(book("Kindred")))
-    expect signed_in("admin").send(Server.campaigns.list()).size == 1
+    expect signed_in("admin").send(Server.home.summaries()).size == 1
   })
 }
 

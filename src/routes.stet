@@ -6,6 +6,7 @@ import ./account_mail
 import ./campaigns
 import ./figures
 import ./handovers
+import ./home
 import ./partners
 import ./people
 import ./reset
@@ -27,6 +28,7 @@ pub fn add(edit router: backend.Router) {
   campaigns.add_routes(edit router)
   figures.add_routes(edit router)
   handovers.add_routes(edit router)
+  home.add_routes(edit router)
   partners.add_routes(edit router)
   people.add_routes(edit router)
   reset.add_routes(edit router)

@@ -5,6 +5,7 @@ import ./campaigns { book }
 import ./main { play }
 import ./partners { add_partner }
 import ./people { invited }
+import ./home
 
 with scenarios
 
@@ -56,7 +57,7 @@ test "a newcomer sees no campaign or partner's details, even after asking" {
     _ = cora.send(Server.campaigns.start(book("Kindred")))
     shop = add_partner(cora, "Bay Books")
     mal.send(Server.seats.ask(shop))
-    expect mal.send(Server.campaigns.list()).is_empty()
+    expect mal.send(Server.home.summaries()).is_empty()
     expect mal.send(Server.partners.one(shop)) fails e and e.kind is :forbidden
     expect mal.send(Server.seats.admit(last_applicant(cora))) fails e and e.kind is :forbidden
   })

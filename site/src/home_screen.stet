@@ -1,7 +1,7 @@
 // The first screen lists the campaigns, and whoever is waiting to be let in.
 import icons { Icon }
 import ../../src/account
-import ../../src/campaigns { ListedCampaign }
+import ../../src/home { Summary, ToDo }
 import ../../src/seats
 import ./applicants { Applicants }
 import ./campaign_forms { NewCampaignDialog }
@@ -12,7 +12,7 @@ import ./stage { StageBadge }
 
 view HomeScreen() at "/" in Shell {
   live me = await Server.account.me()
-  live listed = await Server.campaigns.list()
+  live listed = await Server.home.summaries()
   live waiting = await Server.seats.applicants()
 
   if @me.is_newcomer {
@@ -27,7 +27,7 @@ view HomeScreen() at "/" in Shell {
   }
 }
 
-view Campaigns(listed: List<ListedCampaign>, may_start: Bool) {
+view Campaigns(listed: List<Summary>, may_start: Bool) {
   var is_starting = false
 
   <header>
@@ -53,22 +53,34 @@ view Campaigns(listed: List<ListedCampaign>, may_start: Bool) {
   if @is_starting { <NewCampaignDialog on.close={@is_starting = false}/> }
 }
 
-view CampaignCard(listed: ListedCampaign) {
+view CampaignCard(listed: Summary) {
   live campaign = listed.campaign
 
   <li class="card campaign">
     <Cover book={@campaign.details}/>
     <div>
-      <StageBadge stage={@campaign.stage}/>
+      <StageBadge stage={@campaign.stage} is_settled={listed.is_settled}/>
       <h2><a href="/campaigns/{@campaign.id}">{@campaign.details.title}</a></h2>
       <p class="muted">"by {@campaign.details.author}"</p>
-      <p class="lent">
+      <p>
         if listed.lenders == 0 {
           "No copies lent yet"
         } else {
           "{listed.copies_lent.with_noun("copy", "copies")} from {listed.lenders.with_noun("partner", "partners")}"
         }
       </p>
+      if listed.to_do is some(to_do) {
+        <p class="next">{prompt(to_do)} <Icon name={icons.arrow_right}/></p>
+      }
     </div>
   </li>
+}
+
+fn prompt(to_do: ToDo) -> Text {
+  match to_do {
+    :record_loan => "Record your loan"
+    :report_count => "Report your count"
+    :close_count => "Close the count"
+    :handovers(count) => "{count.with_noun("handover is", "handovers are")} waiting for you"
+  }
 }

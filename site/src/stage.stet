@@ -27,10 +27,11 @@ pub view StageSteps(stage: Stage, is_settled: Bool) {
   </ol>
 }
 
-pub view StageBadge(stage: Stage) {
+pub view StageBadge(stage: Stage, is_settled: Bool) {
   match stage {
     :lending => <span class="badge primary">"Lending"</span>
     :counting(_) => <span class="badge warning">"Counting"</span>
+    :closed if is_settled => <span class="badge">"Settled"</span>
     :closed => <span class="badge hue-1">"Handing over"</span>
   }
 }

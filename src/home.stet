@@ -1,0 +1,48 @@
+// The first screen's list of campaigns, with what each is waiting for from the user.
+import server/backend { User }
+import ./access { Viewer }
+import ./campaigns { Shown }
+import ./handovers { ListedHandover }
+import ./state { State }
+
+pub type ToDo = record_loan | report_count | close_count | handovers(Int)
+
+pub data Summary { campaign: Shown, copies_lent: Int, lenders: Int, is_settled: Bool, to_do: ToDo? }
+
+// A newcomer gets an empty list and not a refusal, since the first screen is also where they join.
+export query summaries(user: User, db: State) -> List<Summary> {
+  viewer = access.find_viewer(db, user) else return []
+  access.campaigns(db, viewer).map(((id, saved)) => summary(db, viewer, Shown(id, saved)))
+}
+
+fn summary(db: State, viewer: Viewer, campaign: Shown) -> Summary {
+  loans = db.loans.all().under(campaign.id).values()
+  unfinished = handovers.all_listed(db, viewer, campaign.id)
+    .filter(it => it.handover.received < it.handover.copies)
+  Summary {
+    campaign,
+    copies_lent: loans.sum(loan => loan.lent.regular + loan.lent.large_print),
+    lenders: loans.size,
+    is_settled: campaign.stage is :closed and unfinished.is_empty(),
+    to_do: match campaign.stage {
+      :lending => while_lending(db, viewer, campaign.id)
+      :counting(_) => while_counting(db, viewer, campaign.id)
+      :closed => while_handing_over(unfinished)
+    },
+  }
+}
+
+fn while_lending(db: State, viewer: Viewer, campaign_id: Str) -> ToDo? {
+  if db.loans.has((campaign_id, try viewer.partner_id)) { none } else { :record_loan }
+}
+
+fn while_counting(db: State, viewer: Viewer, campaign_id: Str) -> ToDo? {
+  silent = db.loans.all().under(campaign_id).keys().filter(key => not db.counts.has(key))
+  if silent.any(key => viewer.speaks_for(key.1)) { return :report_count }
+  if viewer.is_coordinator and silent.is_empty() { :close_count } else { none }
+}
+
+fn while_handing_over(unfinished: [ListedHandover]) -> ToDo? {
+  waiting = unfinished.count(it => it.is_receiver or (it.is_giver and not it.is_sent))
+  if waiting > 0 { :handovers(waiting) } else { none }
+}

@@ -1,0 +1,51 @@
+import test_tabs { css }
+import server/scenarios { TestClient }
+import ./city { counted_city, new_city, settled_city, shop_to_library }
+import ./main { play }
+
+with scenarios, test_tabs
+
+// The campaign's stage, and then what it's waiting for from this person.
+fn prompts(person: TestClient) -> List<Text> {
+  tab = person.open_tab("/")
+  texts = tab.texts(css(".campaign .badge, .campaign .next"))
+  tab.close()
+  texts
+}
+
+test "a partner is prompted for its loan and then its count" {
+  play(() => {
+    town = new_city()
+    expect prompts(town.shop.person) == ["Lending", "Record your loan"]
+    town.lend(town.shop, 5, 0)
+    expect prompts(town.shop.person) == ["Lending"] and prompts(town.cora) == ["Lending"]
+    town.open_count()
+    expect prompts(town.shop.person) == ["Counting", "Report your count"]
+    expect prompts(town.school.person) == ["Counting"] and prompts(town.cora) == ["Counting"]
+  })
+}
+
+test "the coordinator is prompted once every lender has counted" {
+  play(() => {
+    town = counted_city()
+    expect prompts(town.cora) == ["Counting", "Close the count"]
+    expect prompts(town.shop.person) == ["Counting"]
+  })
+}
+
+test "each is prompted for their own handovers, until the campaign is settled" {
+  play(() => {
+    town = settled_city()
+    expect prompts(town.shop.person) == ["Handing over", "1 handover is waiting for you"]
+    town.shop.person.send(Server.handovers.set_sent(town.handover(shop_to_library), true))
+    expect prompts(town.shop.person) == ["Handing over"]
+    expect prompts(town.library.person) == ["Handing over", "3 handovers are waiting for you"]
+    for number, copies in [18, 6, 5] {
+      town.library.person.send(Server.handovers.confirm(town.handover(number), copies))
+    }
+
+    expect prompts(town.library.person) == ["Handing over"]
+    town.cora.send(Server.handovers.confirm(town.handover(3), 2))
+    expect prompts(town.school.person) == ["Settled"]
+  })
+}
