@@ -18,3 +18,11 @@ pub fn Copies.in_edition(self, edition: Edition) -> CopyCount {
     :large_print => @large_print
   }
 }
+
+// As in "3 large print copies".
+pub fn Edition.describe(self, copies: Int) -> Text {
+  match self {
+    :regular => copies.with_noun("regular copy", "regular copies")
+    :large_print => copies.with_noun("large print copy", "large print copies")
+  }
+}

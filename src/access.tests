@@ -24,6 +24,7 @@ test "each route keeps users apart" with scenarios {
     :shared("/_calls/figures/tally"),
     :shared("/_calls/statements/statement"),
     :shared("/_calls/handovers/list"),
+    :shared("/_calls/history/page"),
     :shared("/_calls/partners/list"),
     :shared("/_calls/partners/one"),
     :shared("/_calls/seats/application"),

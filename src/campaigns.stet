@@ -2,6 +2,7 @@
 import calls { Edit, Seen }
 import server/backend { Staff, Tx, User }
 import ./access
+import ./history
 import ./state { Campaign, Stage, State }
 
 pub type CampaignDetails = state.CampaignDetails
@@ -21,6 +22,7 @@ export query one(user: User, db: State, id: Text) -> Shown {
 export mutation start(_: Staff, edit db: State, edit tx: Tx, details: CampaignDetails) -> Text {
   id = tx.new_id()
   db.campaigns.insert(id, Campaign { details })
+  history.record(edit db, edit tx, id, "started the campaign")
   id
 }
 
@@ -46,4 +48,5 @@ export mutation delete(_: Staff, edit db: State, seen: Seen<Shown>) {
   }
 
   db.campaigns.remove(id)
+  _ = db.history.remove_range(:under(id))
 }

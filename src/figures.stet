@@ -1,9 +1,10 @@
 // What each partner reports for a campaign.
 import calls { Edit }
-import server/backend { Now, User }
+import server/backend { Now, Tx, User }
 import server/private_rows { Private }
 import ../share/copies { Copies, no_copies }
 import ./access { Viewer }
+import ./history
 import ./partners { Label }
 import ./state { Count, Loan, State }
 
@@ -41,11 +42,13 @@ fn figures_of(db: State, viewer: Viewer, campaign_id: Str, partner_id: Str) -> F
 export mutation record_loan(
   user: User,
   edit db: State,
+  edit tx: Tx,
   campaign_id: Text,
   partner_id: Text,
   change: Edit<Copies>,
 ) -> Copies {
-  campaign = access.campaign_to_report_in(db, access.viewer(db, user), campaign_id, partner_id)
+  viewer = access.viewer(db, user)
+  campaign = access.campaign_to_report_in(db, viewer, campaign_id, partner_id)
   if campaign.stage is not :lending {
     fail calls.invalid("Lending has ended. To correct your loan, ask a coordinator to reopen it.")
   }
@@ -57,6 +60,9 @@ export mutation record_loan(
     db.loans.put((campaign_id, partner_id), Loan { lent })
   }
 
+  name = access.partner(db, viewer, partner_id).name
+  deed = "recorded that {name} lends {lent.regular} regular and {lent.large_print} in large print"
+  history.record(edit db, edit tx, campaign_id, deed)
   lent
 }
 
@@ -64,6 +70,7 @@ export mutation record_loan(
 export mutation record_count(
   user: User,
   edit db: State,
+  edit tx: Tx,
   campaign_id: Text,
   partner_id: Text,
   change: Edit<Copies?>,
@@ -78,5 +85,7 @@ export mutation record_count(
   held = change.over(access.held_by(db, viewer, campaign_id, partner_id))
     else fail calls.invalid("Enter how many you hold of each edition, even if it's 0.")
   db.counts.put((campaign_id, partner_id), Private(partner_id, Count { held }))
+  name = access.partner(db, viewer, partner_id).name
+  history.record(edit db, edit tx, campaign_id, "reported the count for {name}")
   held
 }

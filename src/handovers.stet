@@ -1,9 +1,10 @@
 // Carrying out a settlement. A giver may say that copies are on their way, but only their receiver
 // completes a handover.
 import calls { Seen }
-import server/backend { User }
+import server/backend { Tx, User }
 import ../share/copies { Edition }
 import ./access { Viewer }
+import ./history
 import ./partners { Label }
 import ./settling
 import ./state { Dispatch, Receipt, State }
@@ -75,40 +76,62 @@ fn shown(
   }
 }
 
-export mutation set_sent(user: User, edit db: State, seen: Seen<Handover>, is_sent: Bool) {
-  (viewer, campaign_id, number) =
-    (access.viewer(db, user), seen.value.campaign_id, seen.value.number)
+export mutation set_sent(
+  user: User,
+  edit db: State,
+  edit tx: Tx,
+  seen: Seen<Handover>,
+  is_sent: Bool,
+) {
+  viewer = access.viewer(db, user)
+  (campaign_id, number) = (seen.value.campaign_id, seen.value.number)
   planned = access.handover_to_send(db, viewer, campaign_id, number)
-  seen.check_unchanged(shown(db, viewer, campaign_id, number, planned))
-  if db.received(campaign_id, number) == planned.copies {
-    fail calls.invalid("Those copies have already been received.")
-  }
-
+  handover = shown(db, viewer, campaign_id, number, planned)
+  check_unfinished(seen, handover)
+  if is_sent == db.dispatches.has((campaign_id, number)) { return }
   if is_sent {
     db.dispatches.put((campaign_id, number), Dispatch {})
   } else {
     db.dispatches.remove((campaign_id, number))
   }
+
+  (copies, status) =
+    (handover.edition.describe(handover.copies), if is_sent { "sent" } else { "not sent" })
+  deed = "marked {copies} from {handover.giver.name} to {receiver_name(handover)} as {status}"
+  history.record(edit db, edit tx, campaign_id, deed)
 }
 
 // `arrived` is how many have come since the last confirmation, which may not be all of them.
-export mutation confirm(user: User, edit db: State, seen: Seen<Handover>, arrived: Int) {
-  (viewer, campaign_id, number) =
-    (access.viewer(db, user), seen.value.campaign_id, seen.value.number)
+export mutation confirm(
+  user: User,
+  edit db: State,
+  edit tx: Tx,
+  seen: Seen<Handover>,
+  arrived: Int,
+) {
+  viewer = access.viewer(db, user)
+  (campaign_id, number) = (seen.value.campaign_id, seen.value.number)
   planned = access.handover_to_confirm(db, viewer, campaign_id, number)
-  seen.check_unchanged(shown(db, viewer, campaign_id, number, planned))
-  received = db.received(campaign_id, number)
-  awaited = planned.copies - received
-  if awaited <= 0 {
+  handover = shown(db, viewer, campaign_id, number, planned)
+  check_unfinished(seen, handover)
+  awaited = handover.copies - handover.received
+  if arrived < 1 or arrived > awaited {
+    message = "Enter a number from 1 to {awaited}, which is how many are still to come."
+    fail calls.invalid(message, field: "arrived")
+  }
+
+  db.receipts.put((campaign_id, number), Receipt { copies: handover.received + arrived })
+  copies = handover.edition.describe(arrived)
+  deed = "confirmed that {receiver_name(handover)} received {copies} from {handover.giver.name}"
+  history.record(edit db, edit tx, campaign_id, deed)
+}
+
+fn check_unfinished(seen: Seen<Handover>, handover: Handover) {
+  if handover.received >= handover.copies {
     fail calls.invalid("Those copies have already been received.")
   }
 
-  if arrived < 1 or arrived > awaited {
-    fail calls.invalid(
-      "Enter a number from 1 to {awaited}, which is how many are still to come.",
-      field: "arrived",
-    )
-  }
-
-  db.receipts.put((campaign_id, number), Receipt { copies: received + arrived })
+  seen.check_unchanged(handover)
 }
+
+pub fn receiver_name(handover: Handover) -> Text { handover.receiver?.name else "the campaign" }

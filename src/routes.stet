@@ -6,6 +6,7 @@ import ./account_mail
 import ./campaigns
 import ./figures
 import ./handovers
+import ./history
 import ./home
 import ./partners
 import ./people
@@ -28,6 +29,7 @@ pub fn add(edit router: backend.Router) {
   campaigns.add_routes(edit router)
   figures.add_routes(edit router)
   handovers.add_routes(edit router)
+  history.add_routes(edit router)
   home.add_routes(edit router)
   partners.add_routes(edit router)
   people.add_routes(edit router)

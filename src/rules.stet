@@ -146,3 +146,11 @@ pub fn begun_settlements_stay(before: State, after: State) -> Bool {
     settled is not none or not after.has_begun_handovers(id)
   })
 }
+
+// A deleted campaign's history goes with it.
+pub fn history_only_grows(before: State, after: State, tx: Tx) -> Bool {
+  after.history.all_changes(before.history, (key, old_deed, new_deed) => {
+    deed = new_deed else return not after.campaigns.has(key.0)
+    old_deed is none and deed.author_id == tx.user_id
+  })
+}

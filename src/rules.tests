@@ -5,8 +5,8 @@ import server/saved_state
 import ../share/copies { Copies, no_copies }
 import ./settlement { Entry, Settlement }
 import ./state {
-  Count, Dispatch, Loan, Receipt, Campaign, CampaignDetails, Partner, PartnerDetails, Request, Seat,
-  Stage,
+  Count, Deed, Dispatch, Loan, Receipt, Campaign, CampaignDetails, Partner, PartnerDetails, Request,
+  Seat, Stage,
 }
 
 const now = Moment.epoch() + 1000h
@@ -221,4 +221,16 @@ test "the count isn't reopened once a handover has begun" {
   }
 
   expect refusal(before, "cora", reopen) == "the count isn't reopened once a handover has begun"
+}
+
+test "the history is never rewritten, or written in another's name" {
+  rule = "the history is never rewritten, or written in another's name"
+  deed = Deed { at: now, author_id: "ann", text: "did something" }
+  var before = city(:lending)
+  before.history.put(("read", "1"), deed)
+  expect refusal(before, "ann", db => db.history.put(("read", "2"), deed)) == ""
+  expect refusal(before, "cora", db => db.history.put(("read", "2"), deed)) == rule
+  expect refusal(before, "ann", db => db.history.put(("read", "1"), Deed { ..deed, text: "" }))
+    == rule
+  expect refusal(before, "cora", db => db.history.remove(("read", "1"))) == rule
 }

@@ -4,6 +4,7 @@ import server/backend { Staff, Tx, User }
 import ./access
 import ./campaigns { Shown }
 import ./figures { Figures }
+import ./history
 import ./state { Campaign, Stage, State }
 
 // Ends the lending. If the count is already open, this moves its deadline.
@@ -21,14 +22,15 @@ export mutation open_count(
   }
 
   check_deadline(deadline, tx.now)
-  db.campaigns.put(seen.value.id, moved(campaign, :counting(deadline)))
+  deed = if campaign.stage is :lending { "opened the count" } else { "moved the deadline" }
+  move(edit db, edit tx, seen.value.id, campaign, :counting(deadline), deed)
 }
 
 // This lets a partner correct its loan. The counts that have come in are kept.
-export mutation reopen_lending(_: Staff, edit db: State, seen: Seen<Shown>) {
+export mutation reopen_lending(_: Staff, edit db: State, edit tx: Tx, seen: Seen<Shown>) {
   campaign = as_seen(db, seen)
   if campaign.stage is not :counting(_) { fail calls.invalid("The count isn't open.") }
-  db.campaigns.put(seen.value.id, moved(campaign, :lending))
+  move(edit db, edit tx, seen.value.id, campaign, :lending, "reopened lending")
 }
 
 // Everything that a coordinator's decision to close rests on.
@@ -49,7 +51,7 @@ export mutation close_count(staff: Staff, edit db: State, edit tx: Tx, seen: See
   }
 
   db.settlements.put(id, settled)
-  db.campaigns.put(id, moved(campaign, :closed))
+  move(edit db, edit tx, id, campaign, :closed, "closed the count")
 }
 
 // This lets a partner correct its count. The settlement is thrown away.
@@ -68,7 +70,7 @@ export mutation reopen_count(
 
   check_deadline(deadline, tx.now)
   db.settlements.remove(seen.value.id)
-  db.campaigns.put(seen.value.id, moved(campaign, :counting(deadline)))
+  move(edit db, edit tx, seen.value.id, campaign, :counting(deadline), "reopened the count")
 }
 
 fn as_seen(db: State, seen: Seen<Shown>) -> Campaign {
@@ -77,8 +79,15 @@ fn as_seen(db: State, seen: Seen<Shown>) -> Campaign {
   campaign
 }
 
-fn moved(campaign: Campaign, stage: Stage) -> Campaign {
-  Campaign { ..campaign, stage, revision: campaign.revision + 1 }
+fn move(edit db: State, edit tx: Tx, id: Str, campaign: Campaign, stage: Stage, deed: Str) {
+  db.campaigns.put(id, Campaign { ..campaign, stage, revision: campaign.revision + 1 })
+  history.record(
+    edit db,
+    edit tx,
+    id,
+    deed,
+    deadline: if stage is :counting(at) { at } else { none },
+  )
 }
 
 fn check_deadline(deadline: Moment, now: Moment) {

@@ -81,6 +81,9 @@ pub data Dispatch {}
 // How many of a handover's copies its receiver has confirmed so far.
 pub data Receipt { copies: Int }
 
+// A line in a campaign's history. A deadline is kept apart, to be shown in the reader's time zone.
+pub data Deed { at: Moment, author_id: Text, text: Text, deadline: Moment? = none }
+
 // ## The tables
 
 pub type State {
@@ -103,6 +106,9 @@ pub type State {
   // By campaign and the handover's number in its settlement.
   pub dispatches: store.Table<(Text, Int), Dispatch> = store.Table(),
   pub receipts: store.Table<(Text, Int), Receipt> = store.Table(),
+
+  // By campaign, and an id that sorts by time.
+  pub history: store.Table<(Text, Text), Deed> = store.Table(),
 }
 
 pub State is store.Tables
@@ -170,6 +176,7 @@ pub State is saved_state.Stored {
       settlements: _,
       dispatches: _,
       receipts: _,
+      history: _,
     } = after
 
     kept_names = tx.keeps_rule(
@@ -258,5 +265,11 @@ pub State is saved_state.Stored {
       rules.begun_settlements_stay(before, after),
     )
     proved require kept_begun
+
+    kept_history = tx.keeps_rule(
+      "the history is never rewritten, or written in another's name",
+      rules.history_only_grows(before, after, tx),
+    )
+    proved require kept_history
   }
 }

@@ -9,6 +9,7 @@ import ./coordinating { CampaignMenu }
 import ./cover { Cover }
 import ./handing_over { HandingOver }
 import ./handover_card { is_complete }
+import ./history_tab { HistoryTab }
 import ./layout { Shell }
 import ./overview { Overview }
 import ./settlement_tab { SettlementTab }
@@ -17,6 +18,7 @@ import ./stage { StageSteps }
 table Tab    | label: Str {
   overview   | "Overview"
   settlement | "Settlement"
+  history    | "History"
 }
 
 view CampaignScreen(id: Text, edit tab: Tab = :overview) at "/campaigns/{id}" in Shell {
@@ -75,6 +77,7 @@ view CampaignScreen(id: Text, edit tab: Tab = :overview) at "/campaigns/{id}" in
       :settlement => if @statement is some(shown) {
         <SettlementTab statement={shown} is_preview={@campaign.stage is not :closed}/>
       }
+      :history => <HistoryTab campaign_id={id}/>
     }
   </tabs.Panel>
 }

@@ -9,13 +9,6 @@ pub fn receiver_name(handover: Handover) -> Text { handover.receiver?.name else 
 
 pub fn is_complete(handover: Handover) -> Bool { handover.received == handover.copies }
 
-fn copies_text(handover: Handover) -> Text {
-  match handover.edition {
-    :regular => handover.copies.with_noun("regular copy", "regular copies")
-    :large_print => handover.copies.with_noun("large print copy", "large print copies")
-  }
-}
-
 pub view HandoverStatus(handover: Handover, is_sent: Bool) {
   if is_complete(handover) {
     <span class="status success">"Received"</span>
@@ -33,12 +26,13 @@ pub view HandoverStatus(handover: Handover, is_sent: Bool) {
 pub view HandoverCard(listed: ListedHandover) {
   live handover = listed.handover
   live decision = calls.deciding_on(@handover)
+  live copies = @handover.edition.describe(@handover.copies)
   live title = if listed.is_giver {
-    "Bring {copies_text(@handover)} to {receiver_name(@handover)}"
+    "Bring {@copies} to {receiver_name(@handover)}"
   } else if @handover.receiver is none {
-    "Receive {copies_text(@handover)} from {@handover.giver.name}, for the campaign"
+    "Receive {@copies} from {@handover.giver.name}, for the campaign"
   } else {
-    "Receive {copies_text(@handover)} from {@handover.giver.name}"
+    "Receive {@copies} from {@handover.giver.name}"
   }
 
   var is_confirming = false
