@@ -5,6 +5,7 @@ import ./access
 import ./campaigns { Shown }
 import ./figures { Figures }
 import ./history
+import ./notices { News }
 import ./state { Campaign, Stage, State }
 
 // Ends the lending. If the count is already open, this moves its deadline.
@@ -22,15 +23,14 @@ export mutation open_count(
   }
 
   check_deadline(deadline, tx.now)
-  deed = if campaign.stage is :lending { "opened the count" } else { "moved the deadline" }
-  move(edit db, edit tx, seen.value.id, campaign, :counting(deadline), deed)
+  move(edit db, edit tx, seen.value.id, campaign, :counting(deadline))
 }
 
 // This lets a partner correct its loan. The counts that have come in are kept.
 export mutation reopen_lending(_: Staff, edit db: State, edit tx: Tx, seen: Seen<Shown>) {
   campaign = as_seen(db, seen)
   if campaign.stage is not :counting(_) { fail calls.invalid("The count isn't open.") }
-  move(edit db, edit tx, seen.value.id, campaign, :lending, "reopened lending")
+  move(edit db, edit tx, seen.value.id, campaign, :lending)
 }
 
 // Everything that a coordinator's decision to close rests on.
@@ -51,7 +51,7 @@ export mutation close_count(staff: Staff, edit db: State, edit tx: Tx, seen: See
   }
 
   db.settlements.put(id, settled)
-  move(edit db, edit tx, id, campaign, :closed, "closed the count")
+  move(edit db, edit tx, id, campaign, :closed)
 }
 
 // This lets a partner correct its count. The settlement is thrown away.
@@ -70,7 +70,7 @@ export mutation reopen_count(
 
   check_deadline(deadline, tx.now)
   db.settlements.remove(seen.value.id)
-  move(edit db, edit tx, seen.value.id, campaign, :counting(deadline), "reopened the count")
+  move(edit db, edit tx, seen.value.id, campaign, :counting(deadline))
 }
 
 fn as_seen(db: State, seen: Seen<Shown>) -> Campaign {
@@ -79,15 +79,22 @@ fn as_seen(db: State, seen: Seen<Shown>) -> Campaign {
   campaign
 }
 
-fn move(edit db: State, edit tx: Tx, id: Str, campaign: Campaign, stage: Stage, deed: Str) {
-  db.campaigns.put(id, Campaign { ..campaign, stage, revision: campaign.revision + 1 })
-  history.record(
-    edit db,
-    edit tx,
-    id,
-    deed,
-    deadline: if stage is :counting(at) { at } else { none },
-  )
+fn move(edit db: State, edit tx: Tx, id: Str, campaign: Campaign, stage: Stage) {
+  revision = campaign.revision + 1
+  db.campaigns.put(id, Campaign { ..campaign, stage, revision })
+  (deed, news) = describe(campaign.stage, stage)
+  deadline: Moment? = if stage is :counting(at) { at } else { none }
+  history.record(edit db, edit tx, id, deed, deadline: deadline)
+  if news is some(told) { notices.announce(db, edit tx, id, revision, told) }
+}
+
+// What the history calls a move, and what the partners are mailed about it.
+table describe(from: Stage, to: Stage) -> (Str, News?) {
+  _            | :lending     => ("reopened lending", none)
+  _            | :closed      => ("closed the count", some(:count_closed))
+  :lending     | :counting(_) => ("opened the count", some(:count_opened))
+  :counting(_) | :counting(_) => ("moved the deadline", some(:deadline_moved))
+  :closed      | :counting(_) => ("reopened the count", some(:count_reopened))
 }
 
 fn check_deadline(deadline: Moment, now: Moment) {

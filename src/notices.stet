@@ -1,0 +1,112 @@
+// Mail that tells a partner's people when a campaign needs something from them.
+import json { Json }
+import smtp
+import server/backend { Tx }
+import server/jobs
+import server/mail
+import ../share/copies { Edition }
+import ./mail_settings { Mailer }
+import ./state { database, State }
+
+pub type News = count_opened | deadline_moved | count_closed | count_reopened
+
+News is Json { is_saved = true }
+
+// The mail is written when it's sent. `revision` is the campaign's, so that old news is dropped.
+data Notice { campaign_id: Text, revision: Int, person_id: Text, news: News }
+
+Notice is Json { is_saved = true }
+
+data Notices {}
+
+Notices is jobs.Queue {
+  name = "notices"
+  Value = Notice
+}
+
+// Call this in the change that moves the campaign.
+pub fn announce(db: State, edit tx: Tx, campaign_id: Str, revision: Int, news: News) {
+  for partner_id in db.taking_part(campaign_id) {
+    if news is :deadline_moved and db.counts.has((campaign_id, partner_id)) { continue }
+    for person_id in db.seats.all_with_key(it => it.partner, partner_id).keys() {
+      Notices {}.add(edit tx, campaign_id, Notice { campaign_id, revision, person_id, news })
+    }
+  }
+}
+
+// This runs until the server stops. account_mail.stet logs what's wrong with the settings.
+pub fn send_all() {
+  (mailer, site_url) = (mail_settings.mailer(), mail_settings.site_url()) catch _ { return }
+  Notices {}.run_calls(database, :one_peer, job => send(mailer, site_url, job.value))
+}
+
+fn send(mailer: Mailer, site_url: Href, notice: Notice) {
+  member = database.members().get(notice.person_id) else return
+  if member.disabled { return }
+  address = smtp.Address.parse_international(member.name) else return
+  letter = write(database.state(), notice) else return
+  link: Href = "{site_url}/campaigns/{notice.campaign_id}"
+  message = smtp.Mail {
+    sender: smtp.Mailbox { name: "Books Lent to the City", address: mailer.sender },
+    to: [smtp.Mailbox { name: "", address }],
+    subject: letter.subject,
+    text: "{letter.text}\n\n{link}\n",
+  }
+
+  with mail.Transport = mailer.relay { jobs.require_sent(mail.try_send("", message)) }
+}
+
+data Letter { subject: Text, text: Text }
+
+// Returns none if the campaign has moved on, or the person has left their partner.
+fn write(db: State, notice: Notice) -> Letter? {
+  campaign = try db.campaigns.get(notice.campaign_id)
+  if campaign.revision != notice.revision { return none }
+  partner_id = try db.partner_of(notice.person_id)
+  (title, name) = (campaign.details.title, partner_name(db, partner_id))
+  match notice.news {
+    :count_opened => Letter {
+      subject: "Please count your copies",
+      text: "The count for {title} is open. Please report how many copies {name} is holding, whoever lent them. The deadline is on the campaign's page.",
+    }
+    :deadline_moved => Letter {
+      subject: "The count has a new deadline",
+      text: "We're still waiting for {name} to count its copies of {title}. The new deadline is on the campaign's page.",
+    }
+    :count_closed => Letter {
+      subject: "The count is closed",
+      text: "The count for {title} is closed.\n\n{handover_lines(db, notice.campaign_id, partner_id)}",
+    }
+    :count_reopened => Letter {
+      subject: "Please don't hand over any copies yet",
+      text: "The count for {title} has been reopened, so its handovers are withdrawn. Please check the count for {name}.",
+    }
+  }
+}
+
+fn handover_lines(db: State, campaign_id: Str, partner_id: Str) -> Text {
+  settled = db.settlements.get(campaign_id) else panic("a closed campaign has a settlement")
+  var lines = List<Text>()
+  for edition in Edition.all {
+    for handover in settled.in_edition(edition).handovers {
+      copies = edition.describe(handover.copies)
+      if handover.giver_id == partner_id {
+        receiver = if handover.receiver is :partner(id) {
+          partner_name(db, id)
+        } else {
+          "the campaign"
+        }
+
+        lines.push("Bring {copies} to {receiver}.")
+      } else if handover.receiver == :partner(partner_id) {
+        lines.push("Expect {copies} from {partner_name(db, handover.giver_id)}.")
+      }
+    }
+  }
+
+  if lines.is_empty() { "You have nothing to hand over or receive." } else { lines.join("\n") }
+}
+
+fn partner_name(db: State, id: Str) -> Text {
+  db.partners.get(id)?.details.name else panic("a partner stays while it has people or figures")
+}

@@ -1,0 +1,65 @@
+import server/scenarios { Checkpoint, checkpoint, last_as_reply, wait }
+import ./city { counted_city, deadline, new_city }
+import ./main { play }
+import ./stages
+
+with scenarios
+
+// The newest mail to them, or "" if there's none.
+fn mail_to(name: Str, since: Checkpoint) -> Text {
+  wait(20s)
+  sent = since.outgoing_calls("MAIL {name}@example.com")
+  if sent.is_empty() { "" } else { copy last_as_reply(sent).body }
+}
+
+test "lenders are asked to count, and reminded if the deadline moves before they have" {
+  play(() => {
+    town = new_city()
+    town.lend(town.library, 50, 0)
+    town.lend(town.shop, 20, 0)
+    opened = checkpoint()
+    town.open_count()
+    expect mail_to("cy", opened).contains("how many copies Bay Books is holding")
+    expect mail_to("ann", opened).contains("https://app.example{town.address()}")
+    expect mail_to("bo", opened) == ""
+
+    town.report(town.shop, 20, 0)
+    moved = checkpoint()
+    town.cora.send(Server.stages.open_count(town.seen(), deadline + 24h))
+    expect mail_to("ann", moved).contains("still waiting for Central Library")
+      and mail_to("cy", moved) == ""
+  })
+}
+
+test "each partner is mailed its own handovers, and told if they're withdrawn" {
+  play(() => {
+    (town, closed) = (counted_city(), checkpoint())
+    town.cora.send(town.closing())
+    expect mail_to("bo", closed).lines()[2..5] == [
+      "Bring 18 regular copies to Central Library.",
+      "Bring 5 large print copies to Central Library.",
+      "Bring 2 large print copies to the campaign.",
+    ]
+    expect mail_to("ann", closed).lines()[2..6] == [
+      "Expect 18 regular copies from Hill School.",
+      "Expect 6 regular copies from Bay Books.",
+      "Expect 5 large print copies from Hill School.",
+      "",
+    ]
+
+    town.cora.send(Server.stages.reopen_count(town.seen(), deadline))
+    expect mail_to("bo", closed).contains("its handovers are withdrawn")
+  })
+}
+
+test "nothing is written about an earlier stage, or to someone who has left" {
+  var db = State {}
+  details = state.CampaignDetails { title: "Kindred", author: "Octavia E. Butler" }
+  db.campaigns.put("read", state.Campaign { details, stage: :counting(deadline), revision: 3 })
+  db.partners.put("shop", state.Partner { details: state.PartnerDetails { name: "Bay Books" } })
+  db.seats.put("cy", state.Seat { partner_id: "shop" })
+  notice = Notice { campaign_id: "read", revision: 3, person_id: "cy", news: :count_opened }
+  expect write(db, notice) is not none
+  expect write(db, Notice { ..notice, revision: 2, news: :count_closed }) is none
+  expect write(db, Notice { ..notice, person_id: "di" }) is none
+}
