@@ -20,7 +20,13 @@ pub fn Label.new(db: State, viewer: access.Viewer, id: Str) -> Label {
 }
 
 pub data Colleague { key id: Text, name: Text, is_me: Bool, may_remove: Bool }
-pub data PartnerPage { partner: Partner, people: List<Colleague>, may_edit: Bool, may_remove: Bool }
+
+pub data PartnerPage {
+  partner: Partner,
+  people: List<Colleague>,
+  may_edit: Bool,
+  is_coordinator: Bool,
+}
 
 export query list(user: User, db: State) -> List<Partner> {
   access.partners(db, access.viewer(db, user)).map(((id, details)) => Partner { id, details })
@@ -37,7 +43,7 @@ export query one(user: User, db: State, id: Text) -> PartnerPage {
       may_remove: viewer.may_unseat(person_id),
     }),
     may_edit: viewer.may_manage(id),
-    may_remove: viewer.is_coordinator,
+    is_coordinator: viewer.is_coordinator,
   }
 }
 

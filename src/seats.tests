@@ -1,11 +1,12 @@
 import test_tabs { css, role }
-import server/scenarios { TestClient, becomes_true }
-import ./account { joined, signed_in }
+import server/scenarios { TestClient, anonymous, becomes_true, checkpoint }
+import ./account { joined, mailed_code, signed_in }
 import ./campaigns { book }
 import ./main { play }
 import ./partners { add_partner }
 import ./people { invited }
 import ./home
+import ./reset
 
 with scenarios
 
@@ -113,5 +114,32 @@ test "a partner isn't removed while it has people, and its requests go with it" 
     cora.send(Server.seats.remove(shop, ann_id))
     cora.send(removal)
     expect bo.send(Server.seats.application()).asked_for is none
+  })
+}
+
+test "someone who is invited to a partner speaks for it once they accept" with test_tabs {
+  play(() => {
+    cora = signed_in("admin")
+    shop = add_partner(cora, "Bay Books")
+    (tab, since) = (cora.open_tab("/partners/{shop}"), checkpoint())
+    tab.click("Invite someone")
+    tab.type("Their name", "cy")
+    tab.type("Their email", "cy@example.com")
+    tab.click("Invite")
+    expect tab.texts(css(".list .name")) == ["cy"]
+    anonymous().send(Server.reset.set_password(mailed_code("cy", since), "a-password"))
+    expect signed_in("cy").send(Server.account.me()).partner?.name == "Bay Books"
+  })
+}
+
+test "an invitation can't seat someone who has an account, and a withdrawn one frees its seat" {
+  play(() => {
+    cora = signed_in("admin")
+    shop = add_partner(cora, "Bay Books")
+    inviting_herself = Server.people.invite_to_partner(shop, "Cora", "admin@example.com")
+    expect cora.send(inviting_herself) fails e and e.message.contains("already has an account")
+    cora.send(Server.people.invite_to_partner(shop, "cy", "cy@example.com"))
+    cora.send(Server.people.withdraw(cora.send(Server.partners.one(shop)).people[0].id))
+    expect cora.send(Server.partners.one(shop)).people.is_empty()
   })
 }

@@ -1,9 +1,10 @@
-// The forms that describe a partner.
+// The forms that describe a partner, and invite its people.
 import editing { Draft }
 import widgets/dialog
 import widgets/toasts
 import ../../share/words { PartnerKind }
 import ../../src/partners { Partner, PartnerDetails }
+import ../../src/people
 import ./layout { Field }
 
 pub view NewPartnerDialog(on.close) {
@@ -66,4 +67,24 @@ pub view PartnerFields(edit details: Draft<PartnerDetails>) {
     </label>
   </div>
   <Field label="Phone or email for other partners" value={edit @details.contact}/>
+}
+
+pub view InviteDialog(partner: Partner, on.close) {
+  <dialog.Dialog aria-label="Invitation" on.close={on.close()}>
+    <h2>"Invite someone to {partner.details.name}"</h2>
+    <form
+      on.submit={
+        await Server.people.invite_to_partner(partner.id, form)
+        toasts.show("They'll get an email, with a link to choose a password.", kind: :success)
+        on.close()
+      }
+    >
+      <Field label="Their name" name="name" required autofocus autocomplete="off"/>
+      <Field label="Their email" name="email" type="email" required autocomplete="off"/>
+      <footer>
+        <button type="button" on.click={on.close()}>"Cancel"</button>
+        <button class="primary">"Invite"</button>
+      </footer>
+    </form>
+  </dialog.Dialog>
 }

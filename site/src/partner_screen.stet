@@ -6,13 +6,14 @@ import widgets/dialog
 import ../../src/partners { Colleague, Partner }
 import ../../src/seats
 import ./layout { Shell }
-import ./partner_forms { EditPartnerDialog }
+import ./partner_forms { EditPartnerDialog, InviteDialog }
 
 view PartnerScreen(id: Text) at "/partners/{id}" in Shell {
   live shown = await Server.partners.one(id)
   live details = @shown.partner.details
   live decision = calls.deciding_on(@shown.partner)
   var is_editing = false
+  var is_inviting = false
 
   fn remove() {
     if await dialog.confirm("Remove {@details.name}?", accept: "Remove", is_destructive: true) {
@@ -27,7 +28,7 @@ view PartnerScreen(id: Text) at "/partners/{id}" in Shell {
       <h1>{@details.name}</h1>
       <p>{@details.kind.label}</p>
     </hgroup>
-    if @shown.may_remove {
+    if @shown.is_coordinator {
       <button class="ghost" on.click={await remove()}>"Remove partner"</button>
     }
     if @shown.may_edit {
@@ -39,14 +40,22 @@ view PartnerScreen(id: Text) at "/partners/{id}" in Shell {
     <Fact label="Contact" text={@details.contact}/>
   </dl>
   <section>
-    <h2>"Who speaks for it"</h2>
+    <header>
+      <h2>"Who speaks for it"</h2>
+      if @shown.is_coordinator {
+        <button on.click={@is_inviting = true}>"Invite someone"</button>
+      }
+    </header>
     if @shown.people.is_empty() {
-      <p class="empty">"Nobody yet. They can create an account, and ask to join."</p>
+      <p class="empty">"Nobody yet. They can be invited, or create an account and ask to join."</p>
     }
     <ul class="list">
       for person in @shown.people { <ColleagueRow person={person} partner={@shown.partner}/> }
     </ul>
   </section>
+  if @is_inviting {
+    <InviteDialog partner={@shown.partner} on.close={@is_inviting = false}/>
+  }
   if @is_editing {
     <EditPartnerDialog partner={@shown.partner} on.close={@is_editing = false}/>
   }
