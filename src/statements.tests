@@ -49,6 +49,23 @@ test "the shelves are drawn to scale" with test_tabs {
   })
 }
 
+test "the settlement can be downloaded" with test_tabs {
+  play(() => {
+    town = settled_city()
+    tab = town.shop.person.open_tab("{town.address()}?tab=settlement")
+    tab.click("Download as a spreadsheet")
+    expect tab.downloads()[0].name == "Kindred settlement.csv"
+    expect tab.downloads()[0].text().lines()[1..] == [
+      "Regular print,Bay Books,20,2,18,24",
+      "Regular print,Central Library,50,6,44,20",
+      "Regular print,Hill School,30,3,27,45",
+      "Large print,Bay Books,2,0,2,2",
+      "Large print,Central Library,8,0,8,3",
+      "Large print,Hill School,0,0,0,7",
+    ]
+  })
+}
+
 test "only a coordinator gets a preview" with test_tabs {
   play(() => {
     town = counted_city()

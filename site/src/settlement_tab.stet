@@ -1,10 +1,12 @@
 // How the missing copies were shared, with enough detail for a partner to check it.
+import icons { Icon }
 import locale
 import ../../src/statements { EditionStatement, Statement }
 import ./shares_table { SharesTable }
 import ./shelf { Shelf }
+import ./spreadsheet
 
-pub view SettlementTab(statement: Statement, is_preview: Bool) {
+pub view SettlementTab(title: Str, statement: Statement, is_preview: Bool) {
   if is_preview {
     <p class="alert">"This is a preview from the counts so far. Only coordinators can see it."</p>
   }
@@ -14,6 +16,9 @@ pub view SettlementTab(statement: Statement, is_preview: Bool) {
     </p>
   }
   for edition in statement.editions { <EditionSection statement={edition}/> }
+  if not is_preview {
+    <button on.click={spreadsheet.download(title, statement)}><Icon name={icons.download}/>"Download as a spreadsheet"</button>
+  }
   <details class="method">
     <summary>"How the losses are shared"</summary>
     <p>
