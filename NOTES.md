@@ -40,6 +40,6 @@ The brief is silent on these. Each has the answer that the app gives today.
 14. The count isn't reopened once a handover has been sent or received.
 
 ### People
-15. A person speaks for one partner at most, and only once a coordinator or one of its people has let them in. Nobody lets themselves into a partner that already exists.
+15. A person speaks for one partner at most, and only once a coordinator or one of its people has let them in. Nobody lets themselves in, except a coordinator at a partner that has no people and has reported nothing.
 16. Only a coordinator adds or removes a partner, and only they or its own people edit it.
 17. A campaign's history is never rewritten, and nobody writes in it under another's name.

@@ -69,21 +69,21 @@ pub fn Viewer.may_unseat(self, person_id: Str) -> Bool { @is_coordinator or @id 
 
 pub fn own_request(db: State, user: User) -> Request? { db.requests.get(user.id) }
 
-// A coordinator who could seat themselves could report for anyone. They may add their own partner,
-// since nobody else speaks for that yet.
-fn Viewer.may_decide(self, person_id: Str, request: Request) -> Bool {
+// A coordinator who could seat themselves anywhere could report for anyone. So they may only do that
+// at a partner that nobody else has spoken for.
+fn Viewer.may_decide(self, db: State, person_id: Str, request: Request) -> Bool {
   match request.wish {
-    :join(partner_id) => @may_manage(partner_id) and person_id != @id
+    :join(partner_id) => @may_manage(partner_id) and (person_id != @id or db.is_unclaimed(partner_id))
     :add(_) => @is_coordinator
   }
 }
 
 pub fn requests_to_decide(db: State, viewer: Viewer) -> List<(Text, Request)> {
-  db.requests.all().to_list().filter(((id, request)) => viewer.may_decide(id, request))
+  db.requests.all().to_list().filter(((id, request)) => viewer.may_decide(db, id, request))
 }
 
 pub fn request_to_decide(db: State, viewer: Viewer, person_id: Str) -> Request {
-  if db.requests.get(person_id) is some(request) and viewer.may_decide(person_id, request) {
+  if db.requests.get(person_id) is some(request) and viewer.may_decide(db, person_id, request) {
     return request
   }
 

@@ -75,7 +75,7 @@ export mutation remove(_: Staff, edit db: State, seen: Seen<Partner>) {
   id = seen.value.id
   details = db.partners.get(id)?.details else return
   seen.check_unchanged(Partner { id, details })
-  if db.campaigns.all().keys().any(campaign_id => db.taking_part(campaign_id).has(id)) {
+  if db.has_taken_part(id) {
     fail calls.invalid("{details.name} has taken part in a campaign, so it has to stay.")
   }
 

@@ -33,7 +33,8 @@ pub fn seats_are_granted(before: State, after: State, tx: Tx) -> Bool {
     is_own = person_id == tx.user_id
     seat = new_seat else return is_own or is_by_coordinator(tx)
     if is_own {
-      return is_by_coordinator(tx) and not before.partners.has(seat.partner_id)
+      is_new = not before.partners.has(seat.partner_id)
+      return is_by_coordinator(tx) and (is_new or before.is_unclaimed(seat.partner_id))
     }
 
     is_by_coordinator(tx) or (old_seat is none and is_by_partner(before, tx, seat.partner_id))

@@ -5,6 +5,7 @@ import ./campaigns { book }
 import ./main { play }
 import ./partners { add_partner }
 import ./people { invited }
+import ./city { new_city }
 import ./home
 import ./reset
 
@@ -80,14 +81,30 @@ test "another partner's people can't see or answer a request, or remove anyone" 
   })
 }
 
-test "a coordinator may add their own partner, but can't let themselves into another" {
+test "a coordinator may seat themselves at a partner that nobody else has spoken for" {
   play(() => {
-    (cora, (dev, _)) = (signed_in("admin"), invited("dev", :coordinator))
-    cora.send(Server.seats.ask(add_partner(cora, "Bay Books")))
-    expect cora.send(Server.seats.admit(last_applicant(dev))) fails e and e.kind is :not_found
-    cora.send(Server.seats.propose(PartnerDetails { name: "Central Library" }))
+    cora = signed_in("admin")
+    if each(true, false) {
+      cora.send(Server.seats.propose(PartnerDetails { name: "Central Library" }))
+    } else {
+      cora.send(Server.seats.ask(add_partner(cora, "Central Library")))
+    }
+
     cora.send(Server.seats.admit(last_applicant(cora)))
     expect cora.send(Server.account.me()).partner?.name == "Central Library"
+  })
+}
+
+test "a coordinator can't take over a lender, even by removing its people first" {
+  play(() => {
+    (town, (dev, _)) = (new_city(), invited("dev", :coordinator))
+    town.cora.send(Server.seats.ask(town.shop.id))
+    admitting = Server.seats.admit(last_applicant(dev))
+    expect town.cora.send(admitting) fails e and e.kind is :not_found
+    town.lend(town.shop, 5, 0)
+    cy_id = copy town.cora.send(Server.partners.one(town.shop.id)).people[0].id
+    town.cora.send(Server.seats.remove(town.shop.id, cy_id))
+    expect town.cora.send(admitting) fails e and e.kind is :not_found
   })
 }
 

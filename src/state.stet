@@ -132,6 +132,15 @@ pub fn State.taking_part(self, campaign_id: Str) -> List<Text> {
   Set.of(keys.map(key => key.1)).keys().sorted()
 }
 
+pub fn State.has_taken_part(self, partner_id: Str) -> Bool {
+  @campaigns.all().keys().any(id => @loans.has((id, partner_id)) or @counts.has((id, partner_id)))
+}
+
+// Nobody speaks for it, and nothing has been reported in its name.
+pub fn State.is_unclaimed(self, partner_id: Str) -> Bool {
+  @seats.count_by(it => it.partner, partner_id) == 0 and not @has_taken_part(partner_id)
+}
+
 pub fn State.handover(self, campaign_id: Str, number: Int) -> Handover? {
   (try @settlements.get(campaign_id)).handover(number)
 }
