@@ -69,11 +69,12 @@ pub fn Viewer.may_unseat(self, person_id: Str) -> Bool { @is_coordinator or @id 
 
 pub fn own_request(db: State, user: User) -> Request? { db.requests.get(user.id) }
 
-// A coordinator who could seat themselves anywhere could report for anyone. So they may only do that
-// at a partner that nobody else has spoken for.
+// A coordinator who could seat themselves anywhere could report for anyone. So they may only do
+// that at a partner that nobody else has spoken for.
 fn Viewer.may_decide(self, db: State, person_id: Str, request: Request) -> Bool {
   match request.wish {
-    :join(partner_id) => @may_manage(partner_id) and (person_id != @id or db.is_unclaimed(partner_id))
+    :join(partner_id) =>
+      @may_manage(partner_id) and (person_id != @id or db.is_unclaimed(partner_id))
     :add(_) => @is_coordinator
   }
 }

@@ -57,12 +57,18 @@ test "until the count is closed, no other partner can tell what a count is" with
     town.lend_as_usual()
     town.open_count()
     town.report(town.school, 45, 0)
+    mal = joined("mal")
     _ = worlds.secretly_either(
       owner: town.library.person,
-      outsiders: [copy town.school.person, joined("mal"), anonymous()],
+      outsiders: [copy town.school.person, copy mal, anonymous()],
       () => town.library.person.post_call(town.count(town.library, 20, 3)),
       () => town.library.person.post_call(town.count(town.library, 70, 0)),
     )
+
+    // The test can't make up this call by itself.
+    for outsider in [copy town.school.person, mal, anonymous()] {
+      _ = outsider.post_call(Server.seats.propose(PartnerDetails { name: "Dock Cafe" }))
+    }
   })
 }
 

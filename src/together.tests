@@ -1,0 +1,148 @@
+// What happens between people: races, lost replies, crashes and screens that are out of date.
+import tasks
+import test_tabs { css }
+import server/scenarios { becomes_true, kill, start, wait }
+import ./account { joined }
+import ./city { City, counted_city, deadline, school_to_library, settled_city, table_rows }
+import ./handovers
+import ./main { play }
+import ./seats { seat }
+import ./stages
+import ./statements
+import ./partners
+
+with scenarios
+
+fn received(town: City) -> Int { town.handover(school_to_library).value.received }
+
+test "of three colleagues who confirm the same box at once, one is counted" {
+  play(() => {
+    town = settled_city()
+    colleagues = ["di", "ed", "flo"].map(name => joined(name))
+    for person in colleagues { seat(town.cora, person, town.library.id) }
+    confirming = Server.handovers.confirm(town.handover(school_to_library), 5)
+    replies = simulate(only: [], () => tasks.map_index(3, i => colleagues[i].post_call(confirming)))
+    expect replies.count(reply => reply.status() == 200) == 1 and received(town) == 5
+  })
+}
+
+test "if a count and the closing race, just one of them happens" {
+  play(() => {
+    town = counted_city()
+    (counting, closing) = (town.count(town.shop, 4, 2), town.closing())
+    worked = simulate(only: [], () => tasks.map_index(2, i => {
+      reply = if i == 0 {
+        town.shop.person.post_call(counting)
+      } else {
+        town.cora.post_call(closing)
+      }
+
+      reply.status() == 200
+    }))
+
+    expect worked[0] != worked[1]
+    expect (town.seen().value.stage is :closed) == worked[1]
+    expect town.figures(town.shop).held?.regular == if worked[0] { 4 } else { 24 }
+  })
+}
+
+test "if a confirmation and a reopening race, just one of them happens" {
+  play(() => {
+    town = settled_city()
+    confirming = Server.handovers.confirm(town.handover(school_to_library), 18)
+    reopening = Server.stages.reopen_count(town.seen(), deadline)
+    worked = simulate(only: [], () => tasks.map_index(2, i => {
+      reply = if i == 0 {
+        town.library.person.post_call(confirming)
+      } else {
+        town.cora.post_call(reopening)
+      }
+
+      reply.status() == 200
+    }))
+
+    expect worked[0] != worked[1]
+    expect (town.seen().value.stage is :closed) == worked[0]
+  })
+}
+
+test "a confirmation is saved once, whatever the network does" with test_tabs {
+  play(() => {
+    town = settled_city()
+    tab = town.library.person.open_tab(town.address())
+    tab.click("Confirm receipt: Receive 18 regular copies from Hill School")
+    tab.type("How many have just arrived?", "5")
+    tab.set_network(each(:lost_request(1), :lost_reply(1), :repeat(5s)))
+    tab.click("Confirm")
+    wait(45s)
+    expect received(town) == 5 and tab.count(css("dialog")) == 0
+  })
+}
+
+test "a confirmation is saved once, even if the server crashes or its disk fails" {
+  set_time_limit(5m)
+  play(() => {
+    town = settled_city()
+    confirming = Server.handovers.confirm(town.handover(school_to_library), 5)
+    same_call = town.library.person.with_header("idempotency-key", "first-box")
+    _ = simulate(() => same_call.post_call(confirming))
+    same_call.send(confirming)
+    expect received(town) == 5
+  })
+}
+
+test "a settlement and its receipts outlast a restart" {
+  play(() => {
+    town = settled_city()
+    town.library.person.send(Server.handovers.confirm(town.handover(school_to_library), 5))
+    (statement, listed) =
+      (Server.statements.statement(town.campaign_id), Server.handovers.list(town.campaign_id))
+    before = (town.shop.person.send(statement), town.shop.person.send(listed))
+    kill()
+    start([])
+    expect (town.shop.person.send(statement), town.shop.person.send(listed)) == before
+  })
+}
+
+test "a count that arrives just after the closing is refused in plain words" with test_tabs {
+  play(() => {
+    town = counted_city()
+    tab = town.shop.person.open_tab(town.address())
+    tab.type("Regular print", "30")
+    tab.set_network(:late_request(2s))
+    tab.click("Save count")
+    town.cora.send(town.closing())
+    expect becomes_true(
+      15s,
+      () => tab.has_text(css("body"), "The count has been closed, so it can't be changed."),
+    )
+    expect town.figures(town.shop).held?.regular == 24
+  })
+}
+
+test "a coordinator is stopped once if a count changes while they decide to close" with test_tabs {
+  play(() => {
+    town = counted_city()
+    tab = town.cora.open_tab(town.address())
+    tab.click("Close the count")
+    town.report(town.shop, 4, 2)
+    wait(5s)
+    tab.click("Close and settle")
+    expect tab.has_text(css("body"), "has changed since")
+      and town.seen().value.stage is :counting(_)
+    expect table_rows(tab)[0] == "Bay Books | 20 | 4 | 2 | 2"
+    tab.click("Close the count")
+    tab.click("Close and settle")
+    expect town.seen().value.stage is :closed
+  })
+}
+
+test "someone who has been removed from a partner can't act from the screen that they left open" {
+  play(() => {
+    town = settled_city()
+    confirming = Server.handovers.confirm(town.handover(school_to_library), 18)
+    ann_id = copy town.cora.send(Server.partners.one(town.library.id)).people[0].id
+    town.cora.send(Server.seats.remove(town.library.id, ann_id))
+    expect town.library.person.send(confirming) fails e and e.kind is :forbidden
+  })
+}
