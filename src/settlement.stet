@@ -9,6 +9,23 @@ pub data Entry { partner_id: Text, lent: Copies, held: Copies? }
 pub data Settlement { regular: Outcome, large_print: Outcome, uncounted: List<Text> }
 
 pub fn Settlement.new(entries: [Entry]) -> Settlement {
+  // Each edition is settled from its own figures alone.
+  claim result.regular.shares.size == entries.size
+    and result.large_print.shares.size == entries.size
+  claim every i in 0..entries.size {
+    spec entry = entries[i]
+    result.regular.shares[i].stake == Stake {
+      partner_id: entry.partner_id,
+      lent: entry.lent.regular,
+      held: entry.held?.regular else 0,
+    }
+      and result.large_print.shares[i].stake == Stake {
+        partner_id: entry.partner_id,
+        lent: entry.lent.large_print,
+        held: entry.held?.large_print else 0,
+      }
+  }
+
   Settlement {
     regular: settling.settle(stakes(entries, :regular)),
     large_print: settling.settle(stakes(entries, :large_print)),

@@ -75,7 +75,11 @@ view CampaignScreen(id: Text, edit tab: Tab = :overview) at "/campaigns/{id}" in
         is_coordinator={@me.is_coordinator}
       />
       :settlement => if @statement is some(shown) {
-        <SettlementTab title={@campaign.details.title} statement={shown} is_preview={@campaign.stage is not :closed}/>
+        <SettlementTab
+          title={@campaign.details.title}
+          statement={shown}
+          is_preview={@campaign.stage is not :closed}
+        />
       }
       :history => <HistoryTab campaign_id={id}/>
     }

@@ -17,7 +17,9 @@ pub view SettlementTab(title: Str, statement: Statement, is_preview: Bool) {
   }
   for edition in statement.editions { <EditionSection statement={edition}/> }
   if not is_preview {
-    <button on.click={spreadsheet.download(title, statement)}><Icon name={icons.download}/>"Download as a spreadsheet"</button>
+    <button on.click={spreadsheet.download(title, statement)}>
+      <Icon name={icons.download}/>"Download as a spreadsheet"
+    </button>
   }
   <details class="method">
     <summary>"How the losses are shared"</summary>
