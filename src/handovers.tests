@@ -1,11 +1,14 @@
+import calls { Edit }
 import test_tabs { css }
 import server/scenarios { becomes_true }
 import ./account { joined }
+import ./campaigns { CampaignDetails }
 import ./city {
   counted_city, deadline, school_to_campaign, school_to_library, settled_city, shop_to_library,
   table_rows,
 }
 import ./main { play }
+import ./partners { PartnerDetails }
 import ./people { invited }
 import ./seats { seat }
 import ./stages
@@ -30,6 +33,25 @@ test "everyone sees who hands how many to whom, and their own part" with test_ta
     expect tab.is_visible("0 of 4 handovers complete, with 31 copies still to be received")
     expect town.cora.open_tab(town.address()).texts(css(".handover h3"))
       == ["Receive 2 large print copies from Hill School, for the campaign"]
+  })
+}
+
+test "a giver is told where to go, and who will confirm" with test_tabs {
+  play(() => {
+    town = settled_city()
+    library = town.cora.send(Server.partners.one(town.library.id)).partner.details
+    located = PartnerDetails { ..library, address: "1 High St", contact: "555 0101" }
+    _ = town.library.person.send(Server.partners.update(town.library.id, Edit.of(library, located)))
+    campaign = town.seen().value.details
+    with_drop_off = CampaignDetails { ..campaign, drop_off: "City Hall" }
+    _ = town.cora.send(Server.campaigns.update(town.campaign_id, Edit.of(campaign, with_drop_off)))
+    tab = town.school.person.open_tab(town.address())
+    expect tab.texts(css(".directions"))
+      == ["1 High St 555 0101", "1 High St 555 0101", "City Hall"]
+    expect tab.texts(css(".handover small"))[1..] == [
+      "It's complete once Central Library confirms it.",
+      "It's complete once a coordinator from outside your partner confirms it.",
+    ]
   })
 }
 

@@ -41,8 +41,11 @@ pub view HandoverCard(listed: ListedHandover) {
     <div class="stack">
       <h3 class="edition">{@title}</h3>
       <HandoverStatus handover={@handover} is_sent={listed.is_sent}/>
-      if listed.is_giver and not is_complete(@handover) and not listed.directions.is_blank() {
-        <p class="directions muted">{listed.directions}</p>
+      if listed.is_giver and not is_complete(@handover) {
+        if not listed.directions.is_blank() { <p class="directions">{listed.directions}</p> }
+        <small class="muted">
+          "It's complete once {@handover.receiver?.name else "a coordinator from outside your partner"} confirms it."
+        </small>
       }
     </div>
     if not is_complete(@handover) {
@@ -87,7 +90,7 @@ view ReceiptDialog(handover: Handover, on.confirm: Int, on.close) {
   }
 
   <dialog.Dialog aria-label="Confirm receipt" on.close={on.close()}>
-    <h2>"Copies from {handover.giver.name}"</h2>
+    <h2>"{handover.edition.label} from {handover.giver.name}"</h2>
     // allow(unchecked-edit): The number is only a suggestion, and it replaces nothing that's saved.
     <form on.submit={await confirm(form)}>
       <p>
