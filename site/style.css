@@ -71,6 +71,7 @@ progress { width: 100% }
 .partner-link { display: inline-flex; align-items: center; vertical-align: top; gap: 0.5rem; color: inherit; font-weight: 500; text-decoration: none }
 .partner-link:hover { text-decoration: underline }
 .partner-link svg { flex: none; color: var(--muted-foreground) }
+.short-form [role=combobox] { width: 100% }
 .facts { display: grid; grid-template-columns: repeat(auto-fit, minmax(min(16rem, 100%), 1fr)); gap: 1rem }
 .facts dd { margin: 0; white-space: pre-line; overflow-wrap: anywhere }
 

@@ -32,6 +32,7 @@ pub data Person {
   name: Text,
   email: Text,
   role: Role,
+  partner: Text?,
   is_invited: Bool,
   is_disabled: Bool,
   may_change: Bool,
@@ -43,11 +44,16 @@ export query list(staff: Staff) -> List<Person> {
     name: account.name_of(database.state(), member.id),
     email: member.name,
     role: roles.with_rank(member.role),
+    partner: partner_name(database.state(), member.id),
     is_invited: member.invited,
     is_disabled: member.disabled,
     may_change: member.role < staff.role
       or (member.role == staff.role and staff.role >= Role.admin.rank() and member.id != staff.id),
   })
+}
+
+fn partner_name(db: State, user_id: Str) -> Text? {
+  db.partners.get(try db.partner_of(user_id))?.details.name
 }
 
 // Adds a member, and mails them a link. Until they've used it, inviting them again sends a new one.

@@ -160,3 +160,10 @@ test "an invitation can't seat someone who has an account, and a withdrawn one f
     expect cora.send(Server.partners.one(shop)).people.is_empty()
   })
 }
+
+test "the list of people says whom each speaks for" with test_tabs {
+  play(() => {
+    expect new_city().cora.open_tab("/people").texts(css(".list small"))
+      == ["admin", "member at Central Library", "member at Hill School", "member at Bay Books"]
+  })
+}

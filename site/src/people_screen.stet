@@ -1,5 +1,6 @@
 // The coordinators' list of accounts. For anyone else the query is refused, and they get the error
 // page.
+import avatar { Avatar }
 import ../../src/account
 import ../../src/people { Person }
 import ../../src/roles { Role }
@@ -10,7 +11,10 @@ view PeopleScreen() at "/people" in Shell {
   live is_admin = await Server.account.is_admin()
 
   <title>"People"</title>
-  <h1>"People"</h1>
+  <hgroup>
+    <h1>"People"</h1>
+    <p>"Everyone who has an account. To invite someone who will speak for a partner, use that partner's page."</p>
+  </hgroup>
   <ul class="list">
     for person in @everyone { <PersonRow person={person} is_admin={@is_admin}/> }
   </ul>
@@ -41,10 +45,12 @@ view PeopleScreen() at "/people" in Shell {
 
 view PersonRow(person: Person, is_admin: Bool) {
   <li tabindex="-1">
+    <Avatar name={person.name}/>
     <div>
       "{person.name} ({person.email})"
       <small>
         {person.role.name}
+        if person.partner is some(partner) { " at {partner}" }
         if person.is_invited { ", invited" }
       </small>
     </div>
