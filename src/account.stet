@@ -7,7 +7,7 @@ import ./account_mail
 import ./roles { Role }
 import ./state { database, State }
 
-pub type UserName = state.UserName
+pub type Name = state.Name
 
 pub fn name_of(db: State, user_id: Str) -> Text { db.names.get(user_id) else "" }
 
@@ -30,7 +30,7 @@ export query is_admin(user: User) -> Bool { user.role >= Role.admin.rank() }
 // save rows.
 export mutation join(
   edit session: Session,
-  name: UserName,
+  name: Name,
   email: Text,
   password: Password,
   code: Text?,

@@ -2,7 +2,7 @@
 import calls { Edit, Seen }
 import unicode
 import server/backend { Staff, Tx, User }
-import ../share/words { PartnerKind }
+import ../share/partner_kind { PartnerKind }
 import ./access
 import ./account
 import ./state { State }

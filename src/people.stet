@@ -9,7 +9,7 @@ import server/backend { After, Staff, Tx }
 import server/members
 import server/password_reset
 import ./account
-import ./account { UserName }
+import ./account { Name }
 import ./account_mail
 import ./roles
 import ./roles { Role }
@@ -59,7 +59,7 @@ fn partner_name(db: State, user_id: Str) -> Text? {
 // Adds a member, and mails them a link. Until they've used it, inviting them again sends a new one.
 // Checking the mail settings needs a port, which a transaction can't use. So this returns `After`,
 // and Invitation's `save` is the transaction.
-export mutation invite(_: Staff, name: UserName, email: Text, role: Role) -> After<Invitation, ()> {
+export mutation invite(_: Staff, name: Name, email: Text, role: Role) -> After<Invitation, ()> {
   account_mail.check_can_send()
   After(Invitation { name, email, role, partner_id: none })
 }
@@ -68,14 +68,14 @@ export mutation invite(_: Staff, name: UserName, email: Text, role: Role) -> Aft
 export mutation invite_to_partner(
   _: Staff,
   partner_id: Text,
-  name: UserName,
+  name: Name,
   email: Text,
 ) -> After<Invitation, ()> {
   account_mail.check_can_send()
   After(Invitation { name, email, role: :member, partner_id })
 }
 
-data Invitation { name: UserName, email: Text, role: Role, partner_id: Text? }
+data Invitation { name: Name, email: Text, role: Role, partner_id: Text? }
 
 Invitation is backend.Change {
   fn save(self, staff: Staff, edit db: State, edit tx: Tx) {

@@ -31,3 +31,13 @@ test "nothing is handed over if no copy came back, or if nobody took part" {
   expect trips(settled([("library", 10, 0), ("shop", 5, 0)])).is_empty()
   expect trips(settled([])).is_empty()
 }
+
+test "a city of 500 partners is settled in fewer than 500 trips" {
+  stakes = List.filled_by(500, i => Stake {
+    partner_id: "{i}",
+    lent: i * 7919 % 5000,
+    held: i * 104_729 % 4500,
+  })
+
+  expect settle(stakes).handovers.size < 500
+}

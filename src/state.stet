@@ -6,14 +6,14 @@ import server/private_rows { Private }
 import server/saved_state
 import server/store
 import ../share/copies { Copies, no_copies }
-import ../share/words { PartnerKind }
+import ../share/partner_kind { PartnerKind }
 import ./roles { Role }
 import ./rules
 import ./settlement { Settlement }
 import ./settling { Handover }
 
 // A form shows the message that follows each `where`.
-pub type UserName = Text
+pub type Name = Text
   where not it.is_blank() and it.char_count() <= 100, "Enter a name of up to 100 characters."
 
 pub type Title = Text
@@ -25,7 +25,7 @@ pub type Directions = Text where it.char_count() <= 500, "Keep this to 500 chara
 
 // `address` says where and when to bring copies, and `contact` whom to ask.
 pub data PartnerDetails {
-  name: UserName,
+  name: Name,
   kind: PartnerKind = :library,
   address: Directions = "",
   contact: Directions = "",
@@ -62,7 +62,7 @@ pub RequestIndexes is store.Indexes<Text, Request> {
 // ## Campaigns
 
 // `drop_off` says where to bring the extras that go to the campaign.
-pub data CampaignDetails { title: Title, author: UserName, drop_off: Directions = "" }
+pub data CampaignDetails { title: Title, author: Name, drop_off: Directions = "" }
 
 pub type Stage = lending | counting(deadline: Moment) | closed
 
@@ -87,12 +87,11 @@ pub data Deed { at: Moment, author_id: Text, text: Text, deadline: Moment? = non
 // ## The tables
 
 pub type State {
-  // By user id. Show these to others, and not email addresses.
-  pub names: store.Table<Text, UserName> = store.Table(),
   pub campaigns: store.Table<Text, Campaign> = store.Table(),
   pub partners: store.Table<Text, Partner, store.InMemory, PartnerIndexes> = store.Table(),
 
-  // By user id.
+  // By user id. Show a person's name to others, and not their email address.
+  pub names: store.Table<Text, Name> = store.Table(),
   pub seats: store.Table<Text, Seat, store.InMemory, SeatIndexes> = store.Table(),
   pub requests: store.Table<Text, Request, store.InMemory, RequestIndexes> = store.Table(),
 
@@ -128,6 +127,11 @@ pub fn State.lent_by(self, campaign_id: Str, partner_id: Str) -> Copies {
 
 // The ids of the partners that have reported anything, in the order that they were added.
 pub fn State.taking_part(self, campaign_id: Str) -> List<Text> {
+  // Settling relies on this.
+  claim every i in 0..result.size {
+    every j in 0..result.size { i == j or result[i] != result[j] }
+  }
+
   keys = @loans.all().under(campaign_id).keys() + @counts.all().under(campaign_id).keys()
   Set.of(keys.map(key => key.1)).keys().sorted()
 }

@@ -2,7 +2,7 @@
 import editing { Draft }
 import widgets/dialog
 import widgets/toasts
-import ../../share/words { PartnerKind }
+import ../../share/partner_kind { PartnerKind }
 import ../../src/partners { Partner, PartnerDetails }
 import ../../src/people
 import ./layout { Field }

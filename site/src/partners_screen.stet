@@ -2,7 +2,7 @@
 import fields
 import icons { Icon }
 import extra/data_table
-import ../../share/words { PartnerKind }
+import ../../share/partner_kind { PartnerKind }
 import ../../src/account
 import ../../src/partners { Label, Partner }
 import ./layout { Shell }

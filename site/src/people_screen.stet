@@ -13,7 +13,9 @@ view PeopleScreen() at "/people" in Shell {
   <title>"People"</title>
   <hgroup>
     <h1>"People"</h1>
-    <p>"Everyone who has an account. To invite someone who will speak for a partner, use that partner's page."</p>
+    <p>
+      "Everyone who has an account. To invite someone who will speak for a partner, use that partner's page."
+    </p>
   </hgroup>
   <ul class="list">
     for person in @everyone { <PersonRow person={person} is_admin={@is_admin}/> }

@@ -1,5 +1,4 @@
-// Kinds of thing that both the server and the page name.
-
+// What sort of place a partner is.
 pub table PartnerKind | label: Str {
   library             | "Library"
   school              | "School"
