@@ -5,7 +5,8 @@ The brief is silent on these. Each has the answer that the app gives today.
 
 - **What if a lender never reports a count?** Nobody may report for it, and the others shouldn't wait for ever. Once the count's deadline has passed, a coordinator may close without it. It's then taken to hold no copies, and the settlement says so. It still gets its share back.
 - **Who bears a copy that can't be split?** Each exact share is rounded down, and the copies that are left go to the largest remainders. In a tie the bigger lender bears it, and then the partner that was added first.
-- **Who confirms for the campaign, when it gets extras?** A coordinator who doesn't work for the partner that hands them over.
+- **Who confirms for the campaign, when it gets extras?** A coordinator who doesn't work for the partner that hands them over. If the only coordinator does, an admin has to appoint another.
+- **Can a coordinator also speak for a partner?** Yes, as a city librarian might. They then see the other partners' counts before the count is closed.
 - **Can a closed count be corrected?** Yes, by reopening it, until the first handover has been sent or received.
 
 ## Rules that must always hold
@@ -15,8 +16,8 @@ The brief is silent on these. Each has the answer that the app gives today.
 |-|-|-|
 | A visitor | The sign-in form | Creates an account |
 | A newcomer | The partners' names | Asks to join a partner, or to add a new one |
-| A partner's people | Every campaign, partner and loan, their own count, and every closed settlement | Record their partner's loan and count, send and confirm its handovers, edit its details, and let colleagues in |
-| A coordinator | All of that, every count, and everyone's email address | Starts campaigns, opens and closes the count, adds partners, lets people in or removes them, and confirms the campaign's extras |
+| A partner's people | Every campaign, partner, loan and history, their own count, every closed settlement, and the address of anyone who asks to join them | Record their partner's loan and count, send and confirm its handovers, edit its details, and let colleagues in |
+| A coordinator | All of that, every count, and everyone's email address | Starts campaigns, opens and closes the count, adds partners, invites people, lets them in or removes them, and confirms the campaign's extras |
 | An admin | What a coordinator sees | What a coordinator does, and gives out roles |
 
 ### Settling
@@ -43,3 +44,15 @@ The brief is silent on these. Each has the answer that the app gives today.
 15. A person speaks for one partner at most, and only once a coordinator or one of its people has let them in. Nobody lets themselves in, except a coordinator at a partner that has no people and has reported nothing.
 16. Only a coordinator adds or removes a partner, and only they or its own people edit it.
 17. A campaign's history is never rewritten, and nobody writes in it under another's name.
+
+## Other rules
+- A loan or a count is a partner's total, from 0 to 100,000 copies of each edition. Saving it again replaces it.
+- A partner that lent nothing may report a count too, and hands over all that it holds. Nobody waits for it.
+- The count can only be opened once something has been lent, and needs a deadline in the future. Late counts are taken until it's closed.
+- Reopening lending keeps the counts that have come in.
+- A receiver may confirm a handover in parts, whether or not it has been marked as sent. A giver can take that mark back until the handover is complete.
+- A giver who has exactly what a receiver lacks is paired with them first. Otherwise the largest surplus goes to the largest lack.
+- The people of each partner that's taking part are mailed when the count opens, closes or reopens. If the deadline moves, only those that haven't counted are. Requests to join aren't mailed, and wait on the first screen.
+- No two partners have the same name, whatever its capitals. A partner can only be removed if it has no people and has never taken part.
+- A campaign can only be deleted while it's lending and has no figures.
+- Anyone may leave their partner, and only a coordinator removes someone else. What they recorded stays.
