@@ -4,8 +4,8 @@ import server/scenarios { becomes_true }
 import ./account { joined }
 import ./campaigns { CampaignDetails }
 import ./city {
-  counted_city, deadline, school_to_campaign, school_to_library, settled_city, shop_to_library,
-  table_rows,
+  City, counted_city, deadline, school_to_campaign, school_to_library, settled_city,
+  shop_to_library, table_rows,
 }
 import ./main { play }
 import ./partners { PartnerDetails }
@@ -78,6 +78,8 @@ test "a handover is complete only when its receiver has confirmed every copy" wi
     expect ann.value("How many have just arrived?") == "2"
     ann.click("Confirm")
     expect ann.is_visible("1 of 4 handovers complete, with 25 copies still to be received")
+    expect ann.attribute(css("progress"), "value") == "1"
+      and ann.attribute(css("progress"), "max") == "4"
     expect becomes_true(15s, () => cy.texts(css(".handover .status")) == ["Received"])
     expect cy.count(css(".handover button")) == 0
   })
@@ -153,13 +155,19 @@ test "the count can't be reopened while a handover is sent, or once one is recei
       (town.handover(shop_to_library), Server.stages.reopen_count(town.seen(), deadline))
     town.shop.person.send(Server.handovers.set_sent(seen, true))
     expect town.cora.send(reopening) fails e and e.message.contains("begun to change hands")
+    expect not offers_reopening(town)
     town.shop.person.send(Server.handovers.set_sent(seen, false))
+    expect offers_reopening(town)
     town.library.person.send(Server.handovers.confirm(seen, 1))
     expect town.cora.send(reopening) fails e and e.message.contains("begun to change hands")
-    tab = town.cora.open_tab(town.address())
-    tab.click("Campaign options")
-    expect not tab.is_visible("Reopen the count")
+    expect not offers_reopening(town)
   })
+}
+
+fn offers_reopening(town: City) -> Bool {
+  tab = town.cora.open_tab(town.address())
+  tab.click("Campaign options")
+  tab.is_visible("Reopen the count")
 }
 
 test "a handover from an earlier settlement can't be confirmed" {

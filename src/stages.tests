@@ -24,6 +24,8 @@ test "the coordinator opens the count, and follows it as it comes in" with test_
     ann.type("Large print", "3")
     ann.click("Save count")
     expect becomes_true(15s, () => cora.is_visible("1 of 3 lenders have counted"))
+    expect cora.attribute(css("progress"), "value") == "1"
+      and cora.attribute(css("progress"), "max") == "3"
     expect cora.is_visible("Waiting for Bay Books and Hill School.")
     expect table_rows(cora) == [
       "Bay Books | 20 | Not yet | 2 | Not yet",

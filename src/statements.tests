@@ -110,6 +110,7 @@ test "copies that turn up at a partner that lent none are counted" with test_tab
   play(() => {
     town = counted_city()
     town.report(new_lender(town.cora, "Dock Cafe", "di"), 11, 0)
+    expect town.cora.open_tab(town.address()).is_visible("3 of 3 lenders have counted")
     town.cora.send(town.closing())
     tab = town.cora.open_tab("{town.address()}?tab=settlement")
     expect tab.texts(css(".regular .verdict")) == ["Every copy came back."]
