@@ -27,7 +27,7 @@ NOTES.md has the rules, and what was decided where the brief is silent. In src/,
 - Only the giver marks a handover as sent, and only the receiver confirms it. A confirmation is never taken back, or for more copies than the handover has.
 - Only a coordinator or a colleague lets someone into a partner, and a campaign's history is never rewritten.
 
-A count that's saved can only be read for its own partner, for a coordinator, or by the rules. These proofs take the store's word for how it keeps rows, and don't show that a fair request is accepted.
+A saved count can only be read for its own partner, for a coordinator, or by the rules. Closing the count copies it into the settlement, which every partner sees. These proofs take the store's word for how it keeps rows, and don't show that a fair request is accepted.
 
 ## What's checked on every save
 A settlement has to equal what the arithmetic gives for the saved figures, and the count can't be closed before its deadline while a lender has yet to report.

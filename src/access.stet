@@ -19,6 +19,11 @@ pub check Viewer {
 
 // Returns none for a newcomer.
 pub fn find_viewer(db: State, user: User) -> Viewer? {
+  claim if result is some(found) {
+    found.partner_id == db.seats.row(user.id)?.partner_id
+      and found.is_coordinator == (user.role >= Role.coordinator.rank())
+  }
+
   (partner_id, is_coordinator) = (db.partner_of(user.id), user.role >= Role.coordinator.rank())
   if partner_id is none and not is_coordinator { return none }
   Viewer { id: user.id, partner_id, is_coordinator }
