@@ -5,7 +5,7 @@ The brief is silent on these. Each has the answer that the app gives today.
 
 - **What if a lender never reports a count?** Nobody may report for it, and the others shouldn't wait for ever. Once the count's deadline has passed, a coordinator may close without it. It's then taken to hold no copies, and the settlement says so. It still gets its share back.
 - **Who bears a copy that can't be split?** Each exact share is rounded down, and the copies that are left go to the largest remainders. In a tie the bigger lender bears it, and then the partner that was added first.
-- **Who confirms for the campaign, when it gets extras?** A coordinator who doesn't work for the partner that hands them over. If the only coordinator does, an admin has to appoint another.
+- **Who confirms for the campaign, when it gets extras?** A coordinator who hasn't spoken for the partner that hands them over at any time since the campaign was started. Leaving the partner doesn't help, and it doesn't matter whether they marked the extras as sent. If every coordinator has spoken for it, an admin has to appoint another.
 - **Can a coordinator also speak for a partner?** Yes, as a city librarian might. They then see the other partners' counts before the count is closed.
 - **Can a closed count be corrected?** Yes, by reopening it, until the first handover has been sent or received.
 
@@ -35,7 +35,7 @@ The brief is silent on these. Each has the answer that the app gives today.
 10. The count isn't closed before its deadline while a lender has yet to report.
 
 ### Handing over
-11. A handover is complete only when its receiver has confirmed every copy. Nobody else can confirm it, and a confirmation is never taken back.
+11. A handover is complete only when its receiver has confirmed every copy. Nobody else can confirm it, and a confirmation is never taken back. The campaign's extras are never confirmed by someone who has spoken for their giver during that campaign.
 12. Nobody confirms more copies than a handover has.
 13. Only its giver can say that a handover has been sent.
 14. The count isn't reopened once a handover has been sent or received.

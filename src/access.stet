@@ -20,7 +20,8 @@ pub check Viewer {
 // Returns none for a newcomer.
 pub fn find_viewer(db: State, user: User) -> Viewer? {
   claim if result is some(found) {
-    found.partner_id == db.seats.row(user.id)?.partner_id
+    found.id == user.id
+      and found.partner_id == db.seats.row(user.id)?.partner_id
       and found.is_coordinator == (user.role >= Role.coordinator.rank())
   }
 
@@ -150,12 +151,12 @@ pub fn preview(db: State, viewer: Viewer, campaign_id: Str) -> Settlement? {
 
 // ## Handovers
 
-// A coordinator receives the campaign's extras, unless they come from the coordinator's own
-// partner.
-pub fn Viewer.may_confirm(self, handover: Handover) -> Bool {
+// A coordinator receives the campaign's extras, unless they've spoken for the giver during the
+// campaign. Going by their seat today would let them count the extras, leave, and confirm them.
+pub fn Viewer.may_confirm(self, db: State, campaign_id: Str, handover: Handover) -> Bool {
   match handover.receiver {
     :partner(id) => @speaks_for(id)
-    :campaign => @is_coordinator and not @speaks_for(handover.giver_id)
+    :campaign => @is_coordinator and not db.has_spoken_for(campaign_id, handover.giver_id, @id)
   }
 }
 
@@ -170,7 +171,7 @@ pub fn handover_to_send(db: State, viewer: Viewer, campaign_id: Str, number: Int
 
 pub fn handover_to_confirm(db: State, viewer: Viewer, campaign_id: Str, number: Int) -> Handover {
   handover = find_handover(db, campaign_id, number)
-  if not viewer.may_confirm(handover) {
+  if not viewer.may_confirm(db, campaign_id, handover) {
     fail calls.forbidden("Only whoever receives these copies can confirm them.")
   }
 

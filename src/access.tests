@@ -31,6 +31,9 @@ test "each route keeps users apart" with scenarios {
     :shared("/_calls/seats/ask"),
     // Any partner may take part in any campaign, but only under its own id.
     :shared_input("/_calls/figures/*", "campaign_id"),
+    // Leaving a partner is noted in every campaign, whoever started it. rules.stet says whose
+    // departure a change may note.
+    :shared_table("departures"),
   ])
 }
 

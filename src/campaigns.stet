@@ -48,5 +48,6 @@ export mutation delete(_: Staff, edit db: State, seen: Seen<Shown>) {
   }
 
   db.campaigns.remove(id)
+  _ = db.departures.remove_range(:under(id))
   _ = db.history.remove_range(:under(id))
 }

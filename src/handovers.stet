@@ -48,7 +48,7 @@ pub fn all_listed(db: State, viewer: Viewer, campaign_id: Str) -> List<ListedHan
       },
       is_sent: db.dispatches.has((campaign_id, number)),
       is_giver: viewer.speaks_for(planned.giver_id),
-      is_receiver: viewer.may_confirm(planned),
+      is_receiver: viewer.may_confirm(db, campaign_id, planned),
     }
   })
 }

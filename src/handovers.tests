@@ -1,11 +1,11 @@
 import calls { Edit }
 import test_tabs { css }
 import server/scenarios { becomes_true }
-import ./account { joined }
-import ./campaigns { CampaignDetails }
+import ./account { joined, signed_in }
+import ./campaigns { CampaignDetails, book }
 import ./city {
-  City, counted_city, deadline, school_to_campaign, school_to_library, settled_city,
-  shop_to_library, table_rows,
+  City, Lender, counted_city, deadline, new_city, school_to_campaign, school_to_library,
+  settled_city, shop_to_library, table_rows,
 }
 import ./main { play }
 import ./partners { PartnerDetails }
@@ -129,6 +129,72 @@ test "a coordinator doesn't confirm the extras that their own partner gives" {
     expect dev.send(confirming) fails e and e.kind is :forbidden
     expect town.library.person.send(confirming) fails e and e.kind is :forbidden
     town.cora.send(confirming)
+  })
+}
+
+// Dev coordinates and speaks for the shop, which is the only lender.
+fn city_with_dev_at_shop() -> (City, Text) {
+  (town, (dev, dev_id)) = (new_city(), invited("dev", :coordinator))
+  seat(town.cora, dev, town.shop.id)
+  (City { ..town, shop: Lender { id: town.shop.id, person: dev } }, dev_id)
+}
+
+// The campaign gets five extras, in handover 0, once the count is closed.
+fn count_extras(town: City) {
+  town.lend(town.shop, 10, 0)
+  town.open_count()
+  town.report(town.shop, 15, 0)
+}
+
+type WhenToLeave = before_closing | before_sending | after_sending | after_taking_it_back
+
+test "a coordinator can't leave the giver and then confirm its extras" with test_tabs {
+  play(() => {
+    (town, dev_id) = city_with_dev_at_shop()
+    (dev, moment) = (copy town.shop.person, WhenToLeave.all[each(0..4)])
+    leaving = Server.seats.remove(town.shop.id, dev_id)
+    count_extras(town)
+    if moment is :before_closing { dev.send(leaving) }
+    dev.send(town.closing())
+    if moment is :after_sending | :after_taking_it_back {
+      dev.send(Server.handovers.set_sent(town.handover(0), true))
+    }
+
+    if moment is :after_taking_it_back {
+      dev.send(Server.handovers.set_sent(town.handover(0), false))
+    }
+
+    dev.send(leaving)
+    confirming = Server.handovers.confirm(town.handover(0), 5)
+    expect dev.send(confirming) fails e and e.kind is :forbidden
+    expect dev.open_tab(town.address()).count(css(".handover")) == 0
+    town.cora.send(confirming)
+    expect town.handover(0).value.received == 5
+  })
+}
+
+test "nor can someone who is removed from the giver, and then made a coordinator" {
+  play(() => {
+    town = settled_city()
+    bo_id = copy town.cora.send(Server.partners.one(town.school.id)).people[0].id
+    town.cora.send(Server.seats.remove(town.school.id, bo_id))
+    town.cora.send(Server.people.set_role(bo_id, :coordinator))
+    confirming = Server.handovers.confirm(town.handover(school_to_campaign), 2)
+    expect signed_in("bo").send(confirming) fails e and e.kind is :forbidden
+  })
+}
+
+test "a coordinator who left the giver before a campaign was started can confirm its extras" {
+  play(() => {
+    (town, (dev, dev_id)) = (new_city(), invited("dev", :coordinator))
+    seat(town.cora, dev, town.shop.id)
+    dev.send(Server.seats.remove(town.shop.id, dev_id))
+    if each(true, false) { town.cora.send(Server.campaigns.delete(town.seen())) }
+    later = City { ..town, campaign_id: dev.send(Server.campaigns.start(book("Dawn"))) }
+    count_extras(later)
+    dev.send(later.closing())
+    dev.send(Server.handovers.confirm(later.handover(0), 5))
+    expect later.handover(0).value.received == 5
   })
 }
 

@@ -86,6 +86,7 @@ Invitation is backend.Change {
     partner_id = @partner_id else return
     if not db.partners.has(partner_id) { fail calls.not_found("There's no such partner.") }
     if member.id == tx.user_id { panic("someone who is signed in can't be invited") }
+    db.unseat(member.id)  // An earlier invitation may have been to another partner.
     db.seats.put(member.id, Seat { partner_id })
   }
 }
@@ -94,7 +95,7 @@ Invitation is backend.Change {
 export mutation withdraw(staff: Staff, edit db: State, edit tx: Tx, id: Text) {
   members.withdraw_invitation(edit tx, id, members.as_staff(staff), database)
   db.names.remove(id)
-  db.seats.remove(id)
+  db.unseat(id)
 }
 
 export mutation set_role(staff: Staff, edit _db: State, edit tx: Tx, id: Text, role: Role) {

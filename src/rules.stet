@@ -41,6 +41,19 @@ pub fn seats_are_granted(before: State, after: State, tx: Tx) -> Bool {
   })
 }
 
+// The other rules judge each change alone, and this one is how they know whose side someone was on.
+pub fn departures_are_remembered(before: State, after: State) -> Bool {
+  after.seats.all_changes(before.seats, (person_id, old_seat, _) => {
+    seat = old_seat else return true
+    after.campaigns.all().keys().all(id => after.departures.has((id, seat.partner_id, person_id)))
+  })
+    and after.departures.all_changes(before.departures, (key, _, departure) => {
+      (campaign_id, partner_id, person_id) = key
+      if departure is none { return not after.campaigns.has(campaign_id) }
+      before.partner_of(person_id) == partner_id
+    })
+}
+
 pub fn own_requests(before: State, after: State, tx: Tx) -> Bool {
   after.requests.all_changes(
     before.requests,
@@ -129,7 +142,8 @@ pub fn receivers_confirm(before: State, after: State, tx: Tx) -> Bool {
     handover = before.handover(key.0, key.1) else return false
     match handover.receiver {
       :partner(id) => is_by_partner(before, tx, id)
-      :campaign => is_by_coordinator(tx) and not is_by_partner(before, tx, handover.giver_id)
+      :campaign =>
+        is_by_coordinator(tx) and not before.has_spoken_for(key.0, handover.giver_id, tx.user_id)
     }
   })
 }

@@ -5,8 +5,8 @@ import server/saved_state
 import ../share/copies { Copies, no_copies }
 import ./settlement { Entry, Settlement }
 import ./state {
-  Count, Deed, Dispatch, Loan, Receipt, Campaign, CampaignDetails, Partner, PartnerDetails, Request,
-  Seat, Stage,
+  Count, Deed, Departure, Dispatch, Loan, Receipt, Campaign, CampaignDetails, Partner,
+  PartnerDetails, Request, Seat, Stage,
 }
 
 const now = Moment.epoch() + 1000h
@@ -69,7 +69,25 @@ test "only a coordinator or a colleague lets someone into a partner" {
   expect refusal(before, "cora", db => db.seats.put("cora", seat("library"))) == rule
   expect refusal(before, "ann", db => db.seats.put("bo", seat("library"))) == rule
   expect refusal(before, "ann", db => db.seats.remove("bo")) == rule
-  expect refusal(before, "bo", db => db.seats.remove("bo")) == ""
+  expect refusal(before, "bo", db => db.unseat("bo")) == ""
+}
+
+test "a campaign remembers who has left a partner" {
+  rule = "a campaign remembers who has left a partner"
+  var before = city(:lending)
+  before.campaigns.put("next", campaign_at(:lending))
+  expect refusal(before, "cora", db => db.unseat("bo")) == ""
+  expect refusal(before, "cora", db => db.seats.remove("bo")) == rule
+  expect refusal(before, "cora", db => db.seats.put("bo", seat("library"))) == rule
+  expect refusal(before, "cora", db => {
+    db.unseat("bo")
+    db.departures.remove((each("next", "read"), "shop", "bo"))
+  }) == rule
+
+  expect refusal(before, "bo", db => db.departures.put(("read", "shop", "cora"), Departure {}))
+    == rule
+  before.unseat("bo")
+  expect refusal(before, "cora", db => db.departures.remove(("read", "shop", "bo"))) == rule
 }
 
 test "nobody asks for a seat in another's name" {
@@ -194,6 +212,8 @@ test "only its receiver confirms a handover" {
   expect refusal(before, "cora", db => receive(edit db, 1, 2)) == ""
   expect refusal(before, each("ann", "bo"), db => receive(edit db, 1, 2)) == rule
   before.seats.put("cora", seat("shop"))
+  expect refusal(before, "cora", db => receive(edit db, 1, 2)) == rule
+  before.unseat("cora")
   expect refusal(before, "cora", db => receive(edit db, 1, 2)) == rule
 }
 

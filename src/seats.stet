@@ -103,5 +103,5 @@ export mutation remove(user: User, edit db: State, partner_id: Text, person_id: 
     fail calls.forbidden("Only a coordinator can remove someone else.")
   }
 
-  if db.partner_of(person_id) == partner_id { db.seats.remove(person_id) }
+  if db.partner_of(person_id) == partner_id { db.unseat(person_id) }
 }

@@ -161,6 +161,18 @@ test "an invitation can't seat someone who has an account, and a withdrawn one f
   })
 }
 
+test "a second invitation moves someone who hasn't accepted the first" {
+  play(() => {
+    town = new_city()
+    for partner_id in [copy town.shop.id, copy town.school.id] {
+      town.cora.send(Server.people.invite_to_partner(partner_id, "di", "di@example.com"))
+    }
+
+    di = town.cora.send(Server.people.list()).first_where(it => it.name == "di")
+    expect di?.partner == "Hill School"
+  })
+}
+
 test "the list of people says whom each speaks for" with test_tabs {
   play(() => {
     expect new_city().cora.open_tab("/people").texts(css(".list small"))

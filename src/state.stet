@@ -48,6 +48,9 @@ pub SeatIndexes is store.Indexes<Text, Seat> {
   fn add_keys(edit self, _user_id: Text, seat: Seat) { @partner.add(seat.partner_id) }
 }
 
+// Someone gave up their seat at a partner, or lost it, after a campaign was started.
+pub data Departure {}
+
 // Someone is waiting for a seat, at a partner that exists or at one that they'd like added.
 pub type Wish = join(Text) | add(PartnerDetails)
 pub data Request { wish: Wish, email: Text }
@@ -99,6 +102,9 @@ pub type State {
   pub loans: store.Table<(Text, Text), Loan> = store.Table(),
   pub counts: store.Table<(Text, Text), Private<Count>> = store.Table(),  // owned by the partner
 
+  // By campaign, partner and person.
+  pub departures: store.Table<(Text, Text, Text), Departure> = store.Table(),
+
   // By campaign. Closing the count saves one, which is how the counts become public.
   pub settlements: store.Table<Text, Settlement> = store.Table(),
 
@@ -117,6 +123,28 @@ pub fn State.partner_of(self, user_id: Str) -> Text? {
   claim result == @seats.row(user_id)?.partner_id
 
   @seats.get(user_id)?.partner_id
+}
+
+// Whether someone speaks for a partner, or has at any time since the campaign was started.
+pub fn State.has_spoken_for(self, campaign_id: Str, partner_id: Str, person_id: Str) -> Bool {
+  claim result
+    == (@seats.row(person_id)?.partner_id == partner_id
+      or @departures.row((campaign_id, partner_id, person_id)) is not none)
+
+  @partner_of(person_id) == partner_id or @departures.has((campaign_id, partner_id, person_id))
+}
+
+// Takes away someone's seat, if they have one, and has each campaign remember it.
+pub fn State.unseat(edit self, person_id: Str) {
+  partner_id = @partner_of(person_id) else return
+  campaign_ids = @campaigns.all().keys()
+  for done, campaign_id in campaign_ids {
+    invariant every i in 0..done { @departures.has((campaign_ids[i], partner_id, person_id)) }
+
+    @departures.put((campaign_id, partner_id, person_id), Departure {})
+  }
+
+  @seats.remove(person_id)
 }
 
 pub fn State.stage_of(self, campaign_id: Str) -> Stage? { @campaigns.get(campaign_id)?.stage }
@@ -186,6 +214,7 @@ pub State is saved_state.Stored {
       requests: _,
       loans: _,
       counts: _,
+      departures: _,
       settlements: _,
       dispatches: _,
       receipts: _,
@@ -215,6 +244,12 @@ pub State is saved_state.Stored {
       rules.seats_are_granted(before, after, tx),
     )
     proved require kept_seats
+
+    kept_departures = tx.keeps_rule(
+      "a campaign remembers who has left a partner",
+      rules.departures_are_remembered(before, after),
+    )
+    proved require kept_departures
 
     kept_requests = tx.keeps_rule(
       "nobody asks for a seat in another's name",
