@@ -7,7 +7,7 @@ The brief is silent on these. Each has the answer that the app gives today.
 - **Who bears a copy that can't be split?** Each exact share is rounded down, and the copies that are left go to the largest remainders. In a tie the bigger lender bears it, and then the partner that was added first.
 - **Who confirms for the campaign, when it gets extras?** A coordinator who hasn't spoken for the partner that hands them over at any time since the campaign was started. Leaving the partner doesn't help, and it doesn't matter whether they marked the extras as sent. If every coordinator has spoken for it, an admin has to appoint another.
 - **Can a coordinator also speak for a partner?** Yes, as a city librarian might. They then see the other partners' counts before the count is closed.
-- **Can a closed count be corrected?** Yes, by reopening it, until the first handover has been sent or received.
+- **Can a closed count be corrected?** Yes, by reopening it, as long as rule 14 allows.
 
 ## Rules that must always hold
 
@@ -38,7 +38,7 @@ The brief is silent on these. Each has the answer that the app gives today.
 11. A handover is complete only when its receiver has confirmed every copy. Nobody else can confirm it, and a confirmation is never taken back. The campaign's extras are never confirmed by someone who has spoken for their giver during that campaign.
 12. Nobody confirms more copies than a handover has.
 13. Only its giver can say that a handover has been sent.
-14. The count isn't reopened once a handover has been sent or received.
+14. The count isn't reopened while a handover is marked as sent, or once any copy has been confirmed. If nothing has been confirmed, and the givers take all their marks back, it can be reopened again.
 
 ### People
 15. A person speaks for one partner at most, and only once a coordinator or one of its people has let them in. Nobody lets themselves in, except a coordinator at a partner that has no people and has reported nothing.

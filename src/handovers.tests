@@ -230,6 +230,25 @@ test "the count can't be reopened while a handover is sent, or once one is recei
   })
 }
 
+test "the count can be reopened once every giver has taken its mark back" {
+  play(() => {
+    town = settled_city()
+    marks = [(copy town.shop, shop_to_library), (copy town.school, school_to_campaign)]
+    for (giver, number) in marks {
+      giver.person.send(Server.handovers.set_sent(town.handover(number), true))
+    }
+
+    reopening = Server.stages.reopen_count(town.seen(), deadline)
+    for (giver, number) in marks {
+      expect town.cora.send(reopening) fails e and e.message.contains("begun to change hands")
+      giver.person.send(Server.handovers.set_sent(town.handover(number), false))
+    }
+
+    town.cora.send(reopening)
+    expect town.seen().value.stage is :counting(_)
+  })
+}
+
 fn offers_reopening(town: City) -> Bool {
   tab = town.cora.open_tab(town.address())
   tab.click("Campaign options")

@@ -231,16 +231,17 @@ fn reopen(edit db: State) {
   db.settlements.remove("read")
 }
 
-test "the count isn't reopened once a handover has begun" {
+test "the count isn't reopened while a handover is marked as sent, or once a copy is confirmed" {
+  rule = "the count isn't reopened while a handover is marked as sent, or once a copy is confirmed"
   var before = city_handing_over()
   expect refusal(before, "cora", reopen) == ""
-  if each(true, false) {
-    receive(edit before, 0, 1)
-  } else {
-    before.dispatches.put(("read", 0), Dispatch {})
-  }
-
-  expect refusal(before, "cora", reopen) == "the count isn't reopened once a handover has begun"
+  number = each(0, 1)
+  before.dispatches.put(("read", number), Dispatch {})
+  expect refusal(before, "cora", reopen) == rule
+  before.dispatches.remove(("read", number))
+  expect refusal(before, "cora", reopen) == ""
+  receive(edit before, number, 1)
+  expect refusal(before, "cora", reopen) == rule
 }
 
 test "the history is never rewritten, or written in another's name" {

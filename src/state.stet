@@ -181,6 +181,7 @@ pub fn State.received(self, campaign_id: Str, number: Int) -> Int {
   @receipts.get((campaign_id, number))?.copies else 0
 }
 
+// A mark that a giver has taken back doesn't count.
 pub fn State.has_begun_handovers(self, campaign_id: Str) -> Bool {
   @dispatches.count_under(campaign_id) > 0 or @receipts.count_under(campaign_id) > 0
 }
@@ -309,7 +310,7 @@ pub State is saved_state.Stored {
     proved require kept_receipts
 
     kept_begun = tx.keeps_rule(
-      "the count isn't reopened once a handover has begun",
+      "the count isn't reopened while a handover is marked as sent, or once a copy is confirmed",
       rules.begun_settlements_stay(before, after),
     )
     proved require kept_begun
