@@ -26,6 +26,16 @@ pub fn Settlement.new(entries: [Entry]) -> Settlement {
       }
   }
 
+  // Each edition's losses and handovers are fair for those figures.
+  claim result.regular.has_fair_losses() and result.regular.has_fair_handovers()
+  claim result.large_print.has_fair_losses() and result.large_print.has_fair_handovers()
+
+  // Closing relies on this to know whom it's still waiting for.
+  claim every id: Text {
+    result.uncounted.has(id)
+      == (any entry in entries { entry.partner_id == id and entry.held is none })
+  }
+
   Settlement {
     regular: settling.settle(stakes(entries, :regular)),
     large_print: settling.settle(stakes(entries, :large_print)),

@@ -1,0 +1,27 @@
+import ./settling { Receiver }
+
+fn entry(partner_id: Str, lent: Copies, held: Copies?) -> Entry { Entry { partner_id, lent, held } }
+
+fn handing(giver_id: Str, receiver: Receiver, copies: Int) -> Handover {
+  Handover { giver_id, receiver, copies }
+}
+
+// The editions go in opposite directions, and the school never counts.
+fn mixed() -> Settlement {
+  Settlement([
+    entry("library", Copies { regular: 10, large_print: 0 }, Copies { regular: 0, large_print: 7 }),
+    entry("school", Copies { regular: 5, large_print: 0 }, none),
+    entry("shop", Copies { regular: 0, large_print: 4 }, Copies { regular: 12, large_print: 0 }),
+  ])
+}
+
+test "each edition has its own losses and handovers" {
+  settled = mixed()
+  expect settled.regular.shares.map(share => share.loss) == [2, 1, 0]
+  expect settled.regular.handovers
+    == [handing("shop", :partner("library"), 8), handing("shop", :partner("school"), 4)]
+  expect settled.large_print.shares.map(share => share.loss) == [0, 0, 0]
+  expect settled.large_print.handovers
+    == [handing("library", :partner("shop"), 4), handing("library", :campaign, 3)]
+  expect settled.uncounted == ["school"]
+}
