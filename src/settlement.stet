@@ -50,8 +50,15 @@ pub fn Settlement.in_edition(self, edition: Edition) -> read Outcome {
   }
 }
 
-// Handovers are numbered from 0, with those in regular print first.
+// A handover's number is its position here. Dispatches and receipts are saved under that number,
+// so the order can never change.
+pub spec fn Settlement.all_handovers(self) -> [Handover] {
+  @regular.handovers + @large_print.handovers
+}
+
 pub fn Settlement.handover_count(self) -> Int {
+  claim result == @all_handovers().size
+
   @regular.handovers.size + @large_print.handovers.size
 }
 
@@ -60,6 +67,8 @@ pub fn Settlement.edition_of(self, number: Int) -> Edition {
 }
 
 pub fn Settlement.handover(self, number: Int) -> Handover? {
+  claim result == @all_handovers().get(number)
+
   match @edition_of(number) {
     :regular => @regular.handovers.get(number)
     :large_print => @large_print.handovers.get(number - @regular.handovers.size)

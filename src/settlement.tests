@@ -25,3 +25,11 @@ test "each edition has its own losses and handovers" {
     == [handing("library", :partner("shop"), 4), handing("library", :campaign, 3)]
   expect settled.uncounted == ["school"]
 }
+
+test "handovers are numbered from 0, with those in regular print first" {
+  settled = mixed()
+  expect List.filled_by(4, number => settled.handover(number)?.copies else 0) == [8, 4, 4, 3]
+  expect List.filled_by(4, number => settled.edition_of(number))
+    == [:regular, :regular, :large_print, :large_print]
+  expect settled.handover(each(Int.min_value(), -1, 4, Int.max_value())) is none
+}

@@ -118,8 +118,12 @@ pub type State {
 
 pub State is store.Tables
 
+// ## Reading the tables
+
+// The rules and the code both call these, so only their claims would notice a mistake in one. The
+// claims read the rows directly.
+
 pub fn State.partner_of(self, user_id: Str) -> Text? {
-  // The rules and the code both call this, so only this claim would notice a mistake in it.
   claim result == @seats.row(user_id)?.partner_id
 
   @seats.get(user_id)?.partner_id
@@ -134,6 +138,98 @@ pub fn State.has_spoken_for(self, campaign_id: Str, partner_id: Str, person_id: 
   @partner_of(person_id) == partner_id or @departures.has((campaign_id, partner_id, person_id))
 }
 
+pub fn State.stage_of(self, campaign_id: Str) -> Stage? {
+  claim result == @campaigns.row(campaign_id)?.stage
+
+  @campaigns.get(campaign_id)?.stage
+}
+
+pub fn State.lent_by(self, campaign_id: Str, partner_id: Str) -> Copies {
+  claim if @loans.row((campaign_id, partner_id)) is some(loan) {
+    result == loan.lent
+  } else {
+    result.regular == 0 and result.large_print == 0
+  }
+
+  @loans.get((campaign_id, partner_id))?.lent else no_copies
+}
+
+pub spec fn State.has_figures(self, campaign_id: Str, partner_id: Str) -> Bool {
+  @loans.row((campaign_id, partner_id)) is not none
+    or @counts.row((campaign_id, partner_id)) is not none
+}
+
+// The ids of the partners that have reported anything, in the order that they were added.
+pub fn State.taking_part(self, campaign_id: Str) -> List<Text> {
+  // No lender or holder is left out, nobody else is in, and nobody is in twice.
+  claim every id: Text { result.has(id) == @has_figures(campaign_id, id) }
+  claim every i in 0..result.size {
+    every j in 0..result.size { i == j or result[i] != result[j] }
+  }
+
+  lenders = @loans.all().under(campaign_id).keys().map(key => key.1)
+  holders = @counts.all().under(campaign_id).keys().map(key => key.1)
+  prove every id: Text {
+    lenders.has(id) == (@loans.row((campaign_id, id)) is not none)
+  }
+
+  prove every id: Text {
+    holders.has(id) == (@counts.row((campaign_id, id)) is not none)
+  }
+
+  ids = Set.of(lenders + holders).keys()
+  prove every id: Text { ids.has(id) == @has_figures(campaign_id, id) }
+  ids.sorted()
+}
+
+pub fn State.has_taken_part(self, partner_id: Str) -> Bool {
+  claim result == (any id: Text {
+    @campaigns.row(id) is not none and @has_figures(id, partner_id)
+  })
+
+  @campaigns.all().keys().any(id => @loans.has((id, partner_id)) or @counts.has((id, partner_id)))
+}
+
+// Nobody speaks for it, and nothing has been reported in its name.
+pub fn State.is_unclaimed(self, partner_id: Str) -> Bool {
+  spec has_people = any id: Text { @seats.row(id)?.partner_id == partner_id }
+  spec has_reported = any id: Text {
+    @campaigns.row(id) is not none and @has_figures(id, partner_id)
+  }
+
+  claim result == (not has_people and not has_reported)
+
+  @seats.count_by(it => it.partner, partner_id) == 0 and not @has_taken_part(partner_id)
+}
+
+pub fn State.handover(self, campaign_id: Str, number: Int) -> Handover? {
+  claim if @settlements.row(campaign_id) is some(settled) {
+    result == settled.all_handovers().get(number)
+  } else {
+    result is none
+  }
+
+  (try @settlements.get(campaign_id)).handover(number)
+}
+
+pub fn State.received(self, campaign_id: Str, number: Int) -> Int {
+  claim result == (@receipts.row((campaign_id, number))?.copies else 0)
+
+  @receipts.get((campaign_id, number))?.copies else 0
+}
+
+// A mark that a giver has taken back doesn't count.
+pub fn State.has_begun_handovers(self, campaign_id: Str) -> Bool {
+  claim result == (any number: Int {
+    @dispatches.row((campaign_id, number)) is not none
+      or @receipts.row((campaign_id, number)) is not none
+  })
+
+  @dispatches.count_under(campaign_id) > 0 or @receipts.count_under(campaign_id) > 0
+}
+
+// ## Changing the tables
+
 // Takes away someone's seat, if they have one, and has each campaign remember it.
 pub fn State.unseat(edit self, person_id: Str) {
   partner_id = @partner_of(person_id) else return
@@ -145,45 +241,6 @@ pub fn State.unseat(edit self, person_id: Str) {
   }
 
   @seats.remove(person_id)
-}
-
-pub fn State.stage_of(self, campaign_id: Str) -> Stage? { @campaigns.get(campaign_id)?.stage }
-
-pub fn State.lent_by(self, campaign_id: Str, partner_id: Str) -> Copies {
-  @loans.get((campaign_id, partner_id))?.lent else no_copies
-}
-
-// The ids of the partners that have reported anything, in the order that they were added.
-pub fn State.taking_part(self, campaign_id: Str) -> List<Text> {
-  // Settling relies on this.
-  claim every i in 0..result.size {
-    every j in 0..result.size { i == j or result[i] != result[j] }
-  }
-
-  keys = @loans.all().under(campaign_id).keys() + @counts.all().under(campaign_id).keys()
-  Set.of(keys.map(key => key.1)).keys().sorted()
-}
-
-pub fn State.has_taken_part(self, partner_id: Str) -> Bool {
-  @campaigns.all().keys().any(id => @loans.has((id, partner_id)) or @counts.has((id, partner_id)))
-}
-
-// Nobody speaks for it, and nothing has been reported in its name.
-pub fn State.is_unclaimed(self, partner_id: Str) -> Bool {
-  @seats.count_by(it => it.partner, partner_id) == 0 and not @has_taken_part(partner_id)
-}
-
-pub fn State.handover(self, campaign_id: Str, number: Int) -> Handover? {
-  (try @settlements.get(campaign_id)).handover(number)
-}
-
-pub fn State.received(self, campaign_id: Str, number: Int) -> Int {
-  @receipts.get((campaign_id, number))?.copies else 0
-}
-
-// A mark that a giver has taken back doesn't count.
-pub fn State.has_begun_handovers(self, campaign_id: Str) -> Bool {
-  @dispatches.count_under(campaign_id) > 0 or @receipts.count_under(campaign_id) > 0
 }
 
 pub const database = saved_state.Database<State>.new()
