@@ -4,6 +4,7 @@ import calls
 import server/backend { User }
 import server/private_rows
 import ../share/copies { Copies }
+import ./fairness
 import ./roles { Role }
 import ./settlement { Entry, Settlement }
 import ./settling { Handover }
@@ -123,6 +124,9 @@ pub fn campaign_to_report_in(db: State, viewer: Viewer, id: Str, partner_id: Str
 // Returns none if the partner hasn't reported, or if the viewer may not see its count.
 pub fn held_by(db: State, viewer: Viewer, campaign_id: Str, partner_id: Str) -> Copies? {
   claim if result is not none { viewer.is_coordinator or viewer.partner_id == partner_id }
+  claim if viewer.is_coordinator or viewer.partner_id == partner_id {
+    result == fairness.count_of(db, campaign_id, partner_id)
+  }
 
   if not viewer.is_coordinator and not viewer.speaks_for(partner_id) { return none }
   stored = try db.counts.get((campaign_id, partner_id))
@@ -138,6 +142,10 @@ pub fn settlement(db: State, _viewer: Viewer, campaign_id: Str) -> Settlement? {
 // What closing the count now would save. It gives every count away, so it's only for coordinators.
 pub fn preview(db: State, viewer: Viewer, campaign_id: Str) -> Settlement? {
   claim if result is not none { viewer.is_coordinator }
+  claim if result is some(settled) { fairness.is_fair(db, campaign_id, settled) }
+  claim if viewer.is_coordinator and db.campaigns.row(campaign_id)?.stage is some(:counting(_)) {
+    result is not none
+  }
 
   if not viewer.is_coordinator or db.stage_of(campaign_id) is not some(:counting(_)) { return none }
   entries = db.taking_part(campaign_id).map(partner_id => Entry {

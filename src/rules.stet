@@ -2,7 +2,8 @@
 // after it, and `State.rules` gives each its name.
 import server/private_rows
 import server/saved_state { Tx }
-import ../share/copies { Copies }
+import ../share/copies { no_copies }
+import ./fairness
 import ./roles { Role }
 import ./settlement { Entry, Settlement }
 import ./state { Stage, State }
@@ -104,31 +105,41 @@ pub fn closing_settles(before: State, after: State) -> Bool {
     })
 }
 
-// This reads the figures for itself, so it would notice if the code that closes left any out.
 pub fn settlements_follow_figures(before: State, after: State) -> Bool {
   after.settlements.all_changes(before.settlements, (id, _, settled) => {
-    if settled is none { return true }
-    entries = after.taking_part(id).map(partner_id => Entry {
-      partner_id,
-      lent: after.lent_by(id, partner_id),
-      held: held_by(after, id, partner_id),
-    })
-
-    settled == Settlement(entries)
+    settled is none or settled == Settlement(saved_entries(after, id))
   })
 }
 
-fn held_by(db: State, campaign_id: Str, partner_id: Str) -> Copies? {
-  stored = try db.counts.get((campaign_id, partner_id))
-  stored.read(private_rows.read_as(stored.owner))?.held
+// This walks the tables itself, with none of the helpers that closing uses, so that it would notice
+// if those left out a lender or a holder.
+fn saved_entries(db: State, campaign_id: Str) -> List<Entry> {
+  var entries = Map<Text, Entry>()
+  for ((_, partner_id), loan) in db.loans.all().under(campaign_id).to_list() {
+    entries[partner_id] = Entry { partner_id, lent: loan.lent, held: none }
+  }
+
+  for ((_, partner_id), stored) in db.counts.all().under(campaign_id).to_list() {
+    edit entry =
+      entries.get_or_insert(partner_id, Entry { partner_id, lent: no_copies, held: none })
+    entry.held = stored.read(private_rows.read_as(stored.owner))?.held
+  }
+
+  entries.values().sorted_by(entry => entry.partner_id[..])
 }
 
 pub fn lenders_are_waited_for(before: State, after: State, tx: Tx) -> Bool {
   after.settlements.all_changes(before.settlements, (id, _, settled) => {
     settled is none
       or (before.stage_of(id) is some(:counting(deadline)) and tx.now > deadline)
-      or after.loans.all().under(id).keys().all(key => after.counts.has(key))
+      or has_every_count(after, id)
   })
+}
+
+fn has_every_count(db: State, campaign_id: Str) -> Bool {
+  claim result == fairness.have_lenders_counted(db, campaign_id)
+
+  db.loans.all().under(campaign_id).keys().all(key => db.counts.has(key))
 }
 
 pub fn givers_send(before: State, after: State, tx: Tx) -> Bool {

@@ -4,6 +4,7 @@ import server/private_rows { Private }
 import server/saved_state
 import ../share/copies { Copies, no_copies }
 import ./settlement { Entry, Settlement }
+import ./settling { Outcome }
 import ./state {
   Count, Deed, Departure, Dispatch, Loan, Receipt, Campaign, CampaignDetails, Partner,
   PartnerDetails, Request, Seat, Stage,
@@ -150,10 +151,12 @@ fn settled_with(held: Copies?) -> Settlement {
   Settlement([Entry { partner_id: "library", lent: ten, held }])
 }
 
-fn close(edit db: State, held: Copies?) {
+fn close_with(edit db: State, settled: Settlement) {
   db.campaigns.put("read", campaign_at(:closed))
-  db.settlements.put("read", settled_with(held))
+  db.settlements.put("read", settled)
 }
+
+fn close(edit db: State, held: Copies?) { close_with(edit db, settled_with(held)) }
 
 test "a campaign is settled just when it's closed, and a settlement is never edited" {
   rule = "a campaign is settled just when it's closed, and a settlement is never edited"
@@ -173,6 +176,34 @@ test "a settlement is worked out from the partners' own figures" {
     ..ten,
     regular: 9,
   })) == "a settlement is worked out from the partners' own figures"
+}
+
+// The shop has only counted, and the school has only lent. There are figures in another campaign
+// too.
+test "a settlement that leaves out a partner, or mixes up the editions, is refused" {
+  rule = "a settlement is worked out from the partners' own figures"
+  var before = city_to_close(now - 1s, no_copies)
+  (lent, held) = (Copies { regular: 0, large_print: 3 }, Copies { regular: 8, large_print: 2 })
+  before.loans.put(("read", "school"), Loan { lent })
+  before.counts.put(("read", "shop"), Private("shop", Count { held }))
+  before.loans.put(("read-2", "cafe"), Loan { lent })
+  entries: List<Entry> = [
+    Entry { partner_id: "library", lent: ten, held: no_copies },
+    Entry { partner_id: "school", lent, held: none },
+    Entry { partner_id: "shop", lent: no_copies, held },
+  ]
+  fair = Settlement(entries)
+  expect refusal(before, "cora", db => close_with(edit db, fair)) == ""
+
+  (regular, large_print) = (fair.regular, fair.large_print)
+  unfair = entries.map(left_out => Settlement(entries.filter(it => it != left_out))) + [
+    Settlement(entries + [Entry { partner_id: "cafe", lent, held: none }]),
+    Settlement { ..fair, large_print: Outcome { ..large_print, handovers: [] } },
+    Settlement { ..fair, regular: Outcome { ..regular, handovers: large_print.handovers } },
+  ]
+  for settled in unfair {
+    expect refusal(before, "cora", db => close_with(edit db, settled)) == rule
+  }
 }
 
 test "the count isn't closed early while a lender has yet to report" {

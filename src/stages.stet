@@ -3,6 +3,7 @@ import calls { Seen }
 import server/backend { Staff, Tx, User }
 import ./access
 import ./campaigns { Shown }
+import ./fairness
 import ./figures { Figures }
 import ./history
 import ./notices { News }
@@ -37,6 +38,11 @@ export mutation reopen_lending(_: Staff, edit db: State, edit tx: Tx, seen: Seen
 pub data Closing { campaign: Shown, figures: List<Figures> }
 
 export mutation close_count(staff: Staff, edit db: State, edit tx: Tx, seen: Seen<Closing>) {
+  claim if succeeds {
+    db.settlements.row(seen.value.campaign.id) is some(saved)
+      and fairness.is_fair(db, seen.value.campaign.id, saved)
+  }
+
   (id, viewer) = (seen.value.campaign.id, access.viewer(db, User.of_staff(staff)))
   campaign = access.campaign(db, viewer, id)
   seen.check_unchanged(Closing {
@@ -50,6 +56,7 @@ export mutation close_count(staff: Staff, edit db: State, edit tx: Tx, seen: See
     fail calls.invalid("Some lenders haven't counted yet, and they have until the deadline.")
   }
 
+  prove tx.now > deadline or fairness.have_lenders_counted(db, id)
   db.settlements.put(id, settled)
   move(edit db, edit tx, id, campaign, :closed)
 }

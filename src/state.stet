@@ -7,6 +7,7 @@ import server/saved_state
 import server/store
 import ../share/copies { Copies, no_copies }
 import ../share/partner_kind { PartnerKind }
+import ./fairness
 import ./roles { Role }
 import ./rules
 import ./settlement { Settlement }
@@ -343,10 +344,21 @@ pub State is saved_state.Stored {
       "a settlement is worked out from the partners' own figures",
       rules.settlements_follow_figures(before, after),
     )
-    tx.guard_rule(
+
+    // The guard above shares the arithmetic with the code that closes, and this doesn't.
+    if not tx.skips_proof {
+      proved require every id: Text {
+        if before.settlements.row(id) is none and after.settlements.row(id) is some(settled) {
+          fairness.is_fair(after, id, settled)
+        }
+      }
+    }
+
+    kept_waiting = tx.keeps_rule(
       "the count isn't closed early while a lender has yet to report",
       rules.lenders_are_waited_for(before, after, tx),
     )
+    proved require kept_waiting
 
     kept_dispatches = tx.keeps_rule(
       "only its giver says that a handover has been sent",

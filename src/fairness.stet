@@ -1,0 +1,58 @@
+// What a saved settlement promises, in terms of the saved rows. Nothing here runs, and it calls
+// none of the code that gathers the figures or settles them.
+import server/private_rows
+import ../share/copies { Copies }
+import ./settlement { Settlement }
+import ./settling { Outcome }
+import ./state { State }
+
+pub spec fn is_fair(db: State, campaign_id: Str, settled: Settlement) -> Bool {
+  has_own_figures(db, campaign_id, settled)
+    and is_fair_edition(db, campaign_id, settled.regular)
+    and is_fair_edition(db, campaign_id, settled.large_print)
+}
+
+// Every partner that lent or counted has one share, and nobody else has any.
+spec fn is_fair_edition(db: State, campaign_id: Str, outcome: Outcome) -> Bool {
+  has_everyone = every id: Text { outcome.has_share(id) == db.has_figures(campaign_id, id) }
+  has_everyone
+    and outcome.has_distinct_partners()
+    and outcome.has_fair_losses()
+    and outcome.has_fair_handovers()
+}
+
+// A partner that hasn't lent or hasn't counted has 0 for that.
+spec fn has_own_figures(db: State, campaign_id: Str, settled: Settlement) -> Bool {
+  in_regular = every share in settled.regular.shares {
+    share.stake.lent == (loan_of(db, campaign_id, share.stake.partner_id)?.regular else 0)
+      and share.stake.held == (count_of(db, campaign_id, share.stake.partner_id)?.regular else 0)
+  }
+
+  in_large_print = every share in settled.large_print.shares {
+    share.stake.lent == (loan_of(db, campaign_id, share.stake.partner_id)?.large_print else 0)
+      and share.stake.held
+        == (count_of(db, campaign_id, share.stake.partner_id)?.large_print else 0)
+  }
+
+  names_the_silent = every id: Text {
+    settled.uncounted.has(id)
+      == (db.has_figures(campaign_id, id) and count_of(db, campaign_id, id) is none)
+  }
+
+  in_regular and in_large_print and names_the_silent
+}
+
+pub spec fn have_lenders_counted(db: State, campaign_id: Str) -> Bool {
+  every id: Text {
+    db.loans.row((campaign_id, id)) is none or db.counts.row((campaign_id, id)) is not none
+  }
+}
+
+spec fn loan_of(db: State, campaign_id: Str, partner_id: Str) -> Copies? {
+  db.loans.row((campaign_id, partner_id))?.lent
+}
+
+pub spec fn count_of(db: State, campaign_id: Str, partner_id: Str) -> Copies? {
+  stored = try db.counts.row((campaign_id, partner_id))
+  stored.read(private_rows.read_as(partner_id))?.held
+}
