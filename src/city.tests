@@ -108,7 +108,7 @@ pub const shop_to_library = 1     // 6 regular
 pub const school_to_campaign = 3  // 2 in large print
 
 pub fn City.handover(self, number: Int) -> Seen<Handover> {
-  Seen.of(@cora.send(Server.handovers.list(@campaign_id))[number].handover)
+  Seen.of(@cora.send(Server.handovers.list(@campaign_id)).items[number].handover)
 }
 
 // Each row of the table that's in `within`, with bars between its cells.

@@ -6,6 +6,7 @@ import ../share/copies { Edition }
 import ./access { Viewer }
 import ./history
 import ./partners { Label }
+import ./progress
 import ./settling
 import ./state { Dispatch, Receipt, State }
 
@@ -26,32 +27,65 @@ pub data ListedHandover {
   handover: Handover,
   directions: Text,
   is_sent: Bool,
+  is_complete: Bool,
   is_giver: Bool,
   is_receiver: Bool,
 }
 
-// It's empty until the count is closed.
-export query list(user: User, db: State, campaign_id: Text) -> List<ListedHandover> {
-  all_listed(db, access.viewer(db, user), campaign_id)
+// `items` is empty until the count is closed.
+pub data Listing { items: List<ListedHandover>, is_settled: Bool }
+
+export query list(user: User, db: State, campaign_id: Text) -> Listing {
+  claim if succeeds { progress.is_shown_truly(db, campaign_id, result.items) }
+  claim if succeeds { result.is_settled == progress.is_settled(db, campaign_id) }
+
+  listing(db, access.viewer(db, user), campaign_id)
 }
 
-pub fn all_listed(db: State, viewer: Viewer, campaign_id: Str) -> List<ListedHandover> {
-  drop_off = access.campaign(db, viewer, campaign_id).details.drop_off
-  settled = access.settlement(db, viewer, campaign_id) else return []
-  List.filled_by(settled.handover_count(), number => {
+// Every screen takes what's complete or settled from here, and none works it out for itself.
+pub fn listing(db: State, viewer: Viewer, campaign_id: Str) -> Listing {
+  claim if succeeds { progress.is_shown_truly(db, campaign_id, result.items) }
+  claim if succeeds { result.is_settled == progress.is_settled(db, campaign_id) }
+
+  campaign = access.campaign(db, viewer, campaign_id)
+  settled = access.settlement(db, viewer, campaign_id)
+    else return Listing { items: [], is_settled: false }
+  items = List.filled_by(settled.handover_count(), number => {
     planned = settled.handover(number) else panic("handovers are numbered from 0")
-    ListedHandover {
-      handover: shown(db, viewer, campaign_id, number, planned),
-      directions: match planned.receiver {
-        :partner(id) => directions_to(access.partner(db, viewer, id))
-        :campaign => drop_off
-      },
-      is_sent: db.dispatches.has((campaign_id, number)),
-      is_giver: viewer.speaks_for(planned.giver_id),
-      is_receiver: viewer.may_confirm(db, campaign_id, planned),
-    }
+    listed(db, viewer, campaign_id, number, planned, campaign.details.drop_off)
   })
+
+  is_settled = campaign.stage is :closed and items.all(it => it.is_complete)
+  Listing { items, is_settled }
 }
+
+fn listed(
+  db: State,
+  viewer: Viewer,
+  campaign_id: Str,
+  number: Int,
+  planned: settling.Handover,
+  drop_off: Str,
+) -> ListedHandover {
+  claim if succeeds {
+    progress.is_true_item(db, campaign_id, number, planned, result)
+  }
+
+  handover = shown(db, viewer, campaign_id, number, planned)
+  ListedHandover {
+    handover,
+    directions: match planned.receiver {
+      :partner(id) => directions_to(access.partner(db, viewer, id))
+      :campaign => drop_off
+    },
+    is_sent: db.dispatches.has((campaign_id, number)),
+    is_complete: is_complete(handover),
+    is_giver: viewer.speaks_for(planned.giver_id),
+    is_receiver: viewer.may_confirm(db, campaign_id, planned),
+  }
+}
+
+fn is_complete(handover: Handover) -> Bool { handover.received >= handover.copies }
 
 fn directions_to(partner: state.PartnerDetails) -> Text {
   [partner.address.trim(), partner.contact.trim()].filter(part => not part.is_empty()).join("\n")
@@ -127,7 +161,7 @@ export mutation confirm(
 }
 
 fn check_unfinished(seen: Seen<Handover>, handover: Handover) {
-  if handover.received >= handover.copies {
+  if is_complete(handover) {
     fail calls.invalid("Those copies have already been received.")
   }
 

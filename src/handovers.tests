@@ -101,6 +101,27 @@ test "the campaign is settled by the last confirmation" with test_tabs {
   })
 }
 
+test "a campaign isn't settled while one copy is unconfirmed, though it's marked as sent"
+    with test_tabs {
+  play(() => {
+    (town, short) = (settled_city(), each(shop_to_library, school_to_campaign))
+    for number, copies in [18, 6, 5, 2] {
+      giver = if number == shop_to_library { town.shop.person } else { town.school.person }
+      receiver = if number == school_to_campaign { town.cora } else { town.library.person }
+      giver.send(Server.handovers.set_sent(town.handover(number), true))
+      arrived = if number == short { copies - 1 } else { copies }
+      receiver.send(Server.handovers.confirm(town.handover(number), arrived))
+    }
+
+    tab = town.school.person.open_tab(town.address())
+    expect tab.is_visible("3 of 4 handovers complete, with 1 copy still to be received")
+    expect tab.count(css("tbody .status.success")) == 3
+    expect tab.count(css(".steps .done")) == 2 and tab.count(css(".alert.success")) == 0
+    tab.click("Campaigns")
+    expect tab.texts(css(".campaign .badge")) == ["Handing over"]
+  })
+}
+
 test "only the receiver confirms, and only the giver sends" {
   play(() => {
     town = settled_city()

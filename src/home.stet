@@ -3,6 +3,7 @@ import server/backend { User }
 import ./access { Viewer }
 import ./campaigns { Shown }
 import ./handovers { ListedHandover }
+import ./progress
 import ./state { State }
 
 pub type ToDo = record_loan | report_count | close_count | handovers(Int)
@@ -11,23 +12,30 @@ pub data Summary { campaign: Shown, copies_lent: Int, lenders: Int, is_settled: 
 
 // A newcomer gets an empty list and not a refusal, since the first screen is also where they join.
 export query summaries(user: User, db: State) -> List<Summary> {
+  claim if succeeds {
+    every it in result { it.is_settled == progress.is_settled(db, it.campaign.id) }
+  }
+
   viewer = access.find_viewer(db, user) else return []
   access.campaigns(db, viewer).map(((id, saved)) => summary(db, viewer, Shown(id, saved)))
 }
 
 fn summary(db: State, viewer: Viewer, campaign: Shown) -> Summary {
+  claim if succeeds {
+    result.is_settled == progress.is_settled(db, result.campaign.id)
+  }
+
   loans = db.loans.all().under(campaign.id).values()
-  unfinished = handovers.all_listed(db, viewer, campaign.id)
-    .filter(it => it.handover.received < it.handover.copies)
+  listing = handovers.listing(db, viewer, campaign.id)
   Summary {
     campaign,
     copies_lent: loans.sum(loan => loan.lent.regular + loan.lent.large_print),
     lenders: loans.size,
-    is_settled: campaign.stage is :closed and unfinished.is_empty(),
+    is_settled: listing.is_settled,
     to_do: match campaign.stage {
       :lending => while_lending(db, viewer, campaign.id)
       :counting(_) => while_counting(db, viewer, campaign.id)
-      :closed => while_handing_over(unfinished)
+      :closed => while_handing_over(listing.items.filter(it => not it.is_complete))
     },
   }
 }

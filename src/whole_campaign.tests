@@ -40,7 +40,8 @@ test "every partner ends with its fair share, and the campaign with the rest" (
 
     town.cora.send(town.closing())
 
-    planned = town.cora.send(Server.handovers.list(town.campaign_id)).map(listed => listed.handover)
+    planned =
+      town.cora.send(Server.handovers.list(town.campaign_id)).items.map(listed => listed.handover)
     for edition in Edition.all {
       piles = stocks.map(stock => stock.pile(edition))
       check_fair(

@@ -8,7 +8,6 @@ import ../../src/statements
 import ./coordinating { CampaignMenu }
 import ./cover { Cover }
 import ./handing_over { HandingOver }
-import ./handover_card { is_complete }
 import ./history_tab { HistoryTab }
 import ./layout { Shell }
 import ./overview { Overview }
@@ -40,15 +39,12 @@ view CampaignScreen(id: Text, edit tab: Tab = :overview) at "/campaigns/{id}" in
         <h1>{@campaign.details.title}</h1>
         <p>"by {@campaign.details.author}"</p>
       </hgroup>
-      <StageSteps
-        stage={@campaign.stage}
-        is_settled={@handovers.all(it => is_complete(it.handover))}
-      />
+      <StageSteps stage={@campaign.stage} is_settled={@handovers.is_settled}/>
     </div>
     if @me.is_coordinator {
       <CampaignMenu
         campaign={@campaign}
-        has_begun={@handovers.any(it => it.is_sent or it.handover.received > 0)}
+        has_begun={@handovers.items.any(it => it.is_sent or it.handover.received > 0)}
       />
     }
   </div>
@@ -66,7 +62,8 @@ view CampaignScreen(id: Text, edit tab: Tab = :overview) at "/campaigns/{id}" in
   <tabs.Panel id="parts" class="stack campaign-tab">
     match @open_tab {
       :overview if @campaign.stage is :closed => <HandingOver
-        listed={@handovers}
+        listed={@handovers.items}
+        is_settled={@handovers.is_settled}
         has_partner={@me.partner is not none}
       />
       :overview => <Overview

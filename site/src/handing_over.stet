@@ -2,13 +2,13 @@
 import fields
 import extra/data_table
 import ../../src/handovers { ListedHandover }
-import ./handover_card { HandoverCard, HandoverStatus, is_complete, receiver_name }
+import ./handover_card { HandoverCard, HandoverStatus, receiver_name }
 import ./partner_link { PartnerLink }
 
-pub view HandingOver(listed: List<ListedHandover>, has_partner: Bool) {
+pub view HandingOver(listed: List<ListedHandover>, is_settled: Bool, has_partner: Bool) {
   live own = listed.filter(it => it.is_giver or it.is_receiver)
 
-  <Progress listed={listed}/>
+  <Progress listed={listed} is_settled={is_settled}/>
   if not listed.is_empty() {
     if has_partner or not @own.is_empty() {
       <h2>"Your handovers"</h2>
@@ -24,13 +24,13 @@ pub view HandingOver(listed: List<ListedHandover>, has_partner: Bool) {
   }
 }
 
-view Progress(listed: List<ListedHandover>) {
-  live complete = listed.count(it => is_complete(it.handover))
+view Progress(listed: List<ListedHandover>, is_settled: Bool) {
+  live complete = listed.count(it => it.is_complete)
   live awaited = listed.sum(it => it.handover.copies - it.handover.received)
 
-  if listed.is_empty() {
+  if is_settled and listed.is_empty() {
     <p class="alert success">"No copies need to change hands, so this campaign is settled."</p>
-  } else if @awaited == 0 {
+  } else if is_settled {
     <p class="alert success">
       "Every handover has been received, so this campaign is settled. Thank you for lending!"
     </p>
@@ -67,7 +67,7 @@ view HandoversTable(listed: List<ListedHandover>) {
     receiver: receiver_name(it.handover),
     edition: it.handover.edition.label,
     copies: it.handover.copies,
-    is_complete: is_complete(it.handover),
+    is_complete: it.is_complete,
   })
 
   live columns = [
@@ -91,7 +91,7 @@ view HandoversTable(listed: List<ListedHandover>) {
         }
         "edition" => <span class="edition {item.handover.edition.name}">{row.edition}</span>
         "copies" => <b>{row.copies.with_commas()}</b>
-        else => <HandoverStatus handover={item.handover} is_sent={item.is_sent}/>
+        else => <HandoverStatus listed={item}/>
       }
     }
   </data_table.Table>

@@ -7,16 +7,16 @@ import ./layout { Field }
 
 pub fn receiver_name(handover: Handover) -> Text { handover.receiver?.name else "the campaign" }
 
-pub fn is_complete(handover: Handover) -> Bool { handover.received == handover.copies }
+pub view HandoverStatus(listed: ListedHandover) {
+  handover = listed.handover
 
-pub view HandoverStatus(handover: Handover, is_sent: Bool) {
-  if is_complete(handover) {
+  if listed.is_complete {
     <span class="status success">"Received"</span>
   } else if handover.received > 0 {
     <span class="status warning">
       "{handover.received.with_commas()} of {handover.copies.with_commas()} received"
     </span>
-  } else if is_sent {
+  } else if listed.is_sent {
     <span class="status warning">"Sent, not yet confirmed"</span>
   } else {
     <span class="status">"Not sent yet"</span>
@@ -40,15 +40,15 @@ pub view HandoverCard(listed: ListedHandover) {
   <li class="card task handover {@handover.edition.name}" tabindex="-1">
     <div class="stack">
       <h3 class="edition">{@title}</h3>
-      <HandoverStatus handover={@handover} is_sent={listed.is_sent}/>
-      if listed.is_giver and not is_complete(@handover) {
+      <HandoverStatus listed={listed}/>
+      if listed.is_giver and not listed.is_complete {
         if not listed.directions.is_blank() { <p class="directions">{listed.directions}</p> }
         <small class="muted">
           "It's complete once {@handover.receiver?.name else "a coordinator from outside your partner"} confirms it."
         </small>
       }
     </div>
-    if not is_complete(@handover) {
+    if not listed.is_complete {
       <footer>
         if listed.is_receiver {
           <button

@@ -1,0 +1,53 @@
+// When a handover is shown as complete and a campaign as settled, in terms of the saved rows.
+// Nothing here runs. rules.stet says that only a handover's receiver can save its receipt.
+import ./handovers { ListedHandover }
+import ./settling { Handover }
+import ./state { State }
+
+// The count is closed, and every copy in both editions has been confirmed.
+pub spec fn is_settled(db: State, campaign_id: Str) -> Bool {
+  settled = db.settlements.row(campaign_id) else return false
+  db.campaigns.row(campaign_id)?.stage is some(:closed)
+    and (every number in 0..settled.all_handovers().size {
+      confirmed(db, campaign_id, number) >= settled.all_handovers()[number].copies
+    })
+}
+
+// Each of the settlement's handovers is listed once, in its place.
+pub spec fn is_shown_truly(db: State, campaign_id: Str, items: [ListedHandover]) -> Bool {
+  settled = db.settlements.row(campaign_id) else return items.is_empty()
+  items.size == settled.all_handovers().size
+    and (every number in 0..items.size {
+      is_true_item(db, campaign_id, number, settled.all_handovers()[number], items[number])
+    })
+}
+
+// A giver's mark has no part in whether it's complete.
+pub spec fn is_true_item(
+  db: State,
+  campaign_id: Str,
+  number: Int,
+  planned: Handover,
+  item: ListedHandover,
+) -> Bool {
+  settled = db.settlements.row(campaign_id) else return false
+  shown = item.handover
+  has_receiver = match planned.receiver {
+    :partner(id) => shown.receiver?.id == id
+    :campaign => shown.receiver is none
+  }
+
+  shown.campaign_id == campaign_id
+    and shown.number == number
+    and (shown.edition is :regular) == (number < settled.regular.handovers.size)
+    and shown.giver.id == planned.giver_id
+    and has_receiver
+    and shown.copies == planned.copies
+    and shown.received == confirmed(db, campaign_id, number)
+    and item.is_sent == (db.dispatches.row((campaign_id, number)) is not none)
+    and item.is_complete == (confirmed(db, campaign_id, number) >= planned.copies)
+}
+
+pub spec fn confirmed(db: State, campaign_id: Str, number: Int) -> Int {
+  db.receipts.row((campaign_id, number))?.copies else 0
+}
