@@ -4,6 +4,7 @@ import server/backend { Now, Tx, User }
 import server/private_rows { Private }
 import ../share/copies { Copies, no_copies }
 import ./access { Viewer }
+import ./fairness
 import ./history
 import ./partners { Label }
 import ./state { Count, Loan, State }
@@ -47,6 +48,14 @@ export mutation record_loan(
   partner_id: Text,
   change: Edit<Copies>,
 ) -> Copies {
+  // What's saved is what the partner is told. A loan of nothing has no row, so nobody waits for it.
+  claim if succeeds {
+    db.loans.row((campaign_id, partner_id))?.lent
+      == if result == no_copies { none } else { some(result) }
+  }
+
+  claim db.loans.differs_only_at(old db.loans, (campaign_id, partner_id))
+
   viewer = access.viewer(db, user)
   campaign = access.campaign_to_report_in(db, viewer, campaign_id, partner_id)
   if campaign.stage is not :lending {
@@ -75,6 +84,13 @@ export mutation record_count(
   partner_id: Text,
   change: Edit<Copies?>,
 ) -> Copies? {
+  // What's saved is what the partner is told.
+  claim if succeeds {
+    result is not none and fairness.count_of(db, campaign_id, partner_id) == result
+  }
+
+  claim db.counts.differs_only_at(old db.counts, (campaign_id, partner_id))
+
   viewer = access.viewer(db, user)
   match access.campaign_to_report_in(db, viewer, campaign_id, partner_id).stage {
     :lending => fail calls.invalid("The count isn't open yet.")

@@ -117,6 +117,10 @@ export mutation set_sent(
   seen: Seen<Handover>,
   is_sent: Bool,
 ) {
+  spec key = (seen.value.campaign_id, seen.value.number)
+  claim if succeeds { (db.dispatches.row(key) is not none) == is_sent }
+  claim db.dispatches.differs_only_at(old db.dispatches, key)
+
   viewer = access.viewer(db, user)
   (campaign_id, number) = (seen.value.campaign_id, seen.value.number)
   planned = access.handover_to_send(db, viewer, campaign_id, number)
@@ -143,6 +147,14 @@ export mutation confirm(
   seen: Seen<Handover>,
   arrived: Int,
 ) {
+  // It adds just what the receiver said, to just that handover.
+  spec key = (seen.value.campaign_id, seen.value.number)
+  claim if succeeds {
+    progress.confirmed(db, key.0, key.1) == progress.confirmed(old db, key.0, key.1) + arrived
+  }
+
+  claim db.receipts.differs_only_at(old db.receipts, key)
+
   viewer = access.viewer(db, user)
   (campaign_id, number) = (seen.value.campaign_id, seen.value.number)
   planned = access.handover_to_confirm(db, viewer, campaign_id, number)

@@ -310,6 +310,12 @@ pub State is saved_state.Stored {
     )
     proved require kept_departures
 
+    // So whoever has counted or sent a partner's extras can't confirm them, however many changes
+    // later.
+    if not tx.skips_proof {
+      proved require rules.nobody_is_forgotten(before, after)
+    }
+
     kept_requests = tx.keeps_rule(
       "nobody asks for a seat in another's name",
       rules.own_requests(before, after, tx),
