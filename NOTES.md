@@ -42,8 +42,8 @@ The brief is silent on these. Each has the answer that the app gives today.
 
 ### People
 15. A person speaks for one partner at most, and only once a coordinator or one of its people has let them in. Nobody lets themselves in, except a coordinator at a partner that has no people and has reported nothing.
-16. Only a coordinator adds or removes a partner, and only they or its own people edit it.
-17. A campaign's history is never rewritten, and nobody writes in it under another's name.
+16. Only a coordinator adds or removes a partner, and only they or its own people edit it. It can only be removed if it has no people and has never taken part.
+17. A campaign's history is never rewritten, and nobody writes in it under another's name. It goes only when the campaign is deleted, which has to be lending and have no figures.
 
 ## Other rules
 - A loan or a count is a partner's total, from 0 to 100,000 copies of each edition. Saving it again replaces it.
@@ -53,6 +53,5 @@ The brief is silent on these. Each has the answer that the app gives today.
 - A receiver may confirm a handover in parts, whether or not it has been marked as sent. A giver can take that mark back until the handover is complete.
 - A giver who has exactly what a receiver lacks is paired with them first. Otherwise the largest surplus goes to the largest lack.
 - The people of each partner that's taking part are mailed when the count opens, closes or reopens. If the deadline moves, only those that haven't counted are. Requests to join aren't mailed, and wait on the first screen.
-- No two partners have the same name, whatever its capitals. A partner can only be removed if it has no people and has never taken part.
-- A campaign can only be deleted while it's lending and has no figures.
+- No two partners have the same name, whatever its capitals.
 - Anyone may leave their partner, and only a coordinator removes someone else. What they recorded stays.

@@ -29,6 +29,17 @@ pub fn partners_are_managed(before: State, after: State, tx: Tx) -> Bool {
   })
 }
 
+// Deleting a campaign erases its history and its departures, and a settlement can't be shown
+// without its partners.
+pub fn what_is_in_use_stays(before: State, after: State) -> Bool {
+  after.campaigns.all_changes(before.campaigns, (id, _, campaign) => {
+    campaign is not none or before.taking_part(id).is_empty()
+  })
+    and after.partners.all_changes(before.partners, (id, _, partner) => {
+      partner is not none or before.is_unclaimed(id)
+    })
+}
+
 pub fn seats_are_granted(before: State, after: State, tx: Tx) -> Bool {
   after.seats.all_changes(before.seats, (person_id, old_seat, new_seat) => {
     is_own = person_id == tx.user_id

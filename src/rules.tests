@@ -63,6 +63,23 @@ test "a partner is managed by a coordinator, and edited by its people" {
   expect refusal(before, "ann", db => db.partners.remove("library")) == rule
 }
 
+test "a campaign or a partner isn't removed while it has figures or people" {
+  rule = "a campaign or a partner isn't removed while it has figures or people"
+  var before = city(:lending)
+  expect refusal(before, "cora", db => db.partners.remove("library")) == rule
+  before.seats.remove("ann")
+  expect refusal(before, "cora", db => db.partners.remove("library")) == ""
+  expect refusal(before, "cora", db => db.campaigns.remove("read")) == ""
+  if each(true, false) {
+    before.loans.put(library_key, Loan { lent: ten })
+  } else {
+    report(edit before, "library", ten)
+  }
+
+  expect refusal(before, "cora", db => db.partners.remove("library")) == rule
+  expect refusal(before, "cora", db => db.campaigns.remove("read")) == rule
+}
+
 test "only a coordinator or a colleague lets someone into a partner" {
   (rule, before) = ("only a coordinator or a colleague lets someone into a partner", city(:lending))
   expect refusal(before, each("ann", "cora"), db => db.seats.put("di", seat("library"))) == ""

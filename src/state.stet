@@ -298,6 +298,12 @@ pub State is saved_state.Stored {
     )
     proved require kept_partners
 
+    kept_in_use = tx.keeps_rule(
+      "a campaign or a partner isn't removed while it has figures or people",
+      rules.what_is_in_use_stays(before, after),
+    )
+    proved require kept_in_use
+
     kept_seats = tx.keeps_rule(
       "only a coordinator or a colleague lets someone into a partner",
       rules.seats_are_granted(before, after, tx),
