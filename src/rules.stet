@@ -66,16 +66,6 @@ pub fn departures_are_remembered(before: State, after: State) -> Bool {
     })
 }
 
-pub spec fn nobody_is_forgotten(before: State, after: State) -> Bool {
-  every campaign_id: Text, partner_id: Text, person_id: Text {
-    if before.campaigns.row(campaign_id) is not none
-        and after.campaigns.row(campaign_id) is not none
-        and before.has_spoken_for(campaign_id, partner_id, person_id) {
-      after.has_spoken_for(campaign_id, partner_id, person_id)
-    }
-  }
-}
-
 pub fn own_requests(before: State, after: State, tx: Tx) -> Bool {
   after.requests.all_changes(
     before.requests,

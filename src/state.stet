@@ -7,6 +7,7 @@ import server/saved_state
 import server/store
 import ../share/copies { Copies, no_copies }
 import ../share/partner_kind { PartnerKind }
+import ./consistency
 import ./fairness
 import ./roles { Role }
 import ./rules
@@ -316,12 +317,6 @@ pub State is saved_state.Stored {
     )
     proved require kept_departures
 
-    // So whoever has counted or sent a partner's extras can't confirm them, however many changes
-    // later.
-    if not tx.skips_proof {
-      proved require rules.nobody_is_forgotten(before, after)
-    }
-
     kept_requests = tx.keeps_rule(
       "nobody asks for a seat in another's name",
       rules.own_requests(before, after, tx),
@@ -356,15 +351,6 @@ pub State is saved_state.Stored {
       "a settlement is worked out from the partners' own figures",
       rules.settlements_follow_figures(before, after),
     )
-
-    // The guard above shares the arithmetic with the code that closes, and this doesn't.
-    if not tx.skips_proof {
-      proved require every id: Text {
-        if before.settlements.row(id) is none and after.settlements.row(id) is some(settled) {
-          fairness.is_fair(after, id, settled)
-        }
-      }
-    }
 
     kept_waiting = tx.keeps_rule(
       "the count isn't closed early while a lender has yet to report",
@@ -401,5 +387,22 @@ pub State is saved_state.Stored {
       rules.history_only_grows(before, after, tx),
     )
     proved require kept_history
+
+    // These never run, and are only proved. They read the rows directly, and not by way of the
+    // rules above. The `if` leaves out the tests that break a rule on purpose.
+    if not tx.skips_proof {
+      proved require every id: Text {
+        if before.settlements.row(id) is none and after.settlements.row(id) is some(settled) {
+          fairness.is_fair(after, id, settled)
+        }
+      }
+
+      proved require if consistency.is_consistent(before) { consistency.is_consistent(after) }
+      proved require if consistency.is_consistent(before) {
+        consistency.keeps_closed_figures(before, after)
+      }
+
+      proved require consistency.forgets_nobody(before, after)
+    }
   }
 }
