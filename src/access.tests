@@ -10,6 +10,7 @@ import ./partners { PartnerDetails, add_partner }
 import ./people { invited }
 import ./seats { seat }
 import ./handovers
+import ./stages
 
 // This fails if a user can see or change what's another's, or use what's only for staff. It finds
 // each export by itself, so keep it when you replace the example. If the app is meant to share
@@ -55,24 +56,46 @@ test "only staff can tell what a member's email address is" with scenarios {
 
 test "until the count is closed, no other partner can tell what a count is" with scenarios {
   set_time_limit(5m)
+  is_lending_again = each(false, true)
   two_worlds.run(play, worlds => {
     town = new_city()
     town.lend_as_usual()
     town.open_count()
     town.report(town.school, 45, 0)
-    mal = joined("mal")
+    outsiders = [copy town.school.person, invited("mal").0, anonymous()]
     _ = worlds.secretly_either(
       owner: town.library.person,
-      outsiders: [copy town.school.person, copy mal, anonymous()],
+      outsiders: outsiders,
       () => town.library.person.post_call(town.count(town.library, 20, 3)),
       () => town.library.person.post_call(town.count(town.library, 70, 0)),
     )
 
-    // The test can't make up this call by itself.
-    for outsider in [copy town.school.person, mal, anonymous()] {
-      _ = outsider.post_call(Server.seats.propose(PartnerDetails { name: "Dock Cafe" }))
-    }
+    if is_lending_again { town.cora.send(Server.stages.reopen_lending(town.seen())) }
+    try_proposing(outsiders)
   })
+}
+
+test "someone who is waiting to be let in can't tell that there's a campaign" with scenarios {
+  set_time_limit(5m)
+  two_worlds.run(play, worlds => {
+    (cora, mal) = (signed_in("admin"), invited("mal").0)
+    mal.send(Server.seats.ask(add_partner(cora, "Bay Books")))
+    outsiders = [mal, anonymous()]
+    _ = worlds.secretly(
+      owner: cora,
+      outsiders: outsiders,
+      () => cora.post_call(Server.campaigns.start(book("Kindred"))),
+    )
+
+    try_proposing(outsiders)
+  })
+}
+
+// two_worlds can't make up this call by itself.
+fn try_proposing(outsiders: [TestClient]) {
+  for outsider in outsiders {
+    _ = outsider.post_call(Server.seats.propose(PartnerDetails { name: "Dock Cafe" }))
+  }
 }
 
 // List what a lower role may use after `except`, so that a route that's added later is refused too.

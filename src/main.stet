@@ -13,12 +13,24 @@ import server/http
 import server/private_rows
 import server/saved_state
 import ./access
+import ./figures
 import ./people
 import ./routes
+import ./secrecy
+import ./stages
+import ./statements
 import ./state { database }
 
 // Only access.held_by, and the rules, can look inside a saved count.
 claim never uses private_rows.read_as except [access.held_by, state.State.rules]
+
+// And only these ask it for one. secrecy.stet proves that the two queries give none away.
+claim never uses access.held_by except [
+  figures.tally,
+  statements.statement,
+  figures.record_count,
+  stages.close_count,
+]
 
 fn main() {
   system.private_file_modes()  // so that this machine's other users can't read what it saves

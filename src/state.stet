@@ -169,6 +169,8 @@ pub fn State.taking_part(self, campaign_id: Str) -> List<Text> {
     every j in 0..result.size { i == j or result[i] != result[j] }
   }
 
+  claim result.strictly_sorted((a, b) => a < b)
+
   lenders = @loans.all().under(campaign_id).keys().map(key => key.1)
   holders = @counts.all().under(campaign_id).keys().map(key => key.1)
   prove every id: Text {
