@@ -66,6 +66,26 @@ test "if a confirmation and a reopening race, just one of them happens" {
   })
 }
 
+test "if a giver's mark and a reopening race, just one of them happens" {
+  play(() => {
+    town = settled_city()
+    marking = Server.handovers.set_sent(town.handover(school_to_library), true)
+    reopening = Server.stages.reopen_count(town.seen(), deadline)
+    worked = simulate(only: [], () => tasks.map_index(2, i => {
+      reply = if i == 0 {
+        town.school.person.post_call(marking)
+      } else {
+        town.cora.post_call(reopening)
+      }
+
+      reply.status() == 200
+    }))
+
+    expect worked[0] != worked[1]
+    expect (town.seen().value.stage is :closed) == worked[0]
+  })
+}
+
 test "a confirmation is saved once, whatever the network does" with test_tabs {
   play(() => {
     town = settled_city()
