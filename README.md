@@ -16,26 +16,40 @@ Open http://127.0.0.1:8081 and sign in as that admin, who is also a coordinator.
 NOTES.md has the rules, and what was decided where the brief is silent. In src/, start at state.stet, rules.stet and access.stet, which have the data, how it may change and who may see it. The arithmetic is in losses.stet, moves.stet and settling.stet. The page is in site/.
 
 ## What's proved
-**Of the arithmetic, for any figures:**
+**Of every settlement that the server can save** (fairness.stet):
+- Every partner that lent or counted is in it once, with the figures that it saved, and nobody else is. It names just the lenders that didn't count.
 - Each edition is settled from its own figures. The losses add up to the missing copies, and each is less than one copy from the partner's exact share.
-- The handovers leave each partner with what it lent less its loss, and so never with more than it lent. The campaign gets exactly the extras.
+- Each edition's handovers leave each partner with what it lent less its loss, and so never with more than it lent. The campaign gets exactly the extras.
 - Nobody is asked for more copies than they counted, or to both give and receive one edition.
 
-**Of every change that the server can save:**
+**Of every change that the server can save** (rules.stet):
 - Only a partner's own people record its loan or its count, each in its own stage.
-- Only a coordinator changes a campaign, one stage at a time. A settlement is never edited, and isn't withdrawn while a handover is marked as sent or has been received.
+- Only a coordinator changes a campaign, one stage at a time. The count isn't closed before its deadline while a lender has yet to report.
+- A settlement isn't withdrawn while a handover is marked as sent, or once a copy has been confirmed.
 - Only the giver marks a handover as sent, and only the receiver confirms it. A confirmation is never taken back, or for more copies than the handover has.
-- Only a coordinator or a colleague lets someone into a partner, and a campaign's history is never rewritten.
+- The campaign's extras are confirmed only by a coordinator who hasn't spoken for their giver since the campaign was started.
+- Only a coordinator or a colleague lets someone into a partner. No partner is removed while it has people or figures, and no campaign while it has figures.
+- A campaign's history is never rewritten.
 
-A saved count can only be read for its own partner, for a coordinator, or by the rules. Closing the count copies it into the settlement, which every partner sees. These proofs take the store's word for how it keeps rows, and don't show that a fair request is accepted.
+**After any run of changes** (consistency.stet):
+- A campaign has a settlement just while it's closed. Neither that nor the figures behind it change meanwhile.
+- Every mark and confirmation belongs to a handover in the current settlement.
+- A campaign never forgets that someone has spoken for a partner.
+
+**Of what the server tells people** (progress.stet and secrecy.stet):
+- It lists every handover of the settlement, and calls one complete just when all of its copies have been confirmed. It calls a campaign settled just when the count is closed and every handover is complete.
+- A confirmation adds just the number that was sent, to just that handover. A loan or a count is saved as the reply gives it.
+- A saved count can only be read for its own partner, for a coordinator, or by the rules. The two queries that read counts give everyone else the same reply or refusal, whatever a count's numbers are. Closing the count copies them into the settlement, which every partner sees.
+
+**Where the proofs stop.** They take the store's word for how it keeps rows, and for who is calling and in what role. They end at the server's reply, and don't show that a fair request is accepted. They cover this release's changes, starting from an empty server, and older rows aren't checked at a start. In particular, the first release didn't record who left a partner, so anyone who left under it counts as an outsider.
 
 ## What's checked on every save
-A settlement has to equal what the arithmetic gives for the saved figures, and the count can't be closed before its deadline while a lender has yet to report.
+The rules in rules.stet also run on every save. One of them isn't proved: that a new settlement is exactly the one that the arithmetic gives, down to its ties and trips. It reads the tables for itself, and shares only the arithmetic with the code that closes.
 
 ## What's only tested
-Everything else. That includes gathering the figures for the arithmetic, how ties are broken, keeping the trips few, numbering the handovers and showing one as complete, every screen, the spreadsheet and the mail. It also includes that no reply gives away an open count, that newcomers see no campaigns, and what happens in races, lost replies and crashes.
+Everything else. That includes how ties are broken, keeping the trips few, how the page draws what the server says, the settlement's tables and spreadsheet, and the mail. It also includes that fair requests are accepted, that the history and the other replies don't give away an open count, that newcomers see no campaigns, and what happens in races, lost replies and crashes. src/handover_model.tests plays generated runs of joining, leaving, sending, confirming and reopening against a model.
 
-The app can't know whether a count is true. Coordinators are trusted with who gets in, so one could invite a second address of their own into any partner. An admin can demote or disable any other.
+The app can't know whether a count is true. Coordinators are trusted with who gets in, so one could invite a second address of their own into any partner, and an admin could make such an address a coordinator. An admin can demote or disable any other.
 
 ## Stet's parts
 The page uses the look, data_table, tabs, menus, dialog, toasts, combobox, relative_time, avatar and icons. It leaves out tooltips, since every control has words beside it or is a standard menu button. The People screen is the starter's list, since each row is mostly buttons. Stet has no chart here, so the shelves are drawn in CSS.
