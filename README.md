@@ -38,7 +38,7 @@ NOTES.md has the rules, and what was decided where the brief is silent. In src/,
 
 **Of what the server tells people** (progress.stet and secrecy.stet):
 - It lists every handover of the settlement, and calls one complete just when all of its copies have been confirmed. It calls a campaign settled just when the count is closed and every handover is complete.
-- A confirmation adds just the number that was sent, to just that handover. A loan or a count is saved as the reply gives it.
+- A confirmation adds just the number in the request, to just that handover. A loan or a count is saved as the reply gives it.
 - A saved count can only be read for its own partner, for a coordinator, or by the rules. The two queries that read counts give everyone else the same reply or refusal, whatever a count's numbers are. Closing the count copies them into the settlement, which every partner sees.
 
 **Where the proofs stop.** They take the store's word for how it keeps rows, and for who is calling and in what role. They end at the server's reply, and don't show that a fair request is accepted. They cover this release's changes, starting from an empty server, and older rows aren't checked at a start. In particular, the first release didn't record who left a partner, so anyone who left under it counts as an outsider.
