@@ -2,6 +2,7 @@ import test_tabs { open_tab }
 import server/scenarios { TestClient, anonymous, checkpoint }
 import ./account { mailed_code, signed_in }
 import ./main { play }
+import ./partners { add_partner }
 import ./people
 import ./reset
 import ./roles { Role }
@@ -56,5 +57,17 @@ test "an admin can disable another, even the first, but not themselves" with sce
     ann.send(Server.people.set_disabled(id_of(ann, "admin"), true))
     expect first.send(Server.people.list()) fails e and e.kind is :signed_out
     expect ann.send(Server.people.set_disabled(ann_id, true)) fails e and e.kind is :forbidden
+  })
+}
+
+test "someone who is invited as a coordinator, and then to a partner, is still a coordinator"
+    with scenarios {
+  play(() => {
+    admin = signed_in("admin")
+    admin.send(Server.people.invite("dev", "dev@example.com", :coordinator))
+    library = add_partner(admin, "Central Library")
+    admin.send(Server.people.invite_to_partner(library, "dev", "dev@example.com"))
+    dev = admin.send(Server.people.list()).first_where(it => it.name == "dev")
+    expect dev?.partner == "Central Library" and dev?.role == Role.coordinator
   })
 }
