@@ -6,6 +6,7 @@ import ./partners { add_partner }
 import ./people
 import ./reset
 import ./roles { Role }
+import ./seats
 
 // Returns someone whom the admin has invited, and their account's id.
 pub fn invited(name: Str, role: Role = :member) -> (TestClient, Text) {
@@ -69,5 +70,32 @@ test "someone who is invited as a coordinator, and then to a partner, is still a
     admin.send(Server.people.invite_to_partner(library, "dev", "dev@example.com"))
     dev = admin.send(Server.people.list()).first_where(it => it.name == "dev")
     expect dev?.partner == "Central Library" and dev?.role == Role.coordinator
+  })
+}
+
+// All that staff can do for someone without choosing a role for them.
+type Errand = invite_to_library | invite_to_shop | remove_from_library | disable_and_enable
+
+test "a role stays as it was given, whatever else is done for the person" with scenarios {
+  play(() => {
+    (admin, role) = (signed_in("admin"), Role.all[each(0..3)])
+    (library, shop) = (add_partner(admin, "Central Library"), add_partner(admin, "Bay Books"))
+    admin.send(Server.people.invite("dev", "dev@example.com", role))
+    for errand in Errand.all.flat_map(first => Errand.all.flat_map(second => [first, second])) {
+      id = id_of(admin, "dev")
+      match errand {
+        :invite_to_library =>
+          admin.send(Server.people.invite_to_partner(library, "dev", "dev@example.com"))
+        :invite_to_shop =>
+          admin.send(Server.people.invite_to_partner(shop, "dev", "dev@example.com"))
+        :remove_from_library => admin.send(Server.seats.remove(library, id))
+        :disable_and_enable => {
+          admin.send(Server.people.set_disabled(id, true))
+          admin.send(Server.people.set_disabled(id, false))
+        }
+      }
+
+      expect admin.send(Server.people.list()).map(it => it.role) == [:admin, role]
+    }
   })
 }
