@@ -61,7 +61,7 @@ fn partner_name(db: State, user_id: Str) -> Text? {
 // and Invitation's `save` is the transaction.
 export mutation invite(_: Staff, name: Name, email: Text, role: Role) -> After<Invitation, ()> {
   account_mail.check_can_send()
-  After(Invitation { name, email, role, partner_id: none })
+  After(Invitation { name, email, offer: :role(role) })
 }
 
 // The same, for someone who will speak for a partner as soon as they accept.
@@ -72,22 +72,28 @@ export mutation invite_to_partner(
   email: Text,
 ) -> After<Invitation, ()> {
   account_mail.check_can_send()
-  After(Invitation { name, email, role: :member, partner_id })
+  After(Invitation { name, email, offer: :seat(partner_id) })
 }
 
-data Invitation { name: Name, email: Text, role: Role, partner_id: Text? }
+// A second invitation leaves alone whichever of these it doesn't offer.
+type Offer = role(Role) | seat(partner_id: Text)
+data Invitation { name: Name, email: Text, offer: Offer }
 
 Invitation is backend.Change {
   fn save(self, staff: Staff, edit db: State, edit tx: Tx) {
-    if @role is not :member { roles.check_at_least(staff.role, :admin) }
+    if @offer is :role(role) and role is not :member { roles.check_at_least(staff.role, :admin) }
     member = password_reset.invite(edit tx, @email, members.as_staff(staff), database)
-    members.set_role(edit tx, member.id, @role.rank(), members.as_staff(staff), database)
     db.names.put(member.id, @name)
-    partner_id = @partner_id else return
-    if not db.partners.has(partner_id) { fail calls.not_found("There's no such partner.") }
-    if member.id == tx.user_id { panic("someone who is signed in can't be invited") }
-    db.unseat(member.id)  // An earlier invitation may have been to another partner.
-    db.seats.put(member.id, Seat { partner_id })
+    match @offer {
+      :role(role) =>
+        members.set_role(edit tx, member.id, role.rank(), members.as_staff(staff), database)
+      :seat(partner_id) => {
+        if not db.partners.has(partner_id) { fail calls.not_found("There's no such partner.") }
+        if member.id == tx.user_id { panic("someone who is signed in can't be invited") }
+        db.unseat(member.id)  // An earlier invitation may have been to another partner.
+        db.seats.put(member.id, Seat { partner_id })
+      }
+    }
   }
 }
 
