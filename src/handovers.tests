@@ -219,6 +219,23 @@ test "a coordinator who left the giver before a campaign was started can confirm
   })
 }
 
+test "someone can't mark copies as sent, move to their receiver, and confirm them" {
+  play(() => {
+    town = settled_city()
+    (cy, cy_id) =
+      (copy town.shop.person, copy town.cora.send(Server.partners.one(town.shop.id)).people[0].id)
+    cy.send(Server.handovers.set_sent(town.handover(shop_to_library), true))
+    cy.send(Server.seats.remove(town.shop.id, cy_id))
+    seat(town.cora, cy, town.library.id)
+    confirming = Server.handovers.confirm(town.handover(shop_to_library), 6)
+    expect cy.send(confirming) fails e and e.kind is :forbidden
+
+    // A colleague confirms those, and Cy can still confirm what other partners bring.
+    town.library.person.send(confirming)
+    cy.send(Server.handovers.confirm(town.handover(school_to_library), 18))
+  })
+}
+
 test "a receiver can't confirm none, fewer than none or more than there are" {
   play(() => {
     town = settled_city()
