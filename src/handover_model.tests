@@ -49,8 +49,9 @@ type Model {
 fn Model.awaited(self, trip: Trip) -> Int { trip.copies - @received[Int(trip)] }
 
 fn Model.receives(self, person: Person, trip: Trip) -> Bool {
+  if @ever_at_shop.has(person) { return false }
   match trip {
-    :extras => person.is_coordinator and not @ever_at_shop.has(person)
+    :extras => person.is_coordinator
     :to_library => @seats.get(person) is some(:library)
   }
 }

@@ -159,13 +159,14 @@ pub fn givers_send(before: State, after: State, tx: Tx) -> Bool {
   })
 }
 
+// Nobody is on both sides of a handover, whoever its receiver is.
 pub fn receivers_confirm(before: State, after: State, tx: Tx) -> Bool {
   after.receipts.all_changes(before.receipts, (key, _, _) => {
     handover = before.handover(key.0, key.1) else return false
+    if before.has_spoken_for(key.0, handover.giver_id, tx.user_id) { return false }
     match handover.receiver {
       :partner(id) => is_by_partner(before, tx, id)
-      :campaign =>
-        is_by_coordinator(tx) and not before.has_spoken_for(key.0, handover.giver_id, tx.user_id)
+      :campaign => is_by_coordinator(tx)
     }
   })
 }

@@ -263,6 +263,9 @@ test "only its receiver confirms a handover" {
   expect refusal(before, "cora", db => receive(edit db, 1, 2)) == rule
   before.unseat("cora")
   expect refusal(before, "cora", db => receive(edit db, 1, 2)) == rule
+  before.unseat("bo")
+  before.seats.put("bo", seat("library"))
+  expect refusal(before, "bo", db => receive(edit db, 0, 10)) == rule
 }
 
 test "a confirmation is never taken back, or for more than the handover" {
