@@ -6,7 +6,7 @@ The brief is silent on these. Each has the answer that the app gives today.
 - **What if a lender never reports a count?** Nobody may report for it, and the others shouldn't wait for ever. Once the count's deadline has passed, a coordinator may close without it. It's then taken to hold no copies, and the settlement says so. It still gets its share back.
 - **Who bears a copy that can't be split?** Each exact share is rounded down, and the copies that are left go to the largest remainders. In a tie the bigger lender bears it, and then the partner that was added first.
 - **Who confirms for the campaign, when it gets extras?** A coordinator who hasn't spoken for the partner that hands them over at any time since the campaign was started. Leaving the partner doesn't help, and it doesn't matter whether they marked the extras as sent. If every coordinator has spoken for it, an admin has to appoint another.
-- **What if someone moves from a giver to the partner that it hands copies to?** Once they've been let in they speak for the receiver, and may confirm even what they marked as sent. Someone else has to let them in, and they may be the receiver's only person.
+- **What if someone moves from a giver to the partner that it hands copies to?** They speak for the receiver, but a colleague has to confirm what that giver brings, as with the extras. If they're the receiver's only person, another has to be let in first. The alternative is to trust whoever let them in, but then they could confirm what they had sent, for good.
 - **Can a deadline be brought forward?** Yes, to any time in the future. So a coordinator can cut a silent lender's time to a moment, and then close. The history shows each deadline.
 - **Can a coordinator also speak for a partner?** Yes, as a city librarian might. They then see the other partners' counts before the count is closed.
 - **Can a closed count be corrected?** Yes, by reopening it, as long as rule 14 allows.
@@ -37,7 +37,7 @@ The brief is silent on these. Each has the answer that the app gives today.
 10. The count isn't closed before its deadline while a lender has yet to report.
 
 ### Handing over
-11. A handover is complete only when its receiver has confirmed every copy. Nobody else can confirm it, and a confirmation is never taken back. The campaign's extras are never confirmed by someone who has spoken for their giver during that campaign.
+11. A handover is complete only when its receiver has confirmed every copy. Nobody else can confirm it, and a confirmation is never taken back. It's never confirmed by someone who has spoken for its giver during that campaign.
 12. Nobody confirms more copies than a handover has.
 13. Only its giver can say that a handover has been sent.
 14. The count isn't reopened while a handover is marked as sent, or once any copy has been confirmed. If nothing has been confirmed, and the givers take all their marks back, it can be reopened again.

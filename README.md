@@ -27,7 +27,7 @@ NOTES.md has the rules, and what was decided where the brief is silent. In src/,
 - Only a coordinator changes a campaign, one stage at a time. The count isn't closed before its deadline while a lender has yet to report.
 - A settlement isn't withdrawn while a handover is marked as sent, or once a copy has been confirmed.
 - Only the giver marks a handover as sent, and only the receiver confirms it. A confirmation is never taken back, or for more copies than the handover has.
-- The campaign's extras are confirmed only by a coordinator who hasn't spoken for their giver since the campaign was started.
+- Only a coordinator confirms the campaign's extras. No handover is confirmed from an account that has spoken for its giver since the campaign was started.
 - Only a coordinator or a colleague lets someone into a partner. No partner is removed while it has people or figures, and no campaign while it has figures.
 - A campaign's history is never rewritten.
 

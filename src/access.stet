@@ -159,12 +159,13 @@ pub fn preview(db: State, viewer: Viewer, campaign_id: Str) -> Settlement? {
 
 // ## Handovers
 
-// A coordinator receives the campaign's extras, unless they've spoken for the giver during the
-// campaign. Going by their seat today would let them count the extras, leave, and confirm them.
+// Coordinators receive the campaign's extras. Nobody confirms who has spoken for the giver during
+// the campaign, since going by their seat today would let them send copies, move, and confirm them.
 pub fn Viewer.may_confirm(self, db: State, campaign_id: Str, handover: Handover) -> Bool {
+  if db.has_spoken_for(campaign_id, handover.giver_id, @id) { return false }
   match handover.receiver {
     :partner(id) => @speaks_for(id)
-    :campaign => @is_coordinator and not db.has_spoken_for(campaign_id, handover.giver_id, @id)
+    :campaign => @is_coordinator
   }
 }
 
@@ -180,7 +181,9 @@ pub fn handover_to_send(db: State, viewer: Viewer, campaign_id: Str, number: Int
 pub fn handover_to_confirm(db: State, viewer: Viewer, campaign_id: Str, number: Int) -> Handover {
   handover = find_handover(db, campaign_id, number)
   if not viewer.may_confirm(db, campaign_id, handover) {
-    fail calls.forbidden("Only whoever receives these copies can confirm them.")
+    fail calls.forbidden(
+      "Only their receiver can confirm these copies, and nobody who has spoken for their giver.",
+    )
   }
 
   handover

@@ -48,7 +48,7 @@ pub spec fn keeps_closed_figures(before: State, after: State) -> Bool {
   }
 }
 
-// So whoever has counted or sent a partner's extras can't confirm them, however many changes later.
+// So whoever has counted or sent a partner's copies can't confirm them, however many changes later.
 pub spec fn forgets_nobody(before: State, after: State) -> Bool {
   every campaign_id: Text, partner_id: Text, person_id: Text {
     if before.campaigns.row(campaign_id) is not none

@@ -22,7 +22,8 @@ pub data Handover {
   received: Int,
 }
 
-// `directions` says where to bring the copies.
+// `directions` says where to bring the copies. `needs_colleague` says that they're for the user's
+// partner, but that the user has spoken for their giver and so can't confirm them.
 pub data ListedHandover {
   handover: Handover,
   directions: Text,
@@ -30,6 +31,7 @@ pub data ListedHandover {
   is_complete: Bool,
   is_giver: Bool,
   is_receiver: Bool,
+  needs_colleague: Bool,
 }
 
 // `items` is empty until the count is closed.
@@ -72,6 +74,7 @@ fn listed(
   }
 
   handover = shown(db, viewer, campaign_id, number, planned)
+  is_receiver = viewer.may_confirm(db, campaign_id, planned)
   ListedHandover {
     handover,
     directions: match planned.receiver {
@@ -81,7 +84,8 @@ fn listed(
     is_sent: db.dispatches.has((campaign_id, number)),
     is_complete: is_complete(handover),
     is_giver: viewer.speaks_for(planned.giver_id),
-    is_receiver: viewer.may_confirm(db, campaign_id, planned),
+    is_receiver,
+    needs_colleague: planned.receiver is :partner(id) and viewer.speaks_for(id) and not is_receiver,
   }
 }
 

@@ -219,7 +219,7 @@ test "a coordinator who left the giver before a campaign was started can confirm
   })
 }
 
-test "someone can't mark copies as sent, move to their receiver, and confirm them" {
+test "someone can't mark copies as sent, move to their receiver, and confirm them" with test_tabs {
   play(() => {
     town = settled_city()
     (cy, cy_id) =
@@ -229,6 +229,10 @@ test "someone can't mark copies as sent, move to their receiver, and confirm the
     seat(town.cora, cy, town.library.id)
     confirming = Server.handovers.confirm(town.handover(shop_to_library), 6)
     expect cy.send(confirming) fails e and e.kind is :forbidden
+    tab = cy.open_tab(town.address())
+    expect tab.count(css(".handover")) == 3 and tab.count(css(".handover button")) == 2
+    expect tab.texts(css(".handover small"))
+      == ["You've spoken for Bay Books during this campaign, so a colleague has to confirm these."]
 
     // A colleague confirms those, and Cy can still confirm what other partners bring.
     town.library.person.send(confirming)

@@ -6,7 +6,7 @@ import ./handover_card { HandoverCard, HandoverStatus, receiver_name }
 import ./partner_link { PartnerLink }
 
 pub view HandingOver(listed: List<ListedHandover>, is_settled: Bool, has_partner: Bool) {
-  live own = listed.filter(it => it.is_giver or it.is_receiver)
+  live own = listed.filter(it => it.is_giver or it.is_receiver or it.needs_colleague)
 
   <Progress listed={listed} is_settled={is_settled}/>
   if not listed.is_empty() {

@@ -47,8 +47,13 @@ pub view HandoverCard(listed: ListedHandover) {
           "It's complete once {@handover.receiver?.name else "a coordinator from outside your partner"} confirms it."
         </small>
       }
+      if listed.needs_colleague and not listed.is_complete {
+        <small class="muted">
+          "You've spoken for {@handover.giver.name} during this campaign, so a colleague has to confirm these."
+        </small>
+      }
     </div>
-    if not listed.is_complete {
+    if not listed.is_complete and not listed.needs_colleague {
       <footer>
         if listed.is_receiver {
           <button
