@@ -1,7 +1,7 @@
 import calls { Edit }
 import test_tabs { css }
-import server/scenarios { becomes_true }
-import ./account { joined, signed_in }
+import server/scenarios { anonymous, becomes_true, checkpoint, wait }
+import ./account { joined, mailed_code, signed_in }
 import ./campaigns { CampaignDetails, book }
 import ./city {
   City, Lender, counted_city, deadline, new_city, school_to_campaign, school_to_library,
@@ -10,6 +10,7 @@ import ./city {
 import ./main { play }
 import ./partners { PartnerDetails }
 import ./people { invited }
+import ./reset
 import ./seats { seat }
 import ./stages
 
@@ -237,6 +238,24 @@ test "someone can't mark copies as sent, move to their receiver, and confirm the
     // A colleague confirms those, and Cy can still confirm what other partners bring.
     town.library.person.send(confirming)
     cy.send(Server.handovers.confirm(town.handover(school_to_library), 18))
+  })
+}
+
+test "someone who was first invited to the giver by mistake can confirm for the receiver" {
+  play(() => {
+    town = settled_city()
+    town.cora.send(Server.people.invite_to_partner(town.shop.id, "di", "di@example.com"))
+    if each(true, false) {
+      di_id = copy town.cora.send(Server.partners.one(town.shop.id)).people[1].id
+      town.cora.send(Server.seats.remove(town.shop.id, di_id))
+    }
+
+    wait(1m)
+    (since, email) = (checkpoint(), each("di@example.com", "Di@Example.com"))
+    town.cora.send(Server.people.invite_to_partner(town.library.id, "di", email))
+    anonymous().send(Server.reset.set_password(mailed_code("di", since), "a-password"))
+    signed_in("di").send(Server.handovers.confirm(town.handover(shop_to_library), 6))
+    expect town.handover(shop_to_library).value.received == 6
   })
 }
 
