@@ -243,16 +243,16 @@ test "someone can't mark copies as sent, move to their receiver, and confirm the
 
 test "someone who was first invited to the giver by mistake can confirm for the receiver" {
   play(() => {
-    town = settled_city()
-    town.cora.send(Server.people.invite_to_partner(town.shop.id, "di", "di@example.com"))
+    (town, email) = (settled_city(), each("di@example.com", "Di@Example.com"))
+    town.cora.send(Server.people.invite_to_partner(town.shop.id, "di", email))
     if each(true, false) {
       di_id = copy town.cora.send(Server.partners.one(town.shop.id)).people[1].id
       town.cora.send(Server.seats.remove(town.shop.id, di_id))
     }
 
     wait(1m)
-    (since, email) = (checkpoint(), each("di@example.com", "Di@Example.com"))
-    town.cora.send(Server.people.invite_to_partner(town.library.id, "di", email))
+    since = checkpoint()
+    town.cora.send(Server.people.invite_to_partner(town.library.id, "di", "di@example.com"))
     anonymous().send(Server.reset.set_password(mailed_code("di", since), "a-password"))
     signed_in("di").send(Server.handovers.confirm(town.handover(shop_to_library), 6))
     expect town.handover(shop_to_library).value.received == 6

@@ -81,24 +81,46 @@ data Invitation { name: Name, email: Text, offer: Offer }
 
 Invitation is backend.Change {
   fn save(self, staff: Staff, edit db: State, edit tx: Tx) {
-    if @offer is :role(role) and role is not :member { roles.check_at_least(staff.role, :admin) }
-    member = password_reset.invite(edit tx, @email, members.as_staff(staff), database)
-    db.names.put(member.id, @name)
     match @offer {
-      :role(role) =>
-        members.set_role(edit tx, member.id, role.rank(), members.as_staff(staff), database)
+      :role(role) => {
+        if role is not :member { roles.check_at_least(staff.role, :admin) }
+        _ = @send(staff, edit db, edit tx, role)
+      }
       :seat(partner_id) => {
         if not db.partners.has(partner_id) { fail calls.not_found("There's no such partner.") }
-        if member.id == tx.user_id { panic("someone who is signed in can't be invited") }
-        db.unseat(member.id)  // An earlier invitation may have been to another partner.
-        db.seats.put(member.id, Seat { partner_id })
+
+        // An earlier invitation may have been to the wrong partner. They start afresh, since
+        // campaigns would remember that account as having spoken for it.
+        var role = Role.member
+        if tx.members.by_name(@email) is some(earlier)
+            and earlier.invited
+            and not earlier.disabled {
+          role = roles.with_rank(earlier.role)
+          remove_invitee(staff, edit db, edit tx, earlier.id)
+        }
+
+        id = @send(staff, edit db, edit tx, role)
+        if id == tx.user_id { panic("someone who is signed in can't be invited") }
+        db.seats.insert(id, Seat { partner_id })
       }
     }
   }
 }
 
+// Returns the id of the invited account.
+fn Invitation.send(self, staff: Staff, edit db: State, edit tx: Tx, role: Role) -> Text {
+  member = password_reset.invite(edit tx, @email, members.as_staff(staff), database)
+  members.set_role(edit tx, member.id, role.rank(), members.as_staff(staff), database)
+  db.names.put(member.id, @name)
+  member.id
+}
+
 // Removes someone who hasn't accepted, which ends their link and frees their address.
 export mutation withdraw(staff: Staff, edit db: State, edit tx: Tx, id: Text) {
+  remove_invitee(staff, edit db, edit tx, id)
+}
+
+fn remove_invitee(staff: Staff, edit db: State, edit tx: Tx, id: Str) {
   members.withdraw_invitation(edit tx, id, members.as_staff(staff), database)
   db.names.remove(id)
   db.unseat(id)

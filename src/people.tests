@@ -52,6 +52,22 @@ test "a coordinator can't give a role, or change their equals or an admin" with 
   })
 }
 
+test "a coordinator can't redo the invitation of an equal, or of someone who is disabled"
+    with scenarios {
+  play(() => {
+    (admin, (ann, _)) = (signed_in("admin"), invited("ann", :coordinator))
+    admin.send(Server.people.invite("bo", "bo@example.com", :coordinator))
+    admin.send(Server.people.invite("cy", "cy@example.com", :member))
+    admin.send(Server.people.set_disabled(id_of(admin, "cy"), true))
+    (shop, before) = (add_partner(admin, "Bay Books"), admin.send(Server.people.list()))
+    expect ann.send(Server.people.invite_to_partner(shop, "bo", "bo@example.com")) fails e
+      and e.kind is :forbidden
+    expect ann.send(Server.people.invite_to_partner(shop, "cy", "cy@example.com")) fails e
+      and e.message.contains("already has an account")
+    expect admin.send(Server.people.list()) == before
+  })
+}
+
 test "an admin can disable another, even the first, but not themselves" with scenarios {
   play(() => {
     ((ann, ann_id), first) = (invited("ann", :admin), signed_in("admin"))
