@@ -5,7 +5,7 @@ import ./campaigns { book }
 import ./main { play }
 import ./partners { add_partner }
 import ./people { invited }
-import ./city { new_city }
+import ./city { Lender, new_city }
 import ./home
 import ./reset
 
@@ -105,6 +105,48 @@ test "a coordinator can't take over a lender, even by removing its people first"
     cy_id = copy town.cora.send(Server.partners.one(town.shop.id)).people[0].id
     town.cora.send(Server.seats.remove(town.shop.id, cy_id))
     expect town.cora.send(admitting) fails e and e.kind is :not_found
+  })
+}
+
+test "nor a partner that has yet to report" {
+  play(() => {
+    town = new_city()
+    cy_id = copy town.cora.send(Server.partners.one(town.shop.id)).people[0].id
+    town.cora.send(Server.seats.remove(town.shop.id, cy_id))
+    town.cora.send(Server.seats.ask(town.shop.id))
+    expect town.cora.send(Server.seats.applicants()).is_empty()
+  })
+}
+
+test "a coordinator can't report for one partner, and then seat themselves at another" {
+  play(() => {
+    (town, (dev, dev_id)) = (new_city(), invited("dev", :coordinator))
+    cafe = Lender { id: add_partner(dev, "Dock Cafe"), person: dev }
+    seat(dev, dev, cafe.id)
+    town.lend(cafe, 10, 0)
+    dev.send(Server.seats.remove(cafe.id, dev_id))
+    if each(true, false) {
+      dev.send(Server.seats.ask(add_partner(dev, "Park School")))
+    } else {
+      dev.send(Server.seats.propose(PartnerDetails { name: "Park School" }))
+    }
+
+    admitting = Server.seats.admit(last_applicant(town.cora))
+    expect dev.send(admitting) fails e and e.kind is :not_found
+    town.cora.send(admitting)
+    expect dev.send(Server.account.me()).partner?.name == "Park School"
+  })
+}
+
+test "a coordinator who chose the wrong partner, and reported nothing, may choose again" {
+  play(() => {
+    (_, (dev, dev_id)) = (new_city(), invited("dev", :coordinator))
+    (cafe, school) = (add_partner(dev, "Dock Cafe"), add_partner(dev, "Park School"))
+    for partner_id in [copy cafe, school, copy cafe] {
+      seat(dev, dev, partner_id)
+      expect dev.send(Server.account.me()).partner?.id == partner_id
+      dev.send(Server.seats.remove(partner_id, dev_id))
+    }
   })
 }
 
