@@ -45,12 +45,18 @@ pub fn seats_are_granted(before: State, after: State, tx: Tx) -> Bool {
     is_own = person_id == tx.user_id
     seat = new_seat else return is_own or is_by_coordinator(tx)
     if is_own {
-      is_new = not before.partners.has(seat.partner_id)
-      return is_by_coordinator(tx) and (is_new or before.is_unclaimed(seat.partner_id))
+      return is_by_coordinator(tx) and may_seat_themselves(before, person_id, seat.partner_id)
     }
 
     is_by_coordinator(tx) or (old_seat is none and is_by_partner(before, tx, seat.partner_id))
   })
+}
+
+// With nobody's help, a coordinator can come to report for one partner, and in nobody else's place.
+fn may_seat_themselves(db: State, person_id: Str, partner_id: Str) -> Bool {
+  if db.has_left_figures_behind(person_id) { return false }
+  not db.partners.has(partner_id)
+    or (db.is_unclaimed(partner_id) and not db.has_lost_others(partner_id, person_id))
 }
 
 // The other rules judge each change alone, and this one is how they know whose side someone was on.

@@ -90,6 +90,21 @@ test "only a coordinator or a colleague lets someone into a partner" {
   expect refusal(before, "bo", db => db.unseat("bo")) == ""
 }
 
+test "a coordinator seats themselves in nobody's place, and to report for just one partner" {
+  rule = "only a coordinator or a colleague lets someone into a partner"
+  var before = city(:lending)
+  before.partners.put("cafe", partner("Cafe"))
+  before.unseat("bo")
+  expect refusal(before, "cora", db => db.seats.put("cora", seat("shop"))) == rule
+
+  before.seats.put("cora", seat("library"))
+  before.unseat("cora")
+  partner_id = each("cafe", "new")
+  expect refusal(before, "cora", db => db.seats.put("cora", seat(partner_id))) == ""
+  before.loans.put(library_key, Loan { lent: ten })
+  expect refusal(before, "cora", db => db.seats.put("cora", seat(partner_id))) == rule
+}
+
 test "a campaign remembers who has left a partner" {
   rule = "a campaign remembers who has left a partner"
   var before = city(:lending)

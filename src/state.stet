@@ -206,6 +206,24 @@ pub fn State.is_unclaimed(self, partner_id: Str) -> Bool {
   @seats.count_by(it => it.partner, partner_id) == 0 and not @has_taken_part(partner_id)
 }
 
+// Whether a campaign remembers that anyone but this person has left the partner.
+pub fn State.has_lost_others(self, partner_id: Str, person_id: Str) -> Bool {
+  claim result == (any key: (Text, Text, Text) {
+    @departures.row(key) is not none and key.1 == partner_id and key.2 != person_id
+  })
+
+  @departures.all().keys().any(key => key.1 == partner_id and key.2 != person_id)
+}
+
+// Whether a campaign remembers that they've left a partner which has reported something.
+pub fn State.has_left_figures_behind(self, person_id: Str) -> Bool {
+  claim result == (any key: (Text, Text, Text) {
+    @departures.row(key) is not none and key.2 == person_id and @has_taken_part(key.1)
+  })
+
+  @departures.all().keys().any(key => key.2 == person_id and @has_taken_part(key.1))
+}
+
 pub fn State.handover(self, campaign_id: Str, number: Int) -> Handover? {
   claim if @settlements.row(campaign_id) is some(settled) {
     result == settled.all_handovers().get(number)
