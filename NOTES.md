@@ -43,7 +43,7 @@ The brief is silent on these. Each has the answer that the app gives today.
 14. The count isn't reopened while a handover is marked as sent, or once any copy has been confirmed. If nothing has been confirmed, and the givers take all their marks back, it can be reopened again.
 
 ### People
-15. A person speaks for one partner at most, and only once a coordinator or one of its people has let them in. Nobody lets themselves in, except a coordinator at a partner that has no people and has reported nothing.
+15. A person speaks for one partner at most, and only once a coordinator or one of its people has let them in. Nobody lets themselves in, except a coordinator at a partner that has no people, has reported nothing, and that nobody else has left since the first campaign was started. A coordinator who has left a partner that has reported can't let themselves in anywhere.
 16. Only a coordinator adds or removes a partner, and only they or its own people edit it. It can only be removed if it has no people and has never taken part.
 17. A campaign's history is never rewritten, and nobody writes in it under another's name. It goes only when the campaign is deleted, which has to be lending and have no figures.
 

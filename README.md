@@ -28,7 +28,8 @@ NOTES.md has the rules, and what was decided where the brief is silent. In src/,
 - A settlement isn't withdrawn while a handover is marked as sent, or once a copy has been confirmed.
 - Only the giver marks a handover as sent, and only the receiver confirms it. A confirmation is never taken back, or for more copies than the handover has.
 - Only a coordinator confirms the campaign's extras. No handover is confirmed from an account that has spoken for its giver since the campaign was started.
-- Only a coordinator or a colleague lets someone into a partner. No partner is removed while it has people or figures, and no campaign while it has figures.
+- Only a coordinator or a colleague lets someone into a partner. A coordinator lets themselves in only at a partner with no people or figures, which no campaign remembers anyone else leaving, and never after leaving a partner that has figures.
+- No partner is removed while it has people or figures, and no campaign while it has figures.
 - A campaign's history is never rewritten.
 
 **After any run of changes** (consistency.stet):

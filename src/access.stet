@@ -77,11 +77,14 @@ pub fn Viewer.may_unseat(self, person_id: Str) -> Bool { @is_coordinator or @id 
 pub fn own_request(db: State, user: User) -> Request? { db.requests.get(user.id) }
 
 // A coordinator who could seat themselves anywhere could report for anyone. So they may only do
-// that at a partner that nobody else has spoken for.
+// that at a partner that nobody else has spoken for, and not after leaving one that has reported.
 fn Viewer.may_decide(self, db: State, person_id: Str, request: Request) -> Bool {
+  is_own = person_id == @id
+  if is_own and db.has_left_figures_behind(@id) { return false }
   match request.wish {
-    :join(partner_id) =>
-      @may_manage(partner_id) and (person_id != @id or db.is_unclaimed(partner_id))
+    :join(partner_id) if is_own =>
+      @is_coordinator and db.is_unclaimed(partner_id) and not db.has_lost_others(partner_id, @id)
+    :join(partner_id) => @may_manage(partner_id)
     :add(_) => @is_coordinator
   }
 }
