@@ -1,5 +1,5 @@
-import server/scenarios { Checkpoint, checkpoint, last_as_reply, wait }
-import ./city { counted_city, deadline, new_city }
+import server/scenarios { Checkpoint, checkpoint, last_as_reply, set_peer, wait }
+import ./city { counted_city, deadline, new_city, settled_city }
 import ./main { play }
 import ./stages
 
@@ -49,6 +49,20 @@ test "each partner is mailed its own handovers, and told if they're withdrawn" {
 
     town.cora.send(Server.stages.reopen_count(town.seen(), deadline))
     expect mail_to("bo", closed).contains("its handovers are withdrawn")
+  })
+}
+
+test "partners hear that handovers are withdrawn, though lending reopens before the mail is sent" {
+  play(() => {
+    town = settled_city()
+    wait(20s)
+    reopened = checkpoint()
+    set_peer("smtp", :down)
+    town.cora.send(Server.stages.reopen_count(town.seen(), deadline))
+    town.cora.send(Server.stages.reopen_lending(town.seen()))
+    set_peer("smtp", :ok)
+    wait(15m)
+    expect mail_to("bo", reopened).contains("its handovers are withdrawn")
   })
 }
 
