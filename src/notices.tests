@@ -1,5 +1,5 @@
 import server/scenarios { Checkpoint, checkpoint, last_as_reply, set_peer, wait }
-import ./city { counted_city, deadline, new_city, settled_city }
+import ./city { City, counted_city, deadline, new_city, settled_city }
 import ./main { play }
 import ./stages
 
@@ -63,6 +63,39 @@ test "partners hear that handovers are withdrawn, though lending reopens before 
     set_peer("smtp", :ok)
     wait(15m)
     expect mail_to("bo", reopened).contains("its handovers are withdrawn")
+  })
+}
+
+// Makes each of the moves that a coordinator can make next.
+fn make_each_move(town: City) {
+  seen = town.seen()
+  town.cora.send(match seen.value.stage {
+    :lending => Server.stages.open_count(seen, deadline)
+    :closed => Server.stages.reopen_count(seen, deadline)
+    :counting(due) => match each(0..3) {
+      0 => Server.stages.open_count(seen, due + 1h)
+      1 => Server.stages.reopen_lending(seen)
+      else => town.closing()
+    }
+  })
+}
+
+test "whatever happens while mail is held up, the last word on the handovers is true" {
+  set_time_limit(5m)
+  play(() => {
+    (town, since) = (counted_city(), checkpoint())
+    town.cora.send(town.closing())
+    wait(20s)
+    set_peer("smtp", :down)
+    for _ in 0..each(1..5) { make_each_move(town) }
+    set_peer("smtp", :ok)
+    wait(15m)
+    is_closed = town.seen().value.stage is :closed
+    for name in ["ann", "bo", "cy"] {
+      mails = since.outgoing_calls("MAIL {name}@example.com").map(sent => sent.body)
+      last_word = mails.last_where(it => it.contains("is closed") or it.contains("withdrawn"))
+      expect last_word?.contains("is closed") == is_closed
+    }
   })
 }
 
