@@ -6,7 +6,7 @@ import server/jobs
 import server/mail
 import ../share/copies { Edition }
 import ./mail_settings { Mailer }
-import ./state { database, State }
+import ./state { database, Campaign, State }
 
 pub type News = count_opened | deadline_moved | count_closed | count_reopened
 
@@ -58,10 +58,19 @@ fn send(mailer: Mailer, site_url: Href, notice: Notice) {
 
 data Letter { subject: Text, text: Text }
 
-// Returns none if the campaign has moved on, or the person has left their partner.
+// No other mail says that handovers are withdrawn, so that stays news until there are new ones.
+fn Notice.is_still_news(self, campaign: Campaign) -> Bool {
+  if @news is :count_reopened {
+    campaign.stage is not :closed
+  } else {
+    campaign.revision == @revision
+  }
+}
+
+// Returns none if it's no longer news, or the person has left their partner.
 fn write(db: State, notice: Notice) -> Letter? {
   campaign = try db.campaigns.get(notice.campaign_id)
-  if campaign.revision != notice.revision { return none }
+  if not notice.is_still_news(campaign) { return none }
   partner_id = try db.partner_of(notice.person_id)
   (title, name) = (campaign.details.title, partner_name(db, partner_id))
   match notice.news {
