@@ -1,7 +1,10 @@
+import calls { Edit }
 import test_tabs { css }
 import server/scenarios
+import ../share/copies { no_copies }
 import ./account { joined }
 import ./city { new_city, school_to_campaign, settled_city, shop_to_library }
+import ./figures
 import ./handovers
 import ./main { play }
 
@@ -48,5 +51,16 @@ test "older deeds are on later pages" with test_tabs {
       "cy recorded that Bay Books lends 1 regular and 0 in large print",
       "Admin started the campaign",
     ]
+  })
+}
+
+test "one person can't fill the history by saving a loan over and over" {
+  set_time_limit(5m)
+  play(() => {
+    town = new_city()
+    saving =
+      Server.figures.record_loan(town.campaign_id, town.shop.id, Edit.of(no_copies, no_copies))
+    for _ in 0..2000 { _ = town.shop.person.send(saving) }
+    expect town.shop.person.send(saving) fails e and e.message.contains("Try again tomorrow")
   })
 }
