@@ -1,12 +1,13 @@
 // How saved rows may change. Each function judges one change, from the State before it to the State
 // after it, and `State.rules` gives each its name.
+import time
 import server/private_rows
 import server/saved_state { Tx }
 import ../share/copies { no_copies }
 import ./fairness
 import ./roles { Role }
 import ./settlement { Entry, Settlement }
-import ./state { Stage, State }
+import ./state { Stage, State, max_deeds_a_day }
 
 fn is_by_coordinator(tx: Tx) -> Bool { tx.role >= Role.coordinator.rank() }
 
@@ -196,5 +197,13 @@ pub fn history_only_grows(before: State, after: State, tx: Tx) -> Bool {
   after.history.all_changes(before.history, (key, old_deed, new_deed) => {
     deed = new_deed else return not after.campaigns.has(key.0)
     old_deed is none and deed.author_id == tx.user_id
+  })
+}
+
+pub fn history_grows_slowly(before: State, after: State) -> Bool {
+  after.history.all_changes(before.history, (_, _, new_deed) => {
+    deed = new_deed else return true
+    after.history.count_by(it => it.author_and_day, (deed.author_id, time.date(deed.at)))
+      <= max_deeds_a_day
   })
 }

@@ -321,3 +321,16 @@ test "the history is never rewritten, or written in another's name" {
     == rule
   expect refusal(before, "cora", db => db.history.remove(("read", "1"))) == rule
 }
+
+test "nobody adds more than a day's worth to the history" {
+  deed = Deed { at: now, author_id: "ann", text: "did something" }
+  var before = city(:lending)
+  for i in 1..2000 { before.history.put(("read", "{i}"), deed) }
+  expect refusal(before, "ann", db => db.history.put(("read", "last"), deed)) == ""
+  before.history.put(("read", "last"), deed)
+  key: (Text, Text) = (each("read", "next"), "extra")
+  expect refusal(before, "ann", db => db.history.put(key, deed))
+    == "nobody adds more than a day's worth to the history"
+  expect refusal(before, "bo", db => db.history.put(key, Deed { ..deed, author_id: "bo" })) == ""
+  expect refusal(before, "ann", db => db.history.put(key, Deed { ..deed, at: now + 24h })) == ""
+}

@@ -1,5 +1,6 @@
 // What the server saves. Rows are held in memory, and each change is synced to a log on disk before
 // the reply is sent. rules.stet says how they may change.
+import time
 import unicode
 import server/members
 import server/private_rows { Private }
@@ -88,6 +89,17 @@ pub data Receipt { copies: Int }
 
 // A line in a campaign's history. A deadline is kept apart, to be shown in the reader's time zone.
 pub data Deed { at: Moment, author_id: Text, text: Text, deadline: Moment? = none }
+pub data DeedIndexes { author_and_day: store.Index<(Text, time.Date)> }
+
+pub DeedIndexes is store.Indexes<(Text, Text), Deed> {
+  fn add_keys(edit self, _key: (Text, Text), deed: Deed) {
+    @author_and_day.add((deed.author_id, time.date(deed.at)))
+  }
+}
+
+// Deeds are never removed, so without a limit one person could fill the server's memory. This is
+// enough to confirm both editions from a thousand partners.
+pub const max_deeds_a_day = 2000
 
 // ## The tables
 
@@ -115,7 +127,7 @@ pub type State {
   pub receipts: store.Table<(Text, Int), Receipt> = store.Table(),
 
   // By campaign, and an id that sorts by time.
-  pub history: store.Table<(Text, Text), Deed> = store.Table(),
+  pub history: store.Table<(Text, Text), Deed, store.InMemory, DeedIndexes> = store.Table(),
 }
 
 pub State is store.Tables
@@ -407,6 +419,12 @@ pub State is saved_state.Stored {
       rules.history_only_grows(before, after, tx),
     )
     proved require kept_history
+
+    kept_pace = tx.keeps_rule(
+      "nobody adds more than a day's worth to the history",
+      rules.history_grows_slowly(before, after),
+    )
+    proved require kept_pace
 
     // These never run, and are only proved. They read the rows directly, and not by way of the
     // rules above. The `if` leaves out the tests that break a rule on purpose.
