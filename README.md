@@ -30,7 +30,7 @@ NOTES.md has the rules, and what was decided where the brief is silent. In src/,
 - Only a coordinator confirms the campaign's extras. No handover is confirmed from an account that has spoken for its giver since the campaign was started.
 - Only a coordinator or a colleague lets someone into a partner. A coordinator lets themselves in only at a partner with no people or figures, which no campaign remembers anyone else leaving, and never after leaving a partner that has figures.
 - No partner is removed while it has people or figures, and no campaign while it has figures.
-- A campaign's history is never rewritten.
+- A campaign's history is never rewritten, and no account adds more than 2,000 lines to the histories in a day.
 
 **After any run of changes** (consistency.stet):
 - A campaign has a settlement just while it's closed. Neither that nor the figures behind it change meanwhile.

@@ -1,11 +1,21 @@
 // Who did what in a campaign. Every partner can read it, so it never has a count's numbers.
+import calls
+import time
 import server/backend { Tx, User }
 import ./access
 import ./account
-import ./state { Deed, State }
+import ./state { Deed, State, max_deeds_a_day }
 
-// `text` follows the person's name, as in "closed the count".
+// `text` follows the person's name, as in "closed the count". This refuses the whole change if
+// they've done too much today.
 pub fn record(edit db: State, edit tx: Tx, campaign_id: Str, text: Str, deadline: Moment? = none) {
+  today = db.history.count_by(it => it.author_and_day, (Text(tx.user_id), time.date(tx.now)))
+  if today >= max_deeds_a_day {
+    fail calls.invalid(
+      "You've made as many changes as one person can in a day. Try again tomorrow."
+    )
+  }
+
   deed = Deed { at: tx.now, author_id: tx.user_id, text, deadline }
   db.history.insert((campaign_id, tx.new_id()), deed)
 }

@@ -1,6 +1,6 @@
 import calls { Edit }
 import test_tabs { css }
-import server/scenarios
+import server/scenarios { wait }
 import ../share/copies { no_copies }
 import ./account { joined }
 import ./city { new_city, school_to_campaign, settled_city, shop_to_library }
@@ -62,5 +62,9 @@ test "one person can't fill the history by saving a loan over and over" {
       Server.figures.record_loan(town.campaign_id, town.shop.id, Edit.of(no_copies, no_copies))
     for _ in 0..2000 { _ = town.shop.person.send(saving) }
     expect town.shop.person.send(saving) fails e and e.message.contains("Try again tomorrow")
+    town.lend(town.library, 5, 0)
+    wait(24h)
+    town.lend(town.shop, 5, 0)
+    expect town.figures(town.shop).lent.regular == 5
   })
 }
