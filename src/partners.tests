@@ -47,6 +47,14 @@ test "two partners can't share a name, however it's typed" with test_tabs {
   })
 }
 
+test "a doubled space doesn't make a new name" {
+  play(() => {
+    cora = signed_in("admin")
+    _ = add_partner(cora, "Central Library")
+    expect add_partner(cora, "Central  Library") fails e and e.kind is :invalid
+  })
+}
+
 test "an outsider can't add, edit or remove a partner" {
   play(() => {
     (cora, mal) = (signed_in("admin"), joined("mal"))
