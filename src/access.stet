@@ -185,7 +185,7 @@ pub fn handover_to_confirm(db: State, viewer: Viewer, campaign_id: Str, number: 
   handover = find_handover(db, campaign_id, number)
   if not viewer.may_confirm(db, campaign_id, handover) {
     fail calls.forbidden(
-      "Only their receiver can confirm these copies, and nobody who has spoken for their giver.",
+      "Only their receiver can confirm these copies, and nobody who has spoken for their giver."
     )
   }
 

@@ -2,6 +2,7 @@ import test_tabs { css }
 import server/scenarios { TestClient }
 import ./account { joined, signed_in }
 import ./main { play }
+import ./seats
 
 with scenarios
 
@@ -52,6 +53,39 @@ test "a doubled space doesn't make a new name" {
     cora = signed_in("admin")
     _ = add_partner(cora, "Central Library")
     expect add_partner(cora, "Central  Library") fails e and e.kind is :invalid
+  })
+}
+
+type Way = add | rename | propose
+
+// Gives some partner this name, and returns every name that's then saved.
+fn names_after(cora: TestClient, way: Way, name: Str) -> List<Text> {
+  match way {
+    :add => _ = add_partner(cora, name)
+    :rename => {
+      cafe = cora.send(Server.partners.one(add_partner(cora, "Dock Cafe"))).partner
+      renaming = Edit.of(cafe.details, PartnerDetails { name })
+      _ = cora.send(Server.partners.update(cafe.id, renaming))
+    }
+    :propose => {
+      cora.send(Server.seats.propose(PartnerDetails { name }))
+      cora.send(Server.seats.admit(Seen.of(cora.send(Server.seats.applicants())[0])))
+    }
+  }
+
+  cora.send(Server.partners.list()).map(partner => Text(partner.details.name))
+}
+
+test "however a name is spaced or given, it's saved once, as a page would draw it" {
+  set_time_limit(5m)
+  play(() => {
+    (cora, way) = (signed_in("admin"), Way.all[each(0..3)])
+    gap = each("  ", "\t", "\r\n", "\u{a0}", " \u{2028}")
+    expect names_after(cora, way, "{gap}Bay{gap}Books{gap}") == ["Bay Books"]
+    for again in Way.all {
+      expect names_after(cora, again, "Bay{gap}Books") fails e
+        and e.message == "There's already a partner with that name."
+    }
   })
 }
 
