@@ -54,8 +54,7 @@ export mutation add(_: Staff, edit db: State, edit tx: Tx, details: PartnerDetai
 
 pub fn insert(edit db: State, edit tx: Tx, details: PartnerDetails) -> Text {
   id = tx.new_id()
-  check_name_is_free(db, id, details.name)
-  db.partners.insert(id, state.Partner { details })
+  db.partners.insert(id, state.Partner { details: vetted(db, id, details) })
   id
 }
 
@@ -65,8 +64,8 @@ export mutation update(
   id: Text,
   change: Edit<PartnerDetails>,
 ) -> PartnerDetails {
-  details = change.over(access.partner_to_manage(db, access.viewer(db, user), id))
-  check_name_is_free(db, id, details.name)
+  typed = change.over(access.partner_to_manage(db, access.viewer(db, user), id))
+  details = vetted(db, id, typed)
   db.partners.put(id, state.Partner { details })
   details
 }
@@ -87,10 +86,14 @@ export mutation remove(_: Staff, edit db: State, seen: Seen<Partner>) {
   db.partners.remove(id)
 }
 
-// Handovers go by name, so two partners mustn't share one.
-pub fn check_name_is_free(db: State, id: Str, name: Str) {
+// Returns the details to save. Handovers go by name, so two partners mustn't share one, and it's
+// spaced as a page would draw it.
+pub fn vetted(db: State, id: Str, typed: PartnerDetails) -> PartnerDetails {
+  name = unicode.words(typed.name).join(" ")
   if db.partners.find(it => it.name, unicode.name_key(name)) is some((other_id, _))
       and other_id != id {
     fail calls.invalid("There's already a partner with that name.", field: "name")
   }
+
+  PartnerDetails { ..typed, name }
 }

@@ -99,3 +99,8 @@ test "an outsider can't add, edit or remove a partner" {
     expect mal.send(Server.partners.remove(Seen.of(shop))) fails e and e.kind is :forbidden
   })
 }
+
+// The name is tidied after its type has been checked, so tidying has to leave it valid.
+test "any name that's accepted can be tidied" (name: state.Name) {
+  expect not vetted(State {}, "", PartnerDetails { name }).name.has('\n')
+}

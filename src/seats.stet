@@ -29,8 +29,8 @@ export mutation ask(user: User, edit db: State, edit tx: Tx, partner_id: Text) {
 }
 
 export mutation propose(user: User, edit db: State, edit tx: Tx, details: PartnerDetails) {
-  partners.check_name_is_free(db, "", details.name)
-  save_request(edit db, tx, user, :add(details))
+  wish: Wish = :add(partners.vetted(db, "", details))
+  save_request(edit db, tx, user, wish)
 }
 
 fn save_request(edit db: State, tx: Tx, user: User, wish: Wish) {
