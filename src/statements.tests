@@ -66,6 +66,25 @@ test "the settlement can be downloaded" with test_tabs {
   })
 }
 
+test "the spreadsheet doesn't say that a silent lender counted none" with test_tabs {
+  play(() => {
+    town = new_city()
+    town.lend(town.library, 30, 0)
+    town.lend(town.shop, 10, 2)
+    town.open_count()
+    town.report(town.library, 0, 0)
+    wait(25h)
+    town.cora.send(town.closing())
+    tab = town.shop.person.open_tab("{town.address()}?tab=settlement")
+    tab.click("Download as a spreadsheet")
+    expect tab.downloads()[0].text().lines()[1..] == [
+      "Regular print,Bay Books,10,10,0,Not reported",
+      "Regular print,Central Library,30,30,0,0",
+      "Large print,Bay Books,2,2,0,Not reported",
+    ]
+  })
+}
+
 test "only a coordinator gets a preview" with test_tabs {
   play(() => {
     town = counted_city()
