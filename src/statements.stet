@@ -6,8 +6,8 @@ import ./partners { Label }
 import ./settlement { Settlement }
 import ./state { State }
 
-// `loss` is the partner's part of the missing copies.
-pub data Line { partner: Label, lent: Int, held: Int, loss: Int, is_own: Bool }
+// `held` is none if the partner hasn't counted, and `loss` is its part of the missing copies.
+pub data Line { partner: Label, lent: Int, held: Int?, loss: Int, is_own: Bool }
 pub data EditionStatement { key edition: Edition, lines: List<Line> }
 
 // `uncounted` has the names of the lenders that haven't reported.
@@ -36,7 +36,7 @@ fn edition_statement(
   lines = shares.map(share => Line {
     partner: Label(db, viewer, share.stake.partner_id),
     lent: share.stake.lent,
-    held: share.stake.held,
+    held: if settled.uncounted.has(share.stake.partner_id) { none } else { share.stake.held },
     loss: share.loss,
     is_own: viewer.speaks_for(share.stake.partner_id),
   })
