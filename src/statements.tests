@@ -118,7 +118,7 @@ test "a silent lender is waited for until the deadline, and then taken to hold n
     later.click("Settlement")
     expect later.has_text(css(".alert"), "There's no count from Bay Books")
     expect table_rows(later, ".regular") == [
-      "Bay Books | 10 | 2.00 | 2 | 8 | 0 | Receives 8",
+      "Bay Books | 10 | 2.00 | 2 | 8 | Not reported | Receives 8",
       "Central Library | 30 | 6.00 | 6 | 24 | 32 | Gives 8",
     ]
     expect later.texts(css(".large_print .verdict")) == ["No copies were lent."]

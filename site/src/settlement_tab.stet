@@ -31,7 +31,7 @@ pub view SettlementTab(title: Str, statement: Statement, is_preview: Bool) {
 
 view EditionSection(statement: EditionStatement) {
   live lent = statement.lines.sum(line => line.lent)
-  live held = statement.lines.sum(line => line.held)
+  live held = statement.lines.sum(line => line.held else 0)
 
   <section class="settled {statement.edition.name}">
     <hgroup>

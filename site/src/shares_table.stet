@@ -14,7 +14,7 @@ data Row {
   exact_loss: F64,
   loss: Int,
   due: Int,
-  held: Int,
+  held: Int?,
   surplus: Int,
 }
 
@@ -31,7 +31,7 @@ fn rows_of(statement: EditionStatement) -> List<Row> {
     loss: line.loss,
     due: line.lent - line.loss,
     held: line.held,
-    surplus: line.held - (line.lent - line.loss),
+    surplus: (line.held else 0) - (line.lent - line.loss),
   })
 }
 
@@ -58,7 +58,7 @@ pub view SharesTable(statement: EditionStatement) {
         "exact_loss" => <span class="muted">{locale.number(row.exact_loss, decimals: 2)}</span>
         "loss" => "{row.loss.with_commas()}"
         "due" => <b>{row.due.with_commas()}</b>
-        "held" => "{row.held.with_commas()}"
+        "held" => "{row.held?.with_commas() else "Not reported"}"
         else => "{to_settle(row.surplus)}"
       }
     }

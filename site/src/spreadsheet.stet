@@ -9,10 +9,8 @@ pub fn download(title: Str, statement: Statement) {
     for line in part.lines.sorted_by(line => line.partner.name) {
       sheet.write_cell(part.edition.label)
       sheet.write_cell(line.partner.name)
-      for copies in [line.lent, line.loss, line.lent - line.loss, line.held] {
-        sheet.write_cell("{copies}")
-      }
-
+      for copies in [line.lent, line.loss, line.lent - line.loss] { sheet.write_cell("{copies}") }
+      sheet.write_cell(if line.held is some(held) { "{held}" } else { "Not reported" })
       sheet.end_row()
     }
   }
