@@ -1,14 +1,16 @@
 # Notes
 
 ## Open questions
-The brief is silent on these. Each has the answer that the app gives today.
+The brief is silent on these. Each has the answer that the app gives today. The first three can leave a partner with the wrong copies, so they need the owner's answer before a release.
 
-- **What if a lender never reports a count?** Nobody may report for it, and the others shouldn't wait for ever. Once the count's deadline has passed, a coordinator may close without it. It's then taken to hold no copies, and the settlement says so. It still gets its share back.
+- **What if a lender never reports a count?** Nobody may report for it, and the others shouldn't wait for ever. Once the count's deadline has passed, a coordinator may close without it. It's then taken to hold no copies, and the settlement says so. It still gets its share back, so if it does hold copies it can end with more than it lent, at the others' cost. Confirming one copy then makes that final. The alternative is to take a silent lender to hold just its share, so that nobody brings it any.
+- **Can a deadline be brought forward?** Yes, to any time in the future. So a coordinator can cut a silent lender's time to seconds, and then close. The history shows each deadline. The alternative is a least notice, such as two days, for any deadline.
+- **May a coordinator alone let someone into a partner that has people?** Yes, and its people aren't asked or told. So a coordinator can invite a second address of their own, under any name, and report or confirm from it. An admin can make such an address a coordinator too. The alternative is that only a partner's own people let anyone in, once it has some.
+- **Should the count wait for a partner that lent nothing?** It doesn't, and such a partner isn't mailed or prompted to count. Any copies that it holds and doesn't report are shared as lost. The alternative is to ask every partner.
 - **Who bears a copy that can't be split?** Each exact share is rounded down, and the copies that are left go to the largest remainders. In a tie the bigger lender bears it, and then the partner that was added first.
 - **Who confirms for the campaign, when it gets extras?** A coordinator who hasn't spoken for the partner that hands them over at any time since the campaign was started. Leaving the partner doesn't help, and it doesn't matter whether they marked the extras as sent. If every coordinator has spoken for it, an admin has to appoint another.
 - **What if someone moves from a giver to the partner that it hands copies to?** They speak for the receiver, but a colleague has to confirm what that giver brings, as with the extras. If they're the receiver's only person, another has to be let in first. The alternative is to trust whoever let them in, but then they could confirm what they had sent, for good.
-- **Can a deadline be brought forward?** Yes, to any time in the future. So a coordinator can cut a silent lender's time to a moment, and then close. The history shows each deadline.
-- **Can a coordinator also speak for a partner?** Yes, as a city librarian might. They then see the other partners' counts before the count is closed.
+- **Can a coordinator also speak for a partner?** Yes, as a city librarian might. They then see the other partners' counts, and a preview of the settlement, while they can still change their own.
 - **Can a closed count be corrected?** Yes, by reopening it, as long as rule 14 allows.
 
 ## Rules that must always hold
