@@ -2,7 +2,7 @@
 import calls { Edit, ExportCall, Seen }
 import test_tabs { BrowserTab, css }
 import time
-import server/scenarios { TestClient }
+import server/scenarios { TestClient, wait }
 import ../share/copies { Copies, CopyCount }
 import ./account { joined, signed_in }
 import ./campaigns { Shown, book }
@@ -13,7 +13,9 @@ import ./seats { seat }
 import ./stages { Closing }
 
 // Scenes start on the morning of March 1.
-pub const deadline = time.parse("2027-03-02T09:00:00Z") else panic("that's a time")
+pub const deadline = time.parse("2027-03-04T09:00:00Z") else panic("that's a time")
+
+pub fn pass_deadline() { wait(73h) }
 
 pub data Lender { id: Text, person: TestClient }
 pub data City { cora: TestClient, campaign_id: Text, library: Lender, school: Lender, shop: Lender }

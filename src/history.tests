@@ -28,7 +28,7 @@ test "the history says who did what, newest first, without any count's numbers" 
       "bo reported the count for Hill School",
       "ann reported the count for Central Library",
     ]
-    expect deeds[7].starts_with("Admin opened the count, with counts due by Mar 2, 2027")
+    expect deeds[7].starts_with("Admin opened the count, with counts due by Mar 4, 2027")
     expect deeds[8..] == [
       "cy recorded that Bay Books lends 20 regular and 2 in large print",
       "bo recorded that Hill School lends 30 regular and 0 in large print",

@@ -1,6 +1,6 @@
 import test_tabs { css }
-import server/scenarios { becomes_true, wait }
-import ./city { deadline, new_city, table_rows }
+import server/scenarios { becomes_true }
+import ./city { deadline, new_city, pass_deadline, table_rows }
 import ./main { play }
 
 with scenarios
@@ -96,10 +96,10 @@ test "a count is still taken after the deadline, which the coordinator can move"
     town = new_city()
     town.lend_as_usual()
     town.open_count()
-    wait(25h)
+    pass_deadline()
     town.report(town.shop, 25, 1)
     tab = town.cora.open_tab(town.address())
-    expect tab.has_text(css(".alert"), "Counts were due by Mar 2, 2027")
+    expect tab.has_text(css(".alert"), "Counts were due by Mar 4, 2027")
     tab.click("Move the deadline")
     tab.type("Counts are due by", "2027-03-09T12:00")
     tab.click("Move it")

@@ -1,7 +1,7 @@
 // The figures here were worked out by hand.
 import test_tabs { css }
-import server/scenarios { becomes_true, wait }
-import ./city { counted_city, new_city, new_lender, settled_city, table_rows }
+import server/scenarios { becomes_true }
+import ./city { counted_city, new_city, new_lender, pass_deadline, settled_city, table_rows }
 import ./main { play }
 
 with scenarios
@@ -73,7 +73,7 @@ test "the spreadsheet doesn't say that a silent lender counted none" with test_t
     town.lend(town.shop, 10, 2)
     town.open_count()
     town.report(town.library, 0, 0)
-    wait(25h)
+    pass_deadline()
     town.cora.send(town.closing())
     tab = town.shop.person.open_tab("{town.address()}?tab=settlement")
     tab.click("Download as a spreadsheet")
@@ -110,7 +110,7 @@ test "a silent lender is waited for until the deadline, and then taken to hold n
     expect town.cora.send(town.closing()) fails e and e.message.contains("have until the deadline")
 
     tab.close()
-    wait(25h)
+    pass_deadline()
     later = town.cora.open_tab(town.address())
     later.click("Close the count")
     expect later.has_text(css("dialog"), "Bay Books will be taken to hold no copies.")
