@@ -10,6 +10,23 @@ pub spec fn is_fair(db: State, campaign_id: Str, settled: Settlement) -> Bool {
   has_own_figures(db, campaign_id, settled)
     and is_fair_edition(db, campaign_id, settled.regular)
     and is_fair_edition(db, campaign_id, settled.large_print)
+    and lets_nobody_gain(db, campaign_id, settled)
+}
+
+// This goes by what each partner saved, and not by the figures that the settlement has for it.
+spec fn lets_nobody_gain(db: State, campaign_id: Str, settled: Settlement) -> Bool {
+  every id: Text {
+    if count_of(db, campaign_id, id) is some(held) {
+      spec lent = loan_of(db, campaign_id, id)
+      held.regular + net_gain(settled.regular, id) <= (lent?.regular else 0)
+        and held.large_print + net_gain(settled.large_print, id) <= (lent?.large_print else 0)
+    }
+  }
+}
+
+spec fn net_gain(outcome: Outcome, partner_id: Str) -> Int {
+  settling.handed_to(outcome.handovers, :partner(partner_id))
+    - settling.handed_by(outcome.handovers, partner_id)
 }
 
 // Every partner that lent or counted has one share, and nobody else has any.
@@ -19,6 +36,16 @@ spec fn is_fair_edition(db: State, campaign_id: Str, outcome: Outcome) -> Bool {
     and outcome.has_distinct_partners()
     and outcome.has_fair_losses()
     and outcome.has_fair_handovers()
+    and leaves_out_the_silent(db, campaign_id, outcome)
+}
+
+// Nobody knows what a partner holds until it has counted, so any handover to it might leave it with
+// more than it lent, and any from it might be for copies that it doesn't have.
+spec fn leaves_out_the_silent(db: State, campaign_id: Str, outcome: Outcome) -> Bool {
+  every handover in outcome.handovers {
+    count_of(db, campaign_id, handover.giver_id) is not none
+      and if handover.receiver is :partner(id) { count_of(db, campaign_id, id) is not none }
+  }
 }
 
 // A partner that hasn't lent or hasn't counted has 0 for that.

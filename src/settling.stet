@@ -107,10 +107,10 @@ fn named(move: Move, stakes: [Stake]) -> Handover {
   }
 }
 
-spec fn handed_by(handovers: [Handover], giver_id: Str) -> Int {
+pub spec fn handed_by(handovers: [Handover], giver_id: Str) -> Int {
   handovers.sum(handover => if handover.giver_id == giver_id { handover.copies } else { 0 })
 }
 
-spec fn handed_to(handovers: [Handover], receiver: Receiver) -> Int {
+pub spec fn handed_to(handovers: [Handover], receiver: Receiver) -> Int {
   handovers.sum(handover => if handover.receiver == receiver { handover.copies } else { 0 })
 }
