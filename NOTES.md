@@ -1,9 +1,8 @@
 # Notes
 
 ## Open questions
-The brief is silent on these. Each has the answer that the app gives today. The first three can leave a partner with the wrong copies, so they need the owner's answer before a release.
+The brief is silent on these. Each has the answer that the app gives today. The first two can leave a partner with the wrong copies, so they need the owner's answer before a release.
 
-- **What if a lender never reports a count?** Nobody may report for it, and the others shouldn't wait for ever. Once the count's deadline has passed, a coordinator may close without it. It's then taken to hold no copies, and the settlement says so. It still gets its share back, so if it does hold copies it can end with more than it lent, at the others' cost. Confirming one copy then makes that final. The alternative is to take a silent lender to hold just its share, so that nobody brings it any.
 - **Can a deadline be brought forward?** Yes, to any time in the future. So a coordinator can cut a silent lender's time to seconds, and then close. The history shows each deadline. The alternative is a least notice, such as two days, for any deadline.
 - **May a coordinator alone let someone into a partner that has people?** Yes, and its people aren't asked or told. So a coordinator can invite a second address of their own, under any name, and report or confirm from it. An admin can make such an address a coordinator too. The alternative is that only a partner's own people let anyone in, once it has some.
 - **Should the count wait for a partner that lent nothing?** It doesn't, and such a partner isn't mailed or prompted to count. Any copies that it holds and doesn't report are shared as lost. The alternative is to ask every partner.
@@ -26,9 +25,9 @@ The brief is silent on these. Each has the answer that the app gives today. The 
 
 ### Settling
 1. Regular and large print are settled separately, in whole copies.
-2. The missing copies are shared in proportion to what each partner lent. Nobody's loss is a whole copy or more from their exact share.
-3. Nobody gets back more than they lent. Any extras go to the campaign, and it gets nothing while a lender is short.
-4. The handovers leave every partner with exactly what it's due. Nobody is asked for copies that they don't hold, or to both give and receive one edition.
+2. The partners that counted settle among themselves. A lender that didn't count is set aside in both editions: its loan is left out of the sums, and no handover is to or from it. The missing copies are shared in proportion to what each of the others lent. Nobody's loss is a whole copy or more from their exact share.
+3. Nobody who counted gets back more than they lent. Any extras go to the campaign, and it gets nothing while a lender that counted is short.
+4. The handovers leave every partner that counted with exactly what it's due. Nobody is asked for copies that they don't hold, or to both give and receive one edition.
 5. A settlement is worked out from the partners' own figures, and is never edited.
 
 ### Reporting
@@ -53,6 +52,9 @@ The brief is silent on these. Each has the answer that the app gives today. The 
 - A loan or a count is a partner's total, from 0 to 100,000 copies of each edition. Saving it again replaces it.
 - A partner that lent nothing may report a count too, and hands over all that it holds. Nobody waits for it.
 - The count can only be opened once something has been lent, and needs a deadline in the future. Late counts are taken until it's closed.
+- A lender that's set aside is listed under each edition that it lent, with its loan and "Not reported", and no loss or amount due. Its loan is shown as "set aside" on the shelf and in a last column of the spreadsheet, so that the totals add up. The preview and the warning before closing say that it's set aside.
+- The settlement says that an edition's extras may belong to the silent lenders who lent that edition.
+- A count that an earlier release closed keeps its settlement, in which a silent lender was taken to hold nothing, and shows as it did. If it's reopened, it's settled by today's rules.
 - Reopening lending keeps the counts that have come in.
 - A receiver may confirm a handover in parts, whether or not it has been marked as sent. A giver can take that mark back until the handover is complete.
 - A giver who has exactly what a receiver lacks is paired with them first. Otherwise the largest surplus goes to the largest lack.

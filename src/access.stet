@@ -157,6 +157,10 @@ pub fn preview(db: State, viewer: Viewer, campaign_id: Str) -> Settlement? {
     held: held_by(db, viewer, campaign_id, partner_id),
   })
 
+  prove entries.strictly_sorted((a, b) => a.partner_id < b.partner_id)
+  prove entries
+    .filter(entry => entry.held is not none)
+    .strictly_sorted((a, b) => a.partner_id < b.partner_id)
   Settlement(entries)
 }
 

@@ -29,9 +29,12 @@ spec fn net_gain(outcome: Outcome, partner_id: Str) -> Int {
     - settling.handed_by(outcome.handovers, partner_id)
 }
 
-// Every partner that lent or counted has one share, and nobody else has any.
+// Every partner that counted has one share, and nobody else has any.
 spec fn is_fair_edition(db: State, campaign_id: Str, outcome: Outcome) -> Bool {
-  has_everyone = every id: Text { outcome.has_share(id) == db.has_figures(campaign_id, id) }
+  has_everyone = every id: Text {
+    outcome.has_share(id) == (count_of(db, campaign_id, id) is not none)
+  }
+
   has_everyone
     and outcome.has_distinct_partners()
     and outcome.has_fair_losses()
@@ -48,17 +51,16 @@ spec fn leaves_out_the_silent(db: State, campaign_id: Str, outcome: Outcome) -> 
   }
 }
 
-// A partner that hasn't lent or hasn't counted has 0 for that.
+// A partner that hasn't lent has 0 for that.
 spec fn has_own_figures(db: State, campaign_id: Str, settled: Settlement) -> Bool {
   in_regular = every share in settled.regular.shares {
     share.stake.lent == (loan_of(db, campaign_id, share.stake.partner_id)?.regular else 0)
-      and share.stake.held == (count_of(db, campaign_id, share.stake.partner_id)?.regular else 0)
+      and share.stake.held == count_of(db, campaign_id, share.stake.partner_id)?.regular
   }
 
   in_large_print = every share in settled.large_print.shares {
     share.stake.lent == (loan_of(db, campaign_id, share.stake.partner_id)?.large_print else 0)
-      and share.stake.held
-        == (count_of(db, campaign_id, share.stake.partner_id)?.large_print else 0)
+      and share.stake.held == count_of(db, campaign_id, share.stake.partner_id)?.large_print
   }
 
   names_the_silent = every id: Text {

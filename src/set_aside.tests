@@ -1,8 +1,10 @@
 // What happens when a lender never reports. The figures here were worked out by hand.
-import server/scenarios
-import ./city { City, new_city, pass_deadline }
+import test_tabs { BrowserTab, css }
+import server/scenarios { checkpoint }
+import ./city { City, new_city, pass_deadline, table_rows }
 import ./handovers
 import ./main { play }
+import ./stages
 
 with scenarios
 
@@ -29,6 +31,123 @@ fn trips(town: City) -> List<Text> {
 test "nobody has to bring copies to a lender that never reported" {
   play(() => {
     town = short_city()
+    town.cora.send(town.closing())
+    expect trips(town) == []
+  })
+}
+
+fn settlement_tab(town: City) -> BrowserTab {
+  town.cora.open_tab("{town.address()}?tab=settlement")
+}
+
+test "the preview and the settlement list it, and share the loss among the rest" with test_tabs {
+  play(() => {
+    town = short_city()
+    if each(false, true) { town.cora.send(town.closing()) }
+    tab = settlement_tab(town)
+    expect tab.has_text(
+      css(".alert.warning"),
+      "There's no count from Hill School. A lender with no count is set aside",
+    )
+    expect tab.texts(css(".verdict")) == [
+      "The partners that counted lent 230 and hold 213. 17 copies are missing, so each lender goes without about 7.4% of what it lent.",
+      "No copies were lent.",
+    ]
+    expect tab.texts(css(".regular figcaption span"))[..4]
+      == ["350 lent", "213 came back", "17 missing", "120 set aside"]
+    expect table_rows(tab, ".regular") == [
+      "Bay Books | 30 | 2.22 | 2 | 28 | 28 | Nothing",
+      "Central Library | 200 | 14.78 | 15 | 185 | 185 | Nothing",
+      "Hill School | 120 | — | — | — | Not reported | Set aside",
+    ]
+  })
+}
+
+test "each loan in the spreadsheet is the sum of its parts" with test_tabs {
+  play(() => {
+    town = short_city()
+    town.cora.send(town.closing())
+    tab = settlement_tab(town)
+    tab.click("Download as a spreadsheet")
+    expect tab.downloads()[0].text().lines() == [
+      "Edition,Partner,Lent,Goes without,Gets back,Counted,Set aside",
+      "Regular print,Bay Books,30,2,28,28,",
+      "Regular print,Central Library,200,15,185,185,",
+      "Regular print,Hill School,120,,,Not reported,120",
+    ]
+  })
+}
+
+test "it's back in if the count is reopened for an hour, and it reports" with test_tabs {
+  play(() => {
+    town = short_city()
+    town.cora.send(town.closing())
+    town.cora.send(Server.stages.reopen_count(town.seen(), Moment.from_ms(checkpoint().at) + 1h))
+    town.report(town.school, 110, 0)
+    town.cora.send(town.closing())
+    tab = settlement_tab(town)
+    expect tab.texts(css(".regular figcaption span"))[..3]
+      == ["350 lent", "323 came back", "27 missing"]
+    expect table_rows(tab, ".regular") == [
+      "Bay Books | 30 | 2.31 | 2 | 28 | 28 | Nothing",
+      "Central Library | 200 | 15.43 | 16 | 184 | 185 | Gives 1",
+      "Hill School | 120 | 9.26 | 9 | 111 | 110 | Receives 1",
+    ]
+    expect trips(town) == ["Central Library brings Hill School 1 regular copy"]
+    expect not tab.screen().contains("aside")
+  })
+}
+
+test "extras go to the campaign, and may be the silent lender's" with test_tabs {
+  play(() => {
+    town = new_city()
+    town.lend(town.library, 200, 8)
+    town.lend(town.school, 120, 4)
+    town.lend(town.shop, 30, 0)
+    town.open_count()
+    town.report(town.library, 170, 9)
+    town.report(town.shop, 43, 2)
+    pass_deadline()
+    town.cora.send(town.closing())
+    expect trips(town) == [
+      "Bay Books brings Central Library 15 regular copies",
+      "Bay Books brings the campaign 2 large print copies",
+      "Central Library brings the campaign 1 large print copy",
+    ]
+    tab = settlement_tab(town)
+    expect tab.texts(css(".large_print .verdict")) == [
+      "The partners that counted lent 8 and hold 11. 3 extra copies go to the campaign, and may belong to Hill School.",
+    ]
+    expect tab.texts(css(".large_print figcaption span"))
+      == ["12 lent", "8 came back", "4 set aside", "3 extra"]
+  })
+}
+
+test "an edition's verdict speaks only of what's known, and of who lent it" with test_tabs {
+  play(() => {
+    town = new_city()
+    town.lend(town.library, 5, 0)
+    town.lend(town.school, 7, 4)
+    town.lend(town.shop, 3, 0)
+    town.open_count()
+    expect settlement_tab(town).texts(css(".verdict"))
+      == ["No lender of this edition has counted.", "No lender of this edition has counted."]
+    town.report(town.library, 5, 1)
+    expect settlement_tab(town).texts(css(".verdict")) == [
+      "The partners that counted lent 5 and hold 5. None of those is missing.",
+      "The partners that counted lent 0 and hold 1. 1 extra copy goes to the campaign, and may belong to Hill School.",
+    ]
+    town.report(town.library, 7, 0)
+    expect settlement_tab(town).has_text(css(".regular .verdict"), "Bay Books or Hill School.")
+  })
+}
+
+test "a count that nobody answered closes with no handovers" {
+  play(() => {
+    town = new_city()
+    town.lend_as_usual()
+    town.open_count()
+    pass_deadline()
     town.cora.send(town.closing())
     expect trips(town) == []
   })

@@ -1,28 +1,27 @@
 // Settles a whole campaign, one edition at a time.
-import ../share/copies { Copies, Edition, no_copies }
+import ../share/copies { Copies, Edition }
 import ./settling { Handover, Outcome, Stake }
 
 // What a partner has reported. `held` is none if it hasn't counted.
 pub data Entry { partner_id: Text, lent: Copies, held: Copies? }
 
-// `uncounted` has the ids of the lenders that never reported, and are taken to hold nothing.
+// `uncounted` has the ids of the lenders that never reported, which have no shares.
 pub data Settlement { regular: Outcome, large_print: Outcome, uncounted: List<Text> }
 
 pub fn Settlement.new(entries: [Entry]) -> Settlement {
-  // Each edition is settled from its own figures alone.
-  claim result.regular.shares.size == entries.size
-    and result.large_print.shares.size == entries.size
-  claim every i in 0..entries.size {
-    spec entry = entries[i]
-    result.regular.shares[i].stake == Stake {
-      partner_id: entry.partner_id,
-      lent: entry.lent.regular,
-      held: entry.held?.regular else 0,
-    }
+  // Each edition is settled from its own figures alone, among the partners that counted.
+  spec counted = entries.filter(entry => entry.held is not none)
+  claim result.regular.shares.size == counted.size
+    and result.large_print.shares.size == counted.size
+  claim every i in 0..counted.size {
+    spec entry = counted[i]
+    entry.held is some(held)
+      and result.regular.shares[i].stake
+        == Stake { partner_id: entry.partner_id, lent: entry.lent.regular, held: held.regular }
       and result.large_print.shares[i].stake == Stake {
         partner_id: entry.partner_id,
         lent: entry.lent.large_print,
-        held: entry.held?.large_print else 0,
+        held: held.large_print,
       }
   }
 
@@ -41,6 +40,13 @@ pub fn Settlement.new(entries: [Entry]) -> Settlement {
     large_print: settling.settle(stakes(entries, :large_print)),
     uncounted: entries.filter(entry => entry.held is none).map(entry => entry.partner_id),
   }
+}
+
+// Earlier releases took a silent lender to hold nothing, and gave it a share. A count that
+// they closed keeps that settlement.
+pub fn Settlement.sets_aside(self, partner_id: Str) -> Bool {
+  @uncounted.has(partner_id)
+    and not @regular.shares.any(share => share.stake.partner_id == partner_id)
 }
 
 pub fn Settlement.in_edition(self, edition: Edition) -> read Outcome {
@@ -76,9 +82,9 @@ pub fn Settlement.handover(self, number: Int) -> Handover? {
 }
 
 fn stakes(entries: [Entry], edition: Edition) -> List<Stake> {
-  entries.map(entry => Stake {
+  entries.filter(entry => entry.held is not none).map(entry => Stake {
     partner_id: entry.partner_id,
     lent: entry.lent.in_edition(edition),
-    held: (entry.held else no_copies).in_edition(edition),
+    held: (entry.held else panic("it has counted")).in_edition(edition),
   })
 }

@@ -17,18 +17,19 @@ fn mixed() -> Settlement {
 
 test "each edition has its own losses and handovers" {
   settled = mixed()
-  expect settled.regular.shares.map(share => share.loss) == [2, 1, 0]
+  expect settled.regular.shares.map(share => share.loss) == [0, 0]
   expect settled.regular.handovers
-    == [handing("shop", :partner("library"), 8), handing("shop", :partner("school"), 4)]
-  expect settled.large_print.shares.map(share => share.loss) == [0, 0, 0]
+    == [handing("shop", :partner("library"), 10), handing("shop", :campaign, 2)]
+  expect settled.large_print.shares.map(share => share.loss) == [0, 0]
   expect settled.large_print.handovers
     == [handing("library", :partner("shop"), 4), handing("library", :campaign, 3)]
   expect settled.uncounted == ["school"]
+  expect settled.sets_aside("school") and not settled.sets_aside(each("shop", "stranger"))
 }
 
 test "handovers are numbered from 0, with those in regular print first" {
   settled = mixed()
-  expect List.filled_by(4, number => settled.handover(number)?.copies else 0) == [8, 4, 4, 3]
+  expect List.filled_by(4, number => settled.handover(number)?.copies else 0) == [10, 2, 4, 3]
   expect List.filled_by(4, number => settled.edition_of(number))
     == [:regular, :regular, :large_print, :large_print]
   expect settled.handover(each(Int.min_value(), -1, 4, Int.max_value())) is none

@@ -1,8 +1,11 @@
 // The figures here were worked out by hand.
 import test_tabs { css }
+import server/backend
 import server/scenarios { becomes_true }
+import ../share/copies { Copies }
 import ./city { counted_city, new_city, new_lender, pass_deadline, settled_city, table_rows }
 import ./main { play }
+import ./settling { Handover, Outcome, Share, Stake }
 
 with scenarios
 
@@ -78,9 +81,9 @@ test "the spreadsheet doesn't say that a silent lender counted none" with test_t
     tab = town.shop.person.open_tab("{town.address()}?tab=settlement")
     tab.click("Download as a spreadsheet")
     expect tab.downloads()[0].text().lines()[1..] == [
-      "Regular print,Bay Books,10,10,0,Not reported",
-      "Regular print,Central Library,30,30,0,0",
-      "Large print,Bay Books,2,2,0,Not reported",
+      "Regular print,Bay Books,10,,,Not reported,10",
+      "Regular print,Central Library,30,30,0,0,",
+      "Large print,Bay Books,2,,,Not reported,2",
     ]
   })
 }
@@ -97,8 +100,7 @@ test "only a coordinator gets a preview" with test_tabs {
   })
 }
 
-test "a silent lender is waited for until the deadline, and then taken to hold nothing"
-    with test_tabs {
+test "a silent lender is waited for until the deadline, and then set aside" with test_tabs {
   play(() => {
     town = new_city()
     town.lend(town.library, 30, 0)
@@ -113,13 +115,13 @@ test "a silent lender is waited for until the deadline, and then taken to hold n
     pass_deadline()
     later = town.cora.open_tab(town.address())
     later.click("Close the count")
-    expect later.has_text(css("dialog"), "Bay Books will be taken to hold no copies.")
+    expect later.has_text(css("dialog"), "Bay Books will be set aside")
     later.click("Close and settle")
     later.click("Settlement")
     expect later.has_text(css(".alert"), "There's no count from Bay Books")
     expect table_rows(later, ".regular") == [
-      "Bay Books | 10 | 2.00 | 2 | 8 | Not reported | Receives 8",
-      "Central Library | 30 | 6.00 | 6 | 24 | 32 | Gives 8",
+      "Bay Books | 10 | — | Not reported | Set aside",
+      "Central Library | 30 | 30 | 32 | Gives 2",
     ]
     expect later.texts(css(".large_print .verdict")) == ["No copies were lent."]
   })
@@ -166,4 +168,28 @@ test "a closed count is fixed until the coordinator reopens it" with test_tabs {
     town.cora.send(town.closing())
     expect becomes_true(15s, () => tab.is_visible("Every copy came back."))
   })
+}
+
+test "a count that an earlier release closed over a silent lender is shown as it was" {
+  var db = State {}
+  for name in ["Library", "Shop"] {
+    db.partners.put(name, state.Partner { details: state.PartnerDetails { name } })
+  }
+
+  db.seats.put("cy", state.Seat { partner_id: "Shop" })
+  db.loans.put(("read", "Shop"), state.Loan { lent: Copies { regular: 10, large_print: 0 } })
+  regular = Outcome {
+    shares: [
+      Share { stake: Stake { partner_id: "Library", lent: 30, held: 32 }, loss: 6 },
+      Share { stake: Stake { partner_id: "Shop", lent: 10, held: 0 }, loss: 2 },
+    ],
+    handovers: [Handover { giver_id: "Library", receiver: :partner("Shop"), copies: 8 }],
+  }
+
+  large_print = settling.settle(regular.shares.map(it => Stake { ..it.stake, lent: 0, held: 0 }))
+  db.settlements.put("read", Settlement { regular, large_print, uncounted: ["Shop"] })
+  shown = statement(backend.fake_user("cy"), db, "read") else panic("it's closed")
+  expect shown.taken_as_empty == ["Shop"] and shown.set_aside.is_empty()
+  expect shown.editions[0].lines.map(it => (it.partner.name, it.lent, it.held, it.loss))
+    == [("Library", 30, some(32), some(6)), ("Shop", 10, none, some(2))]
 }

@@ -79,7 +79,7 @@ view CloseButton(closing: Closing, silent: List<Text>, is_overdue: Bool) {
   fn close() {
     var detail = "The missing copies will be shared out, and every partner will see the counts and its handovers."
     if not silent.is_empty() {
-      detail += " {locale.list(silent)} will be taken to hold no copies."
+      detail += " {locale.list(silent)} will be set aside, and will neither give nor receive any copies."
     }
 
     if await dialog.confirm("Close the count?", detail: detail, accept: "Close and settle") {

@@ -10,9 +10,14 @@ pub view SettlementTab(title: Str, statement: Statement, is_preview: Bool) {
   if is_preview {
     <p class="alert">"This is a preview from the counts so far. Only coordinators can see it."</p>
   }
-  if not statement.uncounted.is_empty() {
+  if not statement.set_aside.is_empty() {
     <p class="alert warning">
-      "There's no count from {locale.list(statement.uncounted)}, so it's taken as no copies."
+      "There's no count from {locale.list(statement.set_aside)}. A lender with no count is set aside: its loan is left out of the sums, and it neither gives nor receives."
+    </p>
+  }
+  if not statement.taken_as_empty.is_empty() {
+    <p class="alert warning">
+      "There's no count from {locale.list(statement.taken_as_empty)}, so it's taken as no copies."
     </p>
   }
   for edition in statement.editions { <EditionSection statement={edition}/> }
@@ -30,16 +35,23 @@ pub view SettlementTab(title: Str, statement: Statement, is_preview: Bool) {
 }
 
 view EditionSection(statement: EditionStatement) {
-  live lent = statement.lines.sum(line => line.lent)
+  live set_aside = statement.lines.filter(line => line.loss is none)
+  live lent = statement.lines.filter(line => line.loss is not none).sum(line => line.lent)
   live held = statement.lines.sum(line => line.held else 0)
 
   <section class="settled {statement.edition.name}">
     <hgroup>
       <h2 class="edition">{statement.edition.label}</h2>
-      <p class="verdict">{verdict(@lent, @held)}</p>
+      <p class="verdict">
+        if @set_aside.is_empty() {
+          {verdict(@lent, @held)}
+        } else {
+          {verdict_without(@set_aside.map(line => line.partner.name).sorted(), @lent, @held)}
+        }
+      </p>
     </hgroup>
     if not statement.lines.is_empty() {
-      <Shelf lent={@lent} held={@held}/>
+      <Shelf lent={@lent} held={@held} set_aside={@set_aside.sum(line => line.lent)}/>
       <SharesTable statement={statement}/>
     }
   </section>
@@ -57,4 +69,14 @@ fn verdict(lent: Int, held: Int) -> Text {
     part = locale.percent(F64(lent - held) / F64(lent), max_decimals: 1)
     "{(lent - held).with_noun("copy is", "copies are")} missing, so each lender goes without about {part} of what it lent."
   }
+}
+
+// This speaks only of the partners that counted, since nobody knows what `silent` are holding.
+fn verdict_without(silent: [Text], lent: Int, held: Int) -> Text {
+  if lent == 0 and held == 0 { return "No lender of this edition has counted." }
+  sums = "The partners that counted lent {lent.with_commas()} and hold {held.with_commas()}."
+  if held == lent { return "{sums} None of those is missing." }
+  if held < lent { return "{sums} {verdict(lent, held)}" }
+  extras = (held - lent).with_noun("extra copy goes", "extra copies go")
+  "{sums} {extras} to the campaign, and may belong to {silent.join(" or ")}."
 }

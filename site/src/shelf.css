@@ -5,6 +5,7 @@ figcaption i { display: inline-block; width: 0.8em; height: 0.8em; margin-inline
 .scale { margin-inline-start: auto }
 
 .back { background-color: var(--edition) }
+.aside { background-color: var(--input) }
 .extra { background-color: light-dark(#4f6fa8, #8fabe0) }
 .missing { border: 1px dashed var(--input) }
 

@@ -5,11 +5,13 @@ const most_spines = 60
 
 data Part { key kind: Literal, words: Text, copies: Int }
 
-pub view Shelf(lent: Int, held: Int) {
-  live copies_per_spine = max(max(lent, held).ceil_div(most_spines), 1)
+// `set_aside` is the loans that were left out of the settlement, and so aren't in `lent`.
+pub view Shelf(lent: Int, held: Int, set_aside: Int) {
+  live copies_per_spine = max((max(lent, held) + set_aside).ceil_div(most_spines), 1)
   live parts = [
     Part { kind: "back", words: "came back", copies: min(lent, held) },
     Part { kind: "missing", words: "missing", copies: lent - held },
+    Part { kind: "aside", words: "set aside", copies: set_aside },
     Part { kind: "extra", words: "extra", copies: held - lent },
   ].filter(part => part.copies > 0)
 
@@ -20,7 +22,7 @@ pub view Shelf(lent: Int, held: Int) {
       }
     </div>
     <figcaption>
-      <span><b>{lent.with_commas()}</b> " lent"</span>
+      <span><b>{(lent + set_aside).with_commas()}</b> " lent"</span>
       for part in @parts {
         <span><i class={part.kind}></i> <b>{part.copies.with_commas()}</b> " {part.words}"</span>
       }
