@@ -52,7 +52,7 @@ The brief is silent on these. Each has the answer that the app gives today. The 
 - A loan or a count is a partner's total, from 0 to 100,000 copies of each edition. Saving it again replaces it.
 - A partner that lent nothing may report a count too, and hands over all that it holds. Nobody waits for it.
 - The count can only be opened once something has been lent, and needs a deadline in the future. Late counts are taken until it's closed.
-- A lender that's set aside is listed under each edition that it lent, with its loan and "Not reported", and no loss or amount due. Its loan is shown as "set aside" on the shelf and in a last column of the spreadsheet, so that the totals add up. The preview and the warning before closing say that it's set aside.
+- A lender that's set aside is listed under each edition that it lent, with its loan and "Not reported", and no loss or amount due. Its loan is shown as "set aside" on the shelf and in a last column of the spreadsheet, so that the totals add up. The preview, the warning before closing and its closing mail say that it's set aside.
 - The settlement says that an edition's extras may belong to the silent lenders who lent that edition.
 - A count that an earlier release closed keeps its settlement, in which a silent lender was taken to hold nothing, and shows as it did. If it's reopened, it's settled by today's rules.
 - Reopening lending keeps the counts that have come in.

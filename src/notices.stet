@@ -95,6 +95,10 @@ fn write(db: State, notice: Notice) -> Letter? {
 
 fn handover_lines(db: State, campaign_id: Str, partner_id: Str) -> Text {
   settled = db.settlements.get(campaign_id) else panic("a closed campaign has a settlement")
+  if settled.sets_aside(partner_id) {
+    return "There was no count from {partner_name(db, partner_id)}, so it was set aside. Its loan was left out of the settlement, and it neither gives nor receives any copies."
+  }
+
   var lines = List<Text>()
   for edition in Edition.all {
     for handover in settled.in_edition(edition).handovers {

@@ -1,5 +1,5 @@
 import server/scenarios { Checkpoint, checkpoint, last_as_reply, set_peer, wait }
-import ./city { City, counted_city, deadline, new_city, settled_city }
+import ./city { City, counted_city, deadline, new_city, pass_deadline, settled_city }
 import ./main { play }
 import ./stages
 
@@ -49,6 +49,23 @@ test "each partner is mailed its own handovers, and told if they're withdrawn" {
 
     town.cora.send(Server.stages.reopen_count(town.seen(), deadline))
     expect mail_to("bo", closed).contains("its handovers are withdrawn")
+  })
+}
+
+test "a lender that never reported is told that it was set aside" {
+  play(() => {
+    town = new_city()
+    town.lend_as_usual()
+    town.open_count()
+    town.report(town.library, 50, 8)
+    town.report(town.shop, 20, 2)
+    pass_deadline()
+    closed = checkpoint()
+    town.cora.send(town.closing())
+    expect mail_to("bo", closed)
+      .lines()[2]
+      .starts_with("There was no count from Hill School, so it was set aside.")
+    expect mail_to("ann", closed).lines()[2] == "You have nothing to hand over or receive."
   })
 }
 
