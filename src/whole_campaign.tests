@@ -1,7 +1,7 @@
 // Plays whole campaigns with generated figures, moving real piles of copies as the server says.
 import server/scenarios
 import ../share/copies { Edition }
-import ./city { City, Lender, new_city }
+import ./city { City, Lender, new_city, pass_deadline }
 import ./handovers { Handover }
 import ./main { play }
 import ./home
@@ -12,13 +12,13 @@ with scenarios
 type Few = Int where 0 <= it <= 12
 
 data Pile { lent: Few, held: Few }
-data Stock { regular: Pile, large_print: Pile }
+data Stock { regular: Pile, large_print: Pile, is_silent: Bool }
 
 fn Stock.pile(self, edition: Edition) -> Pile {
   if edition is :regular { @regular } else { @large_print }
 }
 
-test "every partner ends with its fair share, and the campaign with the rest" (
+test "every partner that counts ends with its fair share, and the campaign with the rest" (
   library: Stock,
   school: Stock,
   shop: Stock,
@@ -35,18 +35,28 @@ test "every partner ends with its fair share, and the campaign with the rest" (
 
     town.open_count()
     for i, stock in stocks {
-      town.report(lenders[i], stock.regular.held, stock.large_print.held)
+      if not stock.is_silent {
+        town.report(lenders[i], stock.regular.held, stock.large_print.held)
+      }
     }
 
+    if stocks.any(stock => stock.is_silent) { pass_deadline() }
     town.cora.send(town.closing())
 
+    // The silent are left out from here on, so a handover that names one fails the test.
+    counted = [0, 1, 2].filter(i => not stocks[i].is_silent)
     planned =
       town.cora.send(Server.handovers.list(town.campaign_id)).items.map(listed => listed.handover)
     for edition in Edition.all {
-      piles = stocks.map(stock => stock.pile(edition))
+      piles = counted.map(i => stocks[i].pile(edition))
       check_fair(
         piles,
-        carry_out(town, lenders, piles, planned.filter(it => it.edition == edition)),
+        carry_out(
+          town,
+          counted.map(i => lenders[i]),
+          piles,
+          planned.filter(it => it.edition == edition),
+        ),
       )
     }
 
@@ -58,8 +68,13 @@ test "every partner ends with its fair share, and the campaign with the rest" (
 fn carry_out(town: City, lenders: [Lender], piles: [Pile], planned: [Handover]) -> List<Int> {
   var holding = piles.map(pile => Int(pile.held)) + [0]
   for handover in planned {
-    from = lenders.find_where(it => it.id == handover.giver.id) else panic("a lender gives")
-    to = lenders.find_where(it => it.id == handover.receiver?.id) else lenders.size
+    from = lenders.find_where(it => it.id == handover.giver.id) else panic("its giver counted")
+    to = if handover.receiver is some(partner) {
+      lenders.find_where(it => it.id == partner.id) else panic("its receiver counted")
+    } else {
+      lenders.size
+    }
+
     expect holding[from] >= handover.copies
     holding[from] -= handover.copies
     holding[to] += handover.copies
