@@ -2,7 +2,7 @@
 import calls { Edit, ExportCall, Seen }
 import test_tabs { BrowserTab, css }
 import time
-import server/scenarios { TestClient, wait }
+import server/scenarios { TestClient, checkpoint, wait }
 import ../share/copies { Copies, CopyCount }
 import ./account { joined, signed_in }
 import ./campaigns { Shown, book }
@@ -16,6 +16,7 @@ import ./stages { Closing }
 pub const deadline = time.parse("2027-03-04T09:00:00Z") else panic("that's a time")
 
 pub fn pass_deadline() { wait(73h) }
+pub fn server_time() -> Moment { Moment.from_ms(checkpoint().at) }
 
 pub data Lender { id: Text, person: TestClient }
 pub data City { cora: TestClient, campaign_id: Text, library: Lender, school: Lender, shop: Lender }

@@ -1,7 +1,7 @@
 // What happens when a lender never reports. The figures here were worked out by hand.
 import test_tabs { BrowserTab, css }
-import server/scenarios { checkpoint }
-import ./city { City, new_city, pass_deadline, table_rows }
+import server/scenarios
+import ./city { City, new_city, pass_deadline, server_time, table_rows }
 import ./handovers
 import ./main { play }
 import ./stages
@@ -82,7 +82,7 @@ test "it's back in if the count is reopened for an hour, and it reports" with te
   play(() => {
     town = short_city()
     town.cora.send(town.closing())
-    town.cora.send(Server.stages.reopen_count(town.seen(), Moment.from_ms(checkpoint().at) + 1h))
+    town.cora.send(Server.stages.reopen_count(town.seen(), server_time() + 1h))
     town.report(town.school, 110, 0)
     town.cora.send(town.closing())
     tab = settlement_tab(town)
