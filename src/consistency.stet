@@ -1,6 +1,7 @@
 // What's true of the saved rows after any run of changes, where rules.stet judges one change alone.
 // Nothing here runs. A new server starts out consistent, and `State.rules` proves that each change
 // keeps it so.
+import ./fairness
 import ./state { State }
 
 pub proof fn new_state_is_consistent() { claim is_consistent(State {}) }
@@ -56,5 +57,24 @@ pub spec fn forgets_nobody(before: State, after: State) -> Bool {
         and before.has_spoken_for(campaign_id, partner_id, person_id) {
       after.has_spoken_for(campaign_id, partner_id, person_id)
     }
+  }
+}
+
+// Nobody is set aside within 48 hours of the count's opening, however many changes are made. Take
+// `until` to be the end of those hours. A campaign waits for that while it's lending, so it does
+// after the change that opens its count, and then after each later change until the time has come.
+pub spec fn gives_lenders_time(before: State, after: State, now: Moment) -> Bool {
+  every id: Text, until: Moment {
+    if now < until and until - now <= 48h and waits_until(before, id, until) {
+      waits_until(after, id, until)
+    }
+  }
+}
+
+spec fn waits_until(db: State, campaign_id: Str, until: Moment) -> Bool {
+  match db.campaigns.row(campaign_id)?.stage {
+    none | some(:lending) => true
+    some(:counting(deadline)) => deadline >= until or fairness.have_lenders_counted(db, campaign_id)
+    some(:closed) => fairness.have_lenders_counted(db, campaign_id)
   }
 }

@@ -441,6 +441,7 @@ pub State is saved_state.Stored {
       }
 
       proved require consistency.forgets_nobody(before, after)
+      proved require consistency.gives_lenders_time(before, after, tx.now)
     }
   }
 }
