@@ -1,9 +1,8 @@
 # Notes
 
 ## Open questions
-The brief is silent on these. Each has the answer that the app gives today. The first two can leave a partner with the wrong copies, so they need the owner's answer before a release.
+The brief is silent on these. Each has the answer that the app gives today. The first can leave a partner with the wrong copies, so it needs the owner's answer before a release.
 
-- **Can a deadline be brought forward?** Yes, to any time in the future. So a coordinator can cut a silent lender's time to seconds, and then close. The history shows each deadline. The alternative is a least notice, such as two days, for any deadline.
 - **May a coordinator alone let someone into a partner that has people?** Yes, and its people aren't asked or told. So a coordinator can invite a second address of their own, under any name, and report or confirm from it. An admin can make such an address a coordinator too. The alternative is that only a partner's own people let anyone in, once it has some.
 - **Should the count wait for a partner that lent nothing?** It doesn't, and such a partner isn't mailed or prompted to count. Any copies that it holds and doesn't report are shared as lost. The alternative is to ask every partner.
 - **Who bears a copy that can't be split?** Each exact share is rounded down, and the copies that are left go to the largest remainders. In a tie the bigger lender bears it, and then the partner that was added first.
@@ -35,7 +34,7 @@ The brief is silent on these. Each has the answer that the app gives today. The 
 7. Loans change only while lending is open, and counts only while the count is open.
 8. Until the count is closed, a partner's count is hidden from the other partners.
 9. Only a coordinator starts or changes a campaign, and it moves one stage at a time: lending, counting, closed.
-10. The count isn't closed before its deadline while a lender has yet to report.
+10. The count isn't closed before its deadline while a lender has yet to report. A deadline is at least 48 hours away when the count is opened, also after lending was reopened, and when it's brought forward. So no lender is set aside unless it has had 48 hours to report, except in a count that an earlier release opened, whose deadline stays.
 
 ### Handing over
 11. A handover is complete only when its receiver has confirmed every copy. Nobody else can confirm it, and a confirmation is never taken back. It's never confirmed by someone who has spoken for its giver during that campaign.
@@ -51,7 +50,8 @@ The brief is silent on these. Each has the answer that the app gives today. The 
 ## Other rules
 - A loan or a count is a partner's total, from 0 to 100,000 copies of each edition. Saving it again replaces it.
 - A partner that lent nothing may report a count too, and hands over all that it holds. Nobody waits for it.
-- The count can only be opened once something has been lent, and needs a deadline in the future. Late counts are taken until it's closed.
+- The count can only be opened once something has been lent. Late counts are taken until it's closed, and it can be closed as soon as every lender has counted.
+- Moving a deadline later, or reopening a closed count, needs only a time in the future. A deadline that's refused changes nothing, and the reason is shown beside the field.
 - A lender that's set aside is listed under each edition that it lent, with its loan and "Not reported", and no loss or amount due. Its loan is shown as "set aside" on the shelf and in a last column of the spreadsheet, so that the totals add up. The preview, the warning before closing and its closing mail say that it's set aside.
 - The settlement says that an edition's extras may belong to the silent lenders who lent that edition.
 - A count that an earlier release closed keeps its settlement, in which a silent lender was taken to hold nothing, and shows as it did. If it's reopened, it's settled by today's rules.

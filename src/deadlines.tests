@@ -1,7 +1,10 @@
 // How much time the lenders are given to count.
-import server/scenarios { wait }
-import ./city { new_city, server_time }
-import ./main { play }
+import test_tabs { css }
+import time
+import server/scenarios { move_clock, wait }
+import ./city { City, new_city, server_time }
+import ./history
+import ./main { play, play_an_hour_early }
 import ./stages
 
 with scenarios
@@ -15,5 +18,80 @@ test "a week's deadline can't be cut to under a second, so as to close over a le
     expect town.cora.send(cutting) fails e and e.kind is :invalid
     wait(1s)
     expect town.cora.send(town.closing()) fails e and e.message.contains("have until the deadline")
+  })
+}
+
+// That day and time in March, by UTC.
+fn march(day: Int, clock: Str) -> Moment {
+  time.parse("2027-03-{day.zero_pad(2)}T{clock}:00Z") else panic("that's a time")
+}
+
+fn set_deadline(town: City, now: Moment, deadline: Moment) {
+  setting = Server.stages.open_count(town.seen(), deadline)
+  move_clock(now - server_time())
+  town.cora.send(setting)
+}
+
+// This can take a millisecond, which the store won't give back. So a scene ends with it.
+fn expect_too_soon(town: City, now: Moment, deadline: Moment) {
+  deeds = Server.history.page(town.campaign_id, "")
+  before = (town.seen().value, town.cora.send(deeds))
+  expect set_deadline(town, now, deadline) fails e and e.message.contains("at least 48 hours")
+  expect (town.seen().value, town.cora.send(deeds)) == before
+}
+
+test "the count is opened with 48 hours to go, and not a minute less" {
+  play_an_hour_early(() => {
+    town = new_city()
+    town.lend_as_usual()
+    if each(true, false) {
+      return expect_too_soon(town, march(1, "09:00"), march(3, "08:59"))
+    }
+
+    set_deadline(town, march(1, "09:00"), march(3, "09:00"))
+    expect town.seen().value.stage == :counting(march(3, "09:00"))
+  })
+}
+
+test "bringing a deadline forward takes 48 hours, as does opening again, but putting it off doesn't" {
+  play(() => {
+    town = new_city()
+    town.lend_as_usual()
+    set_deadline(town, server_time(), march(8, "09:00"))
+    if each(true, false) {
+      return expect_too_soon(town, march(2, "09:00"), march(3, "09:00"))
+    }
+
+    set_deadline(town, march(2, "09:00"), march(4, "09:00"))
+    set_deadline(town, march(4, "08:00"), march(4, "10:00"))
+    town.cora.send(Server.stages.reopen_lending(town.seen()))
+    expect_too_soon(town, march(4, "08:00"), march(4, "10:00"))
+  })
+}
+
+test "a deadline that's put off, or set by reopening, still has to be in the future" {
+  play(() => {
+    town = new_city()
+    town.lend_as_usual()
+    set_deadline(town, server_time(), march(4, "09:00"))
+    expect set_deadline(town, march(5, "09:00"), march(5, "08:00")) fails e
+      and e.message == "Choose a time that hasn't passed."
+    town.cora.send(town.closing())
+    expect town.cora.send(Server.stages.reopen_count(town.seen(), march(5, "08:00"))) fails e
+      and e.message == "Choose a time that hasn't passed."
+  })
+}
+
+test "a deadline that's too soon is refused beside its field" with test_tabs {
+  play(() => {
+    town = new_city()
+    town.lend_as_usual()
+    is_open = each(false, true)
+    if is_open { town.open_count() }
+    tab = town.cora.open_tab(town.address())
+    if is_open { tab.click("Move the deadline") }
+    tab.type("Counts are due by", "2027-03-02T12:00")
+    tab.click(if is_open { "Move it" } else { "Open the count" })
+    expect tab.has_text(css("label + .field-error"), "at least 48 hours away")
   })
 }

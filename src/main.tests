@@ -2,15 +2,25 @@
 import server/scenarios
 import ./account { joined }  // so that stet eval has it
 
-// Starts the server and runs a scene. Put any settings that the server needs here, as in "LIMIT=5".
-pub fn play(scene: fn()) {
-  settings: [Str] = [
+// Put any settings that the server needs here, as in "LIMIT=5".
+fn test_settings() -> List<Text> {
+  [
     "ADMIN_EMAIL=admin@example.com",
     "ADMIN_PASSWORD=a-password",
     "SMTP={scenarios.mail_relay_address("smtp")}",
     "MAIL_FROM=app@example.com",
     "SITE_URL=https://app.example",
   ]
+}
 
-  scenarios.run(main, settings: settings, scene)
+// Starts the server and runs a scene.
+pub fn play(scene: fn()) { scenarios.run(main, settings: test_settings(), scene) }
+
+// The store's time never goes back, so a scene that needs 09:00 sharp has to start before then.
+pub fn play_an_hour_early(scene: fn()) {
+  scenarios.run(main, autostart: false, settings: test_settings(), () => {
+    scenarios.move_clock(-1h)
+    scenarios.start([])
+    scene()
+  })
 }

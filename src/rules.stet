@@ -112,6 +112,19 @@ table may_step(from: Stage?, to: Stage?, now: Moment) -> Bool {
   _                  | _                               | _ => false
 }
 
+pub fn deadlines_give_notice(before: State, after: State, tx: Tx) -> Bool {
+  after.campaigns.all_changes(before.campaigns, (_, old_campaign, new_campaign) => {
+    some(:counting(deadline)) = new_campaign?.stage else return true
+    needs_notice = match old_campaign?.stage {
+      none | some(:lending) => true
+      some(:counting(earlier)) => deadline < earlier
+      some(:closed) => false
+    }
+
+    not needs_notice or deadline - tx.now >= 48h
+  })
+}
+
 pub fn closing_settles(before: State, after: State) -> Bool {
   after.campaigns.all_changes(before.campaigns, (id, old_campaign, new_campaign) => {
     is_closed = new_campaign?.stage is some(:closed)

@@ -164,11 +164,21 @@ fn step(from: Stage, to: Stage) -> Text {
 
 test "a campaign moves one stage at a time" {
   rule = "a campaign moves one stage at a time"
-  expect step(:lending, :counting(now + 1h)) == "" and step(:counting(now), :lending) == ""
+  expect step(:lending, :counting(now + 48h)) == "" and step(:counting(now), :lending) == ""
   expect step(:lending, :counting(now)) == rule
   expect step(:lending, :closed) == rule and step(:closed, :lending) == rule
   expect refusal(State {}, "cora", db => db.campaigns.put("read", campaign_at(:closed))) == rule
   expect refusal(city(:closed), "cora", db => db.campaigns.remove("read")) == rule
+}
+
+test "a deadline is 48 hours away when the count is opened, or when it's brought forward" {
+  rule = "a deadline is 48 hours away when the count is opened, or when it's brought forward"
+  for from in [Stage.lending, :counting(now + 100h)] {
+    expect step(from, :counting(now + 48h)) == "" and step(from, :counting(now + 48h - 1ms)) == rule
+  }
+
+  expect step(:counting(now + 1h), :counting(now + 2h)) == ""
+  expect step(:counting(now + 2h), :counting(now + 1h)) == rule
 }
 
 // The library has lent ten copies, and has counted `held`.

@@ -23,6 +23,12 @@ export mutation open_count(
     fail calls.invalid("Nobody has lent any copies, so there's nothing to count.")
   }
 
+  is_extension = campaign.stage is :counting(earlier) and deadline >= earlier
+  if not is_extension and deadline - tx.now < 48h {
+    message = "Choose a time that's at least 48 hours away, so that every lender can count."
+    fail calls.invalid(message, field: "deadline")
+  }
+
   check_deadline(deadline, tx.now)
   move(edit db, edit tx, seen.value.id, campaign, :counting(deadline))
 }

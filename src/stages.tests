@@ -12,7 +12,9 @@ test "the coordinator opens the count, and follows it as it comes in" with test_
     cora = town.cora.open_tab(town.address())
     cora.type("Counts are due by", "2027-02-27T17:00")
     cora.click("Open the count")
-    expect cora.is_visible("Choose a time that hasn't passed.")
+    expect cora.is_visible(
+      "Choose a time that's at least 48 hours away, so that every lender can count."
+    )
     cora.type("Counts are due by", "2027-03-08T17:00")
     cora.click("Open the count")
     expect cora.texts(css("[aria-current=step] .step-name")) == ["Count"]

@@ -373,6 +373,12 @@ pub State is saved_state.Stored {
     )
     proved require kept_stages
 
+    kept_notice = tx.keeps_rule(
+      "a deadline is 48 hours away when the count is opened, or when it's brought forward",
+      rules.deadlines_give_notice(before, after, tx),
+    )
+    proved require kept_notice
+
     kept_settled = tx.keeps_rule(
       "a campaign is settled just when it's closed, and a settlement is never edited",
       rules.closing_settles(before, after),

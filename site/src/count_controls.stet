@@ -13,7 +13,9 @@ pub view OpenCountCard(campaign: Shown) {
   <form class="card task" on.submit={await Server.stages.open_count(@decision.seen, form)}>
     <hgroup>
       <h2>"When the read is over"</h2>
-      <p>"Opening the count fixes the loans, and asks each partner how many copies it holds."</p>
+      <p>
+        "Opening the count fixes the loans, and asks each partner how many copies it holds. They need at least 48 hours."
+      </p>
     </hgroup>
     <Field label="Counts are due by" name="deadline" type="datetime-local" required/>
     <footer><button>"Open the count"</button></footer>
