@@ -59,6 +59,7 @@ The brief is silent on these. Each has the answer that the app gives today. The 
 - A receiver may confirm a handover in parts, whether or not it has been marked as sent. A giver can take that mark back until the handover is complete.
 - A giver who has exactly what a receiver lacks is paired with them first. Otherwise the largest surplus goes to the largest lack.
 - The people of each partner that's taking part are mailed when the count opens, closes or reopens. If the deadline moves, only those that haven't counted are. Mail that's held up is dropped once the campaign has moved on, except that a reopening is still mailed unless the count has closed again. Requests to join aren't mailed, and wait on the first screen.
+- The mails about an opened count, a moved deadline and a reopened count give the date and time of the deadline as it stands when they're sent, in UTC, and say so. If lending has been reopened meanwhile, the last of them says that there will be a new one.
 - One person can add 2,000 lines to the campaigns' histories in a day, by UTC. After that, whatever would add another is refused until the next day.
 - No two partners have the same name, whatever its capitals or spacing. A name is saved on one line, with single spaces.
 - Inviting someone to a partner replaces an invitation that they haven't accepted. They keep its role, and don't count as having spoken for its partner.

@@ -1,10 +1,12 @@
 // How much time the lenders are given to count.
-import test_tabs { css }
+import test_tabs { css, open_blank_tab }
 import time
-import server/scenarios { move_clock, wait }
-import ./city { City, new_city, server_time }
+import server/scenarios { checkpoint, move_clock, wait }
+import ./account { sign_in_by_form }
+import ./city { City, counted_city, new_city, server_time }
 import ./history
 import ./main { play, play_an_hour_early }
+import ./notices { mail_to }
 import ./stages
 
 with scenarios
@@ -48,8 +50,10 @@ test "the count is opened with 48 hours to go, and not a minute less" {
       return expect_too_soon(town, march(1, "09:00"), march(3, "08:59"))
     }
 
+    opened = checkpoint()
     set_deadline(town, march(1, "09:00"), march(3, "09:00"))
     expect town.seen().value.stage == :counting(march(3, "09:00"))
+    expect mail_to("ann", opened).contains("Counts are due by Wednesday 3 March 2027 at 09:00 UTC.")
   })
 }
 
@@ -93,5 +97,31 @@ test "a deadline that's too soon is refused beside its field" with test_tabs {
     tab.type("Counts are due by", "2027-03-02T12:00")
     tab.click(if is_open { "Move it" } else { "Open the count" })
     expect tab.has_text(css("label + .field-error"), "at least 48 hours away")
+  })
+}
+
+test "the mail about a moved deadline gives the new one, by UTC" with test_tabs {
+  play(() => {
+    town = new_city()
+    town.lend_as_usual()
+    town.open_count()
+    (tab, moved) = (open_blank_tab(), checkpoint())
+    tab.set_time_zone("America/New_York")
+    tab.visit(town.address())
+    sign_in_by_form(tab, "admin", "a-password")
+    tab.click("Move the deadline")
+    tab.type("Counts are due by", "2027-03-08T21:30")
+    tab.click("Move it")
+    expect mail_to("ann", moved).contains("Counts are due by Tuesday 9 March 2027 at 02:30 UTC.")
+  })
+}
+
+test "the mail about a reopened count gives its deadline" {
+  play(() => {
+    town = counted_city()
+    town.cora.send(town.closing())
+    reopened = checkpoint()
+    town.cora.send(Server.stages.reopen_count(town.seen(), march(1, "17:05")))
+    expect mail_to("bo", reopened).contains("Counts are due by Monday 1 March 2027 at 17:05 UTC.")
   })
 }

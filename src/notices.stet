@@ -1,12 +1,13 @@
 // Mail that tells a partner's people when a campaign needs something from them.
 import json { Json }
 import smtp
+import zone
 import server/backend { Tx }
 import server/jobs
 import server/mail
 import ../share/copies { Edition }
 import ./mail_settings { Mailer }
-import ./state { database, Campaign, State }
+import ./state { database, Campaign, Stage, State }
 
 pub type News = count_opened | deadline_moved | count_closed | count_reopened
 
@@ -76,11 +77,11 @@ fn write(db: State, notice: Notice) -> Letter? {
   match notice.news {
     :count_opened => Letter {
       subject: "Please count your copies",
-      text: "The count for {title} is open. Please report how many copies {name} is holding, whoever lent them. The deadline is on the campaign's page.",
+      text: "The count for {title} is open. Please report how many copies {name} is holding, whoever lent them.\n\n{deadline_line(campaign.stage)}",
     }
     :deadline_moved => Letter {
       subject: "The count has a new deadline",
-      text: "We're still waiting for {name} to count its copies of {title}. The new deadline is on the campaign's page.",
+      text: "We're still waiting for {name} to count its copies of {title}.\n\n{deadline_line(campaign.stage)}",
     }
     :count_closed => Letter {
       subject: "The count is closed",
@@ -88,9 +89,16 @@ fn write(db: State, notice: Notice) -> Letter? {
     }
     :count_reopened => Letter {
       subject: "Please don't hand over any copies yet",
-      text: "The count for {title} has been reopened, so its handovers are withdrawn. Please check the count for {name}.",
+      text: "The count for {title} has been reopened, so its handovers are withdrawn. Please check the count for {name}.\n\n{deadline_line(campaign.stage)}",
     }
   }
+}
+
+// The server doesn't know the reader's time zone. A held-up mail about a reopening can be sent
+// after lending has been reopened too.
+fn deadline_line(stage: Stage) -> Text {
+  :counting(deadline) = stage else return "There will be a new deadline once lending has ended."
+  "Counts are due by {zone.format("%A %-d %B %Y at %H:%M", deadline)} UTC."
 }
 
 fn handover_lines(db: State, campaign_id: Str, partner_id: Str) -> Text {

@@ -6,7 +6,7 @@ import ./stages
 with scenarios
 
 // The newest mail to them, or "" if there's none.
-fn mail_to(name: Str, since: Checkpoint) -> Text {
+pub fn mail_to(name: Str, since: Checkpoint) -> Text {
   wait(20s)
   sent = since.outgoing_calls("MAIL {name}@example.com")
   if sent.is_empty() { "" } else { copy last_as_reply(sent).body }
@@ -80,6 +80,7 @@ test "partners hear that handovers are withdrawn, though lending reopens before 
     set_peer("smtp", :ok)
     wait(15m)
     expect mail_to("bo", reopened).contains("its handovers are withdrawn")
+    expect mail_to("bo", reopened).contains("There will be a new deadline once lending has ended.")
   })
 }
 
