@@ -1,15 +1,7 @@
 # Notes
 
 ## Open questions
-The brief is silent on these. Each has the answer that the app gives today. The first can leave a partner with the wrong copies, so it needs the owner's answer before a release.
-
-- **May a coordinator alone let someone into a partner that has people?** Yes, and its people aren't asked or told. So a coordinator can invite a second address of their own, under any name, and report or confirm from it. An admin can make such an address a coordinator too. The alternative is that only a partner's own people let anyone in, once it has some.
-- **Should the count wait for a partner that lent nothing?** It doesn't, and such a partner isn't mailed or prompted to count. Any copies that it holds and doesn't report are shared as lost. The alternative is to ask every partner.
-- **Who bears a copy that can't be split?** Each exact share is rounded down, and the copies that are left go to the largest remainders. In a tie the bigger lender bears it, and then the partner that was added first.
-- **Who confirms for the campaign, when it gets extras?** A coordinator who hasn't spoken for the partner that hands them over at any time since the campaign was started. Leaving the partner doesn't help, and it doesn't matter whether they marked the extras as sent. If every coordinator has spoken for it, an admin has to appoint another.
-- **What if someone moves from a giver to the partner that it hands copies to?** They speak for the receiver, but a colleague has to confirm what that giver brings, as with the extras. If they're the receiver's only person, another has to be let in first. The alternative is to trust whoever let them in, but then they could confirm what they had sent, for good.
-- **Can a coordinator also speak for a partner?** Yes, as a city librarian might. They then see the other partners' counts, and a preview of the settlement, while they can still change their own.
-- **Can a closed count be corrected?** Yes, by reopening it, as long as rule 14 allows.
+None. The owner has decided each one that was asked, and the answers are among the rules below.
 
 ## Rules that must always hold
 
@@ -48,8 +40,19 @@ The brief is silent on these. Each has the answer that the app gives today. The 
 17. A campaign's history is never rewritten, and nobody writes in it under another's name. It goes only when the campaign is deleted, which has to be lending and have no figures.
 
 ## Other rules
+
+### Decided by the owner, where the brief is silent
+- **Ties.** Each exact share is rounded down, and the copies that are left go to the largest remainders. In a tie the bigger lender bears the copy, and then the partner that was added first.
+- **Extras** are confirmed by a coordinator who hasn't spoken for the partner that hands them over at any time since the campaign was started. Leaving the partner doesn't help, and it doesn't matter whether they marked the extras as sent. If every coordinator has spoken for it, an admin has to appoint another.
+- **Someone who moves from a giver to its receiver** speaks for the receiver, but a colleague has to confirm what that giver brings. If they're the receiver's only person, another has to be let in first. Anyone who left a partner under the first release counts as an outsider, and that needs no mending.
+- **A coordinator may also speak for a partner.** They then see the other partners' counts, and a preview of the settlement, while they can still change their own.
+- **A closed count is corrected by reopening it,** as long as rule 14 allows.
+- **One person can add 2,000 lines** to the campaigns' histories in a day, by UTC. After that, whatever would add another is refused until the next day.
+- **Every partner is asked to count,** even one that lent nothing, which hands over all that it holds. Its people are prompted on their first screen until it has reported, but nobody waits for it. Before closing, the coordinator is told which of these partners haven't answered, apart from the silent lenders.
+- **A coordinator may let anyone into any partner, but not silently.** When a coordinator invites or admits someone, the people who were already there are mailed. When a coordinator removes someone, that person and those who remain are mailed. The mail names the partner, the person and the coordinator, and gives nobody's address. The coordinator who did it isn't mailed.
+
+### Details
 - A loan or a count is a partner's total, from 0 to 100,000 copies of each edition. Saving it again replaces it.
-- A partner that lent nothing may report a count too, and hands over all that it holds. Nobody waits for it.
 - The count can only be opened once something has been lent. Late counts are taken until it's closed, and it can be closed as soon as every lender has counted.
 - Moving a deadline later, or reopening a closed count, needs only a time in the future. A deadline that's refused changes nothing, and the reason is shown beside the field.
 - A lender that's set aside is listed under each edition that it lent, with its loan and "Not reported", and no loss or amount due. Its loan is shown as "set aside" on the shelf and in a last column of the spreadsheet, so that the totals add up. The preview, the warning before closing and its closing mail say that it's set aside.
@@ -58,9 +61,10 @@ The brief is silent on these. Each has the answer that the app gives today. The 
 - Reopening lending keeps the counts that have come in.
 - A receiver may confirm a handover in parts, whether or not it has been marked as sent. A giver can take that mark back until the handover is complete.
 - A giver who has exactly what a receiver lacks is paired with them first. Otherwise the largest surplus goes to the largest lack.
-- The people of each partner that's taking part are mailed when the count opens, closes or reopens. If the deadline moves, only those that haven't counted are. Mail that's held up is dropped once the campaign has moved on, except that a reopening is still mailed unless the count has closed again. Requests to join aren't mailed, and wait on the first screen.
+- Every partner's people are mailed when the count opens. If the deadline moves, only those that haven't counted are. When the count closes or reopens, only those that lent or counted are. Mail that's held up is dropped once the campaign has moved on, except that a reopening is still mailed unless the count has closed again. Requests to join aren't mailed, and wait on the first screen.
 - The mails about an opened count, a moved deadline and a reopened count give the date and time of the deadline as it stands when they're sent, in UTC, and say so. If lending has been reopened meanwhile, the last of them says that there will be a new one.
-- One person can add 2,000 lines to the campaigns' histories in a day, by UTC. After that, whatever would add another is refused until the next day.
 - No two partners have the same name, whatever its capitals or spacing. A name is saved on one line, with single spaces.
 - Inviting someone to a partner replaces an invitation that they haven't accepted. They keep its role, and don't count as having spoken for its partner.
 - Anyone may leave their partner, and only a coordinator removes someone else. What they recorded stays.
+- Deleting an invitation to a partner counts as removing that person, and so does inviting them to another partner instead. Nobody is mailed when someone leaves by themselves, even a coordinator, or is let in by a colleague who isn't a coordinator.
+- Mail about a partner's people goes to everyone who has a seat there at that moment, even if they haven't accepted their invitation or their account is disabled. Otherwise a coordinator could keep a change quiet by disabling them first. It's never dropped as old news.
