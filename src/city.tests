@@ -114,6 +114,13 @@ pub fn City.handover(self, number: Int) -> Seen<Handover> {
   Seen.of(@cora.send(Server.handovers.list(@campaign_id)).items[number].handover)
 }
 
+pub fn City.trips(self) -> List<Text> {
+  @cora.send(Server.handovers.list(@campaign_id)).items.map(listed => {
+    trip = listed.handover
+    "{trip.giver.name} brings {handovers.receiver_name(trip)} {trip.edition.describe(trip.copies)}"
+  })
+}
+
 // Each row of the table that's in `within`, with bars between its cells.
 pub fn table_rows(tab: BrowserTab, within: Str = "main") -> List<Text> {
   cells = tab.texts(css("{within} tbody td"))

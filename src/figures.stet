@@ -13,7 +13,8 @@ import ./state { Count, Loan, State }
 pub data Figures { partner: Label, lent: Copies, held: Copies?, has_lent: Bool, has_counted: Bool }
 
 // `own` is for the user's partner, even if that has reported nothing and so isn't in `partners`.
-pub data Tally { partners: List<Figures>, own: Figures?, is_overdue: Bool }
+// For a coordinator, `unanswered` names the partners that lent nothing and have yet to count.
+pub data Tally { partners: List<Figures>, own: Figures?, unanswered: List<Text>, is_overdue: Bool }
 
 export query tally(user: User, db: State, now: Now, campaign_id: Text) -> Tally {
   viewer = access.viewer(db, user)
@@ -21,8 +22,18 @@ export query tally(user: User, db: State, now: Now, campaign_id: Text) -> Tally 
   Tally {
     partners: all_figures(db, viewer, campaign_id),
     own: viewer.partner_id.map(id => figures_of(db, viewer, campaign_id, id)),
+    unanswered: if viewer.is_coordinator { unanswered(db, campaign_id) } else { [] },
     is_overdue: campaign.stage is :counting(deadline) and now > deadline,
   }
+}
+
+fn unanswered(db: State, campaign_id: Str) -> List<Text> {
+  access.partner_names(db)
+    .filter(
+      ((id, _)) => not db.loans.has((campaign_id, id)) and not db.counts.has((campaign_id, id))
+    )
+    .map(((_, name)) => name)
+    .sorted()
 }
 
 pub fn all_figures(db: State, viewer: Viewer, campaign_id: Str) -> List<Figures> {

@@ -45,8 +45,8 @@ fn while_lending(db: State, viewer: Viewer, campaign_id: Str) -> ToDo? {
 }
 
 fn while_counting(db: State, viewer: Viewer, campaign_id: Str) -> ToDo? {
+  if viewer.partner_id is some(id) and not db.counts.has((campaign_id, id)) { return :report_count }
   silent = db.loans.all().under(campaign_id).keys().filter(key => not db.counts.has(key))
-  if silent.any(key => viewer.speaks_for(key.1)) { return :report_count }
   if viewer.is_coordinator and silent.is_empty() { :close_count } else { none }
 }
 

@@ -6,7 +6,7 @@ import ./main { play }
 with scenarios, test_tabs
 
 // The campaign's stage, and then what it's waiting for from this person.
-fn prompts(person: TestClient) -> List<Text> {
+pub fn prompts(person: TestClient) -> List<Text> {
   tab = person.open_tab("/")
   texts = tab.texts(css(".campaign .badge, .campaign .next"))
   tab.close()
@@ -21,7 +21,8 @@ test "a partner is prompted for its loan and then its count" {
     expect prompts(town.shop.person) == ["Lending"] and prompts(town.cora) == ["Lending"]
     town.open_count()
     expect prompts(town.shop.person) == ["Counting", "Report your count"]
-    expect prompts(town.school.person) == ["Counting"] and prompts(town.cora) == ["Counting"]
+    expect prompts(town.school.person) == ["Counting", "Report your count"]
+    expect prompts(town.cora) == ["Counting"]
   })
 }
 

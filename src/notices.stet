@@ -27,8 +27,14 @@ Notices is jobs.Queue {
 
 // Call this in the change that moves the campaign.
 pub fn announce(db: State, edit tx: Tx, campaign_id: Str, revision: Int, news: News) {
-  for partner_id in db.taking_part(campaign_id) {
-    if news is :deadline_moved and db.counts.has((campaign_id, partner_id)) { continue }
+  // Copies wander all over town, so even a partner that lent none is asked to count.
+  partner_ids = match news {
+    :count_opened => db.partners.all().keys()
+    :deadline_moved => db.partners.all().keys().filter(id => not db.counts.has((campaign_id, id)))
+    :count_closed | :count_reopened => db.taking_part(campaign_id)
+  }
+
+  for partner_id in partner_ids {
     for person_id in db.seats.all_with_key(it => it.partner, partner_id).keys() {
       Notices {}.add(edit tx, campaign_id, Notice { campaign_id, revision, person_id, news })
     }
@@ -78,6 +84,10 @@ fn write(db: State, notice: Notice) -> Letter? {
     :count_opened => Letter {
       subject: "Please count your copies",
       text: "The count for {title} is open. Please report how many copies {name} is holding, whoever lent them.\n\n{deadline_line(campaign.stage)}",
+    }
+    :deadline_moved if not db.loans.has((notice.campaign_id, partner_id)) => Letter {
+      subject: "The count has a new deadline",
+      text: "Copies of {title} may have turned up at {name}, though it lent none. Please report how many it's holding.\n\n{deadline_line(campaign.stage)}",
     }
     :deadline_moved => Letter {
       subject: "The count has a new deadline",

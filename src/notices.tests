@@ -12,7 +12,7 @@ pub fn mail_to(name: Str, since: Checkpoint) -> Text {
   if sent.is_empty() { "" } else { copy last_as_reply(sent).body }
 }
 
-test "lenders are asked to count, and reminded if the deadline moves before they have" {
+test "partners are asked to count, and reminded if the deadline moves before they have" {
   play(() => {
     town = new_city()
     town.lend(town.library, 50, 0)
@@ -21,7 +21,7 @@ test "lenders are asked to count, and reminded if the deadline moves before they
     town.open_count()
     expect mail_to("cy", opened).contains("how many copies Bay Books is holding")
     expect mail_to("ann", opened).contains("https://app.example{town.address()}")
-    expect mail_to("bo", opened) == ""
+    expect mail_to("bo", opened).contains("how many copies Hill School is holding")
 
     town.report(town.shop, 20, 0)
     moved = checkpoint()

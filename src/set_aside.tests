@@ -2,7 +2,6 @@
 import test_tabs { BrowserTab, css }
 import server/scenarios
 import ./city { City, new_city, pass_deadline, server_time, table_rows }
-import ./handovers
 import ./main { play }
 import ./stages
 
@@ -21,18 +20,11 @@ fn short_city() -> City {
   town
 }
 
-fn trips(town: City) -> List<Text> {
-  town.cora.send(Server.handovers.list(town.campaign_id)).items.map(listed => {
-    trip = listed.handover
-    "{trip.giver.name} brings {handovers.receiver_name(trip)} {trip.edition.describe(trip.copies)}"
-  })
-}
-
 test "nobody has to bring copies to a lender that never reported" {
   play(() => {
     town = short_city()
     town.cora.send(town.closing())
-    expect trips(town) == []
+    expect town.trips() == []
   })
 }
 
@@ -93,7 +85,7 @@ test "it's back in if the count is reopened for an hour, and it reports" with te
       "Central Library | 200 | 15.43 | 16 | 184 | 185 | Gives 1",
       "Hill School | 120 | 9.26 | 9 | 111 | 110 | Receives 1",
     ]
-    expect trips(town) == ["Central Library brings Hill School 1 regular copy"]
+    expect town.trips() == ["Central Library brings Hill School 1 regular copy"]
     expect not tab.screen().contains("aside")
   })
 }
@@ -109,7 +101,7 @@ test "extras go to the campaign, and may be the silent lender's" with test_tabs 
     town.report(town.shop, 43, 2)
     pass_deadline()
     town.cora.send(town.closing())
-    expect trips(town) == [
+    expect town.trips() == [
       "Bay Books brings Central Library 15 regular copies",
       "Bay Books brings the campaign 2 large print copies",
       "Central Library brings the campaign 1 large print copy",
@@ -149,6 +141,6 @@ test "a count that nobody answered closes with no handovers" {
     town.open_count()
     pass_deadline()
     town.cora.send(town.closing())
-    expect trips(town) == []
+    expect town.trips() == []
   })
 }

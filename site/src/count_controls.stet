@@ -55,10 +55,12 @@ pub view CountProgressCard(campaign: Shown, tally: Tally) {
         "You can close the count once every lender has reported, or after the deadline."
       </p>
     }
+    if not tally.unanswered.is_empty() { <p class="muted">{unanswered_note(tally.unanswered)}</p> }
     <footer>
       <CloseButton
         closing={Closing { campaign, figures: tally.partners }}
         silent={@silent}
+        unanswered={tally.unanswered}
         is_overdue={tally.is_overdue}
       />
       <button class="link" on.click={@is_moving = true}>"Move the deadline"</button>
@@ -75,7 +77,12 @@ pub view CountProgressCard(campaign: Shown, tally: Tally) {
   }
 }
 
-view CloseButton(closing: Closing, silent: List<Text>, is_overdue: Bool) {
+fn unanswered_note(names: [Text]) -> Text {
+  verb = if names.size == 1 { "hasn't" } else { "haven't" }
+  "{locale.list(names)} lent nothing and {verb} answered. You needn't wait, but any copies there won't be counted."
+}
+
+view CloseButton(closing: Closing, silent: List<Text>, unanswered: List<Text>, is_overdue: Bool) {
   live decision = calls.deciding_on(closing)
 
   fn close() {
@@ -83,6 +90,8 @@ view CloseButton(closing: Closing, silent: List<Text>, is_overdue: Bool) {
     if not silent.is_empty() {
       detail += " {locale.list(silent)} will be set aside, and will neither give nor receive any copies."
     }
+
+    if not unanswered.is_empty() { detail += " {unanswered_note(unanswered)}" }
 
     if await dialog.confirm("Close the count?", detail: detail, accept: "Close and settle") {
       await Server.stages.close_count(@decision.seen)

@@ -1,0 +1,93 @@
+// Partners that lent nothing are asked to count too. The figures here were worked out by hand.
+import test_tabs { css }
+import server/scenarios { checkpoint }
+import ./city { City, deadline, new_city, new_lender, pass_deadline }
+import ./home { prompts }
+import ./main { play }
+import ./notices { mail_to }
+import ./stages
+import ./statements
+
+with scenarios, test_tabs
+
+// The shop lends nothing, and the other two are 20 short.
+fn city_without_shop() -> City {
+  town = new_city()
+  town.lend(town.library, 60, 0)
+  town.lend(town.school, 40, 0)
+  town.open_count()
+  town.report(town.library, 50, 0)
+  town.report(town.school, 30, 0)
+  town
+}
+
+fn losses(town: City) -> List<Int> {
+  shown = town.cora.send(Server.statements.statement(town.campaign_id)) else panic("it's closed")
+  shown.editions[0].lines.filter(line => line.lent > 0).filter_map(line => line.loss)
+}
+
+test "it's mailed and prompted, and the coordinator is told of it but needn't wait" {
+  play(() => {
+    (since, town) = (checkpoint(), city_without_shop())
+    expect mail_to("cy", since).contains("how many copies Bay Books is holding")
+    expect prompts(town.shop.person) == ["Counting", "Report your count"]
+    expect prompts(town.cora) == ["Counting", "Close the count"]
+
+    tab = town.cora.open_tab(town.address())
+    expect tab.has_text(css(".task"), "Bay Books lent nothing and hasn't answered.")
+    tab.click("Close the count")
+    expect tab.has_text(css("dialog"), "Bay Books lent nothing and hasn't answered.")
+    expect not tab.has_text(css("dialog"), "set aside")
+    tab.click("Close and settle")
+    expect losses(town) == [12, 8]
+    expect town.trips() == ["Central Library brings Hill School 2 regular copies"]
+    expect prompts(town.shop.person) == ["Handing over"]
+  })
+}
+
+test "once it has counted, its prompt goes and its copies aren't shared as lost" {
+  play(() => {
+    town = city_without_shop()
+    town.report(town.shop, 12, 0)
+    expect prompts(town.shop.person) == ["Counting"]
+    expect not town.cora.open_tab(town.address()).screen().contains("lent nothing")
+    town.cora.send(town.closing())
+    expect losses(town) == [5, 3]
+    expect town.trips() == [
+      "Bay Books brings Hill School 7 regular copies",
+      "Bay Books brings Central Library 5 regular copies",
+    ]
+  })
+}
+
+test "it's mailed about a new deadline unless it has reported, even a count of none" {
+  play(() => {
+    town = city_without_shop()
+    town.report(new_lender(town.cora, "Dock Cafe", "di"), 0, 0)
+    moved = checkpoint()
+    town.cora.send(Server.stages.open_count(town.seen(), deadline + 24h))
+    expect mail_to("cy", moved).lines()[..3] == [
+      "Copies of Kindred may have turned up at Bay Books, though it lent none. Please report how many it's holding.",
+      "",
+      "Counts are due by Friday 5 March 2027 at 09:00 UTC.",
+    ]
+    expect mail_to("di", moved) == ""
+  })
+}
+
+test "the warning before closing keeps them apart from the silent lenders" {
+  play(() => {
+    town = new_city()
+    _ = new_lender(town.cora, "Dock Cafe", "di")
+    town.lend(town.library, 60, 0)
+    town.lend(town.school, 40, 0)
+    town.open_count()
+    town.report(town.library, 50, 0)
+    pass_deadline()
+    tab = town.cora.open_tab(town.address())
+    expect tab.is_visible("Waiting for Hill School.")
+    tab.click("Close the count")
+    expect tab.has_text(css("dialog"), "handovers. Hill School will be set aside")
+    expect tab.has_text(css("dialog"), "copies. Bay Books and Dock Cafe lent nothing and haven't")
+  })
+}
