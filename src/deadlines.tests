@@ -28,13 +28,14 @@ fn march(day: Int, clock: Str) -> Moment {
   time.parse("2027-03-{day.zero_pad(2)}T{clock}:00Z") else panic("that's a time")
 }
 
+// A request takes a millisecond or so to arrive, so this is sent just before `now`. stages.tests
+// has the exact limit.
 fn set_deadline(town: City, now: Moment, deadline: Moment) {
   setting = Server.stages.open_count(town.seen(), deadline)
-  move_clock(now - server_time())
+  move_clock(now - 100ms - server_time())
   town.cora.send(setting)
 }
 
-// This can take a millisecond, which the store won't give back. So a scene ends with it.
 fn expect_too_soon(town: City, now: Moment, deadline: Moment) {
   deeds = Server.history.page(town.campaign_id, "")
   before = (town.seen().value, town.cora.send(deeds))
@@ -46,10 +47,7 @@ test "the count is opened with 48 hours to go, and not a minute less" {
   play_an_hour_early(() => {
     town = new_city()
     town.lend_as_usual()
-    if each(true, false) {
-      return expect_too_soon(town, march(1, "09:00"), march(3, "08:59"))
-    }
-
+    expect_too_soon(town, march(1, "09:00"), march(3, "08:59"))
     opened = checkpoint()
     set_deadline(town, march(1, "09:00"), march(3, "09:00"))
     expect town.seen().value.stage == :counting(march(3, "09:00"))
@@ -62,10 +60,7 @@ test "bringing a deadline forward takes 48 hours, as does opening again, but put
     town = new_city()
     town.lend_as_usual()
     set_deadline(town, server_time(), march(8, "09:00"))
-    if each(true, false) {
-      return expect_too_soon(town, march(2, "09:00"), march(3, "09:00"))
-    }
-
+    expect_too_soon(town, march(2, "09:00"), march(3, "09:00"))
     set_deadline(town, march(2, "09:00"), march(4, "09:00"))
     set_deadline(town, march(4, "08:00"), march(4, "10:00"))
     town.cora.send(Server.stages.reopen_lending(town.seen()))

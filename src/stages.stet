@@ -23,12 +23,7 @@ export mutation open_count(
     fail calls.invalid("Nobody has lent any copies, so there's nothing to count.")
   }
 
-  is_extension = campaign.stage is :counting(earlier) and deadline >= earlier
-  if not is_extension and deadline - tx.now < 48h {
-    message = "Choose a time that's at least 48 hours away, so that every lender can count."
-    fail calls.invalid(message, field: "deadline")
-  }
-
+  check_notice(campaign.stage, deadline, tx.now)
   check_deadline(deadline, tx.now)
   move(edit db, edit tx, seen.value.id, campaign, :counting(deadline))
 }
@@ -113,5 +108,14 @@ table describe(from: Stage, to: Stage) -> (Str, News?) {
 fn check_deadline(deadline: Moment, now: Moment) {
   if deadline <= now {
     fail calls.invalid("Choose a time that hasn't passed.", field: "deadline")
+  }
+}
+
+// Putting a deadline off takes no time from anyone, so that needs no notice.
+fn check_notice(stage: Stage, deadline: Moment, now: Moment) {
+  if stage is :counting(earlier) and deadline >= earlier { return }
+  if deadline - now < 48h {
+    message = "Choose a time that's at least 48 hours away, so that every lender can count."
+    fail calls.invalid(message, field: "deadline")
   }
 }

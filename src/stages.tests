@@ -109,3 +109,10 @@ test "a count is still taken after the deadline, which the coordinator can move"
       and tab.count(css("dialog")) == 0
   })
 }
+
+test "exactly 48 hours is enough notice, and a deadline that stays as it is needs none" {
+  stage: Stage = each(:lending, :counting(deadline + 1h))
+  expect check_notice(stage, deadline, deadline - 48h) succeeds
+  expect check_notice(stage, deadline, deadline - 48h + 1ms) fails _
+  expect check_notice(:counting(deadline), deadline, deadline - 1h) succeeds
+}
