@@ -50,9 +50,15 @@ pub fn send_all() {
 fn send(mailer: Mailer, site_url: Href, notice: Notice) {
   member = database.members().get(notice.person_id) else return
   if member.disabled { return }
-  address = smtp.Address.parse_international(member.name) else return
   letter = write(database.state(), notice) else return
-  link: Href = "{site_url}/campaigns/{notice.campaign_id}"
+  deliver(mailer, member.name, letter, "{site_url}/campaigns/{notice.campaign_id}")
+}
+
+pub data Letter { subject: Text, text: Text }
+
+// Call this in a queue's handler, which is tried again if it fails.
+pub fn deliver(mailer: Mailer, email: Str, letter: Letter, link: Href) {
+  address = smtp.Address.parse_international(email) else return
   message = smtp.Mail {
     sender: smtp.Mailbox { name: "Books Lent to the City", address: mailer.sender },
     to: [smtp.Mailbox { name: "", address }],
@@ -62,8 +68,6 @@ fn send(mailer: Mailer, site_url: Href, notice: Notice) {
 
   with mail.Transport = mailer.relay { jobs.require_sent(mail.try_send("", message)) }
 }
-
-data Letter { subject: Text, text: Text }
 
 // No other mail says that handovers are withdrawn, so that stays news until there are new ones.
 fn Notice.is_still_news(self, campaign: Campaign) -> Bool {
@@ -138,6 +142,6 @@ fn handover_lines(db: State, campaign_id: Str, partner_id: Str) -> Text {
   if lines.is_empty() { "You have nothing to hand over or receive." } else { lines.join("\n") }
 }
 
-fn partner_name(db: State, id: Str) -> Text {
+pub fn partner_name(db: State, id: Str) -> Text {
   db.partners.get(id)?.details.name else panic("a partner stays while it has people or figures")
 }

@@ -13,6 +13,7 @@ import ./account { Name }
 import ./account_mail
 import ./roles
 import ./roles { Role }
+import ./seat_notices
 import ./state { database, Seat, State }
 
 // If the role went to whoever joined first, a stranger could take over a new server. If no admin
@@ -96,12 +97,17 @@ Invitation is backend.Change {
             and earlier.invited
             and not earlier.disabled {
           role = roles.with_rank(earlier.role)
+          if db.partner_of(earlier.id) != partner_id {
+            seat_notices.announce(db, edit tx, earlier.id, :removed)
+          }
+
           remove_invitee(staff, edit db, edit tx, earlier.id)
         }
 
         id = @send(staff, edit db, edit tx, role)
         if id == tx.user_id { panic("someone who is signed in can't be invited") }
         db.seats.insert(id, Seat { partner_id })
+        seat_notices.announce(db, edit tx, id, :invited)
       }
     }
   }
@@ -117,6 +123,7 @@ fn Invitation.send(self, staff: Staff, edit db: State, edit tx: Tx, role: Role) 
 
 // Removes someone who hasn't accepted, which ends their link and frees their address.
 export mutation withdraw(staff: Staff, edit db: State, edit tx: Tx, id: Text) {
+  seat_notices.announce(db, edit tx, id, :removed)
   remove_invitee(staff, edit db, edit tx, id)
 }
 

@@ -12,6 +12,7 @@ import ./notices
 import ./partners
 import ./people
 import ./reset
+import ./seat_notices
 import ./seats
 import ./stages
 import ./statements
@@ -42,6 +43,7 @@ pub fn add(edit router: backend.Router) {
   router.background(() => account_mail.send_codes(database))
   router.background(() => account_mail.send_links(database))
   router.background(() => notices.send_all())
+  router.background(() => seat_notices.send_all())
 }
 
 // Says who sent each request.

@@ -4,6 +4,7 @@ import server/backend { Tx, User }
 import ./access
 import ./account
 import ./partners { PartnerDetails }
+import ./seat_notices
 import ./state { Request, Seat, State, Wish }
 
 // ## Asking
@@ -75,8 +76,8 @@ export query applicants(user: User, db: State) -> List<Applicant> {
 }
 
 export mutation admit(user: User, edit db: State, edit tx: Tx, seen: Seen<Applicant>) {
-  id = seen.value.id
-  request = access.request_to_decide(db, access.viewer(db, user), id)
+  (id, viewer) = (seen.value.id, access.viewer(db, user))
+  request = access.request_to_decide(db, viewer, id)
   seen.check_unchanged(Applicant(db, id, request))
   if db.seats.has(id) { fail calls.invalid("They already speak for a partner.") }
   partner_id = match request.wish {
@@ -86,6 +87,7 @@ export mutation admit(user: User, edit db: State, edit tx: Tx, seen: Seen<Applic
 
   db.seats.insert(id, Seat { partner_id })
   db.requests.remove(id)
+  if viewer.is_coordinator { seat_notices.announce(db, edit tx, id, :admitted) }
 }
 
 export mutation decline(user: User, edit db: State, seen: Seen<Applicant>) {
@@ -98,10 +100,12 @@ export mutation decline(user: User, edit db: State, seen: Seen<Applicant>) {
 // ## Leaving
 
 // Naming the partner keeps an old screen from removing someone who has since moved to another.
-export mutation remove(user: User, edit db: State, partner_id: Text, person_id: Text) {
+export mutation remove(user: User, edit db: State, edit tx: Tx, partner_id: Text, person_id: Text) {
   if not access.viewer(db, user).may_unseat(person_id) {
     fail calls.forbidden("Only a coordinator can remove someone else.")
   }
 
-  if db.partner_of(person_id) == partner_id { db.unseat(person_id) }
+  if db.partner_of(person_id) != partner_id { return }
+  if person_id != user.id { seat_notices.announce(db, edit tx, person_id, :removed) }
+  db.unseat(person_id)
 }
