@@ -42,7 +42,7 @@ test "the preview and the settlement list it, and share the loss among the rest"
       "There's no count from Hill School. A lender with no count is set aside",
     )
     expect tab.texts(css(".verdict")) == [
-      "The partners that counted lent 230 and hold 213. 17 copies are missing, so each lender goes without about 7.4% of what it lent.",
+      "The partners that counted lent 230 and hold 213, so 17 copies are missing. Each of those partners goes without about 7.4% of what it lent.",
       "No copies were lent.",
     ]
     expect tab.texts(css(".regular figcaption span"))[..4]
@@ -108,7 +108,7 @@ test "extras go to the campaign, and may be the silent lender's" with test_tabs 
     ]
     tab = settlement_tab(town)
     expect tab.texts(css(".large_print .verdict")) == [
-      "The partners that counted lent 8 and hold 11. 3 extra copies go to the campaign, and may belong to Hill School.",
+      "The partners that counted lent 8 and hold 11, so 3 extra copies go to the campaign, and may belong to Hill School.",
     ]
     expect tab.texts(css(".large_print figcaption span"))
       == ["12 lent", "8 came back", "4 set aside", "3 extra"]
@@ -126,8 +126,8 @@ test "an edition's verdict speaks only of what's known, and of who lent it" with
       == ["No lender of this edition has counted.", "No lender of this edition has counted."]
     town.report(town.library, 5, 1)
     expect settlement_tab(town).texts(css(".verdict")) == [
-      "The partners that counted lent 5 and hold 5. None of those is missing.",
-      "The partners that counted lent 0 and hold 1. 1 extra copy goes to the campaign, and may belong to Hill School.",
+      "The partners that counted lent 5 and hold 5, so they bear no loss.",
+      "The partners that counted lent 0 and hold 1, so 1 extra copy goes to the campaign, and may belong to Hill School.",
     ]
     town.report(town.library, 7, 0)
     expect settlement_tab(town).has_text(css(".regular .verdict"), "Bay Books or Hill School.")

@@ -79,7 +79,7 @@ pub view CountProgressCard(campaign: Shown, tally: Tally) {
 
 fn unanswered_note(names: [Text]) -> Text {
   verb = if names.size == 1 { "hasn't" } else { "haven't" }
-  "{locale.list(names)} lent nothing and {verb} answered. You needn't wait, but any copies there won't be counted."
+  "{locale.list(names)} lent nothing and {verb} answered. That doesn't hold up closing, but any copies there won't be counted."
 }
 
 view CloseButton(closing: Closing, silent: List<Text>, unanswered: List<Text>, is_overdue: Bool) {

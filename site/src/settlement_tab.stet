@@ -30,6 +30,7 @@ pub view SettlementTab(title: Str, statement: Statement, is_preview: Bool) {
     <summary>"How the losses are shared"</summary>
     <p>
       "A partner's exact share is the missing copies, times what it lent, divided by all that was lent. Each share is rounded down to whole copies, and those that are left over go to the largest remainders. In a tie the bigger lender bears the copy, and then the partner that was added first."
+      if not statement.set_aside.is_empty() { " Loans that are set aside have no part in this." }
     </p>
   </details>
 }
@@ -59,24 +60,34 @@ view EditionSection(statement: EditionStatement) {
 
 fn verdict(lent: Int, held: Int) -> Text {
   if held > lent {
-    extras = (held - lent).with_noun("extra copy goes", "extra copies go")
-    "Nothing is missing, and {extras} to the campaign."
+    "Nothing is missing, and {extras(lent, held)} to the campaign."
   } else if lent == 0 {
     "No copies were lent."
   } else if held == lent {
     "Every copy came back."
   } else {
-    part = locale.percent(F64(lent - held) / F64(lent), max_decimals: 1)
-    "{(lent - held).with_noun("copy is", "copies are")} missing, so each lender goes without about {part} of what it lent."
+    "{missing(lent, held)} missing, so each lender {goes_without(lent, held)}."
   }
 }
 
 // This speaks only of the partners that counted, since nobody knows what `silent` are holding.
 fn verdict_without(silent: [Text], lent: Int, held: Int) -> Text {
-  if lent == 0 and held == 0 { return "No lender of this edition has counted." }
-  sums = "The partners that counted lent {lent.with_commas()} and hold {held.with_commas()}."
-  if held == lent { return "{sums} None of those is missing." }
-  if held < lent { return "{sums} {verdict(lent, held)}" }
-  extras = (held - lent).with_noun("extra copy goes", "extra copies go")
-  "{sums} {extras} to the campaign, and may belong to {silent.join(" or ")}."
+  sums = "The partners that counted lent {lent.with_commas()} and hold {held.with_commas()}"
+  if held > lent {
+    "{sums}, so {extras(lent, held)} to the campaign, and may belong to {silent.join(" or ")}."
+  } else if lent == 0 {
+    "No lender of this edition has counted."
+  } else if held == lent {
+    "{sums}, so they bear no loss."
+  } else {
+    "{sums}, so {missing(lent, held)} missing. Each of those partners {goes_without(lent, held)}."
+  }
+}
+
+fn extras(lent: Int, held: Int) -> Text { (held - lent).with_noun("extra copy goes", "extra copies go") }
+fn missing(lent: Int, held: Int) -> Text { (lent - held).with_noun("copy is", "copies are") }
+
+fn goes_without(lent: Int, held: Int) -> Text {
+  part = locale.percent(F64(lent - held) / F64(lent), max_decimals: 1)
+  "goes without about {part} of what it lent"
 }
