@@ -84,7 +84,10 @@ fn verdict_without(silent: [Text], lent: Int, held: Int) -> Text {
   }
 }
 
-fn extras(lent: Int, held: Int) -> Text { (held - lent).with_noun("extra copy goes", "extra copies go") }
+fn extras(lent: Int, held: Int) -> Text {
+  (held - lent).with_noun("extra copy goes", "extra copies go")
+}
+
 fn missing(lent: Int, held: Int) -> Text { (lent - held).with_noun("copy is", "copies are") }
 
 fn goes_without(lent: Int, held: Int) -> Text {
