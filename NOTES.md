@@ -1,7 +1,7 @@
 # Notes
 
 ## Open questions
-None. The owner has decided each one that was asked, and the answers are among the rules below.
+- **Should a new mark cancel "the rest never arrived"?** The ticket lets a round go ahead once the receiver has said that, so it does, even if the giver has marked the handover as sent since. Copies that are on their way then count as still with their giver. The preview shows the coordinator which of the handovers that it withdraws are marked as sent.
 
 ## Rules that must always hold
 
@@ -10,34 +10,42 @@ None. The owner has decided each one that was asked, and the answers are among t
 |-|-|-|
 | A visitor | The sign-in form | Creates an account |
 | A newcomer | The partners' names | Asks to join a partner, or to add a new one |
-| A partner's people | Every campaign, partner, loan and history, their own count, every closed settlement, and the address of anyone who asks to join them | Record their partner's loan and count, send and confirm its handovers, edit its details, and let colleagues in |
-| A coordinator | All of that, every count, and everyone's email address | Starts campaigns, opens and closes the count, adds partners, invites people, lets them in or removes them, and confirms the campaign's extras |
+| A partner's people | Every campaign, partner, loan and history, their own count and waiting correction, every round of a closed count, and the address of anyone who asks to join them | Record their partner's loan, count and corrections, send and confirm its handovers, edit its details, and let colleagues in |
+| A coordinator | All of that, every count and waiting correction, and everyone's email address | Starts campaigns, opens and closes the count, settles again, adds partners, invites people, lets them in or removes them, and confirms, corrects and hands back the campaign's extras |
 | An admin | What a coordinator sees | What a coordinator does, and gives out roles |
 
 ### Settling
 1. Regular and large print are settled separately, in whole copies.
-2. The partners that counted settle among themselves. A lender that didn't count is set aside in both editions: its loan is left out of the sums, and no handover is to or from it. The missing copies are shared in proportion to what each of the others lent. Nobody's loss is a whole copy or more from their exact share.
+2. The partners that counted settle among themselves. A lender that didn't count is set aside in both editions, until a round takes in its late count: its loan is left out of the sums, and no handover is to or from it. The missing copies are shared in proportion to what each of the others lent. Nobody's loss is a whole copy or more from their exact share.
 3. Nobody who counted gets back more than they lent. Any extras go to the campaign, and it gets nothing while a lender that counted is short.
-4. The handovers leave every partner that counted with exactly what it's due. Nobody is asked for copies that they don't hold, or to both give and receive one edition.
-5. A settlement is worked out from the partners' own figures, and is never edited.
+4. The handovers leave every partner that counted with exactly what it's due. Nobody, not even the campaign, is asked for copies that they don't hold, or to both give and receive one edition.
+5. A settlement is worked out from the partners' own figures, and is never edited. A further round takes its place, and rules 1 to 4 hold of every round.
 
 ### Reporting
-6. Partners report only their own loans and counts. Not even a coordinator can do it for them.
-7. Loans change only while lending is open, and counts only while the count is open.
-8. Until the count is closed, a partner's count is hidden from the other partners.
+6. Partners report only their own loans, counts and corrections. Not even a coordinator can do it for them. Only a coordinator corrects the campaign's own copies.
+7. Loans change only while lending is open, counts only while the count is open, and corrections only while it's closed. A late count is a kind of correction.
+8. Until the count is closed, a partner's count is hidden from the other partners. So are a correction's numbers, until a round takes it in.
 9. Only a coordinator starts or changes a campaign, and it moves one stage at a time: lending, counting, closed.
 10. The count isn't closed before its deadline while a lender has yet to report. A deadline is at least 48 hours away when the count is opened, also after lending was reopened, and when it's brought forward. So no lender is set aside unless it has had 48 hours to report, except in a count that an earlier release opened, whose deadline stays.
 
 ### Handing over
-11. A handover is complete only when its receiver has confirmed every copy. Nobody else can confirm it, and a confirmation is never taken back. It's never confirmed by someone who has spoken for its giver during that campaign.
+11. A handover is complete only when its receiver has confirmed every copy. Nobody else can confirm it, and a confirmation is never taken back. It's never confirmed by someone who has spoken for its giver during that campaign. What the campaign hands back is confirmed by the receiver's people, even if they're coordinators.
 12. Nobody confirms more copies than a handover has.
-13. Only its giver can say that a handover has been sent.
-14. The count isn't reopened while a handover is marked as sent, or once any copy has been confirmed. If nothing has been confirmed, and the givers take all their marks back, it can be reopened again.
+13. Only its giver can say that a handover has been sent, and a coordinator does that for the campaign. Only someone who may confirm it can say that the rest never arrived.
+14. The count isn't reopened while a handover is marked as sent, once any copy has been confirmed, or after a further round. If there's been neither, and the givers take all their marks back, it can be reopened again. Reopening discards the waiting corrections.
 
 ### People
 15. A person speaks for one partner at most, and only once a coordinator or one of its people has let them in. Nobody lets themselves in, except a coordinator at a partner that has no people, has reported nothing, and that nobody else has left since the first campaign was started. A coordinator who has left a partner that has reported can't let themselves in anywhere.
 16. Only a coordinator adds or removes a partner, and only they or its own people edit it. It can only be removed if it has no people and has never taken part.
 17. A campaign's history is never rewritten, and nobody writes in it under another's name. It goes only when the campaign is deleted, which has to be lending and have no figures.
+
+### Settling again
+18. A partner holds its count, plus its settled corrections, plus confirmed copies in, less confirmed copies out. So does the campaign, starting from none. A correction that would leave less than none is refused. If later confirmations have that effect, the round cuts it to leave none.
+19. Only a coordinator starts a further round, from a preview that's up to date, and only while a correction is waiting. None starts while an unfinished handover is marked as sent, unless its receiver has said that the rest never arrived. A count that took a silent lender to hold nothing isn't settled again.
+20. A round takes in every waiting correction, and works the losses out afresh from the original loans and all that's now held, the campaign's copies included. It withdraws the unconfirmed rest of every handover, which counts as still with its giver.
+21. A round neither makes nor loses a copy: all that's held adds up to the counts plus the settled corrections, each taken once.
+22. No round changes an earlier round's figures, or any confirmation. A withdrawn handover can't be marked or confirmed, and is never called complete.
+23. The campaign is settled just when the latest round's handovers are complete, even if a correction is waiting.
 
 ## Other rules
 
@@ -46,7 +54,7 @@ None. The owner has decided each one that was asked, and the answers are among t
 - **Extras** are confirmed by a coordinator who hasn't spoken for the partner that hands them over at any time since the campaign was started. Leaving the partner doesn't help, and it doesn't matter whether they marked the extras as sent. If every coordinator has spoken for it, an admin has to appoint another.
 - **Someone who moves from a giver to its receiver** speaks for the receiver, but a colleague has to confirm what that giver brings. If they're the receiver's only person, another has to be let in first. Anyone who left a partner under the first release counts as an outsider, and that needs no mending.
 - **A coordinator may also speak for a partner.** They then see the other partners' counts, and a preview of the settlement, while they can still change their own.
-- **A closed count is corrected by reopening it,** as long as rule 14 allows.
+- **A closed count is corrected by settling again,** or by reopening it as long as rule 14 allows.
 - **One person can add 2,000 lines** to the campaigns' histories in a day, by UTC. After that, whatever would add another is refused until the next day.
 - **Every partner is asked to count,** even one that lent nothing, which hands over all that it holds. Its people are prompted on their first screen until it has reported, but nobody waits for it. Before closing, the coordinator is told which of these partners haven't answered, apart from the silent lenders.
 - **A coordinator may let anyone into any partner, but not silently.** When a coordinator invites or admits someone, the people who were already there are mailed. When a coordinator removes someone, that person and those who remain are mailed. The mail names the partner, the person and the coordinator, and gives nobody's address. The coordinator who did it isn't mailed.
@@ -57,10 +65,10 @@ None. The owner has decided each one that was asked, and the answers are among t
 - Moving a deadline later, or reopening a closed count, needs only a time in the future. A deadline that's refused changes nothing, and the reason is shown beside the field.
 - A lender that's set aside is listed under each edition that it lent, with its loan and "Not reported", and no loss or amount due. Its loan is shown as "set aside" on the shelf and in a last column of the spreadsheet, so that the totals add up. The preview, the warning before closing and its closing mail say that it's set aside.
 - The settlement says that an edition's extras may belong to the silent lenders who lent that edition.
-- A count that an earlier release closed keeps its settlement, in which a silent lender was taken to hold nothing, and shows as it did. If it's reopened, it's settled by today's rules.
+- A count that an earlier release closed keeps its settlement, in which a silent lender was taken to hold nothing, and shows as it did. It takes no corrections. If it's reopened, it's settled by today's rules.
 - Reopening lending keeps the counts that have come in.
 - A receiver may confirm a handover in parts, whether or not it has been marked as sent. A giver can take that mark back until the handover is complete.
-- A giver who has exactly what a receiver lacks is paired with them first. Otherwise the largest surplus goes to the largest lack.
+- A giver who has exactly what a receiver lacks is paired with them first. Otherwise the largest surplus goes to the largest lack. In a tie the partner that was added first is paired first, and the campaign last.
 - Every partner's people are mailed when the count opens. If the deadline moves, only those that haven't counted are. When the count closes or reopens, only those that lent or counted are. Mail that's held up is dropped once the campaign has moved on, except that a reopening is still mailed unless the count has closed again. Requests to join aren't mailed, and wait on the first screen.
 - The mails about an opened count, a moved deadline and a reopened count give the date and time of the deadline as it stands when they're sent, in UTC, and say so. If lending has been reopened meanwhile, the last of them says that there will be a new one.
 - No two partners have the same name, whatever its capitals or spacing. A name is saved on one line, with single spaces.
@@ -68,3 +76,13 @@ None. The owner has decided each one that was asked, and the answers are among t
 - Anyone may leave their partner, and only a coordinator removes someone else. What they recorded stays.
 - Deleting an invitation to a partner counts as removing that person, and so does inviting them to another partner instead. Nobody is mailed when someone leaves by themselves, even a coordinator, or is let in by a colleague who isn't a coordinator.
 - Mail about a partner's people goes to everyone who has a seat there at that moment, even if they haven't accepted their invitation or their account is disabled. Otherwise a coordinator could keep a change quiet by disabling them first. It's never dropped as old news.
+
+### Details of settling again
+- A correction is up to 100,000 copies of each edition, found or short since the last round. Saving it again replaces it, and saving 0 of both withdraws it. A late count of 0 is a count, and waits like any other. Either is refused from a page that was drawn before the latest round or a reopening.
+- Any partner can report a correction, even one that neither lent nor counted. It has then reported and taken part, for rules 15 and 16, unless the correction is withdrawn or discarded.
+- A set-aside lender is told so when it opens the campaign, and asked for its late count.
+- The history says who reported or withdrew a correction, and for whom, but not how many copies or whether they were found or short.
+- Coordinators are prompted on their first screen while a correction is waiting. A preview is out of date once a correction changes or a copy is confirmed.
+- "The rest never arrived" can be said of any unfinished handover, even one that isn't marked as sent. It stands until the handover is complete or withdrawn. The giver's people are mailed once, or every coordinator if the giver is the campaign, and the giver is prompted on its first screen.
+- After a round, a partner's people are mailed if its loss has changed, if it's no longer set aside, or if its new handovers differ from what it had left to bring or receive. That mail is never dropped. If it's held up, it gives the loss and the handovers as they stand when it's sent, as the closing mail does.
+- From the second round on, the table and the spreadsheet give each partner's count, the sum of its settled corrections, and what it held when the round began. The campaign has a row if it has held or corrected any copies. The page also lists the corrections that each round took in, and says if one was cut.
