@@ -51,6 +51,7 @@ tr:has(.own) { --row-background: var(--selected) }
 .handovers { grid-template-columns: repeat(auto-fill, minmax(min(20rem, 100%), 1fr)); margin: 0; padding: 0; list-style: none }
 .handover { --gap: 0.5rem; margin: 0 }
 .handover h3 { font-size: 1.15rem }
+.card :is(h2, h3) { text-wrap: wrap } /* The look would balance the lines, and so break the first one early. */
 .directions { white-space: pre-line; overflow-wrap: anywhere }
 .progress { display: grid; gap: 0.5rem }
 .progress > *, .handover .stack > * { margin: 0 }
