@@ -7,7 +7,7 @@ import ../share/copies { Copies }
 import ./fairness
 import ./roles { Role }
 import ./settlement { Entry, Settlement }
-import ./settling { Handover }
+import ./settling { Handover, Party }
 import ./state { Campaign, PartnerDetails, Request, State }
 
 // A coordinator, or someone who speaks for a partner. Only this module can make one, so an export
@@ -37,6 +37,14 @@ pub fn viewer(db: State, user: User) -> Viewer {
 }
 
 pub fn Viewer.speaks_for(self, partner_id: Str) -> Bool { @partner_id == partner_id }
+
+// Coordinators look after the campaign's own copies.
+pub fn Viewer.acts_for(self, party: Party) -> Bool {
+  match party {
+    :partner(id) => @speaks_for(id)
+    :campaign => @is_coordinator
+  }
+}
 
 // ## Partners
 
@@ -166,20 +174,17 @@ pub fn preview(db: State, viewer: Viewer, campaign_id: Str) -> Settlement? {
 
 // ## Handovers
 
-// Coordinators receive the campaign's extras. Nobody confirms who has spoken for the giver during
-// the campaign, since going by their seat today would let them send copies, move, and confirm them.
+// Nobody confirms who has spoken for the giver during the campaign, since going by their seat today
+// would let them send copies, move, and confirm them. Being a coordinator doesn't count as that.
 pub fn Viewer.may_confirm(self, db: State, campaign_id: Str, handover: Handover) -> Bool {
-  if db.has_spoken_for(campaign_id, handover.giver_id, @id) { return false }
-  match handover.receiver {
-    :partner(id) => @speaks_for(id)
-    :campaign => @is_coordinator
-  }
+  if handover.giver_id is some(id) and db.has_spoken_for(campaign_id, id, @id) { return false }
+  @acts_for(handover.receiver)
 }
 
 pub fn handover_to_send(db: State, viewer: Viewer, campaign_id: Str, number: Int) -> Handover {
   handover = find_handover(db, campaign_id, number)
-  if not viewer.speaks_for(handover.giver_id) {
-    fail calls.forbidden("Only the partner that gives these copies can say that they've been sent.")
+  if not viewer.acts_for(handover.giver()) {
+    fail calls.forbidden("Only whoever gives these copies can say that they've been sent.")
   }
 
   handover

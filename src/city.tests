@@ -117,7 +117,7 @@ pub fn City.handover(self, number: Int) -> Seen<Handover> {
 pub fn City.trips(self) -> List<Text> {
   @cora.send(Server.handovers.list(@campaign_id)).items.map(listed => {
     trip = listed.handover
-    "{trip.giver.name} brings {handovers.receiver_name(trip)} {trip.edition.describe(trip.copies)}"
+    "{handovers.giver_name(trip)} brings {handovers.receiver_name(trip)} {trip.edition.describe(trip.copies)}"
   })
 }
 

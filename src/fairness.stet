@@ -26,16 +26,17 @@ spec fn lets_nobody_gain(db: State, campaign_id: Str, settled: Settlement) -> Bo
 
 spec fn net_gain(outcome: Outcome, partner_id: Str) -> Int {
   settling.handed_to(outcome.handovers, :partner(partner_id))
-    - settling.handed_by(outcome.handovers, partner_id)
+    - settling.handed_by(outcome.handovers, :partner(partner_id))
 }
 
-// Every partner that counted has one share, and nobody else has any.
+// Every partner that counted has one share, and nobody else has any. The campaign starts with none.
 spec fn is_fair_edition(db: State, campaign_id: Str, outcome: Outcome) -> Bool {
   has_everyone = every id: Text {
     outcome.has_share(id) == (count_of(db, campaign_id, id) is not none)
   }
 
   has_everyone
+    and outcome.campaign_held == 0
     and outcome.has_distinct_partners()
     and outcome.has_fair_losses()
     and outcome.has_fair_handovers()
@@ -46,7 +47,8 @@ spec fn is_fair_edition(db: State, campaign_id: Str, outcome: Outcome) -> Bool {
 // more than it lent, and any from it might be for copies that it doesn't have.
 spec fn leaves_out_the_silent(db: State, campaign_id: Str, outcome: Outcome) -> Bool {
   every handover in outcome.handovers {
-    count_of(db, campaign_id, handover.giver_id) is not none
+    handover.giver_id is some(giver_id)
+      and count_of(db, campaign_id, giver_id) is not none
       and if handover.receiver is :partner(id) { count_of(db, campaign_id, id) is not none }
   }
 }

@@ -10,13 +10,13 @@ import ./progress
 import ./settling
 import ./state { Dispatch, Receipt, State }
 
-// A handover as someone saw it, which the page passes back with a decision. `receiver` is none for
-// the extras that go to the campaign.
+// A handover as someone saw it, which the page passes back with a decision. `giver` or
+// `receiver` is none if that's the campaign.
 pub data Handover {
   campaign_id: Text,
   number: Int,
   edition: Edition,
-  giver: Label,
+  giver: Label?,
   receiver: Label?,
   copies: Int,
   received: Int,
@@ -83,7 +83,7 @@ fn listed(
     },
     is_sent: db.dispatches.has((campaign_id, number)),
     is_complete: is_complete(handover),
-    is_giver: viewer.speaks_for(planned.giver_id),
+    is_giver: viewer.acts_for(planned.giver()),
     is_receiver,
     needs_colleague: planned.receiver is :partner(id) and viewer.speaks_for(id) and not is_receiver,
   }
@@ -107,8 +107,8 @@ fn shown(
     number,
     edition: db.settlements.read(campaign_id, settled => settled.edition_of(number))
       else panic("it has a settlement"),
-    giver: Label(db, viewer, planned.giver_id),
-    receiver: if planned.receiver is :partner(id) { Label(db, viewer, id) } else { none },
+    giver: partners.label_of(db, viewer, planned.giver()),
+    receiver: partners.label_of(db, viewer, planned.receiver),
     copies: planned.copies,
     received: db.received(campaign_id, number),
   }
@@ -139,7 +139,7 @@ export mutation set_sent(
 
   (copies, status) =
     (handover.edition.describe(handover.copies), if is_sent { "sent" } else { "not sent" })
-  deed = "marked {copies} from {handover.giver.name} to {receiver_name(handover)} as {status}"
+  deed = "marked {copies} from {giver_name(handover)} to {receiver_name(handover)} as {status}"
   history.record(edit db, edit tx, campaign_id, deed)
 }
 
@@ -172,7 +172,7 @@ export mutation confirm(
 
   db.receipts.put((campaign_id, number), Receipt { copies: handover.received + arrived })
   copies = handover.edition.describe(arrived)
-  deed = "confirmed that {receiver_name(handover)} received {copies} from {handover.giver.name}"
+  deed = "confirmed that {receiver_name(handover)} received {copies} from {giver_name(handover)}"
   history.record(edit db, edit tx, campaign_id, deed)
 }
 
@@ -184,4 +184,5 @@ fn check_unfinished(seen: Seen<Handover>, handover: Handover) {
   seen.check_unchanged(handover)
 }
 
+pub fn giver_name(handover: Handover) -> Text { handover.giver?.name else "the campaign" }
 pub fn receiver_name(handover: Handover) -> Text { handover.receiver?.name else "the campaign" }

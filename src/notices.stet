@@ -7,6 +7,7 @@ import server/jobs
 import server/mail
 import ../share/copies { Edition }
 import ./mail_settings { Mailer }
+import ./settling { Party }
 import ./state { database, Campaign, Stage, State }
 
 pub type News = count_opened | deadline_moved | count_closed | count_reopened
@@ -126,20 +127,18 @@ fn handover_lines(db: State, campaign_id: Str, partner_id: Str) -> Text {
     for handover in settled.in_edition(edition).handovers {
       copies = edition.describe(handover.copies)
       if handover.giver_id == partner_id {
-        receiver = if handover.receiver is :partner(id) {
-          partner_name(db, id)
-        } else {
-          "the campaign"
-        }
-
-        lines.push("Bring {copies} to {receiver}.")
+        lines.push("Bring {copies} to {party_name(db, handover.receiver)}.")
       } else if handover.receiver == :partner(partner_id) {
-        lines.push("Expect {copies} from {partner_name(db, handover.giver_id)}.")
+        lines.push("Expect {copies} from {party_name(db, handover.giver())}.")
       }
     }
   }
 
   if lines.is_empty() { "You have nothing to hand over or receive." } else { lines.join("\n") }
+}
+
+pub fn party_name(db: State, party: Party) -> Text {
+  if party is :partner(id) { partner_name(db, id) } else { "the campaign" }
 }
 
 pub fn partner_name(db: State, id: Str) -> Text {

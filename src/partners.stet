@@ -5,6 +5,7 @@ import server/backend { Staff, Tx, User }
 import ../share/partner_kind { PartnerKind }
 import ./access
 import ./account
+import ./settling { Party }
 import ./state { State }
 
 pub type PartnerDetails = state.PartnerDetails
@@ -17,6 +18,11 @@ pub data Label { id: Text, name: Text, kind: PartnerKind }
 pub fn Label.new(db: State, viewer: access.Viewer, id: Str) -> Label {
   details = access.partner(db, viewer, id)
   Label { id, name: details.name, kind: details.kind }
+}
+
+// Returns none for the campaign.
+pub fn label_of(db: State, viewer: access.Viewer, party: Party) -> Label? {
+  if party is :partner(id) { Label(db, viewer, id) } else { none }
 }
 
 pub data Colleague { key id: Text, name: Text, is_me: Bool, may_remove: Bool }

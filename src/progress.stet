@@ -40,7 +40,7 @@ pub spec fn is_true_item(
   shown.campaign_id == campaign_id
     and shown.number == number
     and (shown.edition is :regular) == (number < settled.regular.handovers.size)
-    and shown.giver.id == planned.giver_id
+    and shown.giver?.id == planned.giver_id
     and has_receiver
     and shown.copies == planned.copies
     and shown.received == confirmed(db, campaign_id, number)

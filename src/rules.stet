@@ -7,12 +7,20 @@ import ../share/copies { no_copies }
 import ./fairness
 import ./roles { Role }
 import ./settlement { Entry, Settlement }
+import ./settling { Handover, Party }
 import ./state { Stage, State, max_deeds_a_day }
 
 fn is_by_coordinator(tx: Tx) -> Bool { tx.role >= Role.coordinator.rank() }
 
 fn is_by_partner(db: State, tx: Tx, partner_id: Str) -> Bool {
   db.partner_of(tx.user_id) == partner_id
+}
+
+fn is_by_party(db: State, tx: Tx, party: Party) -> Bool {
+  match party {
+    :partner(id) => is_by_partner(db, tx, id)
+    :campaign => is_by_coordinator(tx)
+  }
 }
 
 pub fn own_names(before: State, after: State, tx: Tx) -> Bool {
@@ -175,20 +183,23 @@ fn has_every_count(db: State, campaign_id: Str) -> Bool {
 
 pub fn givers_send(before: State, after: State, tx: Tx) -> Bool {
   after.dispatches.all_changes(before.dispatches, (key, _, _) => {
-    before.handover(key.0, key.1) is some(handover) and is_by_partner(before, tx, handover.giver_id)
+    before.handover(key.0, key.1) is some(handover) and is_by_party(before, tx, handover.giver())
   })
 }
 
-// Nobody is on both sides of a handover, whoever its receiver is.
 pub fn receivers_confirm(before: State, after: State, tx: Tx) -> Bool {
   after.receipts.all_changes(before.receipts, (key, _, _) => {
-    handover = before.handover(key.0, key.1) else return false
-    if before.has_spoken_for(key.0, handover.giver_id, tx.user_id) { return false }
-    match handover.receiver {
-      :partner(id) => is_by_partner(before, tx, id)
-      :campaign => is_by_coordinator(tx)
-    }
+    before.handover(key.0, key.1) is some(handover) and is_by_receiver(before, tx, key.0, handover)
   })
+}
+
+// Nobody is on both sides of a handover that a partner gives, whoever its receiver is.
+fn is_by_receiver(db: State, tx: Tx, campaign_id: Str, handover: Handover) -> Bool {
+  if handover.giver_id is some(id) and db.has_spoken_for(campaign_id, id, tx.user_id) {
+    return false
+  }
+
+  is_by_party(db, tx, handover.receiver)
 }
 
 pub fn receipts_only_grow(before: State, after: State) -> Bool {

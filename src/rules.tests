@@ -293,6 +293,21 @@ test "only its receiver confirms a handover" {
   expect refusal(before, "bo", db => receive(edit db, 0, 10)) == rule
 }
 
+test "a coordinator sends what the campaign hands back, and the receiver's people confirm it" {
+  var before = city(:closed)
+  stakes = [settling.Stake { partner_id: "library", lent: 10, held: 7 }]
+  regular = settling.settle(stakes, campaign_held: 3)
+  before.settlements.put("read", Settlement { ..settled_with(ten), regular })
+  expect refusal(before, "cora", db => db.dispatches.put(("read", 0), Dispatch {})) == ""
+  expect refusal(before, each("ann", "di"), db => db.dispatches.put(("read", 0), Dispatch {}))
+    == "only its giver says that a handover has been sent"
+  expect refusal(before, "ann", db => receive(edit db, 0, 3)) == ""
+  expect refusal(before, "cora", db => receive(edit db, 0, 3))
+    == "only its receiver confirms a handover"
+  before.seats.put("cora", seat("library"))
+  expect refusal(before, "cora", db => receive(edit db, 0, 3)) == ""
+}
+
 test "a confirmation is never taken back, or for more than the handover" {
   rule = "a confirmation is never taken back, or for more than the handover"
   var before = city_handing_over()

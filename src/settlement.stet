@@ -28,6 +28,7 @@ pub fn Settlement.new(entries: [Entry]) -> Settlement {
   // Each edition's losses and handovers are fair for those figures.
   claim result.regular.has_fair_losses() and result.regular.has_fair_handovers()
   claim result.large_print.has_fair_losses() and result.large_print.has_fair_handovers()
+  claim result.regular.campaign_held == 0 and result.large_print.campaign_held == 0
 
   // Closing relies on this to know whom it's still waiting for.
   claim every id: Text {

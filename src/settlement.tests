@@ -1,8 +1,8 @@
-import ./settling { Receiver }
+import ./settling { Party }
 
 fn entry(partner_id: Str, lent: Copies, held: Copies?) -> Entry { Entry { partner_id, lent, held } }
 
-fn handing(giver_id: Str, receiver: Receiver, copies: Int) -> Handover {
+fn handing(giver_id: Str, receiver: Party, copies: Int) -> Handover {
   Handover { giver_id, receiver, copies }
 }
 

@@ -1,13 +1,15 @@
 // Each row is a partner's id, what it lent and what it holds.
-fn settled(rows: [(Text, CopyCount, CopyCount)]) -> Outcome {
-  settle(rows.map(((partner_id, lent, held)) => Stake { partner_id, lent, held }))
+fn settled(rows: [(Text, CopyCount, Held)], campaign_held: Held = 0) -> Outcome {
+  stakes = rows.map(((partner_id, lent, held)) => Stake { partner_id, lent, held })
+  settle(stakes, campaign_held: campaign_held)
 }
 
 fn trips(outcome: Outcome) -> List<Text> {
-  outcome.handovers.map(handover => match handover.receiver {
-    :partner(id) => "{handover.giver_id} gives {id} {handover.copies}"
-    :campaign => "{handover.giver_id} gives the campaign {handover.copies}"
-  })
+  outcome.handovers.map(it => "{name(it.giver())} gives {name(it.receiver)} {it.copies}")
+}
+
+fn name(party: Party) -> Text {
+  if party is :partner(id) { id } else { "the campaign" }
 }
 
 test "missing copies are shared, and the rest go back" {
@@ -20,6 +22,21 @@ test "extras go to the campaign, once every lender has its copies back" {
   outcome = settled([("library", 10, 6), ("shop", 5, 12)])
   expect outcome.shares.all(share => share.loss == 0)
   expect trips(outcome) == ["shop gives library 4", "shop gives the campaign 3"]
+}
+
+test "the campaign's copies count, and it hands back those that it has too many of" {
+  outcome = settled([("library", 8, 8), ("school", 4, 0)], campaign_held: 3)
+  expect outcome.shares.map(share => share.loss) == [1, 0]
+  expect trips(outcome) == ["the campaign gives school 3", "library gives school 1"]
+  expect trips(settled([("library", 8, 6)], campaign_held: 5)) == ["the campaign gives library 2"]
+  expect trips(settled([("library", 8, 8)], campaign_held: 5)).is_empty()
+}
+
+test "the campaign is last in a tie, as a giver or a receiver" {
+  expect trips(settled([("library", 8, 4), ("shop", 0, 2)], campaign_held: 2))
+    == ["shop gives library 2", "the campaign gives library 2"]
+  expect trips(settled([("library", 8, 6), ("shop", 0, 4)], campaign_held: 1))
+    == ["shop gives library 2", "shop gives the campaign 2"]
 }
 
 test "a partner that lent nothing hands over all that it holds" {

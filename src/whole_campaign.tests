@@ -68,7 +68,7 @@ test "every partner that counts ends with its fair share, and the campaign with 
 fn carry_out(town: City, lenders: [Lender], piles: [Pile], planned: [Handover]) -> List<Int> {
   var holding = piles.map(pile => Int(pile.held)) + [0]
   for handover in planned {
-    from = lenders.find_where(it => it.id == handover.giver.id) else panic("its giver counted")
+    from = lenders.find_where(it => it.id == handover.giver?.id) else panic("its giver counted")
     to = if handover.receiver is some(partner) {
       lenders.find_where(it => it.id == partner.id) else panic("its receiver counted")
     } else {

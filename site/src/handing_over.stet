@@ -2,8 +2,8 @@
 import fields
 import extra/data_table
 import ../../src/handovers { ListedHandover }
-import ./handover_card { HandoverCard, HandoverStatus, receiver_name }
-import ./partner_link { PartnerLink }
+import ./handover_card { HandoverCard, HandoverStatus, giver_name, receiver_name }
+import ./partner_link { PartyLink }
 
 pub view HandingOver(listed: List<ListedHandover>, is_settled: Bool, has_partner: Bool) {
   live own = listed.filter(it => it.is_giver or it.is_receiver or it.needs_colleague)
@@ -63,7 +63,7 @@ Row is fields.Fields
 view HandoversTable(listed: List<ListedHandover>) {
   live rows = listed.map(it => Row {
     position: it.handover.number,
-    giver: it.handover.giver.name,
+    giver: giver_name(it.handover),
     receiver: receiver_name(it.handover),
     edition: it.handover.edition.label,
     copies: it.handover.copies,
@@ -83,12 +83,8 @@ view HandoversTable(listed: List<ListedHandover>) {
     view cell(row, field) {
       item = listed.get(row.position) else return
       match field {
-        "giver" => <PartnerLink partner={item.handover.giver}/>
-        "receiver" => if item.handover.receiver is some(partner) {
-          <PartnerLink partner={partner}/>
-        } else {
-          "The campaign"
-        }
+        "giver" => <PartyLink partner={item.handover.giver}/>
+        "receiver" => <PartyLink partner={item.handover.receiver}/>
         "edition" => <span class="edition {item.handover.edition.name}">{row.edition}</span>
         "copies" => <b>{row.copies.with_commas()}</b>
         else => <HandoverStatus listed={item}/>

@@ -1,10 +1,12 @@
-// A handover in which the user is the giver or the receiver.
+// A handover in which the user is the giver or the receiver. A coordinator who speaks for a partner
+// is both, for what the campaign hands back to it.
 import calls
 import widgets/dialog
 import widgets/toasts
 import ../../src/handovers { Handover, ListedHandover }
 import ./layout { Field }
 
+pub fn giver_name(handover: Handover) -> Text { handover.giver?.name else "the campaign" }
 pub fn receiver_name(handover: Handover) -> Text { handover.receiver?.name else "the campaign" }
 
 pub view HandoverStatus(listed: ListedHandover) {
@@ -27,12 +29,14 @@ pub view HandoverCard(listed: ListedHandover) {
   live handover = listed.handover
   live decision = calls.deciding_on(@handover)
   live copies = @handover.edition.describe(@handover.copies)
-  live title = if listed.is_giver {
+  live title = if listed.is_giver and @handover.giver is none {
+    "Bring {@copies} to {receiver_name(@handover)}, from the campaign"
+  } else if listed.is_giver {
     "Bring {@copies} to {receiver_name(@handover)}"
   } else if @handover.receiver is none {
-    "Receive {@copies} from {@handover.giver.name}, for the campaign"
+    "Receive {@copies} from {giver_name(@handover)}, for the campaign"
   } else {
-    "Receive {@copies} from {@handover.giver.name}"
+    "Receive {@copies} from {giver_name(@handover)}"
   }
 
   var is_confirming = false
@@ -49,7 +53,7 @@ pub view HandoverCard(listed: ListedHandover) {
       }
       if listed.needs_colleague and not listed.is_complete {
         <small class="muted">
-          "You've spoken for {@handover.giver.name} during this campaign, so a colleague has to confirm these."
+          "You've spoken for {giver_name(@handover)} during this campaign, so a colleague has to confirm these."
         </small>
       }
     </div>
@@ -63,10 +67,11 @@ pub view HandoverCard(listed: ListedHandover) {
           >
             "Confirm receipt"
           </button>
-        } else {
+        }
+        if listed.is_giver {
           verb = if listed.is_sent { "Mark as not sent" } else { "Mark as sent" }
           <button
-            class={if listed.is_sent { "ghost" } else { "primary" }}
+            class={if listed.is_sent or listed.is_receiver { "ghost" } else { "primary" }}
             aria-label="{verb}: {@title}"
             on.click={await Server.handovers.set_sent(@decision.seen, not listed.is_sent)}
           >
@@ -95,7 +100,7 @@ view ReceiptDialog(handover: Handover, on.confirm: Int, on.close) {
   }
 
   <dialog.Dialog aria-label="Confirm receipt" on.close={on.close()}>
-    <h2>"{handover.edition.label} from {handover.giver.name}"</h2>
+    <h2>"{handover.edition.label} from {giver_name(handover)}"</h2>
     // allow(unchecked-edit): The number is only a suggestion, and it replaces nothing that's saved.
     <form on.submit={await confirm(form)}>
       <p>

@@ -2,6 +2,11 @@
 import icons { Icon }
 import ../../src/partners { Label }
 
+// `partner` is none for the campaign.
+pub view PartyLink(partner: Label?) {
+  if partner is some(named) { <PartnerLink partner={named}/> } else { "The campaign" }
+}
+
 pub view PartnerLink(partner: Label) {
   <a class="partner-link" href="/partners/{partner.id}">
     match partner.kind {
