@@ -4,6 +4,7 @@ import calls
 import server/backend { User }
 import server/private_rows
 import ../share/copies { Copies }
+import ../share/correction { Correction }
 import ./fairness
 import ./roles { Role }
 import ./settlement { Entry, Settlement }
@@ -44,6 +45,13 @@ pub fn Viewer.acts_for(self, party: Party) -> Bool {
     :partner(id) => @speaks_for(id)
     :campaign => @is_coordinator
   }
+}
+
+pub fn Viewer.parties(self) -> List<Party> {
+  var parties = List<Party>()
+  if @partner_id is some(id) { parties.push(:partner(id)) }
+  if @is_coordinator { parties.push(:campaign) }
+  parties
 }
 
 // ## Partners
@@ -170,6 +178,33 @@ pub fn preview(db: State, viewer: Viewer, campaign_id: Str) -> Settlement? {
     .filter(entry => entry.held is not none)
     .strictly_sorted((a, b) => a.partner_id < b.partner_id)
   Settlement(entries)
+}
+
+// ## Corrections
+
+pub fn campaign_to_correct(db: State, viewer: Viewer, id: Str, party: Party) -> Campaign {
+  if party is :partner(partner_id) { return campaign_to_report_in(db, viewer, id, partner_id) }
+  if not viewer.is_coordinator {
+    fail calls.forbidden("Only a coordinator can report the campaign's own copies.")
+  }
+
+  campaign(db, viewer, id)
+}
+
+// Returns none if no correction is waiting, or if the viewer may not see it.
+pub fn correction_of(db: State, viewer: Viewer, campaign_id: Str, party: Party) -> Correction? {
+  claim if result is not none {
+    viewer.is_coordinator or (party is :partner(id) and viewer.partner_id == id)
+  }
+
+  if not viewer.is_coordinator and not viewer.acts_for(party) { return none }
+  match party {
+    :partner(id) =>
+      (try db.corrections.get((campaign_id, id))).read(private_rows.read_as(id))?.correction
+    :campaign => (try db.campaign_corrections.get(campaign_id)).read(
+      private_rows.read_as(campaign_id)
+    )?.correction
+  }
 }
 
 // ## Handovers

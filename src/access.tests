@@ -1,10 +1,10 @@
 import calls { Seen }
 import server/access_test { Customer }
-import server/scenarios { TestClient, anonymous }
+import server/scenarios { TestClient, anonymous, wait }
 import server/two_worlds
 import ./account { joined, signed_in }
 import ./campaigns { book }
-import ./city { City, Lender, new_city, new_lender }
+import ./city { City, Lender, new_city, new_lender, server_time, usual_start }
 import ./main { play }
 import ./partners { PartnerDetails, add_partner }
 import ./people { invited }
@@ -32,6 +32,7 @@ test "each route keeps users apart" with scenarios {
     :shared("/_calls/seats/ask"),
     // Any partner may take part in any campaign, but only under its own id.
     :shared_input("/_calls/figures/*", "campaign_id"),
+    :shared_input("/_calls/corrections/*", "campaign_id"),
     // Leaving a partner is noted in every campaign, whoever started it. rules.stet says whose
     // departure a change may note.
     :shared_table("departures"),
@@ -71,6 +72,31 @@ test "until the count is closed, no other partner can tell what a count is" with
     )
 
     if is_lending_again { town.cora.send(Server.stages.reopen_lending(town.seen())) }
+    try_proposing(outsiders)
+  })
+}
+
+test "no other partner can tell what a waiting correction is" with scenarios {
+  set_time_limit(5m)
+  is_campaigns = each(false, true)
+  two_worlds.run(play, worlds => {
+    town = usual_start()
+    owner = if is_campaigns { town.cora } else { town.shop.person }
+    outsiders = [copy town.library.person, invited("mal").0, anonymous()]
+    _ = worlds.secretly_either(
+      owner: owner,
+      outsiders: outsiders,
+      () => owner.post_call(town.correcting(owner, 9, 0)),
+      () => owner.post_call(town.correcting(owner, if is_campaigns { 0 } else { -3 }, 2)),
+    )
+
+    // two_worlds can't make these up by itself.
+    for outsider in outsiders {
+      _ = outsider.post_call(Server.stages.reopen_lending(town.seen()))
+      _ = outsider.post_call(Server.stages.reopen_count(town.seen(), server_time() + 1h))
+      _ = outsider.post_call(town.late_count(town.library, 9, 0))
+    }
+
     try_proposing(outsiders)
   })
 }
@@ -133,16 +159,24 @@ fn set_up_users(name: Str) -> Customer {
   }
 }
 
-// Leaves a campaign at each stage. In the last, the lender has copies both to give and to receive.
+// Leaves a campaign at each stage. In the third, the lender has copies both to give and to receive,
+// and in the fourth it's set aside.
 fn add_campaigns(admin: TestClient, lender: Lender, neighbor: Lender) {
   mistake = admin.send(Server.campaigns.start(book("Dawn")))
   admin.send(Server.campaigns.delete(Seen.of(admin.send(Server.campaigns.one(mistake)))))
-  for stage in 0..3 {
+  for stage in 0..4 {
     campaign_id = admin.send(Server.campaigns.start(book("Kindred")))
     town = City { cora: admin, campaign_id, library: lender, school: neighbor, shop: neighbor }
     town.lend(lender, 10, 0)
     if stage == 0 { continue }
-    town.open_count()
+    admin.send(Server.stages.open_count(town.seen(), server_time() + 49h))
+    if stage == 3 {
+      wait(50h)
+      admin.send(town.closing())
+      _ = lender.person.send(town.late_count(lender, 7, 0))
+      continue
+    }
+
     town.report(lender, 0, 4)
     if stage == 1 { continue }
     town.report(neighbor, 10, 0)
@@ -151,5 +185,9 @@ fn add_campaigns(admin: TestClient, lender: Lender, neighbor: Lender) {
     for is_sent in [true, false] {
       lender.person.send(Server.handovers.set_sent(town.handover(1), is_sent))
     }
+
+    town.correct(lender.person, 2, 0)
+    lender.person.send(town.withdrawal(lender.person))
+    town.correct(lender.person, 1, 0)
   }
 }

@@ -4,10 +4,13 @@ import test_tabs { BrowserTab, css }
 import time
 import server/scenarios { TestClient, checkpoint, wait }
 import ../share/copies { Copies, CopyCount }
+import ../share/correction { Change, Correction, no_correction }
 import ./account { joined, signed_in }
 import ./campaigns { Shown, book }
+import ./corrections { Reporter, Waiting }
 import ./figures { Figures }
 import ./handovers { Handover }
+import ./history
 import ./partners { add_partner }
 import ./seats { seat }
 import ./stages { Closing }
@@ -119,6 +122,96 @@ pub fn City.trips(self) -> List<Text> {
     trip = listed.handover
     "{handovers.giver_name(trip)} brings {handovers.receiver_name(trip)} {trip.edition.describe(trip.copies)}"
   })
+}
+
+// As in `settled_city`, but with regular copies alone, and so with just the first two handovers.
+pub fn usual_start() -> City {
+  town = new_city()
+  town.close_with([(50, 20), (30, 45), (20, 24)])
+  town
+}
+
+// Takes the regular copies that the library, the school and the shop lend and count.
+pub fn City.close_with(self, figures: [(CopyCount, CopyCount)]) {
+  lenders = [copy @library, copy @school, copy @shop]
+  for i, figure in figures { @lend(lenders[i], figure.0, 0) }
+  @open_count()
+  for i, figure in figures { @report(lenders[i], figure.1, 0) }
+  @cora.send(@closing())
+}
+
+// The school is set aside. The shop has 15 regular copies to bring to the library, and 2 in large
+// print for the campaign, for which the library has 1 too.
+pub fn city_without_school() -> City {
+  town = new_city()
+  town.lend(town.library, 200, 8)
+  town.lend(town.school, 120, 4)
+  town.lend(town.shop, 30, 0)
+  town.open_count()
+  town.report(town.library, 170, 9)
+  town.report(town.shop, 43, 2)
+  pass_deadline()
+  town.cora.send(town.closing())
+  town
+}
+
+pub fn City.confirm(self, receiver: TestClient, number: Int, arrived: Int) {
+  receiver.send(Server.handovers.confirm(@handover(number), arrived))
+}
+
+// A negative number is for copies that are short.
+pub fn correction(regular: Int, large_print: Int) -> Correction {
+  Correction { regular: change(regular), large_print: change(large_print) }
+}
+
+fn change(copies: Int) -> Change {
+  Change { direction: if copies < 0 { :short } else { :found }, copies: copies.abs() }
+}
+
+// This is for their partner, or for the campaign if they have none.
+pub fn City.reporter(self, person: TestClient) -> Reporter {
+  person.send(Server.corrections.reporters(@campaign_id))[0]
+}
+
+pub fn City.correcting(
+  self,
+  person: TestClient,
+  regular: Int,
+  large_print: Int,
+) -> ExportCall<Correction> {
+  own = @reporter(person)
+  change = Edit.of(own.waiting else no_correction, correction(regular, large_print))
+  Server.corrections.report(own.since, own.party, change)
+}
+
+pub fn City.correct(self, person: TestClient, regular: Int, large_print: Int) {
+  _ = person.send(@correcting(person, regular, large_print))
+}
+
+pub fn City.late_count(
+  self,
+  lender: Lender,
+  regular: CopyCount,
+  large_print: CopyCount,
+) -> ExportCall<Copies?> {
+  own = @reporter(lender.person)
+  change = Edit.of(own.waiting?.as_count(), some(Copies { regular, large_print }))
+  Server.corrections.send_late_count(own.since, lender.id, change)
+}
+
+pub fn City.withdrawal(self, person: TestClient) -> ExportCall<()> {
+  own = @reporter(person)
+  waiting = own.waiting else panic("there's one to withdraw")
+  Server.corrections.withdraw(Seen.of(Waiting {
+    since: own.since,
+    party: own.party,
+    correction: waiting,
+  }))
+}
+
+// The newest come first.
+pub fn City.deeds(self) -> List<Text> {
+  @library.person.send(Server.history.page(@campaign_id, "")).deeds.map(deed => deed.text)
 }
 
 // Each row of the table that's in `within`, with bars between its cells.

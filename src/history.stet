@@ -1,4 +1,5 @@
-// Who did what in a campaign. Every partner can read it, so it never has a count's numbers.
+// Who did what in a campaign. Every partner can read it, so it never has the numbers in a count or
+// a correction.
 import calls
 import time
 import server/backend { Tx, User }

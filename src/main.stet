@@ -13,6 +13,7 @@ import server/http
 import server/private_rows
 import server/saved_state
 import ./access
+import ./corrections
 import ./figures
 import ./people
 import ./routes
@@ -21,15 +22,26 @@ import ./stages
 import ./statements
 import ./state { database }
 
-// Only access.held_by, and the rules, can look inside a saved count.
-claim never uses private_rows.read_as except [access.held_by, state.State.rules]
+// Only these two, and the rules, can look inside a saved count or a waiting correction.
+claim never uses private_rows.read_as except [
+  access.held_by,
+  access.correction_of,
+  state.State.rules,
+]
 
-// And only these ask it for one. secrecy.stet proves that the two queries give none away.
+// And only these ask them for one. secrecy.stet proves that the queries give none away.
 claim never uses access.held_by except [
   figures.tally,
   statements.statement,
   figures.record_count,
   stages.close_count,
+]
+
+claim never uses access.correction_of except [
+  corrections.reporters,
+  corrections.report,
+  corrections.send_late_count,
+  corrections.withdraw,
 ]
 
 fn main() {

@@ -4,6 +4,7 @@ import server/http
 import ./account
 import ./account_mail
 import ./campaigns
+import ./corrections
 import ./figures
 import ./handovers
 import ./history
@@ -29,6 +30,7 @@ pub fn config() -> http.Config {
 pub fn add(edit router: backend.Router) {
   account.add_routes(edit router)
   campaigns.add_routes(edit router)
+  corrections.add_routes(edit router)
   figures.add_routes(edit router)
   handovers.add_routes(edit router)
   history.add_routes(edit router)

@@ -181,6 +181,34 @@ fn has_every_count(db: State, campaign_id: Str) -> Bool {
   db.loans.all().under(campaign_id).keys().all(key => db.counts.has(key))
 }
 
+pub fn own_corrections(before: State, after: State, tx: Tx) -> Bool {
+  after.corrections.all_changes(before.corrections, (key, _, correction) => {
+    (campaign_id, partner_id) = key
+    if correction is none and ends_settlement(before, after, campaign_id) { return true }
+    (correction is none or correction?.owner == partner_id)
+      and may_correct(before, tx, campaign_id, :partner(partner_id))
+  })
+    and after.campaign_corrections.all_changes(before.campaign_corrections, (id, _, correction) => {
+      if correction is none and ends_settlement(before, after, id) { return true }
+      (correction is none or correction?.owner == id) and may_correct(before, tx, id, :campaign)
+    })
+}
+
+fn may_correct(db: State, tx: Tx, campaign_id: Str, party: Party) -> Bool {
+  is_by_party(db, tx, party)
+    and db.settlements.read(campaign_id, latest => latest.takes_corrections()) == true
+}
+
+fn ends_settlement(before: State, after: State, campaign_id: Str) -> Bool {
+  before.settlements.has(campaign_id) and not after.settlements.has(campaign_id)
+}
+
+pub fn corrections_end_with_settlement(before: State, after: State) -> Bool {
+  after.settlements.all_changes(before.settlements, (id, earlier, _) => {
+    earlier is none or not after.has_corrections(id)
+  })
+}
+
 pub fn givers_send(before: State, after: State, tx: Tx) -> Bool {
   after.dispatches.all_changes(before.dispatches, (key, _, _) => {
     before.handover(key.0, key.1) is some(handover) and is_by_party(before, tx, handover.giver())

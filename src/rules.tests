@@ -3,11 +3,12 @@
 import server/private_rows { Private }
 import server/saved_state
 import ../share/copies { Copies, no_copies }
+import ../share/correction { Correction }
 import ./settlement { Entry, Settlement }
 import ./settling { Outcome }
 import ./state {
   Count, Deed, Departure, Dispatch, Loan, Receipt, Campaign, CampaignDetails, Partner,
-  PartnerDetails, Request, Seat, Stage,
+  PartnerDetails, Report, Request, Seat, Stage,
 }
 
 const now = Moment.epoch() + 1000h
@@ -333,6 +334,47 @@ test "the count isn't reopened while a handover is marked as sent, or once a cop
   expect refusal(before, "cora", reopen) == ""
   receive(edit before, number, 1)
   expect refusal(before, "cora", reopen) == rule
+}
+
+fn correct(edit db: State, owner: Str) {
+  db.corrections.put(library_key, Private(owner, Report { correction: Correction.found(ten) }))
+}
+
+fn correct_campaign(edit db: State) {
+  db.campaign_corrections.put("read", Private("read", Report { correction: Correction.found(ten) }))
+}
+
+test "a partner or the campaign corrects only its own copies, while the count is closed" {
+  rule = "a partner or the campaign corrects only its own copies, while the count is closed"
+  var before = city_handing_over()
+  expect refusal(before, "ann", db => correct(edit db, "library")) == ""
+  expect refusal(before, "ann", db => correct(edit db, "shop")) == rule
+  expect refusal(before, each("bo", "cora"), db => correct(edit db, "library")) == rule
+  expect refusal(before, "cora", correct_campaign) == ""
+  expect refusal(before, "ann", correct_campaign) == rule
+  expect refusal(city(:counting(now)), "ann", db => correct(edit db, "library")) == rule
+  expect refusal(city(:counting(now)), "cora", correct_campaign) == rule
+
+  correct(edit before, "library")
+  correct_campaign(edit before)
+  expect refusal(before, "ann", db => db.corrections.remove(library_key)) == ""
+  expect refusal(before, "cora", db => db.corrections.remove(library_key)) == rule
+  expect refusal(before, "ann", db => db.campaign_corrections.remove("read")) == rule
+
+  // An earlier release took the library to hold nothing.
+  before.settlements.put("read", Settlement { ..settled_with(no_copies), uncounted: ["library"] })
+  before.clear_corrections("read")
+  expect refusal(before, "ann", db => correct(edit db, "library")) == rule
+}
+
+test "no correction outlasts the settlement that it corrects" {
+  var before = city_handing_over()
+  if each(true, false) { correct(edit before, "library") } else { correct_campaign(edit before) }
+  expect refusal(before, "cora", reopen) == "no correction outlasts the settlement that it corrects"
+  expect refusal(before, "cora", db => {
+    reopen(edit db)
+    db.clear_corrections("read")
+  }) == ""
 }
 
 test "the history is never rewritten, or written in another's name" {

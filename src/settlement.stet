@@ -1,6 +1,6 @@
 // Settles a whole campaign, one edition at a time.
 import ../share/copies { Copies, Edition }
-import ./settling { Handover, Outcome, Stake }
+import ./settling { Handover, Outcome, Party, Stake }
 
 // What a partner has reported. `held` is none if it hasn't counted.
 pub data Entry { partner_id: Text, lent: Copies, held: Copies? }
@@ -50,6 +50,18 @@ pub fn Settlement.sets_aside(self, partner_id: Str) -> Bool {
     and not @regular.shares.any(share => share.stake.partner_id == partner_id)
 }
 
+// Nobody knows what such a lender had before it was brought copies, so it can't be settled again.
+pub fn Settlement.takes_corrections(self) -> Bool {
+  claim result == (every id in @uncounted { not @regular.has_share(id) })
+
+  silent = Set.of(@uncounted)
+  not @regular.shares.any(share => silent.has(share.stake.partner_id))
+}
+
+pub fn Settlement.is_silent(self, party: Party) -> Bool {
+  party is :partner(id) and @uncounted.has(id)
+}
+
 pub fn Settlement.in_edition(self, edition: Edition) -> read Outcome {
   match edition {
     :regular => @regular
@@ -67,6 +79,11 @@ pub fn Settlement.handover_count(self) -> Int {
   claim result == @all_handovers().size
 
   @regular.handovers.size + @large_print.handovers.size
+}
+
+// `at` is a position in the edition's own list.
+pub fn Settlement.number_of(self, edition: Edition, at: Int) -> Int {
+  if edition is :regular { at } else { @regular.handovers.size + at }
 }
 
 pub fn Settlement.edition_of(self, number: Int) -> Edition {

@@ -62,7 +62,8 @@ export mutation close_count(staff: Staff, edit db: State, edit tx: Tx, seen: See
   move(edit db, edit tx, id, campaign, :closed)
 }
 
-// This lets a partner correct its count. The settlement is thrown away.
+// This lets a partner correct its count. The settlement is thrown away, with the corrections that
+// were waiting to be made to it.
 export mutation reopen_count(
   _: Staff,
   edit db: State,
@@ -77,6 +78,11 @@ export mutation reopen_count(
   }
 
   check_deadline(deadline, tx.now)
+  if db.has_corrections(seen.value.id) {
+    history.record(edit db, edit tx, seen.value.id, "discarded the corrections that were waiting")
+  }
+
+  db.clear_corrections(seen.value.id)
   db.settlements.remove(seen.value.id)
   move(edit db, edit tx, seen.value.id, campaign, :counting(deadline))
 }

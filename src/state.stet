@@ -7,6 +7,7 @@ import server/private_rows { Private }
 import server/saved_state
 import server/store
 import ../share/copies { Copies, no_copies }
+import ../share/correction { Correction }
 import ../share/partner_kind { PartnerKind }
 import ./consistency
 import ./fairness
@@ -81,6 +82,9 @@ pub data Loan { lent: Copies }
 // How many copies a partner says that it's holding, whoever lent them.
 pub data Count { held: Copies }
 
+// A correction or a late count that no round has taken in yet.
+pub data Report { correction: Correction }
+
 // A giver has said that a handover is on its way.
 pub data Dispatch {}
 
@@ -121,6 +125,11 @@ pub type State {
 
   // By campaign. Closing the count saves one, which is how the counts become public.
   pub settlements: store.Table<Text, Settlement> = store.Table(),
+
+  // What's waiting for the next round, by campaign and partner, and then by campaign for its own
+  // copies. A row's owner is the last part of its key.
+  pub corrections: store.Table<(Text, Text), Private<Report>> = store.Table(),
+  pub campaign_corrections: store.Table<Text, Private<Report>> = store.Table(),
 
   // By campaign and the handover's number in its settlement.
   pub dispatches: store.Table<(Text, Int), Dispatch> = store.Table(),
@@ -198,19 +207,28 @@ pub fn State.taking_part(self, campaign_id: Str) -> List<Text> {
   ids.sorted()
 }
 
+// A partner that neither lent nor counted can still report a correction.
+pub spec fn State.has_reported_in(self, campaign_id: Str, partner_id: Str) -> Bool {
+  @has_figures(campaign_id, partner_id) or @corrections.row((campaign_id, partner_id)) is not none
+}
+
 pub fn State.has_taken_part(self, partner_id: Str) -> Bool {
   claim result == (any id: Text {
-    @campaigns.row(id) is not none and @has_figures(id, partner_id)
+    @campaigns.row(id) is not none and @has_reported_in(id, partner_id)
   })
 
-  @campaigns.all().keys().any(id => @loans.has((id, partner_id)) or @counts.has((id, partner_id)))
+  @campaigns.all().keys().any(id => {
+    @loans.has((id, partner_id))
+      or @counts.has((id, partner_id))
+      or @corrections.has((id, partner_id))
+  })
 }
 
 // Nobody speaks for it, and nothing has been reported in its name.
 pub fn State.is_unclaimed(self, partner_id: Str) -> Bool {
   spec has_people = any id: Text { @seats.row(id)?.partner_id == partner_id }
   spec has_reported = any id: Text {
-    @campaigns.row(id) is not none and @has_figures(id, partner_id)
+    @campaigns.row(id) is not none and @has_reported_in(id, partner_id)
   }
 
   claim result == (not has_people and not has_reported)
@@ -262,7 +280,20 @@ pub fn State.has_begun_handovers(self, campaign_id: Str) -> Bool {
   @dispatches.count_under(campaign_id) > 0 or @receipts.count_under(campaign_id) > 0
 }
 
+pub fn State.has_corrections(self, campaign_id: Str) -> Bool {
+  claim result
+    == (@campaign_corrections.row(campaign_id) is not none
+      or (any id: Text { @corrections.row((campaign_id, id)) is not none }))
+
+  @campaign_corrections.has(campaign_id) or @corrections.count_under(campaign_id) > 0
+}
+
 // ## Changing the tables
+
+pub fn State.clear_corrections(edit self, campaign_id: Str) {
+  _ = @corrections.remove_range(:under(campaign_id))
+  @campaign_corrections.remove(campaign_id)
+}
 
 // Takes away someone's seat, if they have one, and has each campaign remember it.
 pub fn State.unseat(edit self, person_id: Str) {
@@ -308,6 +339,8 @@ pub State is saved_state.Stored {
       counts: _,
       departures: _,
       settlements: _,
+      corrections: _,
+      campaign_corrections: _,
       dispatches: _,
       receipts: _,
       history: _,
@@ -395,6 +428,18 @@ pub State is saved_state.Stored {
       rules.lenders_are_waited_for(before, after, tx),
     )
     proved require kept_waiting
+
+    kept_corrections = tx.keeps_rule(
+      "a partner or the campaign corrects only its own copies, while the count is closed",
+      rules.own_corrections(before, after, tx),
+    )
+    proved require kept_corrections
+
+    kept_fresh = tx.keeps_rule(
+      "no correction outlasts the settlement that it corrects",
+      rules.corrections_end_with_settlement(before, after),
+    )
+    proved require kept_fresh
 
     kept_dispatches = tx.keeps_rule(
       "only its giver says that a handover has been sent",

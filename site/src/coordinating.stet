@@ -43,7 +43,7 @@ pub view CampaignMenu(campaign: Shown, has_begun: Bool) {
       on.close={@is_reopening = false}
     >
       <p>
-        "The settlement and its handovers will be withdrawn, so that partners can correct their counts."
+        "The settlement and its handovers will be withdrawn, so that partners can correct their counts. Any corrections that are waiting will be discarded."
       </p>
     </DeadlineDialog>
   }

@@ -1,0 +1,32 @@
+// Copies that were found, or turned out to be short, since the last round.
+import ./copies { Copies, CopyCount, Edition }
+
+pub table Direction | label: Str {
+  found             | "Found"
+  short             | "Short"
+}
+
+pub data Change { direction: Direction, copies: CopyCount }
+pub data Correction { regular: Change, large_print: Change }
+
+pub const no_correction = Correction.found(copies.no_copies)
+
+// A set-aside lender is known to hold nothing so far, so this is also how its late count is kept.
+pub fn Correction.found(found: Copies) -> Correction {
+  Correction {
+    regular: Change { direction: :found, copies: found.regular },
+    large_print: Change { direction: :found, copies: found.large_print },
+  }
+}
+
+pub fn Correction.as_count(self) -> Copies {
+  Copies { regular: @regular.copies, large_print: @large_print.copies }
+}
+
+pub fn Correction.is_empty(self) -> Bool { @regular.copies == 0 and @large_print.copies == 0 }
+
+// This is negative for copies that are short.
+pub fn Correction.in_edition(self, edition: Edition) -> Int {
+  change = if edition is :regular { @regular } else { @large_print }
+  if change.direction is :found { change.copies } else { -change.copies }
+}

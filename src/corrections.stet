@@ -1,0 +1,162 @@
+// Reporting copies that were found or are short, once the count is closed. A correction waits for
+// the next round, and until then its numbers are as private as an open count's.
+import calls { Edit, Seen }
+import server/backend { Tx, User }
+import server/private_rows { Private }
+import ../share/copies { Copies, Edition }
+import ../share/correction { Correction, no_correction }
+import ./access { Viewer }
+import ./history
+import ./holdings
+import ./notices
+import ./partners { Label }
+import ./settlement { Settlement }
+import ./settling { Party }
+import ./state { Report, State }
+
+// The settlement that a correction is made to. The page passes this back, since the same numbers
+// would be counted twice if a round or a new count had taken them in meanwhile.
+pub data Since { campaign_id: Text, revision: Int }
+
+pub data Holding { regular: Int, large_print: Int }
+
+// A partner, or the campaign, for which the user may report. `held` leaves out what's `waiting`.
+pub data Reporter {
+  since: Since,
+  party: Party,
+  partner: Label?,
+  is_set_aside: Bool,
+  held: Holding,
+  waiting: Correction?,
+}
+
+// This is empty if the campaign takes no corrections.
+export query reporters(user: User, db: State, campaign_id: Text) -> List<Reporter> {
+  viewer = access.viewer(db, user)
+  campaign = access.campaign(db, viewer, campaign_id)
+  latest = access.settlement(db, viewer, campaign_id) else return []
+  if not latest.takes_corrections() { return [] }
+  regular = holdings.in_edition(db, campaign_id, latest, :regular)
+  large_print = holdings.in_edition(db, campaign_id, latest, :large_print)
+  viewer.parties().map(party => Reporter {
+    since: Since { campaign_id, revision: campaign.revision },
+    party,
+    partner: partners.label_of(db, viewer, party),
+    is_set_aside: latest.is_silent(party),
+    held: Holding {
+      regular: regular.get(party) else 0,
+      large_print: large_print.get(party) else 0,
+    },
+    waiting: access.correction_of(db, viewer, campaign_id, party),
+  })
+}
+
+// This replaces the correction that's waiting, and one of no copies withdraws it.
+export mutation report(
+  user: User,
+  edit db: State,
+  edit tx: Tx,
+  since: Since,
+  party: Party,
+  change: Edit<Correction>,
+) -> Correction {
+  (viewer, campaign_id) = (access.viewer(db, user), since.campaign_id)
+  latest = settlement_to_correct(db, viewer, since, party)
+  name = notices.party_name(db, party)
+  if latest.is_silent(party) {
+    fail calls.invalid("There's no count from {name} to correct, so send its late count instead.")
+  }
+
+  waiting = access.correction_of(db, viewer, campaign_id, party)
+  correction = change.over(waiting else no_correction)
+  if correction.is_empty() {
+    if waiting is none {
+      fail calls.invalid("Enter how many copies were found, or are short.")
+    }
+
+    take_back(edit db, edit tx, campaign_id, party, "correction")
+    return no_correction
+  }
+
+  for edition in Edition.all {
+    held = holdings.in_edition(db, campaign_id, latest, edition).get(party) else 0
+    if held + correction.in_edition(edition) < 0 {
+      fail calls.invalid(
+        "That would leave less than none, since {name} holds {edition.describe(held)}."
+      )
+    }
+  }
+
+  save(edit db, campaign_id, party, correction)
+  history.record(edit db, edit tx, campaign_id, "reported a correction for {name}")
+  correction
+}
+
+export mutation send_late_count(
+  user: User,
+  edit db: State,
+  edit tx: Tx,
+  since: Since,
+  partner_id: Text,
+  change: Edit<Copies?>,
+) -> Copies? {
+  (viewer, campaign_id) = (access.viewer(db, user), since.campaign_id)
+  party: Party = :partner(partner_id)
+  if not settlement_to_correct(db, viewer, since, party).is_silent(party) {
+    fail calls.invalid("Only a lender that's set aside sends a late count.")
+  }
+
+  held = change.over(access.correction_of(db, viewer, campaign_id, party)?.as_count())
+    else fail calls.invalid("Enter how many you hold of each edition, even if it's 0.")
+  save(edit db, campaign_id, party, Correction.found(held))
+  deed = "sent a late count for {notices.party_name(db, party)}"
+  history.record(edit db, edit tx, campaign_id, deed)
+  held
+}
+
+// A correction or a late count, as someone saw it.
+pub data Waiting { since: Since, party: Party, correction: Correction }
+
+export mutation withdraw(user: User, edit db: State, edit tx: Tx, seen: Seen<Waiting>) {
+  (viewer, since, party) = (access.viewer(db, user), seen.value.since, seen.value.party)
+  latest = settlement_to_correct(db, viewer, since, party)
+  correction = access.correction_of(db, viewer, since.campaign_id, party) else return
+  seen.check_unchanged(Waiting { since, party, correction })
+  what = if latest.is_silent(party) { "late count" } else { "correction" }
+  take_back(edit db, edit tx, since.campaign_id, party, what)
+}
+
+fn settlement_to_correct(db: State, viewer: Viewer, since: Since, party: Party) -> Settlement {
+  campaign = access.campaign_to_correct(db, viewer, since.campaign_id, party)
+  latest = access.settlement(db, viewer, since.campaign_id)
+    else fail calls.invalid("Corrections are only taken while the count is closed.")
+  if not latest.takes_corrections() {
+    fail calls.invalid("This count took a silent lender to hold nothing, so it can't be corrected.")
+  }
+
+  if since.revision != campaign.revision {
+    fail calls.invalid(
+      "The campaign has been settled again since this page was drawn. Check its new figures first."
+    )
+  }
+
+  latest
+}
+
+fn save(edit db: State, campaign_id: Str, party: Party, correction: Correction) {
+  match party {
+    :partner(id) => db.corrections.put((campaign_id, id), Private(id, Report { correction }))
+    :campaign =>
+      db.campaign_corrections.put(campaign_id, Private(campaign_id, Report { correction }))
+  }
+}
+
+fn take_back(edit db: State, edit tx: Tx, campaign_id: Str, party: Party, what: Str) {
+  match party {
+    :partner(id) => db.corrections.remove((campaign_id, id))
+    :campaign => db.campaign_corrections.remove(campaign_id)
+  }
+
+  deed = "withdrew the {what} for {notices.party_name(db, party)}"
+  history.record(edit db, edit tx, campaign_id, deed)
+}
