@@ -30,3 +30,19 @@ pub fn Correction.in_edition(self, edition: Edition) -> Int {
   change = if edition is :regular { @regular } else { @large_print }
   if change.direction is :found { change.copies } else { -change.copies }
 }
+
+// As in "9 regular copies found and 1 large print copy short".
+pub fn Correction.describe(self) -> Text {
+  if @is_empty() { return "no change" }
+  Edition.all
+    .filter(edition => @in_edition(edition) != 0)
+    .map(edition => {
+      change = @in_edition(edition)
+      "{edition.describe(change.abs())} {if change > 0 { "found" } else { "short" }}"
+    })
+    .join(" and ")
+}
+
+pub fn Correction.describe_as_count(self) -> Text {
+  "a late count of {Edition.regular.describe(@regular.copies)} and {@large_print.copies.with_commas()} in large print"
+}

@@ -50,13 +50,17 @@ tr:has(.own) { --row-background: var(--selected) }
 .task.to-do { border-color: var(--ring); box-shadow: 0 0 0 3px var(--selected) }
 .handovers { grid-template-columns: repeat(auto-fill, minmax(min(20rem, 100%), 1fr)); margin: 0; padding: 0; list-style: none }
 .handover { --gap: 0.5rem; margin: 0 }
-.handover h3 { font-size: 1.15rem }
+.handover h3, .correction h3 { font-size: 1.15rem }
 .card :is(h2, h3) { text-wrap: wrap } /* The look would balance the lines, and so break the first one early. */
 .directions { white-space: pre-line; overflow-wrap: anywhere }
 .progress { display: grid; gap: 0.5rem }
 .progress > *, .handover .stack > * { margin: 0 }
 progress { width: 100% }
 .copies-fields { display: grid; grid-template-columns: repeat(2, minmax(0, 11rem)); gap: 1rem }
+.copies-fields > select { align-self: end }
+.corrections { grid-template-columns: repeat(auto-fill, minmax(min(26rem, 100%), 1fr)) }
+.late-count { max-width: 40rem }
+.task > .alert { margin: 0 }
 
 .regular { --edition: var(--regular) }
 .large_print { --edition: var(--large-print) }

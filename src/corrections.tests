@@ -1,3 +1,4 @@
+import test_tabs { css }
 import server/backend
 import server/scenarios
 import ./city {
@@ -11,6 +12,58 @@ import ./stages
 import ./handovers
 
 with scenarios
+
+test "a partner reports, replaces and withdraws a correction on the page" with test_tabs {
+  play(() => {
+    town = usual_start()
+    tab = town.shop.person.open_tab(town.address())
+    expect tab.has_text(css(".correction"), "it holds 24 regular copies and 0 in large print")
+    tab.type("Regular print", "25")
+    tab.type("Regular print: found or short", "Short")
+    tab.type("Large print", "1")
+    tab.click("Save correction")
+    expect tab.has_text(
+      css(".correction"),
+      "less than none, since Bay Books holds 24 regular copies",
+    )
+    tab.type("Regular print", "100001")
+    tab.click("Save correction")
+    expect tab.has_text(css(".correction"), "Enter a whole number from 0 to 100,000.")
+    tab.type("Regular print", "3")
+    tab.click("Save correction")
+    expect tab.has_text(css(".waiting"), "3 regular copies short and 1 large print copy found.")
+    expect town.reporter(town.shop.person).waiting == correction(-3, 1)
+    tab.click("Withdraw it")
+    expect tab.count(css(".waiting")) == 0 and tab.value("Regular print") == "0"
+  })
+}
+
+test "a coordinator who speaks for a partner has a form for it, and one for the campaign"
+    with test_tabs {
+  play(() => {
+    (town, (dev, _)) = (usual_start(), invited("dev", :coordinator))
+    seat(town.cora, dev, town.shop.id)
+    expect dev.open_tab(town.address()).texts(css(".correction h3")) == [
+      "Has Bay Books found copies, or is it short?",
+      "Has the campaign found copies, or is it short?",
+    ]
+  })
+}
+
+test "a set-aside lender is told so, and asked for its late count" with test_tabs {
+  play(() => {
+    town = city_without_school()
+    tab = town.school.person.open_tab(town.address())
+    expect tab.is_visible("Hill School is set aside") and tab.value("Regular print") == ""
+    expect not tab.screen().contains("You have nothing") and tab.count(css(".correction")) == 0
+    tab.type("Regular print", "110")
+    tab.type("Large print", "0")
+    tab.click("Send late count")
+    expect tab.has_text(css(".waiting"), "a late count of 110 regular copies and 0 in large print")
+    tab.click("Withdraw it")
+    expect tab.count(css(".waiting")) == 0 and tab.value("Regular print") == ""
+  })
+}
 
 test "a correction can be replaced or withdrawn, and the history has none of its numbers" {
   play(() => {

@@ -2,6 +2,7 @@
 import widgets/tabs
 import ../../src/account
 import ../../src/campaigns
+import ../../src/corrections
 import ../../src/figures
 import ../../src/handovers
 import ../../src/statements
@@ -26,6 +27,7 @@ view CampaignScreen(id: Text, edit tab: Tab = :overview) at "/campaigns/{id}" in
   live tally = await Server.figures.tally(id)
   live statement = await Server.statements.statement(id)
   live handovers = await Server.handovers.list(id)
+  live reporters = await Server.corrections.reporters(id)
   live offered = Tab.all.filter(it => it is not :settlement or @statement is not none)
 
   // A tab can go while it's open, as when the count is reopened.
@@ -65,6 +67,7 @@ view CampaignScreen(id: Text, edit tab: Tab = :overview) at "/campaigns/{id}" in
         listed={@handovers.items}
         is_settled={@handovers.is_settled}
         has_partner={@me.partner is not none}
+        reporters={@reporters}
       />
       :overview => <Overview
         campaign={@campaign}

@@ -1,16 +1,26 @@
 // A campaign's first tab once its count is closed: who hands how many copies to whom.
 import fields
 import extra/data_table
+import ../../src/corrections { Reporter }
 import ../../src/handovers { ListedHandover }
+import ./correction_cards { CorrectionCard, LateCountCard }
 import ./handover_card { HandoverCard, HandoverStatus, giver_name, receiver_name }
 import ./partner_link { PartyLink }
 
-pub view HandingOver(listed: List<ListedHandover>, is_settled: Bool, has_partner: Bool) {
+pub view HandingOver(
+  listed: List<ListedHandover>,
+  is_settled: Bool,
+  has_partner: Bool,
+  reporters: List<Reporter>,
+) {
   live own = listed.filter(it => it.is_giver or it.is_receiver or it.needs_colleague)
+  live set_aside = reporters.first_where(it => it.is_set_aside)
+  live correcting = reporters.filter(it => not it.is_set_aside)
 
+  if @set_aside is some(lender) { <LateCountCard reporter={lender}/> }
   <Progress listed={listed} is_settled={is_settled}/>
   if not listed.is_empty() {
-    if has_partner or not @own.is_empty() {
+    if (has_partner and @set_aside is none) or not @own.is_empty() {
       <h2>"Your handovers"</h2>
       if @own.is_empty() {
         <p class="empty">"You have nothing to hand over or receive."</p>
@@ -21,6 +31,14 @@ pub view HandingOver(listed: List<ListedHandover>, is_settled: Bool, has_partner
     }
     <h2>"All handovers"</h2>
     <HandoversTable listed={listed}/>
+  }
+  if not @correcting.is_empty() {
+    <h2>"Corrections"</h2>
+    <div class="tasks corrections">
+      for reporter in @correcting key (reporter.partner?.id else "") {
+        <CorrectionCard reporter={reporter}/>
+      }
+    </div>
   }
 }
 

@@ -1,0 +1,108 @@
+// The forms in which copies are reported once the count is closed.
+import calls
+import editing { Draft }
+import widgets/toasts
+import ../../share/copies { Edition }
+import ../../share/correction { Change, Correction, Direction, no_correction }
+import ../../src/corrections { Reporter, Waiting }
+import ./layout { Field }
+
+pub view CorrectionCard(reporter: Reporter) {
+  live name = reporter.partner?.name else "the campaign"
+  live regular = Edition.regular.describe(reporter.held.regular)
+  var draft = Draft.of(reporter.waiting else no_correction)
+
+  <form
+    class="card task correction"
+    aria-label="Correction for {@name}"
+    edits={edit @draft}
+    key={form_key(reporter)}
+    on.submit={
+      await Server.corrections.report(reporter.since, reporter.party, form)
+      toasts.show("Your change has been saved.", kind: :success)
+    }
+  >
+    <hgroup>
+      <h3>"Has {@name} found copies, or is it short?"</h3>
+      <p>
+        "Going by what's been settled and confirmed, it holds {@regular} and {reporter.held.large_print.with_commas()} in large print. Give just the difference."
+      </p>
+    </hgroup>
+    <ChangeFields edition={Edition.regular} change={edit @draft.regular}/>
+    <ChangeFields edition={Edition.large_print} change={edit @draft.large_print}/>
+    if reporter.waiting is some(waiting) { <WaitingNote words={waiting.describe()}/> }
+    <footer>
+      <button>"Save correction"</button>
+      if reporter.waiting is some(waiting) {
+        <WithdrawButton reporter={reporter} correction={waiting}/>
+      }
+    </footer>
+  </form>
+}
+
+view ChangeFields(edition: Edition, edit change: Draft<Change>) {
+  <div class="copies-fields">
+    <Field label={edition.label} inputmode="numeric" value={edit @change.copies} required/>
+    <select aria-label="{edition.label}: found or short" value={edit @change.direction}>
+      for direction in Direction.all {
+        <option value={direction.name}>{direction.label}</option>
+      }
+    </select>
+  </div>
+}
+
+// The fields start blank, so that nobody reports a zero without meaning it.
+pub view LateCountCard(reporter: Reporter) {
+  var draft = Draft.of(reporter.waiting?.as_count())
+
+  partner = reporter.partner else return
+
+  <form
+    class="card task late-count"
+    class.to-do={reporter.waiting is none}
+    edits={edit @draft}
+    key={form_key(reporter)}
+    on.submit={
+      await Server.corrections.send_late_count(reporter.since, partner.id, form)
+      toasts.show("Your late count has been saved.", kind: :success)
+    }
+  >
+    <hgroup>
+      <h2>"{partner.name} is set aside"</h2>
+      <p>
+        "The count closed with nothing from {partner.name}, so its loan was left out of the settlement. To join the next round, send a late count of every copy that it holds, whoever lent it, even if that's 0."
+      </p>
+    </hgroup>
+    <div class="copies-fields">
+      <Field label="Regular print" inputmode="numeric" value={edit @draft.regular} required/>
+      <Field label="Large print" inputmode="numeric" value={edit @draft.large_print} required/>
+    </div>
+    if reporter.waiting is some(waiting) { <WaitingNote words={waiting.describe_as_count()}/> }
+    <footer>
+      <button class="primary">"Send late count"</button>
+      if reporter.waiting is some(waiting) {
+        <WithdrawButton reporter={reporter} correction={waiting}/>
+      }
+    </footer>
+  </form>
+}
+
+// What was typed before the campaign was settled again may have been taken in since.
+fn form_key(reporter: Reporter) -> Text {
+  "{reporter.partner?.id else ""} {reporter.since.revision}"
+}
+
+view WaitingNote(words: Str) {
+  <p class="alert waiting">
+    "Waiting for the next round: {words}. Until then, no other partner sees these numbers."
+  </p>
+}
+
+view WithdrawButton(reporter: Reporter, correction: Correction) {
+  live decision =
+    calls.deciding_on(Waiting { since: reporter.since, party: reporter.party, correction })
+
+  <button type="button" class="link" on.click={await Server.corrections.withdraw(@decision.seen)}>
+    "Withdraw it"
+  </button>
+}
