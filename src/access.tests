@@ -4,7 +4,7 @@ import server/scenarios { TestClient, anonymous, wait }
 import server/two_worlds
 import ./account { joined, signed_in }
 import ./campaigns { book }
-import ./city { City, Lender, new_city, new_lender, server_time, usual_start }
+import ./city { City, Lender, city_without_school, new_city, new_lender, server_time }
 import ./main { play }
 import ./partners { PartnerDetails, add_partner }
 import ./people { invited }
@@ -80,9 +80,9 @@ test "no other partner can tell what a waiting correction is" with scenarios {
   set_time_limit(5m)
   is_campaigns = each(false, true)
   two_worlds.run(play, worlds => {
-    town = usual_start()
+    town = city_without_school()
     owner = if is_campaigns { town.cora } else { town.shop.person }
-    outsiders = [copy town.library.person, invited("mal").0, anonymous()]
+    outsiders = [copy town.library.person, copy town.school.person, invited("mal").0, anonymous()]
     _ = worlds.secretly_either(
       owner: owner,
       outsiders: outsiders,
@@ -94,7 +94,7 @@ test "no other partner can tell what a waiting correction is" with scenarios {
     for outsider in outsiders {
       _ = outsider.post_call(Server.stages.reopen_lending(town.seen()))
       _ = outsider.post_call(Server.stages.reopen_count(town.seen(), server_time() + 1h))
-      _ = outsider.post_call(town.late_count(town.library, 9, 0))
+      _ = outsider.post_call(town.late_count(town.school, 9, 0))
     }
 
     try_proposing(outsiders)
@@ -182,6 +182,7 @@ fn add_campaigns(admin: TestClient, lender: Lender, neighbor: Lender) {
     town.report(neighbor, 10, 0)
     admin.send(town.closing())
     lender.person.send(Server.handovers.confirm(town.handover(0), 1))
+    lender.person.send(Server.handovers.report_never_arrived(town.handover(0)))
     for is_sent in [true, false] {
       lender.person.send(Server.handovers.set_sent(town.handover(1), is_sent))
     }

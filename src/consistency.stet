@@ -21,7 +21,9 @@ spec fn is_settled_when_closed(db: State) -> Bool {
 // the next settlement's.
 spec fn has_no_stray_marks(db: State) -> Bool {
   every id: Text, number: Int {
-    db.dispatches.row((id, number)) is none or planned_copies(db, id, number) is not none
+    if db.dispatches.row((id, number)) is not none or db.shortages.row((id, number)) is not none {
+      planned_copies(db, id, number) is not none
+    }
   }
 }
 

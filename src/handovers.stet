@@ -7,8 +7,9 @@ import ./access { Viewer }
 import ./history
 import ./partners { Label }
 import ./progress
+import ./round_notices
 import ./settling
-import ./state { Dispatch, Receipt, State }
+import ./state { Dispatch, Receipt, Shortage, State }
 
 // A handover as someone saw it, which the page passes back with a decision. `giver` or
 // `receiver` is none if that's the campaign.
@@ -23,11 +24,13 @@ pub data Handover {
 }
 
 // `directions` says where to bring the copies. `needs_colleague` says that they're for the user's
-// partner, but that the user has spoken for their giver and so can't confirm them.
+// partner, but that the user has spoken for their giver and so can't confirm them. `is_short` says
+// that their receiver has said that the rest never arrived.
 pub data ListedHandover {
   handover: Handover,
   directions: Text,
   is_sent: Bool,
+  is_short: Bool,
   is_complete: Bool,
   is_giver: Bool,
   is_receiver: Bool,
@@ -82,6 +85,7 @@ fn listed(
       :campaign => drop_off
     },
     is_sent: db.dispatches.has((campaign_id, number)),
+    is_short: db.shortages.has((campaign_id, number)),
     is_complete: is_complete(handover),
     is_giver: viewer.acts_for(planned.giver()),
     is_receiver,
@@ -174,6 +178,26 @@ export mutation confirm(
   copies = handover.edition.describe(arrived)
   deed = "confirmed that {receiver_name(handover)} received {copies} from {giver_name(handover)}"
   history.record(edit db, edit tx, campaign_id, deed)
+}
+
+// The copies can still be confirmed, but a further round no longer waits for them.
+export mutation report_never_arrived(
+  user: User,
+  edit db: State,
+  edit tx: Tx,
+  seen: Seen<Handover>,
+) {
+  viewer = access.viewer(db, user)
+  (campaign_id, number) = (seen.value.campaign_id, seen.value.number)
+  planned = access.handover_to_confirm(db, viewer, campaign_id, number)
+  handover = shown(db, viewer, campaign_id, number, planned)
+  check_unfinished(seen, handover)
+  if db.shortages.has((campaign_id, number)) { return }
+  db.shortages.put((campaign_id, number), Shortage {})
+  rest = handover.edition.describe(handover.copies - handover.received)
+  news = "{rest} from {giver_name(handover)} never arrived at {receiver_name(handover)}"
+  history.record(edit db, edit tx, campaign_id, "said that {news}")
+  round_notices.announce_shortage(db, edit tx, campaign_id, number, planned.giver(), news)
 }
 
 fn check_unfinished(seen: Seen<Handover>, handover: Handover) {

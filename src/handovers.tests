@@ -95,7 +95,7 @@ test "the campaign is settled by the last confirmation" with test_tabs {
 
     tab = town.cora.open_tab(town.address())
     expect tab.texts(css("[aria-current=step] .step-name")) == ["Hand over"]
-    tab.click(css(".handover button"))
+    tab.click(css(".handover button.primary"))
     tab.click("Confirm")
     expect tab.has_text(css(".alert"), "this campaign is settled")
       and tab.count(css(".steps .done")) == 3
@@ -231,7 +231,7 @@ test "someone can't mark copies as sent, move to their receiver, and confirm the
     confirming = Server.handovers.confirm(town.handover(shop_to_library), 6)
     expect cy.send(confirming) fails e and e.kind is :forbidden
     tab = cy.open_tab(town.address())
-    expect tab.count(css(".handover")) == 3 and tab.count(css(".handover button")) == 2
+    expect tab.count(css(".handover")) == 3 and tab.count(css(".handover button")) == 4
     expect tab.texts(css(".handover small"))
       == ["You've spoken for Bay Books during this campaign, so a colleague has to confirm these."]
 

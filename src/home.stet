@@ -51,6 +51,7 @@ fn while_counting(db: State, viewer: Viewer, campaign_id: Str) -> ToDo? {
 }
 
 fn while_handing_over(unfinished: [ListedHandover]) -> ToDo? {
-  waiting = unfinished.count(it => it.is_receiver or (it.is_giver and not it.is_sent))
+  waiting =
+    unfinished.count(it => it.is_receiver or (it.is_giver and (it.is_short or not it.is_sent)))
   if waiting > 0 { :handovers(waiting) } else { none }
 }

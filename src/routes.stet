@@ -13,6 +13,7 @@ import ./notices
 import ./partners
 import ./people
 import ./reset
+import ./round_notices
 import ./seat_notices
 import ./seats
 import ./stages
@@ -45,6 +46,7 @@ pub fn add(edit router: backend.Router) {
   router.background(() => account_mail.send_codes(database))
   router.background(() => account_mail.send_links(database))
   router.background(() => notices.send_all())
+  router.background(() => round_notices.send_all())
   router.background(() => seat_notices.send_all())
 }
 

@@ -8,7 +8,7 @@ import ./settlement { Entry, Settlement }
 import ./settling { Outcome }
 import ./state {
   Count, Deed, Departure, Dispatch, Loan, Receipt, Campaign, CampaignDetails, Partner,
-  PartnerDetails, Report, Request, Seat, Stage,
+  PartnerDetails, Report, Request, Seat, Shortage, Stage,
 }
 
 const now = Moment.epoch() + 1000h
@@ -333,6 +333,17 @@ test "the count isn't reopened while a handover is marked as sent, or once a cop
   before.dispatches.remove(("read", number))
   expect refusal(before, "cora", reopen) == ""
   receive(edit before, number, 1)
+  expect refusal(before, "cora", reopen) == rule
+}
+
+test "only its receiver says that the rest of a handover never arrived" {
+  rule = "only its receiver says that the rest of a handover never arrived"
+  var before = city_handing_over()
+  expect refusal(before, "ann", db => db.shortages.put(("read", 0), Shortage {})) == ""
+  expect refusal(before, each("bo", "cora"), db => db.shortages.put(("read", 0), Shortage {}))
+    == rule
+  before.shortages.put(("read", 0), Shortage {})
+  expect refusal(before, "bo", db => db.shortages.remove(("read", 0))) == rule
   expect refusal(before, "cora", reopen) == rule
 }
 

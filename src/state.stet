@@ -91,6 +91,9 @@ pub data Dispatch {}
 // How many of a handover's copies its receiver has confirmed so far.
 pub data Receipt { copies: Int }
 
+// A receiver has said that the rest of a handover never arrived.
+pub data Shortage {}
+
 // A line in a campaign's history. A deadline is kept apart, to be shown in the reader's time zone.
 pub data Deed { at: Moment, author_id: Text, text: Text, deadline: Moment? = none }
 pub data DeedIndexes { author_and_day: store.Index<(Text, time.Date)> }
@@ -134,6 +137,7 @@ pub type State {
   // By campaign and the handover's number in its settlement.
   pub dispatches: store.Table<(Text, Int), Dispatch> = store.Table(),
   pub receipts: store.Table<(Text, Int), Receipt> = store.Table(),
+  pub shortages: store.Table<(Text, Int), Shortage> = store.Table(),
 
   // By campaign, and an id that sorts by time.
   pub history: store.Table<(Text, Text), Deed, store.InMemory, DeedIndexes> = store.Table(),
@@ -343,6 +347,7 @@ pub State is saved_state.Stored {
       campaign_corrections: _,
       dispatches: _,
       receipts: _,
+      shortages: _,
       history: _,
     } = after
 
@@ -458,6 +463,12 @@ pub State is saved_state.Stored {
       rules.receipts_only_grow(before, after),
     )
     proved require kept_receipts
+
+    kept_shortages = tx.keeps_rule(
+      "only its receiver says that the rest of a handover never arrived",
+      rules.receivers_report_shortages(before, after, tx),
+    )
+    proved require kept_shortages
 
     kept_begun = tx.keeps_rule(
       "the count isn't reopened while a handover is marked as sent, or once a copy is confirmed",

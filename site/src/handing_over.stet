@@ -26,7 +26,7 @@ pub view HandingOver(
         <p class="empty">"You have nothing to hand over or receive."</p>
       }
       <ul class="tasks handovers">
-        for item in @own key item.handover.number { <HandoverCard listed={item}/> }
+        for item in @own key item.handover.number { <HandoverCard listed={item} may_correct={not reporters.is_empty()}/> }
       </ul>
     }
     <h2>"All handovers"</h2>

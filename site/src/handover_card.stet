@@ -14,6 +14,10 @@ pub view HandoverStatus(listed: ListedHandover) {
 
   if listed.is_complete {
     <span class="status success">"Received"</span>
+  } else if listed.is_short {
+    <span class="status danger">
+      "{(handover.copies - handover.received).with_commas()} of {handover.copies.with_commas()} never arrived"
+    </span>
   } else if handover.received > 0 {
     <span class="status warning">
       "{handover.received.with_commas()} of {handover.copies.with_commas()} received"
@@ -25,7 +29,7 @@ pub view HandoverStatus(listed: ListedHandover) {
   }
 }
 
-pub view HandoverCard(listed: ListedHandover) {
+pub view HandoverCard(listed: ListedHandover, may_correct: Bool) {
   live handover = listed.handover
   live decision = calls.deciding_on(@handover)
   live copies = @handover.edition.describe(@handover.copies)
@@ -41,11 +45,22 @@ pub view HandoverCard(listed: ListedHandover) {
 
   var is_confirming = false
 
+  fn report_never_arrived() {
+    rest = @handover.edition.describe(@handover.copies - @handover.received)
+    is_sure = await dialog.confirm(
+      "Say that {rest} never arrived?",
+      detail: "We'll mail {giver_name(@handover)}. If they turn up, you can still confirm them until the next round.",
+      accept: "They never arrived",
+    )
+    if is_sure { await Server.handovers.report_never_arrived(@decision.seen) }
+  }
+
   <li class="card task handover {@handover.edition.name}" tabindex="-1">
     <div class="stack">
       <h3 class="edition">{@title}</h3>
       <HandoverStatus listed={listed}/>
       if listed.is_giver and not listed.is_complete {
+        if listed.is_short and may_correct { <p>"Please bring the rest, or report being short."</p> }
         if not listed.directions.is_blank() { <p class="directions">{listed.directions}</p> }
         <small class="muted">
           "It's complete once {@handover.receiver?.name else "a coordinator from outside your partner"} confirms it."
@@ -67,6 +82,15 @@ pub view HandoverCard(listed: ListedHandover) {
           >
             "Confirm receipt"
           </button>
+          if not listed.is_short {
+            <button
+              class="link"
+              aria-label="The rest never arrived: {@title}"
+              on.click={await report_never_arrived()}
+            >
+              "The rest never arrived"
+            </button>
+          }
         }
         if listed.is_giver {
           verb = if listed.is_sent { "Mark as not sent" } else { "Mark as sent" }
