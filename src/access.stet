@@ -6,6 +6,7 @@ import server/private_rows
 import ../share/copies { Copies }
 import ../share/correction { Correction }
 import ./fairness
+import ./next_round { Pending }
 import ./roles { Role }
 import ./settlement { Entry, Settlement }
 import ./settling { Handover, Party }
@@ -207,6 +208,17 @@ pub fn correction_of(db: State, viewer: Viewer, campaign_id: Str, party: Party) 
   }
 }
 
+// Those that the viewer may see, in the order that the partners were added, and the campaign's
+// last.
+pub fn waiting_corrections(db: State, viewer: Viewer, campaign_id: Str) -> List<Pending> {
+  var parties = db.corrections.all().under(campaign_id).keys().map(key => Party.partner(key.1))
+  parties.push(:campaign)
+  parties.filter_map(party => Pending {
+    party,
+    correction: try correction_of(db, viewer, campaign_id, party),
+  })
+}
+
 // ## Handovers
 
 // Nobody confirms who has spoken for the giver during the campaign, since going by their seat today
@@ -237,6 +249,12 @@ pub fn handover_to_confirm(db: State, viewer: Viewer, campaign_id: Str, number: 
 }
 
 fn find_handover(db: State, campaign_id: Str, number: Int) -> Handover {
+  if db.settlements.read(campaign_id, latest => 0 <= number < latest.first_number) == true {
+    fail calls.not_found(
+      "The campaign has been settled again, so whatever was left of that handover is withdrawn."
+    )
+  }
+
   db.handover(campaign_id, number)
     else fail calls.not_found("That handover has been withdrawn, since the count was reopened.")
 }

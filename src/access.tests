@@ -5,9 +5,11 @@ import server/two_worlds
 import ./account { joined, signed_in }
 import ./campaigns { book }
 import ./city { City, Lender, city_without_school, new_city, new_lender, server_time }
+import ./corrections { Since }
 import ./main { play }
 import ./partners { PartnerDetails, add_partner }
 import ./people { invited }
+import ./rounds { Basis }
 import ./seats { seat }
 import ./handovers
 import ./stages
@@ -26,6 +28,7 @@ test "each route keeps users apart" with scenarios {
     :shared("/_calls/statements/statement"),
     :shared("/_calls/handovers/list"),
     :shared("/_calls/history/page"),
+    :shared_input("/_calls/rounds/preview", "campaign_id"),
     :shared("/_calls/partners/list"),
     :shared("/_calls/partners/one"),
     :shared("/_calls/seats/application"),
@@ -52,6 +55,8 @@ test "only staff can tell what a member's email address is" with scenarios {
       () => admin.post_call(Server.people.invite("Ann", "ann@example.com", :member)),
       () => admin.post_call(Server.people.invite("Ann", "amy@example.com", :member)),
     )
+
+    try_settling_again([bo, anonymous()], "")
   })
 }
 
@@ -73,6 +78,7 @@ test "until the count is closed, no other partner can tell what a count is" with
 
     if is_lending_again { town.cora.send(Server.stages.reopen_lending(town.seen())) }
     try_proposing(outsiders)
+    try_settling_again(outsiders, town.campaign_id)
   })
 }
 
@@ -98,6 +104,7 @@ test "no other partner can tell what a waiting correction is" with scenarios {
     }
 
     try_proposing(outsiders)
+    try_settling_again(outsiders, town.campaign_id)
   })
 }
 
@@ -114,6 +121,7 @@ test "someone who is waiting to be let in can't tell that there's a campaign" wi
     )
 
     try_proposing(outsiders)
+    try_settling_again(outsiders, "")
   })
 }
 
@@ -121,6 +129,14 @@ test "someone who is waiting to be let in can't tell that there's a campaign" wi
 fn try_proposing(outsiders: [TestClient]) {
   for outsider in outsiders {
     _ = outsider.post_call(Server.seats.propose(PartnerDetails { name: "Dock Cafe" }))
+  }
+}
+
+// Nor this one.
+fn try_settling_again(outsiders: [TestClient], campaign_id: Str) {
+  basis = Basis { since: Since { campaign_id, revision: 2, round: 1 }, waiting: [], confirmed: 0 }
+  for outsider in outsiders {
+    _ = outsider.post_call(Server.rounds.settle_again(Seen.of(basis)))
   }
 }
 
@@ -152,7 +168,7 @@ fn set_up_users(name: Str) -> Customer {
     staff_only: [
       "/_calls/people/*", "/_calls/campaigns/start", "/_calls/campaigns/update",
       "/_calls/campaigns/delete", "/_calls/stages/*", "/_calls/partners/add",
-      "/_calls/partners/remove",
+      "/_calls/partners/remove", "/_calls/rounds/settle_again",
     ],
     refused: [(signed_out, "/_calls/account/me"), (clerk, only_for_admins)],
     leavers: [(leaver, admin.new_call(Server.people.set_disabled(leaver_id, true)))],
@@ -187,6 +203,8 @@ fn add_campaigns(admin: TestClient, lender: Lender, neighbor: Lender) {
       lender.person.send(Server.handovers.set_sent(town.handover(1), is_sent))
     }
 
+    town.correct(lender.person, 3, 0)
+    town.settle_again()
     town.correct(lender.person, 2, 0)
     lender.person.send(town.withdrawal(lender.person))
     town.correct(lender.person, 1, 0)

@@ -3,7 +3,7 @@ import calls { Edit, ExportCall, Seen }
 import test_tabs { BrowserTab, css }
 import time
 import server/scenarios { TestClient, checkpoint, wait }
-import ../share/copies { Copies, CopyCount }
+import ../share/copies { Copies, CopyCount, Edition }
 import ../share/correction { Change, Correction, no_correction }
 import ./account { joined, signed_in }
 import ./campaigns { Shown, book }
@@ -12,6 +12,8 @@ import ./figures { Figures }
 import ./handovers { Handover }
 import ./history
 import ./partners { add_partner }
+import ./rounds
+import ./statements
 import ./seats { seat }
 import ./stages { Closing }
 
@@ -113,6 +115,7 @@ pub const school_to_library = 0   // 18 regular
 pub const shop_to_library = 1     // 6 regular
 pub const school_to_campaign = 3  // 2 in large print
 
+// This goes by its place among the latest round's.
 pub fn City.handover(self, number: Int) -> Seen<Handover> {
   Seen.of(@cora.send(Server.handovers.list(@campaign_id)).items[number].handover)
 }
@@ -207,6 +210,21 @@ pub fn City.withdrawal(self, person: TestClient) -> ExportCall<()> {
     party: own.party,
     correction: waiting,
   }))
+}
+
+// This is from the preview as it is now.
+pub fn City.settling_again(self) -> ExportCall<()> {
+  preview = @cora.send(Server.rounds.preview(@campaign_id)) else panic("a correction is waiting")
+  Server.rounds.settle_again(Seen.of(preview.basis))
+}
+
+pub fn City.settle_again(self) { @cora.send(@settling_again()) }
+pub fn City.is_settled(self) -> Bool { @cora.send(Server.handovers.list(@campaign_id)).is_settled }
+
+// What each partner in the latest round held, and its loss.
+pub fn City.shares(self, edition: Edition) -> List<(Int, Int)> {
+  shown = @cora.send(Server.statements.statement(@campaign_id)) else panic("the count is closed")
+  shown.editions[Int(edition)].lines.filter_map(line => (try line.held, try line.loss))
 }
 
 // The newest come first.

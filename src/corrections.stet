@@ -12,11 +12,15 @@ import ./notices
 import ./partners { Label }
 import ./settlement { Settlement }
 import ./settling { Party }
-import ./state { Report, State }
+import ./state { Campaign, Report, State }
 
 // The settlement that a correction is made to. The page passes this back, since the same numbers
 // would be counted twice if a round or a new count had taken them in meanwhile.
-pub data Since { campaign_id: Text, revision: Int }
+pub data Since { campaign_id: Text, revision: Int, round: Int }
+
+pub fn Since.new(campaign_id: Str, campaign: Campaign, latest: Settlement) -> Since {
+  Since { campaign_id, revision: campaign.revision, round: latest.round }
+}
 
 pub data Holding { regular: Int, large_print: Int }
 
@@ -39,7 +43,7 @@ export query reporters(user: User, db: State, campaign_id: Text) -> List<Reporte
   regular = holdings.in_edition(db, campaign_id, latest, :regular)
   large_print = holdings.in_edition(db, campaign_id, latest, :large_print)
   viewer.parties().map(party => Reporter {
-    since: Since { campaign_id, revision: campaign.revision },
+    since: Since(campaign_id, campaign, latest),
     party,
     partner: partners.label_of(db, viewer, party),
     is_set_aside: latest.is_silent(party),
@@ -134,7 +138,7 @@ fn settlement_to_correct(db: State, viewer: Viewer, since: Since, party: Party) 
     fail calls.invalid("This count took a silent lender to hold nothing, so it can't be corrected.")
   }
 
-  if since.revision != campaign.revision {
+  if since != Since(since.campaign_id, campaign, latest) {
     fail calls.invalid(
       "The campaign has been settled again since this page was drawn. Check its new figures first."
     )

@@ -182,7 +182,7 @@ test "a count that took a silent lender to hold nothing takes no corrections" {
 
   cy = backend.fake_user("cy")
   expect reporters(cy, db, "read").is_empty()
-  since = Since { campaign_id: "read", revision: 0 }
+  since = Since { campaign_id: "read", revision: 0, round: 1 }
   expect settlement_to_correct(db, access.viewer(db, cy), since, :partner("shop")) fails e
     and e.message.contains("can't be corrected")
 }

@@ -37,7 +37,7 @@ pub data ListedHandover {
   needs_colleague: Bool,
 }
 
-// `items` is empty until the count is closed.
+// `items` is the latest round's handovers, and is empty until the count is closed.
 pub data Listing { items: List<ListedHandover>, is_settled: Bool }
 
 export query list(user: User, db: State, campaign_id: Text) -> Listing {
@@ -55,8 +55,9 @@ pub fn listing(db: State, viewer: Viewer, campaign_id: Str) -> Listing {
   campaign = access.campaign(db, viewer, campaign_id)
   settled = access.settlement(db, viewer, campaign_id)
     else return Listing { items: [], is_settled: false }
-  items = List.filled_by(settled.handover_count(), number => {
-    planned = settled.handover(number) else panic("handovers are numbered from 0")
+  items = List.filled_by(settled.handover_count(), at => {
+    number = settled.first_number + at
+    planned = settled.handover(number) else panic("it's one of this round's")
     listed(db, viewer, campaign_id, number, planned, campaign.details.drop_off)
   })
 

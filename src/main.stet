@@ -16,6 +16,7 @@ import ./access
 import ./corrections
 import ./figures
 import ./people
+import ./rounds
 import ./routes
 import ./secrecy
 import ./stages
@@ -42,6 +43,8 @@ claim never uses access.correction_of except [
   corrections.report,
   corrections.send_late_count,
   corrections.withdraw,
+  rounds.preview,
+  rounds.settle_again,
 ]
 
 fn main() {

@@ -4,21 +4,27 @@ import ./handovers { ListedHandover }
 import ./settling { Handover }
 import ./state { State }
 
-// The count is closed, and every copy in both editions has been confirmed.
+// The count is closed, and every copy in the latest round's handovers has been confirmed.
 pub spec fn is_settled(db: State, campaign_id: Str) -> Bool {
   settled = db.settlements.row(campaign_id) else return false
   db.campaigns.row(campaign_id)?.stage is some(:closed)
-    and (every number in 0..settled.all_handovers().size {
-      confirmed(db, campaign_id, number) >= settled.all_handovers()[number].copies
+    and (every at in 0..settled.all_handovers().size {
+      confirmed(db, campaign_id, settled.first_number + at) >= settled.all_handovers()[at].copies
     })
 }
 
-// Each of the settlement's handovers is listed once, in its place.
+// Each of the latest round's handovers is listed once, in its place.
 pub spec fn is_shown_truly(db: State, campaign_id: Str, items: [ListedHandover]) -> Bool {
   settled = db.settlements.row(campaign_id) else return items.is_empty()
   items.size == settled.all_handovers().size
-    and (every number in 0..items.size {
-      is_true_item(db, campaign_id, number, settled.all_handovers()[number], items[number])
+    and (every at in 0..items.size {
+      is_true_item(
+        db,
+        campaign_id,
+        settled.first_number + at,
+        settled.all_handovers()[at],
+        items[at],
+      )
     })
 }
 
@@ -39,7 +45,8 @@ pub spec fn is_true_item(
 
   shown.campaign_id == campaign_id
     and shown.number == number
-    and (shown.edition is :regular) == (number < settled.regular.handovers.size)
+    and (shown.edition is :regular)
+      == (number - settled.first_number < settled.regular.handovers.size)
     and shown.giver?.id == planned.giver_id
     and has_receiver
     and shown.copies == planned.copies

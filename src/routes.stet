@@ -14,6 +14,7 @@ import ./partners
 import ./people
 import ./reset
 import ./round_notices
+import ./rounds
 import ./seat_notices
 import ./seats
 import ./stages
@@ -39,6 +40,7 @@ pub fn add(edit router: backend.Router) {
   partners.add_routes(edit router)
   people.add_routes(edit router)
   reset.add_routes(edit router)
+  rounds.add_routes(edit router)
   seats.add_routes(edit router)
   stages.add_routes(edit router)
   statements.add_routes(edit router)

@@ -3,11 +3,11 @@
 import time
 import server/private_rows
 import server/saved_state { Tx }
-import ../share/copies { no_copies }
+import ../share/copies { Edition, no_copies }
 import ./fairness
 import ./roles { Role }
 import ./settlement { Entry, Settlement }
-import ./settling { Handover, Party }
+import ./settling { Handover, Outcome, Party, Stake }
 import ./state { Stage, State, max_deeds_a_day }
 
 fn is_by_coordinator(tx: Tx) -> Bool { tx.role >= Role.coordinator.rank() }
@@ -138,16 +138,89 @@ pub fn closing_settles(before: State, after: State) -> Bool {
     is_closed = new_campaign?.stage is some(:closed)
     is_closed == (old_campaign?.stage is some(:closed)) or is_closed == after.settlements.has(id)
   })
-    and after.settlements.all_changes(before.settlements, (id, _, settled) => {
+    and after.settlements.all_changes(before.settlements, (id, earlier, settled) => {
+      if earlier is some(last) and settled is some(next) {
+        return next.round == last.round + 1
+          and next.first_number == last.first_number + last.handover_count()
+          and after.earlier_rounds.get((id, last.round)) == last
+      }
+
       is_closed = after.stage_of(id) is some(:closed)
       is_closed == (settled is not none) and is_closed != (before.stage_of(id) is some(:closed))
     })
 }
 
-pub fn settlements_follow_figures(before: State, after: State) -> Bool {
-  after.settlements.all_changes(before.settlements, (id, _, settled) => {
-    settled is none or settled == Settlement(saved_entries(after, id))
+pub fn rounds_are_due(before: State, after: State, tx: Tx) -> Bool {
+  after.settlements.all_changes(before.settlements, (id, earlier, settled) => {
+    last = earlier else return true
+    settled is none
+      or (is_by_coordinator(tx)
+        and last.takes_corrections()
+        and before.has_corrections(id)
+        and before.on_their_way(id, last).is_empty())
   })
+}
+
+pub fn earlier_rounds_stay(before: State, after: State) -> Bool {
+  after.earlier_rounds.all_changes(before.earlier_rounds, (key, old_round, new_round) => {
+    (id, round) = key
+    old_round is none
+      and new_round?.round == round
+      and new_round == before.settlements.get(id)
+      and after.round_of(id) == round + 1
+  })
+    and after.settlements.all_changes(before.settlements, (_, earlier, settled) => {
+      settled is not none or earlier?.round == 1
+    })
+}
+
+pub fn settlements_follow_figures(before: State, after: State) -> Bool {
+  after.settlements.all_changes(before.settlements, (id, earlier, settled) => {
+    next = settled else return true
+    last = earlier else return next == Settlement(saved_entries(after, id))
+    Edition.all.all(edition => next.in_edition(edition) == afresh(before, id, last, edition))
+  })
+}
+
+// A round goes on from the one before it. This starts over from the counts instead, so that it
+// would notice if a copy had been made or lost on the way.
+fn afresh(db: State, campaign_id: Str, last: Settlement, edition: Edition) -> Outcome {
+  var held = Map<Party, Int>()
+  for entry in saved_entries(db, campaign_id) {
+    if entry.held is some(count) { held[:partner(entry.partner_id)] = count.in_edition(edition) }
+  }
+
+  for round in db.earlier_rounds.all().under(campaign_id).values() + [copy last] {
+    for it in round.corrections {
+      held.get_or_insert(it.party, 0) += it.taken.in_edition(edition)
+    }
+
+    for at, handover in round.in_edition(edition).handovers {
+      confirmed = db.received(campaign_id, round.number_of(edition, at))
+      held.get_or_insert(handover.giver(), 0) -= confirmed
+      held.get_or_insert(handover.receiver, 0) += confirmed
+    }
+  }
+
+  var waiting = db.corrections.all()
+    .under(campaign_id)
+    .to_list()
+    .map(((key, row)) => (Party.partner(key.1), row))
+  if db.campaign_corrections.get(campaign_id) is some(row) { waiting.push((:campaign, row)) }
+  for (party, row) in waiting {
+    report = row.read(private_rows.read_as(row.owner)) else panic("its owner can read it")
+    held[party] = max((held.get(party) else 0) + report.correction.in_edition(edition), 0)
+  }
+
+  var stakes = List<Stake>()
+  for party, copies in held {
+    :partner(partner_id) = party else continue
+    lent = db.lent_by(campaign_id, partner_id).in_edition(edition)
+    stakes.push(Stake { partner_id, lent, held: copies })
+  }
+
+  stakes.sort_by(stake => stake.partner_id[..])
+  settling.settle(stakes, campaign_held: held.get(:campaign) else 0)
 }
 
 // This walks the tables itself, with none of the helpers that closing uses, so that it would notice
@@ -168,8 +241,9 @@ fn saved_entries(db: State, campaign_id: Str) -> List<Entry> {
 }
 
 pub fn lenders_are_waited_for(before: State, after: State, tx: Tx) -> Bool {
-  after.settlements.all_changes(before.settlements, (id, _, settled) => {
+  after.settlements.all_changes(before.settlements, (id, earlier, settled) => {
     settled is none
+      or earlier is not none
       or (before.stage_of(id) is some(:counting(deadline)) and tx.now > deadline)
       or has_every_count(after, id)
   })
@@ -200,7 +274,7 @@ fn may_correct(db: State, tx: Tx, campaign_id: Str, party: Party) -> Bool {
 }
 
 fn ends_settlement(before: State, after: State, campaign_id: Str) -> Bool {
-  before.settlements.has(campaign_id) and not after.settlements.has(campaign_id)
+  before.round_of(campaign_id) is some(round) and after.round_of(campaign_id) != round
 }
 
 pub fn corrections_end_with_settlement(before: State, after: State) -> Bool {

@@ -4,6 +4,7 @@ import server/private_rows { Private }
 import server/saved_state
 import ../share/copies { Copies, no_copies }
 import ../share/correction { Correction }
+import ./next_round { Pending }
 import ./settlement { Entry, Settlement }
 import ./settling { Outcome }
 import ./state {
@@ -386,6 +387,77 @@ test "no correction outlasts the settlement that it corrects" {
     reopen(edit db)
     db.clear_corrections("read")
   }) == ""
+}
+
+// As above, with the figures that were settled, and the library has now found ten more.
+fn city_to_settle_again() -> State {
+  var sample = city_handing_over()
+  sample.loans.put(library_key, Loan { lent: ten })
+  report(edit sample, "library", no_copies)
+  sample.counts.put(("read", "shop"), Private("shop", Count {
+    held: Copies { ..ten, regular: 12 },
+  }))
+
+  correct(edit sample, "library")
+  sample
+}
+
+fn settle_with(edit db: State, found: Copies) {
+  last = db.settlements.get("read") else panic("it's closed")
+  waiting = [Pending { party: :partner("library"), correction: Correction.found(found) }]
+  db.settlements.put("read", next_round.plan(db, "read", last, waiting))
+  db.earlier_rounds.put(("read", last.round), last)
+  db.clear_corrections("read")
+}
+
+fn settle_again(edit db: State) { settle_with(edit db, ten) }
+
+test "a coordinator settles again, when a correction is waiting and no copies are on their way" {
+  rule = "a coordinator settles again, when a correction is waiting and no copies are on their way"
+  var before = city_to_settle_again()
+  expect refusal(before, "cora", settle_again) == ""
+    and refusal(before, "ann", settle_again) == rule
+  before.dispatches.put(("read", 0), Dispatch {})
+  receive(edit before, 0, 9)
+  expect refusal(before, "cora", settle_again) == rule
+  if each(true, false) {
+    receive(edit before, 0, 10)
+  } else {
+    before.shortages.put(("read", 0), Shortage {})
+  }
+
+  expect refusal(before, "cora", settle_again) == ""
+  before.clear_corrections("read")
+  expect refusal(before, "cora", db => settle_with(edit db, no_copies)) == rule
+}
+
+test "a round takes in just what's waiting, and leaves none of it" {
+  before = city_to_settle_again()
+  expect refusal(before, "cora", db => settle_with(edit db, Copies { ..ten, regular: 9 }))
+    == "a settlement is worked out from the partners' own figures"
+  expect refusal(before, "cora", db => {
+    settle_again(edit db)
+    correct(edit db, "library")
+  }) == "no correction outlasts the settlement that it corrects"
+}
+
+test "an earlier round is kept as it was, and the count isn't reopened after it" {
+  rule = "an earlier round is kept as it was, and the count isn't reopened after it"
+  var before = city_to_settle_again()
+  expect refusal(before, "cora", db => {
+    settle_again(edit db)
+    db.earlier_rounds.remove(("read", 1))
+  }) == "a campaign is settled just when it's closed, and a settlement is never edited"
+
+  expect refusal(before, "cora", db => db.earlier_rounds.put(("read", 1), settled_with(ten)))
+    == rule
+  settle_again(edit before)
+  expect refusal(before, "cora", db => db.earlier_rounds.put(("read", 1), settled_with(ten)))
+    == rule
+  expect refusal(before, "cora", db => db.earlier_rounds.remove(("read", 1))) == rule
+  expect refusal(before, "cora", reopen) == rule
+  expect refusal(before, "ann", db => receive(edit db, 0, 1))
+    == "only its receiver confirms a handover"
 }
 
 test "the history is never rewritten, or written in another's name" {

@@ -1,12 +1,30 @@
 // Settles a whole campaign, one edition at a time.
 import ../share/copies { Copies, Edition }
+import ../share/correction { Correction }
 import ./settling { Handover, Outcome, Party, Stake }
 
 // What a partner has reported. `held` is none if it hasn't counted.
 pub data Entry { partner_id: Text, lent: Copies, held: Copies? }
 
-// `uncounted` has the ids of the lenders that never reported, which have no shares.
-pub data Settlement { regular: Outcome, large_print: Outcome, uncounted: List<Text> }
+// A correction that a round took in. `taken` is what was reported, unless that had to be cut.
+pub data SettledCorrection {
+  party: Party,
+  is_late_count: Bool,
+  reported: Correction,
+  taken: Correction,
+}
+
+// One round, of which closing the count makes the first. `uncounted` has the ids of the lenders
+// that have yet to report, which have no shares. `first_number` is how many handovers the earlier
+// rounds had.
+pub data Settlement {
+  regular: Outcome,
+  large_print: Outcome,
+  uncounted: List<Text>,
+  round: Int = 1,
+  first_number: Int = 0,
+  corrections: List<SettledCorrection> = [],
+}
 
 pub fn Settlement.new(entries: [Entry]) -> Settlement {
   // Each edition is settled from its own figures alone, among the partners that counted.
@@ -30,6 +48,8 @@ pub fn Settlement.new(entries: [Entry]) -> Settlement {
   claim result.large_print.has_fair_losses() and result.large_print.has_fair_handovers()
   claim result.regular.campaign_held == 0 and result.large_print.campaign_held == 0
 
+  claim result.round == 1 and result.first_number == 0 and result.corrections.is_empty()
+
   // Closing relies on this to know whom it's still waiting for.
   claim every id: Text {
     result.uncounted.has(id)
@@ -46,8 +66,14 @@ pub fn Settlement.new(entries: [Entry]) -> Settlement {
 // Earlier releases took a silent lender to hold nothing, and gave it a share. A count that
 // they closed keeps that settlement.
 pub fn Settlement.sets_aside(self, partner_id: Str) -> Bool {
-  @uncounted.has(partner_id)
-    and not @regular.shares.any(share => share.stake.partner_id == partner_id)
+  @uncounted.has(partner_id) and not @has_share(partner_id)
+}
+
+// Whoever has a share in one edition has one in both.
+pub fn Settlement.has_share(self, partner_id: Str) -> Bool {
+  claim result == @regular.has_share(partner_id)
+
+  @regular.shares.any(share => share.stake.partner_id == partner_id)
 }
 
 // Nobody knows what such a lender had before it was brought copies, so it can't be settled again.
@@ -69,8 +95,8 @@ pub fn Settlement.in_edition(self, edition: Edition) -> read Outcome {
   }
 }
 
-// A handover's number is its position here. Dispatches and receipts are saved under that number,
-// so the order can never change.
+// A handover's number is `first_number` plus its position here. Dispatches and receipts are saved
+// under that number, so the order can never change.
 pub spec fn Settlement.all_handovers(self) -> [Handover] {
   @regular.handovers + @large_print.handovers
 }
@@ -83,20 +109,19 @@ pub fn Settlement.handover_count(self) -> Int {
 
 // `at` is a position in the edition's own list.
 pub fn Settlement.number_of(self, edition: Edition, at: Int) -> Int {
-  if edition is :regular { at } else { @regular.handovers.size + at }
+  @first_number + if edition is :regular { at } else { @regular.handovers.size + at }
 }
 
 pub fn Settlement.edition_of(self, number: Int) -> Edition {
-  if number < @regular.handovers.size { :regular } else { :large_print }
+  if number < @number_of(:large_print, 0) { :regular } else { :large_print }
 }
 
 pub fn Settlement.handover(self, number: Int) -> Handover? {
-  claim result == @all_handovers().get(number)
+  claim result == @all_handovers().get(number - @first_number)
 
-  match @edition_of(number) {
-    :regular => @regular.handovers.get(number)
-    :large_print => @large_print.handovers.get(number - @regular.handovers.size)
-  }
+  if number < @first_number { return none }
+  edition = @edition_of(number)
+  @in_edition(edition).handovers.get(number - @number_of(edition, 0))
 }
 
 fn stakes(entries: [Entry], edition: Edition) -> List<Stake> {

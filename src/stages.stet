@@ -73,6 +73,10 @@ export mutation reopen_count(
 ) {
   campaign = as_seen(db, seen)
   if campaign.stage is not :closed { fail calls.invalid("The count hasn't been closed.") }
+  if db.round_of(seen.value.id) is some(round) and round != 1 {
+    fail calls.invalid("The campaign has been settled again, so the count can't be reopened.")
+  }
+
   if db.has_begun_handovers(seen.value.id) {
     fail calls.invalid("Copies have begun to change hands, so the count can't be reopened.")
   }

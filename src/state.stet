@@ -126,15 +126,19 @@ pub type State {
   // By campaign, partner and person.
   pub departures: store.Table<(Text, Text, Text), Departure> = store.Table(),
 
-  // By campaign. Closing the count saves one, which is how the counts become public.
+  // The latest round, by campaign. Closing the count saves the first, which is how the counts
+  // become public.
   pub settlements: store.Table<Text, Settlement> = store.Table(),
+
+  // By campaign and round. Each further round moves the one before it here.
+  pub earlier_rounds: store.Table<(Text, Int), Settlement> = store.Table(),
 
   // What's waiting for the next round, by campaign and partner, and then by campaign for its own
   // copies. A row's owner is the last part of its key.
   pub corrections: store.Table<(Text, Text), Private<Report>> = store.Table(),
   pub campaign_corrections: store.Table<Text, Private<Report>> = store.Table(),
 
-  // By campaign and the handover's number in its settlement.
+  // By campaign and the handover's number, which runs on from one round to the next.
   pub dispatches: store.Table<(Text, Int), Dispatch> = store.Table(),
   pub receipts: store.Table<(Text, Int), Receipt> = store.Table(),
   pub shortages: store.Table<(Text, Int), Shortage> = store.Table(),
@@ -211,9 +215,11 @@ pub fn State.taking_part(self, campaign_id: Str) -> List<Text> {
   ids.sorted()
 }
 
-// A partner that neither lent nor counted can still report a correction.
+// A partner that neither lent nor counted can still report a correction, and then gets a share.
 pub spec fn State.has_reported_in(self, campaign_id: Str, partner_id: Str) -> Bool {
-  @has_figures(campaign_id, partner_id) or @corrections.row((campaign_id, partner_id)) is not none
+  @has_figures(campaign_id, partner_id)
+    or @corrections.row((campaign_id, partner_id)) is not none
+    or (@settlements.row(campaign_id) is some(latest) and latest.regular.has_share(partner_id))
 }
 
 pub fn State.has_taken_part(self, partner_id: Str) -> Bool {
@@ -225,6 +231,7 @@ pub fn State.has_taken_part(self, partner_id: Str) -> Bool {
     @loans.has((id, partner_id))
       or @counts.has((id, partner_id))
       or @corrections.has((id, partner_id))
+      or @settlements.read(id, latest => latest.has_share(partner_id)) == true
   })
 }
 
@@ -258,9 +265,16 @@ pub fn State.has_left_figures_behind(self, person_id: Str) -> Bool {
   @departures.all().keys().any(key => key.2 == person_id and @has_taken_part(key.1))
 }
 
+pub fn State.round_of(self, campaign_id: Str) -> Int? {
+  claim result == @settlements.row(campaign_id)?.round
+
+  @settlements.read(campaign_id, latest => latest.round)
+}
+
+// Returns none for one of an earlier round's.
 pub fn State.handover(self, campaign_id: Str, number: Int) -> Handover? {
   claim if @settlements.row(campaign_id) is some(settled) {
-    result == settled.all_handovers().get(number)
+    result == settled.all_handovers().get(number - settled.first_number)
   } else {
     result is none
   }
@@ -282,6 +296,24 @@ pub fn State.has_begun_handovers(self, campaign_id: Str) -> Bool {
   })
 
   @dispatches.count_under(campaign_id) > 0 or @receipts.count_under(campaign_id) > 0
+}
+
+// The numbers of the round's unfinished handovers that are marked as sent, apart from those whose
+// rest never arrived.
+pub fn State.on_their_way(self, campaign_id: Str, latest: Settlement) -> List<Int> {
+  claim every number: Int {
+    result.has(number)
+      == (@dispatches.row((campaign_id, number)) is not none
+        and @shortages.row((campaign_id, number)) is none
+        and latest.all_handovers().get(number - latest.first_number) is some(handover)
+        and (@receipts.row((campaign_id, number))?.copies else 0) < handover.copies)
+  }
+
+  @dispatches.all().under(campaign_id).keys().map(key => key.1).filter(number => {
+    latest.handover(number) is some(handover)
+      and @received(campaign_id, number) < handover.copies
+      and not @shortages.has((campaign_id, number))
+  })
 }
 
 pub fn State.has_corrections(self, campaign_id: Str) -> Bool {
@@ -343,6 +375,7 @@ pub State is saved_state.Stored {
       counts: _,
       departures: _,
       settlements: _,
+      earlier_rounds: _,
       corrections: _,
       campaign_corrections: _,
       dispatches: _,
@@ -422,6 +455,18 @@ pub State is saved_state.Stored {
       rules.closing_settles(before, after),
     )
     proved require kept_settled
+
+    kept_due = tx.keeps_rule(
+      "a coordinator settles again, when a correction is waiting and no copies are on their way",
+      rules.rounds_are_due(before, after, tx),
+    )
+    proved require kept_due
+
+    kept_earlier = tx.keeps_rule(
+      "an earlier round is kept as it was, and the count isn't reopened after it",
+      rules.earlier_rounds_stay(before, after),
+    )
+    proved require kept_earlier
 
     tx.guard_rule(
       "a settlement is worked out from the partners' own figures",

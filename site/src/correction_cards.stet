@@ -89,7 +89,7 @@ pub view LateCountCard(reporter: Reporter) {
 
 // What was typed before the campaign was settled again may have been taken in since.
 fn form_key(reporter: Reporter) -> Text {
-  "{reporter.partner?.id else ""} {reporter.since.revision}"
+  "{reporter.partner?.id else ""} {reporter.since.revision} {reporter.since.round}"
 }
 
 view WaitingNote(words: Str) {

@@ -26,7 +26,9 @@ pub view HandingOver(
         <p class="empty">"You have nothing to hand over or receive."</p>
       }
       <ul class="tasks handovers">
-        for item in @own key item.handover.number { <HandoverCard listed={item} may_correct={not reporters.is_empty()}/> }
+        for item in @own key item.handover.number {
+          <HandoverCard listed={item} may_correct={not reporters.is_empty()}/>
+        }
       </ul>
     }
     <h2>"All handovers"</h2>
@@ -79,13 +81,16 @@ data Row {
 Row is fields.Fields
 
 view HandoversTable(listed: List<ListedHandover>) {
-  live rows = listed.map(it => Row {
-    position: it.handover.number,
-    giver: giver_name(it.handover),
-    receiver: receiver_name(it.handover),
-    edition: it.handover.edition.label,
-    copies: it.handover.copies,
-    is_complete: it.is_complete,
+  live rows = List.filled_by(listed.size, position => {
+    it = listed[position]
+    Row {
+      position,
+      giver: giver_name(it.handover),
+      receiver: receiver_name(it.handover),
+      edition: it.handover.edition.label,
+      copies: it.handover.copies,
+      is_complete: it.is_complete,
+    }
   })
 
   live columns = [

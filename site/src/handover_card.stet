@@ -60,7 +60,9 @@ pub view HandoverCard(listed: ListedHandover, may_correct: Bool) {
       <h3 class="edition">{@title}</h3>
       <HandoverStatus listed={listed}/>
       if listed.is_giver and not listed.is_complete {
-        if listed.is_short and may_correct { <p>"Please bring the rest, or report being short."</p> }
+        if listed.is_short and may_correct {
+          <p>"Please bring the rest, or report being short."</p>
+        }
         if not listed.directions.is_blank() { <p class="directions">{listed.directions}</p> }
         <small class="muted">
           "It's complete once {@handover.receiver?.name else "a coordinator from outside your partner"} confirms it."

@@ -1,0 +1,67 @@
+// A coordinator settles a closed count again, which takes in the corrections that are waiting.
+import calls { Seen }
+import server/backend { Staff, Tx, User }
+import ./access { Viewer }
+import ./corrections { Since }
+import ./history
+import ./next_round { Pending }
+import ./notices
+import ./settlement { Settlement }
+import ./state { State }
+
+// Everything that the next round's figures rest on. A confirmation is never taken back, so the
+// number of copies that have been `confirmed` tells whether there has been another.
+pub data Basis { since: Since, waiting: List<Pending>, confirmed: Int }
+
+// `obstacle` says why the round can't be started yet.
+pub data Preview { basis: Basis, obstacle: Text? }
+
+// Returns none unless the user is a coordinator, and a correction is waiting.
+export query preview(user: User, db: State, campaign_id: Text) -> Preview? {
+  viewer = access.viewer(db, user)
+  if not viewer.is_coordinator or not db.has_corrections(campaign_id) { return none }
+  latest = try access.settlement(db, viewer, campaign_id)
+  Preview {
+    basis: basis_of(db, viewer, campaign_id, latest),
+    obstacle: obstacle(db, campaign_id, latest),
+  }
+}
+
+export mutation settle_again(staff: Staff, edit db: State, edit tx: Tx, seen: Seen<Basis>) {
+  (id, viewer) = (seen.value.since.campaign_id, access.viewer(db, User.of_staff(staff)))
+  latest = access.settlement(db, viewer, id) else fail calls.invalid("The count isn't closed.")
+  if not db.has_corrections(id) or not latest.takes_corrections() {
+    fail calls.invalid("No correction is waiting, so there's nothing to settle.")
+  }
+
+  basis = basis_of(db, viewer, id, latest)
+  seen.check_unchanged(basis)
+  if obstacle(db, id, latest) is some(why) { fail calls.invalid(why) }
+  next = next_round.plan(db, id, latest, basis.waiting)
+  db.earlier_rounds.insert((id, latest.round), latest)
+  db.settlements.put(id, next)
+  db.clear_corrections(id)
+  taken = next.corrections.size.with_noun("correction", "corrections")
+  history.record(edit db, edit tx, id, "settled again, and round {next.round} took in {taken}")
+}
+
+fn basis_of(db: State, viewer: Viewer, campaign_id: Str, latest: Settlement) -> Basis {
+  Basis {
+    since: Since(campaign_id, access.campaign(db, viewer, campaign_id), latest),
+    waiting: access.waiting_corrections(db, viewer, campaign_id),
+    confirmed: db.receipts.all().under(campaign_id).values().sum(receipt => receipt.copies),
+  }
+}
+
+// A round would count these copies as still with their giver, though they may just have arrived.
+fn obstacle(db: State, campaign_id: Str, latest: Settlement) -> Text? {
+  numbers = db.on_their_way(campaign_id, latest)
+  if numbers.is_empty() { return none }
+  names = numbers.map(number => {
+    handover = latest.handover(number) else panic("it's one of this round's")
+    copies = latest.edition_of(number).describe(handover.copies)
+    "{copies} from {notices.party_name(db, handover.giver())} to {notices.party_name(db, handover.receiver)}"
+  })
+
+  "The next round has to wait for what's marked as sent: {names.join("; ")}. Its receiver can confirm it, or say that the rest never arrived."
+}

@@ -1,0 +1,259 @@
+// The ticket's cases, by their numbers. The mail and the page have tests of their own.
+import server/scenarios
+import ./city {
+  City, Lender, city_without_school, deadline, new_city, new_lender, school_to_library,
+  shop_to_library, usual_start,
+}
+import ./handovers
+import ./main { play }
+import ./people { invited }
+import ./seats { seat }
+import ./stages
+import ./partners
+
+with scenarios
+
+// The first round is complete, and the shop has reported 9 found.
+pub fn city_with_nine_found() -> City {
+  town = usual_start()
+  town.confirm(town.library.person, school_to_library, 18)
+  town.confirm(town.library.person, shop_to_library, 6)
+  town.correct(town.shop.person, 9, 0)
+  town
+}
+
+test "1: copies that turn up after the campaign is settled are shared out again" {
+  play(() => {
+    town = city_with_nine_found()
+    expect town.is_settled()
+    expect town.library.person.send(Server.rounds.preview(town.campaign_id)) is none
+    settling = town.settling_again()
+    expect town.shop.person.send(settling) fails e and e.kind is :forbidden
+    town.cora.send(settling)
+    expect town.shares(:regular) == [(44, 1), (27, 1), (27, 0)]
+    expect town.trips() == [
+      "Bay Books brings Central Library 5 regular copies",
+      "Bay Books brings Hill School 2 regular copies",
+    ]
+    expect town.deeds()[0] == "settled again, and round 2 took in 1 correction"
+    town.confirm(town.library.person, 0, 5)
+    expect not town.is_settled()
+    town.confirm(town.school.person, 1, 2)
+    expect town.is_settled()
+    expect town.cora.send(settling) fails e and e.message.starts_with("No correction is waiting")
+  })
+}
+
+// The school has marked its 18 as sent, of which 15 are confirmed, and has reported 3 short.
+pub fn city_three_short() -> City {
+  town = usual_start()
+  town.school.person.send(Server.handovers.set_sent(town.handover(school_to_library), true))
+  town.confirm(town.library.person, school_to_library, 15)
+  town.confirm(town.library.person, shop_to_library, 6)
+  town.correct(town.school.person, -3, 0)
+  town
+}
+
+test "2: a round waits for a handover that's marked as sent, until the rest never arrived" {
+  play(() => {
+    town = city_three_short()
+    (ann, left_open) = (town.library.person, town.handover(school_to_library))
+    expect town.settle_again() fails e
+      and e.message.contains("sent: 18 regular copies from Hill School to Central Library. ")
+    ann.send(Server.handovers.report_never_arrived(left_open))
+    town.settle_again()
+    expect town.shares(:regular) == [(41, 7), (27, 4), (18, 3)]
+    expect town.trips() == [
+      "Hill School brings Central Library 1 regular copy",
+      "Bay Books brings Central Library 1 regular copy",
+    ]
+    expect ann.send(Server.handovers.confirm(left_open, 1)) fails e
+      and e.message.contains("is withdrawn")
+    expect town.school.person.send(Server.handovers.set_sent(left_open, false)) fails e
+      and e.message.contains("is withdrawn")
+
+    // The old handover's mark doesn't hold up a third round.
+    town.correct(ann, 1, 0)
+    town.settle_again()
+  })
+}
+
+// The first round is complete, and the school has sent its late count.
+pub fn city_with_late_count() -> City {
+  town = city_without_school()
+  town.confirm(town.library.person, 0, 15)
+  town.confirm(town.cora, 1, 2)
+  town.confirm(town.cora, 2, 1)
+  _ = town.school.person.send(town.late_count(town.school, 110, 0))
+  town
+}
+
+test "3: a late count brings a lender in, and the campaign hands its extras back" {
+  play(() => {
+    town = city_with_late_count()
+    town.settle_again()
+    expect town.shares(:regular) == [(185, 16), (110, 9), (28, 2)]
+    expect town.shares(:large_print) == [(8, 1), (0, 0)]
+    expect town.trips() == [
+      "Central Library brings Hill School 1 regular copy",
+      "the campaign brings Hill School 3 large print copies",
+      "Central Library brings Hill School 1 large print copy",
+    ]
+    sending = Server.handovers.set_sent(town.handover(1), true)
+    expect town.school.person.send(sending) fails e and e.kind is :forbidden
+    town.cora.send(sending)
+    expect town.confirm(town.cora, 1, 3) fails e and e.kind is :forbidden
+    (dev, _) = invited("dev", :coordinator)
+    seat(town.cora, dev, town.school.id)
+    town.confirm(dev, 1, 2)
+    town.confirm(town.school.person, 1, 1)
+  })
+}
+
+// The cafe has reported 15 found, and that has been settled.
+pub fn city_with_cafe() -> (City, Lender) {
+  town = new_city()
+  cafe = new_lender(town.cora, "Dock Cafe", "di")
+  town.close_with([(50, 20), (30, 45), (20, 24)])
+  town.correct(cafe.person, 15, 0)
+  town.settle_again()
+  (town, cafe)
+}
+
+test "4: a partner that never answered joins in, and the count can no longer be reopened" {
+  play(() => {
+    (town, _) = city_with_cafe()
+    expect town.shares(:regular) == [(20, 0), (45, 0), (24, 0), (15, 0)]
+    expect town.trips() == [
+      "Bay Books brings the campaign 4 regular copies",
+      "Hill School brings Central Library 15 regular copies",
+      "Dock Cafe brings Central Library 15 regular copies",
+    ]
+    expect town.cora.send(Server.stages.reopen_count(town.seen(), deadline)) fails e
+      and e.message.contains("settled again")
+  })
+}
+
+pub fn confirm_after_cafe(town: City) {
+  town.confirm(town.cora, 0, 4)
+  town.confirm(town.library.person, 1, 15)
+  town.confirm(town.library.person, 2, 15)
+}
+
+test "5: the campaign's own copies are corrected, and go back in a third round" {
+  play(() => {
+    (town, _) = city_with_cafe()
+    confirm_after_cafe(town)
+    expect town.cora.send(town.correcting(town.library.person, -3, 0)) fails e
+      and e.kind is :forbidden
+    expect town.correct(town.cora, -5, 0) fails e and e.message.contains("less than none")
+    town.correct(town.cora, -2, 0)
+    town.correct(town.library.person, -3, 0)
+    town.settle_again()
+    expect town.shares(:regular)[..3] == [(47, 1), (30, 0), (20, 0)]
+    expect town.trips() == ["the campaign brings Central Library 2 regular copies"]
+  })
+}
+
+// The shop plays the cafe. It has reported 2 short, and then had all of its 6 confirmed.
+pub fn city_to_cut() -> City {
+  town = new_city()
+  town.close_with([(10, 4), (0, 0), (0, 6)])
+  expect town.correct(town.shop.person, -7, 0) fails e and e.message.contains("less than none")
+  town.correct(town.shop.person, -2, 0)
+  town.confirm(town.library.person, 0, 6)
+  town
+}
+
+test "6: a correction is cut if its copies have been confirmed since" {
+  play(() => {
+    town = city_to_cut()
+    town.settle_again()
+    expect town.shares(:regular)[0] == (10, 0) and town.trips() == [] and town.is_settled()
+    expect town.reporter(town.shop.person).held.regular == 0
+  })
+}
+
+test "7: losses are worked out afresh, even if that raises one" {
+  play(() => {
+    town = new_city()
+    town.close_with([(60, 55), (60, 55), (20, 19)])
+    expect town.shares(:regular) == [(55, 5), (55, 5), (19, 1)] and town.trips() == []
+    town.correct(town.library.person, 1, 0)
+    town.settle_again()
+    expect town.shares(:regular) == [(56, 4), (55, 4), (19, 2)]
+    expect town.trips() == ["Bay Books brings Hill School 1 regular copy"]
+  })
+}
+
+test "8: a round isn't started from a preview that's out of date" {
+  play(() => {
+    town = usual_start()
+    town.correct(town.shop.person, 9, 0)
+    stale = town.settling_again()
+    town.correct(town.shop.person, 8, 0)
+    deeds = town.deeds()
+    expect town.cora.send(stale) fails e and e.code == "changed_elsewhere"
+    expect town.deeds() == deeds and town.reporter(town.shop.person).since.round == 1
+    town.cora.send(Server.stages.reopen_count(town.seen(), deadline))
+    town.cora.send(town.closing())
+    expect town.cora.send(Server.rounds.preview(town.campaign_id)) is none
+    expect town.shares(:regular) == [(20, 6), (45, 3), (24, 2)]
+  })
+}
+
+test "a confirmation, another's correction or another round also puts a preview out of date" {
+  play(() => {
+    town = usual_start()
+    town.correct(town.shop.person, 9, 0)
+    stale = town.settling_again()
+    match each(0..3) {
+      0 => town.confirm(town.library.person, shop_to_library, 1)
+      1 => town.correct(town.cora, 1, 0)
+      else => {
+        town.settle_again()
+        town.correct(town.shop.person, 9, 0)
+      }
+    }
+
+    expect town.cora.send(stale) fails e and e.code == "changed_elsewhere"
+  })
+}
+
+test "a page from before a round can't report the same copies again" {
+  play(() => {
+    town = city_without_school()
+    (found, late) = (town.correcting(town.shop.person, 9, 0), town.late_count(town.school, 0, 0))
+    _ = town.shop.person.send(found)
+    town.settle_again()
+    expect town.shop.person.send(found) fails e and e.message.contains("settled again")
+
+    // The school stays set aside until a round takes in its count, which may be 0.
+    expect town.shares(:regular) == [(170, 7), (52, 1)]
+    expect town.school.person.send(late) fails e and e.message.contains("settled again")
+    _ = town.school.person.send(town.late_count(town.school, 0, 0))
+    town.settle_again()
+    expect town.shares(:regular) == [(170, 73), (0, 44), (52, 11)]
+    expect not town.reporter(town.school.person).is_set_aside
+  })
+}
+
+test "a partner can come to hold more than one count's limit" {
+  play(() => {
+    town = new_city()
+    town.close_with([(100_000, 100_000), (100_000, 0)])
+    town.correct(town.library.person, 100_000, 0)
+    town.settle_again()
+    expect town.trips() == ["Central Library brings Hill School 100,000 regular copies"]
+  })
+}
+
+test "a partner whose only figure is a settled correction can't be removed" {
+  play(() => {
+    (town, cafe) = city_with_cafe()
+    page = town.cora.send(Server.partners.one(cafe.id))
+    town.cora.send(Server.seats.remove(cafe.id, page.people[0].id))
+    expect town.cora.send(Server.partners.remove(Seen.of(page.partner))) fails e
+      and e.message.contains("has taken part")
+  })
+}
