@@ -116,7 +116,7 @@ fn deadline_line(stage: Stage) -> Text {
   "Counts are due by {zone.format("%A %-d %B %Y at %H:%M", deadline)} UTC."
 }
 
-fn handover_lines(db: State, campaign_id: Str, partner_id: Str) -> Text {
+pub fn handover_lines(db: State, campaign_id: Str, partner_id: Str) -> Text {
   settled = db.settlements.get(campaign_id) else panic("a closed campaign has a settlement")
   if settled.sets_aside(partner_id) {
     return "There was no count from {partner_name(db, partner_id)}, so it was set aside. Its loan was left out of the settlement, and it neither gives nor receives any copies."

@@ -2,13 +2,15 @@
 import json { Json }
 import server/backend { Tx }
 import server/jobs
+import ../share/copies { Edition }
 import ./mail_settings { Mailer }
 import ./notices { Letter }
 import ./roles { Role }
-import ./settling { Party }
+import ./settlement { Settlement }
+import ./settling { Handover, Party }
 import ./state { database, State }
 
-type RoundNews = never_arrived(number: Int)
+type RoundNews = never_arrived(number: Int) | settled_again
 
 RoundNews is Json { is_saved = true }
 
@@ -41,6 +43,63 @@ pub fn announce_shortage(
   text: Str,
 ) {
   announce(db, edit tx, campaign_id, giver, :never_arrived(number), text)
+}
+
+// What a round asks of a partner: its loss in each edition, and what it has left to bring or
+// receive.
+data Lot { losses: List<Int> = [0, 0], unfinished: Set<(Edition, Handover)> = Set() }
+
+// Call this in the change that saves `next`.
+pub fn announce_round(
+  db: State,
+  edit tx: Tx,
+  campaign_id: Str,
+  last: Settlement,
+  next: Settlement,
+) {
+  earlier_lots = lots(db, campaign_id, last)
+  for partner_id, lot in lots(db, campaign_id, next) {
+    earlier = earlier_lots.get(partner_id) else Lot {}
+    if lot == earlier and not last.uncounted.has(partner_id) { continue }
+    text = withdrawn_lines(db, partner_id, earlier, next.round)
+    announce(db, edit tx, campaign_id, :partner(partner_id), :settled_again, text)
+  }
+}
+
+fn lots(db: State, campaign_id: Str, settled: Settlement) -> Map<Text, Lot> {
+  var found = Map<Text, Lot>()
+  for edition in Edition.all {
+    outcome = settled.in_edition(edition)
+    for share in outcome.shares {
+      found.get_or_insert(share.stake.partner_id, Lot {}).losses[Int(edition)] = share.loss
+    }
+
+    for at, handover in outcome.handovers {
+      rest = handover.copies - db.received(campaign_id, settled.number_of(edition, at))
+      for party in [handover.giver(), copy handover.receiver] {
+        if rest > 0 and party is :partner(id) {
+          found.get_or_insert(id, Lot {}).unfinished
+            .add((edition, Handover { ..handover, copies: rest }))
+        }
+      }
+    }
+  }
+
+  found
+}
+
+fn withdrawn_lines(db: State, partner_id: Str, lot: Lot, round: Int) -> Text {
+  if lot.unfinished.size == 0 { return "Round {round} withdrew none of your handovers." }
+  lines = lot.unfinished.keys().map(((edition, handover)) => {
+    copies = edition.describe(handover.copies)
+    if handover.giver_id == partner_id {
+      "{copies} to {notices.party_name(db, handover.receiver)}."
+    } else {
+      "{copies} from {notices.party_name(db, handover.giver())}."
+    }
+  })
+
+  "These weren't confirmed, and were withdrawn when round {round} began:\n{lines.join("\n")}"
 }
 
 fn announce(db: State, edit tx: Tx, campaign_id: Str, party: Party, news: RoundNews, text: Str) {
@@ -83,6 +142,10 @@ fn write(db: State, notice: RoundNotice) -> Letter? {
       subject: "Some copies never arrived",
       text: "In the campaign for {title}, we've been told that {notice.text}.\n\n{advice(db, notice.campaign_id, number)}",
     }
+    :settled_again => Letter {
+      subject: "The campaign has been settled again",
+      text: "The campaign for {title} has been settled again.\n\n{notice.text}\n\n{standing(db, notice.campaign_id, try notice.partner_id)}",
+    }
   }
 }
 
@@ -95,4 +158,17 @@ fn advice(db: State, campaign_id: Str, number: Int) -> Str {
   } else {
     "Please bring them, and they can still be confirmed."
   }
+}
+
+fn standing(db: State, campaign_id: Str, partner_id: Str) -> Text {
+  latest = db.settlements.get(campaign_id) else panic("it isn't reopened after a further round")
+  losses = Edition.all.filter_map(edition => {
+    share =
+      try latest.in_edition(edition).shares.first_where(it => it.stake.partner_id == partner_id)
+    if share.loss > 0 { edition.describe(share.loss) } else { none }
+  })
+
+  loss = if losses.is_empty() { "bears no loss" } else { "goes without {losses.join(" and ")}" }
+  handovers = notices.handover_lines(db, campaign_id, partner_id)
+  "In round {latest.round}, {notices.partner_name(db, partner_id)} {loss}.\n{handovers}"
 }

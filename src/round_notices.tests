@@ -1,10 +1,14 @@
 import test_tabs { css }
-import server/scenarios { checkpoint, set_peer, wait }
-import ./city { deadline, school_to_library, usual_start }
+import server/scenarios { Checkpoint, checkpoint, set_peer, wait }
+import ./city {
+  city_without_school, deadline, new_city, new_lender, school_to_library, usual_start,
+}
 import ./handovers
 import ./home { prompts }
 import ./main { play }
 import ./notices { mail_to }
+import ./people { invited }
+import ./rounds { city_three_short, city_with_late_count, city_with_nine_found }
 import ./seats { seat }
 import ./stages
 import ./partners
@@ -73,5 +77,116 @@ test "reopening the count forgets that copies never arrived, and drops the mail 
     wait(15m)
     expect not town.cora.send(Server.handovers.list(town.campaign_id)).items.any(it => it.is_short)
     expect not since.outgoing_calls("MAIL bo@example.com").any(it => it.body.contains("never"))
+  })
+}
+
+// The lines between the mail's opening and its link, apart from blank ones.
+fn news_for(name: Str, since: Checkpoint) -> List<Text> {
+  lines = mail_to(name, since).lines().filter(line => not line.is_empty()).map(line => Text(line))
+  if lines.is_empty() { [] } else { lines[1..lines.size - 1] }
+}
+
+// Lets the mail that's already waiting go first.
+fn quiet_moment() -> Checkpoint {
+  wait(20s)
+  checkpoint()
+}
+
+test "case 1: each partner is mailed its new loss and handovers" {
+  play(() => {
+    (town, since) = (city_with_nine_found(), quiet_moment())
+    town.settle_again()
+    expect news_for("ann", since) == [
+      "Round 2 withdrew none of your handovers.",
+      "In round 2, Central Library goes without 1 regular copy.",
+      "Expect 5 regular copies from Bay Books.",
+    ]
+    expect news_for("bo", since)[2] == "Expect 2 regular copies from Bay Books."
+    expect news_for("cy", since)[1..] == [
+      "In round 2, Bay Books bears no loss.",
+      "Bring 5 regular copies to Central Library.",
+      "Bring 2 regular copies to Hill School.",
+    ]
+  })
+}
+
+test "case 4: a partner is told what's withdrawn" {
+  play(() => {
+    town = new_city()
+    cafe = new_lender(town.cora, "Dock Cafe", "di")
+    town.close_with([(50, 20), (30, 45), (20, 24)])
+    town.correct(cafe.person, 15, 0)
+    since = quiet_moment()
+    town.settle_again()
+    expect news_for("bo", since) == [
+      "These weren't confirmed, and were withdrawn when round 2 began:",
+      "18 regular copies to Central Library.",
+      "In round 2, Hill School bears no loss.",
+      "Bring 15 regular copies to Central Library.",
+    ]
+    expect news_for("ann", since)[1..3]
+      == ["18 regular copies from Hill School.", "6 regular copies from Bay Books."]
+    expect news_for("di", since)[2] == "Bring 15 regular copies to Central Library."
+  })
+}
+
+test "a partner isn't mailed if its loss and what it has left to do are the same" {
+  play(() => {
+    town = usual_start()
+    town.confirm(town.library.person, school_to_library, 3)
+    town.correct(town.shop.person, 1, 0)
+    since = quiet_moment()
+    town.settle_again()
+    expect town.shares(:regular) == [(23, 5), (42, 3), (25, 2)]
+    expect mail_to("bo", since) == ""
+    expect news_for("cy", since)[3] == "Bring 7 regular copies to Central Library."
+  })
+}
+
+test "a lender is mailed when it's no longer set aside, and not before" {
+  play(() => {
+    town = city_without_school()
+    town.correct(town.shop.person, 17, 0)
+    since = quiet_moment()
+    town.settle_again()
+    expect mail_to("bo", since) == ""
+    _ = town.school.person.send(town.late_count(town.school, 120, 4))
+    town.settle_again()
+    expect news_for("bo", since)[1..]
+      == ["In round 3, Hill School bears no loss.", "You have nothing to hand over or receive."]
+  })
+}
+
+test "every coordinator is mailed if what the campaign hands back never arrives" {
+  play(() => {
+    (town, _) = (city_with_late_count(), invited("dev", :coordinator))
+    town.settle_again()
+    since = quiet_moment()
+    town.school.person.send(Server.handovers.report_never_arrived(town.handover(1)))
+    for name in ["admin", "dev"] {
+      expect mail_to(name, since).contains("3 large print copies from the campaign never arrived")
+    }
+
+    expect mail_to("ann", since) == ""
+  })
+}
+
+test "mail that's held up over two rounds says what each withdrew, and asks only what's asked now" {
+  play(() => {
+    (town, since) = (city_three_short(), quiet_moment())
+    set_peer("smtp", :down)
+    town.library.person.send(
+      Server.handovers.report_never_arrived(town.handover(school_to_library))
+    )
+    town.settle_again()
+    town.correct(town.school.person, 14, 0)
+    town.settle_again()
+    set_peer("smtp", :ok)
+    wait(15m)
+    mails = Set.of(since.outgoing_calls("MAIL bo@example.com").map(sent => sent.body)).keys()
+    expect mails.size == 3 and mails.any(it => it.contains("has since been withdrawn"))
+    expect mails.any(it => it.contains("round 2 began:") and it.contains("3 regular copies to"))
+    expect mails.count(it => it.contains("Bring 9 regular copies to Central Library.")) == 2
+    expect not mails.any(it => it.contains("Bring 1 regular"))
   })
 }

@@ -6,6 +6,7 @@ import ./corrections { Since }
 import ./history
 import ./next_round { Pending }
 import ./notices
+import ./round_notices
 import ./settlement { Settlement }
 import ./state { State }
 
@@ -43,6 +44,7 @@ export mutation settle_again(staff: Staff, edit db: State, edit tx: Tx, seen: Se
   db.clear_corrections(id)
   taken = next.corrections.size.with_noun("correction", "corrections")
   history.record(edit db, edit tx, id, "settled again, and round {next.round} took in {taken}")
+  round_notices.announce_round(db, edit tx, id, latest, next)
 }
 
 fn basis_of(db: State, viewer: Viewer, campaign_id: Str, latest: Settlement) -> Basis {
