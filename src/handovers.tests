@@ -310,7 +310,7 @@ test "the count can be reopened once every giver has taken its mark back" {
   })
 }
 
-fn offers_reopening(town: City) -> Bool {
+pub fn offers_reopening(town: City) -> Bool {
   tab = town.cora.open_tab(town.address())
   tab.click("Campaign options")
   tab.is_visible("Reopen the count")

@@ -1,35 +1,88 @@
 // A settlement as people read it.
 import server/backend { User }
 import ../share/copies { Edition }
+import ../share/correction { Correction }
 import ./access { Viewer }
 import ./partners { Label }
 import ./settlement { Settlement }
+import ./settling { Party }
 import ./state { State }
 
-// `held` is none if the partner hasn't counted. `loss` is its part of the missing copies, or none
-// if it's set aside.
-pub data Line { partner: Label, lent: Int, held: Int?, loss: Int?, is_own: Bool }
-pub data EditionStatement { key edition: Edition, lines: List<Line> }
+// What has been reported up to a round: a count, which may be a late one, and the sum of the
+// settled corrections.
+pub data Reported { counted: Int? = none, corrected: Int = 0 }
+
+// `held` is as of the round's start, and is none for a silent lender. `loss` is the partner's part
+// of the missing copies, or none if it's set aside.
+pub data Line {
+  partner: Label,
+  lent: Int,
+  held: Int?,
+  loss: Int?,
+  is_own: Bool,
+  reported: Reported = Reported {},
+}
+
+pub data CampaignLine { held: Int, corrected: Int }
+
+// `campaign` is none if that held nothing, and has corrected nothing.
+pub data EditionStatement {
+  key edition: Edition,
+  lines: List<Line>,
+  campaign: CampaignLine? = none,
+}
+
+// `partner` is none for the campaign. `taken` differs from `reported` if it had to be cut.
+pub data ListedCorrection {
+  partner: Label?,
+  is_late_count: Bool,
+  reported: Correction,
+  taken: Correction,
+}
 
 // The names of the lenders that haven't reported are in `set_aside`, or in `taken_as_empty` if an
 // earlier release closed the count.
 pub data Statement {
+  round: Int,
+  corrections: List<ListedCorrection>,
   editions: List<EditionStatement>,
   set_aside: List<Text>,
   taken_as_empty: List<Text>,
 }
 
-// Returns none if there's nothing yet that the user may see.
+// Gives the latest round. Returns none if there's nothing yet that the user may see.
 export query statement(user: User, db: State, campaign_id: Text) -> Statement? {
   viewer = access.viewer(db, user)
   settled =
     try (access.settlement(db, viewer, campaign_id) else access.preview(db, viewer, campaign_id))
+  Statement(db, viewer, campaign_id, settled)
+}
+
+pub fn Statement.new(
+  db: State,
+  viewer: Viewer,
+  campaign_id: Str,
+  settled: Settlement,
+) -> Statement {
   set_aside = settled.uncounted.filter(id => settled.sets_aside(id))
   Statement {
-    editions: Edition.all.map(edition => EditionStatement {
-      edition,
-      lines: share_lines(db, viewer, settled, edition)
-        + set_aside_lines(db, viewer, campaign_id, set_aside, edition),
+    round: settled.round,
+    corrections: settled.corrections.map(it => ListedCorrection {
+      partner: partners.label_of(db, viewer, it.party),
+      is_late_count: it.is_late_count,
+      reported: it.reported,
+      taken: it.taken,
+    }),
+    editions: Edition.all.map(edition => {
+      reports = reports_up_to(db, campaign_id, settled, edition)
+      held = settled.in_edition(edition).campaign_held
+      corrected = reports.get(:campaign)?.corrected else 0
+      EditionStatement {
+        edition,
+        lines: share_lines(db, viewer, settled, edition, reports)
+          + set_aside_lines(db, viewer, campaign_id, set_aside, edition),
+        campaign: if held > 0 or corrected != 0 { CampaignLine { held, corrected } } else { none },
+      }
     }),
     set_aside: names(db, viewer, set_aside),
     taken_as_empty: names(db, viewer, settled.uncounted.filter(id => not set_aside.has(id))),
@@ -40,16 +93,61 @@ fn names(db: State, viewer: Viewer, partner_ids: [Text]) -> List<Text> {
   partner_ids.map(id => Label(db, viewer, id).name).sorted()
 }
 
-// This leaves out the partners that neither lent nor hold any of the edition.
-fn share_lines(db: State, viewer: Viewer, settled: Settlement, edition: Edition) -> List<Line> {
-  shares =
-    settled.in_edition(edition).shares.filter(share => share.stake.lent + share.stake.held > 0)
+fn reports_up_to(
+  db: State,
+  campaign_id: Str,
+  settled: Settlement,
+  edition: Edition,
+) -> Map<Party, Reported> {
+  var reports = Map<Party, Reported>()
+  for round in 1..=settled.round {
+    earlier = db.earlier_rounds.read((campaign_id, round), it => reports_in(it, edition))
+    for (party, added) in (earlier else reports_in(settled, edition)) {
+      edit so_far = reports.get_or_insert(party, Reported {})
+      if added.counted is some(counted) { so_far.counted = counted }
+      so_far.corrected += added.corrected
+    }
+  }
+
+  reports
+}
+
+fn reports_in(settled: Settlement, edition: Edition) -> List<(Party, Reported)> {
+  if settled.round == 1 {
+    return settled.in_edition(edition).shares.map(share => {
+      (Party.partner(share.stake.partner_id), Reported { counted: share.stake.held })
+    })
+  }
+
+  settled.corrections.map(it => {
+    copies = it.taken.in_edition(edition)
+    (
+      it.party,
+      if it.is_late_count { Reported { counted: copies } } else { Reported { corrected: copies } },
+    )
+  })
+}
+
+// This leaves out the partners that have had nothing to do with the edition.
+fn share_lines(
+  db: State,
+  viewer: Viewer,
+  settled: Settlement,
+  edition: Edition,
+  reports: Map<Party, Reported>,
+) -> List<Line> {
+  shares = settled.in_edition(edition).shares.filter(share => {
+    reported = reports.get(:partner(share.stake.partner_id)) else Reported {}
+    share.stake.lent + share.stake.held + (reported.counted else 0) > 0 or reported.corrected != 0
+  })
+
   shares.map(share => Line {
     partner: Label(db, viewer, share.stake.partner_id),
     lent: share.stake.lent,
     held: if settled.uncounted.has(share.stake.partner_id) { none } else { share.stake.held },
     loss: share.loss,
     is_own: viewer.speaks_for(share.stake.partner_id),
+    reported: reports.get(:partner(share.stake.partner_id)) else Reported {},
   })
 }
 

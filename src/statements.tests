@@ -3,8 +3,12 @@ import test_tabs { css }
 import server/backend
 import server/scenarios { becomes_true }
 import ../share/copies { Copies }
-import ./city { counted_city, new_city, new_lender, pass_deadline, settled_city, table_rows }
+import ./city {
+  city_without_school, counted_city, new_city, new_lender, pass_deadline, settled_city, table_rows,
+}
+import ./handovers { offers_reopening }
 import ./main { play }
+import ./rounds { city_to_cut, city_with_cafe, city_with_late_count, confirm_after_cafe }
 import ./settling { Handover, Outcome, Share, Stake }
 
 with scenarios
@@ -192,4 +196,85 @@ test "a count that an earlier release closed over a silent lender is shown as it
   expect shown.taken_as_empty == ["Shop"] and shown.set_aside.is_empty()
   expect shown.editions[0].lines.map(it => (it.partner.name, it.lent, it.held, it.loss))
     == [("Library", 30, some(32), some(6)), ("Shop", 10, none, some(2))]
+}
+
+test "case 5: the page and the spreadsheet give the latest round, with all corrections so far"
+    with test_tabs {
+  play(() => {
+    (town, _) = city_with_cafe()
+    expect not offers_reopening(town)
+    confirm_after_cafe(town)
+    town.correct(town.cora, -2, 0)
+    town.correct(town.library.person, -3, 0)
+    town.settle_again()
+    tab = town.shop.person.open_tab(town.address())
+    expect tab.texts(css(".round h2")) == ["Round 3"]
+    expect table_rows(tab) == ["The campaign | Central Library | Regular print | 2 | Not sent yet"]
+    tab.click("Settlement")
+    expect tab.texts(css(".taken li"))
+      == ["Central Library: 3 regular copies short", "The campaign: 2 regular copies short"]
+    expect tab.texts(css(".regular figcaption span"))[..3]
+      == ["100 lent", "99 came back", "1 missing"]
+    expect tab.texts(css(".regular th"))[5..] == ["Counted", "Corrections", "Held", "To settle"]
+    expect table_rows(tab, ".regular") == [
+      "Bay Books | 20 | 0.20 | 0 | 20 | 24 | 0 | 20 | Nothing",
+      "Central Library | 50 | 0.50 | 1 | 49 | 20 | -3 | 47 | Receives 2",
+      "Dock Cafe | 0 | 0.00 | 0 | 0 | — | +15 | 0 | Nothing",
+      "Hill School | 30 | 0.30 | 0 | 30 | 45 | 0 | 30 | Nothing",
+      "The campaign | 0 | 0.00 | 0 | 0 | — | -2 | 2 | Gives 2",
+    ]
+    tab.click("Download as a spreadsheet")
+    expect tab.downloads()[0].text().lines() == [
+      "Edition,Partner,Lent,Goes without,Gets back,Counted,Corrections,Held in round 3",
+      "Regular print,Bay Books,20,0,20,24,0,20",
+      `Regular print,Central Library,50,1,49,20,"-3","47"`,
+      "Regular print,Dock Cafe,0,0,0,,15,0",
+      "Regular print,Hill School,30,0,30,45,0,30",
+      `Regular print,The campaign,0,0,0,,"-2","2"`,
+    ]
+  })
+}
+
+test "case 3: a late count is shown as a count" with test_tabs {
+  play(() => {
+    town = city_with_late_count()
+    town.settle_again()
+    tab = town.school.person.open_tab("{town.address()}?tab=settlement")
+    expect tab.texts(css(".taken li"))
+      == ["Hill School: a late count of 110 regular copies and 0 in large print"]
+    expect table_rows(tab, ".regular")[2]
+      == "Hill School | 120 | 9.26 | 9 | 111 | 110 | 0 | 110 | Receives 1"
+    expect tab.has_text(css(".large_print .verdict"), "1 copy is missing")
+    expect not tab.screen().contains("aside")
+  })
+}
+
+test "case 6: a correction that was cut is shown as reported, and as taken" with test_tabs {
+  play(() => {
+    town = city_to_cut()
+    town.settle_again()
+    tab = town.shop.person.open_tab("{town.address()}?tab=settlement")
+    expect tab.texts(css(".taken li")) == [
+      "Bay Books: 2 regular copies short, which would have left less than none, and so is cut to no change",
+    ]
+    expect table_rows(tab, ".regular")[0] == "Bay Books | 0 | 0 | 6 | 0 | 0 | Nothing"
+  })
+}
+
+test "a lender that's still silent stays set aside, and the campaign keeps the extras"
+    with test_tabs {
+  play(() => {
+    town = city_without_school()
+    town.confirm(town.cora, 1, 2)
+    town.correct(town.shop.person, 1, 0)
+    town.settle_again()
+    tab = town.school.person.open_tab("{town.address()}?tab=settlement")
+    expect tab.texts(css(".large_print .verdict")) == [
+      "The partners that counted lent 8 and hold 9, and the campaign holds 2, so 3 extra copies go to the campaign, and may belong to Hill School.",
+    ]
+    expect table_rows(tab, ".large_print")[2..] == [
+      "Hill School | 4 | — | — | — | Not reported | Set aside",
+      "The campaign | 0 | 3 | — | 0 | 2 | Receives 1",
+    ]
+  })
 }

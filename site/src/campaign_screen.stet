@@ -28,6 +28,7 @@ view CampaignScreen(id: Text, edit tab: Tab = :overview) at "/campaigns/{id}" in
   live statement = await Server.statements.statement(id)
   live handovers = await Server.handovers.list(id)
   live reporters = await Server.corrections.reporters(id)
+  live round = @statement?.round else 1
   live offered = Tab.all.filter(it => it is not :settlement or @statement is not none)
 
   // A tab can go while it's open, as when the count is reopened.
@@ -46,7 +47,7 @@ view CampaignScreen(id: Text, edit tab: Tab = :overview) at "/campaigns/{id}" in
     if @me.is_coordinator {
       <CampaignMenu
         campaign={@campaign}
-        has_begun={@handovers.items.any(it => it.is_sent or it.handover.received > 0)}
+        has_begun={@round > 1 or @handovers.items.any(it => it.is_sent or it.handover.received > 0)}
       />
     }
   </div>
@@ -65,6 +66,7 @@ view CampaignScreen(id: Text, edit tab: Tab = :overview) at "/campaigns/{id}" in
     match @open_tab {
       :overview if @campaign.stage is :closed => <HandingOver
         listed={@handovers.items}
+        round={@round}
         is_settled={@handovers.is_settled}
         has_partner={@me.partner is not none}
         reporters={@reporters}

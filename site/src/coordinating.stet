@@ -9,7 +9,7 @@ import ../../src/stages
 import ./campaign_forms { EditCampaignDialog }
 import ./count_controls { DeadlineDialog }
 
-// `has_begun` says that a handover has been sent or received.
+// `has_begun` says that a handover has been sent or received, or that there's been a further round.
 pub view CampaignMenu(campaign: Shown, has_begun: Bool) {
   live decision = calls.deciding_on(campaign)
   var is_editing = false

@@ -9,6 +9,7 @@ import ./partner_link { PartyLink }
 
 pub view HandingOver(
   listed: List<ListedHandover>,
+  round: Int,
   is_settled: Bool,
   has_partner: Bool,
   reporters: List<Reporter>,
@@ -18,6 +19,14 @@ pub view HandingOver(
   live correcting = reporters.filter(it => not it.is_set_aside)
 
   if @set_aside is some(lender) { <LateCountCard reporter={lender}/> }
+  if round > 1 {
+    <hgroup class="round">
+      <h2>"Round {round}"</h2>
+      <p>
+        "The campaign has been settled again. Whatever hadn't been confirmed by then is withdrawn."
+      </p>
+    </hgroup>
+  }
   <Progress listed={listed} is_settled={is_settled}/>
   if not listed.is_empty() {
     if (has_partner and @set_aside is none) or not @own.is_empty() {

@@ -1,7 +1,7 @@
 // How the missing copies were shared, with enough detail for a partner to check it.
 import icons { Icon }
 import locale
-import ../../src/statements { EditionStatement, Statement }
+import ../../src/statements { EditionStatement, ListedCorrection, Statement }
 import ./shares_table { SharesTable }
 import ./shelf { Shelf }
 import ./spreadsheet
@@ -9,6 +9,35 @@ import ./spreadsheet
 pub view SettlementTab(title: Str, statement: Statement, is_preview: Bool) {
   if is_preview {
     <p class="alert">"This is a preview from the counts so far. Only coordinators can see it."</p>
+  }
+  <RoundFigures statement={statement}/>
+  if not is_preview {
+    <button on.click={spreadsheet.download(title, statement)}>
+      <Icon name={icons.download}/>"Download as a spreadsheet"
+    </button>
+  }
+  <details class="method">
+    <summary>"How the losses are shared"</summary>
+    <p>
+      "A partner's exact share is the missing copies, times what it lent, divided by all that was lent. Each share is rounded down to whole copies, and those that are left over go to the largest remainders. In a tie the bigger lender bears the copy, and then the partner that was added first."
+      if statement.round > 1 {
+        " Each round works this out afresh, from all that's held: the counts and the corrections so far, wherever confirmed handovers have taken them."
+      }
+      if not statement.set_aside.is_empty() { " Loans that are set aside have no part in this." }
+    </p>
+  </details>
+}
+
+pub view RoundFigures(statement: Statement) {
+  if statement.round > 1 {
+    <div class="taken">
+      <h2>"Corrections in round {statement.round}"</h2>
+      <ul>
+        for correction in statement.corrections key (correction.partner?.id else "") {
+          <li><b>{correction.partner?.name else "The campaign"}</b> ": {describe(correction)}"</li>
+        }
+      </ul>
+    </div>
   }
   if not statement.set_aside.is_empty() {
     <p class="alert warning">
@@ -20,25 +49,25 @@ pub view SettlementTab(title: Str, statement: Statement, is_preview: Bool) {
       "There's no count from {locale.list(statement.taken_as_empty)}, so it's taken as no copies."
     </p>
   }
-  for edition in statement.editions { <EditionSection statement={edition}/> }
-  if not is_preview {
-    <button on.click={spreadsheet.download(title, statement)}>
-      <Icon name={icons.download}/>"Download as a spreadsheet"
-    </button>
+  for edition in statement.editions {
+    <EditionSection statement={edition} is_first_round={statement.round == 1}/>
   }
-  <details class="method">
-    <summary>"How the losses are shared"</summary>
-    <p>
-      "A partner's exact share is the missing copies, times what it lent, divided by all that was lent. Each share is rounded down to whole copies, and those that are left over go to the largest remainders. In a tie the bigger lender bears the copy, and then the partner that was added first."
-      if not statement.set_aside.is_empty() { " Loans that are set aside have no part in this." }
-    </p>
-  </details>
 }
 
-view EditionSection(statement: EditionStatement) {
+fn describe(correction: ListedCorrection) -> Text {
+  if correction.is_late_count {
+    correction.taken.describe_as_count()
+  } else if correction.taken == correction.reported {
+    correction.taken.describe()
+  } else {
+    "{correction.reported.describe()}, which would have left less than none, and so is cut to {correction.taken.describe()}"
+  }
+}
+
+view EditionSection(statement: EditionStatement, is_first_round: Bool) {
   live set_aside = statement.lines.filter(line => line.loss is none)
   live lent = statement.lines.filter(line => line.loss is not none).sum(line => line.lent)
-  live held = statement.lines.sum(line => line.held else 0)
+  live held = shares_table.all_held(statement)
 
   <section class="settled {statement.edition.name}">
     <hgroup>
@@ -47,13 +76,20 @@ view EditionSection(statement: EditionStatement) {
         if @set_aside.is_empty() {
           {verdict(@lent, @held)}
         } else {
-          {verdict_without(@set_aside.map(line => line.partner.name).sorted(), @lent, @held)}
+          {
+            verdict_without(
+              @set_aside.map(line => line.partner.name).sorted(),
+              @lent,
+              @held,
+              statement.campaign?.held else 0,
+            )
+          }
         }
       </p>
     </hgroup>
-    if not statement.lines.is_empty() {
+    if not statement.lines.is_empty() or statement.campaign is not none {
       <Shelf lent={@lent} held={@held} set_aside={@set_aside.sum(line => line.lent)}/>
-      <SharesTable statement={statement}/>
+      <SharesTable statement={statement} is_first_round={is_first_round}/>
     }
   </section>
 }
@@ -71,8 +107,12 @@ fn verdict(lent: Int, held: Int) -> Text {
 }
 
 // This speaks only of the partners that counted, since nobody knows what `silent` are holding.
-fn verdict_without(silent: [Text], lent: Int, held: Int) -> Text {
-  sums = "The partners that counted lent {lent.with_commas()} and hold {held.with_commas()}"
+fn verdict_without(silent: [Text], lent: Int, held: Int, campaign_held: Int) -> Text {
+  var sums = "The partners that counted lent {lent.with_commas()} and hold {(held - campaign_held).with_commas()}"
+  if campaign_held > 0 {
+    sums += ", and the campaign holds {campaign_held.with_commas()}"
+  }
+
   if held > lent {
     "{sums}, so {extras(lent, held)} to the campaign, and may belong to {silent.join(" or ")}."
   } else if lent == 0 {

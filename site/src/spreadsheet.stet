@@ -1,25 +1,35 @@
 // The settlement as a file, for a partner's own stock records.
 import csv
 import ../../src/statements { Statement }
+import ./shares_table
 
 pub fn download(title: Str, statement: Statement) {
   var sheet = csv.Writer.for_people(',', [:words, :words])
   var headings: List<Text> = ["Edition", "Partner", "Lent", "Goes without", "Gets back", "Counted"]
+  is_first_round = statement.round == 1
+  if not is_first_round {
+    headings.extend(["Corrections", "Held in round {statement.round}"])
+  }
 
   // With this column, each loan is still the sum of its parts.
   has_set_aside = not statement.set_aside.is_empty()
   if has_set_aside { headings.push("Set aside") }
   sheet.write_row(headings)
   for part in statement.editions {
-    for line in part.lines.sorted_by(line => line.partner.name) {
+    for row in shares_table.rows_of(part).sorted_by(row => (row.partner is none, row.name[..])) {
       sheet.write_cell(part.edition.label)
-      sheet.write_cell(line.partner.name)
-      sheet.write_cell("{line.lent}")
-      sheet.write_cell(if line.loss is some(loss) { "{loss}" } else { "" })
-      sheet.write_cell(if line.loss is some(loss) { "{line.lent - loss}" } else { "" })
-      sheet.write_cell(if line.held is some(held) { "{held}" } else { "Not reported" })
+      sheet.write_cell(row.name)
+      sheet.write_cell("{row.lent}")
+      sheet.write_cell(cell(row.loss))
+      sheet.write_cell(cell(row.due))
+      if not is_first_round {
+        sheet.write_cell(cell(row.counted))
+        sheet.write_cell(cell(row.corrected))
+      }
+
+      sheet.write_cell(if row.held is some(held) { "{held}" } else { "Not reported" })
       if has_set_aside {
-        sheet.write_cell(if line.loss is none { "{line.lent}" } else { "" })
+        sheet.write_cell(if row.loss is none { "{row.lent}" } else { "" })
       }
 
       sheet.end_row()
@@ -29,4 +39,8 @@ pub fn download(title: Str, statement: Statement) {
   // Excel needs the byte order mark to read accented letters.
   text = "\u{feff}{sheet.take_text()}"
   Files.download(Files.from_bytes("{title} settlement.csv", "text/csv", text))
+}
+
+fn cell(copies: Int?) -> Text {
+  if copies is some(number) { "{number}" } else { "" }
 }
