@@ -39,6 +39,7 @@ main > section { border-top: 1px solid var(--border) }
 .campaign-tab { --gap: 1.5rem }
 .settled { display: grid; grid-template-columns: minmax(0, 1fr); gap: 1rem; margin-bottom: 1rem; padding: 0; border: 0 }
 .taken ul { margin-block: 0.5rem 0 }
+.round-choice { max-width: 12rem }
 .method p { max-width: 44rem }
 tr:has(.own) { --row-background: var(--selected) }
 .overview { display: flex; flex-wrap: wrap; align-items: start; gap: 1.5rem 2.5rem }

@@ -159,6 +159,18 @@ pub fn settlement(db: State, _viewer: Viewer, campaign_id: Str) -> Settlement? {
   db.settlements.get(campaign_id)
 }
 
+// This may be the latest, or an earlier one.
+pub fn round(db: State, viewer: Viewer, campaign_id: Str, number: Int) -> Settlement {
+  _ = campaign(db, viewer, campaign_id)
+  found = if db.round_of(campaign_id) == number {
+    db.settlements.get(campaign_id)
+  } else {
+    db.earlier_rounds.get((campaign_id, number))
+  }
+
+  found else fail calls.not_found("There's no such round.")
+}
+
 // What closing the count now would save. It gives every count away, so it's only for coordinators.
 pub fn preview(db: State, viewer: Viewer, campaign_id: Str) -> Settlement? {
   claim if result is not none { viewer.is_coordinator }

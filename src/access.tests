@@ -26,7 +26,9 @@ test "each route keeps users apart" with scenarios {
     :shared("/_calls/campaigns/one"),
     :shared("/_calls/figures/tally"),
     :shared("/_calls/statements/statement"),
+    :shared("/_calls/statements/of_round"),
     :shared("/_calls/handovers/list"),
+    :shared("/_calls/handovers/of_round"),
     :shared("/_calls/history/page"),
     :shared_input("/_calls/rounds/preview", "campaign_id"),
     :shared("/_calls/partners/list"),

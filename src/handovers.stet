@@ -8,6 +8,7 @@ import ./history
 import ./partners { Label }
 import ./progress
 import ./round_notices
+import ./settlement { Settlement }
 import ./settling
 import ./state { Dispatch, Receipt, Shortage, State }
 
@@ -94,12 +95,41 @@ fn listed(
   }
 }
 
+// What became of a handover. `withdrawn` is the copies that were unconfirmed when its round ended.
+pub data Record { handover: Handover, withdrawn: Int, is_complete: Bool }
+
+export query of_round(user: User, db: State, campaign_id: Text, round: Int) -> List<Record> {
+  viewer = access.viewer(db, user)
+  settled = access.round(db, viewer, campaign_id, round)
+  records(db, viewer, campaign_id, settled, db.round_of(campaign_id) != round)
+}
+
+pub fn records(
+  db: State,
+  viewer: Viewer,
+  campaign_id: Str,
+  settled: Settlement,
+  has_ended: Bool,
+) -> List<Record> {
+  List.filled_by(settled.handover_count(), at => {
+    number = settled.first_number + at
+    planned = settled.handover(number) else panic("it's one of this round's")
+    handover = shown_in(db, viewer, campaign_id, number, settled.edition_of(number), planned)
+    Record {
+      withdrawn: if has_ended { handover.copies - handover.received } else { 0 },
+      is_complete: is_complete(handover),
+      handover,
+    }
+  })
+}
+
 fn is_complete(handover: Handover) -> Bool { handover.received >= handover.copies }
 
 fn directions_to(partner: state.PartnerDetails) -> Text {
   [partner.address.trim(), partner.contact.trim()].filter(part => not part.is_empty()).join("\n")
 }
 
+// For one of the latest round's.
 fn shown(
   db: State,
   viewer: Viewer,
@@ -107,11 +137,23 @@ fn shown(
   number: Int,
   planned: settling.Handover,
 ) -> Handover {
+  edition = db.settlements.read(campaign_id, latest => latest.edition_of(number))
+    else panic("it has a settlement")
+  shown_in(db, viewer, campaign_id, number, edition, planned)
+}
+
+fn shown_in(
+  db: State,
+  viewer: Viewer,
+  campaign_id: Str,
+  number: Int,
+  edition: Edition,
+  planned: settling.Handover,
+) -> Handover {
   Handover {
     campaign_id,
     number,
-    edition: db.settlements.read(campaign_id, settled => settled.edition_of(number))
-      else panic("it has a settlement"),
+    edition,
     giver: partners.label_of(db, viewer, planned.giver()),
     receiver: partners.label_of(db, viewer, planned.receiver),
     copies: planned.copies,

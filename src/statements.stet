@@ -58,6 +58,11 @@ export query statement(user: User, db: State, campaign_id: Text) -> Statement? {
   Statement(db, viewer, campaign_id, settled)
 }
 
+export query of_round(user: User, db: State, campaign_id: Text, round: Int) -> Statement {
+  viewer = access.viewer(db, user)
+  Statement(db, viewer, campaign_id, access.round(db, viewer, campaign_id, round))
+}
+
 pub fn Statement.new(
   db: State,
   viewer: Viewer,

@@ -8,7 +8,9 @@ import ./city {
 }
 import ./handovers { offers_reopening }
 import ./main { play }
-import ./rounds { city_to_cut, city_with_cafe, city_with_late_count, confirm_after_cafe }
+import ./rounds {
+  city_three_short, city_to_cut, city_with_cafe, city_with_late_count, confirm_after_cafe,
+}
 import ./settling { Handover, Outcome, Share, Stake }
 
 with scenarios
@@ -275,6 +277,55 @@ test "a lender that's still silent stays set aside, and the campaign keeps the e
     expect table_rows(tab, ".large_print")[2..] == [
       "Hill School | 4 | — | — | — | Not reported | Set aside",
       "The campaign | 0 | 3 | — | 0 | 2 | Receives 1",
+    ]
+  })
+}
+
+test "case 2: earlier rounds stay readable, with what was planned, confirmed and withdrawn"
+    with test_tabs {
+  play(() => {
+    town = city_three_short()
+    tab = town.shop.person.open_tab(town.address())
+    expect not tab.is_visible("Earlier rounds")
+    first = town.cora.send(Server.statements.statement(town.campaign_id))
+    town.library.person.send(Server.handovers.report_never_arrived(town.handover(0)))
+    town.settle_again()
+    town.correct(town.library.person, 2, 0)
+    town.settle_again()
+    expect town.cora.send(Server.statements.of_round(town.campaign_id, 1)) == first
+    for round in [0, 4] {
+      expect town.cora.send(Server.handovers.of_round(town.campaign_id, round)) fails e
+        and e.kind is :not_found
+    }
+
+    tab.reload()
+    tab.click("Earlier rounds")
+    expect tab.texts(css(".taken li")) == ["Hill School: 3 regular copies short"]
+    expect table_rows(tab, ".records") == [
+      "Bay Books | Central Library | Regular print | 1 | 0 | 1 | Withdrawn",
+      "Hill School | Central Library | Regular print | 1 | 0 | 1 | Withdrawn",
+    ]
+    tab.type("Round", "Round 1")
+    expect table_rows(tab, ".records") == [
+      "Bay Books | Central Library | Regular print | 6 | 6 | 0 | Received",
+      "Hill School | Central Library | Regular print | 18 | 15 | 3 | Rest withdrawn",
+    ]
+    expect table_rows(tab, ".settled.regular") == [
+      "Bay Books | 20 | 2.20 | 2 | 18 | 24 | Gives 6",
+      "Central Library | 50 | 5.50 | 6 | 44 | 20 | Receives 24",
+      "Hill School | 30 | 3.30 | 3 | 27 | 45 | Gives 18",
+    ]
+
+    tab.click("Settlement")
+    tab.click("Download every round's handovers")
+    expect tab.downloads()[0].name == "Kindred handovers.csv"
+    expect tab.downloads()[0].text().lines() == [
+      "Round,Edition,From,To,Planned,Confirmed,Withdrawn",
+      "1,Regular print,Hill School,Central Library,18,15,3",
+      "1,Regular print,Bay Books,Central Library,6,6,0",
+      "2,Regular print,Hill School,Central Library,1,0,1",
+      "2,Regular print,Bay Books,Central Library,1,0,1",
+      "3,Regular print,Hill School,Central Library,1,0,0",
     ]
   })
 }

@@ -8,6 +8,7 @@ import ../../src/handovers
 import ../../src/statements
 import ./coordinating { CampaignMenu }
 import ./cover { Cover }
+import ./earlier_rounds { EarlierRounds }
 import ./handing_over { HandingOver }
 import ./history_tab { HistoryTab }
 import ./layout { Shell }
@@ -18,6 +19,7 @@ import ./stage { StageSteps }
 table Tab    | label: Str {
   overview   | "Overview"
   settlement | "Settlement"
+  earlier    | "Earlier rounds"
   history    | "History"
 }
 
@@ -29,7 +31,11 @@ view CampaignScreen(id: Text, edit tab: Tab = :overview) at "/campaigns/{id}" in
   live handovers = await Server.handovers.list(id)
   live reporters = await Server.corrections.reporters(id)
   live round = @statement?.round else 1
-  live offered = Tab.all.filter(it => it is not :settlement or @statement is not none)
+  live offered = Tab.all.filter(it => match it {
+    :settlement => @statement is not none
+    :earlier => @round > 1
+    :overview | :history => true
+  })
 
   // A tab can go while it's open, as when the count is reopened.
   live open_tab: Tab = if @offered.has(@tab) { @tab } else { :overview }
@@ -78,11 +84,13 @@ view CampaignScreen(id: Text, edit tab: Tab = :overview) at "/campaigns/{id}" in
       />
       :settlement => if @statement is some(shown) {
         <SettlementTab
+          campaign_id={id}
           title={@campaign.details.title}
           statement={shown}
           is_preview={@campaign.stage is not :closed}
         />
       }
+      :earlier => <EarlierRounds campaign_id={id} latest={@round}/>
       :history => <HistoryTab campaign_id={id}/>
     }
   </tabs.Panel>

@@ -6,15 +6,20 @@ import ./shares_table { SharesTable }
 import ./shelf { Shelf }
 import ./spreadsheet
 
-pub view SettlementTab(title: Str, statement: Statement, is_preview: Bool) {
+pub view SettlementTab(campaign_id: Str, title: Str, statement: Statement, is_preview: Bool) {
   if is_preview {
     <p class="alert">"This is a preview from the counts so far. Only coordinators can see it."</p>
   }
   <RoundFigures statement={statement}/>
   if not is_preview {
-    <button on.click={spreadsheet.download(title, statement)}>
-      <Icon name={icons.download}/>"Download as a spreadsheet"
-    </button>
+    <div class="row">
+      <button on.click={spreadsheet.download(title, statement)}>
+        <Icon name={icons.download}/>"Download as a spreadsheet"
+      </button>
+      <button on.click={await spreadsheet.download_handovers(campaign_id, title, statement.round)}>
+        <Icon name={icons.download}/>"Download every round's handovers"
+      </button>
+    </div>
   }
   <details class="method">
     <summary>"How the losses are shared"</summary>

@@ -1,6 +1,8 @@
-// The settlement as a file, for a partner's own stock records.
+// The settlement and its handovers as files, for a partner's own stock records.
 import csv
+import ../../src/handovers
 import ../../src/statements { Statement }
+import ./handover_card { giver_name, receiver_name }
 import ./shares_table
 
 pub fn download(title: Str, statement: Statement) {
@@ -36,9 +38,34 @@ pub fn download(title: Str, statement: Statement) {
     }
   }
 
-  // Excel needs the byte order mark to read accented letters.
-  text = "\u{feff}{sheet.take_text()}"
-  Files.download(Files.from_bytes("{title} settlement.csv", "text/csv", text))
+  save("{title} settlement.csv", sheet.take_text())
+}
+
+pub fn download_handovers(campaign_id: Text, title: Text, latest_round: Int) {
+  var sheet = csv.Writer.for_people(',', [:general, :words, :words, :words])
+  sheet.write_row(["Round", "Edition", "From", "To", "Planned", "Confirmed", "Withdrawn"])
+  for round in 1..=latest_round {
+    records = await Server.handovers.of_round(campaign_id, round)
+    for record in records {
+      handover = record.handover
+      sheet.write_cell("{round}")
+      sheet.write_cell(handover.edition.label)
+      sheet.write_cell(giver_name(handover))
+      sheet.write_cell(receiver_name(handover))
+      for copies in [handover.copies, handover.received, record.withdrawn] {
+        sheet.write_cell("{copies}")
+      }
+
+      sheet.end_row()
+    }
+  }
+
+  save("{title} handovers.csv", sheet.take_text())
+}
+
+// Excel needs the byte order mark to read accented letters.
+fn save(name: Str, text: Str) {
+  Files.download(Files.from_bytes(name, "text/csv", "\u{feff}{text}"))
 }
 
 fn cell(copies: Int?) -> Text {
