@@ -1,7 +1,7 @@
 # Notes
 
 ## Open questions
-- **Should a new mark cancel "the rest never arrived"?** The ticket lets a round go ahead once the receiver has said that, so it does, even if the giver has marked the handover as sent since. Copies that are on their way then count as still with their giver. The preview shows the coordinator which of the handovers that it withdraws are marked as sent.
+- **Should a new mark cancel "the rest never arrived"?** The ticket lets a round go ahead once the receiver has said that, so it does, even if the giver has marked the handover as sent since. Copies that are on their way then count as still with their giver. The giver can't hold a round up by marking them again.
 
 ## Rules that must always hold
 

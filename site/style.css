@@ -61,7 +61,7 @@ progress { width: 100% }
 .copies-fields { display: grid; grid-template-columns: repeat(2, minmax(0, 11rem)); gap: 1rem }
 .copies-fields > select { align-self: end }
 .corrections { grid-template-columns: repeat(auto-fill, minmax(min(26rem, 100%), 1fr)) }
-.late-count { max-width: 40rem }
+.late-count, .next-round { max-width: 40rem }
 .task > .alert { margin: 0 }
 
 .regular { --edition: var(--regular) }

@@ -6,9 +6,15 @@ import ./handovers { ListedHandover }
 import ./progress
 import ./state { State }
 
-pub type ToDo = record_loan | report_count | close_count | handovers(Int)
+pub type ToDo = record_loan | report_count | close_count | handovers(Int) | settle_again
 
-pub data Summary { campaign: Shown, copies_lent: Int, lenders: Int, is_settled: Bool, to_do: ToDo? }
+pub data Summary {
+  campaign: Shown,
+  copies_lent: Int,
+  lenders: Int,
+  is_settled: Bool,
+  to_do: List<ToDo>,
+}
 
 // A newcomer gets an empty list and not a refusal, since the first screen is also where they join.
 export query summaries(user: User, db: State) -> List<Summary> {
@@ -27,16 +33,21 @@ fn summary(db: State, viewer: Viewer, campaign: Shown) -> Summary {
 
   loans = db.loans.all().under(campaign.id).values()
   listing = handovers.listing(db, viewer, campaign.id)
+  of_stage = match campaign.stage {
+    :lending => while_lending(db, viewer, campaign.id)
+    :counting(_) => while_counting(db, viewer, campaign.id)
+    :closed => while_handing_over(listing.items.filter(it => not it.is_complete))
+  }
+
+  var to_do = List<ToDo>()
+  if of_stage is some(next) { to_do.push(next) }
+  if viewer.is_coordinator and db.has_corrections(campaign.id) { to_do.push(:settle_again) }
   Summary {
     campaign,
     copies_lent: loans.sum(loan => loan.lent.regular + loan.lent.large_print),
     lenders: loans.size,
     is_settled: listing.is_settled,
-    to_do: match campaign.stage {
-      :lending => while_lending(db, viewer, campaign.id)
-      :counting(_) => while_counting(db, viewer, campaign.id)
-      :closed => while_handing_over(listing.items.filter(it => not it.is_complete))
-    },
+    to_do,
   }
 }
 

@@ -3,27 +3,41 @@ import calls { Seen }
 import server/backend { Staff, Tx, User }
 import ./access { Viewer }
 import ./corrections { Since }
+import ./handovers { Record }
 import ./history
 import ./next_round { Pending }
 import ./notices
 import ./round_notices
 import ./settlement { Settlement }
 import ./state { State }
+import ./statements { Statement }
 
 // Everything that the next round's figures rest on. A confirmation is never taken back, so the
 // number of copies that have been `confirmed` tells whether there has been another.
 pub data Basis { since: Since, waiting: List<Pending>, confirmed: Int }
 
 // `obstacle` says why the round can't be started yet.
-pub data Preview { basis: Basis, obstacle: Text? }
+pub data Preview {
+  basis: Basis,
+  statement: Statement,
+  withdrawn: List<Record>,
+  handovers: List<Record>,
+  obstacle: Text?,
+}
 
 // Returns none unless the user is a coordinator, and a correction is waiting.
 export query preview(user: User, db: State, campaign_id: Text) -> Preview? {
   viewer = access.viewer(db, user)
   if not viewer.is_coordinator or not db.has_corrections(campaign_id) { return none }
   latest = try access.settlement(db, viewer, campaign_id)
+  basis = basis_of(db, viewer, campaign_id, latest)
+  next = next_round.plan(db, campaign_id, latest, basis.waiting)
   Preview {
-    basis: basis_of(db, viewer, campaign_id, latest),
+    basis,
+    statement: Statement(db, viewer, campaign_id, next),
+    withdrawn: handovers.records(db, viewer, campaign_id, latest, true)
+      .filter(it => not it.is_complete),
+    handovers: handovers.records(db, viewer, campaign_id, next, false),
     obstacle: obstacle(db, campaign_id, latest),
   }
 }

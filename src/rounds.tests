@@ -1,10 +1,13 @@
-// The ticket's cases, by their numbers. The mail and the page have tests of their own.
-import server/scenarios
+// The ticket's cases, by their numbers. round_notices.tests has their mail, and statements.tests
+// what every partner reads.
+import test_tabs { css }
+import server/scenarios { becomes_true, wait }
 import ./city {
   City, Lender, city_without_school, deadline, new_city, new_lender, school_to_library,
-  shop_to_library, usual_start,
+  shop_to_library, table_rows, usual_start,
 }
 import ./handovers
+import ./home { prompts }
 import ./main { play }
 import ./people { invited }
 import ./seats { seat }
@@ -93,7 +96,7 @@ test "3: a late count brings a lender in, and the campaign hands its extras back
     town = city_with_late_count()
     town.settle_again()
     expect town.shares(:regular) == [(185, 16), (110, 9), (28, 2)]
-    expect town.shares(:large_print) == [(8, 1), (0, 0)]
+    expect town.shares(:large_print) == [(8, 1), (0, 0), (0, 0)]
     expect town.trips() == [
       "Central Library brings Hill School 1 regular copy",
       "the campaign brings Hill School 3 large print copies",
@@ -255,5 +258,94 @@ test "a partner whose only figure is a settled correction can't be removed" {
     town.cora.send(Server.seats.remove(cafe.id, page.people[0].id))
     expect town.cora.send(Server.partners.remove(Seen.of(page.partner))) fails e
       and e.message.contains("has taken part")
+  })
+}
+
+test "a coordinator is prompted, previews the round and starts it" with test_tabs {
+  play(() => {
+    town = city_with_nine_found()
+    expect prompts(town.cora) == ["Settled", "Settle again, to take in what's been reported"]
+    expect prompts(town.library.person) == ["Settled"]
+    ann = town.library.person.open_tab("{town.address()}?tab=next_round")
+    expect not ann.is_visible("Next round") and not ann.screen().contains("9 ")
+    tab = town.cora.open_tab(town.address())
+    expect tab.is_visible("1 correction is waiting")
+    tab.click("Preview the next round")
+    expect tab.texts(css(".taken li")) == ["Bay Books: 9 regular copies found"]
+    expect table_rows(tab, ".settled.regular") == [
+      "Bay Books | 20 | 0.40 | 0 | 20 | 24 | +9 | 27 | Gives 7",
+      "Central Library | 50 | 1.00 | 1 | 49 | 20 | 0 | 44 | Receives 5",
+      "Hill School | 30 | 0.60 | 1 | 29 | 45 | 0 | 27 | Receives 2",
+    ]
+    expect tab.count(css(".withdrawn")) == 0
+      and table_rows(tab, ".records") == [
+        "Bay Books | Central Library | Regular print | 5",
+        "Bay Books | Hill School | Regular print | 2",
+      ]
+    tab.click("Settle again")
+    tab.click("Start the round")
+    expect tab.is_visible("Round 2") and not tab.is_visible("Next round")
+    expect prompts(town.cora) == ["Handing over"]
+    expect becomes_true(
+      15s,
+      () => ann.texts(css(".handover h3")) == ["Receive 5 regular copies from Bay Books"],
+    )
+  })
+}
+
+test "the preview says what it would withdraw, and what it's waiting for" with test_tabs {
+  play(() => {
+    town = city_three_short()
+    tab = town.cora.open_tab("{town.address()}?tab=next_round")
+    expect tab.is_disabled("Settle again")
+    expect tab.has_text(css(".next-round .alert"), "from Hill School to Central Library")
+    expect table_rows(tab, ".withdrawn")
+      == ["Hill School | Central Library | Regular print | 18 | 15 | 3 | Rest withdrawn"]
+    town.confirm(town.library.person, school_to_library, 3)
+    expect becomes_true(15s, () => not tab.is_disabled("Settle again"))
+  })
+}
+
+test "a coordinator is stopped if a correction changes while the preview is open" with test_tabs {
+  play(() => {
+    town = city_with_nine_found()
+    tab = town.cora.open_tab("{town.address()}?tab=next_round")
+    tab.click("Settle again")
+    town.correct(town.shop.person, 8, 0)
+    wait(5s)
+    tab.click("Start the round")
+    expect tab.has_text(css("body"), "has changed since") and town.is_settled()
+    expect tab.texts(css(".taken li")) == ["Bay Books: 8 regular copies found"]
+  })
+}
+
+test "a coordinator who speaks for the receiver both sends and confirms what the campaign hands back"
+    with test_tabs {
+  play(() => {
+    (town, (dev, _)) = (city_with_late_count(), invited("dev", :coordinator))
+    seat(town.cora, dev, town.school.id)
+    town.settle_again()
+    town.correct(town.shop.person, 1, 0)
+    expect prompts(town.cora)[1..]
+      == ["1 handover is waiting for you", "Settle again, to take in what's been reported"]
+    tab = dev.open_tab(town.address())
+    title = "Bring 3 large print copies to Hill School, from the campaign"
+    tab.click("Mark as sent: {title}")
+    tab.click("Confirm receipt: {title}")
+    tab.click("Confirm")
+    expect town.handover(1).value.received == 3
+  })
+}
+
+test "what was typed before a round isn't left in the form after it" with test_tabs {
+  play(() => {
+    town = city_with_nine_found()
+    tab = town.shop.person.open_tab(town.address())
+    expect tab.value("Regular print") == "9"
+    tab.type("Regular print", "10")
+    town.settle_again()
+    expect becomes_true(15s, () => tab.is_visible("Round 2"))
+    expect tab.value("Regular print") == "0"
+    expect tab.has_text(css(".correction"), "it holds 27 regular copies")
   })
 }

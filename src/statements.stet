@@ -106,8 +106,16 @@ fn reports_up_to(
 ) -> Map<Party, Reported> {
   var reports = Map<Party, Reported>()
   for round in 1..=settled.round {
-    earlier = db.earlier_rounds.read((campaign_id, round), it => reports_in(it, edition))
-    for (party, added) in (earlier else reports_in(settled, edition)) {
+    in_round = if round == settled.round {
+      reports_in(settled, edition)
+    } else {
+      // For a preview, the round before is still the latest.
+      db.earlier_rounds.read((campaign_id, round), it => reports_in(it, edition))
+        else db.settlements.read(campaign_id, it => reports_in(it, edition))
+        else panic("every round is kept")
+    }
+
+    for (party, added) in in_round {
       edit so_far = reports.get_or_insert(party, Reported {})
       if added.counted is some(counted) { so_far.counted = counted }
       so_far.corrected += added.corrected

@@ -5,6 +5,7 @@ import ../../src/campaigns
 import ../../src/corrections
 import ../../src/figures
 import ../../src/handovers
+import ../../src/rounds
 import ../../src/statements
 import ./coordinating { CampaignMenu }
 import ./cover { Cover }
@@ -12,6 +13,7 @@ import ./earlier_rounds { EarlierRounds }
 import ./handing_over { HandingOver }
 import ./history_tab { HistoryTab }
 import ./layout { Shell }
+import ./next_round_tab { NextRoundTab, WaitingCard }
 import ./overview { Overview }
 import ./settlement_tab { SettlementTab }
 import ./stage { StageSteps }
@@ -19,6 +21,7 @@ import ./stage { StageSteps }
 table Tab    | label: Str {
   overview   | "Overview"
   settlement | "Settlement"
+  next_round | "Next round"
   earlier    | "Earlier rounds"
   history    | "History"
 }
@@ -30,9 +33,11 @@ view CampaignScreen(id: Text, edit tab: Tab = :overview) at "/campaigns/{id}" in
   live statement = await Server.statements.statement(id)
   live handovers = await Server.handovers.list(id)
   live reporters = await Server.corrections.reporters(id)
+  live preview = await Server.rounds.preview(id)
   live round = @statement?.round else 1
   live offered = Tab.all.filter(it => match it {
     :settlement => @statement is not none
+    :next_round => @preview is not none
     :earlier => @round > 1
     :overview | :history => true
   })
@@ -69,6 +74,9 @@ view CampaignScreen(id: Text, edit tab: Tab = :overview) at "/campaigns/{id}" in
     }
   </tabs.Tabs>
   <tabs.Panel id="parts" class="stack campaign-tab">
+    if @open_tab is :overview and @preview is some(shown) {
+      <WaitingCard preview={shown} on.open={@tab = :next_round}/>
+    }
     match @open_tab {
       :overview if @campaign.stage is :closed => <HandingOver
         listed={@handovers.items}
@@ -89,6 +97,9 @@ view CampaignScreen(id: Text, edit tab: Tab = :overview) at "/campaigns/{id}" in
           statement={shown}
           is_preview={@campaign.stage is not :closed}
         />
+      }
+      :next_round => if @preview is some(shown) {
+        <NextRoundTab preview={shown} on.start={@tab = :overview}/>
       }
       :earlier => <EarlierRounds campaign_id={id} latest={@round}/>
       :history => <HistoryTab campaign_id={id}/>

@@ -25,7 +25,7 @@ pub view CorrectionCard(reporter: Reporter) {
     <hgroup>
       <h3>"Has {@name} found copies, or is it short?"</h3>
       <p>
-        "Going by what's been settled and confirmed, it holds {@regular} and {reporter.held.large_print.with_commas()} in large print. Give just the difference."
+        "As far as we know, it holds {@regular} and {reporter.held.large_print.with_commas()} in large print, which includes any that it has sent until they're confirmed. Give just the difference."
       </p>
     </hgroup>
     <ChangeFields edition={Edition.regular} change={edit @draft.regular}/>

@@ -28,20 +28,16 @@ pub view HandingOver(
     </hgroup>
   }
   <Progress listed={listed} is_settled={is_settled}/>
-  if not listed.is_empty() {
-    if (has_partner and @set_aside is none) or not @own.is_empty() {
-      <h2>"Your handovers"</h2>
-      if @own.is_empty() {
-        <p class="empty">"You have nothing to hand over or receive."</p>
-      }
-      <ul class="tasks handovers">
-        for item in @own key item.handover.number {
-          <HandoverCard listed={item} may_correct={not reporters.is_empty()}/>
-        }
-      </ul>
+  if not listed.is_empty() and ((has_partner and @set_aside is none) or not @own.is_empty()) {
+    <h2>"Your handovers"</h2>
+    if @own.is_empty() {
+      <p class="empty">"You have nothing to hand over or receive."</p>
     }
-    <h2>"All handovers"</h2>
-    <HandoversTable listed={listed}/>
+    <ul class="tasks handovers">
+      for item in @own key item.handover.number {
+        <HandoverCard listed={item} may_correct={not reporters.is_empty()}/>
+      }
+    </ul>
   }
   if not @correcting.is_empty() {
     <h2>"Corrections"</h2>
@@ -50,6 +46,10 @@ pub view HandingOver(
         <CorrectionCard reporter={reporter}/>
       }
     </div>
+  }
+  if not listed.is_empty() {
+    <h2>"All handovers"</h2>
+    <HandoversTable listed={listed}/>
   }
 }
 

@@ -69,7 +69,7 @@ view CampaignCard(listed: Summary) {
           "{listed.copies_lent.with_noun("copy", "copies")} from {listed.lenders.with_noun("partner", "partners")}"
         }
       </p>
-      if listed.to_do is some(to_do) {
+      for i, to_do in listed.to_do key i {
         <p class="next">{prompt(to_do)} <Icon name={icons.arrow_right}/></p>
       }
     </div>
@@ -82,5 +82,6 @@ fn prompt(to_do: ToDo) -> Text {
     :report_count => "Report your count"
     :close_count => "Close the count"
     :handovers(count) => "{count.with_noun("handover is", "handovers are")} waiting for you"
+    :settle_again => "Settle again, to take in what's been reported"
   }
 }
