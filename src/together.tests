@@ -3,9 +3,12 @@ import tasks
 import test_tabs { css }
 import server/scenarios { becomes_true, kill, start, wait }
 import ./account { joined }
-import ./city { City, counted_city, deadline, school_to_library, settled_city, table_rows }
+import ./city {
+  City, counted_city, deadline, school_to_library, settled_city, table_rows, usual_start,
+}
 import ./handovers
 import ./main { play }
+import ./rounds { city_three_short }
 import ./seats { seat }
 import ./stages
 import ./statements
@@ -164,5 +167,60 @@ test "someone who has been removed from a partner can't act from the screen that
     ann_id = copy town.cora.send(Server.partners.one(town.library.id)).people[0].id
     town.cora.send(Server.seats.remove(town.library.id, ann_id))
     expect town.library.person.send(confirming) fails e and e.kind is :forbidden
+  })
+}
+
+test "if a round races a confirmation, a mark or a new correction, just one of them happens" {
+  play(() => {
+    town = usual_start()
+    town.correct(town.shop.person, 9, 0)
+    (rival, seen, settling) = (each(0..3), town.handover(school_to_library), town.settling_again())
+    correcting = town.correcting(town.shop.person, 8, 0)
+    worked = simulate(only: [], () => tasks.map_index(2, i => {
+      reply = match (i, rival) {
+        (0, 0) => town.library.person.post_call(Server.handovers.confirm(seen, 18))
+        (0, 1) => town.school.person.post_call(Server.handovers.set_sent(seen, true))
+        (0, _) => town.shop.person.post_call(correcting)
+        else => town.cora.post_call(settling)
+      }
+
+      reply.status() == 200
+    }))
+
+    expect worked[0] != worked[1]
+    shop = town.reporter(town.shop.person)
+    expect (shop.since.round, shop.held.regular) == if worked[1] { (2, 33) } else { (1, 24) }
+  })
+}
+
+test "of a reopening and two rounds that are asked for at once, one happens" {
+  play(() => {
+    town = usual_start()
+    town.correct(town.shop.person, 9, 0)
+    asked = [
+      Server.stages.reopen_count(town.seen(), deadline),
+      town.settling_again(),
+      town.settling_again(),
+    ]
+    replies = simulate(only: [], () => tasks.map_index(3, i => town.cora.post_call(asked[i])))
+    expect replies.count(reply => reply.status() == 200) == 1
+  })
+}
+
+test "a correction is taken in once, even if the server crashes or its disk fails" {
+  set_time_limit(5m)
+  play(() => {
+    town = city_three_short()
+    town.library.person.send(
+      Server.handovers.report_never_arrived(town.handover(school_to_library))
+    )
+    settling = town.settling_again()
+    same_call = town.cora.with_header("idempotency-key", "second-round")
+    _ = simulate(() => same_call.post_call(settling))
+    same_call.send(settling)
+    kill()
+    start([])
+    school = town.reporter(town.school.person)
+    expect school.since.round == 2 and school.held.regular == 27 and school.waiting is none
   })
 }
