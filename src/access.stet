@@ -175,6 +175,7 @@ pub fn round(db: State, viewer: Viewer, campaign_id: Str, number: Int) -> Settle
 pub fn preview(db: State, viewer: Viewer, campaign_id: Str) -> Settlement? {
   claim if result is not none { viewer.is_coordinator }
   claim if result is some(settled) { fairness.is_fair(db, campaign_id, settled) }
+  claim if result is some(settled) { settled.round == 1 and settled.first_number == 0 }
   claim if viewer.is_coordinator and db.campaigns.row(campaign_id)?.stage is some(:counting(_)) {
     result is not none
   }
@@ -190,7 +191,17 @@ pub fn preview(db: State, viewer: Viewer, campaign_id: Str) -> Settlement? {
   prove entries
     .filter(entry => entry.held is not none)
     .strictly_sorted((a, b) => a.partner_id < b.partner_id)
-  Settlement(entries)
+  settled = Settlement(entries)
+  prove every id: Text {
+    settled.regular.has_share(id) == (fairness.count_of(db, campaign_id, id) is not none)
+  }
+
+  prove every id: Text {
+    settled.large_print.has_share(id) == settled.regular.has_share(id)
+  }
+
+  prove settled.regular.has_distinct_partners() and settled.large_print.has_distinct_partners()
+  settled
 }
 
 // ## Corrections

@@ -39,15 +39,12 @@ fn summary(db: State, viewer: Viewer, campaign: Shown) -> Summary {
     :closed => while_handing_over(listing.items.filter(it => not it.is_complete))
   }
 
-  var to_do = List<ToDo>()
-  if of_stage is some(next) { to_do.push(next) }
-  if viewer.is_coordinator and db.has_corrections(campaign.id) { to_do.push(:settle_again) }
   Summary {
     campaign,
     copies_lent: loans.sum(loan => loan.lent.regular + loan.lent.large_print),
     lenders: loans.size,
     is_settled: listing.is_settled,
-    to_do,
+    to_do: [of_stage, once_corrected(db, viewer, campaign.id)].filter_map(it => it),
   }
 }
 
@@ -65,4 +62,8 @@ fn while_handing_over(unfinished: [ListedHandover]) -> ToDo? {
   waiting =
     unfinished.count(it => it.is_receiver or (it.is_giver and (it.is_short or not it.is_sent)))
   if waiting > 0 { :handovers(waiting) } else { none }
+}
+
+fn once_corrected(db: State, viewer: Viewer, campaign_id: Str) -> ToDo? {
+  if viewer.is_coordinator and db.has_corrections(campaign_id) { :settle_again } else { none }
 }

@@ -57,5 +57,6 @@ pub spec fn is_true_item(
 }
 
 pub spec fn confirmed(db: State, campaign_id: Str, number: Int) -> Int {
+  if not (Int.min_value() <= number <= Int.max_value()) { return 0 }  // No row has such a key.
   db.receipts.row((campaign_id, number))?.copies else 0
 }

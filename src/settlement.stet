@@ -48,6 +48,8 @@ pub fn Settlement.new(entries: [Entry]) -> Settlement {
   claim result.large_print.has_fair_losses() and result.large_print.has_fair_handovers()
   claim result.regular.campaign_held == 0 and result.large_print.campaign_held == 0
 
+  claim every it in result.regular.handovers { it.giver_id is not none }
+  claim every it in result.large_print.handovers { it.giver_id is not none }
   claim result.round == 1 and result.first_number == 0 and result.corrections.is_empty()
 
   // Closing relies on this to know whom it's still waiting for.

@@ -89,6 +89,9 @@ pub fn settle(stakes: [Stake], campaign_held: Held = 0) -> Outcome {
   claim every i in 0..stakes.size { result.shares[i].stake == stakes[i] }
   claim result.has_fair_losses()
   claim result.has_fair_handovers()
+  claim if campaign_held == 0 {
+    every it in result.handovers { it.giver_id is not none }
+  }
 
   lent = stakes.map(stake => stake.lent)
   surplus: Int = stakes.sum(stake => stake.held) + campaign_held - lent.sum()

@@ -58,7 +58,7 @@ export mutation close_count(staff: Staff, edit db: State, edit tx: Tx, seen: See
   }
 
   prove tx.now > deadline or fairness.have_lenders_counted(db, id)
-  db.settlements.put(id, settled)
+  db.settlements.insert(id, settled)
   move(edit db, edit tx, id, campaign, :closed)
 }
 
@@ -73,7 +73,7 @@ export mutation reopen_count(
 ) {
   campaign = as_seen(db, seen)
   if campaign.stage is not :closed { fail calls.invalid("The count hasn't been closed.") }
-  if db.round_of(seen.value.id) is some(round) and round != 1 {
+  if db.round_of(seen.value.id) != 1 {
     fail calls.invalid("The campaign has been settled again, so the count can't be reopened.")
   }
 

@@ -547,6 +547,7 @@ pub State is saved_state.Stored {
         consistency.keeps_closed_figures(before, after)
       }
 
+      proved require consistency.keeps_earlier_rounds(before, after)
       proved require consistency.forgets_nobody(before, after)
       proved require consistency.gives_lenders_time(before, after, tx.now)
     }
