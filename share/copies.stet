@@ -13,6 +13,8 @@ pub data Copies { regular: CopyCount, large_print: CopyCount }
 pub const no_copies = Copies { regular: 0, large_print: 0 }
 
 pub fn Copies.in_edition(self, edition: Edition) -> CopyCount {
+  claim result == if edition is :regular { @regular } else { @large_print }
+
   match edition {
     :regular => @regular
     :large_print => @large_print

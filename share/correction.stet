@@ -27,6 +27,10 @@ pub fn Correction.is_empty(self) -> Bool { @regular.copies == 0 and @large_print
 
 // This is negative for copies that are short.
 pub fn Correction.in_edition(self, edition: Edition) -> Int {
+  spec part = if edition is :regular { @regular } else { @large_print }
+  claim result.abs() == part.copies
+    and (result < 0) == (part.direction is :short and part.copies > 0)
+
   change = if edition is :regular { @regular } else { @large_print }
   if change.direction is :found { change.copies } else { -change.copies }
 }

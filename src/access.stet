@@ -7,6 +7,7 @@ import ../share/copies { Copies }
 import ../share/correction { Correction }
 import ./fairness
 import ./next_round { Pending }
+import ./round_fairness
 import ./roles { Role }
 import ./settlement { Entry, Settlement }
 import ./settling { Handover, Party }
@@ -221,6 +222,10 @@ pub fn correction_of(db: State, viewer: Viewer, campaign_id: Str, party: Party) 
     viewer.is_coordinator or (party is :partner(id) and viewer.partner_id == id)
   }
 
+  claim if viewer.is_coordinator or (party is :partner(id) and viewer.partner_id == id) {
+    result == round_fairness.waiting_for(db, campaign_id, party)
+  }
+
   if not viewer.is_coordinator and not viewer.acts_for(party) { return none }
   match party {
     :partner(id) =>
@@ -234,12 +239,44 @@ pub fn correction_of(db: State, viewer: Viewer, campaign_id: Str, party: Party) 
 // Those that the viewer may see, in the order that the partners were added, and the campaign's
 // last.
 pub fn waiting_corrections(db: State, viewer: Viewer, campaign_id: Str) -> List<Pending> {
-  var parties = db.corrections.all().under(campaign_id).keys().map(key => Party.partner(key.1))
-  parties.push(:campaign)
-  parties.filter_map(party => Pending {
-    party,
-    correction: try correction_of(db, viewer, campaign_id, party),
-  })
+  claim if viewer.is_coordinator { next_round.lists_what_waits(db, campaign_id, result) }
+
+  ids = db.corrections.all().under(campaign_id).keys().map(key => key.1)
+  prove every id: Text {
+    ids.has(id) == (db.corrections.row((campaign_id, id)) is not none)
+  }
+
+  prove every i in 0..ids.size {
+    every j in 0..ids.size { i == j or ids[i] != ids[j] }
+  }
+
+  var waiting = List<Pending>()
+  for done, id in ids {
+    invariant every it in waiting { it.party is :partner(earlier) and ids[..done].has(earlier) }
+    invariant every i in 0..waiting.size {
+      every j in 0..waiting.size { i == j or waiting[i].party != waiting[j].party }
+    }
+
+    invariant every it in waiting {
+      round_fairness.waiting_for(db, campaign_id, it.party) == it.correction
+    }
+
+    invariant if viewer.is_coordinator {
+      every i in 0..done {
+        round_fairness.waiting_for(db, campaign_id, :partner(ids[i])) is none
+          or (any it in waiting { it.party == :partner(ids[i]) })
+      }
+    }
+
+    correction = correction_of(db, viewer, campaign_id, :partner(id)) else continue
+    waiting.push(Pending { party: :partner(id), correction })
+  }
+
+  if correction_of(db, viewer, campaign_id, :campaign) is some(correction) {
+    waiting.push(Pending { party: :campaign, correction })
+  }
+
+  waiting
 }
 
 // ## Handovers

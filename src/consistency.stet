@@ -2,12 +2,14 @@
 // Nothing here runs. A new server starts out consistent, and `State.rules` proves that each change
 // keeps it so.
 import ./fairness
+import ./round_fairness
 import ./state { State }
 
 pub proof fn new_state_is_consistent() { claim is_consistent(State {}) }
 
 pub spec fn is_consistent(db: State) -> Bool {
   is_settled_when_closed(db)
+    and is_always_fair(db)
     and has_every_round(db)
     and has_no_stray_marks(db)
     and has_no_stray_receipts(db)
@@ -18,6 +20,13 @@ pub spec fn is_consistent(db: State) -> Bool {
 spec fn is_settled_when_closed(db: State) -> Bool {
   every id: Text {
     (db.settlements.row(id) is not none) == (db.campaigns.row(id)?.stage is some(:closed))
+  }
+}
+
+// After any number of rounds, the latest one's losses and handovers are fair for its figures.
+spec fn is_always_fair(db: State) -> Bool {
+  every id: Text {
+    if db.settlements.row(id) is some(latest) { round_fairness.is_sound(latest) }
   }
 }
 
@@ -86,6 +95,18 @@ pub spec fn keeps_closed_figures(before: State, after: State) -> Bool {
             and after.earlier_rounds.row((id, settled.round)) == settled))
         and after.loans.row((id, partner_id)) == before.loans.row((id, partner_id))
         and after.counts.row((id, partner_id)) == before.counts.row((id, partner_id))
+    }
+  }
+}
+
+pub spec fn settles_again_fairly(before: State, after: State) -> Bool {
+  every id: Text {
+    if before.settlements.row(id) is some(last)
+        and after.settlements.row(id) is some(next)
+        and next != last {
+      round_fairness.is_fair_round(before, id, last, next)
+        and round_fairness.keeps_every_copy(last, next, :regular)
+        and round_fairness.keeps_every_copy(last, next, :large_print)
     }
   }
 }

@@ -2,13 +2,41 @@
 import ../share/copies { Edition }
 import ../share/correction { Change, Correction }
 import ./holdings
+import ./round_fairness { corrected, waiting_for }
 import ./settlement { SettledCorrection, Settlement }
 import ./settling { Outcome, Party, Stake }
 import ./state { State }
 
 pub data Pending { party: Party, correction: Correction }
 
+pub spec fn lists_what_waits(db: State, campaign_id: Str, waiting: [Pending]) -> Bool {
+  are_distinct = every i in 0..waiting.size {
+    every j in 0..waiting.size { i == j or waiting[i].party != waiting[j].party }
+  }
+
+  are_distinct
+    and (every it in waiting { waiting_for(db, campaign_id, it.party) == it.correction })
+    and (every party: Party {
+      waiting_for(db, campaign_id, party) is none or (any it in waiting { it.party == party })
+    })
+}
+
 pub fn plan(db: State, campaign_id: Str, latest: Settlement, waiting: [Pending]) -> Settlement {
+  claim result.round == latest.round + 1
+  claim result.first_number == latest.first_number + latest.all_handovers().size
+  claim if lists_what_waits(db, campaign_id, waiting) and latest.takes_corrections() {
+    round_fairness.is_fair_round(db, campaign_id, latest, result)
+  }
+
+  claim if lists_what_waits(db, campaign_id, waiting) and round_fairness.is_sound(latest) {
+    round_fairness.is_sound(result)
+      and round_fairness.keeps_every_copy(latest, result, :regular)
+      and round_fairness.keeps_every_copy(latest, result, :large_print)
+  } by {
+    round_fairness.no_copy_is_lost(db, campaign_id, latest, result, :regular)
+    round_fairness.no_copy_is_lost(db, campaign_id, latest, result, :large_print)
+  }
+
   regular = holdings.in_edition(db, campaign_id, latest, :regular)
   large_print = holdings.in_edition(db, campaign_id, latest, :large_print)
   corrections = waiting.map(it => SettledCorrection {
@@ -43,8 +71,21 @@ fn cut(change: Change, held: Int) -> Change {
 
 // Whoever had a share or has a correction waiting, in the order that they were added.
 fn partner_ids(latest: Settlement, waiting: [Pending]) -> List<Text> {
+  claim every id: Text {
+    result.has(id)
+      == (latest.regular.has_share(id) or (any it in waiting { it.party == :partner(id) }))
+  }
+
+  claim result.strictly_sorted((a, b) => a < b)
+
   var ids = Set.of(latest.regular.shares.map(share => share.stake.partner_id))
-  for pending in waiting {
+  prove every id: Text { ids.has(id) == latest.regular.has_share(id) }
+  for done, pending in waiting {
+    invariant every id: Text {
+      ids.has(id)
+        == (latest.regular.has_share(id) or (any i in 0..done { waiting[i].party == :partner(id) }))
+    }
+
     if pending.party is :partner(id) { ids.add(id) }
   }
 
@@ -59,7 +100,26 @@ fn settle(
   take held: Map<Party, Int>,
   corrections: [SettledCorrection],
 ) -> Outcome {
-  for correction in corrections {
+  claim result.shares.size == partner_ids.size
+  claim every i, share in result.shares {
+    spec party = Party.partner(partner_ids[i])
+    share.stake.partner_id == partner_ids[i]
+      and share.stake.lent
+        == (db.loans.row((campaign_id, partner_ids[i]))?.lent.in_edition(edition) else 0)
+      and share.stake.held
+        == ((old held).get(party) else 0) + corrected(corrections, edition, party)
+  }
+
+  claim result.campaign_held
+    == ((old held).get(:campaign) else 0) + corrected(corrections, edition, :campaign)
+  claim result.has_fair_losses() and result.has_fair_handovers()
+
+  for done, correction in corrections {
+    invariant every party: Party {
+      (held.get(party) else 0)
+        == ((old held).get(party) else 0) + corrected(corrections[..done], edition, party)
+    }
+
     held.get_or_insert(correction.party, 0) += correction.taken.in_edition(edition)
   }
 

@@ -91,6 +91,8 @@ pub fn Settlement.is_silent(self, party: Party) -> Bool {
 }
 
 pub fn Settlement.in_edition(self, edition: Edition) -> read Outcome {
+  claim identical(result, if edition is :regular { @regular } else { @large_print })
+
   match edition {
     :regular => @regular
     :large_print => @large_print

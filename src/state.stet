@@ -547,6 +547,10 @@ pub State is saved_state.Stored {
         consistency.keeps_closed_figures(before, after)
       }
 
+      proved require if consistency.is_consistent(before) {
+        consistency.settles_again_fairly(before, after)
+      }
+
       proved require consistency.keeps_earlier_rounds(before, after)
       proved require consistency.forgets_nobody(before, after)
       proved require consistency.gives_lenders_time(before, after, tx.now)
