@@ -10,6 +10,7 @@ import ./history
 import ./holdings
 import ./notices
 import ./partners { Label }
+import ./round_fairness { holds, waiting_for }
 import ./settlement { Settlement }
 import ./settling { Party }
 import ./state { Campaign, Report, State }
@@ -64,6 +65,19 @@ export mutation report(
   party: Party,
   change: Edit<Correction>,
 ) -> Correction {
+  // What's saved is what they're told, and wouldn't leave less than none.
+  claim if succeeds {
+    waiting_for(db, since.campaign_id, party) == if result.is_empty() { none } else { some(result) }
+  }
+
+  claim if succeeds and not result.is_empty() {
+    (old db).settlements.row(since.campaign_id) is some(last)
+      and last.round == since.round
+      and (every edition: Edition {
+        holds(old db, since.campaign_id, last, edition, party) + result.in_edition(edition) >= 0
+      })
+  }
+
   (viewer, campaign_id) = (access.viewer(db, user), since.campaign_id)
   latest = settlement_to_correct(db, viewer, since, party)
   name = notices.party_name(db, party)
@@ -104,6 +118,11 @@ export mutation send_late_count(
   partner_id: Text,
   change: Edit<Copies?>,
 ) -> Copies? {
+  claim if succeeds {
+    result is some(count)
+      and waiting_for(db, since.campaign_id, :partner(partner_id)) == Correction.found(count)
+  }
+
   (viewer, campaign_id) = (access.viewer(db, user), since.campaign_id)
   party: Party = :partner(partner_id)
   if not settlement_to_correct(db, viewer, since, party).is_silent(party) {

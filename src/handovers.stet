@@ -99,6 +99,8 @@ fn listed(
 pub data Record { handover: Handover, withdrawn: Int, is_complete: Bool }
 
 export query of_round(user: User, db: State, campaign_id: Text, round: Int) -> List<Record> {
+  claim if succeeds { progress.is_recorded_truly(db, campaign_id, round, result) }
+
   viewer = access.viewer(db, user)
   settled = access.round(db, viewer, campaign_id, round)
   records(db, viewer, campaign_id, settled, db.round_of(campaign_id) != round)

@@ -24,7 +24,8 @@ pub spec fn lists_what_waits(db: State, campaign_id: Str, waiting: [Pending]) ->
 pub fn plan(db: State, campaign_id: Str, latest: Settlement, waiting: [Pending]) -> Settlement {
   claim result.round == latest.round + 1
   claim result.first_number == latest.first_number + latest.all_handovers().size
-  claim if lists_what_waits(db, campaign_id, waiting) and latest.takes_corrections() {
+  spec sets_the_silent_aside = every id in latest.uncounted { not latest.regular.has_share(id) }
+  claim if lists_what_waits(db, campaign_id, waiting) and sets_the_silent_aside {
     round_fairness.is_fair_round(db, campaign_id, latest, result)
   }
 

@@ -1,6 +1,6 @@
 // When a handover is shown as complete and a campaign as settled, in terms of the saved rows.
 // Nothing here runs. rules.stet says that only a handover's receiver can save its receipt.
-import ./handovers { ListedHandover }
+import ./handovers { ListedHandover, Record }
 import ./settling { Handover }
 import ./state { State }
 
@@ -54,6 +54,28 @@ pub spec fn is_true_item(
     and item.is_sent == (db.dispatches.row((campaign_id, number)) is not none)
     and item.is_short == (db.shortages.row((campaign_id, number)) is not none)
     and item.is_complete == (confirmed(db, campaign_id, number) >= planned.copies)
+}
+
+// Each of the round's handovers is listed. What wasn't confirmed of an earlier round's is
+// withdrawn, and then it's never complete.
+pub spec fn is_recorded_truly(db: State, campaign_id: Str, round: Int, records: [Record]) -> Bool {
+  is_latest = db.settlements.row(campaign_id)?.round == round
+  found = if is_latest {
+    db.settlements.row(campaign_id)
+  } else {
+    db.earlier_rounds.row((campaign_id, round))
+  }
+
+  settled = found else return false
+  records.size == settled.all_handovers().size
+    and (every at, record in records {
+      spec planned = settled.all_handovers()[at]
+      spec arrived = confirmed(db, campaign_id, settled.first_number + at)
+      record.handover.copies == planned.copies
+        and record.handover.received == arrived
+        and record.withdrawn == (if is_latest { 0 } else { planned.copies - arrived })
+        and record.is_complete == (arrived >= planned.copies)
+    })
 }
 
 pub spec fn confirmed(db: State, campaign_id: Str, number: Int) -> Int {

@@ -1,12 +1,16 @@
 // Proves that the queries about a campaign's figures don't depend on the numbers in another
-// partner's count. Nothing calls this code.
+// partner's count, or in its waiting correction. Nothing calls this code.
 import server/backend { Now, User }
 import server/private_rows { Private }
 import ../share/copies { Copies }
+import ../share/correction { Correction }
+import ./corrections
 import ./figures
+import ./rounds
 import ./statements
 import ./roles { Role }
-import ./state { Count, State }
+import ./settling { Party }
+import ./state { Count, Report, State }
 
 // A refusal could give a count away too, so those are compared as well.
 type Reply<T, E> = answered(T) | refused(E)
@@ -62,5 +66,52 @@ pub fn statement_keeps_secret(
   before = reply(() => statements.statement(user, db, id))
   save(edit db, recount)
   after = reply(() => statements.statement(user, db, id))
+  proof_only(identical(before, after))
+}
+
+// Some partner's waiting correction, or the campaign's, with any numbers. Here it needn't even have
+// been there before.
+pub data Recorrection { campaign_id: Text, party: Party, correction: Correction }
+
+fn is_anothers(db: State, user: User, other: Recorrection) -> Bool {
+  user.role < Role.coordinator.rank()
+    and not (other.party is :partner(id) and db.seats.get(user.id)?.partner_id == id)
+}
+
+fn save_correction(edit db: State, other: Recorrection) {
+  (campaign_id, report) = (other.campaign_id, Report { correction: other.correction })
+  match other.party {
+    :partner(id) => db.corrections.put((campaign_id, id), Private(id, report))
+    :campaign => db.campaign_corrections.put(campaign_id, Private(campaign_id, report))
+  }
+}
+
+pub fn reporters_keeps_secret(
+  edit db: State,
+  user: User,
+  id: Text,
+  other: Recorrection,
+) -> ProofOnly<Bool> fails nothing {
+  claim result
+
+  if not is_anothers(db, user, other) { return proof_only(true) }
+  before = reply(() => corrections.reporters(user, db, id))
+  save_correction(edit db, other)
+  after = reply(() => corrections.reporters(user, db, id))
+  proof_only(identical(before, after))
+}
+
+pub fn preview_keeps_secret(
+  edit db: State,
+  user: User,
+  id: Text,
+  other: Recorrection,
+) -> ProofOnly<Bool> fails nothing {
+  claim result
+
+  if not is_anothers(db, user, other) { return proof_only(true) }
+  before = reply(() => rounds.preview(user, db, id))
+  save_correction(edit db, other)
+  after = reply(() => rounds.preview(user, db, id))
   proof_only(identical(before, after))
 }
