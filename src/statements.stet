@@ -127,8 +127,14 @@ fn reports_up_to(
 
 fn reports_in(settled: Settlement, edition: Edition) -> List<(Party, Reported)> {
   if settled.round == 1 {
+    // An earlier release gave a silent lender a share too.
+    silent = Set.of(settled.uncounted)
     return settled.in_edition(edition).shares.map(share => {
-      (Party.partner(share.stake.partner_id), Reported { counted: share.stake.held })
+      id = share.stake.partner_id
+      (
+        Party.partner(id),
+        Reported { counted: if silent.has(id) { none } else { share.stake.held } },
+      )
     })
   }
 

@@ -198,6 +198,7 @@ test "a count that an earlier release closed over a silent lender is shown as it
   expect shown.taken_as_empty == ["Shop"] and shown.set_aside.is_empty()
   expect shown.editions[0].lines.map(it => (it.partner.name, it.lent, it.held, it.loss))
     == [("Library", 30, some(32), some(6)), ("Shop", 10, none, some(2))]
+  expect shown.editions[0].lines.map(it => it.reported.counted) == [some(32), none]
 }
 
 test "case 5: the page and the spreadsheet give the latest round, with all corrections so far"
