@@ -32,7 +32,7 @@
 11. A handover is complete only when its receiver has confirmed every copy. Nobody else can confirm it, and a confirmation is never taken back. It's never confirmed by someone who has spoken for its giver during that campaign. What the campaign hands back is confirmed by the receiver's people, even if they're coordinators.
 12. Nobody confirms more copies than a handover has.
 13. Only its giver can say that a handover has been sent, and a coordinator does that for the campaign. Only someone who may confirm it can say that the rest never arrived.
-14. The count isn't reopened while a handover is marked as sent, once any copy has been confirmed, or after a further round. If there's been neither, and the givers take all their marks back, it can be reopened again. Reopening discards the waiting corrections.
+14. The count isn't reopened while a handover is marked as sent, once any copy has been confirmed, or after a further round. If neither of the last two has happened, and the givers take all their marks back, it can be reopened again. Reopening discards the waiting corrections, and whatever has been said to have never arrived.
 
 ### People
 15. A person speaks for one partner at most, and only once a coordinator or one of its people has let them in. Nobody lets themselves in, except a coordinator at a partner that has no people, has reported nothing, and that nobody else has left since the first campaign was started. A coordinator who has left a partner that has reported can't let themselves in anywhere.
@@ -82,6 +82,7 @@
 - Any partner can report a correction, even one that neither lent nor counted. It has then reported and taken part, for rules 15 and 16, unless the correction is withdrawn or discarded.
 - A set-aside lender is told so when it opens the campaign, and asked for its late count.
 - The history says who reported or withdrew a correction, and for whom, but not how many copies or whether they were found or short.
+- When reopening discards corrections, the history says so. A partner that neither lent nor counted isn't mailed about that.
 - Coordinators are prompted on their first screen while a correction is waiting. A preview is out of date once a correction changes or a copy is confirmed.
 - "The rest never arrived" can be said of any unfinished handover, even one that isn't marked as sent. It stands until the handover is complete or withdrawn. The giver's people are mailed once, or every coordinator if the giver is the campaign, and the giver is prompted on its first screen.
 - After a round, a partner's people are mailed if its loss has changed, if it's no longer set aside, or if its new handovers differ from what it had left to bring or receive. That mail is never dropped. If it's held up, it gives the loss and the handovers as they stand when it's sent, as the closing mail does.
