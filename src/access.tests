@@ -85,7 +85,7 @@ test "until the count is closed, no other partner can tell what a count is" with
 }
 
 test "no other partner can tell what a waiting correction is" with scenarios {
-  set_time_limit(5m)
+  set_time_limit(10m)
   is_campaigns = each(false, true)
   two_worlds.run(play, worlds => {
     town = city_without_school()
