@@ -1,7 +1,7 @@
 # Notes
 
 ## Open questions
-- **Should a new mark cancel "the rest never arrived"?** The ticket lets a round go ahead once the receiver has said that, so it does, even if the giver has marked the handover as sent since. Copies that are on their way then count as still with their giver. The giver can't hold a round up by marking them again.
+- **Which one-copy trips can be spared?** The ticket says "those that it can", and none of its cases has one that can't. Rules 2 and 3 still have to hold, so a trip stays if sparing it would put a loss a whole copy or more from its exact share, or if it's to or from the campaign. A ticked round can therefore still have handovers of one copy. Sparing those too would mean loosening these rules.
 
 ## Rules that must always hold
 
@@ -41,11 +41,14 @@
 
 ### Settling again
 18. A partner holds its count, plus its settled corrections, plus confirmed copies in, less confirmed copies out. So does the campaign, starting from none. A correction that would leave less than none is refused. If later confirmations have that effect, the round cuts it to leave none.
-19. Only a coordinator starts a further round, from a preview that's up to date, and only while a correction is waiting. None starts while an unfinished handover is marked as sent, unless its receiver has said that the rest never arrived. A count that took a silent lender to hold nothing isn't settled again.
+19. Only a coordinator starts a further round, from a preview that's up to date, and only while a correction is waiting. None starts while an unfinished handover is marked as sent, unless its receiver has said that the rest never arrived, before or after that mark. A count that took a silent lender to hold nothing isn't settled again.
 20. A round takes in every waiting correction, and works the losses out afresh from the original loans and all that's now held, the campaign's copies included. It withdraws the unconfirmed rest of every handover, which counts as still with its giver.
 21. A round neither makes nor loses a copy: all that's held adds up to the counts plus the settled corrections, each taken once.
 22. No round changes an earlier round's figures, or any confirmation. A withdrawn handover can't be marked or confirmed, and is never called complete.
 23. The campaign is settled just when the latest round's handovers are complete, even if a correction is waiting.
+24. A round is just what its preview showed, whether or not it spares trips.
+25. Sparing only drops handovers of one copy. It never adds a handover, or changes any other. For each one, its giver goes without one fewer and its receiver without one more, and rules 1 to 4 still hold. Closing the count spares none.
+26. Nobody is owed a spared copy. It's held by the partner that kept it, and nobody marks or confirms it.
 
 ## Other rules
 
@@ -55,6 +58,8 @@
 - **Someone who moves from a giver to its receiver** speaks for the receiver, but a colleague has to confirm what that giver brings. If they're the receiver's only person, another has to be let in first. Anyone who left a partner under the first release counts as an outsider, and that needs no mending.
 - **A coordinator may also speak for a partner.** They then see the other partners' counts, and a preview of the settlement, while they can still change their own.
 - **A closed count is corrected by settling again,** or by reopening it as long as rule 14 allows.
+- **A new mark doesn't cancel "the rest never arrived",** since one giver shouldn't hold up everyone's round. Copies that are on their way then count as still with their giver.
+- **"Spare trips for one copy"** is a tick box on the preview of a further round, and starts unticked for each. If it's ticked, the round is worked out as usual, and then each edition's one-copy handovers are spared where they can be, in the order that they were paired.
 - **One person can add 2,000 lines** to the campaigns' histories in a day, by UTC. After that, whatever would add another is refused until the next day.
 - **Every partner is asked to count,** even one that lent nothing, which hands over all that it holds. Its people are prompted on their first screen until it has reported, but nobody waits for it. Before closing, the coordinator is told which of these partners haven't answered, apart from the silent lenders.
 - **A coordinator may let anyone into any partner, but not silently.** When a coordinator invites or admits someone, the people who were already there are mailed. When a coordinator removes someone, that person and those who remain are mailed. The mail names the partner, the person and the coordinator, and gives nobody's address. The coordinator who did it isn't mailed.
@@ -87,3 +92,7 @@
 - "The rest never arrived" can be said of any unfinished handover, even one that isn't marked as sent. It stands until the handover is complete or withdrawn. The giver's people are mailed once, or every coordinator if the giver is the campaign, and the giver is prompted on its first screen.
 - After a round, a partner's people are mailed if its loss has changed, if it's no longer set aside, or if its new handovers differ from what it had left to bring or receive. That mail is never dropped. If it's held up, it gives the loss and the handovers as they stand when it's sent, as the closing mail does.
 - From the second round on, the table and the spreadsheet give each partner's count, the sum of its settled corrections, and what it held when the round began. The campaign has a row if it held any copies then, or has corrected some. The page also lists the corrections that each round took in, and says if one was cut.
+- A trip can be spared if its giver's loss is above its exact share and its receiver's is below, counting the trips that have been spared before it. So a partner is in one spared trip of each edition at most.
+- The box isn't remembered, so it's unticked again after a reload or a visit to another tab. The round can't be started until the preview has caught up with the box.
+- A ticked preview says how many trips are spared, even if that's none. The history only says so if any were.
+- A round's settlement lists its spared trips under their edition, with who kept the copy and who would have had it. The spreadsheets and the mail give the losses and handovers after sparing, and don't name those trips.
