@@ -64,6 +64,7 @@ test "a handover is complete only when its receiver has confirmed every copy" wi
     cy.click("Mark as sent: Bring 6 regular copies to Central Library")
     expect cy.texts(css(".handover .status")) == ["Sent, not yet confirmed"]
     expect cy.is_visible("0 of 4 handovers complete, with 31 copies still to be received")
+    expect cy.texts(css(".handover button:not(.ghost, .link, .primary)")) == ["Mark as not sent"]
 
     button = "Confirm receipt: Receive 6 regular copies from Bay Books"
     ann.click(button)

@@ -97,7 +97,7 @@ pub view HandoverCard(listed: ListedHandover, may_correct: Bool) {
         if listed.is_giver {
           verb = if listed.is_sent { "Mark as not sent" } else { "Mark as sent" }
           <button
-            class={if listed.is_sent or listed.is_receiver { "ghost" } else { "primary" }}
+            class.primary={not listed.is_sent and not listed.is_receiver}
             aria-label="{verb}: {@title}"
             on.click={await Server.handovers.set_sent(@decision.seen, not listed.is_sent)}
           >
