@@ -81,6 +81,20 @@ test "2: a round waits for a handover that's marked as sent, until the rest neve
   })
 }
 
+test "a new mark doesn't cancel that the rest never arrived" {
+  play(() => {
+    town = city_three_short()
+    seen = town.handover(school_to_library)
+    town.library.person.send(Server.handovers.report_never_arrived(seen))
+    for is_sent in [false, true] {
+      town.school.person.send(Server.handovers.set_sent(seen, is_sent))
+    }
+
+    town.settle_again()
+    expect town.shares(:regular) == [(41, 7), (27, 4), (18, 3)]
+  })
+}
+
 // The first round is complete, and the school has sent its late count.
 pub fn city_with_late_count() -> City {
   town = city_without_school()
