@@ -23,8 +23,14 @@ pub fn Handover.giver(self) -> Party {
   if @giver_id is some(id) { :partner(id) } else { :campaign }
 }
 
-// `campaign_held` is the extras that the campaign had before these handovers.
-pub data Outcome { shares: List<Share>, handovers: List<Handover>, campaign_held: Held = 0 }
+// `campaign_held` is the extras that the campaign had before these handovers. `spared` is the ones
+// that were dropped to save a trip, which the losses already allow for.
+pub data Outcome {
+  shares: List<Share>,
+  handovers: List<Handover>,
+  campaign_held: Held = 0,
+  spared: List<Handover> = [],
+}
 
 pub spec fn Outcome.all_held(self) -> Int {
   @shares.sum(share => share.stake.held) + @campaign_held

@@ -1,11 +1,13 @@
 // Each row is a partner's id, what it lent and what it holds.
-fn settled(rows: [(Text, CopyCount, Held)], campaign_held: Held = 0) -> Outcome {
+pub fn settled(rows: [(Text, CopyCount, Held)], campaign_held: Held = 0) -> Outcome {
   stakes = rows.map(((partner_id, lent, held)) => Stake { partner_id, lent, held })
   settle(stakes, campaign_held: campaign_held)
 }
 
-fn trips(outcome: Outcome) -> List<Text> {
-  outcome.handovers.map(it => "{name(it.giver())} gives {name(it.receiver)} {it.copies}")
+fn trips(outcome: Outcome) -> List<Text> { in_words(outcome.handovers) }
+
+pub fn in_words(handovers: [Handover]) -> List<Text> {
+  handovers.map(it => "{name(it.giver())} gives {name(it.receiver)} {it.copies}")
 }
 
 fn name(party: Party) -> Text {
