@@ -138,7 +138,7 @@ fn try_proposing(outsiders: [TestClient]) {
 fn try_settling_again(outsiders: [TestClient], campaign_id: Str) {
   basis = Basis { since: Since { campaign_id, revision: 2, round: 1 }, waiting: [], confirmed: 0 }
   for outsider in outsiders {
-    _ = outsider.post_call(Server.rounds.settle_again(Seen.of(basis)))
+    _ = outsider.post_call(Server.rounds.settle_again(Seen.of(basis), false))
   }
 }
 

@@ -213,12 +213,16 @@ pub fn City.withdrawal(self, person: TestClient) -> ExportCall<()> {
 }
 
 // This is from the preview as it is now.
-pub fn City.settling_again(self) -> ExportCall<()> {
-  preview = @cora.send(Server.rounds.preview(@campaign_id)) else panic("a correction is waiting")
-  Server.rounds.settle_again(Seen.of(preview.basis))
+pub fn City.settling_again(self, spares_trips: Bool = false) -> ExportCall<()> {
+  preview = @cora.send(Server.rounds.preview(@campaign_id, spares_trips))
+    else panic("a correction is waiting")
+  Server.rounds.settle_again(Seen.of(preview.basis), spares_trips)
 }
 
-pub fn City.settle_again(self) { @cora.send(@settling_again()) }
+pub fn City.settle_again(self, spares_trips: Bool = false) {
+  @cora.send(@settling_again(spares_trips: spares_trips))
+}
+
 pub fn City.is_settled(self) -> Bool { @cora.send(Server.handovers.list(@campaign_id)).is_settled }
 
 // What each partner in the latest round held, and its loss.

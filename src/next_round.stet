@@ -5,6 +5,7 @@ import ./holdings
 import ./round_fairness { corrected, waiting_for }
 import ./settlement { SettledCorrection, Settlement }
 import ./settling { Outcome, Party, Stake }
+import ./sparing
 import ./state { State }
 
 pub data Pending { party: Party, correction: Correction }
@@ -21,7 +22,13 @@ pub spec fn lists_what_waits(db: State, campaign_id: Str, waiting: [Pending]) ->
     })
 }
 
-pub fn plan(db: State, campaign_id: Str, latest: Settlement, waiting: [Pending]) -> Settlement {
+pub fn plan(
+  db: State,
+  campaign_id: Str,
+  latest: Settlement,
+  waiting: [Pending],
+  spares_trips: Bool,
+) -> Settlement {
   claim result.round == latest.round + 1
   claim result.first_number == latest.first_number + latest.all_handovers().size
   spec sets_the_silent_aside = every id in latest.uncounted { not latest.regular.has_share(id) }
@@ -52,8 +59,8 @@ pub fn plan(db: State, campaign_id: Str, latest: Settlement, waiting: [Pending])
 
   ids = partner_ids(latest, waiting)
   Settlement {
-    regular: settle(db, campaign_id, :regular, ids, regular, corrections),
-    large_print: settle(db, campaign_id, :large_print, ids, large_print, corrections),
+    regular: settle(db, campaign_id, :regular, ids, regular, corrections, spares_trips),
+    large_print: settle(db, campaign_id, :large_print, ids, large_print, corrections, spares_trips),
     uncounted: latest.uncounted.filter(id => not ids.has(id)),
     round: latest.round + 1,
     first_number: latest.first_number + latest.handover_count(),
@@ -100,6 +107,7 @@ fn settle(
   partner_ids: [Text],
   take held: Map<Party, Int>,
   corrections: [SettledCorrection],
+  spares_trips: Bool,
 ) -> Outcome {
   claim result.shares.size == partner_ids.size
   claim every i, share in result.shares {
@@ -130,5 +138,6 @@ fn settle(
     held: held.get(:partner(partner_id)) else 0,
   })
 
-  settling.settle(stakes, campaign_held: held.get(:campaign) else 0)
+  usual = settling.settle(stakes, campaign_held: held.get(:campaign) else 0)
+  if spares_trips { sparing.spare(usual) } else { usual }
 }

@@ -81,13 +81,13 @@ test "reopening the count forgets that copies never arrived, and drops the mail 
 }
 
 // The lines between the mail's opening and its link, apart from blank ones.
-fn news_for(name: Str, since: Checkpoint) -> List<Text> {
+pub fn news_for(name: Str, since: Checkpoint) -> List<Text> {
   lines = mail_to(name, since).lines().filter(line => not line.is_empty()).map(line => Text(line))
   if lines.is_empty() { [] } else { lines[1..lines.size - 1] }
 }
 
 // Lets the mail that's already waiting go first.
-fn quiet_moment() -> Checkpoint {
+pub fn quiet_moment() -> Checkpoint {
   wait(20s)
   checkpoint()
 }

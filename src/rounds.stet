@@ -12,13 +12,14 @@ import ./settlement { Settlement }
 import ./state { State }
 import ./statements { Statement }
 
-// Everything that the next round's figures rest on. A confirmation is never taken back, so the
-// number of copies that have been `confirmed` tells whether there has been another.
+// Everything saved that the next round's figures rest on. A confirmation is never taken back, so
+// the number of copies that have been `confirmed` tells whether there has been another.
 pub data Basis { since: Since, waiting: List<Pending>, confirmed: Int }
 
 // `obstacle` says why the round can't be started yet.
 pub data Preview {
   basis: Basis,
+  spares_trips: Bool,
   statement: Statement,
   withdrawn: List<Record>,
   handovers: List<Record>,
@@ -26,14 +27,15 @@ pub data Preview {
 }
 
 // Returns none unless the user is a coordinator, and a correction is waiting.
-export query preview(user: User, db: State, campaign_id: Text) -> Preview? {
+export query preview(user: User, db: State, campaign_id: Text, spares_trips: Bool) -> Preview? {
   viewer = access.viewer(db, user)
   if not viewer.is_coordinator or not db.has_corrections(campaign_id) { return none }
   latest = try access.settlement(db, viewer, campaign_id)
   basis = basis_of(db, viewer, campaign_id, latest)
-  next = next_round.plan(db, campaign_id, latest, basis.waiting)
+  next = next_round.plan(db, campaign_id, latest, basis.waiting, spares_trips)
   Preview {
     basis,
+    spares_trips,
     statement: Statement(db, viewer, campaign_id, next),
     withdrawn: handovers.records(db, viewer, campaign_id, latest, true)
       .filter(it => not it.is_complete),
@@ -42,7 +44,13 @@ export query preview(user: User, db: State, campaign_id: Text) -> Preview? {
   }
 }
 
-export mutation settle_again(staff: Staff, edit db: State, edit tx: Tx, seen: Seen<Basis>) {
+export mutation settle_again(
+  staff: Staff,
+  edit db: State,
+  edit tx: Tx,
+  seen: Seen<Basis>,
+  spares_trips: Bool,
+) {
   (id, viewer) = (seen.value.since.campaign_id, access.viewer(db, User.of_staff(staff)))
   latest = access.settlement(db, viewer, id) else fail calls.invalid("The count isn't closed.")
   if not db.has_corrections(id) or not latest.takes_corrections() {
@@ -52,12 +60,17 @@ export mutation settle_again(staff: Staff, edit db: State, edit tx: Tx, seen: Se
   basis = basis_of(db, viewer, id, latest)
   seen.check_unchanged(basis)
   if obstacle(db, id, latest) is some(why) { fail calls.invalid(why) }
-  next = next_round.plan(db, id, latest, basis.waiting)
+  next = next_round.plan(db, id, latest, basis.waiting, spares_trips)
   db.earlier_rounds.insert((id, latest.round), latest)
   db.settlements.put(id, next)
   db.clear_corrections(id)
   taken = next.corrections.size.with_noun("correction", "corrections")
-  history.record(edit db, edit tx, id, "settled again, and round {next.round} took in {taken}")
+  var deed = "settled again, and round {next.round} took in {taken}"
+  if next.spared_count() > 0 {
+    deed += " and spared {next.spared_count().with_noun("trip", "trips")}"
+  }
+
+  history.record(edit db, edit tx, id, deed)
   round_notices.announce_round(db, edit tx, id, latest, next)
 }
 

@@ -29,7 +29,7 @@ test "1: copies that turn up after the campaign is settled are shared out again"
   play(() => {
     town = city_with_nine_found()
     expect town.is_settled()
-    expect town.library.person.send(Server.rounds.preview(town.campaign_id)) is none
+    expect town.library.person.send(Server.rounds.preview(town.campaign_id, false)) is none
     settling = town.settling_again()
     expect town.shop.person.send(settling) fails e and e.kind is :forbidden
     town.cora.send(settling)
@@ -214,7 +214,7 @@ test "8: a round isn't started from a preview that's out of date" {
     expect town.deeds() == deeds and town.reporter(town.shop.person).since.round == 1
     town.cora.send(Server.stages.reopen_count(town.seen(), deadline))
     town.cora.send(town.closing())
-    expect town.cora.send(Server.rounds.preview(town.campaign_id)) is none
+    expect town.cora.send(Server.rounds.preview(town.campaign_id, false)) is none
     expect town.shares(:regular) == [(20, 6), (45, 3), (24, 2)]
   })
 }

@@ -154,7 +154,7 @@ fn Run.hand_over(edit self, edit rng: random.Rng) {
 
 fn Run.settle_again(edit self) {
   (cora, id) = (copy @town.cora, copy @town.campaign_id)
-  found = cora.send(Server.rounds.preview(id))
+  found = cora.send(Server.rounds.preview(id, false))
   expect (found is not none) == @piles.any(pile => pile.waiting is not none)
   preview = found else return
   if @trips.any(trip => trip.is_sent and trip.rest > 0 and not trip.is_short) {

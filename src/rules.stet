@@ -8,6 +8,7 @@ import ./fairness
 import ./roles { Role }
 import ./settlement { Entry, Settlement }
 import ./settling { Handover, Outcome, Party, Stake }
+import ./sparing
 import ./state { Stage, State, max_deeds_a_day }
 
 fn is_by_coordinator(tx: Tx) -> Bool { tx.role >= Role.coordinator.rank() }
@@ -178,7 +179,10 @@ pub fn settlements_follow_figures(before: State, after: State) -> Bool {
   after.settlements.all_changes(before.settlements, (id, earlier, settled) => {
     next = settled else return true
     last = earlier else return next == Settlement(saved_entries(after, id))
-    Edition.all.all(edition => next.in_edition(edition) == afresh(before, id, last, edition))
+    Edition.all.all(edition => {
+      usual = afresh(before, id, last, edition)
+      next.in_edition(edition) == if next.spared_count() > 0 { sparing.spare(usual) } else { usual }
+    })
   })
 }
 

@@ -2,8 +2,8 @@
 // rule were weakened or removed.
 import server/private_rows { Private }
 import server/saved_state
-import ../share/copies { Copies, no_copies }
-import ../share/correction { Correction }
+import ../share/copies { Copies, CopyCount, no_copies }
+import ../share/correction { Correction, no_correction }
 import ./next_round { Pending }
 import ./settlement { Entry, Settlement }
 import ./settling { Outcome }
@@ -405,7 +405,12 @@ fn city_to_settle_again() -> State {
 fn settle_with(edit db: State, found: Copies) {
   last = db.settlements.get("read") else panic("it's closed")
   waiting = [Pending { party: :partner("library"), correction: Correction.found(found) }]
-  db.settlements.put("read", next_round.plan(db, "read", last, waiting))
+  save_round(edit db, next_round.plan(db, "read", last, waiting, false))
+}
+
+fn save_round(edit db: State, next: Settlement) {
+  last = db.settlements.get("read") else panic("it's closed")
+  db.settlements.put("read", next)
   db.earlier_rounds.put(("read", last.round), last)
   db.clear_corrections("read")
 }
@@ -439,6 +444,47 @@ test "a round takes in just what's waiting, and leaves none of it" {
     settle_again(edit db)
     correct(edit db, "library")
   }) == "no correction outlasts the settlement that it corrects"
+}
+
+// The library is to bring the shop one copy of each edition, and what's waiting won't change that.
+fn city_with_two_single_trips() -> State {
+  var sample = city(:closed)
+  var entries = List<Entry>()
+  for (partner_id, held) in [("library", 10), ("shop", 9)] {
+    (lent, count) = (
+      Copies { regular: 10, large_print: 10 },
+      Copies { regular: CopyCount(held), large_print: CopyCount(held) },
+    )
+    sample.loans.put(("read", partner_id), Loan { lent })
+    sample.counts.put(("read", partner_id), Private(partner_id, Count { held: count }))
+    entries.push(Entry { partner_id, lent, held: count })
+  }
+
+  sample.settlements.put("read", Settlement(entries))
+  sample.campaign_corrections.put("read", Private("read", Report { correction: no_correction }))
+  sample
+}
+
+test "a round spares every trip that it can or none, and says which" {
+  before = city_with_two_single_trips()
+  last = before.settlements.get("read") else panic("it's closed")
+  waiting = [Pending { party: :campaign, correction: no_correction }]
+  usual = next_round.plan(before, "read", last, waiting, false)
+  ticked = next_round.plan(before, "read", last, waiting, true)
+  expect usual.handover_count() == 2 and ticked.spared_count() == 2
+  for next in [copy usual, copy ticked] {
+    expect refusal(before, "cora", db => save_round(edit db, next)) == ""
+  }
+
+  for regular in [
+    copy usual.regular,
+    Outcome { ..ticked.regular, spared: [] },
+    Outcome { ..ticked.regular, shares: usual.regular.shares },
+    Outcome { ..ticked.regular, handovers: usual.regular.handovers },
+  ] {
+    expect refusal(before, "cora", db => save_round(edit db, Settlement { ..ticked, regular }))
+      == "a settlement is worked out from the partners' own figures"
+  }
 }
 
 test "an earlier round is kept as it was, and the count isn't reopened after it" {

@@ -105,13 +105,14 @@ pub fn preview_keeps_secret(
   edit db: State,
   user: User,
   id: Text,
+  spares_trips: Bool,
   other: Recorrection,
 ) -> ProofOnly<Bool> fails nothing {
   claim result
 
   if not is_anothers(db, user, other) { return proof_only(true) }
-  before = reply(() => rounds.preview(user, db, id))
+  before = reply(() => rounds.preview(user, db, id, spares_trips))
   save_correction(edit db, other)
-  after = reply(() => rounds.preview(user, db, id))
+  after = reply(() => rounds.preview(user, db, id, spares_trips))
   proof_only(identical(before, after))
 }

@@ -111,6 +111,8 @@ pub fn Settlement.handover_count(self) -> Int {
   @regular.handovers.size + @large_print.handovers.size
 }
 
+pub fn Settlement.spared_count(self) -> Int { @regular.spared.size + @large_print.spared.size }
+
 // `at` is a position in the edition's own list.
 pub fn Settlement.number_of(self, edition: Edition, at: Int) -> Int {
   @first_number + if edition is :regular { at } else { @regular.handovers.size + at }

@@ -33,7 +33,7 @@ view CampaignScreen(id: Text, edit tab: Tab = :overview) at "/campaigns/{id}" in
   live statement = await Server.statements.statement(id)
   live handovers = await Server.handovers.list(id)
   live reporters = await Server.corrections.reporters(id)
-  live preview = await Server.rounds.preview(id)
+  live preview = await Server.rounds.preview(id, false)
   live round = @statement?.round else 1
   live offered = Tab.all.filter(it => match it {
     :settlement => @statement is not none

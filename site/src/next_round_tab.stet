@@ -27,7 +27,7 @@ pub view NextRoundTab(preview: Preview, on.start) {
       accept: "Start the round",
     )
     if not is_sure { return }
-    await Server.rounds.settle_again(@decision.seen)
+    await Server.rounds.settle_again(@decision.seen, preview.spares_trips)
     await on.start()
   }
 

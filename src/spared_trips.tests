@@ -1,0 +1,150 @@
+// Rounds that spare trips for one copy. The numbered tests are the ticket's cases.
+import calls { Seen }
+import server/scenarios
+import ./city { City, new_city, usual_start }
+import ./handovers
+import ./main { play }
+import ./notices { mail_to }
+import ./round_notices { news_for, quiet_moment }
+import ./rounds
+
+with scenarios
+
+// The count was closed with no handovers, and the library has reported 1 found.
+fn city_with_one_found() -> City {
+  town = new_city()
+  town.close_with([(60, 55), (60, 55), (20, 19)])
+  town.correct(town.library.person, 1, 0)
+  town
+}
+
+// The first round is complete, and the shop has reported some found.
+fn uneven_city(found: Int) -> City {
+  town = usual_start()
+  town.confirm(town.library.person, 0, 18)
+  town.confirm(town.library.person, 1, 6)
+  town.correct(town.shop.person, found, 0)
+  town
+}
+
+// A round would have one trip in each edition.
+fn city_with_both_editions() -> City {
+  town = new_city()
+  town.lend(town.library, 60, 6)
+  town.lend(town.school, 60, 4)
+  town.lend(town.shop, 20, 0)
+  town.open_count()
+  town.report(town.library, 55, 6)
+  town.report(town.school, 55, 4)
+  town.report(town.shop, 19, 0)
+  town.cora.send(town.closing())
+  town.correct(town.library.person, 1, 0)
+  town.correct(town.school.person, 0, -1)
+  town
+}
+
+test "1: with its only trip spared, a round is settled at once, and mails just the library" {
+  play(() => {
+    (town, since) = (city_with_one_found(), quiet_moment())
+    town.settle_again(spares_trips: true)
+    expect town.shares(:regular) == [(56, 4), (55, 5), (19, 1)]
+    expect town.trips() == [] and town.is_settled()
+    expect town.deeds()[0] == "settled again, and round 2 took in 1 correction and spared 1 trip"
+    expect news_for("ann", since)[1..] == [
+      "In round 2, Central Library goes without 4 regular copies.",
+      "You have nothing to hand over or receive.",
+    ]
+    expect mail_to("bo", since) == "" and mail_to("cy", since) == ""
+  })
+}
+
+test "3: a bigger handover stays, and the round is settled once that's confirmed" {
+  play(() => {
+    (town, since) = (uneven_city(3), quiet_moment())
+    town.settle_again(spares_trips: true)
+    expect town.shares(:regular) == [(44, 4), (27, 3), (21, 1)]
+    expect town.trips() == ["Bay Books brings Central Library 2 regular copies"]
+    expect news_for("ann", since)[1..] == [
+      "In round 2, Central Library goes without 4 regular copies.",
+      "Expect 2 regular copies from Bay Books.",
+    ]
+    expect news_for("cy", since)[1..] == [
+      "In round 2, Bay Books goes without 1 regular copy.",
+      "Bring 2 regular copies to Central Library.",
+    ]
+    expect mail_to("bo", since) == "" and not town.is_settled()
+    town.confirm(town.library.person, 0, 2)
+    expect town.is_settled()
+  })
+}
+
+test "4: with nothing to spare, the round and its history are as usual" {
+  play(() => {
+    town = uneven_city(9)
+    town.settle_again(spares_trips: true)
+    expect town.shares(:regular) == [(44, 1), (27, 1), (27, 0)]
+    expect town.trips() == [
+      "Bay Books brings Central Library 5 regular copies",
+      "Bay Books brings Hill School 2 regular copies",
+    ]
+    expect town.deeds()[0] == "settled again, and round 2 took in 1 correction"
+  })
+}
+
+test "5: each edition's trips are spared" {
+  play(() => {
+    town = city_with_both_editions()
+    town.settle_again(spares_trips: true)
+    expect town.shares(:regular) == [(56, 4), (55, 5), (19, 1)]
+    expect town.shares(:large_print) == [(6, 0), (3, 1)] and town.trips() == []
+    expect town.deeds()[0] == "settled again, and round 2 took in 2 corrections and spared 2 trips"
+  })
+}
+
+test "7: a trip that closing the count asked for is withdrawn, and then spared" {
+  play(() => {
+    town = new_city()
+    town.lend(town.library, 60, 2)
+    town.lend(town.school, 60, 0)
+    town.lend(town.shop, 20, 0)
+    town.open_count()
+    town.report(town.library, 56, 1)
+    town.report(town.school, 55, 0)
+    town.report(town.shop, 19, 0)
+    town.cora.send(town.closing())
+    expect town.shares(:regular) == [(56, 4), (55, 4), (19, 2)]
+    expect town.trips() == ["Bay Books brings Hill School 1 regular copy"]
+    town.correct(town.library.person, 0, 1)
+    (first_trip, since) = (town.handover(0), quiet_moment())
+    town.settle_again(spares_trips: true)
+    expect town.shares(:regular) == [(56, 4), (55, 5), (19, 1)] and town.trips() == []
+    expect news_for("cy", since) == [
+      "These weren't confirmed, and were withdrawn when round 2 began:",
+      "1 regular copy to Hill School.",
+      "In round 2, Bay Books goes without 1 regular copy.",
+      "You have nothing to hand over or receive.",
+    ]
+    expect news_for("bo", since)[1..3] == [
+      "1 regular copy from Bay Books.",
+      "In round 2, Hill School goes without 5 regular copies.",
+    ]
+    records = town.cora.send(Server.handovers.of_round(town.campaign_id, 1))
+    expect records.map(it => (it.handover.copies, it.handover.received, it.withdrawn))
+      == [(1, 0, 1)]
+    expect town.school.person.send(Server.handovers.confirm(first_trip, 1)) fails e
+      and e.message.contains("is withdrawn")
+  })
+}
+
+test "a spared trip has no number by which to mark or confirm it" {
+  play(() => {
+    town = city_with_one_found()
+    usual = town.cora.send(Server.rounds.preview(town.campaign_id, false)) else panic("one waits")
+    trip = Seen.of(usual.handovers[0].handover)
+    town.settle_again(spares_trips: true)
+    expect town.shop.person.send(Server.handovers.set_sent(trip, true)) fails e
+      and e.kind is :not_found
+    expect town.school.person.send(Server.handovers.confirm(trip, 1)) fails e
+      and e.kind is :not_found
+  })
+}
