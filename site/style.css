@@ -38,7 +38,7 @@ main > section { border-top: 1px solid var(--border) }
 .campaign-head { display: flex; align-items: start; gap: 1.5rem }
 .campaign-tab { --gap: 1.5rem }
 .settled { display: grid; grid-template-columns: minmax(0, 1fr); gap: 1rem; margin-bottom: 1rem; padding: 0; border: 0 }
-.taken ul { margin-block: 0.5rem 0 }
+.taken ul, .spared ul { margin-block: 0.5rem 0 }
 .round-choice { max-width: 12rem }
 .method p { max-width: 44rem }
 tr:has(.own) { --row-background: var(--selected) }

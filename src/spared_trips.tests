@@ -1,7 +1,8 @@
 // Rounds that spare trips for one copy. The numbered tests are the ticket's cases.
 import calls { Seen }
+import test_tabs { BrowserTab, css }
 import server/scenarios
-import ./city { City, new_city, usual_start }
+import ./city { City, new_city, table_rows, usual_start }
 import ./handovers
 import ./main { play }
 import ./notices { mail_to }
@@ -146,5 +147,68 @@ test "a spared trip has no number by which to mark or confirm it" {
       and e.kind is :not_found
     expect town.school.person.send(Server.handovers.confirm(trip, 1)) fails e
       and e.kind is :not_found
+  })
+}
+
+const shop_kept_one = "Bay Books kept 1 regular copy that Hill School would have had."
+
+fn spared(tab: BrowserTab) -> List<Text> { tab.texts(css(".spared li")) }
+
+// The regular losses of the library, the school and the shop, which the table sorts by name.
+fn losses(tab: BrowserTab) -> List<Text> {
+  [shop, library, school] =
+    tab.texts(css(".settled.regular td:nth-child(4)")) else panic("there are three")
+  [library, school, shop]
+}
+
+test "1: every partner can read who kept a copy, and it isn't among the handovers" with test_tabs {
+  play(() => {
+    town = city_with_one_found()
+    town.settle_again(spares_trips: true)
+    for lender in [copy town.library, copy town.school, copy town.shop] {
+      tab = lender.person.open_tab(town.address())
+      expect tab.is_visible("No copies need to change hands, so this campaign is settled.")
+      tab.click("Settlement")
+      expect spared(tab) == [shop_kept_one]
+      expect table_rows(tab, ".regular") == [
+        "Bay Books | 20 | 1.43 | 1 | 19 | 19 | 0 | 19 | Nothing",
+        "Central Library | 60 | 4.29 | 4 | 56 | 55 | +1 | 56 | Nothing",
+        "Hill School | 60 | 4.29 | 5 | 55 | 55 | 0 | 55 | Nothing",
+      ]
+      tab.click("How the losses are shared")
+      expect tab.has_text(css(".method"), "Where a trip is spared")
+    }
+  })
+}
+
+test "3: both spreadsheets give the round after sparing" with test_tabs {
+  play(() => {
+    town = uneven_city(3)
+    town.settle_again(spares_trips: true)
+    tab = town.school.person.open_tab("{town.address()}?tab=settlement")
+    tab.click("Download as a spreadsheet")
+    tab.click("Download every round's handovers")
+    expect tab.downloads()[0].text().lines()[1..] == [
+      "Regular print,Bay Books,20,1,19,24,3,21",
+      "Regular print,Central Library,50,4,46,20,0,44",
+      "Regular print,Hill School,30,3,27,45,0,27",
+    ]
+    expect tab.downloads()[1].text().lines()[3..]
+      == ["2,Regular print,Bay Books,Central Library,2,0,0"]
+  })
+}
+
+test "6: nobody is owed a spared copy, and the round that spared it still says so" with test_tabs {
+  play(() => {
+    town = city_with_one_found()
+    town.settle_again(spares_trips: true)
+    town.correct(town.library.person, 2, 0)
+    town.settle_again()
+    expect town.trips() == ["Central Library brings Hill School 2 regular copies"]
+    tab = town.shop.person.open_tab("{town.address()}?tab=settlement")
+    expect losses(tab) == ["4", "3", "1"] and spared(tab) == []
+    tab.click("Earlier rounds")
+    expect losses(tab) == ["4", "5", "1"] and spared(tab) == [shop_kept_one]
+    expect tab.has_text(css(".records"), "There are none.")
   })
 }

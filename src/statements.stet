@@ -25,11 +25,15 @@ pub data Line {
 
 pub data CampaignLine { held: Int, corrected: Int }
 
+// `giver` kept a copy that `receiver` would have had.
+pub data SparedTrip { giver: Label, receiver: Label }
+
 // `campaign` is none if that held nothing, and has corrected nothing.
 pub data EditionStatement {
   key edition: Edition,
   lines: List<Line>,
   campaign: CampaignLine? = none,
+  spared: List<SparedTrip> = [],
 }
 
 // `partner` is none for the campaign. `taken` differs from `reported` if it had to be cut.
@@ -87,11 +91,18 @@ pub fn Statement.new(
         lines: share_lines(db, viewer, settled, edition, reports)
           + set_aside_lines(db, viewer, campaign_id, set_aside, edition),
         campaign: if held > 0 or corrected != 0 { CampaignLine { held, corrected } } else { none },
+        spared: settled.in_edition(edition).spared.map(it => spared_trip(db, viewer, it)),
       }
     }),
     set_aside: names(db, viewer, set_aside),
     taken_as_empty: names(db, viewer, settled.uncounted.filter(id => not set_aside.has(id))),
   }
+}
+
+fn spared_trip(db: State, viewer: Viewer, dropped: settling.Handover) -> SparedTrip {
+  (:partner(giver_id), :partner(receiver_id)) =
+    (dropped.giver(), dropped.receiver) else panic("the campaign's handovers are never spared")
+  SparedTrip { giver: Label(db, viewer, giver_id), receiver: Label(db, viewer, receiver_id) }
 }
 
 fn names(db: State, viewer: Viewer, partner_ids: [Text]) -> List<Text> {

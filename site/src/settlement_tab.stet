@@ -28,10 +28,15 @@ pub view SettlementTab(campaign_id: Str, title: Str, statement: Statement, is_pr
       if statement.round > 1 {
         " Each round works this out afresh, from all that's held: the counts and the corrections so far, wherever confirmed handovers have taken them."
       }
+      if spared_count(statement) > 0 {
+        " Where a trip is spared, its giver then goes without one fewer and its receiver without one more, which leaves both less than one copy from their exact shares."
+      }
       if not statement.set_aside.is_empty() { " Loans that are set aside have no part in this." }
     </p>
   </details>
 }
+
+pub fn spared_count(statement: Statement) -> Int { statement.editions.sum(it => it.spared.size) }
 
 pub view RoundFigures(statement: Statement) {
   if statement.round > 1 {
@@ -95,6 +100,21 @@ view EditionSection(statement: EditionStatement, is_first_round: Bool) {
     if not statement.lines.is_empty() or statement.campaign is not none {
       <Shelf lent={@lent} held={@held} set_aside={@set_aside.sum(line => line.lent)}/>
       <SharesTable statement={statement} is_first_round={is_first_round}/>
+    }
+    if not statement.spared.is_empty() {
+      <div class="spared">
+        <h3>"Spared trips"</h3>
+        <ul>
+          for trip in statement.spared key trip.giver.id {
+            <li>
+              <b>{trip.giver.name}</b>
+              " kept {statement.edition.describe(1)} that "
+              <b>{trip.receiver.name}</b>
+              " would have had."
+            </li>
+          }
+        </ul>
+      </div>
     }
   </section>
 }
