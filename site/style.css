@@ -62,6 +62,7 @@ progress { width: 100% }
 .copies-fields > select { align-self: end }
 .corrections { grid-template-columns: repeat(auto-fill, minmax(min(26rem, 100%), 1fr)) }
 .late-count, .next-round { max-width: 40rem }
+.sparing { --gap: 0.5rem }
 .task > .alert { margin: 0 }
 
 .regular { --edition: var(--regular) }

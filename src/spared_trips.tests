@@ -1,7 +1,7 @@
 // Rounds that spare trips for one copy. The numbered tests are the ticket's cases.
 import calls { Seen }
 import test_tabs { BrowserTab, css }
-import server/scenarios
+import server/scenarios { becomes_true, wait }
 import ./city { City, new_city, table_rows, usual_start }
 import ./handovers
 import ./main { play }
@@ -210,5 +210,168 @@ test "6: nobody is owed a spared copy, and the round that spared it still says s
     tab.click("Earlier rounds")
     expect losses(tab) == ["4", "5", "1"] and spared(tab) == [shop_kept_one]
     expect tab.has_text(css(".records"), "There are none.")
+  })
+}
+
+const box = "Spare trips for one copy"
+
+fn open_preview(town: City) -> BrowserTab { town.cora.open_tab("{town.address()}?tab=next_round") }
+fn summary(tab: BrowserTab) -> Text { tab.texts(css(".sparing p")).join("") }
+
+fn start_round(tab: BrowserTab) {
+  tab.click("Settle again")
+  tab.click("Start the round")
+}
+
+test "1 and 6: the preview follows the box, which starts unticked for each round" with test_tabs {
+  play(() => {
+    town = city_with_one_found()
+    tab = open_preview(town)
+    expect not tab.is_checked(box) and summary(tab) == "" and losses(tab) == ["4", "4", "2"]
+    expect table_rows(tab, ".records") == ["Bay Books | Hill School | Regular print | 1"]
+    tab.click(box)
+    expect summary(tab) == "1 trip is spared." and losses(tab) == ["4", "5", "1"]
+    expect tab.has_text(css(".records"), "There are none.") and spared(tab) == [shop_kept_one]
+    start_round(tab)
+    expect town.shares(:regular) == [(56, 4), (55, 5), (19, 1)] and town.is_settled()
+
+    town.correct(town.library.person, 2, 0)
+    wait(5s)
+    tab.click("Preview the next round")
+    expect not tab.is_checked(box) and losses(tab) == ["4", "3", "1"]
+    start_round(tab)
+    expect town.trips() == ["Central Library brings Hill School 2 regular copies"]
+  })
+}
+
+test "2: a box that's ticked and then unticked leaves no trace" with test_tabs {
+  play(() => {
+    town = city_with_one_found()
+    tab = open_preview(town)
+    tab.click(box)
+    tab.click(box)
+    expect summary(tab) == "" and losses(tab) == ["4", "4", "2"]
+    start_round(tab)
+    expect town.trips() == ["Bay Books brings Hill School 1 regular copy"]
+    tab.click("Settlement")
+    tab.click("How the losses are shared")
+    expect losses(tab) == ["4", "4", "2"] and not tab.screen().lower_ascii().contains("spar")
+    expect town.deeds()[0] == "settled again, and round 2 took in 1 correction"
+  })
+}
+
+test "3 and 4: a ticked preview says how many trips are spared, even if that's none"
+    with test_tabs {
+  play(() => {
+    town = uneven_city(3)
+    tab = open_preview(town)
+    expect losses(tab) == ["4", "2", "2"]
+    expect table_rows(tab, ".records") == [
+      "Bay Books | Central Library | Regular print | 2",
+      "Bay Books | Hill School | Regular print | 1",
+    ]
+    tab.click(box)
+    expect summary(tab) == "1 trip is spared." and losses(tab) == ["4", "3", "1"]
+    expect table_rows(tab, ".records") == ["Bay Books | Central Library | Regular print | 2"]
+
+    town.correct(town.shop.person, 9, 0)
+    expect becomes_true(15s, () => summary(tab) == "No trips are spared.")
+    expect losses(tab) == ["1", "1", "0"] and spared(tab) == []
+    expect table_rows(tab, ".records") == [
+      "Bay Books | Central Library | Regular print | 5",
+      "Bay Books | Hill School | Regular print | 2",
+    ]
+  })
+}
+
+test "5: the preview counts both editions' trips" with test_tabs {
+  play(() => {
+    tab = open_preview(city_with_both_editions())
+    expect table_rows(tab, ".records") == [
+      "Bay Books | Hill School | Regular print | 1",
+      "Central Library | Hill School | Large print | 1",
+    ]
+    expect tab.texts(css(".settled.large_print td:nth-child(4)")) == ["1", "0"]
+    tab.click(box)
+    expect summary(tab) == "2 trips are spared."
+      and tab.has_text(css(".records"), "There are none.")
+    expect spared(tab)
+      == [shop_kept_one, "Central Library kept 1 large print copy that Hill School would have had."]
+  })
+}
+
+test "the preview says why a trip for one copy stays" with test_tabs {
+  play(() => {
+    town = new_city()
+    town.close_with([(10, 10), (10, 9), (10, 10)])
+    town.correct(town.library.person, 1, 0)
+    tab = open_preview(town)
+    tab.click(box)
+    expect summary(tab)
+      == "No trips are spared. 1 trip for one copy stays, or someone would end up a whole copy or more from their exact share."
+    start_round(tab)
+    expect town.trips() == ["Central Library brings Hill School 1 regular copy"]
+  })
+}
+
+test "a round can't be started until the preview has caught up with the box" with test_tabs {
+  play(() => {
+    tab = open_preview(city_with_one_found())
+    tab.set_network(:offline)
+    tab.click(box)
+    expect tab.is_disabled("Settle again") and summary(tab).starts_with("Working out")
+    tab.set_network(:ok)
+    expect becomes_true(1m, () => not tab.is_disabled("Settle again"))
+    expect losses(tab) == ["4", "5", "1"]
+  })
+}
+
+test "a ticked round isn't started if a correction changes while it's being confirmed"
+    with test_tabs {
+  play(() => {
+    town = uneven_city(3)
+    tab = open_preview(town)
+    tab.click(box)
+    tab.click("Settle again")
+    town.correct(town.shop.person, 9, 0)
+    wait(each(0s, 5s))
+    tab.click("Start the round")
+    expect town.reporter(town.shop.person).since.round == 1
+    expect becomes_true(15s, () => summary(tab) == "No trips are spared.")
+  })
+}
+
+test "a tick doesn't carry over to a round that was reached from another screen" with test_tabs {
+  play(() => {
+    town = city_with_one_found()
+    tab = open_preview(town)
+    tab.click(box)
+    way_back = each(0..3)
+    if way_back == 2 { tab.click("Partners") }
+    tab.set_network(:offline)
+    town.settle_again()
+    town.correct(town.library.person, 2, 0)
+    tab.set_network(:ok)
+    if way_back == 1 { tab.reload() }
+    if way_back == 2 { tab.back() }
+    expect becomes_true(1m, () => tab.is_visible("A preview of round 3"))
+    expect not tab.is_checked(box)
+  })
+}
+
+test "closing the count has no such box, and spares nothing" with test_tabs {
+  play(() => {
+    town = new_city()
+    for lender in [copy town.library, copy town.school] { town.lend(lender, 10, 0) }
+    town.open_count()
+    town.report(town.library, 10, 0)
+    town.report(town.school, 9, 0)
+    tab = town.cora.open_tab("{town.address()}?tab=settlement")
+    expect tab.count(css("input[type=checkbox]")) == 0
+    tab.click("Overview")
+    tab.click("Close the count")
+    expect tab.count(css("input[type=checkbox]")) == 0
+    tab.click("Close and settle")
+    expect town.trips() == ["Central Library brings Hill School 1 regular copy"]
   })
 }

@@ -99,7 +99,7 @@ view CampaignScreen(id: Text, edit tab: Tab = :overview) at "/campaigns/{id}" in
         />
       }
       :next_round => if @preview is some(shown) {
-        <NextRoundTab preview={shown} on.start={@tab = :overview}/>
+        <NextRoundTab key={shown.basis.since} usual={shown} on.start={@tab = :overview}/>
       }
       :earlier => <EarlierRounds campaign_id={id} latest={@round}/>
       :history => <HistoryTab campaign_id={id}/>

@@ -3,7 +3,7 @@ import calls
 import widgets/dialog
 import ../../src/rounds { Preview }
 import ./records_table { RecordsTable }
-import ./settlement_tab { RoundFigures }
+import ./settlement_tab { RoundFigures, spared_count }
 
 // This leads a coordinator from the handovers to the preview.
 pub view WaitingCard(preview: Preview, on.open) {
@@ -16,18 +16,25 @@ pub view WaitingCard(preview: Preview, on.open) {
   </div>
 }
 
-pub view NextRoundTab(preview: Preview, on.start) {
-  live decision = calls.deciding_on(preview.basis)
-  live round = preview.statement.round
+// `usual` spares no trips. Give this a key for its round, so that the box starts unticked for each.
+pub view NextRoundTab(usual: Preview, on.start) {
+  var is_ticked = false
+  live asked = Server.rounds.preview(usual.basis.since.campaign_id, @is_ticked)
+  live preview: Preview = if @asked is some(some(answer)) { answer } else { usual }
+  live is_behind = @preview.spares_trips != @is_ticked
+  live decision = calls.deciding_on(@preview.basis)
+  live round = @preview.statement.round
 
+  // The round goes by the preview that's shown, and not by the box.
   fn settle_again() {
+    spares_trips = @preview.spares_trips
     is_sure = await dialog.confirm(
       "Start round {@round}?",
       detail: "Whatever hasn't been confirmed will be withdrawn, and every partner will see the corrections. After that, the count can't be reopened.",
       accept: "Start the round",
     )
     if not is_sure { return }
-    await Server.rounds.settle_again(@decision.seen, preview.spares_trips)
+    await Server.rounds.settle_again(@decision.seen, spares_trips)
     await on.start()
   }
 
@@ -38,26 +45,48 @@ pub view NextRoundTab(preview: Preview, on.start) {
         "Only coordinators can see it. Once it starts, the partners whose loss or handovers change are mailed."
       </p>
     </hgroup>
-    if preview.obstacle is some(why) { <p class="alert warning">{why}</p> }
+    <div class="stack sparing">
+      <label>
+        <input type="checkbox" data-never-store="" checked={edit @is_ticked}/>
+        "Spare trips for one copy"
+      </label>
+      <p role="status">
+        if @is_behind {
+          "Working out which trips can be spared…"
+        } else if @is_ticked {
+          {sparing_summary(@preview)}
+        }
+      </p>
+    </div>
+    if @preview.obstacle is some(why) { <p class="alert warning">{why}</p> }
     <footer>
       <button
         class="primary"
-        disabled={preview.obstacle is not none}
+        disabled={@preview.obstacle is not none or @is_behind}
         on.click={await settle_again()}
       >
         "Settle again"
       </button>
     </footer>
   </div>
-  <RoundFigures statement={preview.statement}/>
-  if not preview.withdrawn.is_empty() {
+  <RoundFigures statement={@preview.statement}/>
+  if not @preview.withdrawn.is_empty() {
     <section class="settled withdrawn">
       <h2>"What it withdraws"</h2>
-      <RecordsTable records={preview.withdrawn} label="What it withdraws" has_ended={true}/>
+      <RecordsTable records={@preview.withdrawn} label="What it withdraws" has_ended={true}/>
     </section>
   }
   <section class="settled records">
     <h2>"New handovers"</h2>
-    <RecordsTable records={preview.handovers} label="New handovers" has_ended={false}/>
+    <RecordsTable records={@preview.handovers} label="New handovers" has_ended={false}/>
   </section>
+}
+
+fn sparing_summary(preview: Preview) -> Text {
+  spared = spared_count(preview.statement)
+  summary =
+    "{if spared == 0 { "No trips are" } else { spared.with_noun("trip is", "trips are") }} spared."
+  left = preview.handovers.count(it => it.handover.copies == 1)
+  if left == 0 { return summary }
+  "{summary} {left.with_noun("trip for one copy stays", "trips for one copy stay")}, or someone would end up a whole copy or more from their exact share."
 }
