@@ -4,7 +4,7 @@ import random
 import server/scenarios { TestClient }
 import ../share/copies { CopyCount }
 import ./city { City, Lender, new_city, new_lender, pass_deadline }
-import ./handovers { Record }
+import ./handovers { Handover, Record }
 import ./main { play }
 import ./rounds
 import ./statements { Statement }
@@ -56,7 +56,7 @@ fn Run.new(edit rng: random.Rng) -> Run {
   pass_deadline()
   town.cora.send(town.closing())
   var run = Run { town, partners, piles }
-  run.begin_round()
+  run.begin_round(none)
   run
 }
 
@@ -78,28 +78,63 @@ fn Run.dues(self, edition: Int) -> List<Int> {
   dues
 }
 
-// Takes the server's handovers, which have to leave each party with its due, out of what it holds.
-fn Run.begin_round(edit self) {
-  @trips = @town.cora.send(Server.handovers.list(@town.campaign_id)).items.map(it => Trip {
-    from: @party_of(it.handover.giver?.id),
-    to: @party_of(it.handover.receiver?.id),
-    edition: Int(it.handover.edition),
-    rest: it.handover.copies,
+// Rules 2 and 3, for what each party would end with.
+fn Run.is_fair(self, edition: Int, dues: [Int]) -> Bool {
+  lent = @piles.map(pile => if pile.is_silent { 0 } else { pile.lent[edition] })
+  (missing, total) = (max(lent.sum() - dues.sum(), 0), max(lent.sum(), 1))
+  dues[campaign] == max(dues.sum() - lent.sum(), 0) and [0, 1, 2, 3].all(i => {
+    dues[i] <= lent[i] and ((lent[i] - dues[i]) * total - missing * lent[i]).abs() < total
+  })
+}
+
+fn Run.trip_for(self, handover: Handover) -> Trip {
+  Trip {
+    from: @party_of(handover.giver?.id),
+    to: @party_of(handover.receiver?.id),
+    edition: Int(handover.edition),
+    rest: handover.copies,
     is_sent: false,
     is_short: false,
-  })
+  }
+}
 
+// Takes the server's handovers, which have to leave each party with its due, out of what it holds.
+// If the box was ticked, `to_spare_from` is the handovers that the round would have had otherwise.
+fn Run.begin_round(edit self, to_spare_from: List<Record>?) {
+  listed = @town.cora.send(Server.handovers.list(@town.campaign_id)).items
+  @trips = listed.map(it => @trip_for(it.handover))
+  usual = to_spare_from?.map(it => @trip_for(it.handover)) else @trips
+  shown = @town.cora.send(Server.statements.statement(@town.campaign_id)) else panic("it's closed")
   for edition in 0..2 {
-    trips = @trips.filter(trip => trip.edition == edition)
-    for party, due in @dues(edition) {
+    trips = usual.filter(trip => trip.edition == edition)
+    var dues = @dues(edition), kept = List<Trip>(), spared = List<(Int, Int)>()
+    for party, due in dues {
       surplus = @piles[party].held[edition] - due
       expect trips.filter(it => it.from == party).sum(it => it.rest) == max(surplus, 0)
       expect trips.filter(it => it.to == party).sum(it => it.rest) == max(-surplus, 0)
     }
+
+    for trip in trips {
+      var tried = copy dues
+      tried[trip.from] += 1
+      tried[trip.to] -= 1
+      if to_spare_from is not none and trip.rest == 1 and @is_fair(edition, tried) {
+        dues = tried
+        spared.push((trip.from, trip.to))
+      } else {
+        kept.push(trip)
+      }
+    }
+
+    part = shown.editions[edition]
+    expect @trips.filter(trip => trip.edition == edition) == kept
+    expect part.spared.map(it => (@party_of(it.giver.id), @party_of(it.receiver.id))) == spared
+    for line in part.lines {
+      if line.loss is some(loss) { expect line.lent - loss == dues[@party_of(line.partner.id)] }
+    }
   }
 
   // The counts and the corrections that the page shows add up to all that's held.
-  shown = @town.cora.send(Server.statements.statement(@town.campaign_id)) else panic("it's closed")
   for edition, part in shown.editions {
     reported = part.lines.sum(line => (line.reported.counted else 0) + line.reported.corrected)
     expect reported + (part.campaign?.corrected else 0) == @piles.sum(pile => pile.held[edition])
@@ -152,13 +187,13 @@ fn Run.hand_over(edit self, edit rng: random.Rng) {
   }
 }
 
-fn Run.settle_again(edit self) {
+fn Run.settle_again(edit self, spares_trips: Bool) {
   (cora, id) = (copy @town.cora, copy @town.campaign_id)
-  found = cora.send(Server.rounds.preview(id, false))
+  found = cora.send(Server.rounds.preview(id, spares_trips))
   expect (found is not none) == @piles.any(pile => pile.waiting is not none)
   preview = found else return
   if @trips.any(trip => trip.is_sent and trip.rest > 0 and not trip.is_short) {
-    expect @town.settle_again() fails e and e.message == preview.obstacle
+    expect @town.settle_again(spares_trips: spares_trips) fails e and e.message == preview.obstacle
     return
   }
 
@@ -166,7 +201,8 @@ fn Run.settle_again(edit self) {
   var records = cora.send(Server.handovers.of_round(id, round))
   for at, trip in @trips { records[at].withdrawn = trip.rest }
   @earlier.push((cora.send(Server.statements.of_round(id, round)), records))
-  @town.settle_again()
+  usual = cora.send(Server.rounds.preview(id, false))?.handovers
+  @town.settle_again(spares_trips: spares_trips)
   expect cora.send(Server.statements.statement(id)) == preview.statement
   expect cora.send(Server.handovers.of_round(id, round + 1)) == preview.handovers
   for edit pile in @piles {
@@ -177,7 +213,7 @@ fn Run.settle_again(edit self) {
     }
   }
 
-  @begin_round()
+  @begin_round(if spares_trips { usual } else { none })
 }
 
 test "after any run of rounds, everyone is asked for just what makes it fair" (seed: u32) {
@@ -187,7 +223,7 @@ test "after any run of rounds, everyone is asked for just what makes it fair" (s
     var run = Run(edit rng)
     for _ in 0..40 {
       match rng.below(6) {
-        0 => run.settle_again()
+        0 => run.settle_again(rng.below(2) == 0)
         1 | 2 => run.correct(edit rng)
         else => run.hand_over(edit rng)
       }

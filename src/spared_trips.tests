@@ -12,7 +12,7 @@ import ./rounds
 with scenarios
 
 // The count was closed with no handovers, and the library has reported 1 found.
-fn city_with_one_found() -> City {
+pub fn city_with_one_found() -> City {
   town = new_city()
   town.close_with([(60, 55), (60, 55), (20, 19)])
   town.correct(town.library.person, 1, 0)

@@ -10,6 +10,7 @@ import ./handovers
 import ./main { play }
 import ./rounds { city_three_short }
 import ./seats { seat }
+import ./spared_trips { city_with_one_found }
 import ./stages
 import ./statements
 import ./partners
@@ -204,6 +205,23 @@ test "of a reopening and two rounds that are asked for at once, one happens" {
     ]
     replies = simulate(only: [], () => tasks.map_index(3, i => town.cora.post_call(asked[i])))
     expect replies.count(reply => reply.status() == 200) == 1
+  })
+}
+
+test "if a ticked round races an unticked one, what's saved is what the winner's preview showed" {
+  play(() => {
+    town = city_with_one_found()
+    shown = [false, true].map(
+      it => town.cora.send(Server.rounds.preview(town.campaign_id, it))?.statement
+    )
+    asked = [false, true].map(it => town.settling_again(spares_trips: it))
+    worked = simulate(
+      only: [],
+      () => tasks.map_index(2, i => town.cora.post_call(asked[i]).status() == 200),
+    )
+    expect worked[0] != worked[1] and shown[0] != shown[1]
+    expect town.cora.send(Server.statements.statement(town.campaign_id))
+      == shown[if worked[0] { 0 } else { 1 }]
   })
 }
 
