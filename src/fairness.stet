@@ -29,7 +29,8 @@ spec fn net_gain(outcome: Outcome, partner_id: Str) -> Int {
     - settling.handed_by(outcome.handovers, :partner(partner_id))
 }
 
-// Every partner that counted has one share, and nobody else has any. The campaign starts with none.
+// Every partner that counted has one share, and nobody else has any. The campaign starts with none,
+// and no trip is spared.
 spec fn is_fair_edition(db: State, campaign_id: Str, outcome: Outcome) -> Bool {
   has_everyone = every id: Text {
     outcome.has_share(id) == (count_of(db, campaign_id, id) is not none)
@@ -37,6 +38,7 @@ spec fn is_fair_edition(db: State, campaign_id: Str, outcome: Outcome) -> Bool {
 
   has_everyone
     and outcome.campaign_held == 0
+    and outcome.spared.is_empty()
     and outcome.has_distinct_partners()
     and outcome.has_fair_losses()
     and outcome.has_fair_handovers()

@@ -5,7 +5,7 @@ import ./holdings
 import ./round_fairness { corrected, waiting_for }
 import ./settlement { SettledCorrection, Settlement }
 import ./settling { Outcome, Party, Stake }
-import ./sparing
+import ./sparing { leaves_none_to_spare, only_drops_single_copies }
 import ./state { State }
 
 pub data Pending { party: Party, correction: Correction }
@@ -45,6 +45,37 @@ pub fn plan(
     round_fairness.no_copy_is_lost(db, campaign_id, latest, result, :large_print)
   }
 
+  // Ticking the box changes nothing else, and leaves no trip that could have been spared.
+  spec unticked = as_usual(db, campaign_id, latest, waiting)
+  claim if spares_trips {
+    only_drops_single_copies(unticked.regular, result.regular)
+      and only_drops_single_copies(unticked.large_print, result.large_print)
+  } else {
+    result == unticked and result.spared_count() == 0
+  }
+
+  claim if spares_trips and lists_what_waits(db, campaign_id, waiting) and sets_the_silent_aside {
+    leaves_none_to_spare(result.regular) and leaves_none_to_spare(result.large_print)
+  }
+
+  usual = as_usual(db, campaign_id, latest, waiting)
+  if not spares_trips { return usual }
+  Settlement {
+    ..usual,
+    regular: sparing.spare(usual.regular),
+    large_print: sparing.spare(usual.large_print),
+  }
+}
+
+fn as_usual(db: State, campaign_id: Str, latest: Settlement, waiting: [Pending]) -> Settlement {
+  claim result.round == latest.round + 1
+  claim result.first_number == latest.first_number + latest.all_handovers().size
+  claim result.regular.spared.is_empty() and result.large_print.spared.is_empty()
+  spec sets_the_silent_aside = every id in latest.uncounted { not latest.regular.has_share(id) }
+  claim if lists_what_waits(db, campaign_id, waiting) and sets_the_silent_aside {
+    round_fairness.is_fair_round(db, campaign_id, latest, result)
+  }
+
   regular = holdings.in_edition(db, campaign_id, latest, :regular)
   large_print = holdings.in_edition(db, campaign_id, latest, :large_print)
   corrections = waiting.map(it => SettledCorrection {
@@ -59,8 +90,8 @@ pub fn plan(
 
   ids = partner_ids(latest, waiting)
   Settlement {
-    regular: settle(db, campaign_id, :regular, ids, regular, corrections, spares_trips),
-    large_print: settle(db, campaign_id, :large_print, ids, large_print, corrections, spares_trips),
+    regular: settle(db, campaign_id, :regular, ids, regular, corrections),
+    large_print: settle(db, campaign_id, :large_print, ids, large_print, corrections),
     uncounted: latest.uncounted.filter(id => not ids.has(id)),
     round: latest.round + 1,
     first_number: latest.first_number + latest.handover_count(),
@@ -107,7 +138,6 @@ fn settle(
   partner_ids: [Text],
   take held: Map<Party, Int>,
   corrections: [SettledCorrection],
-  spares_trips: Bool,
 ) -> Outcome {
   claim result.shares.size == partner_ids.size
   claim every i, share in result.shares {
@@ -121,7 +151,7 @@ fn settle(
 
   claim result.campaign_held
     == ((old held).get(:campaign) else 0) + corrected(corrections, edition, :campaign)
-  claim result.has_fair_losses() and result.has_fair_handovers()
+  claim result.has_fair_losses() and result.has_fair_handovers() and result.spared.is_empty()
 
   for done, correction in corrections {
     invariant every party: Party {
@@ -138,6 +168,5 @@ fn settle(
     held: held.get(:partner(partner_id)) else 0,
   })
 
-  usual = settling.settle(stakes, campaign_held: held.get(:campaign) else 0)
-  if spares_trips { sparing.spare(usual) } else { usual }
+  settling.settle(stakes, campaign_held: held.get(:campaign) else 0)
 }

@@ -50,6 +50,7 @@ pub fn Settlement.new(entries: [Entry]) -> Settlement {
 
   claim every it in result.regular.handovers { it.giver_id is not none }
   claim every it in result.large_print.handovers { it.giver_id is not none }
+  claim result.regular.spared.is_empty() and result.large_print.spared.is_empty()
   claim result.round == 1 and result.first_number == 0 and result.corrections.is_empty()
 
   // Closing relies on this to know whom it's still waiting for.

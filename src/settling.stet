@@ -93,6 +93,7 @@ pub spec fn Outcome.has_share(self, partner_id: Str) -> Bool {
 pub fn settle(stakes: [Stake], campaign_held: Held = 0) -> Outcome {
   claim result.shares.size == stakes.size and result.campaign_held == campaign_held
   claim every i in 0..stakes.size { result.shares[i].stake == stakes[i] }
+  claim result.spared.is_empty()
   claim result.has_fair_losses()
   claim result.has_fair_handovers()
   claim if campaign_held == 0 {
