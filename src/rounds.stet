@@ -7,6 +7,7 @@ import ./handovers { Record }
 import ./history
 import ./next_round { Pending }
 import ./notices
+import ./round_fairness
 import ./round_notices
 import ./settlement { Settlement }
 import ./state { State }
@@ -61,20 +62,32 @@ export mutation settle_again(
   seen.check_unchanged(basis)
   if obstacle(db, id, latest) is some(why) { fail calls.invalid(why) }
   next = next_round.plan(db, id, latest, basis.waiting, spares_trips)
+  prove if viewer.is_coordinator and round_fairness.is_sound(latest) {
+    round_fairness.is_sound(next)
+      and round_fairness.is_fair_round(db, id, latest, next)
+      and round_fairness.keeps_every_copy(latest, next, :regular)
+      and round_fairness.keeps_every_copy(latest, next, :large_print)
+  }
+
   db.earlier_rounds.insert((id, latest.round), latest)
   db.settlements.put(id, next)
   db.clear_corrections(id)
-  taken = next.corrections.size.with_noun("correction", "corrections")
-  var deed = "settled again, and round {next.round} took in {taken}"
-  if next.spared_count() > 0 {
-    deed += " and spared {next.spared_count().with_noun("trip", "trips")}"
-  }
-
-  history.record(edit db, edit tx, id, deed)
+  history.record(edit db, edit tx, id, deed_for(next))
   round_notices.announce_round(db, edit tx, id, latest, next)
 }
 
+fn deed_for(next: Settlement) -> Text {
+  taken = next.corrections.size.with_noun("correction", "corrections")
+  deed = "settled again, and round {next.round} took in {taken}"
+  spared = next.spared_count()
+  if spared == 0 { deed } else { "{deed} and spared {spared.with_noun("trip", "trips")}" }
+}
+
 fn basis_of(db: State, viewer: Viewer, campaign_id: Str, latest: Settlement) -> Basis {
+  claim if succeeds and viewer.is_coordinator {
+    next_round.lists_what_waits(db, campaign_id, result.waiting)
+  }
+
   Basis {
     since: Since(campaign_id, access.campaign(db, viewer, campaign_id), latest),
     waiting: access.waiting_corrections(db, viewer, campaign_id),

@@ -4,6 +4,8 @@ import ./settling { Handover, Outcome, Party, Share, handed_by, handed_to }
 
 // `usual` is how the edition is settled if no trip is spared.
 pub spec fn only_drops_single_copies(usual: Outcome, outcome: Outcome) -> Bool {
+  opaque
+
   // Each usual handover is either still there as it was, or listed as spared, and there's no other.
   are_accounted_for = every handover: Handover {
     times_in(outcome.handovers, handover) + times_in(outcome.spared, handover)
@@ -37,6 +39,8 @@ spec fn moves_losses(usual: Outcome, shares: [Share], spared: [Handover]) -> Boo
 }
 
 pub spec fn leaves_none_to_spare(outcome: Outcome) -> Bool {
+  opaque
+
   all_lent = outcome.shares.sum(share => share.stake.lent)
   missing = outcome.shares.sum(share => share.loss)
   every it in outcome.handovers { has_to_stay(it, outcome.shares, missing, all_lent) }
