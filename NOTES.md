@@ -93,6 +93,6 @@
 - After a round, a partner's people are mailed if its loss has changed, if it's no longer set aside, or if its new handovers differ from what it had left to bring or receive. That mail is never dropped. If it's held up, it gives the loss and the handovers as they stand when it's sent, as the closing mail does.
 - From the second round on, the table and the spreadsheet give each partner's count, the sum of its settled corrections, and what it held when the round began. The campaign has a row if it held any copies then, or has corrected some. The page also lists the corrections that each round took in, and says if one was cut.
 - A trip can be spared if its giver's loss is above its exact share and its receiver's is below, counting the trips that have been spared before it. So a partner is in one spared trip of each edition at most.
-- The box isn't remembered, so it's unticked again after a reload or a visit to another tab. The round can't be started until the preview has caught up with the box.
-- A ticked preview says how many trips are spared, even if that's none. The history only says so if any were.
+- The box is unticked again after a reload, or a visit to another of the campaign's tabs. The browser's Back button may bring a tick back, but only for the same round. The round can't be started until the preview has caught up with the box.
+- A ticked preview says how many trips are spared, even if that's none, and how many trips for one copy have to stay. The history only speaks of sparing if any were spared.
 - A round's settlement lists its spared trips under their edition, with who kept the copy and who would have had it. The spreadsheets and the mail give the losses and handovers after sparing, and don't name those trips.

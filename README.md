@@ -1,6 +1,6 @@
 # Books Lent to the City
 
-Libraries, schools and shops pool copies of one book for a citywide read. Each partner records what it lent and, at the end, how many it holds. When the coordinator closes the count, the app shares the missing copies in proportion to the loans, and lists who should hand how many to whom. A lender that never reports is set aside. Receivers confirm what arrives. If copies turn up late or never arrive, partners report corrections, and a coordinator settles again in a further round.
+Libraries, schools and shops pool copies of one book for a citywide read. Each partner records what it lent and, at the end, how many it holds. When the coordinator closes the count, the app shares the missing copies in proportion to the loans, and lists who should hand how many to whom. A lender that never reports is set aside. Receivers confirm what arrives. If copies turn up late or never arrive, partners report corrections, and a coordinator settles again in a further round. There they can choose to spare people the trip for a single copy, wherever the losses stay fair without it.
 
 ## Starting it
 It's written in Stet, and its tests and `stet run --watch` need Node 22.15 or later.
@@ -13,21 +13,26 @@ Open http://127.0.0.1:8081 and sign in as that admin, who is also a coordinator.
     stet test           # runs the tests, and with --scripts also opens the built app in Chromium
     stet accept         # records the saved types, after they change
 
-NOTES.md has the rules, and what was decided where the brief is silent. In src/, start at state.stet, rules.stet and access.stet, which have the data, how it may change and who may see it. The arithmetic is in losses.stet, moves.stet and settling.stet, and for a further round in holdings.stet and next_round.stet. The page is in site/.
+NOTES.md has the rules, and what was decided where the brief is silent. In src/, start at state.stet, rules.stet and access.stet, which have the data, how it may change and who may see it. The arithmetic is in losses.stet, moves.stet and settling.stet, and for a further round in holdings.stet, next_round.stet and sparing.stet. The page is in site/.
 
 ## What's proved
 **Of every settlement that closing the count can save** (fairness.stet):
 - Every partner that counted has one share in it, with the figures that it saved, and nobody else has any. It names just the lenders that didn't count, and no handover is to or from one of them.
 - Each edition is settled from its own figures. The losses add up to the missing copies, and each is less than one copy from the partner's exact share.
 - Each edition's handovers leave each partner that counted with what it lent less its loss, and so never with more than it lent. The campaign gets exactly the extras.
-- Nobody is asked for more copies than they counted, or to both give and receive one edition.
+- Nobody is asked for more copies than they counted, or to both give and receive one edition. No trip is spared.
 
 **Of every further round that the server can save** (round_fairness.stet):
 - It takes in each waiting correction once, and no other. One is cut only if it would leave less than none, and then to leave none.
 - It has one share for each partner that had one or has sent a correction or a late count, with its original loan. The other lenders stay set aside, and no handover is to or from them.
 - Each partner, and the campaign, is taken to hold what it did in the round before, plus confirmed copies in, less confirmed copies out, plus its correction.
 - No copy is made or lost. All that's held is what it was in the round before, plus the corrections that are taken in. The first round holds just the counts.
-- Its losses and handovers are fair in the same way as the first round's, with the campaign's copies counted in. The campaign is left with exactly the extras, and isn't asked for copies that it doesn't hold.
+- Whether or not it spares trips, its losses and handovers are fair in the same way as the first round's, with the campaign's copies counted in. The campaign is left with exactly the extras, and isn't asked for copies that it doesn't hold.
+
+**Of how a further round is worked out** (next_round.stet and sparing.stet):
+- Unticked, it spares no trip. Ticked, each handover that it would have had unticked is either there unchanged or listed as spared, and there's no other.
+- Only a handover of one copy between two partners is spared. For each, the giver goes without one fewer and the receiver without one more, and no other loss changes.
+- A ticked round keeps such a handover only if sparing it too would put a loss a whole copy or more from its exact share. Which of a partner's trips is the one spared is only tested, and so is getting the box's choice to this code.
 
 **Of every change that the server can save** (rules.stet):
 - Only a partner's own people record its loan, its count or its correction, each in its own stage. Only a coordinator corrects the campaign's copies. A correction goes only when they withdraw it, a round begins or the count is reopened, and none outlasts those last two.
@@ -57,10 +62,10 @@ NOTES.md has the rules, and what was decided where the brief is silent. In src/,
 **Where the proofs stop.** They take the store's word for how it keeps rows, and for the time, and for who is calling and in what role. They end at the server's reply, and don't show that a fair request is accepted. They cover this release's changes, starting from an empty server, and older rows aren't checked at a start. So for a count that an earlier release closed, a further round's fairness rests on the check below, and on the proofs of the arithmetic. A count that an earlier release opened keeps its deadline, however short. One that it closed keeps its settlement, in which a silent lender was taken to hold nothing. The first release didn't record who left a partner, so anyone who left under it counts as an outsider, and may confirm what that partner gives. The proofs know accounts, and not people. The 48 hours are those for which the count was open, whether or not the lender had anyone to read its mail.
 
 ## What's checked on every save
-The rules in rules.stet also run on every save. One of them isn't proved: that a new settlement or round has exactly the shares and handovers that the arithmetic gives, down to its ties and trips. It reads the tables for itself, and adds up what's held from the counts and every round since. It shares the arithmetic with the code that it checks, and a few helpers that look up a row.
+The rules in rules.stet also run on every save. One of them isn't proved: that a new settlement or round has exactly the shares and handovers that the arithmetic gives, down to its ties and trips, and that it spares either no trip or just those that ticking the box would. It reads the tables for itself, and adds up what's held from the counts and every round since. It shares the arithmetic with the code that it checks, and a few helpers that look up a row.
 
 ## What's only tested
-Everything else. That includes how ties are broken, keeping the trips few, how the page draws what the server says, the settlement's tables and both spreadsheets, that a preview shows what its round then does and is refused once it's out of date, that a page from before a round can't report the same copies again, the first screen's prompts, asking the partners that lent nothing, and all of the mail, including that a partner hears when a coordinator changes its people. It also includes that fair requests are accepted, that only an admin gives out roles, that each deed is written in the history, that partners' names differ, that the history and the other replies don't give away an open count or a waiting correction, that newcomers see no campaigns, and what happens in races, lost replies and crashes. src/handover_model.tests plays generated runs of joining, leaving, sending, confirming and reopening against a model, and src/rounds_model.tests does the same for corrections and rounds.
+Everything else. That includes how ties are broken, keeping the trips few, how the page draws what the server says, the settlement's tables and both spreadsheets, that a preview shows what its round then does, ticked or not, and is refused once it's out of date, that the box starts unticked for each round, that a page from before a round can't report the same copies again, the first screen's prompts, asking the partners that lent nothing, and all of the mail, including that a partner hears when a coordinator changes its people. It also includes that fair requests are accepted, that only an admin gives out roles, that each deed is written in the history, that partners' names differ, that the history and the other replies don't give away an open count or a waiting correction, that newcomers see no campaigns, and what happens in races, lost replies and crashes. src/handover_model.tests plays generated runs of joining, leaving, sending, confirming and reopening against a model, and src/rounds_model.tests does the same for corrections and rounds, ticked and unticked.
 
 The app can't know whether a count or a correction is true. Coordinators are trusted with who gets in, so one could invite a second address of their own into any partner, and an admin could make such an address a coordinator. The partner's people are mailed about whoever a coordinator lets in or removes, but aren't asked. Names that only look alike, as with a letter from another alphabet, count as different. An admin can demote or disable any other.
 
@@ -77,4 +82,4 @@ For a hosting service, run `stet release --verify --target x86_64-linux-gnu` and
 - ADMIN_EMAIL and ADMIN_PASSWORD add an admin. Use an address that's yours, since its mail can reset the password. If no admin can sign in, a new address adds another.
 - SMTP is the mail relay's HOST:PORT, and SMTP_LOGIN is user:password@HOST if it needs a login. MAIL_FROM is the sender's address, and SITE_URL is where a mail's links lead.
 
-Releases from before further rounds can't open what this one saves, so going back to one takes a backup.
+Releases from before spared trips can't open what this one saves, so going back to one takes a backup.
