@@ -134,11 +134,14 @@ fn try_proposing(outsiders: [TestClient]) {
   }
 }
 
-// Nor this one.
+// Nor settling again, and it doesn't try every preview.
 fn try_settling_again(outsiders: [TestClient], campaign_id: Str) {
   basis = Basis { since: Since { campaign_id, revision: 2, round: 1 }, waiting: [], confirmed: 0 }
   for outsider in outsiders {
-    _ = outsider.post_call(Server.rounds.settle_again(Seen.of(basis), false))
+    for spares_trips in [false, true] {
+      _ = outsider.post_call(Server.rounds.preview(campaign_id, spares_trips))
+      _ = outsider.post_call(Server.rounds.settle_again(Seen.of(basis), spares_trips))
+    }
   }
 }
 
