@@ -34,6 +34,6 @@ I saw each of these. They follow the written rules, or fall in a gap that README
 
 ### What else I tried
 - **On the built server,** with a local mail relay: 2,000 partners with random figures through three ticked rounds (each step under 0.1 s), a restart, a kill with mail waiting, and opening data from the build at 1fa967a and settling it again. Control characters in names don't stop the mail about a partner's people.
+- **Strangers and races, on the built server:** a visitor, a newcomer, another partner and a coordinator each tried to read and change what isn't theirs. Of eight rounds asked for at once, ticked and unticked, one happened, and likewise for eight confirmations.
 - **In scenes:** a correction whose reply is lost, or which arrives late, across a round; typing left in a form across a round or a change of stage; a receipt dialog left open while the count is reopened and closed again; a deadline that passes on an open page, and one with a five-digit year; an invitation repeated with other spellings; and quotes and formulas in both spreadsheets.
 - **By eye:** three rounds with a set-aside lender, a late count, the campaign's own correction and one-copy trips that have to stay, on a desktop and a phone.
-- **Only read, and not tried afresh:** strangers' access and two callers at once, which src/access.tests and src/together.tests cover.
