@@ -4,12 +4,13 @@ import time
 import server/private_rows
 import server/saved_state { Tx }
 import ../share/copies { Edition, no_copies }
+import ../share/correction { Correction }
 import ./fairness
 import ./roles { Role }
 import ./settlement { Entry, Settlement }
 import ./settling { Handover, Outcome, Party, Stake }
 import ./sparing
-import ./state { Stage, State, max_deeds_a_day }
+import ./state { Report, Stage, State, max_deeds_a_day }
 
 fn is_by_coordinator(tx: Tx) -> Bool { tx.role >= Role.coordinator.rank() }
 
@@ -263,11 +264,13 @@ pub fn own_corrections(before: State, after: State, tx: Tx) -> Bool {
   after.corrections.all_changes(before.corrections, (key, _, correction) => {
     (campaign_id, partner_id) = key
     if correction is none and ends_settlement(before, after, campaign_id) { return true }
+    if is_only_flagged(before, after, campaign_id, :partner(partner_id)) { return true }
     (correction is none or correction?.owner == partner_id)
       and may_correct(before, tx, campaign_id, :partner(partner_id))
   })
     and after.campaign_corrections.all_changes(before.campaign_corrections, (id, _, correction) => {
       if correction is none and ends_settlement(before, after, id) { return true }
+      if is_only_flagged(before, after, id, :campaign) { return true }
       (correction is none or correction?.owner == id) and may_correct(before, tx, id, :campaign)
     })
 }
@@ -279,6 +282,41 @@ fn may_correct(db: State, tx: Tx, campaign_id: Str, party: Party) -> Bool {
 
 fn ends_settlement(before: State, after: State, campaign_id: Str) -> Bool {
   before.round_of(campaign_id) is some(round) and after.round_of(campaign_id) != round
+}
+
+pub fn confirmations_flag_corrections(before: State, after: State) -> Bool {
+  after.receipts.all_changes(before.receipts, (key, _, _) => {
+    handover = before.handover(key.0, key.1) else return true
+    [handover.giver(), copy handover.receiver].all(party => {
+      report = waiting_report(after, key.0, party) else return true
+      report.needs_checking or not may_cover(before, key, party, report.correction)
+    })
+  })
+}
+
+// This is all that someone else's change may do to a correction that goes on waiting.
+fn is_only_flagged(before: State, after: State, campaign_id: Str, party: Party) -> Bool {
+  report = waiting_report(before, campaign_id, party) else return false
+  waiting_report(after, campaign_id, party) == Report { ..report, needs_checking: true }
+    and not after.receipts.all_changes(before.receipts, (key, _, _) => {
+      key.0 != campaign_id or not may_cover(before, key, party, report.correction)
+    })
+}
+
+// Whether a party's correction may be about the copies of the handover that has this key.
+fn may_cover(db: State, key: (Text, Int), party: Party, correction: Correction) -> Bool {
+  handover = db.handover(key.0, key.1) else return false
+  edition = db.settlements.read(key.0, latest => latest.edition_of(key.1)) else return false
+  change = correction.in_edition(edition)
+  (change < 0 and party == handover.giver()) or (change > 0 and party == handover.receiver)
+}
+
+fn waiting_report(db: State, campaign_id: Str, party: Party) -> Report? {
+  match party {
+    :partner(id) => (try db.corrections.get((campaign_id, id))).read(private_rows.read_as(id))
+    :campaign =>
+      (try db.campaign_corrections.get(campaign_id)).read(private_rows.read_as(campaign_id))
+  }
 }
 
 pub fn corrections_end_with_settlement(before: State, after: State) -> Bool {

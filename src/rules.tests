@@ -4,9 +4,10 @@ import server/private_rows { Private }
 import server/saved_state
 import ../share/copies { Copies, CopyCount, no_copies }
 import ../share/correction { Correction, no_correction }
+import ./city as town
 import ./next_round { Pending }
 import ./settlement { Entry, Settlement }
-import ./settling { Outcome }
+import ./settling { Outcome, Party }
 import ./state {
   Count, Deed, Departure, Dispatch, Loan, Receipt, Campaign, CampaignDetails, Partner,
   PartnerDetails, Report, Request, Seat, Shortage, Stage,
@@ -377,6 +378,54 @@ test "a partner or the campaign corrects only its own copies, while the count is
   before.settlements.put("read", Settlement { ..settled_with(no_copies), uncounted: ["library"] })
   before.clear_corrections("read")
   expect refusal(before, "ann", db => correct(edit db, "library")) == rule
+}
+
+// This is for regular copies, and a negative number is short.
+fn put_report(edit db: State, party: Party, regular: Int, needs_checking: Bool) {
+  report = Report { correction: town.correction(regular, 0), needs_checking }
+  match party {
+    :partner(id) => db.corrections.put(("read", id), Private(id, report))
+    :campaign => db.campaign_corrections.put("read", Private("read", report))
+  }
+}
+
+test "a correction needs checking once copies that it may cover are confirmed" {
+  for (party, regular, number, confirmer) in [
+    (Party.partner("shop"), -3, 0, "ann"),
+    (:partner("library"), 3, 0, "ann"),
+    (:campaign, 3, 1, "cora"),
+  ] {
+    var before = city_handing_over()
+    put_report(edit before, party, regular, false)
+    expect refusal(before, confirmer, db => receive(edit db, number, 1))
+      == "a correction needs checking once copies that it may cover are confirmed"
+    expect refusal(before, confirmer, db => {
+      receive(edit db, number, 1)
+      put_report(edit db, party, regular, true)
+    }) == ""
+  }
+}
+
+test "whoever confirms copies does nothing else to another's correction" {
+  rule = "a partner or the campaign corrects only its own copies, while the count is closed"
+  var before = city_handing_over()
+  shop: Party = :partner("shop")
+  put_report(edit before, shop, -3, false)
+  expect refusal(before, "ann", db => put_report(edit db, shop, -3, true)) == rule
+  expect refusal(before, "ann", db => {
+    receive(edit db, 0, 1)
+    put_report(edit db, shop, -2, true)
+  }) == rule
+
+  put_report(edit before, shop, 3, false)
+  expect refusal(before, "ann", db => {
+    receive(edit db, 0, 1)
+    put_report(edit db, shop, 3, true)
+  }) == rule
+
+  put_report(edit before, shop, -3, true)
+  expect refusal(before, each("ann", "cora"), db => put_report(edit db, shop, -3, false)) == rule
+  expect refusal(before, "bo", db => put_report(edit db, shop, -3, false)) == ""
 }
 
 test "no correction outlasts the settlement that it corrects" {

@@ -82,8 +82,9 @@ pub data Loan { lent: Copies }
 // How many copies a partner says that it's holding, whoever lent them.
 pub data Count { held: Copies }
 
-// A correction or a late count that no round has taken in yet.
-pub data Report { correction: Correction }
+// A correction or a late count that no round has taken in yet. It needs checking if copies that it
+// may cover have been confirmed since it was saved.
+pub data Report { correction: Correction, needs_checking: Bool = false }
 
 // A giver has said that a handover is on its way.
 pub data Dispatch {}
@@ -484,6 +485,12 @@ pub State is saved_state.Stored {
       rules.own_corrections(before, after, tx),
     )
     proved require kept_corrections
+
+    kept_flags = tx.keeps_rule(
+      "a correction needs checking once copies that it may cover are confirmed",
+      rules.confirmations_flag_corrections(before, after),
+    )
+    proved require kept_flags
 
     kept_fresh = tx.keeps_rule(
       "no correction outlasts the settlement that it corrects",
