@@ -49,6 +49,8 @@
 24. A round is just what its preview showed, whether or not it spares trips.
 25. Sparing only drops handovers of one copy. It never adds a handover, or changes any other. For each one, its giver goes without one fewer and its receiver without one more, and rules 1 to 4 still hold. Closing the count spares none.
 26. Nobody is owed a spared copy. It's held by the partner that kept it, and nobody marks or confirms it.
+27. When copies are confirmed, the giver's waiting correction needs checking if it's short in that edition, and the receiver's if it's found. That lasts until it's saved again, even unchanged, or stops waiting. Only its own people and the coordinators can tell.
+28. No round takes in a correction that needs checking unless its preview warned of it. The coordinator may still go ahead.
 
 ## Other rules
 
@@ -88,7 +90,7 @@
 - A set-aside lender is told so when it opens the campaign, and asked for its late count.
 - The history says who reported or withdrew a correction, and for whom, but not how many copies or whether they were found or short.
 - When reopening discards corrections, the history says so. A partner that neither lent nor counted isn't mailed about that.
-- Coordinators are prompted on their first screen while a correction is waiting. A preview is out of date once a correction changes or a copy is confirmed.
+- Coordinators are prompted on their first screen while a correction is waiting. A preview is out of date once a correction changes or has been checked, or a copy is confirmed.
 - "The rest never arrived" can be said of any unfinished handover, even one that isn't marked as sent. It stands until the handover is complete or withdrawn. The giver's people are mailed once, or every coordinator if the giver is the campaign, and the giver is prompted on its first screen.
 - After a round, a partner's people are mailed if its loss has changed, if it's no longer set aside, or if its new handovers differ from what it had left to bring or receive. That mail is never dropped. If it's held up, it gives the loss and the handovers as they stand when it's sent, as the closing mail does.
 - From the second round on, the table and the spreadsheet give each partner's count, the sum of its settled corrections, and what it held when the round began. The campaign has a row if it held any copies then, or has corrected some. The page also lists the corrections that each round took in, and says if one was cut.

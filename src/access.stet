@@ -3,15 +3,15 @@
 import calls
 import server/backend { User }
 import server/private_rows
-import ../share/copies { Copies }
-import ../share/correction { Correction }
+import ../share/copies { Copies, Edition }
+import ../share/correction { Correction, Direction }
 import ./fairness
 import ./next_round { Pending }
 import ./round_fairness
 import ./roles { Role }
 import ./settlement { Entry, Settlement }
 import ./settling { Handover, Party }
-import ./state { Campaign, PartnerDetails, Request, State }
+import ./state { Campaign, PartnerDetails, Report, Request, State }
 
 // A coordinator, or someone who speaks for a partner. Only this module can make one, so an export
 // can't skip the check.
@@ -227,12 +227,42 @@ pub fn correction_of(db: State, viewer: Viewer, campaign_id: Str, party: Party) 
   }
 
   if not viewer.is_coordinator and not viewer.acts_for(party) { return none }
+  waiting_report(db, campaign_id, party)?.correction
+}
+
+// This is as private as the correction, since it tells found from short.
+pub fn needs_checking(db: State, viewer: Viewer, campaign_id: Str, party: Party) -> Bool {
+  claim result
+    == ((viewer.is_coordinator or (party is :partner(id) and viewer.partner_id == id))
+      and round_fairness.needs_checking(db, campaign_id, party))
+
+  (viewer.is_coordinator or viewer.acts_for(party))
+    and waiting_report(db, campaign_id, party)?.needs_checking == true
+}
+
+// Call this when copies are confirmed, with `:short` for their giver and `:found` for their
+// receiver. Whoever confirmed them mustn't learn what it did.
+pub fn flag_correction(
+  edit db: State,
+  campaign_id: Str,
+  party: Party,
+  edition: Edition,
+  direction: Direction,
+) {
+  report = waiting_report(db, campaign_id, party) else return
+  change = report.correction.in_edition(edition)
+  may_cover = if direction is :short { change < 0 } else { change > 0 }
+  if report.needs_checking or not may_cover { return }
+  db.put_report(campaign_id, party, Report { ..report, needs_checking: true })
+}
+
+fn waiting_report(db: State, campaign_id: Str, party: Party) -> Report? {
+  claim result == round_fairness.report_for(db, campaign_id, party)
+
   match party {
-    :partner(id) =>
-      (try db.corrections.get((campaign_id, id))).read(private_rows.read_as(id))?.correction
-    :campaign => (try db.campaign_corrections.get(campaign_id)).read(
-      private_rows.read_as(campaign_id)
-    )?.correction
+    :partner(id) => (try db.corrections.get((campaign_id, id))).read(private_rows.read_as(id))
+    :campaign =>
+      (try db.campaign_corrections.get(campaign_id)).read(private_rows.read_as(campaign_id))
   }
 }
 

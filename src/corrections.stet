@@ -2,7 +2,6 @@
 // the next round, and until then its numbers are as private as an open count's.
 import calls { Edit, Seen }
 import server/backend { Tx, User }
-import server/private_rows { Private }
 import ../share/copies { Copies, Edition }
 import ../share/correction { Correction, no_correction }
 import ./access { Viewer }
@@ -56,7 +55,8 @@ export query reporters(user: User, db: State, campaign_id: Text) -> List<Reporte
   })
 }
 
-// This replaces the correction that's waiting, and one of no copies withdraws it.
+// This replaces the correction that's waiting, and one of no copies withdraws it. Saving it
+// unchanged is how its people say that they've checked it.
 export mutation report(
   user: User,
   edit db: State,
@@ -68,6 +68,10 @@ export mutation report(
   // What's saved is what they're told, and wouldn't leave less than none.
   claim if succeeds {
     waiting_for(db, since.campaign_id, party) == if result.is_empty() { none } else { some(result) }
+  }
+
+  claim if succeeds {
+    not round_fairness.needs_checking(db, since.campaign_id, party)
   }
 
   claim if succeeds and not result.is_empty() {
@@ -105,7 +109,7 @@ export mutation report(
     }
   }
 
-  save(edit db, campaign_id, party, correction)
+  db.put_report(campaign_id, party, Report { correction })
   history.record(edit db, edit tx, campaign_id, "reported a correction for {name}")
   correction
 }
@@ -131,7 +135,7 @@ export mutation send_late_count(
 
   held = change.over(access.correction_of(db, viewer, campaign_id, party)?.as_count())
     else fail calls.invalid("Enter how many you hold of each edition, even if it's 0.")
-  save(edit db, campaign_id, party, Correction.found(held))
+  db.put_report(campaign_id, party, Report { correction: Correction.found(held) })
   deed = "sent a late count for {notices.party_name(db, party)}"
   history.record(edit db, edit tx, campaign_id, deed)
   held
@@ -164,14 +168,6 @@ fn settlement_to_correct(db: State, viewer: Viewer, since: Since, party: Party) 
   }
 
   latest
-}
-
-fn save(edit db: State, campaign_id: Str, party: Party, correction: Correction) {
-  match party {
-    :partner(id) => db.corrections.put((campaign_id, id), Private(id, Report { correction }))
-    :campaign =>
-      db.campaign_corrections.put(campaign_id, Private(campaign_id, Report { correction }))
-  }
 }
 
 fn take_back(edit db: State, edit tx: Tx, campaign_id: Str, party: Party, what: Str) {

@@ -223,6 +223,8 @@ export mutation confirm(
   copies = handover.edition.describe(arrived)
   deed = "confirmed that {receiver_name(handover)} received {copies} from {giver_name(handover)}"
   history.record(edit db, edit tx, campaign_id, deed)
+  access.flag_correction(edit db, campaign_id, planned.giver(), handover.edition, :short)
+  access.flag_correction(edit db, campaign_id, planned.receiver, handover.edition, :found)
 }
 
 // The copies can still be confirmed, but a further round no longer waits for them.

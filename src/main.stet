@@ -15,6 +15,7 @@ import server/saved_state
 import ./access
 import ./corrections
 import ./figures
+import ./handovers
 import ./people
 import ./rounds
 import ./routes
@@ -23,10 +24,12 @@ import ./stages
 import ./statements
 import ./state { database }
 
-// Only these two, and the rules, can look inside a saved count or a waiting correction.
+// Only these, and the rules, can look inside a saved count or a waiting correction.
 claim never uses private_rows.read_as except [
   access.held_by,
   access.correction_of,
+  access.needs_checking,
+  access.flag_correction,
   state.State.rules,
 ]
 
@@ -46,6 +49,11 @@ claim never uses access.correction_of except [
   rounds.preview,
   rounds.settle_again,
 ]
+
+claim never uses access.needs_checking except [rounds.preview, rounds.settle_again]
+
+// This one acts on a correction that its caller may not see.
+claim never uses access.flag_correction except [handovers.confirm]
 
 fn main() {
   system.private_file_modes()  // so that this machine's other users can't read what it saves

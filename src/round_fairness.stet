@@ -6,7 +6,7 @@ import ../share/correction { Correction }
 import ./progress
 import ./settlement { SettledCorrection, Settlement }
 import ./settling { Outcome, Party, Share }
-import ./state { State }
+import ./state { Report, State }
 
 pub spec fn is_fair_round(db: State, campaign_id: Str, last: Settlement, next: Settlement) -> Bool {
   keeps_the_silent = every id: Text {
@@ -168,12 +168,18 @@ pub spec fn part_for(party: Party, owner: Party, copies: Int) -> Int {
 }
 
 pub spec fn waiting_for(db: State, campaign_id: Str, party: Party) -> Correction? {
+  report_for(db, campaign_id, party)?.correction
+}
+
+pub spec fn needs_checking(db: State, campaign_id: Str, party: Party) -> Bool {
+  report_for(db, campaign_id, party)?.needs_checking == true
+}
+
+pub spec fn report_for(db: State, campaign_id: Str, party: Party) -> Report? {
   match party {
-    :partner(id) =>
-      (try db.corrections.row((campaign_id, id))).read(private_rows.read_as(id))?.correction
-    :campaign => (try db.campaign_corrections.row(campaign_id)).read(
-      private_rows.read_as(campaign_id)
-    )?.correction
+    :partner(id) => (try db.corrections.row((campaign_id, id))).read(private_rows.read_as(id))
+    :campaign =>
+      (try db.campaign_corrections.row(campaign_id)).read(private_rows.read_as(campaign_id))
   }
 }
 

@@ -10,12 +10,16 @@ import ./notices
 import ./round_fairness
 import ./round_notices
 import ./settlement { Settlement }
+import ./settling { Party }
 import ./state { State }
 import ./statements { Statement }
 
 // Everything saved that the next round's figures rest on. A confirmation is never taken back, so
-// the number of copies that have been `confirmed` tells whether there has been another.
-pub data Basis { since: Since, waiting: List<Pending>, confirmed: Int }
+// the number of copies that have been `confirmed` tells whether there has been another. The preview
+// warns of each correction that's in `to_check`.
+pub data Basis { since: Since, waiting: List<Pending>, to_check: List<Warning>, confirmed: Int }
+
+pub data Warning { party: Party, name: Text }
 
 // `obstacle` says why the round can't be started yet.
 pub data Preview {
@@ -52,6 +56,11 @@ export mutation settle_again(
   seen: Seen<Basis>,
   spares_trips: Bool,
 ) {
+  // No round takes in a correction that needs checking unless its preview warned of it.
+  claim if succeeds {
+    warns_truly(old db, seen.value.since.campaign_id, seen.value.to_check)
+  }
+
   (id, viewer) = (seen.value.since.campaign_id, access.viewer(db, User.of_staff(staff)))
   latest = access.settlement(db, viewer, id) else fail calls.invalid("The count isn't closed.")
   if not db.has_corrections(id) or not latest.takes_corrections() {
@@ -88,10 +97,23 @@ fn basis_of(db: State, viewer: Viewer, campaign_id: Str, latest: Settlement) -> 
     next_round.lists_what_waits(db, campaign_id, result.waiting)
   }
 
+  claim if succeeds and viewer.is_coordinator { warns_truly(db, campaign_id, result.to_check) }
+
+  waiting = access.waiting_corrections(db, viewer, campaign_id)
   Basis {
     since: Since(campaign_id, access.campaign(db, viewer, campaign_id), latest),
-    waiting: access.waiting_corrections(db, viewer, campaign_id),
+    waiting,
+    to_check: waiting
+      .filter(it => access.needs_checking(db, viewer, campaign_id, it.party))
+      .map(it => Warning { party: it.party, name: notices.party_name(db, it.party) }),
     confirmed: db.receipts.all().under(campaign_id).values().sum(receipt => receipt.copies),
+  }
+}
+
+spec fn warns_truly(db: State, campaign_id: Str, warnings: [Warning]) -> Bool {
+  every party: Party {
+    (any it in warnings { it.party == party })
+      == round_fairness.needs_checking(db, campaign_id, party)
   }
 }
 

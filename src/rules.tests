@@ -382,11 +382,7 @@ test "a partner or the campaign corrects only its own copies, while the count is
 
 // This is for regular copies, and a negative number is short.
 fn put_report(edit db: State, party: Party, regular: Int, needs_checking: Bool) {
-  report = Report { correction: town.correction(regular, 0), needs_checking }
-  match party {
-    :partner(id) => db.corrections.put(("read", id), Private(id, report))
-    :campaign => db.campaign_corrections.put("read", Private("read", report))
-  }
+  db.put_report("read", party, Report { correction: town.correction(regular, 0), needs_checking })
 }
 
 test "a correction needs checking once copies that it may cover are confirmed" {

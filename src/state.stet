@@ -14,7 +14,7 @@ import ./fairness
 import ./roles { Role }
 import ./rules
 import ./settlement { Settlement }
-import ./settling { Handover }
+import ./settling { Handover, Party }
 
 // A form shows the message that follows each `where`.
 pub type Name = Text
@@ -326,6 +326,13 @@ pub fn State.has_corrections(self, campaign_id: Str) -> Bool {
 }
 
 // ## Changing the tables
+
+pub fn State.put_report(edit self, campaign_id: Str, party: Party, report: Report) {
+  match party {
+    :partner(id) => @corrections.put((campaign_id, id), Private(id, report))
+    :campaign => @campaign_corrections.put(campaign_id, Private(campaign_id, report))
+  }
+}
 
 pub fn State.clear_corrections(edit self, campaign_id: Str) {
   _ = @corrections.remove_range(:under(campaign_id))

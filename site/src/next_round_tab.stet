@@ -58,6 +58,11 @@ pub view NextRoundTab(usual: Preview, on.start) {
         }
       </p>
     </div>
+    for warning in @preview.basis.to_check key warning.party {
+      <p class="alert warning">
+        "The correction for {warning.name} needs checking: copies that it may cover have been confirmed since it was saved. If you settle now, they may be counted twice."
+      </p>
+    }
     if @preview.obstacle is some(why) { <p class="alert warning">{why}</p> }
     <footer>
       <button
