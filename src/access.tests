@@ -136,7 +136,13 @@ fn try_proposing(outsiders: [TestClient]) {
 
 // Nor settling again, and it doesn't try every preview.
 fn try_settling_again(outsiders: [TestClient], campaign_id: Str) {
-  basis = Basis { since: Since { campaign_id, revision: 2, round: 1 }, waiting: [], to_check: [], confirmed: 0 }
+  basis = Basis {
+    since: Since { campaign_id, revision: 2, round: 1 },
+    waiting: [],
+    to_check: [],
+    confirmed: 0,
+  }
+
   for outsider in outsiders {
     for spares_trips in [false, true] {
       _ = outsider.post_call(Server.rounds.preview(campaign_id, spares_trips))

@@ -1,10 +1,14 @@
 // A waiting correction needs checking once copies that it may cover are confirmed.
 import calls { Seen }
 import test_tabs { css }
-import server/scenarios
-import ./city { City, school_to_library, shop_to_library, usual_start }
+import server/scenarios { becomes_true }
+import ./city {
+  City, school_to_campaign, school_to_library, settled_city, shop_to_library, usual_start,
+}
 import ./handovers
+import ./home { prompts }
 import ./main { play }
+import ./people { invited }
 import ./rounds { Basis }
 
 with scenarios, test_tabs
@@ -105,5 +109,77 @@ test "case 3: a correction that can't cover the confirmed copies doesn't need ch
     }
 
     expect warnings(town).is_empty()
+  })
+}
+
+test "case 1: its people are prompted and told why, until they withdraw it" {
+  play(() => {
+    town = city_eighteen_short()
+    (ann, bo, cy) = (town.library.person, town.school.person, town.shop.person)
+    confirm_everything(town)
+    expect prompts(bo) == ["Settled", "Check your correction"]
+    expect prompts(town.cora) == ["Settled", "Settle again, to take in what's been reported"]
+    for other in [copy ann, copy cy] {
+      expect prompts(other) == ["Settled"]
+      expect not other.open_tab(town.address()).screen().contains("check")
+    }
+
+    expect not town.deeds().any(deed => deed.contains("check"))
+    tab = bo.open_tab(town.address())
+    expect tab.has_text(css(".to-check"), "Copies that Hill School handed over have been confirmed")
+    tab.click("Withdraw it")
+    expect tab.count(css(".to-check")) == 0 and prompts(bo) == ["Settled"]
+    expect losses(town) == [6, 3, 2]
+  })
+}
+
+test "case 2: saving it unchanged ends the prompt and the warning" {
+  play(() => {
+    town = usual_start()
+    tab = town.school.person.open_tab(town.address())
+    town.correct(town.school.person, -3, 0)
+    town.confirm(town.library.person, school_to_library, 15)
+    expect becomes_true(5s, () => tab.count(css(".to-check")) == 1) and warnings(town).size == 1
+    tab.click("Save correction")
+    expect tab.count(css(".to-check")) == 0 and warnings(town).is_empty()
+    expect prompts(town.school.person) == ["Handing over", "1 handover is waiting for you"]
+    town.settle_again()
+    expect losses(town) == [7, 4, 3]
+    expect town.trips() == [
+      "Bay Books brings Central Library 7 regular copies",
+      "Hill School brings Central Library 1 regular copy",
+    ]
+  })
+}
+
+// The campaign has reported 2 found in large print, and has then confirmed the school's 2.
+fn city_with_extras_twice() -> City {
+  town = settled_city()
+  town.correct(town.cora, 0, 2)
+  town.confirm(town.cora, school_to_campaign, 2)
+  town
+}
+
+test "the coordinators check the campaign's own correction" {
+  play(() => {
+    (town, (dev, _)) = (city_with_extras_twice(), invited("dev", :coordinator))
+    expect prompts(dev)[1] == "Check the campaign's correction"
+    expect warnings(town) == ["The correction for the campaign needs checking"]
+    expect dev.open_tab(town.address())
+      .has_text(css(".to-check"), "Copies that the campaign received have been confirmed")
+    town.correct(dev, 0, 2)
+    expect warnings(town).is_empty()
+  })
+}
+
+test "every correction card says to confirm arrivals first, and to give the total" {
+  play(() => {
+    town = usual_start()
+    expect each(town.library.person, town.cora)
+      .open_tab(town.address())
+      .has_text(
+        css(".correction"),
+        "Confirm any arrivals first. Then give the total found or short since the last round",
+      )
   })
 }

@@ -32,6 +32,7 @@ pub data Reporter {
   is_set_aside: Bool,
   held: Holding,
   waiting: Correction?,
+  needs_checking: Bool,
 }
 
 // This is empty if the campaign takes no corrections.
@@ -52,6 +53,7 @@ export query reporters(user: User, db: State, campaign_id: Text) -> List<Reporte
       large_print: large_print.get(party) else 0,
     },
     waiting: access.correction_of(db, viewer, campaign_id, party),
+    needs_checking: access.needs_checking(db, viewer, campaign_id, party),
   })
 }
 

@@ -4,9 +4,16 @@ import ./access { Viewer }
 import ./campaigns { Shown }
 import ./handovers { ListedHandover }
 import ./progress
+import ./settling { Party }
 import ./state { State }
 
-pub type ToDo = record_loan | report_count | close_count | handovers(Int) | settle_again
+pub type ToDo =
+  | record_loan
+  | report_count
+  | close_count
+  | handovers(Int)
+  | check_correction(Party)
+  | settle_again
 
 pub data Summary {
   campaign: Shown,
@@ -44,7 +51,7 @@ fn summary(db: State, viewer: Viewer, campaign: Shown) -> Summary {
     copies_lent: loans.sum(loan => loan.lent.regular + loan.lent.large_print),
     lenders: loans.size,
     is_settled: listing.is_settled,
-    to_do: [of_stage, once_corrected(db, viewer, campaign.id)].filter_map(it => it),
+    to_do: [of_stage].filter_map(it => it) + once_corrected(db, viewer, campaign.id),
   }
 }
 
@@ -64,6 +71,10 @@ fn while_handing_over(unfinished: [ListedHandover]) -> ToDo? {
   if waiting > 0 { :handovers(waiting) } else { none }
 }
 
-fn once_corrected(db: State, viewer: Viewer, campaign_id: Str) -> ToDo? {
-  if viewer.is_coordinator and db.has_corrections(campaign_id) { :settle_again } else { none }
+pub fn once_corrected(db: State, viewer: Viewer, campaign_id: Str) -> List<ToDo> {
+  var to_do = viewer.parties()
+    .filter(party => access.needs_checking(db, viewer, campaign_id, party))
+    .map(party => ToDo.check_correction(party))
+  if viewer.is_coordinator and db.has_corrections(campaign_id) { to_do.push(:settle_again) }
+  to_do
 }

@@ -16,6 +16,7 @@ import ./access
 import ./corrections
 import ./figures
 import ./handovers
+import ./home
 import ./people
 import ./rounds
 import ./routes
@@ -50,7 +51,12 @@ claim never uses access.correction_of except [
   rounds.settle_again,
 ]
 
-claim never uses access.needs_checking except [rounds.preview, rounds.settle_again]
+claim never uses access.needs_checking except [
+  corrections.reporters,
+  home.once_corrected,
+  rounds.preview,
+  rounds.settle_again,
+]
 
 // This one acts on a correction that its caller may not see.
 claim never uses access.flag_correction except [handovers.confirm]

@@ -7,6 +7,7 @@ import ./handovers { Record }
 import ./history
 import ./next_round { Pending }
 import ./notices
+import ./roles { Role }
 import ./round_fairness
 import ./round_notices
 import ./settlement { Settlement }
@@ -57,7 +58,7 @@ export mutation settle_again(
   spares_trips: Bool,
 ) {
   // No round takes in a correction that needs checking unless its preview warned of it.
-  claim if succeeds {
+  claim if succeeds and staff.role >= Role.coordinator.rank() {
     warns_truly(old db, seen.value.since.campaign_id, seen.value.to_check)
   }
 

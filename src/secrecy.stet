@@ -3,14 +3,15 @@
 import server/backend { Now, User }
 import server/private_rows { Private }
 import ../share/copies { Copies }
-import ../share/correction { Correction }
 import ./corrections
 import ./figures
+import ./home
 import ./rounds
 import ./statements
 import ./roles { Role }
 import ./settling { Party }
 import ./state { Count, Report, State }
+import ./access
 
 // A refusal could give a count away too, so those are compared as well.
 type Reply<T, E> = answered(T) | refused(E)
@@ -69,9 +70,9 @@ pub fn statement_keeps_secret(
   proof_only(identical(before, after))
 }
 
-// Some partner's waiting correction, or the campaign's, with any numbers. Here it needn't even have
-// been there before.
-pub data Recorrection { campaign_id: Text, party: Party, correction: Correction }
+// Some partner's waiting correction, or the campaign's, with any numbers, and whether or not it
+// needs checking. Here it needn't even have been there before.
+pub data Recorrection { campaign_id: Text, party: Party, report: Report }
 
 fn is_anothers(db: State, user: User, other: Recorrection) -> Bool {
   user.role < Role.coordinator.rank()
@@ -79,11 +80,7 @@ fn is_anothers(db: State, user: User, other: Recorrection) -> Bool {
 }
 
 fn save_correction(edit db: State, other: Recorrection) {
-  (campaign_id, report) = (other.campaign_id, Report { correction: other.correction })
-  match other.party {
-    :partner(id) => db.corrections.put((campaign_id, id), Private(id, report))
-    :campaign => db.campaign_corrections.put(campaign_id, Private(campaign_id, report))
-  }
+  db.put_report(other.campaign_id, other.party, other.report)
 }
 
 pub fn reporters_keeps_secret(
@@ -114,5 +111,21 @@ pub fn preview_keeps_secret(
   before = reply(() => rounds.preview(user, db, id, spares_trips))
   save_correction(edit db, other)
   after = reply(() => rounds.preview(user, db, id, spares_trips))
+  proof_only(identical(before, after))
+}
+
+pub fn prompts_keep_secret(
+  edit db: State,
+  user: User,
+  id: Text,
+  other: Recorrection,
+) -> ProofOnly<Bool> fails nothing {
+  claim result
+
+  if not is_anothers(db, user, other) { return proof_only(true) }
+  viewer = access.find_viewer(db, user) else return proof_only(true)
+  before = home.once_corrected(db, viewer, id)
+  save_correction(edit db, other)
+  after = home.once_corrected(db, viewer, id)
   proof_only(identical(before, after))
 }

@@ -14,6 +14,7 @@ pub view CorrectionCard(reporter: Reporter) {
 
   <form
     class="card task correction"
+    class.to-do={reporter.needs_checking}
     aria-label="Correction for {@name}"
     edits={edit @draft}
     key={form_key(reporter)}
@@ -25,9 +26,14 @@ pub view CorrectionCard(reporter: Reporter) {
     <hgroup>
       <h3>"Has {@name} found copies, or is it short?"</h3>
       <p>
-        "As far as we know, it holds {@regular} and {reporter.held.large_print.with_commas()} in large print, which includes any that it has sent until they're confirmed. Give just the difference."
+        "As far as we know, it holds {@regular} and {reporter.held.large_print.with_commas()} in large print, which includes any that it has sent until they're confirmed. Confirm any arrivals first. Then give the total found or short since the last round, which replaces any correction that's waiting."
       </p>
     </hgroup>
+    if reporter.needs_checking and reporter.waiting is some(waiting) {
+      <p class="alert warning to-check">
+        "This correction needs checking. Copies that {@name} {dealings(waiting)} have been confirmed since it was saved, so they may be counted twice. Change it, withdraw it, or save it again if it's still right."
+      </p>
+    }
     <ChangeFields edition={Edition.regular} change={edit @draft.regular}/>
     <ChangeFields edition={Edition.large_print} change={edit @draft.large_print}/>
     if reporter.waiting is some(waiting) { <WaitingNote words={waiting.describe()}/> }
@@ -38,6 +44,16 @@ pub view CorrectionCard(reporter: Reporter) {
       }
     </footer>
   </form>
+}
+
+// What a partner did with the confirmed copies that this correction may cover.
+fn dealings(correction: Correction) -> Str {
+  changes = Edition.all.map(edition => correction.in_edition(edition))
+  match (changes.any(it => it < 0), changes.any(it => it > 0)) {
+    (true, true) => "handed over or received"
+    (true, false) => "handed over"
+    (false, _) => "received"
+  }
 }
 
 view ChangeFields(edition: Edition, edit change: Draft<Change>) {

@@ -82,6 +82,8 @@ fn prompt(to_do: ToDo) -> Text {
     :report_count => "Report your count"
     :close_count => "Close the count"
     :handovers(count) => "{count.with_noun("handover is", "handovers are")} waiting for you"
+    :check_correction(:partner(_)) => "Check your correction"
+    :check_correction(:campaign) => "Check the campaign's correction"
     :settle_again => "Settle again, to take in what's been reported"
   }
 }
