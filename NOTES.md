@@ -91,6 +91,7 @@
 - The history says who reported or withdrew a correction, and for whom, but not how many copies or whether they were found or short.
 - When reopening discards corrections, the history says so. A partner that neither lent nor counted isn't mailed about that.
 - Coordinators are prompted on their first screen while a correction is waiting. A preview is out of date once a correction changes or has been checked, or a copy is confirmed.
+- When a correction comes to need checking, its people are mailed, or every coordinator if it's the campaign's. More confirmations bring no more mail unless it has been saved since, and held-up mail is dropped once there's nothing to check. They're prompted on their first screen for as long as it lasts. Saving it again is in the history like any other correction.
 - "The rest never arrived" can be said of any unfinished handover, even one that isn't marked as sent. It stands until the handover is complete or withdrawn. The giver's people are mailed once, or every coordinator if the giver is the campaign, and the giver is prompted on its first screen.
 - After a round, a partner's people are mailed if its loss has changed, if it's no longer set aside, or if its new handovers differ from what it had left to bring or receive. That mail is never dropped. If it's held up, it gives the loss and the handovers as they stand when it's sent, as the closing mail does.
 - From the second round on, the table and the spreadsheet give each partner's count, the sum of its settled corrections, and what it held when the round began. The campaign has a row if it held any copies then, or has corrected some. The page also lists the corrections that each round took in, and says if one was cut.

@@ -2,6 +2,7 @@
 // test the user themselves.
 import calls
 import server/backend { User }
+import server/members { Member }
 import server/private_rows
 import ../share/copies { Copies, Edition }
 import ../share/correction { Correction, Direction }
@@ -29,9 +30,16 @@ pub fn find_viewer(db: State, user: User) -> Viewer? {
       and found.is_coordinator == (user.role >= Role.coordinator.rank())
   }
 
-  (partner_id, is_coordinator) = (db.partner_of(user.id), user.role >= Role.coordinator.rank())
+  viewer_with(db, user.id, user.role)
+}
+
+// Mail is written when nobody is calling, and may only say what its reader could see.
+pub fn mail_reader(db: State, member: Member) -> Viewer? { viewer_with(db, member.id, member.role) }
+
+fn viewer_with(db: State, id: Str, role: Int) -> Viewer? {
+  (partner_id, is_coordinator) = (db.partner_of(id), role >= Role.coordinator.rank())
   if partner_id is none and not is_coordinator { return none }
-  Viewer { id: user.id, partner_id, is_coordinator }
+  Viewer { id, partner_id, is_coordinator }
 }
 
 pub fn viewer(db: State, user: User) -> Viewer {
@@ -241,19 +249,21 @@ pub fn needs_checking(db: State, viewer: Viewer, campaign_id: Str, party: Party)
 }
 
 // Call this when copies are confirmed, with `:short` for their giver and `:found` for their
-// receiver. Whoever confirmed them mustn't learn what it did.
+// receiver. Returns true if that has made the correction need checking, which whoever confirmed
+// them mustn't learn.
 pub fn flag_correction(
   edit db: State,
   campaign_id: Str,
   party: Party,
   edition: Edition,
   direction: Direction,
-) {
-  report = waiting_report(db, campaign_id, party) else return
+) -> Bool {
+  report = waiting_report(db, campaign_id, party) else return false
   change = report.correction.in_edition(edition)
   may_cover = if direction is :short { change < 0 } else { change > 0 }
-  if report.needs_checking or not may_cover { return }
+  if report.needs_checking or not may_cover { return false }
   db.put_report(campaign_id, party, Report { ..report, needs_checking: true })
+  true
 }
 
 fn waiting_report(db: State, campaign_id: Str, party: Party) -> Report? {

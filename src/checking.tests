@@ -1,15 +1,19 @@
 // A waiting correction needs checking once copies that it may cover are confirmed.
 import calls { Seen }
 import test_tabs { css }
-import server/scenarios { becomes_true }
+import server/scenarios { Checkpoint, becomes_true, set_peer, wait }
+import ./account { joined }
 import ./city {
   City, school_to_campaign, school_to_library, settled_city, shop_to_library, usual_start,
 }
 import ./handovers
 import ./home { prompts }
 import ./main { play }
-import ./people { invited }
+import ./notices { mail_to }
+import ./people { id_of, invited }
+import ./round_notices { quiet_moment }
 import ./rounds { Basis }
+import ./seats { seat }
 
 with scenarios, test_tabs
 
@@ -181,5 +185,66 @@ test "every correction card says to confirm arrivals first, and to give the tota
         css(".correction"),
         "Confirm any arrivals first. Then give the total found or short since the last round",
       )
+  })
+}
+
+// How many mails each of them has had since then.
+fn mails(since: Checkpoint, names: [Str]) -> List<Int> {
+  wait(20s)
+  names.map(name => since.outgoing_calls("MAIL {name}@example.com").size)
+}
+
+test "case 1: its people are mailed once, and again only if they've saved it since" {
+  play(() => {
+    town = city_eighteen_short()
+    seat(town.cora, joined("di"), town.school.id)
+    (since, names) = (quiet_moment(), ["bo", "di", "ann", "cy", "admin"])
+    for arrived in [10, 5] {
+      town.confirm(town.library.person, school_to_library, arrived)
+    }
+
+    town.confirm(town.library.person, shop_to_library, 6)
+    expect mails(since, names) == [1, 1, 0, 0, 0]
+    expect mail_to("bo", since).lines()[..3] == [
+      "In the campaign for Kindred, the correction for Hill School needs checking.",
+      "",
+      "Copies that it may cover have been confirmed since it was saved, so they may be counted twice. Please change it, withdraw it, or save it again if it's still right.",
+    ]
+
+    town.correct(town.school.person, -3, 0)
+    town.confirm(town.library.person, school_to_library, 3)
+    expect mails(since, names) == [2, 2, 0, 0, 0]
+  })
+}
+
+test "every coordinator is mailed about the campaign's correction" {
+  play(() => {
+    (town, _) = (settled_city(), invited("dev", :coordinator))
+    town.correct(town.cora, 0, 2)
+    since = quiet_moment()
+    town.confirm(town.cora, school_to_campaign, 2)
+    expect mails(since, ["admin", "dev", "bo"]) == [1, 1, 0]
+    expect mail_to("dev", since).contains("the correction for the campaign needs checking")
+  })
+}
+
+test "held-up mail is dropped once there's nothing to check, or its reader has left" {
+  play(() => {
+    (town, since, ending) = (city_eighteen_short(), quiet_moment(), each(0..5))
+    bo = town.school.person
+    set_peer("smtp", :down)
+    confirm_everything(town)
+    match ending {
+      0 => town.correct(bo, -18, 0)
+      1 => bo.send(town.withdrawal(bo))
+      2 => town.settle_again()
+      3 => bo.send(Server.seats.remove(town.school.id, id_of(town.cora, "bo")))
+      else => {}
+    }
+
+    set_peer("smtp", :ok)
+    wait(15m)
+    expect since.outgoing_calls("MAIL bo@example.com").count(it => it.contains("needs checking"))
+      == if ending == 4 { 1 } else { 0 }
   })
 }

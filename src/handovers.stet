@@ -223,8 +223,13 @@ export mutation confirm(
   copies = handover.edition.describe(arrived)
   deed = "confirmed that {receiver_name(handover)} received {copies} from {giver_name(handover)}"
   history.record(edit db, edit tx, campaign_id, deed)
-  access.flag_correction(edit db, campaign_id, planned.giver(), handover.edition, :short)
-  access.flag_correction(edit db, campaign_id, planned.receiver, handover.edition, :found)
+  if access.flag_correction(edit db, campaign_id, planned.giver(), handover.edition, :short) {
+    round_notices.ask_to_check(db, edit tx, campaign_id, planned.giver())
+  }
+
+  if access.flag_correction(edit db, campaign_id, planned.receiver, handover.edition, :found) {
+    round_notices.ask_to_check(db, edit tx, campaign_id, planned.receiver)
+  }
 }
 
 // The copies can still be confirmed, but a further round no longer waits for them.

@@ -18,6 +18,7 @@ import ./figures
 import ./handovers
 import ./home
 import ./people
+import ./round_notices
 import ./rounds
 import ./routes
 import ./secrecy
@@ -54,9 +55,12 @@ claim never uses access.correction_of except [
 claim never uses access.needs_checking except [
   corrections.reporters,
   home.once_corrected,
+  round_notices.send_all,
   rounds.preview,
   rounds.settle_again,
 ]
+
+claim never uses access.mail_reader except [round_notices.send_all]
 
 // This one acts on a correction that its caller may not see.
 claim never uses access.flag_correction except [handovers.confirm]

@@ -2,7 +2,9 @@
 import json { Json }
 import server/backend { Tx }
 import server/jobs
+import server/members { Member }
 import ../share/copies { Edition }
+import ./access
 import ./mail_settings { Mailer }
 import ./notices { Letter }
 import ./roles { Role }
@@ -10,7 +12,7 @@ import ./settlement { Settlement }
 import ./settling { Handover, Party }
 import ./state { database, State }
 
-type RoundNews = never_arrived(number: Int) | settled_again
+type RoundNews = never_arrived(number: Int) | settled_again | needs_checking
 
 RoundNews is Json { is_saved = true }
 
@@ -43,6 +45,10 @@ pub fn announce_shortage(
   text: Str,
 ) {
   announce(db, edit tx, campaign_id, giver, :never_arrived(number), text)
+}
+
+pub fn ask_to_check(db: State, edit tx: Tx, campaign_id: Str, party: Party) {
+  announce(db, edit tx, campaign_id, party, :needs_checking, "")
 }
 
 // What a round asks of a partner: its loss in each edition, and what it has left to bring or
@@ -126,16 +132,18 @@ pub fn send_all() {
 
 fn send(mailer: Mailer, site_url: Href, notice: RoundNotice) {
   member = database.members().get(notice.person_id) else return
-  if member.disabled or (notice.partner_id is none and not is_coordinator(member.role)) { return }
-  letter = write(database.state(), notice) else return
+  if member.disabled { return }
+  letter = write(database.state(), member, notice) else return
   notices.deliver(mailer, member.name, letter, "{site_url}/campaigns/{notice.campaign_id}")
 }
 
-// Returns none if the count has been reopened, or the person has left the partner.
-fn write(db: State, notice: RoundNotice) -> Letter? {
+// Returns none if it's no longer news, or the person no longer acts for whom it's about.
+fn write(db: State, member: Member, notice: RoundNotice) -> Letter? {
   campaign = try db.campaigns.get(notice.campaign_id)
   if campaign.revision != notice.revision { return none }
-  if notice.partner_id is some(id) and db.partner_of(notice.person_id) != id { return none }
+  party: Party = if notice.partner_id is some(id) { :partner(id) } else { :campaign }
+  reader = try access.mail_reader(db, member)
+  if not reader.acts_for(party) { return none }
   title = campaign.details.title
   match notice.news {
     :never_arrived(number) => Letter {
@@ -145,6 +153,11 @@ fn write(db: State, notice: RoundNotice) -> Letter? {
     :settled_again => Letter {
       subject: "The campaign has been settled again",
       text: "The campaign for {title} has been settled again.\n\n{notice.text}\n\n{standing(db, notice.campaign_id, try notice.partner_id)}",
+    }
+    :needs_checking if not access.needs_checking(db, reader, notice.campaign_id, party) => none
+    :needs_checking => Letter {
+      subject: "Please check your correction",
+      text: "In the campaign for {title}, the correction for {notices.party_name(db, party)} needs checking.\n\nCopies that it may cover have been confirmed since it was saved, so they may be counted twice. Please change it, withdraw it, or save it again if it's still right.",
     }
   }
 }
