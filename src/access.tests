@@ -105,6 +105,8 @@ test "no other partner can tell what a waiting correction is" with scenarios {
       _ = outsider.post_call(town.late_count(town.school, 9, 0))
     }
 
+    // In one world the shop's correction then needs checking.
+    _ = town.library.person.post_call(Server.handovers.confirm(town.handover(0), 1))
     try_proposing(outsiders)
     try_settling_again(outsiders, town.campaign_id)
   })

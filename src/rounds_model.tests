@@ -12,7 +12,14 @@ import ./statements { Statement }
 with scenarios
 
 // Each list has an item for each edition.
-data Pile { lent: List<Int>, held: List<Int>, is_silent: Bool, waiting: List<Int>? = none }
+data Pile {
+  lent: List<Int>,
+  held: List<Int>,
+  is_silent: Bool,
+  waiting: List<Int>? = none,
+  needs_checking: Bool = false,
+}
+
 data Trip { from: Int, to: Int, edition: Int, rest: Int, is_sent: Bool, is_short: Bool }
 
 // The campaign is the last party. `earlier` is how each round looked when it ended.
@@ -156,11 +163,14 @@ fn Run.correct(edit self, edit rng: random.Rng) {
     if change == [0, 0] { return }
     if [0, 1].any(edition => @piles[party].held[edition] + change[edition] < 0) {
       expect @town.correct(person, change[0], change[1]) fails e and e.kind is :invalid
+      return
     } else {
       @town.correct(person, change[0], change[1])
       @piles[party].waiting = change
     }
   }
+
+  @piles[party].needs_checking = false
 }
 
 fn Run.hand_over(edit self, edit rng: random.Rng) {
@@ -183,6 +193,12 @@ fn Run.hand_over(edit self, edit rng: random.Rng) {
       @trips[at].rest -= arrived
       @piles[trip.from].held[trip.edition] -= arrived
       @piles[trip.to].held[trip.edition] += arrived
+      for (party, sign) in [(trip.from, -1), (trip.to, 1)] {
+        edit pile = @piles[party]
+        if pile.waiting is some(change) and change[trip.edition] * sign > 0 {
+          pile.needs_checking = true
+        }
+      }
     }
   }
 }
@@ -192,6 +208,12 @@ fn Run.settle_again(edit self, spares_trips: Bool) {
   found = cora.send(Server.rounds.preview(id, spares_trips))
   expect (found is not none) == @piles.any(pile => pile.waiting is not none)
   preview = found else return
+  warned = preview.basis.to_check.map(it => match it.party {
+    :partner(partner_id) => @party_of(partner_id)
+    :campaign => campaign
+  })
+
+  expect warned == List.filled_by(5, party => party).filter(party => @piles[party].needs_checking)
   if @trips.any(trip => trip.is_sent and trip.rest > 0 and not trip.is_short) {
     expect @town.settle_again(spares_trips: spares_trips) fails e and e.message == preview.obstacle
     return
@@ -208,6 +230,7 @@ fn Run.settle_again(edit self, spares_trips: Bool) {
   for edit pile in @piles {
     change = pile.waiting.take() else continue
     pile.is_silent = false
+    pile.needs_checking = false
     for edition in 0..2 {
       pile.held[edition] = max(pile.held[edition] + change[edition], 0)
     }
@@ -234,7 +257,7 @@ test "after any run of rounds, everyone is asked for just what makes it fair" (s
     for party, pile in run.piles {
       own = run.town.reporter(run.person(party))
       expect [own.held.regular, own.held.large_print] == pile.held
-      expect own.is_set_aside == pile.is_silent
+      expect own.is_set_aside == pile.is_silent and own.needs_checking == pile.needs_checking
     }
 
     (cora, id) = (run.town.cora, run.town.campaign_id)

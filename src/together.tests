@@ -194,6 +194,26 @@ test "if a round races a confirmation, a mark or a new correction, just one of t
   })
 }
 
+test "if a correction races a confirmation, it needs checking just if it was saved first" {
+  play(() => {
+    town = usual_start()
+    correcting = town.correcting(town.school.person, -3, 0)
+    confirming = Server.handovers.confirm(town.handover(school_to_library), 15)
+    _ = simulate(
+      only: [],
+      () => tasks.all(
+        () => town.school.person.send(correcting),
+        () => town.library.person.send(confirming),
+      ),
+    )
+
+    kill()
+    start([])
+    expect town.reporter(town.school.person).needs_checking
+      == town.deeds()[0].starts_with("confirmed")
+  })
+}
+
 test "of a reopening and two rounds that are asked for at once, one happens" {
   play(() => {
     town = usual_start()
