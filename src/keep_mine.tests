@@ -1,8 +1,11 @@
 // Two colleagues change one correction at the same time.
-import test_tabs { BrowserTab }
+import random
+import test_tabs { BrowserTab, css }
 import server/scenarios { TestClient, wait }
+import ../share/copies { Edition }
+import ../share/correction { Direction, no_correction }
 import ./account { joined }
-import ./city { City, correction, usual_start }
+import ./city { City, usual_start }
 import ./main { play }
 import ./seats { seat }
 import ./rounds
@@ -37,7 +40,7 @@ test "case 4: 5 found stays found, though a colleague has saved 2 short" {
     wait(5s)
     if each(true, false) {
       save_with(tab, "Keep mine")
-      expect town.reporter(al).waiting == correction(5, 0)
+      expect town.reporter(al).waiting == city.correction(5, 0)
       preview = town.cora.send(Server.rounds.preview(town.campaign_id, false))
       expect preview?.statement.editions[0].lines.filter_map(line => line.loss) == [3, 2, 1]
     } else {
@@ -58,6 +61,88 @@ test "case 4: 5 short stays short, though a colleague has withdrawn it or made i
     if each(true, false) { cy.send(town.withdrawal(cy)) } else { town.correct(cy, 2, 0) }
     wait(5s)
     save_with(tab, "Keep mine")
-    expect town.reporter(al).waiting == correction(-5, 0)
+    expect town.reporter(al).waiting == city.correction(-5, 0)
+  })
+}
+
+// These are few, so that two people often agree on a number and not on its direction.
+const numbers = [0, 2, 5]
+
+fn any_change(edit rng: random.Rng) -> Int {
+  numbers[rng.below(3)] * if rng.below(2) == 0 { 1 } else { -1 }
+}
+
+// A negative number is for copies that are short.
+fn entered(tab: BrowserTab) -> List<Int> {
+  Edition.all.map(edition => {
+    copies = tab.value(edition.label).to_int() else panic("only numbers are typed")
+    if tab.value("{edition.label}: found or short") == "short" { -copies } else { copies }
+  })
+}
+
+fn saved(town: City) -> List<Int> {
+  waiting = town.reporter(town.shop.person).waiting else no_correction
+  Edition.all.map(edition => waiting.in_edition(edition))
+}
+
+fn save_as_colleague(town: City, changes: [Int]) {
+  if saved(town) != changes { town.correct(town.shop.person, changes[0], changes[1]) }
+}
+
+type Ending = keep_mine | keep_mine_after_outage | use_theirs | reload | go_back
+
+test "whatever two people enter, each edition is saved as one of them had it" (seed: u32) {
+  set_time_limit(5m)
+  play(() => {
+    var rng = random.new(seed)
+    (town, al) = city_with_al()
+    town.correct(town.shop.person, 0, 5)  // so that it can be short of large print too
+    town.settle_again()
+    for trial in 0..15 {
+      ending = Ending.all[trial % Ending.all.size]
+      first = [any_change(edit rng), any_change(edit rng)]
+      save_as_colleague(town, first)
+      tab = al.open_tab(town.address(), browser: "number {trial}")
+      if ending is :keep_mine_after_outage { tab.set_network(:offline) }
+      for _ in 0..=rng.below(6) {
+        label = Edition.all[rng.below(4) / 3].label
+        if rng.below(2) == 0 {
+          tab.type(label, "{numbers[rng.below(3)]}")
+        } else {
+          tab.type("{label}: found or short", Direction.all[rng.below(2)].label)
+        }
+      }
+
+      mine = entered(tab)
+      if ending is :go_back { tab.click("Partners") }
+      theirs = [
+        any_change(edit rng),
+        if rng.below(2) == 0 { first[1] } else { any_change(edit rng) },
+      ]
+      save_as_colleague(town, theirs)
+      match ending {
+        :keep_mine | :use_theirs => wait(5s)
+        :keep_mine_after_outage => tab.set_network(:ok)
+        :reload => tab.reload()
+        :go_back => tab.back()
+      }
+
+      answer = if ending is :use_theirs { "Use theirs" } else { "Keep mine" }
+      tab.click("Save correction")
+      for row in 1..=2 {
+        button = css(".copies-fields:nth-of-type({row}) button", text: answer)
+        if tab.count(button) > 0 { tab.click(button) }
+      }
+
+      tab.click("Save correction")
+      tab.close()
+      for i, kept in saved(town) {
+        expect kept == mine[i] or kept == theirs[i]
+        if ending is :use_theirs and theirs[i] != first[i] { expect kept == theirs[i] }
+        if ending is :keep_mine | :keep_mine_after_outage and mine[i] != first[i] {
+          expect kept == mine[i]
+        }
+      }
+    }
   })
 }
