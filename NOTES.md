@@ -51,6 +51,7 @@
 26. Nobody is owed a spared copy. It's held by the partner that kept it, and nobody marks or confirms it.
 27. When copies are confirmed, the giver's waiting correction needs checking if it's short in that edition, and the receiver's if it's found. That lasts until it's saved again, even unchanged, or stops waiting. Only its own people and the coordinators can tell.
 28. No round takes in a correction that needs checking unless its preview warned of it. The coordinator may still go ahead.
+29. An edition's correction is never saved as one person's number with another's "found" or "short".
 
 ## Other rules
 
@@ -86,6 +87,7 @@
 
 ### Details of settling again
 - A correction is up to 100,000 copies of each edition, found or short since the last round. Saving it again replaces it, and saving 0 of both withdraws it. A late count of 0 is a count, and waits like any other. Either is refused from a page that was drawn before the latest round or a reopening.
+- If two people change one edition of a correction at once, the second is stopped, and "Keep mine" or "Use theirs" takes the number and its direction together. If a page is reloaded after "found" or "short" was changed and before it was saved, the number is quoted in a notice, and isn't put back in the form.
 - Any partner can report a correction, even one that neither lent nor counted. It has then reported and taken part, for rules 15 and 16, unless the correction is withdrawn or discarded.
 - A set-aside lender is told so when it opens the campaign, and asked for its late count.
 - The history says who reported or withdrew a correction, and for whom, but not how many copies or whether they were found or short.

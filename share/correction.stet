@@ -50,3 +50,29 @@ pub fn Correction.describe(self) -> Text {
 pub fn Correction.describe_as_count(self) -> Text {
   "a late count of {Edition.regular.describe(@regular.copies)} and {@large_print.copies.with_commas()} in large print"
 }
+
+// A correction as its form has it. A form merges two people's edits field by field, but it takes a
+// case and what's in it from the same person.
+pub type TypedChange = found(CopyCount) | short(CopyCount)
+pub data TypedCorrection { regular: TypedChange, large_print: TypedChange }
+
+pub fn Correction.as_typed(self) -> TypedCorrection {
+  TypedCorrection { regular: @regular.as_typed(), large_print: @large_print.as_typed() }
+}
+
+fn Change.as_typed(self) -> TypedChange {
+  if @direction is :found { :found(@copies) } else { :short(@copies) }
+}
+
+pub fn TypedCorrection.correction(self) -> Correction {
+  claim result.as_typed() == self
+
+  Correction { regular: @regular.change(), large_print: @large_print.change() }
+}
+
+fn TypedChange.change(self) -> Change {
+  match self {
+    :found(found) => Change { direction: :found, copies: found }
+    :short(short) => Change { direction: :short, copies: short }
+  }
+}

@@ -60,6 +60,7 @@ tr:has(.own) { --row-background: var(--selected) }
 progress { width: 100% }
 .copies-fields { display: grid; grid-template-columns: repeat(2, minmax(0, 11rem)); gap: 1rem }
 .copies-fields > select { align-self: end }
+.copies-fields > select + * { grid-column: 1 / -1 } /* Its message, and "Keep mine". */
 .corrections { grid-template-columns: repeat(auto-fill, minmax(min(26rem, 100%), 1fr)) }
 .late-count, .next-round { max-width: 40rem }
 .sparing { --gap: 0.5rem }

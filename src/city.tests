@@ -4,7 +4,7 @@ import test_tabs { BrowserTab, css }
 import time
 import server/scenarios { TestClient, checkpoint, wait }
 import ../share/copies { Copies, CopyCount, Edition }
-import ../share/correction { Change, Correction, no_correction }
+import ../share/correction { Change, Correction, TypedCorrection, no_correction }
 import ./account { joined, signed_in }
 import ./campaigns { Shown, book }
 import ./corrections { Reporter, Waiting }
@@ -181,9 +181,12 @@ pub fn City.correcting(
   person: TestClient,
   regular: Int,
   large_print: Int,
-) -> ExportCall<Correction> {
+) -> ExportCall<TypedCorrection> {
   own = @reporter(person)
-  change = Edit.of(own.waiting else no_correction, correction(regular, large_print))
+  change = Edit.of(
+    (own.waiting else no_correction).as_typed(),
+    correction(regular, large_print).as_typed(),
+  )
   Server.corrections.report(own.since, own.party, change)
 }
 

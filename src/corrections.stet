@@ -3,7 +3,7 @@
 import calls { Edit, Seen }
 import server/backend { Tx, User }
 import ../share/copies { Copies, Edition }
-import ../share/correction { Correction, no_correction }
+import ../share/correction { Correction, TypedCorrection, no_correction }
 import ./access { Viewer }
 import ./history
 import ./holdings
@@ -65,22 +65,24 @@ export mutation report(
   edit tx: Tx,
   since: Since,
   party: Party,
-  change: Edit<Correction>,
-) -> Correction {
+  change: Edit<TypedCorrection>,
+) -> TypedCorrection {
   // What's saved is what they're told, and wouldn't leave less than none.
   claim if succeeds {
-    waiting_for(db, since.campaign_id, party) == if result.is_empty() { none } else { some(result) }
+    spec told = result.correction()
+    waiting_for(db, since.campaign_id, party) == if told.is_empty() { none } else { some(told) }
   }
 
   claim if succeeds {
     not round_fairness.needs_checking(db, since.campaign_id, party)
   }
 
-  claim if succeeds and not result.is_empty() {
+  claim if succeeds and not result.correction().is_empty() {
+    spec told = result.correction()
     (old db).settlements.row(since.campaign_id) is some(last)
       and last.round == since.round
       and (every edition: Edition {
-        holds(old db, since.campaign_id, last, edition, party) + result.in_edition(edition) >= 0
+        holds(old db, since.campaign_id, last, edition, party) + told.in_edition(edition) >= 0
       })
   }
 
@@ -92,14 +94,14 @@ export mutation report(
   }
 
   waiting = access.correction_of(db, viewer, campaign_id, party)
-  correction = change.over(waiting else no_correction)
+  correction = change.over((waiting else no_correction).as_typed()).correction()
   if correction.is_empty() {
     if waiting is none {
       fail calls.invalid("Enter how many copies were found, or are short.")
     }
 
     take_back(edit db, edit tx, campaign_id, party, "correction")
-    return no_correction
+    return no_correction.as_typed()
   }
 
   for edition in Edition.all {
@@ -113,7 +115,7 @@ export mutation report(
 
   db.put_report(campaign_id, party, Report { correction })
   history.record(edit db, edit tx, campaign_id, "reported a correction for {name}")
-  correction
+  correction.as_typed()
 }
 
 export mutation send_late_count(

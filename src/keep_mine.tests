@@ -65,6 +65,33 @@ test "case 4: 5 short stays short, though a colleague has withdrawn it or made i
   })
 }
 
+test "a number that was typed and taken back doesn't join a colleague's direction" {
+  play(() => {
+    (town, al) = city_with_al()
+    tab = al.open_tab(town.address())
+    tab.type(direction_field, "Short")
+    tab.type(number_field, "5")
+    tab.type(direction_field, "Found")
+    expect shown(tab) == "5 found"
+    tab.type(number_field, "0")
+    town.correct(town.shop.person, -2, 0)
+    wait(5s)
+    expect ["0 found", "2 short"].has(shown(tab))
+  })
+}
+
+test "what isn't a number stays to be mended when the direction is changed" {
+  play(() => {
+    town = usual_start()
+    tab = town.shop.person.open_tab(town.address())
+    tab.type(number_field, "five")
+    tab.type(direction_field, "Short")
+    tab.click("Save correction")
+    expect shown(tab) == "five short" and town.reporter(town.shop.person).waiting is none
+    expect tab.has_text(css(".correction"), "Enter a whole number.")
+  })
+}
+
 // These are few, so that two people often agree on a number and not on its direction.
 const numbers = [0, 2, 5]
 

@@ -3,14 +3,14 @@ import calls
 import editing { Draft }
 import widgets/toasts
 import ../../share/copies { Edition }
-import ../../share/correction { Change, Correction, Direction, no_correction }
+import ../../share/correction { Correction, Direction, TypedChange, no_correction }
 import ../../src/corrections { Reporter, Waiting }
 import ./layout { Field }
 
 pub view CorrectionCard(reporter: Reporter) {
   live name = reporter.partner?.name else "the campaign"
   live regular = Edition.regular.describe(reporter.held.regular)
-  var draft = Draft.of(reporter.waiting else no_correction)
+  var draft = Draft.of((reporter.waiting else no_correction).as_typed())
 
   <form
     class="card task correction"
@@ -56,12 +56,49 @@ fn dealings(correction: Correction) -> Str {
   }
 }
 
-view ChangeFields(edition: Edition, edit change: Draft<Change>) {
+// Each direction has a field of its own, and their keys stop a reload from putting a number that
+// was typed for one into the other.
+view ChangeFields(edition: Edition, edit change: Draft<TypedChange>) {
+  live direction: Direction = if @change.found.is_on() { :found } else { :short }
+
+  // Whatever has been typed stays, even if it isn't a number.
+  fn choose(chosen: Direction) {
+    typed = copy if @direction is :found { @change.found } else { @change.short }
+    copies = typed.value() else 0
+    @change.set(if chosen is :found { :found(copies) } else { :short(copies) })
+    if typed.value() is not none { return }
+    match chosen {
+      :found => editing.enter_invalid(edit @change.found, typed.text())
+      :short => editing.enter_invalid(edit @change.short, typed.text())
+    }
+  }
+
   <div class="copies-fields">
-    <Field label={edition.label} inputmode="numeric" value={edit @change.copies} required/>
-    <select aria-label="{edition.label}: found or short" value={edit @change.direction}>
-      for direction in Direction.all {
-        <option value={direction.name}>{direction.label}</option>
+    if @direction is :found {
+      <Field
+        key="found"
+        label={edition.label}
+        inputmode="numeric"
+        value={edit @change.found}
+        required
+      />
+    } else {
+      <Field
+        key="short"
+        label={edition.label}
+        inputmode="numeric"
+        value={edit @change.short}
+        required
+      />
+    }
+    <select
+      aria-label="{edition.label}: found or short"
+      value={@direction}
+      form-part={edit @change}
+      on.change={choose(value)}
+    >
+      for option in Direction.all {
+        <option value={option.name}>{option.label}</option>
       }
     </select>
   </div>
