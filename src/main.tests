@@ -1,6 +1,7 @@
 // Scenes run the real main on a simulated network, disk and clock.
 import server/scenarios
 import ./account { joined }  // so that stet eval has it
+import ./relay
 
 // Put any settings that the server needs here, as in "LIMIT=5".
 fn test_settings() -> List<Text> {
@@ -23,4 +24,9 @@ pub fn play_an_hour_early(scene: fn()) {
     scenarios.start([])
     scene()
   })
+}
+
+// The scene can then move to the relay in relay.tests, with `use_relay`.
+pub fn play_with_relay(scene: fn()) {
+  scenarios.run(main, settings: test_settings(), beside: relay.serve, scene)
 }
