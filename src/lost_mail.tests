@@ -1,9 +1,12 @@
 // Mail about a campaign or a partner's people outlasts whatever the relay answers.
-import server/scenarios { checkpoint, set_peer, wait }
-import ./city { City, usual_start }
+import random
+import server/scenarios { checkpoint, day, set_peer, wait }
+import ./city { City, deadline, new_city, school_to_library, server_time, usual_start }
+import ./handovers
 import ./main { play, play_with_relay }
 import ./people
-import ./relay { Mailroom, Mood, Relay, use_relay }
+import ./relay { Mailroom, Mood, Relay, Step, use_relay }
+import ./stages
 
 with scenarios, Relay = Mailroom()
 
@@ -46,5 +49,108 @@ test "case 5: mail comes within an hour of the end of a 74-hour outage" {
     set_peer("smtp", :ok)
     wait(1h)
     expect has_both(since.outgoing_calls("MAIL bo@example.com").map(sent => sent.body))
+  })
+}
+
+// Each kind of mail, with some words that only it has.
+table Kind       | words: Str {
+  count_opened   | "is open"
+  deadline_moved | "still waiting"
+  count_closed   | "is closed"
+  count_reopened | "has been reopened"
+  never_arrived  | "never arrived"
+  needs_checking | "needs checking"
+  settled_again  | "settled again"
+  seat_changed   | "has invited"
+}
+
+// Has the school sent one mail of this kind, while the relay is in this mood.
+fn mail_school(kind: Kind, mood: Mood) -> City {
+  is_early = kind is :count_opened | :deadline_moved
+  town = if is_early { new_city() } else { usual_start() }
+  (cora, ann) = (copy town.cora, copy town.library.person)
+  if is_early { town.lend_as_usual() } else { town.correct(town.school.person, -9, 0) }
+  if kind is :deadline_moved { town.open_count() }
+  if kind is :count_closed { cora.send(Server.stages.reopen_count(town.seen(), deadline)) }
+  use_relay()
+  Relay.set_mood(mood)
+  match kind {
+    :count_opened => town.open_count()
+    :deadline_moved => cora.send(Server.stages.open_count(town.seen(), deadline + 1h))
+    :count_closed => cora.send(town.closing())
+    :count_reopened => cora.send(Server.stages.reopen_count(town.seen(), deadline))
+    :never_arrived =>
+      ann.send(Server.handovers.report_never_arrived(town.handover(school_to_library)))
+    :needs_checking => town.confirm(ann, school_to_library, 1)
+    :settled_again => town.settle_again()
+    :seat_changed =>
+      cora.send(Server.people.invite_to_partner(town.school.id, "dee", "dee@example.com"))
+  }
+
+  town
+}
+
+const refusals: List<Text> = [
+  "", "421 4.3.2 Shutting down", "450 4.2.1 Try later", "452 4.2.2 Over quota", "500 What?",
+  "530 5.7.0 Sign in first", "550 5.1.1 No such user", "550 Hourly sending limit reached",
+  "552 5.2.2 Mailbox full", "553 5.1.3 Bad address", "554 5.7.1 Spam", "nonsense",
+]
+
+// The longest time without a try, from `start` until now.
+fn longest_gap(start: Moment) -> Duration {
+  times = [start] + Relay.tries_for("bo") + [server_time()]
+  List.filled_by(times.size - 1, i => times[i + 1] - times[i]).max() else 0s
+}
+
+test "whatever the relay answers, each kind of mail is tried hourly until it's taken" (seed: u32) {
+  set_time_limit(5m)
+  play_with_relay(() => {
+    var rng = random.new(seed)
+    kind = Kind.all[each(0..8)]
+    (step, reply) = (Step.all[rng.below(3)], refusals[rng.below(refusals.size)])
+    _ = mail_school(kind, Mood { to: if step is :sender { "" } else { "bo@" }, step, reply })
+    refused_at = server_time()
+    wait(4h)
+    if step is not :sender { expect longest_gap(refused_at) <= 1h }
+    wait(day * rng.below(30))
+    expect Relay.mail_for("bo").is_empty()
+    Relay.set_mood(none)
+    wait(1h)
+    expect Relay.mail_for("bo").map(it => it.contains(kind.words)) == [true]
+  })
+}
+
+test "addresses that are refused hold up nobody else" {
+  set_time_limit(5m)
+  play_with_relay(() => {
+    town = usual_start()
+    for i in 0..20 {
+      town.cora.send(Server.people.invite_to_partner(town.school.id, "bo", "bo{i}@example.com"))
+    }
+
+    use_relay()
+    Relay.set_mood(Mood { to: "bo", step: :recipient, reply: refusals[each(0..12)] })
+    town.cora.send(Server.stages.reopen_count(town.seen(), deadline))
+    wait(5s)
+    expect Relay.mail_for("ann").size == 1 and Relay.mail_for("cy").size == 1
+    wait(30m)
+    town.cora.send(town.closing())
+    wait(5s)
+    expect Relay.mail_for("ann").size == 2 and Relay.mail_for("cy").size == 2
+  })
+}
+
+test "case 5: an address that's always refused is tried hourly for 30 days, and no longer" {
+  set_time_limit(5m)
+  play_with_relay(() => {
+    mood = Mood { to: "bo@", step: :recipient, reply: "550 5.1.1 No such user" }
+    _ = mail_school(:settled_again, mood)
+    refused_at = server_time()
+    wait(day * 30, jumps: 30 * 48)
+    expect longest_gap(refused_at) <= 1h
+    wait(1h)
+    tries = Relay.tries_for("bo").size
+    wait(day)
+    expect Relay.tries_for("bo").size == tries
   })
 }
