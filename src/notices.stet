@@ -1,12 +1,11 @@
 // Mail that tells a partner's people when a campaign needs something from them.
 import json { Json }
-import smtp
 import zone
 import server/backend { Tx }
 import server/jobs
-import server/mail
 import ../share/copies { Edition }
 import ./mail_settings { Mailer }
+import ./mailing { Letter }
 import ./settling { Party }
 import ./state { database, Campaign, Stage, State }
 
@@ -42,32 +41,13 @@ pub fn announce(db: State, edit tx: Tx, campaign_id: Str, revision: Int, news: N
   }
 }
 
-// This runs until the server stops. account_mail.stet logs what's wrong with the settings.
-pub fn send_all() {
-  (mailer, site_url) = (mail_settings.mailer(), mail_settings.site_url()) catch _ { return }
-  Notices {}.run_calls(database, :one_peer, job => send(mailer, site_url, job.value))
-}
+pub fn send_all() { mailing.run(Notices {}, send) }
 
 fn send(mailer: Mailer, site_url: Href, notice: Notice) {
   member = database.members().get(notice.person_id) else return
   if member.disabled { return }
   letter = write(database.state(), notice) else return
-  deliver(mailer, member.name, letter, "{site_url}/campaigns/{notice.campaign_id}")
-}
-
-pub data Letter { subject: Text, text: Text }
-
-// Call this in a queue's handler, which is tried again if it fails.
-pub fn deliver(mailer: Mailer, email: Str, letter: Letter, link: Href) {
-  address = smtp.Address.parse_international(email) else return
-  message = smtp.Mail {
-    sender: smtp.Mailbox { name: "Books Lent to the City", address: mailer.sender },
-    to: [smtp.Mailbox { name: "", address }],
-    subject: letter.subject,
-    text: "{letter.text}\n\n{link}\n",
-  }
-
-  with mail.Transport = mailer.relay { jobs.require_sent(mail.try_send("", message)) }
+  mailing.deliver(mailer, member.name, letter, "{site_url}/campaigns/{notice.campaign_id}")
 }
 
 // No other mail says that handovers are withdrawn, so that stays news until there are new ones.

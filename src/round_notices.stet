@@ -6,7 +6,8 @@ import server/members { Member }
 import ../share/copies { Edition }
 import ./access
 import ./mail_settings { Mailer }
-import ./notices { Letter }
+import ./mailing { Letter }
+import ./notices
 import ./roles { Role }
 import ./settlement { Settlement }
 import ./settling { Handover, Party }
@@ -124,17 +125,13 @@ fn announce(db: State, edit tx: Tx, campaign_id: Str, party: Party, news: RoundN
 
 fn is_coordinator(rank: Int) -> Bool { rank >= Role.coordinator.rank() }
 
-// This runs until the server stops. account_mail.stet logs what's wrong with the settings.
-pub fn send_all() {
-  (mailer, site_url) = (mail_settings.mailer(), mail_settings.site_url()) catch _ { return }
-  RoundNotices {}.run_calls(database, :one_peer, job => send(mailer, site_url, job.value))
-}
+pub fn send_all() { mailing.run(RoundNotices {}, send) }
 
 fn send(mailer: Mailer, site_url: Href, notice: RoundNotice) {
   member = database.members().get(notice.person_id) else return
   if member.disabled { return }
   letter = write(database.state(), member, notice) else return
-  notices.deliver(mailer, member.name, letter, "{site_url}/campaigns/{notice.campaign_id}")
+  mailing.deliver(mailer, member.name, letter, "{site_url}/campaigns/{notice.campaign_id}")
 }
 
 // Returns none if it's no longer news, or the person no longer acts for whom it's about.

@@ -5,8 +5,9 @@ import server/backend { Tx }
 import server/jobs
 import ./account
 import ./mail_settings { Mailer }
-import ./notices { Letter }
-import ./state { database, State }
+import ./mailing { Letter }
+import ./notices
+import ./state { State }
 
 pub type SeatChange = invited | admitted | removed
 
@@ -56,11 +57,7 @@ fn describe(change: SeatChange, person: Str, partner: Str) -> Text {
 // So that a name can't add lines of its own to someone else's mail.
 fn one_line(name: Str) -> Text { unicode.words(name).join(" ") }
 
-// This runs until the server stops. account_mail.stet logs what's wrong with the settings.
-pub fn send_all() {
-  (mailer, site_url) = (mail_settings.mailer(), mail_settings.site_url()) catch _ { return }
-  SeatNotices {}.run_calls(database, :one_peer, job => send(mailer, site_url, job.value))
-}
+pub fn send_all() { mailing.run(SeatNotices {}, send) }
 
 fn send(mailer: Mailer, site_url: Href, notice: SeatNotice) {
   link: Href = if notice.partner_id is some(id) {
@@ -69,5 +66,5 @@ fn send(mailer: Mailer, site_url: Href, notice: SeatNotice) {
     "{site_url}/"
   }
 
-  notices.deliver(mailer, notice.email, Letter { subject: notice.subject, text: notice.text }, link)
+  mailing.deliver(mailer, notice.email, Letter { subject: notice.subject, text: notice.text }, link)
 }

@@ -1,0 +1,44 @@
+// How mail about a campaign or a partner's people is sent, whichever queue it waits in.
+import error
+import smtp
+import server/jobs
+import server/mail
+import ./mail_settings { Mailer }
+import ./state { database }
+
+pub data Letter { subject: Text, text: Text }
+
+const time_to_try = 720h
+
+// A full mailbox or a sending limit can be worded like a bad address, so no answer is final.
+const retries = jobs.Options {
+  waits: jobs.doubling(1s, 10m),
+  give_up: :not_ever,
+  max_concurrent: 8,
+  max_concurrent_per_owner: 8,
+}
+
+// This runs until the server stops. account_mail.stet logs what's wrong with the settings.
+pub fn run<Q: jobs.Queue>(queue: Q, send: concurrent fn(Mailer, Href, Q.Value) fails error.Error) {
+  (mailer, site_url) = (mail_settings.mailer(), mail_settings.site_url()) catch _ { return }
+
+  // With `:one_peer`, a relay that hangs up at one address would slow the mail to all the others.
+  queue.run_calls(database, :exact, options: retries, job => {
+    send(mailer, site_url, job.value) catch e {
+      fail if Clock.now() - job.added_at < time_to_try { e } else { jobs.give_up(e) }
+    }
+  })
+}
+
+// Call this in the `send` that's given to `run`.
+pub fn deliver(mailer: Mailer, email: Str, letter: Letter, link: Href) {
+  address = smtp.Address.parse_international(email) else return
+  message = smtp.Mail {
+    sender: smtp.Mailbox { name: "Books Lent to the City", address: mailer.sender },
+    to: [smtp.Mailbox { name: "", address }],
+    subject: letter.subject,
+    text: "{letter.text}\n\n{link}\n",
+  }
+
+  with mail.Transport = mailer.relay { jobs.require_sent(mail.try_send("", message)) }
+}
