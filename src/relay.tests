@@ -10,11 +10,12 @@ pub type Step = sender | recipient | end_of_mail
 // This applies to each address that begins with `to`. A `reply` of "" hangs up.
 pub data Mood { to: Text, step: Step, reply: Text = "250 OK", delay: Duration = 0s }
 
-pub data Mail { to: Text, at: Moment, text: Text }
+// `began` is when the server connected to send it.
+pub data Mail { to: Text, began: Moment, text: Text }
 
 pub type Mailroom { mood: Mood? = none, tries: List<Mail> = [], taken: List<Mail> = [] }
 
-pub shared port Relay = Mailroom { set_mood, mood_for, note_try, note_taken, tries_for, mail_for }
+pub shared port Relay = Mailroom { set_mood, mood_for, note_try, note_taken, tries_for, taken_for, mail_for }
 
 pub fn Mailroom.new() -> Mailroom { Mailroom {} }
 pub fn Mailroom.set_mood(edit self, mood: Mood?) { @mood = mood }
@@ -27,13 +28,15 @@ pub fn Mailroom.note_try(edit self, mail: Mail) { @tries.push(mail) }
 pub fn Mailroom.note_taken(edit self, mail: Mail) { @taken.push(mail) }
 
 pub fn Mailroom.tries_for(self, name: Str) -> List<Moment> {
-  @tries.filter(it => it.to == "{name}@example.com").map(it => it.at)
+  @tries.filter(it => it.to == "{name}@example.com").map(it => it.began)
 }
 
 // In the order that the relay took them.
-pub fn Mailroom.mail_for(self, name: Str) -> List<Text> {
-  @taken.filter(it => it.to == "{name}@example.com").map(it => it.text)
+pub fn Mailroom.taken_for(self, name: Str) -> List<Mail> {
+  @taken.filter(it => it.to == "{name}@example.com")
 }
+
+pub fn Mailroom.mail_for(self, name: Str) -> List<Text> { @taken_for(name).map(it => it.text) }
 
 // Restarts the server with this relay, once the mail from setting the scene has gone.
 pub fn use_relay() {
@@ -47,6 +50,7 @@ pub fn serve() {
 }
 
 fn talk(server: net.Conn) {
+  began = Clock.now()
   var lines = streams.LineReader.new(1000), to = "", text = ""
   server.add("220 Ready\r\n")
   while server.next_line(edit lines) {
@@ -55,7 +59,7 @@ fn talk(server: net.Conn) {
       _ = answer(server, "", :sender)
     } else if line.strip_prefix("RCPT TO:<")?.strip_suffix(">") is some(address) {
       to = address
-      Relay.note_try(Mail { to, at: Clock.now(), text })
+      Relay.note_try(Mail { to, began, text })
       _ = answer(server, to, :recipient)
     } else if line == "DATA" {
       server.add("354 Go on\r\n")
@@ -64,7 +68,7 @@ fn talk(server: net.Conn) {
       }
 
       if answer(server, to, :end_of_mail) {
-        Relay.note_taken(Mail { to, at: Clock.now(), text: text.replace("=\n", "") })
+        Relay.note_taken(Mail { to, began, text: text.replace("=\n", "") })
       }
     } else {
       server.add("250 OK\r\n")
