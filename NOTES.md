@@ -55,6 +55,7 @@
 
 ### Mail
 30. Mail about a campaign or a partner's people is tried at least hourly for 30 days, whatever the relay answers, unless it's dropped as old news. A refused address holds up nobody else.
+31. No mail asks for copies that were confirmed before its sending began.
 
 ## Other rules
 
@@ -97,8 +98,8 @@
 - When reopening discards corrections, the history says so. A partner that neither lent nor counted isn't mailed about that.
 - Coordinators are prompted on their first screen while a correction is waiting. A preview is out of date once a correction changes or has been checked, or a copy is confirmed.
 - When a correction comes to need checking, its people are mailed, or every coordinator if it's the campaign's. More confirmations bring no more mail unless it has been saved since, and held-up mail is dropped once there's nothing to check. They're prompted on their first screen for as long as it lasts. Saving it again is in the history like any other correction.
-- "The rest never arrived" can be said of any unfinished handover, even one that isn't marked as sent. It stands until the handover is complete or withdrawn. The giver's people are mailed once, or every coordinator if the giver is the campaign, and the giver is prompted on its first screen.
-- After a round, a partner's people are mailed if its loss has changed, if it's no longer set aside, or if its new handovers differ from what it had left to bring or receive. That mail is never dropped as old news. If it's held up, it gives the loss and the handovers as they stand when it's sent, as the closing mail does.
+- "The rest never arrived" can be said of any unfinished handover, even one that isn't marked as sent. It stands until the handover is complete or withdrawn. The giver's people are mailed once, or every coordinator if the giver is the campaign, and the giver is prompted on its first screen. If that mail is held up while more are confirmed, it says how many are left.
+- After a round, a partner's people are mailed if its loss has changed, if it's no longer set aside, or if its new handovers differ from what it had left to bring or receive. That mail is never dropped as old news. If it's held up, it gives the loss as it stands when it's sent, and what's still unconfirmed then, as the closing mail does.
 - From the second round on, the table and the spreadsheet give each partner's count, the sum of its settled corrections, and what it held when the round began. The campaign has a row if it held any copies then, or has corrected some. The page also lists the corrections that each round took in, and says if one was cut.
 - A trip can be spared if its giver's loss is above its exact share and its receiver's is below, counting the trips that have been spared before it. So a partner is in one spared trip of each edition at most.
 - The box is unticked again after a reload, or a visit to another of the campaign's tabs. The browser's Back button may bring a tick back, but only for the same round. The round can't be started until the preview has caught up with the box.

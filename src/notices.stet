@@ -96,6 +96,7 @@ fn deadline_line(stage: Stage) -> Text {
   "Counts are due by {zone.format("%A %-d %B %Y at %H:%M", deadline)} UTC."
 }
 
+// Gives only what hasn't been confirmed, since the mail may have been held up.
 pub fn handover_lines(db: State, campaign_id: Str, partner_id: Str) -> Text {
   settled = db.settlements.get(campaign_id) else panic("a closed campaign has a settlement")
   if settled.sets_aside(partner_id) {
@@ -104,11 +105,15 @@ pub fn handover_lines(db: State, campaign_id: Str, partner_id: Str) -> Text {
 
   var lines = List<Text>()
   for edition in Edition.all {
-    for handover in settled.in_edition(edition).handovers {
-      copies = edition.describe(handover.copies)
-      if handover.giver_id == partner_id {
+    for at, handover in settled.in_edition(edition).handovers {
+      is_giver = handover.giver_id == partner_id
+      if not is_giver and handover.receiver != :partner(partner_id) { continue }
+      rest = handover.copies - db.received(campaign_id, settled.number_of(edition, at))
+      if rest == 0 { continue }
+      copies = edition.describe(rest)
+      if is_giver {
         lines.push("Bring {copies} to {party_name(db, handover.receiver)}.")
-      } else if handover.receiver == :partner(partner_id) {
+      } else {
         lines.push("Expect {copies} from {party_name(db, handover.giver())}.")
       }
     }

@@ -19,6 +19,7 @@ RoundNews is Json { is_saved = true }
 
 // `text` says what happened. What to do about it is only added when the mail is sent, so that one
 // which was held up doesn't mislead. `partner_id` is none if it's for the campaign's coordinators.
+// `received` is how many of a handover's copies had been confirmed when the rest never arrived.
 data RoundNotice {
   campaign_id: Text,
   revision: Int,
@@ -26,6 +27,7 @@ data RoundNotice {
   partner_id: Text?,
   news: RoundNews,
   text: Text,
+  received: Int = 0,
 }
 
 RoundNotice is Json { is_saved = true }
@@ -45,7 +47,8 @@ pub fn announce_shortage(
   giver: Party,
   text: Str,
 ) {
-  announce(db, edit tx, campaign_id, giver, :never_arrived(number), text)
+  received = db.received(campaign_id, number)
+  announce(db, edit tx, campaign_id, giver, :never_arrived(number), text, received: received)
 }
 
 pub fn ask_to_check(db: State, edit tx: Tx, campaign_id: Str, party: Party) {
@@ -109,7 +112,15 @@ fn withdrawn_lines(db: State, partner_id: Str, lot: Lot, round: Int) -> Text {
   "These weren't confirmed, and were withdrawn when round {round} began:\n{lines.join("\n")}"
 }
 
-fn announce(db: State, edit tx: Tx, campaign_id: Str, party: Party, news: RoundNews, text: Str) {
+fn announce(
+  db: State,
+  edit tx: Tx,
+  campaign_id: Str,
+  party: Party,
+  news: RoundNews,
+  text: Str,
+  received: Int = 0,
+) {
   revision = db.campaigns.get(campaign_id)?.revision else panic("a closed campaign stays")
   partner_id: Text? = if party is :partner(id) { id } else { none }
   people = match party {
@@ -118,7 +129,7 @@ fn announce(db: State, edit tx: Tx, campaign_id: Str, party: Party, news: RoundN
   }
 
   for person_id in people {
-    notice = RoundNotice { campaign_id, revision, person_id, partner_id, news, text }
+    notice = RoundNotice { campaign_id, revision, person_id, partner_id, news, text, received }
     RoundNotices {}.add(edit tx, campaign_id, notice)
   }
 }
@@ -145,7 +156,7 @@ fn write(db: State, member: Member, notice: RoundNotice) -> Letter? {
   match notice.news {
     :never_arrived(number) => Letter {
       subject: "Some copies never arrived",
-      text: "In the campaign for {title}, we've been told that {notice.text}.\n\n{advice(db, notice.campaign_id, number)}",
+      text: "In the campaign for {title}, we've been told that {notice.text}.\n\n{advice(db, notice, number)}",
     }
     :settled_again => Letter {
       subject: "The campaign has been settled again",
@@ -159,15 +170,20 @@ fn write(db: State, member: Member, notice: RoundNotice) -> Letter? {
   }
 }
 
-fn advice(db: State, campaign_id: Str, number: Int) -> Str {
-  handover = db.handover(campaign_id, number) else return "That handover has since been withdrawn."
-  if db.received(campaign_id, number) >= handover.copies {
-    "They have since been received."
-  } else if db.settlements.read(campaign_id, latest => latest.takes_corrections()) == true {
+fn advice(db: State, notice: RoundNotice, number: Int) -> Text {
+  latest = db.settlements.get(notice.campaign_id) else panic("a closed campaign has a settlement")
+  handover = latest.handover(number) else return "That handover has since been withdrawn."
+  received = db.received(notice.campaign_id, number)
+  if received >= handover.copies { return "They have since been received." }
+  request = if latest.takes_corrections() {
     "Please bring them, or report being short. They can still be confirmed until the next round."
   } else {
     "Please bring them, and they can still be confirmed."
   }
+
+  if received == notice.received { return request }
+  rest = latest.edition_of(number).describe(handover.copies - received)
+  "Some have since been received, which leaves {rest}. {request}"
 }
 
 fn standing(db: State, campaign_id: Str, partner_id: Str) -> Text {
