@@ -55,7 +55,7 @@
 
 ### Mail
 30. Mail about a campaign or a partner's people is tried at least hourly for 30 days, whatever the relay answers, unless it's dropped as old news. A refused address holds up nobody else.
-31. No mail asks for copies that were confirmed before its sending began.
+31. No mail asks for copies that were confirmed before its sending began, or reaches the relay after the mail to the same address that withdraws them.
 
 ## Other rules
 

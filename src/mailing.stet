@@ -3,6 +3,7 @@ import error
 import smtp
 import server/jobs
 import server/mail
+import server/slots
 import ./mail_settings { Mailer }
 import ./state { database }
 
@@ -30,8 +31,21 @@ pub fn run<Q: jobs.Queue>(queue: Q, send: concurrent fn(Mailer, Href, Q.Value) f
   })
 }
 
-// Call this in the `send` that's given to `run`.
-pub fn deliver(mailer: Mailer, email: Str, letter: Letter, link: Href) {
+const one_at_a_time = slots.Limit { name: "mail to one address", max_per_key: 1 }
+
+// Call this in the `send` that's given to `run`. `write` returns none for old news. It's only
+// called once the relay has finished with any other mail to that address, so the last that it takes
+// is the last that was written.
+pub fn deliver(mailer: Mailer, email: Str, link: Href, write: fn() -> Letter?) {
+  sent = slots.try_run(one_at_a_time, email, () => {
+    if write() is some(letter) { hand_to_relay(mailer, email, letter, link) }
+  })
+
+  // Waiting here would keep other people's mail waiting too.
+  if sent is none { fail jobs.again_in(2s) }
+}
+
+fn hand_to_relay(mailer: Mailer, email: Str, letter: Letter, link: Href) {
   address = smtp.Address.parse_international(email) else return
   message = smtp.Mail {
     sender: smtp.Mailbox { name: "Books Lent to the City", address: mailer.sender },

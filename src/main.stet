@@ -10,13 +10,16 @@ import server/compression
 import server/config
 import server/earlier_pages
 import server/http
+import server/mail
 import server/private_rows
 import server/saved_state
 import ./access
+import ./account_mail
 import ./corrections
 import ./figures
 import ./handovers
 import ./home
+import ./mailing
 import ./people
 import ./round_notices
 import ./rounds
@@ -64,6 +67,9 @@ claim never uses access.mail_reader except [round_notices.send_all]
 
 // This one acts on a correction that its caller may not see.
 claim never uses access.flag_correction except [handovers.confirm]
+
+// Any other mail goes through mailing.stet, which keeps each address's in order.
+claim never uses mail.try_send except [mailing.deliver, account_mail.send_codes, account_mail.send_links]
 
 fn main() {
   system.private_file_modes()  // so that this machine's other users can't read what it saves

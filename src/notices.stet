@@ -46,8 +46,8 @@ pub fn send_all() { mailing.run(Notices {}, send) }
 fn send(mailer: Mailer, site_url: Href, notice: Notice) {
   member = database.members().get(notice.person_id) else return
   if member.disabled { return }
-  letter = write(database.state(), notice) else return
-  mailing.deliver(mailer, member.name, letter, "{site_url}/campaigns/{notice.campaign_id}")
+  link: Href = "{site_url}/campaigns/{notice.campaign_id}"
+  mailing.deliver(mailer, member.name, link, () => write(database.state(), notice))
 }
 
 // No other mail says that handovers are withdrawn, so that stays news until there are new ones.

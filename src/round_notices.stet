@@ -141,8 +141,8 @@ pub fn send_all() { mailing.run(RoundNotices {}, send) }
 fn send(mailer: Mailer, site_url: Href, notice: RoundNotice) {
   member = database.members().get(notice.person_id) else return
   if member.disabled { return }
-  letter = write(database.state(), member, notice) else return
-  mailing.deliver(mailer, member.name, letter, "{site_url}/campaigns/{notice.campaign_id}")
+  link: Href = "{site_url}/campaigns/{notice.campaign_id}"
+  mailing.deliver(mailer, member.name, link, () => write(database.state(), member, notice))
 }
 
 // Returns none if it's no longer news, or the person no longer acts for whom it's about.

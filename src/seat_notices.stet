@@ -66,5 +66,8 @@ fn send(mailer: Mailer, site_url: Href, notice: SeatNotice) {
     "{site_url}/"
   }
 
-  mailing.deliver(mailer, notice.email, Letter { subject: notice.subject, text: notice.text }, link)
+  mailing.deliver(mailer, notice.email, link, () => Letter {
+    subject: notice.subject,
+    text: notice.text,
+  })
 }
