@@ -89,6 +89,43 @@ test "however a name is spaced or given, it's saved once, as a page would draw i
   })
 }
 
+test "case 8: a name that reads as another partner's, or as the campaign, is refused" {
+  play(() => {
+    (cora, way) = (signed_in("admin"), Way.all[each(0..3)])
+    _ = add_partner(cora, "Library")
+    name =
+      each("Lib\u{200b}rary", "Lib\u{ad}rary", "Library\u{2060}", "the campaign", "The  Campaign")
+    expect names_after(cora, way, name) fails e and e.kind is :invalid and e.field == "name"
+    expect add_partner(cora, "Campaign Books") != ""
+  })
+}
+
+// Earlier releases accepted any of these, and saved them as they were typed. Each is its own id.
+fn saved_earlier(names: [Str]) -> State {
+  var db = State {}
+  for name in names {
+    db.partners.put(name, state.Partner { details: PartnerDetails { name } })
+  }
+
+  db
+}
+
+test "case 8: a name that was saved with a doubled space can't be taken again" {
+  expect vetted(saved_earlier(["Hill  School"]), "new", PartnerDetails {
+    name: "Hill School",
+  }) fails _
+}
+
+test "case 8: names that are already saved stay, and don't stop a change of address" {
+  names = ["Hill  School", "Hill School", "Hill\u{200b} School", "The Campaign"]
+  db = saved_earlier(names)
+  for name in names {
+    moved = PartnerDetails { name, address: "4 Quay St" }
+    expect vetted(db, name, moved) == moved
+    expect vetted(db, name, PartnerDetails { name: "HILL SCHOOL" }) fails _
+  }
+}
+
 test "an outsider can't add, edit or remove a partner" {
   play(() => {
     (cora, mal) = (signed_in("admin"), joined("mal"))
