@@ -1,3 +1,4 @@
+import random
 import test_tabs { css }
 import server/scenarios { TestClient }
 import ./account { joined, signed_in }
@@ -140,4 +141,45 @@ test "an outsider can't add, edit or remove a partner" {
 // The name is tidied after its type has been checked, so tidying has to leave it valid.
 test "any name that's accepted can be tidied" (name: state.Name) {
   expect not vetted(State {}, "", PartnerDetails { name }).name.has('\n')
+}
+
+// Nothing is drawn for any of these.
+const invisibles = [
+  "\u{0}", "\u{7f}", "\u{ad}", "\u{34f}", "\u{61c}", "\u{180e}", "\u{200b}", "\u{200d}", "\u{200e}",
+  "\u{202c}", "\u{2060}", "\u{fe0f}", "\u{feff}", "\u{fff9}", "\u{e0041}",
+]
+
+const gaps = [" ", "\t", "\n", "\u{a0}", "\u{2003}", "\u{2800}"]
+
+// Another way to type a name, which a reader would take for the same.
+fn disguised(name: Str, edit rng: random.Rng) -> Text {
+  var typed = ""
+  for c in " {name} ".chars {
+    for _ in 0..if c == ' ' { 1 + rng.below(3) } else { 1 } {
+      if rng.below(6) == 0 { typed.add(invisibles[rng.below(invisibles.size)]) }
+      typed.add(match (c, rng.below(3)) {
+        (' ', _) => gaps[rng.below(gaps.size)]
+        (_, 0) => unicode.upper("{c}")
+        (_, 1) => unicode.nfd("{c}")
+        else => "{c}"
+      })
+    }
+  }
+
+  typed
+}
+
+test "a new name is refused just if it reads as a saved one, or as the campaign" (seed: u32) {
+  var rng = random.new(seed)
+  names = ["the campaign", "Café Émile", "Hill School", "Cafe Emile", "HillSchool", "the campaigns"]
+  saved = [disguised(names[1], edit rng), disguised(names[2], edit rng)]
+  db = saved_earlier(saved.map(name => name[..]))
+  for i, name in names {
+    typed = PartnerDetails { name: disguised(name, edit rng) }
+    if i < 3 { expect vetted(db, "new", typed) fails _ } else { _ = vetted(db, "new", typed) }
+  }
+
+  for name in saved {
+    expect vetted(db, name, PartnerDetails { name }).name == name
+  }
 }
