@@ -83,7 +83,7 @@
 - A giver who has exactly what a receiver lacks is paired with them first. Otherwise the largest surplus goes to the largest lack. In a tie the partner that was added first is paired first, and the campaign last.
 - Every partner's people are mailed when the count opens. If the deadline moves, only those that haven't counted are. When the count closes or reopens, only those that lent or counted are. Mail that's held up is dropped once the campaign has moved on, except that a reopening is still mailed unless the count has closed again. Requests to join aren't mailed, and wait on the first screen.
 - The mails about an opened count, a moved deadline and a reopened count give the date and time of the deadline as it stands when they're sent, in UTC, and say so. If lending has been reopened meanwhile, the last of them says that there will be a new one.
-- No two partners have the same name, whatever its capitals or spacing. A name is saved on one line, with single spaces.
+- A new or changed name is refused if it matches another partner's, or "the campaign", ignoring capitals, repeated spaces and invisible characters. Otherwise it's saved on one line, with single spaces. Existing names stay, and never stop other details being saved. A newcomer's request for such a name can only be declined.
 - Inviting someone to a partner replaces an invitation that they haven't accepted. They keep its role, and don't count as having spoken for its partner.
 - Anyone may leave their partner, and only a coordinator removes someone else. What they recorded stays.
 - Deleting an invitation to a partner counts as removing that person, and so does inviting them to another partner instead. Nobody is mailed when someone leaves by themselves, even a coordinator, or is let in by a colleague who isn't a coordinator.

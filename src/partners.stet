@@ -1,10 +1,10 @@
 // The libraries, schools and shops that take part. They stay from one campaign to the next.
 import calls { Edit, Seen }
-import unicode
 import server/backend { Staff, Tx, User }
 import ../share/partner_kind { PartnerKind }
 import ./access
 import ./account
+import ./partner_names
 import ./settling { Party }
 import ./state { State }
 
@@ -92,12 +92,20 @@ export mutation remove(_: Staff, edit db: State, seen: Seen<Partner>) {
   db.partners.remove(id)
 }
 
-// Returns the details to save. Handovers go by name, so two partners mustn't share one, and it's
-// spaced as a page would draw it.
+// Returns the details to save. A name that isn't being changed stays as it is, even if it wouldn't
+// be accepted today.
 pub fn vetted(db: State, id: Str, typed: PartnerDetails) -> PartnerDetails {
-  name = unicode.words(typed.name).join(" ")
-  if db.partners.find(it => it.name, unicode.name_key(name)) is some((other_id, _))
-      and other_id != id {
+  name = partner_names.as_drawn(typed.name)
+  if db.partners.get(id)?.details.name is some(saved) and (saved == typed.name or saved == name) {
+    return PartnerDetails { ..typed, name: saved }
+  }
+
+  key = partner_names.key_of(name)
+  if key == partner_names.campaign_key {
+    fail calls.invalid("That's what the campaign itself is called.", field: "name")
+  }
+
+  if db.partners.all_with_key(it => it.name, key).keys().any(other_id => other_id != id) {
     fail calls.invalid("There's already a partner with that name.", field: "name")
   }
 

@@ -1,5 +1,6 @@
 import random
 import test_tabs { css }
+import unicode
 import server/scenarios { TestClient }
 import ./account { joined, signed_in }
 import ./main { play }
@@ -140,7 +141,12 @@ test "an outsider can't add, edit or remove a partner" {
 
 // The name is tidied after its type has been checked, so tidying has to leave it valid.
 test "any name that's accepted can be tidied" (name: state.Name) {
-  expect not vetted(State {}, "", PartnerDetails { name }).name.has('\n')
+  details = vetted(State {}, "", PartnerDetails { name }) catch _ {
+    expect partner_names.key_of(name) == "the campaign"
+    return
+  }
+
+  expect not details.name.has('\n')
 }
 
 // Nothing is drawn for any of these.

@@ -6,6 +6,7 @@ import server/saved_state { Tx }
 import ../share/copies { Edition, no_copies }
 import ../share/correction { Correction }
 import ./fairness
+import ./partner_names
 import ./roles { Role }
 import ./settlement { Entry, Settlement }
 import ./settling { Handover, Outcome, Party, Stake }
@@ -38,6 +39,17 @@ pub fn partners_are_managed(before: State, after: State, tx: Tx) -> Bool {
     is_edit = old_partner is not none and new_partner is not none
     is_by_coordinator(tx) or (is_edit and is_by_partner(before, tx, id))
   })
+}
+
+pub fn new_names_differ(before: State, after: State) -> Bool {
+  after.partners.all_new_values(
+    before.partners,
+    partner => partner.details.name,
+    name => {
+      key = partner_names.key_of(name)
+      key != partner_names.campaign_key and after.partners.count_by(it => it.name, key) == 1
+    },
+  )
 }
 
 // Deleting a campaign erases its history and its departures, and a settlement can't be shown

@@ -66,6 +66,17 @@ test "a partner is managed by a coordinator, and edited by its people" {
   expect refusal(before, "ann", db => db.partners.remove("library")) == rule
 }
 
+test "a partner doesn't take a name that reads as another's, or as the campaign" {
+  var before = city(:lending)
+  (id, name) = (each("cafe", "library"), each("SH\u{200b}OP", "The Campaign"))
+  expect refusal(before, "cora", db => db.partners.put(id, partner(name)))
+    == "a partner doesn't take a name that reads as another's, or as the campaign"
+
+  before.partners.put(id, partner(name))
+  moved = Partner { details: PartnerDetails { name, address: "4 Quay St" } }
+  expect refusal(before, "cora", db => db.partners.put(id, moved)) == ""
+}
+
 test "a campaign or a partner isn't removed while it has figures or people" {
   rule = "a campaign or a partner isn't removed while it has figures or people"
   var before = city(:lending)

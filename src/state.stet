@@ -1,7 +1,6 @@
 // What the server saves. Rows are held in memory, and each change is synced to a log on disk before
 // the reply is sent. rules.stet says how they may change.
 import time
-import unicode
 import server/members
 import server/private_rows { Private }
 import server/saved_state
@@ -11,6 +10,7 @@ import ../share/correction { Correction }
 import ../share/partner_kind { PartnerKind }
 import ./consistency
 import ./fairness
+import ./partner_names
 import ./roles { Role }
 import ./rules
 import ./settlement { Settlement }
@@ -39,8 +39,9 @@ pub data Partner { details: PartnerDetails }
 pub data PartnerIndexes { name: store.Index<Text> }
 
 pub PartnerIndexes is store.Indexes<Text, Partner> {
+  // These aren't unique, since earlier releases accepted names that read the same.
   fn add_keys(edit self, _id: Text, partner: Partner) {
-    @name.add_unique(unicode.name_key(partner.details.name))
+    @name.add(partner_names.key_of(partner.details.name))
   }
 }
 
@@ -409,6 +410,11 @@ pub State is saved_state.Stored {
       rules.partners_are_managed(before, after, tx),
     )
     proved require kept_partners
+
+    tx.guard_rule(
+      "a partner doesn't take a name that reads as another's, or as the campaign",
+      rules.new_names_differ(before, after),
+    )
 
     kept_in_use = tx.keeps_rule(
       "a campaign or a partner isn't removed while it has figures or people",
