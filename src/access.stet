@@ -258,6 +258,32 @@ pub fn flag_correction(
   edition: Edition,
   direction: Direction,
 ) -> Bool {
+  spec earlier = round_fairness.report_for(old db, campaign_id, party)
+  claim result
+    == (earlier is some(it) and not it.needs_checking and match direction {
+      :short => it.correction.in_edition(edition) < 0
+      :found => it.correction.in_edition(edition) > 0
+    })
+
+  claim every id: Text, other: Party {
+    round_fairness.report_for(db, id, other)
+      == if result and id == campaign_id and other == party {
+        earlier.map(it => Report { ..it, needs_checking: true })
+      } else {
+        round_fairness.report_for(old db, id, other)
+      }
+  }
+
+  claim every id: Text, partner_id: Text {
+    db.corrections.row((id, partner_id)) == (old db).corrections.row((id, partner_id))
+      or (result and id == campaign_id and party == :partner(partner_id))
+  }
+
+  claim every id: Text {
+    db.campaign_corrections.row(id) == (old db).campaign_corrections.row(id)
+      or (result and id == campaign_id and party is :campaign)
+  }
+
   report = waiting_report(db, campaign_id, party) else return false
   change = report.correction.in_edition(edition)
   may_cover = if direction is :short { change < 0 } else { change > 0 }

@@ -139,8 +139,7 @@ fn shown(
   number: Int,
   planned: settling.Handover,
 ) -> Handover {
-  edition = db.settlements.read(campaign_id, latest => latest.edition_of(number))
-    else panic("it has a settlement")
+  edition = db.edition_of(campaign_id, number) else panic("it has a settlement")
   shown_in(db, viewer, campaign_id, number, edition, planned)
 }
 

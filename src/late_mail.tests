@@ -5,7 +5,6 @@ import server/scenarios { set_peer, wait }
 import ./city { City, deadline, school_to_library, server_time, shop_to_library, usual_start }
 import ./handovers
 import ./main { play, play_with_relay }
-import ./notices { mail_to }
 import ./relay { Mailroom, Mood, Relay, Step, use_relay }
 import ./round_notices { news_for, quiet_moment }
 import ./stages

@@ -69,7 +69,11 @@ claim never uses access.mail_reader except [round_notices.send_all]
 claim never uses access.flag_correction except [handovers.confirm]
 
 // Any other mail goes through mailing.stet, which keeps each address's in order.
-claim never uses mail.try_send except [mailing.deliver, account_mail.send_codes, account_mail.send_links]
+claim never uses mail.try_send except [
+  mailing.deliver,
+  account_mail.send_codes,
+  account_mail.send_links,
+]
 
 fn main() {
   system.private_file_modes()  // so that this machine's other users can't read what it saves

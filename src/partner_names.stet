@@ -17,7 +17,8 @@ pub fn key_of(name: Str) -> Text {
 }
 
 fn is_invisible(c: Char) -> Bool {
-  unicode.is_default_ignorable(c) or (unicode.category(c) is :control | :format and not c.is_space())
+  unicode.is_default_ignorable(c)
+    or (unicode.category(c) is :control | :format and not c.is_space())
 }
 
 // On one line, with single spaces. `words` would take a byte order mark for a space.

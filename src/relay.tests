@@ -15,7 +15,15 @@ pub data Mail { to: Text, began: Moment, text: Text }
 
 pub type Mailroom { mood: Mood? = none, tries: List<Mail> = [], taken: List<Mail> = [] }
 
-pub shared port Relay = Mailroom { set_mood, mood_for, note_try, note_taken, tries_for, taken_for, mail_for }
+pub shared port Relay = Mailroom {
+  set_mood,
+  mood_for,
+  note_try,
+  note_taken,
+  tries_for,
+  taken_for,
+  mail_for,
+}
 
 pub fn Mailroom.new() -> Mailroom { Mailroom {} }
 pub fn Mailroom.set_mood(edit self, mood: Mood?) { @mood = mood }
@@ -46,7 +54,12 @@ pub fn use_relay() {
 
 pub fn serve() {
   listener = net.listen("127.0.0.1", 2525) catch e { panic("{e}") }
-  tasks.workers(() => listener.next_client(), server => { talk(server) catch _ { return } })
+  tasks.workers(
+    () => listener.next_client(),
+    server => {
+      talk(server) catch _ { return }
+    },
+  )
 }
 
 fn talk(server: net.Conn) {

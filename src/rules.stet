@@ -8,6 +8,7 @@ import ../share/correction { Correction }
 import ./fairness
 import ./partner_names
 import ./roles { Role }
+import ./round_fairness
 import ./settlement { Entry, Settlement }
 import ./settling { Handover, Outcome, Party, Stake }
 import ./sparing
@@ -299,31 +300,51 @@ fn ends_settlement(before: State, after: State, campaign_id: Str) -> Bool {
 pub fn confirmations_flag_corrections(before: State, after: State) -> Bool {
   after.receipts.all_changes(before.receipts, (key, _, _) => {
     handover = before.handover(key.0, key.1) else return true
-    [handover.giver(), copy handover.receiver].all(party => {
-      report = waiting_report(after, key.0, party) else return true
-      report.needs_checking or not may_cover(before, key, party, report.correction)
-    })
+    is_flagged_if_due(before, after, key, handover.giver())
+      and is_flagged_if_due(before, after, key, handover.receiver)
   })
+}
+
+fn is_flagged_if_due(before: State, after: State, key: (Text, Int), party: Party) -> Bool {
+  report = waiting_report(after, key.0, party) else return true
+  report.needs_checking or not may_cover(before, key, party, report.correction)
 }
 
 // This is all that someone else's change may do to a correction that goes on waiting.
 fn is_only_flagged(before: State, after: State, campaign_id: Str, party: Party) -> Bool {
   report = waiting_report(before, campaign_id, party) else return false
   waiting_report(after, campaign_id, party) == Report { ..report, needs_checking: true }
-    and not after.receipts.all_changes(before.receipts, (key, _, _) => {
-      key.0 != campaign_id or not may_cover(before, key, party, report.correction)
-    })
+    and newly_confirmed(before, after, campaign_id)
+      .any(number => may_cover(before, (campaign_id, number), party, report.correction))
+}
+
+// The numbers of the handovers that this change confirms more of.
+fn newly_confirmed(before: State, after: State, campaign_id: Str) -> List<Int> {
+  claim every number: Int {
+    result.has(number)
+      == (after.receipts.row((campaign_id, number)) is some(receipt)
+        and receipt.copies > (before.receipts.row((campaign_id, number))?.copies else 0))
+  }
+
+  numbers = after.receipts.all().under(campaign_id).keys().map(key => key.1)
+  prove every number: Int {
+    numbers.has(number) == (after.receipts.row((campaign_id, number)) is not none)
+  }
+
+  numbers.filter(it => after.received(campaign_id, it) > before.received(campaign_id, it))
 }
 
 // Whether a party's correction may be about the copies of the handover that has this key.
 fn may_cover(db: State, key: (Text, Int), party: Party, correction: Correction) -> Bool {
   handover = db.handover(key.0, key.1) else return false
-  edition = db.settlements.read(key.0, latest => latest.edition_of(key.1)) else return false
+  edition = db.edition_of(key.0, key.1) else return false
   change = correction.in_edition(edition)
   (change < 0 and party == handover.giver()) or (change > 0 and party == handover.receiver)
 }
 
 fn waiting_report(db: State, campaign_id: Str, party: Party) -> Report? {
+  claim result == round_fairness.report_for(db, campaign_id, party)
+
   match party {
     :partner(id) => (try db.corrections.get((campaign_id, id))).read(private_rows.read_as(id))
     :campaign =>

@@ -120,8 +120,6 @@ pub fn Settlement.number_of(self, edition: Edition, at: Int) -> Int {
 }
 
 pub fn Settlement.edition_of(self, number: Int) -> Edition {
-  claim (result is :regular) == (number - @first_number < @regular.handovers.size)
-
   if number < @number_of(:large_print, 0) { :regular } else { :large_print }
 }
 

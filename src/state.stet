@@ -5,7 +5,7 @@ import server/members
 import server/private_rows { Private }
 import server/saved_state
 import server/store
-import ../share/copies { Copies, no_copies }
+import ../share/copies { Copies, Edition, no_copies }
 import ../share/correction { Correction }
 import ../share/partner_kind { PartnerKind }
 import ./consistency
@@ -282,6 +282,18 @@ pub fn State.handover(self, campaign_id: Str, number: Int) -> Handover? {
   }
 
   (try @settlements.get(campaign_id)).handover(number)
+}
+
+// For one of the latest round's handovers.
+pub fn State.edition_of(self, campaign_id: Str, number: Int) -> Edition? {
+  claim if @settlements.row(campaign_id) is some(latest) {
+    result is some(edition)
+      and (edition is :regular) == (number - latest.first_number < latest.regular.handovers.size)
+  } else {
+    result is none
+  }
+
+  @settlements.read(campaign_id, latest => latest.edition_of(number))
 }
 
 pub fn State.received(self, campaign_id: Str, number: Int) -> Int {
