@@ -1,7 +1,8 @@
 # Notes
 
 ## Open questions
-- **Which one-copy trips can be spared?** The ticket says "those that it can", and none of its cases has one that can't. Rules 2 and 3 still have to hold, so a trip stays if sparing it would put a loss a whole copy or more from its exact share, or if it's to or from the campaign. A ticked round can therefore still have handovers of one copy. Sparing those too would mean loosening these rules.
+- **Should a correction that was already waiting at the upgrade need checking?** Earlier releases didn't record whether copies were confirmed after it was saved. So it only comes to need checking by a confirmation under this release.
+- **Should mail that an earlier release gave up on be sent now?** It isn't, since it could be weeks old. Mail that was still waiting is tried for the rest of its 30 days.
 
 ## Rules that must always hold
 
@@ -35,7 +36,7 @@
 14. The count isn't reopened while a handover is marked as sent, once any copy has been confirmed, or after a further round. If neither of the last two has happened, and the givers take all their marks back, it can be reopened again. Reopening discards the waiting corrections, and whatever has been said to have never arrived.
 
 ### People
-15. A person speaks for one partner at most, and only once a coordinator or one of its people has let them in. Nobody lets themselves in, except a coordinator at a partner that has no people, has reported nothing, and that nobody else has left since the first campaign was started. A coordinator who has left a partner that has reported can't let themselves in anywhere.
+15. A person speaks for one partner at most, and only once a coordinator or one of its people has let them in. Nobody lets themselves in, except a coordinator at a partner that has no people, has reported nothing, and that nobody else has left since the first campaign was started. A coordinator who has left a partner that has reported can't let themselves in anywhere. Only campaigns remember who has left, so deleting one forgets who left a partner during it, unless another was running too.
 16. Only a coordinator adds or removes a partner, and only they or its own people edit it. It can only be removed if it has no people and has never taken part.
 17. A campaign's history is never rewritten, and nobody writes in it under another's name. It goes only when the campaign is deleted, which has to be lending and have no figures.
 
@@ -67,6 +68,7 @@
 - **A closed count is corrected by settling again,** or by reopening it as long as rule 14 allows.
 - **A new mark doesn't cancel "the rest never arrived",** since one giver shouldn't hold up everyone's round. Copies that are on their way then count as still with their giver.
 - **"Spare trips for one copy"** is a tick box on the preview of a further round, and starts unticked for each. If it's ticked, the round is worked out as usual, and then each edition's one-copy handovers are spared where they can be, in the order that they were paired.
+- **Rules 2 and 3 come before sparing.** A trip stays if sparing it would put a loss a whole copy or more from its exact share, or if it's to or from the campaign. So a ticked round can still have handovers of one copy.
 - **One person can add 2,000 lines** to the campaigns' histories in a day, by UTC. After that, whatever would add another is refused until the next day.
 - **Every partner is asked to count,** even one that lent nothing, which hands over all that it holds. Its people are prompted on their first screen until it has reported, but nobody waits for it. Before closing, the coordinator is told which of these partners haven't answered, apart from the silent lenders.
 - **A coordinator may let anyone into any partner, but not silently.** When a coordinator invites or admits someone, the people who were already there are mailed. When a coordinator removes someone, that person and those who remain are mailed. The mail names the partner, the person and the coordinator, and gives nobody's address. The coordinator who did it isn't mailed.

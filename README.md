@@ -1,6 +1,6 @@
 # Books Lent to the City
 
-Libraries, schools and shops pool copies of one book for a citywide read. Each partner records what it lent and, at the end, how many it holds. When the coordinator closes the count, the app shares the missing copies in proportion to the loans, and lists who should hand how many to whom. A lender that never reports is set aside. Receivers confirm what arrives. If copies turn up late or never arrive, partners report corrections, and a coordinator settles again in a further round. There they can choose to spare people the trip for a single copy, wherever the losses stay fair without it.
+Libraries, schools and shops pool copies of one book for a citywide read. Each partner records what it lent and, at the end, how many it holds. When the coordinator closes the count, the app shares the missing copies in proportion to the loans, and lists who should hand how many to whom. A lender that never reports is set aside. Receivers confirm what arrives. If copies turn up late or never arrive, partners report corrections, and a coordinator settles again in a further round, with a warning of any correction that may count copies twice. There they can choose to spare people the trip for a single copy, wherever the losses stay fair without it.
 
 ## Starting it
 It's written in Stet, and its tests and `stet run --watch` need Node 22.15 or later.
@@ -13,7 +13,16 @@ Open http://127.0.0.1:8081 and sign in as that admin, who is also a coordinator.
     stet test           # runs the tests, and with --scripts also opens the built app in Chromium
     stet accept         # records the saved types, after they change
 
-NOTES.md has the rules, and what was decided where the brief is silent. In src/, start at state.stet, rules.stet and access.stet, which have the data, how it may change and who may see it. The arithmetic is in losses.stet, moves.stet and settling.stet, and for a further round in holdings.stet, next_round.stet and sparing.stet. The page is in site/.
+NOTES.md has the rules, and what was decided where the brief is silent. In src/, start at state.stet, rules.stet and access.stet, which have the data, how it may change and who may see it. The arithmetic is in losses.stet, moves.stet and settling.stet, and for a further round in holdings.stet, next_round.stet and sparing.stet. mailing.stet sends the mail. The page is in site/.
+
+## Limits
+- **A correction can still be wrong.** The app can't know which copies one covers. It only asks for a check when copies that it may cover are confirmed afterward, and a coordinator may go ahead anyway.
+- **Mail is tried for 30 days,** and then given up, which only the log shows. Tries come about every ten minutes, but only eight mails from each queue are tried at once, so a long queue is slower if the relay hangs. Codes to join and links to choose a password don't get those 30 days.
+- **Nobody is mailed when an account is disabled,** and two people may share a name.
+- **Reopening the count discards a late count,** which has to be sent again as a count.
+- **Reopening lending lets a loan change after the counts were seen,** and that partner's count stands.
+- **Deleting a campaign forgets who left a partner during it.**
+- **A lopsided campaign of 3,600 partners can fail to close in time.**
 
 ## What's proved
 The proofs are about what the server saves, and some of its replies. The losses that people read, in the settlement's tables, the spreadsheets and the mail, are drawn from what's saved by code that's only tested.
@@ -39,6 +48,7 @@ The proofs are about what the server saves, and some of its replies. The losses 
 
 **Who may change what, and when** (rules.stet):
 - Only a partner's own people record its loan, its count or its correction, each in its own stage. Only a coordinator corrects the campaign's copies.
+- When copies are confirmed, the giver's waiting correction needs checking if it's short in that edition, and the receiver's if it's found. Nothing else that an outsider does changes a correction that goes on waiting, so only its own people can end that, or a coordinator for the campaign's.
 - A correction waits until it's replaced or withdrawn, a round begins or the count is reopened, and no longer.
 - Only a coordinator changes a campaign, one stage at a time. The count isn't closed before its deadline while a lender has yet to report.
 - A deadline is at least 48 hours away when lending ends, or when it's brought forward. When it's put off, or a closed count is reopened, it only has to be in the future.
@@ -61,8 +71,9 @@ The proofs are about what the server saves, and some of its replies. The losses 
 - It lists every handover of the latest round, and calls one complete just when all of its copies have been confirmed. It calls a campaign settled just when the count is closed and each of those handovers is complete.
 - For any round, it gives each handover's copies planned and confirmed. In an earlier round, any that weren't confirmed are given as withdrawn, and that handover isn't called complete. Who gave and received them, and in which edition, is only tested there and in the spreadsheet of handovers.
 - A confirmation adds just the number that was sent, to just that handover. No correction is accepted that would leave less than none.
+- Saving a correction leaves it not needing checking. A round is refused unless the preview that it's started from lists just the corrections that do (rounds.stet). That the page warns of each of those is only tested.
 - A loan, a count or a correction is saved just as the server's reply gives it. That this is what was typed is only tested.
-- Only a partner's own people and the coordinators can read its count until the count is first closed, or its correction until a round takes it in. The replies that carry those figures are the same for anyone else, whatever the numbers are. It's only tested that the history and the other replies don't give them away.
+- Only a partner's own people and the coordinators can read its count until the count is first closed, or its correction until a round takes it in. The replies that carry those figures are the same for anyone else, whatever the numbers are, and whether or not the correction needs checking. So is the first screen's prompt about corrections. It's only tested that the history and the other replies don't give them away.
 
 **Where the proofs stop:**
 - They don't show that a fair request is accepted, and they say nothing of the page or the mail.
@@ -72,10 +83,10 @@ The proofs are about what the server saves, and some of its replies. The losses 
 - A count that an earlier release opened keeps its deadline, however short. Where an earlier release took a silent lender to hold nothing, that settlement stays unless the count is reopened, and has no further rounds. Anyone who left a partner under the first release counts as an outsider, and may confirm what that partner gives.
 
 ## What's checked on every save
-The rules in rules.stet also run on every save. One of them isn't proved: that a new settlement or round has exactly the shares and handovers that the arithmetic gives, down to its ties and trips, and that it spares either no trip or just those that ticking the box would. It reads the tables for itself, and adds up what's held from the counts and every round since. It shares the arithmetic with the code that it checks, and a few helpers that look up a row.
+The rules in rules.stet also run on every save. Two of them aren't proved. One is that a new or changed name doesn't read as another partner's, or as "the campaign". How a name reads is only tested, and the rule shares that with the code. The other is that a new settlement or round has exactly the shares and handovers that the arithmetic gives, down to its ties and trips, and that it spares either no trip or just those that ticking the box would. It reads the tables for itself, and adds up what's held from the counts and every round since. It shares the arithmetic with the code that it checks, and a few helpers that look up a row.
 
 ## What's only tested
-Everything else. Besides what's named above, that includes how ties are broken, keeping the trips few, that a preview is refused once it's out of date, that the box starts unticked for each round, that a page from before a round can't report the same copies again, the first screen's prompts, asking the partners that lent nothing, and all of the mail, including that a partner hears when a coordinator changes its people. It also includes that only an admin gives out roles, that each deed is written in the history, that partners' names differ, that newcomers see no campaigns, and what happens in races, lost replies and crashes. src/handover_model.tests plays generated runs of joining, leaving, sending, confirming and reopening against a model, and src/rounds_model.tests does the same for corrections and rounds, ticked and unticked.
+Everything else. Besides what's named above, that includes how ties are broken, keeping the trips few, that a preview is refused once it's out of date, that the box starts unticked for each round, that a page from before a round can't report the same copies again, the first screen's prompts, asking the partners that lent nothing, that a correction's form keeps one person's number with their "found" or "short", and all of the mail. That covers that a partner hears when a coordinator changes its people, the 30 days of tries, and that no mail asks for confirmed copies or follows its own withdrawal. It also includes that only an admin gives out roles, that each deed is written in the history, that newcomers see no campaigns, and what happens in races, lost replies and crashes. src/handover_model.tests plays generated runs of joining, leaving, sending, confirming and reopening against a model, and src/rounds_model.tests does the same for corrections and rounds, ticked and unticked. keep_mine.tests, lost_mail.tests and late_mail.tests draw two people's entries in one form, and relays that refuse or are slow.
 
 The app can't know whether a count or a correction is true. Coordinators are trusted with who gets in, so one could invite a second address of their own into any partner, and an admin could make such an address a coordinator. The partner's people are mailed about whoever a coordinator lets in or removes, but aren't asked. Names that only look alike, as with a letter from another alphabet, count as different. An admin can demote or disable any other.
 
@@ -92,4 +103,4 @@ For a hosting service, run `stet release --verify --target x86_64-linux-gnu` and
 - ADMIN_EMAIL and ADMIN_PASSWORD add an admin. Use an address that's yours, since its mail can reset the password. If no admin can sign in, a new address adds another.
 - SMTP is the mail relay's HOST:PORT, and SMTP_LOGIN is user:password@HOST if it needs a login. MAIL_FROM is the sender's address, and SITE_URL is where a mail's links lead.
 
-Releases from before spared trips can't open what this one saves, so going back to one takes a backup.
+Earlier releases can't open all that this one saves, so going back to one takes a backup.
