@@ -143,8 +143,10 @@ test "addresses that are refused hold up nobody else" {
 test "case 5: an address that's always refused is tried hourly for 30 days, and no longer" {
   set_time_limit(5m)
   play_with_relay(() => {
-    mood = Mood { to: "bo@", step: :recipient, reply: "550 5.1.1 No such user" }
-    _ = mail_school(:settled_again, mood)
+    town = usual_start()
+    use_relay()
+    Relay.set_mood(Mood { to: "bo@", step: :recipient, reply: "550 5.1.1 No such user" })
+    settle_again_and_invite(town)
     refused_at = server_time()
     wait(day * 30, jumps: 30 * 48)
     expect longest_gap(refused_at) <= 1h
