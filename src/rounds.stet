@@ -2,6 +2,7 @@
 import calls { Seen }
 import server/backend { Staff, Tx, User }
 import ./access { Viewer }
+import ./consistency
 import ./corrections { Since }
 import ./handovers { Record }
 import ./history
@@ -82,6 +83,10 @@ export mutation settle_again(
   db.earlier_rounds.insert((id, latest.round), latest)
   db.settlements.put(id, next)
   db.clear_corrections(id)
+  prove if viewer.is_coordinator and consistency.is_consistent(old db) {
+    consistency.is_consistent(db)
+  }
+
   history.record(edit db, edit tx, id, deed_for(next))
   round_notices.announce_round(db, edit tx, id, latest, next)
 }
@@ -112,6 +117,8 @@ fn basis_of(db: State, viewer: Viewer, campaign_id: Str, latest: Settlement) -> 
 }
 
 spec fn warns_truly(db: State, campaign_id: Str, warnings: [Warning]) -> Bool {
+  opaque
+
   every party: Party {
     (any it in warnings { it.party == party })
       == round_fairness.needs_checking(db, campaign_id, party)
