@@ -92,6 +92,18 @@ test "what isn't a number stays to be mended when the direction is changed" {
   })
 }
 
+test "a reload doesn't put a number that was typed as short under a colleague's found" {
+  play(() => {
+    (town, al) = city_with_al()
+    town.correct(town.shop.person, -2, 0)
+    tab = al.open_tab(town.address())
+    tab.type(number_field, "5")
+    town.correct(town.shop.person, 2, 0)
+    tab.reload()
+    expect shown(tab) == "2 found"
+  })
+}
+
 // These are few, so that two people often agree on a number and not on its direction.
 const numbers = [0, 2, 5]
 
@@ -118,57 +130,53 @@ fn save_as_colleague(town: City, changes: [Int]) {
 
 type Ending = keep_mine | keep_mine_after_outage | use_theirs | reload | go_back
 
-test "whatever two people enter, each edition is saved as one of them had it" (seed: u32) {
+test "whatever two people enter, each edition is saved as one of them had it" (
+  ending: Ending,
+  seed: u32,
+) {
   set_time_limit(5m)
   play(() => {
     var rng = random.new(seed)
     (town, al) = city_with_al()
     town.correct(town.shop.person, 0, 5)  // so that it can be short of large print too
     town.settle_again()
-    for trial in 0..15 {
-      ending = Ending.all[trial % Ending.all.size]
-      first = [any_change(edit rng), any_change(edit rng)]
-      save_as_colleague(town, first)
-      tab = al.open_tab(town.address(), browser: "number {trial}")
-      if ending is :keep_mine_after_outage { tab.set_network(:offline) }
-      for _ in 0..=rng.below(6) {
-        label = Edition.all[rng.below(4) / 3].label
-        if rng.below(2) == 0 {
-          tab.type(label, "{numbers[rng.below(3)]}")
-        } else {
-          tab.type("{label}: found or short", Direction.all[rng.below(2)].label)
-        }
+    first = [any_change(edit rng), any_change(edit rng)]
+    save_as_colleague(town, first)
+    tab = al.open_tab(town.address())
+    if ending is :keep_mine_after_outage { tab.set_network(:offline) }
+    for _ in 0..=rng.below(6) {
+      label = Edition.all[rng.below(4) / 3].label
+      if rng.below(2) == 0 {
+        tab.type(label, "{numbers[rng.below(3)]}")
+      } else {
+        tab.type("{label}: found or short", Direction.all[rng.below(2)].label)
       }
+    }
 
-      mine = entered(tab)
-      if ending is :go_back { tab.click("Partners") }
-      theirs = [
-        any_change(edit rng),
-        if rng.below(2) == 0 { first[1] } else { any_change(edit rng) },
-      ]
-      save_as_colleague(town, theirs)
-      match ending {
-        :keep_mine | :use_theirs => wait(5s)
-        :keep_mine_after_outage => tab.set_network(:ok)
-        :reload => tab.reload()
-        :go_back => tab.back()
-      }
+    mine = entered(tab)
+    if ending is :go_back { tab.click("Partners") }
+    theirs = [any_change(edit rng), if rng.below(2) == 0 { first[1] } else { any_change(edit rng) }]
+    save_as_colleague(town, theirs)
+    match ending {
+      :keep_mine | :use_theirs => wait(5s)
+      :keep_mine_after_outage => tab.set_network(:ok)
+      :reload => tab.reload()
+      :go_back => tab.back()
+    }
 
-      answer = if ending is :use_theirs { "Use theirs" } else { "Keep mine" }
-      tab.click("Save correction")
-      for row in 1..=2 {
-        button = css(".copies-fields:nth-of-type({row}) button", text: answer)
-        if tab.count(button) > 0 { tab.click(button) }
-      }
+    answer = if ending is :use_theirs { "Use theirs" } else { "Keep mine" }
+    tab.click("Save correction")
+    for row in 1..=2 {
+      button = css(".copies-fields:nth-of-type({row}) button", text: answer)
+      if tab.count(button) > 0 { tab.click(button) }
+    }
 
-      tab.click("Save correction")
-      tab.close()
-      for i, kept in saved(town) {
-        expect kept == mine[i] or kept == theirs[i]
-        if ending is :use_theirs and theirs[i] != first[i] { expect kept == theirs[i] }
-        if ending is :keep_mine | :keep_mine_after_outage and mine[i] != first[i] {
-          expect kept == mine[i]
-        }
+    tab.click("Save correction")
+    for i, kept in saved(town) {
+      expect kept == mine[i] or kept == theirs[i]
+      if ending is :use_theirs and theirs[i] != first[i] { expect kept == theirs[i] }
+      if ending is :keep_mine | :keep_mine_after_outage and mine[i] != first[i] {
+        expect kept == mine[i]
       }
     }
   })

@@ -102,11 +102,13 @@ fn longest_gap(start: Moment) -> Duration {
   List.filled_by(times.size - 1, i => times[i + 1] - times[i]).max() else 0s
 }
 
-test "whatever the relay answers, each kind of mail is tried hourly until it's taken" (seed: u32) {
+test "whatever the relay answers, each kind of mail is tried hourly until it's taken" (
+  kind: Kind,
+  seed: u32,
+) {
   set_time_limit(5m)
   play_with_relay(() => {
     var rng = random.new(seed)
-    kind = Kind.all[each(0..8)]
     (step, reply) = (Step.all[rng.below(3)], refusals[rng.below(refusals.size)])
     _ = mail_school(kind, Mood { to: if step is :sender { "" } else { "bo@" }, step, reply })
     refused_at = server_time()
