@@ -1,18 +1,17 @@
 // A waiting correction needs checking once copies that it may cover are confirmed.
 import calls { Seen }
 import test_tabs { css }
-import server/scenarios { Checkpoint, becomes_true, set_peer, wait }
+import server/scenarios { becomes_true }
 import ./account { joined }
 import ./city {
   City, school_to_campaign, school_to_library, settled_city, shop_to_library, usual_start,
 }
 import ./handovers
-import ./home { prompts }
+import ./inbox { begin_outage, end_outage, mail_counts, mail_to, mails_to, quiet_moment }
 import ./main { play }
-import ./notices { mail_to }
 import ./people { id_of, invited }
-import ./round_notices { quiet_moment }
 import ./rounds { Basis }
+import ./screens { open_preview, prompts, start_round, warnings }
 import ./seats { seat }
 
 with scenarios, test_tabs
@@ -29,15 +28,6 @@ fn confirm_everything(town: City) {
   for (number, copies) in [(school_to_library, 10), (school_to_library, 8), (shop_to_library, 6)] {
     town.confirm(town.library.person, number, copies)
   }
-}
-
-// The preview's warnings, up to the colon in each.
-fn warnings(town: City) -> List<Text> {
-  tab = town.cora.open_tab("{town.address()}?tab=next_round")
-  expect tab.is_visible("Settle again")
-  texts = tab.texts(css(".next-round .warning")).map(text => Text(text.cut(':').0))
-  tab.close()
-  texts
 }
 
 test "the preview warns of copies that were reported short, and then confirmed" {
@@ -64,9 +54,8 @@ test "case 1: the coordinator may go ahead in spite of the warning" {
   play(() => {
     town = city_eighteen_short()
     confirm_everything(town)
-    tab = town.cora.open_tab("{town.address()}?tab=next_round")
-    tab.click("Settle again")
-    tab.click("Start the round")
+    tab = open_preview(town)
+    start_round(tab)
     expect losses(town) == [14, 9, 6]
     expect town.trips() == [
       "Central Library brings Hill School 8 regular copies",
@@ -188,12 +177,6 @@ test "every correction card says to confirm arrivals first, and to give the tota
   })
 }
 
-// How many mails each of them has had since then.
-fn mails(since: Checkpoint, names: [Str]) -> List<Int> {
-  wait(20s)
-  names.map(name => since.outgoing_calls("MAIL {name}@example.com").size)
-}
-
 test "case 1: its people are mailed once, and again only if they've saved it since" {
   play(() => {
     town = city_eighteen_short()
@@ -204,7 +187,7 @@ test "case 1: its people are mailed once, and again only if they've saved it sin
     }
 
     town.confirm(town.library.person, shop_to_library, 6)
-    expect mails(since, names) == [1, 1, 0, 0, 0]
+    expect mail_counts(names, since) == [1, 1, 0, 0, 0]
     expect mail_to("bo", since).lines()[..3] == [
       "In the campaign for Kindred, the correction for Hill School needs checking.",
       "",
@@ -213,7 +196,7 @@ test "case 1: its people are mailed once, and again only if they've saved it sin
 
     town.correct(town.school.person, -3, 0)
     town.confirm(town.library.person, school_to_library, 3)
-    expect mails(since, names) == [2, 2, 0, 0, 0]
+    expect mail_counts(names, since) == [2, 2, 0, 0, 0]
   })
 }
 
@@ -223,7 +206,7 @@ test "every coordinator is mailed about the campaign's correction" {
     town.correct(town.cora, 0, 2)
     since = quiet_moment()
     town.confirm(town.cora, school_to_campaign, 2)
-    expect mails(since, ["admin", "dev", "bo"]) == [1, 1, 0]
+    expect mail_counts(["admin", "dev", "bo"], since) == [1, 1, 0]
     expect mail_to("dev", since).contains("the correction for the campaign needs checking")
   })
 }
@@ -232,7 +215,7 @@ test "held-up mail is dropped once there's nothing to check, or its reader has l
   play(() => {
     (town, since, ending) = (city_eighteen_short(), quiet_moment(), each(0..5))
     bo = town.school.person
-    set_peer("smtp", :down)
+    begin_outage()
     confirm_everything(town)
     match ending {
       0 => town.correct(bo, -18, 0)
@@ -242,9 +225,8 @@ test "held-up mail is dropped once there's nothing to check, or its reader has l
       else => {}
     }
 
-    set_peer("smtp", :ok)
-    wait(15m)
-    expect since.outgoing_calls("MAIL bo@example.com").count(it => it.contains("needs checking"))
+    end_outage()
+    expect mails_to("bo", since).count(it => it.contains("needs checking"))
       == if ending == 4 { 1 } else { 0 }
   })
 }

@@ -1,6 +1,5 @@
 // A small city for scenes to play in. Cora coordinates, and one person speaks for each partner.
 import calls { Edit, ExportCall, Seen }
-import test_tabs { BrowserTab, css }
 import time
 import server/scenarios { TestClient, checkpoint, wait }
 import ../share/copies { Copies, CopyCount, Edition }
@@ -13,9 +12,9 @@ import ./handovers { Handover }
 import ./history
 import ./partners { add_partner }
 import ./rounds
-import ./statements
 import ./seats { seat }
 import ./stages { Closing }
+import ./statements
 
 // Scenes start on the morning of March 1.
 pub const deadline = time.parse("2027-03-04T09:00:00Z") else panic("that's a time")
@@ -237,10 +236,4 @@ pub fn City.shares(self, edition: Edition) -> List<(Int, Int)> {
 // The newest come first.
 pub fn City.deeds(self) -> List<Text> {
   @library.person.send(Server.history.page(@campaign_id, "")).deeds.map(deed => deed.text)
-}
-
-// Each row of the table that's in `within`, with bars between its cells.
-pub fn table_rows(tab: BrowserTab, within: Str = "main") -> List<Text> {
-  cells = tab.texts(css("{within} tbody td"))
-  cells.chunks(tab.count(css("{within} thead th"))).map(row => row.join(" | "))
 }

@@ -5,8 +5,8 @@ import server/scenarios { checkpoint, move_clock, wait }
 import ./account { sign_in_by_form }
 import ./city { City, counted_city, new_city, server_time }
 import ./history
+import ./inbox { mail_to }
 import ./main { play, play_an_hour_early }
-import ./notices { mail_to }
 import ./stages
 
 with scenarios

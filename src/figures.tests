@@ -1,8 +1,9 @@
 import test_tabs { css }
 import server/scenarios { becomes_true, wait }
 import ./account { joined }
-import ./city { new_city, table_rows }
+import ./city { new_city }
 import ./main { play }
+import ./screens { table_rows }
 import ./seats { seat }
 
 with scenarios

@@ -5,12 +5,13 @@ import ./account { joined, mailed_code, signed_in }
 import ./campaigns { CampaignDetails, book }
 import ./city {
   City, Lender, counted_city, deadline, new_city, school_to_campaign, school_to_library,
-  settled_city, shop_to_library, table_rows,
+  settled_city, shop_to_library,
 }
 import ./main { play }
 import ./partners { PartnerDetails }
 import ./people { invited }
 import ./reset
+import ./screens { offers_reopening, table_rows }
 import ./seats { seat }
 import ./stages
 
@@ -309,12 +310,6 @@ test "the count can be reopened once every giver has taken its mark back" {
     town.cora.send(reopening)
     expect town.seen().value.stage is :counting(_)
   })
-}
-
-pub fn offers_reopening(town: City) -> Bool {
-  tab = town.cora.open_tab(town.address())
-  tab.click("Campaign options")
-  tab.is_visible("Reopen the count")
 }
 
 test "a handover from an earlier settlement can't be confirmed" {

@@ -1,17 +1,10 @@
-import test_tabs { css }
-import server/scenarios { TestClient }
+import test_tabs
+import server/scenarios
 import ./city { counted_city, new_city, settled_city, shop_to_library }
 import ./main { play }
+import ./screens { prompts }
 
 with scenarios, test_tabs
-
-// The campaign's stage, and then what it's waiting for from this person.
-pub fn prompts(person: TestClient) -> List<Text> {
-  tab = person.open_tab("/")
-  texts = tab.texts(css(".campaign .badge, .campaign .next"))
-  tab.close()
-  texts
-}
 
 test "a partner is prompted for its loan and then its count" {
   play(() => {

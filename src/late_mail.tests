@@ -1,12 +1,12 @@
 // Mail that's held up asks only for what's still owed, and never follows its own withdrawal.
 import calls { Seen }
 import random
-import server/scenarios { set_peer, wait }
+import server/scenarios { wait }
 import ./city { City, deadline, school_to_library, server_time, shop_to_library, usual_start }
 import ./handovers
+import ./inbox { begin_outage, end_outage, news_for, quiet_moment }
 import ./main { play, play_with_relay }
 import ./relay { Mailroom, Mood, Relay, Step, use_relay }
-import ./round_notices { news_for, quiet_moment }
 import ./stages
 
 with scenarios, Relay = Mailroom()
@@ -22,15 +22,10 @@ fn city_to_close() -> City {
   town
 }
 
-fn end_outage() {
-  set_peer("smtp", :ok)
-  wait(15m)
-}
-
 test "case 6: held-up closing mail gives only what's still unconfirmed" {
   play(() => {
     (town, since) = (city_to_close(), quiet_moment())
-    set_peer("smtp", :down)
+    begin_outage()
     town.cora.send(town.closing())
     town.confirm(town.library.person, school_to_library, 18)
     town.confirm(town.library.person, shop_to_library, 4)
@@ -44,7 +39,7 @@ test "case 6: held-up closing mail gives only what's still unconfirmed" {
 test "case 6: so does a round's" {
   play(() => {
     (town, since) = (usual_start(), quiet_moment())
-    set_peer("smtp", :down)
+    begin_outage()
     town.correct(town.shop.person, 9, 0)
     town.settle_again()
     town.confirm(town.library.person, 0, 16)
@@ -59,7 +54,7 @@ test "case 6: so does a round's" {
 test "so does mail about copies that never arrived" {
   play(() => {
     (town, since) = (usual_start(), quiet_moment())
-    set_peer("smtp", :down)
+    begin_outage()
     ann = town.library.person
     ann.send(Server.handovers.report_never_arrived(town.handover(school_to_library)))
     town.confirm(ann, school_to_library, 10)

@@ -1,8 +1,9 @@
 // Mail about a campaign or a partner's people outlasts whatever the relay answers.
 import random
-import server/scenarios { checkpoint, day, set_peer, wait }
+import server/scenarios { checkpoint, day, wait }
 import ./city { City, deadline, new_city, school_to_library, server_time, usual_start }
 import ./handovers
+import ./inbox { begin_outage, end_outage, mails_to }
 import ./main { play, play_with_relay }
 import ./people
 import ./relay { Mailroom, Mood, Relay, Step, use_relay }
@@ -42,13 +43,12 @@ test "case 5: mail comes within an hour of the end of a 74-hour outage" {
   play(() => {
     town = usual_start()
     wait(20s)
-    set_peer("smtp", :down)
+    begin_outage()
     settle_again_and_invite(town)
     wait(74h)
     since = checkpoint()
-    set_peer("smtp", :ok)
-    wait(1h)
-    expect has_both(since.outgoing_calls("MAIL bo@example.com").map(sent => sent.body))
+    end_outage(then_wait: 1h)
+    expect has_both(mails_to("bo", since))
   })
 }
 

@@ -2,9 +2,9 @@
 import test_tabs { css }
 import server/scenarios { checkpoint }
 import ./city { City, deadline, new_city, new_lender, pass_deadline }
-import ./home { prompts }
+import ./inbox { mail_to }
 import ./main { play }
-import ./notices { mail_to }
+import ./screens { prompts }
 import ./stages
 import ./statements
 

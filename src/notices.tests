@@ -1,16 +1,10 @@
-import server/scenarios { Checkpoint, checkpoint, last_as_reply, set_peer, wait }
+import server/scenarios { checkpoint, wait }
 import ./city { City, counted_city, deadline, new_city, pass_deadline, settled_city }
+import ./inbox { begin_outage, end_outage, mail_to, mails_to, quiet_moment }
 import ./main { play }
 import ./stages
 
 with scenarios
-
-// The newest mail to them, or "" if there's none.
-pub fn mail_to(name: Str, since: Checkpoint) -> Text {
-  wait(20s)
-  sent = since.outgoing_calls("MAIL {name}@example.com")
-  if sent.is_empty() { "" } else { copy last_as_reply(sent).body }
-}
 
 test "partners are asked to count, and reminded if the deadline moves before they have" {
   play(() => {
@@ -72,13 +66,11 @@ test "a lender that never reported is told that it was set aside" {
 test "partners hear that handovers are withdrawn, though lending reopens before the mail is sent" {
   play(() => {
     town = settled_city()
-    wait(20s)
-    reopened = checkpoint()
-    set_peer("smtp", :down)
+    reopened = quiet_moment()
+    begin_outage()
     town.cora.send(Server.stages.reopen_count(town.seen(), deadline))
     town.cora.send(Server.stages.reopen_lending(town.seen()))
-    set_peer("smtp", :ok)
-    wait(15m)
+    end_outage()
     expect mail_to("bo", reopened).contains("its handovers are withdrawn")
     expect mail_to("bo", reopened).contains("There will be a new deadline once lending has ended.")
   })
@@ -104,13 +96,12 @@ test "whatever happens while mail is held up, the last word on the handovers is 
     (town, since) = (counted_city(), checkpoint())
     town.cora.send(town.closing())
     wait(20s)
-    set_peer("smtp", :down)
+    begin_outage()
     for _ in 0..each(1..5) { make_each_move(town) }
-    set_peer("smtp", :ok)
-    wait(15m)
+    end_outage()
     is_closed = town.seen().value.stage is :closed
     for name in ["ann", "bo", "cy"] {
-      mails = since.outgoing_calls("MAIL {name}@example.com").map(sent => sent.body)
+      mails = mails_to(name, since)
       last_word = mails.last_where(it => it.contains("is closed") or it.contains("withdrawn"))
       expect last_word?.contains("is closed") == is_closed
     }

@@ -1,17 +1,17 @@
 import test_tabs { css }
-import server/scenarios { Checkpoint, checkpoint, set_peer, wait }
+import server/scenarios
 import ./city {
   city_without_school, deadline, new_city, new_lender, school_to_library, usual_start,
 }
 import ./handovers
-import ./home { prompts }
+import ./inbox { begin_outage, end_outage, mail_to, mails_to, news_for, quiet_moment }
 import ./main { play }
-import ./notices { mail_to }
+import ./partners
 import ./people { invited }
 import ./rounds { city_three_short, city_with_late_count, city_with_nine_found }
+import ./screens { prompts }
 import ./seats { seat }
 import ./stages
-import ./partners
 
 with scenarios
 
@@ -22,8 +22,7 @@ test "a receiver says that the rest never arrived, and can still confirm it" wit
     bo.send(Server.handovers.set_sent(town.handover(school_to_library), true))
     town.confirm(ann, school_to_library, 15)
     expect prompts(bo) == ["Handing over"]
-    wait(20s)
-    (since, tab) = (checkpoint(), ann.open_tab(town.address()))
+    (since, tab) = (quiet_moment(), ann.open_tab(town.address()))
     tab.click("The rest never arrived: Receive 18 regular copies from Hill School")
     expect tab.is_visible("Say that 3 regular copies never arrived?")
     tab.click("They never arrived")
@@ -34,7 +33,7 @@ test "a receiver says that the rest never arrived, and can still confirm it" wit
       "",
       "Please bring them, or report being short. They can still be confirmed until the next round.",
     ]
-    expect since.outgoing_calls("MAIL bo@example.com").size == 1 and mail_to("cy", since) == ""
+    expect mails_to("bo", since).size == 1 and mail_to("cy", since) == ""
     expect town.deeds()[0]
       == "said that 3 regular copies from Hill School never arrived at Central Library"
     expect prompts(bo) == ["Handing over", "1 handover is waiting for you"]
@@ -65,31 +64,17 @@ test "only someone who may confirm a handover says that it never arrived" {
 test "reopening the count forgets that copies never arrived, and drops the mail about it" {
   play(() => {
     town = usual_start()
-    wait(20s)
-    since = checkpoint()
-    set_peer("smtp", :down)
+    since = quiet_moment()
+    begin_outage()
     town.library.person.send(
       Server.handovers.report_never_arrived(town.handover(school_to_library))
     )
     town.cora.send(Server.stages.reopen_count(town.seen(), deadline))
     town.cora.send(town.closing())
-    set_peer("smtp", :ok)
-    wait(15m)
+    end_outage()
     expect not town.cora.send(Server.handovers.list(town.campaign_id)).items.any(it => it.is_short)
-    expect not since.outgoing_calls("MAIL bo@example.com").any(it => it.body.contains("never"))
+    expect not mails_to("bo", since).any(it => it.contains("never"))
   })
-}
-
-// The lines between the mail's opening and its link, apart from blank ones.
-pub fn news_for(name: Str, since: Checkpoint) -> List<Text> {
-  lines = mail_to(name, since).lines().filter(line => not line.is_empty()).map(line => Text(line))
-  if lines.is_empty() { [] } else { lines[1..lines.size - 1] }
-}
-
-// Lets the mail that's already waiting go first.
-pub fn quiet_moment() -> Checkpoint {
-  wait(20s)
-  checkpoint()
 }
 
 test "case 1: each partner is mailed its new loss and handovers" {
@@ -174,16 +159,15 @@ test "every coordinator is mailed if what the campaign hands back never arrives"
 test "mail that's held up over two rounds says what each withdrew, and asks only what's asked now" {
   play(() => {
     (town, since) = (city_three_short(), quiet_moment())
-    set_peer("smtp", :down)
+    begin_outage()
     town.library.person.send(
       Server.handovers.report_never_arrived(town.handover(school_to_library))
     )
     town.settle_again()
     town.correct(town.school.person, 14, 0)
     town.settle_again()
-    set_peer("smtp", :ok)
-    wait(15m)
-    mails = Set.of(since.outgoing_calls("MAIL bo@example.com").map(sent => sent.body)).keys()
+    end_outage()
+    mails = Set.of(mails_to("bo", since)).keys()
     expect mails.size == 3 and mails.any(it => it.contains("has since been withdrawn"))
     expect mails.any(it => it.contains("round 2 began:") and it.contains("3 regular copies to"))
     expect mails.count(it => it.contains("Bring 9 regular copies to Central Library.")) == 2

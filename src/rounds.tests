@@ -4,15 +4,14 @@ import test_tabs { css }
 import server/scenarios { becomes_true, wait }
 import ./city {
   City, Lender, city_without_school, deadline, new_city, new_lender, school_to_library,
-  shop_to_library, table_rows, usual_start,
+  shop_to_library, usual_start,
 }
-import ./handovers
-import ./home { prompts }
 import ./main { play }
+import ./partners
 import ./people { invited }
+import ./screens { open_preview, prompts, start_round, table_rows }
 import ./seats { seat }
 import ./stages
-import ./partners
 
 with scenarios
 
@@ -296,8 +295,7 @@ test "a coordinator is prompted, previews the round and starts it" with test_tab
         "Bay Books | Central Library | Regular print | 5",
         "Bay Books | Hill School | Regular print | 2",
       ]
-    tab.click("Settle again")
-    tab.click("Start the round")
+    start_round(tab)
     expect tab.is_visible("Round 2") and not tab.is_visible("Next round")
     expect prompts(town.cora) == ["Handing over"]
     expect becomes_true(
@@ -310,7 +308,7 @@ test "a coordinator is prompted, previews the round and starts it" with test_tab
 test "the preview says what it would withdraw, and what it's waiting for" with test_tabs {
   play(() => {
     town = city_three_short()
-    tab = town.cora.open_tab("{town.address()}?tab=next_round")
+    tab = open_preview(town)
     expect tab.is_disabled("Settle again")
     expect tab.has_text(css(".next-round .alert"), "from Hill School to Central Library")
     expect table_rows(tab, ".withdrawn")
@@ -323,7 +321,7 @@ test "the preview says what it would withdraw, and what it's waiting for" with t
 test "a coordinator is stopped if a correction changes while the preview is open" with test_tabs {
   play(() => {
     town = city_with_nine_found()
-    tab = town.cora.open_tab("{town.address()}?tab=next_round")
+    tab = open_preview(town)
     tab.click("Settle again")
     town.correct(town.shop.person, 8, 0)
     wait(5s)

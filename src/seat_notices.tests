@@ -1,9 +1,8 @@
 import calls { Seen }
 import tasks
-import server/scenarios {
-  Checkpoint, TestClient, anonymous, checkpoint, kill, set_peer, start, wait,
-}
+import server/scenarios { Checkpoint, TestClient, anonymous, checkpoint, kill, start, wait }
 import ./account { has_code, joined, mailed_code, signed_in }
+import ./inbox { begin_outage, end_outage, quiet_moment }
 import ./main { play }
 import ./partners { add_partner }
 import ./people { id_of, invited }
@@ -89,8 +88,7 @@ test "an invitation that's deleted or moved is a removal, and one that's sent ag
   play(() => {
     library = new_library()
     library.invite("dee")
-    wait(20s)
-    again = checkpoint()
+    again = quiet_moment()
     library.invite("dee")
     expect told(again) == ["ann: cora has invited dee to speak for Library."]
 
@@ -119,15 +117,14 @@ test "held-up mail outlasts a restart, and the people and the partner that it's 
   play(() => {
     (library, since) = (new_library(), checkpoint())
     cora = copy library.cora
-    set_peer("smtp", :down)
+    begin_outage()
     library.invite("dee")
     cora.send(Server.people.withdraw(id_of(cora, "dee")))
     library.remove("ann")
     cora.send(Server.partners.remove(Seen.of(cora.send(Server.partners.one(library.id)).partner)))
     kill()
     start([])
-    set_peer("smtp", :ok)
-    wait(15m)
+    end_outage()
     expect told(since) == [
       "ann: cora has invited dee to speak for Library.",
       "ann: cora has removed ann from Library.",

@@ -1,8 +1,9 @@
 // What happens when a lender never reports. The figures here were worked out by hand.
-import test_tabs { BrowserTab, css }
+import test_tabs { css }
 import server/scenarios
-import ./city { City, new_city, pass_deadline, server_time, table_rows }
+import ./city { City, new_city, pass_deadline, server_time }
 import ./main { play }
+import ./screens { open_settlement, table_rows }
 import ./stages
 
 with scenarios
@@ -28,15 +29,11 @@ test "nobody has to bring copies to a lender that never reported" {
   })
 }
 
-fn settlement_tab(town: City) -> BrowserTab {
-  town.cora.open_tab("{town.address()}?tab=settlement")
-}
-
 test "the preview and the settlement list it, and share the loss among the rest" with test_tabs {
   play(() => {
     town = short_city()
     if each(false, true) { town.cora.send(town.closing()) }
-    tab = settlement_tab(town)
+    tab = open_settlement(town, town.cora)
     expect tab.has_text(
       css(".alert.warning"),
       "There's no count from Hill School. A lender with no count is set aside",
@@ -59,7 +56,7 @@ test "each loan in the spreadsheet is the sum of its parts" with test_tabs {
   play(() => {
     town = short_city()
     town.cora.send(town.closing())
-    tab = settlement_tab(town)
+    tab = open_settlement(town, town.cora)
     tab.click("Download as a spreadsheet")
     expect tab.downloads()[0].text().lines() == [
       "Edition,Partner,Lent,Goes without,Gets back,Counted,Set aside",
@@ -77,7 +74,7 @@ test "it's back in if the count is reopened for an hour, and it reports" with te
     town.cora.send(Server.stages.reopen_count(town.seen(), server_time() + 1h))
     town.report(town.school, 110, 0)
     town.cora.send(town.closing())
-    tab = settlement_tab(town)
+    tab = open_settlement(town, town.cora)
     expect tab.texts(css(".regular figcaption span"))[..3]
       == ["350 lent", "323 came back", "27 missing"]
     expect table_rows(tab, ".regular") == [
@@ -106,7 +103,7 @@ test "extras go to the campaign, and may be the silent lender's" with test_tabs 
       "Bay Books brings the campaign 2 large print copies",
       "Central Library brings the campaign 1 large print copy",
     ]
-    tab = settlement_tab(town)
+    tab = open_settlement(town, town.cora)
     expect tab.texts(css(".large_print .verdict")) == [
       "The partners that counted lent 8 and hold 11, so 3 extra copies go to the campaign, and may belong to Hill School.",
     ]
@@ -122,15 +119,16 @@ test "an edition's verdict speaks only of what's known, and of who lent it" with
     town.lend(town.school, 7, 4)
     town.lend(town.shop, 3, 0)
     town.open_count()
-    expect settlement_tab(town).texts(css(".verdict"))
+    expect open_settlement(town, town.cora).texts(css(".verdict"))
       == ["No lender of this edition has counted.", "No lender of this edition has counted."]
     town.report(town.library, 5, 1)
-    expect settlement_tab(town).texts(css(".verdict")) == [
+    expect open_settlement(town, town.cora).texts(css(".verdict")) == [
       "The partners that counted lent 5 and hold 5, so they bear no loss.",
       "The partners that counted lent 0 and hold 1, so 1 extra copy goes to the campaign, and may belong to Hill School.",
     ]
     town.report(town.library, 7, 0)
-    expect settlement_tab(town).has_text(css(".regular .verdict"), "Bay Books or Hill School.")
+    expect open_settlement(town, town.cora)
+      .has_text(css(".regular .verdict"), "Bay Books or Hill School.")
   })
 }
 

@@ -2,12 +2,12 @@
 import calls { Seen }
 import test_tabs { BrowserTab, css }
 import server/scenarios { becomes_true, wait }
-import ./city { City, new_city, table_rows, usual_start }
+import ./city { City, new_city, usual_start }
 import ./handovers
+import ./inbox { mail_to, news_for, quiet_moment }
 import ./main { play }
-import ./notices { mail_to }
-import ./round_notices { news_for, quiet_moment }
 import ./rounds
+import ./screens { losses_shown, open_preview, open_settlement, start_round, table_rows }
 
 with scenarios
 
@@ -154,13 +154,6 @@ const shop_kept_one = "Bay Books kept 1 regular copy that Hill School would have
 
 fn spared(tab: BrowserTab) -> List<Text> { tab.texts(css(".spared li")) }
 
-// The regular losses of the library, the school and the shop, which the table sorts by name.
-fn losses(tab: BrowserTab) -> List<Text> {
-  [shop, library, school] =
-    tab.texts(css(".settled.regular td:nth-child(4)")) else panic("there are three")
-  [library, school, shop]
-}
-
 test "1: every partner can read who kept a copy, and it isn't among the handovers" with test_tabs {
   play(() => {
     town = city_with_one_found()
@@ -185,7 +178,7 @@ test "3: both spreadsheets give the round after sparing" with test_tabs {
   play(() => {
     town = uneven_city(3)
     town.settle_again(spares_trips: true)
-    tab = town.school.person.open_tab("{town.address()}?tab=settlement")
+    tab = open_settlement(town, town.school.person)
     tab.click("Download as a spreadsheet")
     tab.click("Download every round's handovers")
     expect tab.downloads()[0].text().lines()[1..] == [
@@ -205,32 +198,26 @@ test "6: nobody is owed a spared copy, and the round that spared it still says s
     town.correct(town.library.person, 2, 0)
     town.settle_again()
     expect town.trips() == ["Central Library brings Hill School 2 regular copies"]
-    tab = town.shop.person.open_tab("{town.address()}?tab=settlement")
-    expect losses(tab) == ["4", "3", "1"] and spared(tab) == []
+    tab = open_settlement(town, town.shop.person)
+    expect losses_shown(tab) == ["4", "3", "1"] and spared(tab) == []
     tab.click("Earlier rounds")
-    expect losses(tab) == ["4", "5", "1"] and spared(tab) == [shop_kept_one]
+    expect losses_shown(tab) == ["4", "5", "1"] and spared(tab) == [shop_kept_one]
     expect tab.has_text(css(".records"), "There are none.")
   })
 }
 
 const box = "Spare trips for one copy"
 
-fn open_preview(town: City) -> BrowserTab { town.cora.open_tab("{town.address()}?tab=next_round") }
 fn summary(tab: BrowserTab) -> Text { tab.texts(css(".sparing p")).join("") }
-
-fn start_round(tab: BrowserTab) {
-  tab.click("Settle again")
-  tab.click("Start the round")
-}
 
 test "1 and 6: the preview follows the box, which starts unticked for each round" with test_tabs {
   play(() => {
     town = city_with_one_found()
     tab = open_preview(town)
-    expect not tab.is_checked(box) and summary(tab) == "" and losses(tab) == ["4", "4", "2"]
+    expect not tab.is_checked(box) and summary(tab) == "" and losses_shown(tab) == ["4", "4", "2"]
     expect table_rows(tab, ".records") == ["Bay Books | Hill School | Regular print | 1"]
     tab.click(box)
-    expect summary(tab) == "1 trip is spared." and losses(tab) == ["4", "5", "1"]
+    expect summary(tab) == "1 trip is spared." and losses_shown(tab) == ["4", "5", "1"]
     expect tab.has_text(css(".records"), "There are none.") and spared(tab) == [shop_kept_one]
     start_round(tab)
     expect town.shares(:regular) == [(56, 4), (55, 5), (19, 1)] and town.is_settled()
@@ -238,7 +225,7 @@ test "1 and 6: the preview follows the box, which starts unticked for each round
     town.correct(town.library.person, 2, 0)
     wait(5s)
     tab.click("Preview the next round")
-    expect not tab.is_checked(box) and losses(tab) == ["4", "3", "1"]
+    expect not tab.is_checked(box) and losses_shown(tab) == ["4", "3", "1"]
     start_round(tab)
     expect town.trips() == ["Central Library brings Hill School 2 regular copies"]
   })
@@ -250,12 +237,12 @@ test "2: a box that's ticked and then unticked leaves no trace" with test_tabs {
     tab = open_preview(town)
     tab.click(box)
     tab.click(box)
-    expect summary(tab) == "" and losses(tab) == ["4", "4", "2"]
+    expect summary(tab) == "" and losses_shown(tab) == ["4", "4", "2"]
     start_round(tab)
     expect town.trips() == ["Bay Books brings Hill School 1 regular copy"]
     tab.click("Settlement")
     tab.click("How the losses are shared")
-    expect losses(tab) == ["4", "4", "2"] and not tab.screen().lower_ascii().contains("spar")
+    expect losses_shown(tab) == ["4", "4", "2"] and not tab.screen().lower_ascii().contains("spar")
     expect town.deeds()[0] == "settled again, and round 2 took in 1 correction"
   })
 }
@@ -265,18 +252,18 @@ test "3 and 4: a ticked preview says how many trips are spared, even if that's n
   play(() => {
     town = uneven_city(3)
     tab = open_preview(town)
-    expect losses(tab) == ["4", "2", "2"]
+    expect losses_shown(tab) == ["4", "2", "2"]
     expect table_rows(tab, ".records") == [
       "Bay Books | Central Library | Regular print | 2",
       "Bay Books | Hill School | Regular print | 1",
     ]
     tab.click(box)
-    expect summary(tab) == "1 trip is spared." and losses(tab) == ["4", "3", "1"]
+    expect summary(tab) == "1 trip is spared." and losses_shown(tab) == ["4", "3", "1"]
     expect table_rows(tab, ".records") == ["Bay Books | Central Library | Regular print | 2"]
 
     town.correct(town.shop.person, 9, 0)
     expect becomes_true(15s, () => summary(tab) == "No trips are spared.")
-    expect losses(tab) == ["1", "1", "0"] and spared(tab) == []
+    expect losses_shown(tab) == ["1", "1", "0"] and spared(tab) == []
     expect table_rows(tab, ".records") == [
       "Bay Books | Central Library | Regular print | 5",
       "Bay Books | Hill School | Regular print | 2",
@@ -322,7 +309,7 @@ test "a round can't be started until the preview has caught up with the box" wit
     expect tab.is_disabled("Settle again") and summary(tab).starts_with("Working out")
     tab.set_network(:ok)
     expect becomes_true(1m, () => not tab.is_disabled("Settle again"))
-    expect losses(tab) == ["4", "5", "1"]
+    expect losses_shown(tab) == ["4", "5", "1"]
   })
 }
 
@@ -366,7 +353,7 @@ test "closing the count has no such box, and spares nothing" with test_tabs {
     town.open_count()
     town.report(town.library, 10, 0)
     town.report(town.school, 9, 0)
-    tab = town.cora.open_tab("{town.address()}?tab=settlement")
+    tab = open_settlement(town, town.cora)
     expect tab.count(css("input[type=checkbox]")) == 0
     tab.click("Overview")
     tab.click("Close the count")

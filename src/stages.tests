@@ -1,7 +1,8 @@
 import test_tabs { css }
 import server/scenarios { becomes_true }
-import ./city { deadline, new_city, pass_deadline, table_rows }
+import ./city { deadline, new_city, pass_deadline }
 import ./main { play }
+import ./screens { table_rows }
 
 with scenarios
 

@@ -4,13 +4,14 @@ import server/backend
 import server/scenarios { becomes_true }
 import ../share/copies { Copies }
 import ./city {
-  city_without_school, counted_city, new_city, new_lender, pass_deadline, settled_city, table_rows,
+  city_without_school, counted_city, new_city, new_lender, pass_deadline, settled_city,
 }
-import ./handovers { offers_reopening }
+import ./handovers
 import ./main { play }
 import ./rounds {
   city_three_short, city_to_cut, city_with_cafe, city_with_late_count, confirm_after_cafe,
 }
+import ./screens { offers_reopening, open_settlement, table_rows }
 import ./settling { Handover, Outcome, Share, Stake }
 
 with scenarios
@@ -18,7 +19,7 @@ with scenarios
 test "closing the count shows every partner how each edition was settled" with test_tabs {
   play(() => {
     town = counted_city()
-    tab = town.shop.person.open_tab("{town.address()}?tab=settlement")
+    tab = open_settlement(town, town.shop.person)
     expect not tab.is_visible("Settlement")
     cora = town.cora.open_tab(town.address())
     cora.click("Close the count")
@@ -46,7 +47,7 @@ test "closing the count shows every partner how each edition was settled" with t
 test "the shelves are drawn to scale" with test_tabs {
   play(() => {
     town = settled_city()
-    tab = town.shop.person.open_tab("{town.address()}?tab=settlement")
+    tab = open_settlement(town, town.shop.person)
     expect tab.texts(css(".regular figcaption span"))
       == ["100 lent", "89 came back", "11 missing", "Each spine is about 2 copies"]
     expect tab.count(css(".regular .shelf .back")) == 45
@@ -61,7 +62,7 @@ test "the shelves are drawn to scale" with test_tabs {
 test "the settlement can be downloaded" with test_tabs {
   play(() => {
     town = settled_city()
-    tab = town.shop.person.open_tab("{town.address()}?tab=settlement")
+    tab = open_settlement(town, town.shop.person)
     tab.click("Download as a spreadsheet")
     expect tab.downloads()[0].name == "Kindred settlement.csv"
     expect tab.downloads()[0].text().lines()[1..] == [
@@ -84,7 +85,7 @@ test "the spreadsheet doesn't say that a silent lender counted none" with test_t
     town.report(town.library, 0, 0)
     pass_deadline()
     town.cora.send(town.closing())
-    tab = town.shop.person.open_tab("{town.address()}?tab=settlement")
+    tab = open_settlement(town, town.shop.person)
     tab.click("Download as a spreadsheet")
     expect tab.downloads()[0].text().lines()[1..] == [
       "Regular print,Bay Books,10,,,Not reported,10",
@@ -139,7 +140,7 @@ test "copies that turn up at a partner that lent none are counted" with test_tab
     town.report(new_lender(town.cora, "Dock Cafe", "di"), 11, 0)
     expect town.cora.open_tab(town.address()).is_visible("3 of 3 lenders have counted")
     town.cora.send(town.closing())
-    tab = town.cora.open_tab("{town.address()}?tab=settlement")
+    tab = open_settlement(town, town.cora)
     expect tab.texts(css(".regular .verdict")) == ["Every copy came back."]
     expect table_rows(tab, ".regular")[2] == "Dock Cafe | 0 | 0 | 11 | Gives 11"
     expect table_rows(tab, ".large_print").size == 3
@@ -164,7 +165,7 @@ test "a closed count is fixed until the coordinator reopens it" with test_tabs {
     expect town.cora.send(town.closing()) fails e and e.message == "The count isn't open."
     expect town.open_count() fails e and e.message == "The count has been closed."
 
-    tab = town.cora.open_tab("{town.address()}?tab=settlement")
+    tab = open_settlement(town, town.cora)
     tab.click("Campaign options")
     tab.click("Reopen the count")
     tab.type("Counts are due by", "2027-03-09T12:00")
@@ -242,7 +243,7 @@ test "case 3: a late count is shown as a count" with test_tabs {
   play(() => {
     town = city_with_late_count()
     town.settle_again()
-    tab = town.school.person.open_tab("{town.address()}?tab=settlement")
+    tab = open_settlement(town, town.school.person)
     expect tab.texts(css(".taken li"))
       == ["Hill School: a late count of 110 regular copies and 0 in large print"]
     expect table_rows(tab, ".regular")[2]
@@ -256,7 +257,7 @@ test "case 6: a correction that was cut is shown as reported, and as taken" with
   play(() => {
     town = city_to_cut()
     town.settle_again()
-    tab = town.shop.person.open_tab("{town.address()}?tab=settlement")
+    tab = open_settlement(town, town.shop.person)
     expect tab.texts(css(".taken li")) == [
       "Bay Books: 2 regular copies short, which would have left less than none, and so is cut to no change",
     ]
@@ -271,7 +272,7 @@ test "a lender that's still silent stays set aside, and the campaign keeps the e
     town.confirm(town.cora, 1, 2)
     town.correct(town.shop.person, 1, 0)
     town.settle_again()
-    tab = town.school.person.open_tab("{town.address()}?tab=settlement")
+    tab = open_settlement(town, town.school.person)
     expect tab.texts(css(".large_print .verdict")) == [
       "The partners that counted lent 8 and hold 9, and the campaign holds 2, so 3 extra copies go to the campaign, and may belong to Hill School.",
     ]

@@ -3,17 +3,16 @@ import tasks
 import test_tabs { css }
 import server/scenarios { becomes_true, kill, start, wait }
 import ./account { joined }
-import ./city {
-  City, counted_city, deadline, school_to_library, settled_city, table_rows, usual_start,
-}
+import ./city { City, counted_city, deadline, school_to_library, settled_city, usual_start }
 import ./handovers
 import ./main { play }
+import ./partners
 import ./rounds { city_three_short }
+import ./screens { table_rows }
 import ./seats { seat }
 import ./spared_trips { city_with_one_found }
 import ./stages
 import ./statements
-import ./partners
 
 with scenarios
 
