@@ -4,14 +4,15 @@ import server/scenarios { TestClient, anonymous, wait }
 import server/two_worlds
 import ./account { joined, signed_in }
 import ./campaigns { book }
-import ./city { City, Lender, city_without_school, new_city, new_lender, server_time }
+import ./cities { city_without_school }
+import ./city { City, Lender, new_city, new_lender, server_time }
 import ./corrections { Since }
+import ./handovers
 import ./main { play }
 import ./partners { PartnerDetails, add_partner }
 import ./people { invited }
 import ./rounds { Basis }
 import ./seats { seat }
-import ./handovers
 import ./stages
 
 // This fails if a user can see or change what's another's, or use what's only for staff. It finds

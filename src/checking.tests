@@ -3,10 +3,11 @@ import calls { Seen }
 import test_tabs { css }
 import server/scenarios { becomes_true }
 import ./account { joined }
-import ./city {
-  City, school_to_campaign, school_to_library, settled_city, shop_to_library, usual_start,
+import ./cities {
+  city_eighteen_short, city_with_extras_twice, closed_city, closed_regular_city, school_to_campaign,
+  school_to_library, shop_to_library,
 }
-import ./handovers
+import ./city { City }
 import ./inbox { begin_outage, end_outage, mail_counts, mail_to, mails_to, quiet_moment }
 import ./main { play }
 import ./people { id_of, invited }
@@ -15,14 +16,6 @@ import ./screens { open_preview, prompts, start_round, warnings }
 import ./seats { seat }
 
 with scenarios, test_tabs
-
-// The school's 18 never arrived, so it has reported them short.
-fn city_eighteen_short() -> City {
-  town = usual_start()
-  town.library.person.send(Server.handovers.report_never_arrived(town.handover(school_to_library)))
-  town.correct(town.school.person, -18, 0)
-  town
-}
 
 fn confirm_everything(town: City) {
   for (number, copies) in [(school_to_library, 10), (school_to_library, 8), (shop_to_library, 6)] {
@@ -41,7 +34,7 @@ test "the preview warns of copies that were reported short, and then confirmed" 
 
 test "the preview warns of copies that were reported found, and then confirmed" {
   play(() => {
-    town = usual_start()
+    town = closed_regular_city()
     town.correct(town.library.person, 18, 0)
     town.confirm(town.library.person, school_to_library, 18)
     expect warnings(town) == ["The correction for Central Library needs checking"]
@@ -79,7 +72,7 @@ test "a round is refused if its preview didn't warn" {
 
 test "case 3: a correction that can't cover the confirmed copies doesn't need checking" {
   play(() => {
-    town = usual_start()
+    town = closed_regular_city()
     (ann, bo, cy) = (town.library.person, town.school.person, town.shop.person)
     match each(0..4) {
       0 => {
@@ -128,7 +121,7 @@ test "case 1: its people are prompted and told why, until they withdraw it" {
 
 test "case 2: saving it unchanged ends the prompt and the warning" {
   play(() => {
-    town = usual_start()
+    town = closed_regular_city()
     tab = town.school.person.open_tab(town.address())
     town.correct(town.school.person, -3, 0)
     town.confirm(town.library.person, school_to_library, 15)
@@ -145,14 +138,6 @@ test "case 2: saving it unchanged ends the prompt and the warning" {
   })
 }
 
-// The campaign has reported 2 found in large print, and has then confirmed the school's 2.
-fn city_with_extras_twice() -> City {
-  town = settled_city()
-  town.correct(town.cora, 0, 2)
-  town.confirm(town.cora, school_to_campaign, 2)
-  town
-}
-
 test "the coordinators check the campaign's own correction" {
   play(() => {
     (town, (dev, _)) = (city_with_extras_twice(), invited("dev", :coordinator))
@@ -167,7 +152,7 @@ test "the coordinators check the campaign's own correction" {
 
 test "every correction card says to confirm arrivals first, and to give the total" {
   play(() => {
-    town = usual_start()
+    town = closed_regular_city()
     expect each(town.library.person, town.cora)
       .open_tab(town.address())
       .has_text(
@@ -202,7 +187,7 @@ test "case 1: its people are mailed once, and again only if they've saved it sin
 
 test "every coordinator is mailed about the campaign's correction" {
   play(() => {
-    (town, _) = (settled_city(), invited("dev", :coordinator))
+    (town, _) = (closed_city(), invited("dev", :coordinator))
     town.correct(town.cora, 0, 2)
     since = quiet_moment()
     town.confirm(town.cora, school_to_campaign, 2)

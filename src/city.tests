@@ -92,28 +92,6 @@ pub fn City.closing(self) -> ExportCall<()> {
   Server.stages.close_count(Seen.of(Closing { campaign: @seen().value, figures }))
 }
 
-// Eleven regular copies are missing, and there are two extra in large print.
-pub fn counted_city() -> City {
-  town = new_city()
-  town.lend_as_usual()
-  town.open_count()
-  town.report(town.library, 20, 3)
-  town.report(town.school, 45, 7)
-  town.report(town.shop, 24, 2)
-  town
-}
-
-pub fn settled_city() -> City {
-  town = counted_city()
-  town.cora.send(town.closing())
-  town
-}
-
-// The handovers in `settled_city`, by number.
-pub const school_to_library = 0   // 18 regular
-pub const shop_to_library = 1     // 6 regular
-pub const school_to_campaign = 3  // 2 in large print
-
 // This goes by its place among the latest round's.
 pub fn City.handover(self, number: Int) -> Seen<Handover> {
   Seen.of(@cora.send(Server.handovers.list(@campaign_id)).items[number].handover)
@@ -126,13 +104,6 @@ pub fn City.trips(self) -> List<Text> {
   })
 }
 
-// As in `settled_city`, but with regular copies alone, and so with just the first two handovers.
-pub fn usual_start() -> City {
-  town = new_city()
-  town.close_with([(50, 20), (30, 45), (20, 24)])
-  town
-}
-
 // Takes the regular copies that the library, the school and the shop lend and count.
 pub fn City.close_with(self, figures: [(CopyCount, CopyCount)]) {
   lenders = [copy @library, copy @school, copy @shop]
@@ -140,21 +111,6 @@ pub fn City.close_with(self, figures: [(CopyCount, CopyCount)]) {
   @open_count()
   for i, figure in figures { @report(lenders[i], figure.1, 0) }
   @cora.send(@closing())
-}
-
-// The school is set aside. The shop has 15 regular copies to bring to the library, and 2 in large
-// print for the campaign, for which the library has 1 too.
-pub fn city_without_school() -> City {
-  town = new_city()
-  town.lend(town.library, 200, 8)
-  town.lend(town.school, 120, 4)
-  town.lend(town.shop, 30, 0)
-  town.open_count()
-  town.report(town.library, 170, 9)
-  town.report(town.shop, 43, 2)
-  pass_deadline()
-  town.cora.send(town.closing())
-  town
 }
 
 pub fn City.confirm(self, receiver: TestClient, number: Int, arrived: Int) {

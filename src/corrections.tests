@@ -1,21 +1,20 @@
 import test_tabs { css }
 import server/backend
 import server/scenarios
-import ./city {
-  city_without_school, correction, deadline, school_to_library, settled_city, usual_start,
-}
+import ./cities { city_without_school, closed_city, closed_regular_city, school_to_library }
+import ./city { correction, deadline }
+import ./handovers
 import ./main { play }
 import ./people { invited }
 import ./seats { seat }
 import ./settling { Stake }
 import ./stages
-import ./handovers
 
 with scenarios
 
 test "a partner reports, replaces and withdraws a correction on the page" with test_tabs {
   play(() => {
-    town = usual_start()
+    town = closed_regular_city()
     tab = town.shop.person.open_tab(town.address())
     expect tab.has_text(css(".correction"), "it holds 24 regular copies and 0 in large print")
     tab.type("Regular print", "25")
@@ -41,7 +40,7 @@ test "a partner reports, replaces and withdraws a correction on the page" with t
 test "a coordinator who speaks for a partner has a form for it, and one for the campaign"
     with test_tabs {
   play(() => {
-    (town, (dev, _)) = (usual_start(), invited("dev", :coordinator))
+    (town, (dev, _)) = (closed_regular_city(), invited("dev", :coordinator))
     seat(town.cora, dev, town.shop.id)
     expect dev.open_tab(town.address()).texts(css(".correction h3")) == [
       "Has Bay Books found copies, or is it short?",
@@ -67,7 +66,7 @@ test "a set-aside lender is told so, and asked for its late count" with test_tab
 
 test "a correction can be replaced or withdrawn, and the history has none of its numbers" {
   play(() => {
-    town = usual_start()
+    town = closed_regular_city()
     cy = town.shop.person
     town.correct(cy, 9, 0)
     stale = town.withdrawal(cy)
@@ -88,7 +87,7 @@ test "a correction can be replaced or withdrawn, and the history has none of its
 
 test "a correction can't leave less than none, going by the copies that have been confirmed" {
   play(() => {
-    town = settled_city()
+    town = closed_city()
     (ann, bo) = (town.library.person, town.school.person)
     bo.send(Server.handovers.set_sent(town.handover(school_to_library), true))
     town.confirm(ann, school_to_library, 15)
@@ -108,7 +107,7 @@ test "a correction can't leave less than none, going by the copies that have bee
 
 test "only its own people correct a partner, and only a coordinator the campaign" {
   play(() => {
-    town = usual_start()
+    town = closed_regular_city()
     town.correct(town.shop.person, 9, 0)
     town.correct(town.cora, 1, 0)
     for outsider in [copy town.cora, copy town.library.person] {
@@ -138,7 +137,7 @@ test "a set-aside lender sends a late count, which may be 0, and nobody else doe
 
 test "reopening discards what's waiting, and a page from before that can't bring it back" {
   play(() => {
-    town = usual_start()
+    town = closed_regular_city()
     stale = town.correcting(town.shop.person, 9, 0)
     town.correct(town.shop.person, 9, 0)
     town.correct(town.cora, 1, 0)
@@ -155,7 +154,7 @@ test "reopening discards what's waiting, and a page from before that can't bring
 
 test "a partner whose only figure is a correction has taken part" {
   play(() => {
-    (town, (dev, dev_id)) = (usual_start(), invited("dev", :coordinator))
+    (town, (dev, dev_id)) = (closed_regular_city(), invited("dev", :coordinator))
     cafe_id = partners.add_partner(town.cora, "Dock Cafe")
     seat(dev, dev, cafe_id)
     town.correct(dev, 15, 0)

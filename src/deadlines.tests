@@ -3,7 +3,8 @@ import test_tabs { css, open_blank_tab }
 import time
 import server/scenarios { checkpoint, move_clock, wait }
 import ./account { sign_in_by_form }
-import ./city { City, counted_city, new_city, server_time }
+import ./cities { counted_city }
+import ./city { City, new_city, server_time }
 import ./history
 import ./inbox { mail_to }
 import ./main { play, play_an_hour_early }

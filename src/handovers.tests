@@ -3,10 +3,11 @@ import test_tabs { css }
 import server/scenarios { anonymous, becomes_true, checkpoint, wait }
 import ./account { joined, mailed_code, signed_in }
 import ./campaigns { CampaignDetails, book }
-import ./city {
-  City, Lender, counted_city, deadline, new_city, school_to_campaign, school_to_library,
-  settled_city, shop_to_library,
+import ./cities {
+  city_with_dev_at_shop, closed_city, counted_city, school_to_campaign, school_to_library,
+  shop_to_library,
 }
+import ./city { City, deadline, new_city }
 import ./main { play }
 import ./partners { PartnerDetails }
 import ./people { invited }
@@ -19,7 +20,7 @@ with scenarios
 
 test "everyone sees who hands how many to whom, and their own part" with test_tabs {
   play(() => {
-    town = settled_city()
+    town = closed_city()
     tab = town.school.person.open_tab(town.address())
     expect table_rows(tab) == [
       "Bay Books | Central Library | Regular print | 6 | Not sent yet",
@@ -40,7 +41,7 @@ test "everyone sees who hands how many to whom, and their own part" with test_ta
 
 test "a giver is told where to go, and who will confirm" with test_tabs {
   play(() => {
-    town = settled_city()
+    town = closed_city()
     library = town.cora.send(Server.partners.one(town.library.id)).partner.details
     located = PartnerDetails { ..library, address: "1 High St", contact: "555 0101" }
     _ = town.library.person.send(Server.partners.update(town.library.id, Edit.of(library, located)))
@@ -59,7 +60,7 @@ test "a giver is told where to go, and who will confirm" with test_tabs {
 
 test "a handover is complete only when its receiver has confirmed every copy" with test_tabs {
   play(() => {
-    town = settled_city()
+    town = closed_city()
     (cy, ann) =
       (town.shop.person.open_tab(town.address()), town.library.person.open_tab(town.address()))
     cy.click("Mark as sent: Bring 6 regular copies to Central Library")
@@ -90,7 +91,7 @@ test "a handover is complete only when its receiver has confirmed every copy" wi
 
 test "the campaign is settled by the last confirmation" with test_tabs {
   play(() => {
-    town = settled_city()
+    town = closed_city()
     for number, copies in [18, 6, 5] {
       town.library.person.send(Server.handovers.confirm(town.handover(number), copies))
     }
@@ -107,7 +108,7 @@ test "the campaign is settled by the last confirmation" with test_tabs {
 test "a campaign isn't settled while one copy is unconfirmed, though it's marked as sent"
     with test_tabs {
   play(() => {
-    (town, short) = (settled_city(), each(shop_to_library, school_to_campaign))
+    (town, short) = (closed_city(), each(shop_to_library, school_to_campaign))
     for number, copies in [18, 6, 5, 2] {
       giver = if number == shop_to_library { town.shop.person } else { town.school.person }
       receiver = if number == school_to_campaign { town.cora } else { town.library.person }
@@ -127,7 +128,7 @@ test "a campaign isn't settled while one copy is unconfirmed, though it's marked
 
 test "only the receiver confirms, and only the giver sends" {
   play(() => {
-    town = settled_city()
+    town = closed_city()
     seen = town.handover(shop_to_library)
     for outsider in [copy town.cora, copy town.school.person, joined("mal")] {
       expect outsider.send(Server.handovers.confirm(seen, 6)) fails e and e.kind is :forbidden
@@ -147,20 +148,13 @@ test "only the receiver confirms, and only the giver sends" {
 
 test "a coordinator doesn't confirm the extras that their own partner gives" {
   play(() => {
-    (town, (dev, _)) = (settled_city(), invited("dev", :coordinator))
+    (town, (dev, _)) = (closed_city(), invited("dev", :coordinator))
     seat(town.cora, dev, town.school.id)
     confirming = Server.handovers.confirm(town.handover(school_to_campaign), 2)
     expect dev.send(confirming) fails e and e.kind is :forbidden
     expect town.library.person.send(confirming) fails e and e.kind is :forbidden
     town.cora.send(confirming)
   })
-}
-
-// Dev coordinates and speaks for the shop, which is the only lender.
-fn city_with_dev_at_shop() -> (City, Text) {
-  (town, (dev, dev_id)) = (new_city(), invited("dev", :coordinator))
-  seat(town.cora, dev, town.shop.id)
-  (City { ..town, shop: Lender { id: town.shop.id, person: dev } }, dev_id)
 }
 
 // The campaign gets five extras, in handover 0, once the count is closed.
@@ -199,7 +193,7 @@ test "a coordinator can't leave the giver and then confirm its extras" with test
 
 test "nor can someone who is removed from the giver, and then made a coordinator" {
   play(() => {
-    town = settled_city()
+    town = closed_city()
     bo_id = copy town.cora.send(Server.partners.one(town.school.id)).people[0].id
     town.cora.send(Server.seats.remove(town.school.id, bo_id))
     town.cora.send(Server.people.set_role(bo_id, :coordinator))
@@ -224,7 +218,7 @@ test "a coordinator who left the giver before a campaign was started can confirm
 
 test "someone can't mark copies as sent, move to their receiver, and confirm them" with test_tabs {
   play(() => {
-    town = settled_city()
+    town = closed_city()
     (cy, cy_id) =
       (copy town.shop.person, copy town.cora.send(Server.partners.one(town.shop.id)).people[0].id)
     cy.send(Server.handovers.set_sent(town.handover(shop_to_library), true))
@@ -245,7 +239,7 @@ test "someone can't mark copies as sent, move to their receiver, and confirm the
 
 test "someone who was first invited to the giver by mistake can confirm for the receiver" {
   play(() => {
-    (town, email) = (settled_city(), each("di@example.com", "Di@Example.com"))
+    (town, email) = (closed_city(), each("di@example.com", "Di@Example.com"))
     town.cora.send(Server.people.invite_to_partner(town.shop.id, "di", email))
     if each(true, false) {
       di_id = copy town.cora.send(Server.partners.one(town.shop.id)).people[1].id
@@ -263,7 +257,7 @@ test "someone who was first invited to the giver by mistake can confirm for the 
 
 test "a receiver can't confirm none, fewer than none or more than there are" {
   play(() => {
-    town = settled_city()
+    town = closed_city()
     ann = town.library.person
     for arrived in [0, -1, 19, Int.max_value()] {
       expect ann.send(Server.handovers.confirm(town.handover(school_to_library), arrived)) fails e
@@ -279,7 +273,7 @@ test "a receiver can't confirm none, fewer than none or more than there are" {
 test "the count can't be reopened while a handover is sent, or once one is received"
     with test_tabs {
   play(() => {
-    town = settled_city()
+    town = closed_city()
     (seen, reopening) =
       (town.handover(shop_to_library), Server.stages.reopen_count(town.seen(), deadline))
     town.shop.person.send(Server.handovers.set_sent(seen, true))
@@ -295,7 +289,7 @@ test "the count can't be reopened while a handover is sent, or once one is recei
 
 test "the count can be reopened once every giver has taken its mark back" {
   play(() => {
-    town = settled_city()
+    town = closed_city()
     marks = [(copy town.shop, shop_to_library), (copy town.school, school_to_campaign)]
     for (giver, number) in marks {
       giver.person.send(Server.handovers.set_sent(town.handover(number), true))
@@ -314,7 +308,7 @@ test "the count can be reopened once every giver has taken its mark back" {
 
 test "a handover from an earlier settlement can't be confirmed" {
   play(() => {
-    town = settled_city()
+    town = closed_city()
     stale = Server.handovers.confirm(town.handover(shop_to_library), 6)
     town.cora.send(Server.stages.reopen_count(town.seen(), deadline))
     expect town.library.person.send(stale) fails e and e.message.contains("the count was reopened")

@@ -3,7 +3,8 @@ import test_tabs { css }
 import server/scenarios { wait }
 import ../share/copies { no_copies }
 import ./account { joined }
-import ./city { new_city, school_to_campaign, settled_city, shop_to_library }
+import ./cities { closed_city, school_to_campaign, shop_to_library }
+import ./city { new_city }
 import ./figures
 import ./handovers
 import ./main { play }
@@ -12,7 +13,7 @@ with scenarios
 
 test "the history says who did what, newest first, without any count's numbers" with test_tabs {
   play(() => {
-    town = settled_city()
+    town = closed_city()
     town.shop.person.send(Server.handovers.set_sent(town.handover(shop_to_library), true))
     town.library.person.send(Server.handovers.confirm(town.handover(shop_to_library), 4))
     town.cora.send(Server.handovers.confirm(town.handover(school_to_campaign), 1))

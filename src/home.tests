@@ -1,6 +1,7 @@
 import test_tabs
 import server/scenarios
-import ./city { counted_city, new_city, settled_city, shop_to_library }
+import ./cities { closed_city, counted_city, shop_to_library }
+import ./city { new_city }
 import ./main { play }
 import ./screens { prompts }
 
@@ -29,7 +30,7 @@ test "the coordinator is prompted once every lender has counted" {
 
 test "each is prompted for their own handovers, until the campaign is settled" {
   play(() => {
-    town = settled_city()
+    town = closed_city()
     expect prompts(town.shop.person) == ["Handing over", "1 handover is waiting for you"]
     town.shop.person.send(Server.handovers.set_sent(town.handover(shop_to_library), true))
     expect prompts(town.shop.person) == ["Handing over"]

@@ -1,26 +1,18 @@
 // Two colleagues change one correction at the same time.
 import random
 import test_tabs { BrowserTab, css }
-import server/scenarios { TestClient, wait }
+import server/scenarios { wait }
 import ../share/copies { Edition }
 import ../share/correction { Direction, no_correction }
-import ./account { joined }
-import ./city { City, usual_start }
+import ./cities { city_with_al, closed_regular_city }
+import ./city { City }
 import ./main { play }
-import ./seats { seat }
 import ./rounds
 
 with scenarios, test_tabs
 
 const number_field = "Regular print"
 const direction_field = "Regular print: found or short"
-
-// Al speaks for the shop, beside Cy.
-fn city_with_al() -> (City, TestClient) {
-  (town, al) = (usual_start(), joined("al"))
-  seat(town.cora, al, town.shop.id)
-  (town, al)
-}
 
 fn shown(tab: BrowserTab) -> Text { "{tab.value(number_field)} {tab.value(direction_field)}" }
 
@@ -82,7 +74,7 @@ test "a number that was typed and taken back doesn't join a colleague's directio
 
 test "what isn't a number stays to be mended when the direction is changed" {
   play(() => {
-    town = usual_start()
+    town = closed_regular_city()
     tab = town.shop.person.open_tab(town.address())
     tab.type(number_field, "five")
     tab.type(direction_field, "Short")

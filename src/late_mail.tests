@@ -2,7 +2,8 @@
 import calls { Seen }
 import random
 import server/scenarios { wait }
-import ./city { City, deadline, school_to_library, server_time, shop_to_library, usual_start }
+import ./cities { closed_regular_city, reopened_city, school_to_library, shop_to_library }
+import ./city { City, deadline, server_time }
 import ./handovers
 import ./inbox { begin_outage, end_outage, news_for, quiet_moment }
 import ./main { play, play_with_relay }
@@ -15,16 +16,9 @@ fn reopen(town: City) {
   town.cora.send(Server.stages.reopen_count(town.seen(), deadline))
 }
 
-// Closing this has the school bring the library 18, and the shop bring it 6.
-fn city_to_close() -> City {
-  town = usual_start()
-  reopen(town)
-  town
-}
-
 test "case 6: held-up closing mail gives only what's still unconfirmed" {
   play(() => {
-    (town, since) = (city_to_close(), quiet_moment())
+    (town, since) = (reopened_city(), quiet_moment())
     begin_outage()
     town.cora.send(town.closing())
     town.confirm(town.library.person, school_to_library, 18)
@@ -38,7 +32,7 @@ test "case 6: held-up closing mail gives only what's still unconfirmed" {
 
 test "case 6: so does a round's" {
   play(() => {
-    (town, since) = (usual_start(), quiet_moment())
+    (town, since) = (closed_regular_city(), quiet_moment())
     begin_outage()
     town.correct(town.shop.person, 9, 0)
     town.settle_again()
@@ -53,7 +47,7 @@ test "case 6: so does a round's" {
 
 test "so does mail about copies that never arrived" {
   play(() => {
-    (town, since) = (usual_start(), quiet_moment())
+    (town, since) = (closed_regular_city(), quiet_moment())
     begin_outage()
     ann = town.library.person
     ann.send(Server.handovers.report_never_arrived(town.handover(school_to_library)))
@@ -67,7 +61,7 @@ test "so does mail about copies that never arrived" {
 
 test "case 7: if the relay is slow with the closing mail, its withdrawal still comes last" {
   play_with_relay(() => {
-    town = city_to_close()
+    town = reopened_city()
     use_relay()
     Relay.set_mood(Mood { to: "bo@", step: each(:recipient, :end_of_mail), delay: 20s })
     town.cora.send(town.closing())
@@ -145,7 +139,7 @@ test "however the relay behaves, mail asks for what's owed, and before its withd
   set_time_limit(5m)
   play_with_relay(() => {
     var rng = random.new(seed)
-    town = city_to_close()
+    town = reopened_city()
     use_relay()
     var story: List<Owed> = [Owed { from: server_time(), plan: 0, copies: 0 }]
     for _ in 0..12 {

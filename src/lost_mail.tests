@@ -1,7 +1,8 @@
 // Mail about a campaign or a partner's people outlasts whatever the relay answers.
 import random
 import server/scenarios { checkpoint, day, wait }
-import ./city { City, deadline, new_city, school_to_library, server_time, usual_start }
+import ./cities { closed_regular_city, school_to_library }
+import ./city { City, deadline, new_city, server_time }
 import ./handovers
 import ./inbox { begin_outage, end_outage, mails_to }
 import ./main { play, play_with_relay }
@@ -25,7 +26,7 @@ fn has_both(mails: [Text]) -> Bool {
 
 test "case 5: mail that's refused for two seconds comes within the hour, and holds up no other" {
   play_with_relay(() => {
-    town = usual_start()
+    town = closed_regular_city()
     use_relay()
     reply = each("552 5.2.2 Mailbox full", "550 Hourly sending limit reached")
     Relay.set_mood(Mood { to: "bo@", step: :recipient, reply })
@@ -41,7 +42,7 @@ test "case 5: mail that's refused for two seconds comes within the hour, and hol
 
 test "case 5: mail comes within an hour of the end of a 74-hour outage" {
   play(() => {
-    town = usual_start()
+    town = closed_regular_city()
     wait(20s)
     begin_outage()
     settle_again_and_invite(town)
@@ -67,7 +68,7 @@ table Kind       | words: Str {
 // Has the school sent one mail of this kind, while the relay is in this mood.
 fn mail_school(kind: Kind, mood: Mood) -> City {
   is_early = kind is :count_opened | :deadline_moved
-  town = if is_early { new_city() } else { usual_start() }
+  town = if is_early { new_city() } else { closed_regular_city() }
   (cora, ann) = (copy town.cora, copy town.library.person)
   if is_early { town.lend_as_usual() } else { town.correct(town.school.person, -9, 0) }
   if kind is :deadline_moved { town.open_count() }
@@ -125,7 +126,7 @@ test "whatever the relay answers, each kind of mail is tried hourly until it's t
 test "addresses that are refused hold up nobody else" {
   set_time_limit(5m)
   play_with_relay(() => {
-    town = usual_start()
+    town = closed_regular_city()
     for i in 0..20 {
       town.cora.send(Server.people.invite_to_partner(town.school.id, "bo", "bo{i}@example.com"))
     }
@@ -145,7 +146,7 @@ test "addresses that are refused hold up nobody else" {
 test "case 5: an address that's always refused is tried hourly for 30 days, and no longer" {
   set_time_limit(5m)
   play_with_relay(() => {
-    town = usual_start()
+    town = closed_regular_city()
     use_relay()
     Relay.set_mood(Mood { to: "bo@", step: :recipient, reply: "550 5.1.1 No such user" })
     settle_again_and_invite(town)

@@ -1,6 +1,7 @@
 // Partners that lent nothing are asked to count too. The figures here were worked out by hand.
 import test_tabs { css }
 import server/scenarios { checkpoint }
+import ./cities { city_where_shop_lent_none }
 import ./city { City, deadline, new_city, new_lender, pass_deadline }
 import ./inbox { mail_to }
 import ./main { play }
@@ -10,17 +11,6 @@ import ./statements
 
 with scenarios, test_tabs
 
-// The shop lends nothing, and the other two are 20 short.
-fn city_without_shop() -> City {
-  town = new_city()
-  town.lend(town.library, 60, 0)
-  town.lend(town.school, 40, 0)
-  town.open_count()
-  town.report(town.library, 50, 0)
-  town.report(town.school, 30, 0)
-  town
-}
-
 fn losses(town: City) -> List<Int> {
   shown = town.cora.send(Server.statements.statement(town.campaign_id)) else panic("it's closed")
   shown.editions[0].lines.filter(line => line.lent > 0).filter_map(line => line.loss)
@@ -28,7 +18,7 @@ fn losses(town: City) -> List<Int> {
 
 test "it's mailed and prompted, and the coordinator is told of it but needn't wait" {
   play(() => {
-    (since, town) = (checkpoint(), city_without_shop())
+    (since, town) = (checkpoint(), city_where_shop_lent_none())
     expect mail_to("cy", since).contains("how many copies Bay Books is holding")
     expect prompts(town.shop.person) == ["Counting", "Report your count"]
     expect prompts(town.cora) == ["Counting", "Close the count"]
@@ -47,7 +37,7 @@ test "it's mailed and prompted, and the coordinator is told of it but needn't wa
 
 test "once it has counted, its prompt goes and its copies aren't shared as lost" {
   play(() => {
-    town = city_without_shop()
+    town = city_where_shop_lent_none()
     town.report(town.shop, 12, 0)
     expect prompts(town.shop.person) == ["Counting"]
     expect not town.cora.open_tab(town.address()).screen().contains("lent nothing")
@@ -62,7 +52,7 @@ test "once it has counted, its prompt goes and its copies aren't shared as lost"
 
 test "it's mailed about a new deadline unless it has reported, even a count of none" {
   play(() => {
-    town = city_without_shop()
+    town = city_where_shop_lent_none()
     town.report(new_lender(town.cora, "Dock Cafe", "di"), 0, 0)
     moved = checkpoint()
     town.cora.send(Server.stages.open_count(town.seen(), deadline + 24h))

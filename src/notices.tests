@@ -1,5 +1,6 @@
 import server/scenarios { checkpoint, wait }
-import ./city { City, counted_city, deadline, new_city, pass_deadline, settled_city }
+import ./cities { closed_city, counted_city }
+import ./city { City, deadline, new_city, pass_deadline }
 import ./inbox { begin_outage, end_outage, mail_to, mails_to, quiet_moment }
 import ./main { play }
 import ./stages
@@ -65,7 +66,7 @@ test "a lender that never reported is told that it was set aside" {
 
 test "partners hear that handovers are withdrawn, though lending reopens before the mail is sent" {
   play(() => {
-    town = settled_city()
+    town = closed_city()
     reopened = quiet_moment()
     begin_outage()
     town.cora.send(Server.stages.reopen_count(town.seen(), deadline))

@@ -1,14 +1,15 @@
 import test_tabs { css }
 import server/scenarios
-import ./city {
-  city_without_school, deadline, new_city, new_lender, school_to_library, usual_start,
+import ./cities {
+  city_three_short, city_where_shop_found, city_with_late_count, city_without_school,
+  closed_regular_city, school_to_library,
 }
+import ./city { deadline, new_city, new_lender }
 import ./handovers
 import ./inbox { begin_outage, end_outage, mail_to, mails_to, news_for, quiet_moment }
 import ./main { play }
 import ./partners
 import ./people { invited }
-import ./rounds { city_three_short, city_with_late_count, city_with_nine_found }
 import ./screens { prompts }
 import ./seats { seat }
 import ./stages
@@ -17,7 +18,7 @@ with scenarios
 
 test "a receiver says that the rest never arrived, and can still confirm it" with test_tabs {
   play(() => {
-    town = usual_start()
+    town = closed_regular_city()
     (ann, bo) = (town.library.person, town.school.person)
     bo.send(Server.handovers.set_sent(town.handover(school_to_library), true))
     town.confirm(ann, school_to_library, 15)
@@ -47,7 +48,7 @@ test "a receiver says that the rest never arrived, and can still confirm it" wit
 
 test "only someone who may confirm a handover says that it never arrived" {
   play(() => {
-    town = usual_start()
+    town = closed_regular_city()
     (bo, saying) =
       (town.school.person, Server.handovers.report_never_arrived(town.handover(school_to_library)))
     for outsider in [copy bo, copy town.cora, copy town.shop.person] {
@@ -63,7 +64,7 @@ test "only someone who may confirm a handover says that it never arrived" {
 
 test "reopening the count forgets that copies never arrived, and drops the mail about it" {
   play(() => {
-    town = usual_start()
+    town = closed_regular_city()
     since = quiet_moment()
     begin_outage()
     town.library.person.send(
@@ -79,7 +80,7 @@ test "reopening the count forgets that copies never arrived, and drops the mail 
 
 test "case 1: each partner is mailed its new loss and handovers" {
   play(() => {
-    (town, since) = (city_with_nine_found(), quiet_moment())
+    (town, since) = (city_where_shop_found(9), quiet_moment())
     town.settle_again()
     expect news_for("ann", since) == [
       "Round 2 withdrew none of your handovers.",
@@ -117,7 +118,7 @@ test "case 4: a partner is told what's withdrawn" {
 
 test "a partner isn't mailed if its loss and what it has left to do are the same" {
   play(() => {
-    town = usual_start()
+    town = closed_regular_city()
     town.confirm(town.library.person, school_to_library, 3)
     town.correct(town.shop.person, 1, 0)
     since = quiet_moment()

@@ -2,10 +2,11 @@
 // what every partner reads.
 import test_tabs { css }
 import server/scenarios { becomes_true, wait }
-import ./city {
-  City, Lender, city_without_school, deadline, new_city, new_lender, school_to_library,
-  shop_to_library, usual_start,
+import ./cities {
+  city_three_short, city_to_cut, city_where_shop_found, city_with_cafe, city_with_late_count,
+  city_without_school, closed_regular_city, confirm_after_cafe, school_to_library, shop_to_library,
 }
+import ./city { deadline, new_city }
 import ./main { play }
 import ./partners
 import ./people { invited }
@@ -15,18 +16,9 @@ import ./stages
 
 with scenarios
 
-// The first round is complete, and the shop has reported 9 found.
-pub fn city_with_nine_found() -> City {
-  town = usual_start()
-  town.confirm(town.library.person, school_to_library, 18)
-  town.confirm(town.library.person, shop_to_library, 6)
-  town.correct(town.shop.person, 9, 0)
-  town
-}
-
 test "1: copies that turn up after the campaign is settled are shared out again" {
   play(() => {
-    town = city_with_nine_found()
+    town = city_where_shop_found(9)
     expect town.is_settled()
     expect town.library.person.send(Server.rounds.preview(town.campaign_id, false)) is none
     settling = town.settling_again()
@@ -44,16 +36,6 @@ test "1: copies that turn up after the campaign is settled are shared out again"
     expect town.is_settled()
     expect town.cora.send(settling) fails e and e.message.starts_with("No correction is waiting")
   })
-}
-
-// The school has marked its 18 as sent, of which 15 are confirmed, and has reported 3 short.
-pub fn city_three_short() -> City {
-  town = usual_start()
-  town.school.person.send(Server.handovers.set_sent(town.handover(school_to_library), true))
-  town.confirm(town.library.person, school_to_library, 15)
-  town.confirm(town.library.person, shop_to_library, 6)
-  town.correct(town.school.person, -3, 0)
-  town
 }
 
 test "2: a round waits for a handover that's marked as sent, until the rest never arrived" {
@@ -94,16 +76,6 @@ test "a new mark doesn't cancel that the rest never arrived" {
   })
 }
 
-// The first round is complete, and the school has sent its late count.
-pub fn city_with_late_count() -> City {
-  town = city_without_school()
-  town.confirm(town.library.person, 0, 15)
-  town.confirm(town.cora, 1, 2)
-  town.confirm(town.cora, 2, 1)
-  _ = town.school.person.send(town.late_count(town.school, 110, 0))
-  town
-}
-
 test "3: a late count brings a lender in, and the campaign hands its extras back" {
   play(() => {
     town = city_with_late_count()
@@ -126,16 +98,6 @@ test "3: a late count brings a lender in, and the campaign hands its extras back
   })
 }
 
-// The cafe has reported 15 found, and that has been settled.
-pub fn city_with_cafe() -> (City, Lender) {
-  town = new_city()
-  cafe = new_lender(town.cora, "Dock Cafe", "di")
-  town.close_with([(50, 20), (30, 45), (20, 24)])
-  town.correct(cafe.person, 15, 0)
-  town.settle_again()
-  (town, cafe)
-}
-
 test "4: a partner that never answered joins in, and the count can no longer be reopened" {
   play(() => {
     (town, _) = city_with_cafe()
@@ -148,12 +110,6 @@ test "4: a partner that never answered joins in, and the count can no longer be 
     expect town.cora.send(Server.stages.reopen_count(town.seen(), deadline)) fails e
       and e.message.contains("settled again")
   })
-}
-
-pub fn confirm_after_cafe(town: City) {
-  town.confirm(town.cora, 0, 4)
-  town.confirm(town.library.person, 1, 15)
-  town.confirm(town.library.person, 2, 15)
 }
 
 test "5: the campaign's own copies are corrected, and go back in a third round" {
@@ -169,16 +125,6 @@ test "5: the campaign's own copies are corrected, and go back in a third round" 
     expect town.shares(:regular)[..3] == [(47, 1), (30, 0), (20, 0)]
     expect town.trips() == ["the campaign brings Central Library 2 regular copies"]
   })
-}
-
-// The shop plays the cafe. It has reported 2 short, and then had all of its 6 confirmed.
-pub fn city_to_cut() -> City {
-  town = new_city()
-  town.close_with([(10, 4), (0, 0), (0, 6)])
-  expect town.correct(town.shop.person, -7, 0) fails e and e.message.contains("less than none")
-  town.correct(town.shop.person, -2, 0)
-  town.confirm(town.library.person, 0, 6)
-  town
 }
 
 test "6: a correction is cut if its copies have been confirmed since" {
@@ -204,7 +150,7 @@ test "7: losses are worked out afresh, even if that raises one" {
 
 test "8: a round isn't started from a preview that's out of date" {
   play(() => {
-    town = usual_start()
+    town = closed_regular_city()
     town.correct(town.shop.person, 9, 0)
     stale = town.settling_again()
     town.correct(town.shop.person, 8, 0)
@@ -220,7 +166,7 @@ test "8: a round isn't started from a preview that's out of date" {
 
 test "a confirmation, another's correction or another round also puts a preview out of date" {
   play(() => {
-    town = usual_start()
+    town = closed_regular_city()
     town.correct(town.shop.person, 9, 0)
     stale = town.settling_again()
     match each(0..3) {
@@ -276,7 +222,7 @@ test "a partner whose only figure is a settled correction can't be removed" {
 
 test "a coordinator is prompted, previews the round and starts it" with test_tabs {
   play(() => {
-    town = city_with_nine_found()
+    town = city_where_shop_found(9)
     expect prompts(town.cora) == ["Settled", "Settle again, to take in what's been reported"]
     expect prompts(town.library.person) == ["Settled"]
     ann = town.library.person.open_tab("{town.address()}?tab=next_round")
@@ -320,7 +266,7 @@ test "the preview says what it would withdraw, and what it's waiting for" with t
 
 test "a coordinator is stopped if a correction changes while the preview is open" with test_tabs {
   play(() => {
-    town = city_with_nine_found()
+    town = city_where_shop_found(9)
     tab = open_preview(town)
     tab.click("Settle again")
     town.correct(town.shop.person, 8, 0)
@@ -351,7 +297,7 @@ test "a coordinator who speaks for the receiver both sends and confirms what the
 
 test "what was typed before a round isn't left in the form after it" with test_tabs {
   play(() => {
-    town = city_with_nine_found()
+    town = city_where_shop_found(9)
     tab = town.shop.person.open_tab(town.address())
     expect tab.value("Regular print") == "9"
     tab.type("Regular print", "10")

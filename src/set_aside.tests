@@ -1,29 +1,17 @@
 // What happens when a lender never reports. The figures here were worked out by hand.
 import test_tabs { css }
 import server/scenarios
-import ./city { City, new_city, pass_deadline, server_time }
+import ./cities { city_without_school, overdue_city }
+import ./city { new_city, pass_deadline, server_time }
 import ./main { play }
 import ./screens { open_settlement, table_rows }
 import ./stages
 
 with scenarios
 
-// The school says nothing, and the other two are 17 short of the 230 that they lent.
-fn short_city() -> City {
-  town = new_city()
-  town.lend(town.library, 200, 0)
-  town.lend(town.school, 120, 0)
-  town.lend(town.shop, 30, 0)
-  town.open_count()
-  town.report(town.library, 185, 0)
-  town.report(town.shop, 28, 0)
-  pass_deadline()
-  town
-}
-
 test "nobody has to bring copies to a lender that never reported" {
   play(() => {
-    town = short_city()
+    town = overdue_city()
     town.cora.send(town.closing())
     expect town.trips() == []
   })
@@ -31,7 +19,7 @@ test "nobody has to bring copies to a lender that never reported" {
 
 test "the preview and the settlement list it, and share the loss among the rest" with test_tabs {
   play(() => {
-    town = short_city()
+    town = overdue_city()
     if each(false, true) { town.cora.send(town.closing()) }
     tab = open_settlement(town, town.cora)
     expect tab.has_text(
@@ -54,7 +42,7 @@ test "the preview and the settlement list it, and share the loss among the rest"
 
 test "each loan in the spreadsheet is the sum of its parts" with test_tabs {
   play(() => {
-    town = short_city()
+    town = overdue_city()
     town.cora.send(town.closing())
     tab = open_settlement(town, town.cora)
     tab.click("Download as a spreadsheet")
@@ -69,7 +57,7 @@ test "each loan in the spreadsheet is the sum of its parts" with test_tabs {
 
 test "it's back in if the count is reopened for an hour, and it reports" with test_tabs {
   play(() => {
-    town = short_city()
+    town = overdue_city()
     town.cora.send(town.closing())
     town.cora.send(Server.stages.reopen_count(town.seen(), server_time() + 1h))
     town.report(town.school, 110, 0)
@@ -89,15 +77,7 @@ test "it's back in if the count is reopened for an hour, and it reports" with te
 
 test "extras go to the campaign, and may be the silent lender's" with test_tabs {
   play(() => {
-    town = new_city()
-    town.lend(town.library, 200, 8)
-    town.lend(town.school, 120, 4)
-    town.lend(town.shop, 30, 0)
-    town.open_count()
-    town.report(town.library, 170, 9)
-    town.report(town.shop, 43, 2)
-    pass_deadline()
-    town.cora.send(town.closing())
+    town = city_without_school()
     expect town.trips() == [
       "Bay Books brings Central Library 15 regular copies",
       "Bay Books brings the campaign 2 large print copies",

@@ -2,7 +2,8 @@
 import calls { Seen }
 import test_tabs { BrowserTab, css }
 import server/scenarios { becomes_true, wait }
-import ./city { City, new_city, usual_start }
+import ./cities { city_where_shop_found, city_with_trip_to_spare, city_with_two_trips_to_spare }
+import ./city { new_city }
 import ./handovers
 import ./inbox { mail_to, news_for, quiet_moment }
 import ./main { play }
@@ -11,42 +12,9 @@ import ./screens { losses_shown, open_preview, open_settlement, start_round, tab
 
 with scenarios
 
-// The count was closed with no handovers, and the library has reported 1 found.
-pub fn city_with_one_found() -> City {
-  town = new_city()
-  town.close_with([(60, 55), (60, 55), (20, 19)])
-  town.correct(town.library.person, 1, 0)
-  town
-}
-
-// The first round is complete, and the shop has reported some found.
-fn uneven_city(found: Int) -> City {
-  town = usual_start()
-  town.confirm(town.library.person, 0, 18)
-  town.confirm(town.library.person, 1, 6)
-  town.correct(town.shop.person, found, 0)
-  town
-}
-
-// A round would have one trip in each edition.
-fn city_with_both_editions() -> City {
-  town = new_city()
-  town.lend(town.library, 60, 6)
-  town.lend(town.school, 60, 4)
-  town.lend(town.shop, 20, 0)
-  town.open_count()
-  town.report(town.library, 55, 6)
-  town.report(town.school, 55, 4)
-  town.report(town.shop, 19, 0)
-  town.cora.send(town.closing())
-  town.correct(town.library.person, 1, 0)
-  town.correct(town.school.person, 0, -1)
-  town
-}
-
 test "1: with its only trip spared, a round is settled at once, and mails just the library" {
   play(() => {
-    (town, since) = (city_with_one_found(), quiet_moment())
+    (town, since) = (city_with_trip_to_spare(), quiet_moment())
     town.settle_again(spares_trips: true)
     expect town.shares(:regular) == [(56, 4), (55, 5), (19, 1)]
     expect town.trips() == [] and town.is_settled()
@@ -61,7 +29,7 @@ test "1: with its only trip spared, a round is settled at once, and mails just t
 
 test "3: a bigger handover stays, and the round is settled once that's confirmed" {
   play(() => {
-    (town, since) = (uneven_city(3), quiet_moment())
+    (town, since) = (city_where_shop_found(3), quiet_moment())
     town.settle_again(spares_trips: true)
     expect town.shares(:regular) == [(44, 4), (27, 3), (21, 1)]
     expect town.trips() == ["Bay Books brings Central Library 2 regular copies"]
@@ -81,7 +49,7 @@ test "3: a bigger handover stays, and the round is settled once that's confirmed
 
 test "4: with nothing to spare, the round and its history are as usual" {
   play(() => {
-    town = uneven_city(9)
+    town = city_where_shop_found(9)
     town.settle_again(spares_trips: true)
     expect town.shares(:regular) == [(44, 1), (27, 1), (27, 0)]
     expect town.trips() == [
@@ -94,7 +62,7 @@ test "4: with nothing to spare, the round and its history are as usual" {
 
 test "5: each edition's trips are spared" {
   play(() => {
-    town = city_with_both_editions()
+    town = city_with_two_trips_to_spare()
     town.settle_again(spares_trips: true)
     expect town.shares(:regular) == [(56, 4), (55, 5), (19, 1)]
     expect town.shares(:large_print) == [(6, 0), (3, 1)] and town.trips() == []
@@ -139,7 +107,7 @@ test "7: a trip that closing the count asked for is withdrawn, and then spared" 
 
 test "a spared trip has no number by which to mark or confirm it" {
   play(() => {
-    town = city_with_one_found()
+    town = city_with_trip_to_spare()
     usual = town.cora.send(Server.rounds.preview(town.campaign_id, false)) else panic("one waits")
     trip = Seen.of(usual.handovers[0].handover)
     town.settle_again(spares_trips: true)
@@ -156,7 +124,7 @@ fn spared(tab: BrowserTab) -> List<Text> { tab.texts(css(".spared li")) }
 
 test "1: every partner can read who kept a copy, and it isn't among the handovers" with test_tabs {
   play(() => {
-    town = city_with_one_found()
+    town = city_with_trip_to_spare()
     town.settle_again(spares_trips: true)
     for lender in [copy town.library, copy town.school, copy town.shop] {
       tab = lender.person.open_tab(town.address())
@@ -176,7 +144,7 @@ test "1: every partner can read who kept a copy, and it isn't among the handover
 
 test "3: both spreadsheets give the round after sparing" with test_tabs {
   play(() => {
-    town = uneven_city(3)
+    town = city_where_shop_found(3)
     town.settle_again(spares_trips: true)
     tab = open_settlement(town, town.school.person)
     tab.click("Download as a spreadsheet")
@@ -193,7 +161,7 @@ test "3: both spreadsheets give the round after sparing" with test_tabs {
 
 test "6: nobody is owed a spared copy, and the round that spared it still says so" with test_tabs {
   play(() => {
-    town = city_with_one_found()
+    town = city_with_trip_to_spare()
     town.settle_again(spares_trips: true)
     town.correct(town.library.person, 2, 0)
     town.settle_again()
@@ -212,7 +180,7 @@ fn summary(tab: BrowserTab) -> Text { tab.texts(css(".sparing p")).join("") }
 
 test "1 and 6: the preview follows the box, which starts unticked for each round" with test_tabs {
   play(() => {
-    town = city_with_one_found()
+    town = city_with_trip_to_spare()
     tab = open_preview(town)
     expect not tab.is_checked(box) and summary(tab) == "" and losses_shown(tab) == ["4", "4", "2"]
     expect table_rows(tab, ".records") == ["Bay Books | Hill School | Regular print | 1"]
@@ -233,7 +201,7 @@ test "1 and 6: the preview follows the box, which starts unticked for each round
 
 test "2: a box that's ticked and then unticked leaves no trace" with test_tabs {
   play(() => {
-    town = city_with_one_found()
+    town = city_with_trip_to_spare()
     tab = open_preview(town)
     tab.click(box)
     tab.click(box)
@@ -250,7 +218,7 @@ test "2: a box that's ticked and then unticked leaves no trace" with test_tabs {
 test "3 and 4: a ticked preview says how many trips are spared, even if that's none"
     with test_tabs {
   play(() => {
-    town = uneven_city(3)
+    town = city_where_shop_found(3)
     tab = open_preview(town)
     expect losses_shown(tab) == ["4", "2", "2"]
     expect table_rows(tab, ".records") == [
@@ -273,7 +241,7 @@ test "3 and 4: a ticked preview says how many trips are spared, even if that's n
 
 test "5: the preview counts both editions' trips" with test_tabs {
   play(() => {
-    tab = open_preview(city_with_both_editions())
+    tab = open_preview(city_with_two_trips_to_spare())
     expect table_rows(tab, ".records") == [
       "Bay Books | Hill School | Regular print | 1",
       "Central Library | Hill School | Large print | 1",
@@ -303,7 +271,7 @@ test "the preview says why a trip for one copy stays" with test_tabs {
 
 test "a round can't be started until the preview has caught up with the box" with test_tabs {
   play(() => {
-    tab = open_preview(city_with_one_found())
+    tab = open_preview(city_with_trip_to_spare())
     tab.set_network(:offline)
     tab.click(box)
     expect tab.is_disabled("Settle again") and summary(tab).starts_with("Working out")
@@ -316,7 +284,7 @@ test "a round can't be started until the preview has caught up with the box" wit
 test "a ticked round isn't started if a correction changes while it's being confirmed"
     with test_tabs {
   play(() => {
-    town = uneven_city(3)
+    town = city_where_shop_found(3)
     tab = open_preview(town)
     tab.click(box)
     tab.click("Settle again")
@@ -330,7 +298,7 @@ test "a ticked round isn't started if a correction changes while it's being conf
 
 test "a tick doesn't carry over to a round that was reached from another screen" with test_tabs {
   play(() => {
-    town = city_with_one_found()
+    town = city_with_trip_to_spare()
     tab = open_preview(town)
     tab.click(box)
     way_back = each(0..3)

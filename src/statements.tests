@@ -3,14 +3,13 @@ import test_tabs { css }
 import server/backend
 import server/scenarios { becomes_true }
 import ../share/copies { Copies }
-import ./city {
-  city_without_school, counted_city, new_city, new_lender, pass_deadline, settled_city,
+import ./cities {
+  city_three_short, city_to_cut, city_with_cafe, city_with_late_count, city_without_school,
+  closed_city, confirm_after_cafe, counted_city,
 }
+import ./city { new_city, new_lender, pass_deadline }
 import ./handovers
 import ./main { play }
-import ./rounds {
-  city_three_short, city_to_cut, city_with_cafe, city_with_late_count, confirm_after_cafe,
-}
 import ./screens { offers_reopening, open_settlement, table_rows }
 import ./settling { Handover, Outcome, Share, Stake }
 
@@ -46,7 +45,7 @@ test "closing the count shows every partner how each edition was settled" with t
 
 test "the shelves are drawn to scale" with test_tabs {
   play(() => {
-    town = settled_city()
+    town = closed_city()
     tab = open_settlement(town, town.shop.person)
     expect tab.texts(css(".regular figcaption span"))
       == ["100 lent", "89 came back", "11 missing", "Each spine is about 2 copies"]
@@ -61,7 +60,7 @@ test "the shelves are drawn to scale" with test_tabs {
 
 test "the settlement can be downloaded" with test_tabs {
   play(() => {
-    town = settled_city()
+    town = closed_city()
     tab = open_settlement(town, town.shop.person)
     tab.click("Download as a spreadsheet")
     expect tab.downloads()[0].name == "Kindred settlement.csv"
@@ -159,7 +158,7 @@ test "the count isn't closed on figures that the coordinator hasn't seen, or by 
 
 test "a closed count is fixed until the coordinator reopens it" with test_tabs {
   play(() => {
-    town = settled_city()
+    town = closed_city()
     expect town.report(town.shop, 35, 2) fails e
       and e.message.starts_with("The count has been closed")
     expect town.cora.send(town.closing()) fails e and e.message == "The count isn't open."

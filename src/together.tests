@@ -3,14 +3,17 @@ import tasks
 import test_tabs { css }
 import server/scenarios { becomes_true, kill, start, wait }
 import ./account { joined }
-import ./city { City, counted_city, deadline, school_to_library, settled_city, usual_start }
+import ./cities {
+  city_three_short, city_with_trip_to_spare, closed_city, closed_regular_city, counted_city,
+  school_to_library,
+}
+import ./city { City, deadline }
 import ./handovers
 import ./main { play }
 import ./partners
-import ./rounds { city_three_short }
+import ./rounds
 import ./screens { table_rows }
 import ./seats { seat }
-import ./spared_trips { city_with_one_found }
 import ./stages
 import ./statements
 
@@ -20,7 +23,7 @@ fn received(town: City) -> Int { town.handover(school_to_library).value.received
 
 test "of three colleagues who confirm the same box at once, one is counted" {
   play(() => {
-    town = settled_city()
+    town = closed_city()
     colleagues = ["di", "ed", "flo"].map(name => joined(name))
     for person in colleagues { seat(town.cora, person, town.library.id) }
     confirming = Server.handovers.confirm(town.handover(school_to_library), 5)
@@ -51,7 +54,7 @@ test "if a count and the closing race, just one of them happens" {
 
 test "if a confirmation and a reopening race, just one of them happens" {
   play(() => {
-    town = settled_city()
+    town = closed_city()
     confirming = Server.handovers.confirm(town.handover(school_to_library), 18)
     reopening = Server.stages.reopen_count(town.seen(), deadline)
     worked = simulate(only: [], () => tasks.map_index(2, i => {
@@ -71,7 +74,7 @@ test "if a confirmation and a reopening race, just one of them happens" {
 
 test "if a giver's mark and a reopening race, just one of them happens" {
   play(() => {
-    town = settled_city()
+    town = closed_city()
     marking = Server.handovers.set_sent(town.handover(school_to_library), true)
     reopening = Server.stages.reopen_count(town.seen(), deadline)
     worked = simulate(only: [], () => tasks.map_index(2, i => {
@@ -91,7 +94,7 @@ test "if a giver's mark and a reopening race, just one of them happens" {
 
 test "a confirmation is saved once, whatever the network does" with test_tabs {
   play(() => {
-    town = settled_city()
+    town = closed_city()
     tab = town.library.person.open_tab(town.address())
     tab.click("Confirm receipt: Receive 18 regular copies from Hill School")
     tab.type("How many have just arrived?", "5")
@@ -105,7 +108,7 @@ test "a confirmation is saved once, whatever the network does" with test_tabs {
 test "a confirmation is saved once, even if the server crashes or its disk fails" {
   set_time_limit(5m)
   play(() => {
-    town = settled_city()
+    town = closed_city()
     confirming = Server.handovers.confirm(town.handover(school_to_library), 5)
     same_call = town.library.person.with_header("idempotency-key", "first-box")
     _ = simulate(() => same_call.post_call(confirming))
@@ -116,7 +119,7 @@ test "a confirmation is saved once, even if the server crashes or its disk fails
 
 test "a settlement and its receipts outlast a restart" {
   play(() => {
-    town = settled_city()
+    town = closed_city()
     town.library.person.send(Server.handovers.confirm(town.handover(school_to_library), 5))
     (statement, listed) =
       (Server.statements.statement(town.campaign_id), Server.handovers.list(town.campaign_id))
@@ -162,7 +165,7 @@ test "a coordinator is stopped once if a count changes while they decide to clos
 
 test "someone who has been removed from a partner can't act from the screen that they left open" {
   play(() => {
-    town = settled_city()
+    town = closed_city()
     confirming = Server.handovers.confirm(town.handover(school_to_library), 18)
     ann_id = copy town.cora.send(Server.partners.one(town.library.id)).people[0].id
     town.cora.send(Server.seats.remove(town.library.id, ann_id))
@@ -172,7 +175,7 @@ test "someone who has been removed from a partner can't act from the screen that
 
 test "if a round races a confirmation, a mark or a new correction, just one of them happens" {
   play(() => {
-    town = usual_start()
+    town = closed_regular_city()
     town.correct(town.shop.person, 9, 0)
     (rival, seen, settling) = (each(0..3), town.handover(school_to_library), town.settling_again())
     correcting = town.correcting(town.shop.person, 8, 0)
@@ -195,7 +198,7 @@ test "if a round races a confirmation, a mark or a new correction, just one of t
 
 test "if a correction races a confirmation, it needs checking just if it was saved first" {
   play(() => {
-    town = usual_start()
+    town = closed_regular_city()
     correcting = town.correcting(town.school.person, -3, 0)
     confirming = Server.handovers.confirm(town.handover(school_to_library), 15)
     _ = simulate(
@@ -215,7 +218,7 @@ test "if a correction races a confirmation, it needs checking just if it was sav
 
 test "of a reopening and two rounds that are asked for at once, one happens" {
   play(() => {
-    town = usual_start()
+    town = closed_regular_city()
     town.correct(town.shop.person, 9, 0)
     asked = [
       Server.stages.reopen_count(town.seen(), deadline),
@@ -229,7 +232,7 @@ test "of a reopening and two rounds that are asked for at once, one happens" {
 
 test "if a ticked round races an unticked one, what's saved is what the winner's preview showed" {
   play(() => {
-    town = city_with_one_found()
+    town = city_with_trip_to_spare()
     shown = [false, true].map(
       it => town.cora.send(Server.rounds.preview(town.campaign_id, it))?.statement
     )
