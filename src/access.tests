@@ -3,16 +3,15 @@ import server/access_test { Customer }
 import server/scenarios { TestClient, anonymous, wait }
 import server/two_worlds
 import ./account { joined, signed_in }
-import ./campaigns { book }
+import ./campaigns
 import ./cities { city_without_school }
-import ./city { City, Lender, new_city, new_lender, server_time }
+import ./city { City, Lender, add_partner, book, new_city, new_lender, seat, server_time }
 import ./corrections { Since }
 import ./handovers
 import ./main { play }
-import ./partners { PartnerDetails, add_partner }
 import ./people { invited }
 import ./rounds { Basis }
-import ./seats { seat }
+import ./seats
 import ./stages
 
 // This fails if a user can see or change what's another's, or use what's only for staff. It finds
@@ -70,16 +69,16 @@ test "until the count is closed, no other partner can tell what a count is" with
     town = new_city()
     town.lend_as_usual()
     town.open_count()
-    town.report(town.school, 45, 0)
+    town.count(town.school, 45, 0)
     outsiders = [copy town.school.person, invited("mal").0, anonymous()]
     _ = worlds.secretly_either(
       owner: town.library.person,
       outsiders: outsiders,
-      () => town.library.person.post_call(town.count(town.library, 20, 3)),
-      () => town.library.person.post_call(town.count(town.library, 70, 0)),
+      () => town.library.person.post_call(town.counting(town.library, 20, 3)),
+      () => town.library.person.post_call(town.counting(town.library, 70, 0)),
     )
 
-    if is_lending_again { town.cora.send(Server.stages.reopen_lending(town.seen())) }
+    if is_lending_again { town.reopen_lending() }
     try_proposing(outsiders)
     try_settling_again(outsiders, town.campaign_id)
   })
@@ -102,8 +101,8 @@ test "no other partner can tell what a waiting correction is" with scenarios {
     // two_worlds can't make these up by itself.
     for outsider in outsiders {
       _ = outsider.post_call(Server.stages.reopen_lending(town.seen()))
-      _ = outsider.post_call(Server.stages.reopen_count(town.seen(), server_time() + 1h))
-      _ = outsider.post_call(town.late_count(town.school, 9, 0))
+      _ = outsider.post_call(town.reopening_count(due: server_time() + 1h))
+      _ = outsider.post_call(town.counting_late(town.school, 9, 0))
     }
 
     // In one world the shop's correction then needs checking.
@@ -202,25 +201,23 @@ fn add_campaigns(admin: TestClient, lender: Lender, neighbor: Lender) {
     admin.send(Server.stages.open_count(town.seen(), server_time() + 49h))
     if stage == 3 {
       wait(50h)
-      admin.send(town.closing())
-      _ = lender.person.send(town.late_count(lender, 7, 0))
+      admin.send(town.closing_count())
+      town.count_late(lender, 7, 0)
       continue
     }
 
-    town.report(lender, 0, 4)
+    town.count(lender, 0, 4)
     if stage == 1 { continue }
-    town.report(neighbor, 10, 0)
-    admin.send(town.closing())
-    lender.person.send(Server.handovers.confirm(town.handover(0), 1))
-    lender.person.send(Server.handovers.report_never_arrived(town.handover(0)))
-    for is_sent in [true, false] {
-      lender.person.send(Server.handovers.set_sent(town.handover(1), is_sent))
-    }
+    town.count(neighbor, 10, 0)
+    admin.send(town.closing_count())
+    town.confirm(lender.person, 0, 1)
+    town.say_never_arrived(lender.person, 0)
+    for is_sent in [true, false] { town.set_sent(lender.person, 1, is_sent) }
 
     town.correct(lender.person, 3, 0)
     town.settle_again()
     town.correct(lender.person, 2, 0)
-    lender.person.send(town.withdrawal(lender.person))
+    town.withdraw(lender.person)
     town.correct(lender.person, 1, 0)
   }
 }

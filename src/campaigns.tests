@@ -1,15 +1,11 @@
 import test_tabs { css }
 import server/scenarios { anonymous, kill, start }
 import ./account { joined, signed_in }
-import ./city { new_city }
-import ./main { play }
+import ./city { book, new_city }
 import ./home
+import ./main { play }
 
 with scenarios
-
-pub fn book(title: Str) -> CampaignDetails {
-  CampaignDetails { title, author: "Octavia E. Butler" }
-}
 
 test "a coordinator starts campaigns, and the newest is listed first" with test_tabs {
   play(() => {

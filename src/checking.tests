@@ -7,13 +7,13 @@ import ./cities {
   city_eighteen_short, city_with_extras_twice, closed_city, closed_regular_city, school_to_campaign,
   school_to_library, shop_to_library,
 }
-import ./city { City }
+import ./city { City, seat }
 import ./inbox { begin_outage, end_outage, mail_counts, mail_to, mails_to, quiet_moment }
 import ./main { play }
 import ./people { id_of, invited }
 import ./rounds { Basis }
 import ./screens { open_preview, prompts, start_round, warnings }
-import ./seats { seat }
+import ./seats
 
 with scenarios, test_tabs
 
@@ -41,15 +41,13 @@ test "the preview warns of copies that were reported found, and then confirmed" 
   })
 }
 
-fn losses(town: City) -> List<Int> { town.shares(:regular).map(share => share.1) }
-
 test "case 1: the coordinator may go ahead in spite of the warning" {
   play(() => {
     town = city_eighteen_short()
     confirm_everything(town)
     tab = open_preview(town)
     start_round(tab)
-    expect losses(town) == [14, 9, 6]
+    expect town.losses() == [14, 9, 6]
     expect town.trips() == [
       "Central Library brings Hill School 8 regular copies",
       "Bay Books brings Hill School 4 regular copies",
@@ -115,7 +113,7 @@ test "case 1: its people are prompted and told why, until they withdraw it" {
     expect tab.has_text(css(".to-check"), "Copies that Hill School handed over have been confirmed")
     tab.click("Withdraw it")
     expect tab.count(css(".to-check")) == 0 and prompts(bo) == ["Settled"]
-    expect losses(town) == [6, 3, 2]
+    expect town.losses() == [6, 3, 2]
   })
 }
 
@@ -130,7 +128,7 @@ test "case 2: saving it unchanged ends the prompt and the warning" {
     expect tab.count(css(".to-check")) == 0 and warnings(town).is_empty()
     expect prompts(town.school.person) == ["Handing over", "1 handover is waiting for you"]
     town.settle_again()
-    expect losses(town) == [7, 4, 3]
+    expect town.losses() == [7, 4, 3]
     expect town.trips() == [
       "Bay Books brings Central Library 7 regular copies",
       "Hill School brings Central Library 1 regular copy",
@@ -204,7 +202,7 @@ test "held-up mail is dropped once there's nothing to check, or its reader has l
     confirm_everything(town)
     match ending {
       0 => town.correct(bo, -18, 0)
-      1 => bo.send(town.withdrawal(bo))
+      1 => town.withdraw(bo)
       2 => town.settle_again()
       3 => bo.send(Server.seats.remove(town.school.id, id_of(town.cora, "bo")))
       else => {}

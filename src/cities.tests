@@ -1,11 +1,8 @@
 // Ready-made cities, for a scene to start from. The steps that make them are in city.tests.
 import server/scenarios { TestClient }
 import ./account { joined }
-import ./city { City, Lender, deadline, new_city, new_lender, pass_deadline }
-import ./handovers
+import ./city { City, Lender, new_city, new_lender, pass_deadline, seat }
 import ./people { invited }
-import ./seats { seat }
-import ./stages
 
 // ## Lending
 
@@ -23,9 +20,9 @@ pub fn counted_city() -> City {
   town = new_city()
   town.lend_as_usual()
   town.open_count()
-  town.report(town.library, 20, 3)
-  town.report(town.school, 45, 7)
-  town.report(town.shop, 24, 2)
+  town.count(town.library, 20, 3)
+  town.count(town.school, 45, 7)
+  town.count(town.shop, 24, 2)
   town
 }
 
@@ -35,8 +32,8 @@ pub fn city_where_shop_lent_none() -> City {
   town.lend(town.library, 60, 0)
   town.lend(town.school, 40, 0)
   town.open_count()
-  town.report(town.library, 50, 0)
-  town.report(town.school, 30, 0)
+  town.count(town.library, 50, 0)
+  town.count(town.school, 30, 0)
   town
 }
 
@@ -47,8 +44,8 @@ pub fn overdue_city() -> City {
   town.lend(town.school, 120, 0)
   town.lend(town.shop, 30, 0)
   town.open_count()
-  town.report(town.library, 185, 0)
-  town.report(town.shop, 28, 0)
+  town.count(town.library, 185, 0)
+  town.count(town.shop, 28, 0)
   pass_deadline()
   town
 }
@@ -56,7 +53,7 @@ pub fn overdue_city() -> City {
 // This is `closed_regular_city`, with its count open again and ready to be closed.
 pub fn reopened_city() -> City {
   town = closed_regular_city()
-  town.cora.send(Server.stages.reopen_count(town.seen(), deadline))
+  town.reopen_count()
   town
 }
 
@@ -65,7 +62,7 @@ pub fn reopened_city() -> City {
 // This is `counted_city`, with its count just closed and nothing handed over.
 pub fn closed_city() -> City {
   town = counted_city()
-  town.cora.send(town.closing())
+  town.close_count()
   town
 }
 
@@ -96,10 +93,10 @@ pub fn city_without_school() -> City {
   town.lend(town.school, 120, 4)
   town.lend(town.shop, 30, 0)
   town.open_count()
-  town.report(town.library, 170, 9)
-  town.report(town.shop, 43, 2)
+  town.count(town.library, 170, 9)
+  town.count(town.shop, 43, 2)
   pass_deadline()
-  town.cora.send(town.closing())
+  town.close_count()
   town
 }
 
@@ -117,7 +114,7 @@ pub fn city_where_shop_found(copies: Int) -> City {
 // The school has marked its 18 as sent, of which 15 are confirmed, and has reported 3 short.
 pub fn city_three_short() -> City {
   town = closed_regular_city()
-  town.school.person.send(Server.handovers.set_sent(town.handover(school_to_library), true))
+  town.set_sent(town.school.person, school_to_library, true)
   town.confirm(town.library.person, school_to_library, 15)
   town.confirm(town.library.person, shop_to_library, 6)
   town.correct(town.school.person, -3, 0)
@@ -127,7 +124,7 @@ pub fn city_three_short() -> City {
 // The school's 18 never arrived, so it has reported them short.
 pub fn city_eighteen_short() -> City {
   town = closed_regular_city()
-  town.library.person.send(Server.handovers.report_never_arrived(town.handover(school_to_library)))
+  town.say_never_arrived(town.library.person, school_to_library)
   town.correct(town.school.person, -18, 0)
   town
 }
@@ -156,7 +153,7 @@ pub fn city_with_late_count() -> City {
   town.confirm(town.library.person, 0, 15)
   town.confirm(town.cora, 1, 2)
   town.confirm(town.cora, 2, 1)
-  _ = town.school.person.send(town.late_count(town.school, 110, 0))
+  town.count_late(town.school, 110, 0)
   town
 }
 
@@ -176,10 +173,10 @@ pub fn city_with_two_trips_to_spare() -> City {
   town.lend(town.school, 60, 4)
   town.lend(town.shop, 20, 0)
   town.open_count()
-  town.report(town.library, 55, 6)
-  town.report(town.school, 55, 4)
-  town.report(town.shop, 19, 0)
-  town.cora.send(town.closing())
+  town.count(town.library, 55, 6)
+  town.count(town.school, 55, 4)
+  town.count(town.shop, 19, 0)
+  town.close_count()
   town.correct(town.library.person, 1, 0)
   town.correct(town.school.person, 0, -1)
   town

@@ -1,18 +1,27 @@
-// A small city for scenes to play in. Cora coordinates, and one person speaks for each partner.
+// A small city for scenes to play in. Cora coordinates, and Ann, Bo and Cy speak for the library,
+// the school and the shop. A method such as `lending` returns a call without sending it, and its
+// plain verb, `lend`, has the usual person send it.
+//
+// The scenes' other helpers are in these files:
+// - cities.tests has ready-made cities, at each stage.
+// - screens.tests opens screens, and reads them back.
+// - inbox.tests reads the mail and has outages, and relay.tests is a relay that misbehaves.
+// - main.tests, account.tests and people.tests start the server and sign people in.
 import calls { Edit, ExportCall, Seen }
 import time
 import server/scenarios { TestClient, checkpoint, wait }
 import ../share/copies { Copies, CopyCount, Edition }
 import ../share/correction { Change, Correction, TypedCorrection, no_correction }
 import ./account { joined, signed_in }
-import ./campaigns { Shown, book }
+import ./campaigns { CampaignDetails, Shown }
 import ./corrections { Reporter, Waiting }
 import ./figures { Figures }
 import ./handovers { Handover }
 import ./history
-import ./partners { add_partner }
+import ./partners { PartnerDetails }
+import ./people
 import ./rounds
-import ./seats { seat }
+import ./seats
 import ./stages { Closing }
 import ./statements
 
@@ -22,8 +31,28 @@ pub const deadline = time.parse("2027-03-04T09:00:00Z") else panic("that's a tim
 pub fn pass_deadline() { wait(73h) }
 pub fn server_time() -> Moment { Moment.from_ms(checkpoint().at) }
 
+// ## Partners and people
+
 pub data Lender { id: Text, person: TestClient }
 pub data City { cora: TestClient, campaign_id: Text, library: Lender, school: Lender, shop: Lender }
+
+pub fn book(title: Str) -> CampaignDetails {
+  CampaignDetails { title, author: "Octavia E. Butler" }
+}
+
+pub fn add_partner(coordinator: TestClient, name: Str) -> Text {
+  coordinator.send(Server.partners.add(PartnerDetails { name }))
+}
+
+// Has someone ask to join a partner, and lets them in.
+pub fn seat(coordinator: TestClient, person: TestClient, partner_id: Str) {
+  person.send(Server.seats.ask(partner_id))
+  name = person.send(Server.account.me()).name
+  waiting = coordinator.send(Server.seats.applicants())
+  coordinator.send(
+    Server.seats.admit(Seen.of(waiting.first_where(it => it.name == name) else never))
+  )
+}
 
 pub fn new_lender(cora: TestClient, partner_name: Str, person_name: Str) -> Lender {
   lender = Lender { id: add_partner(cora, partner_name), person: joined(person_name) }
@@ -43,14 +72,43 @@ pub fn new_city() -> City {
   }
 }
 
+pub fn City.invite(self, lender: Lender, name: Str) {
+  @cora.send(Server.people.invite_to_partner(lender.id, name, "{name}@example.com"))
+}
+
+// ## The campaign and its stages
+
 pub fn City.address(self) -> Text { "/campaigns/{@campaign_id}" }
 pub fn City.seen(self) -> Seen<Shown> { Seen.of(@cora.send(Server.campaigns.one(@campaign_id))) }
+
+pub fn City.open_count(self) { @cora.send(Server.stages.open_count(@seen(), deadline)) }
+pub fn City.reopen_lending(self) { @cora.send(Server.stages.reopen_lending(@seen())) }
+
+pub fn City.closing_count(self) -> ExportCall<()> {
+  figures = @cora.send(Server.figures.tally(@campaign_id)).partners
+  Server.stages.close_count(Seen.of(Closing { campaign: @seen().value, figures }))
+}
+
+pub fn City.close_count(self) { @cora.send(@closing_count()) }
+
+pub fn City.reopening_count(self, due: Moment = deadline) -> ExportCall<()> {
+  Server.stages.reopen_count(@seen(), due)
+}
+
+pub fn City.reopen_count(self, due: Moment = deadline) { @cora.send(@reopening_count(due: due)) }
+
+// The history's lines. The newest come first.
+pub fn City.deeds(self) -> List<Text> {
+  @library.person.send(Server.history.page(@campaign_id, "")).deeds.map(deed => deed.text)
+}
+
+// ## Loans and counts
 
 pub fn City.figures(self, lender: Lender) -> Figures {
   lender.person.send(Server.figures.tally(@campaign_id)).own else panic("they have a seat")
 }
 
-pub fn City.loan(
+pub fn City.lending(
   self,
   lender: Lender,
   regular: CopyCount,
@@ -61,7 +119,7 @@ pub fn City.loan(
 }
 
 pub fn City.lend(self, lender: Lender, regular: CopyCount, large_print: CopyCount) {
-  _ = lender.person.send(@loan(lender, regular, large_print))
+  _ = lender.person.send(@lending(lender, regular, large_print))
 }
 
 // That's 100 regular copies, and 10 in large print.
@@ -71,9 +129,7 @@ pub fn City.lend_as_usual(self) {
   @lend(@shop, 20, 2)
 }
 
-pub fn City.open_count(self) { @cora.send(Server.stages.open_count(@seen(), deadline)) }
-
-pub fn City.count(
+pub fn City.counting(
   self,
   lender: Lender,
   regular: CopyCount,
@@ -83,19 +139,29 @@ pub fn City.count(
   Server.figures.record_count(@campaign_id, lender.id, change)
 }
 
-pub fn City.report(self, lender: Lender, regular: CopyCount, large_print: CopyCount) {
-  _ = lender.person.send(@count(lender, regular, large_print))
+pub fn City.count(self, lender: Lender, regular: CopyCount, large_print: CopyCount) {
+  _ = lender.person.send(@counting(lender, regular, large_print))
 }
 
-pub fn City.closing(self) -> ExportCall<()> {
-  figures = @cora.send(Server.figures.tally(@campaign_id)).partners
-  Server.stages.close_count(Seen.of(Closing { campaign: @seen().value, figures }))
+// Takes the regular copies that the library, the school and the shop lend and count.
+pub fn City.close_with(self, figures: [(CopyCount, CopyCount)]) {
+  lenders = [copy @library, copy @school, copy @shop]
+  for i, figure in figures { @lend(lenders[i], figure.0, 0) }
+  @open_count()
+  for i, figure in figures { @count(lenders[i], figure.1, 0) }
+  @close_count()
 }
 
-// This goes by its place among the latest round's.
-pub fn City.handover(self, number: Int) -> Seen<Handover> {
-  Seen.of(@cora.send(Server.handovers.list(@campaign_id)).items[number].handover)
+// ## The latest round
+
+// What each partner held, and its loss.
+pub fn City.shares(self, edition: Edition) -> List<(Int, Int)> {
+  shown = @cora.send(Server.statements.statement(@campaign_id)) else panic("the count is closed")
+  shown.editions[Int(edition)].lines.filter_map(line => (try line.held, try line.loss))
 }
+
+// In regular print.
+pub fn City.losses(self) -> List<Int> { @shares(:regular).map(share => share.1) }
 
 pub fn City.trips(self) -> List<Text> {
   @cora.send(Server.handovers.list(@campaign_id)).items.map(listed => {
@@ -104,18 +170,26 @@ pub fn City.trips(self) -> List<Text> {
   })
 }
 
-// Takes the regular copies that the library, the school and the shop lend and count.
-pub fn City.close_with(self, figures: [(CopyCount, CopyCount)]) {
-  lenders = [copy @library, copy @school, copy @shop]
-  for i, figure in figures { @lend(lenders[i], figure.0, 0) }
-  @open_count()
-  for i, figure in figures { @report(lenders[i], figure.1, 0) }
-  @cora.send(@closing())
+pub fn City.is_settled(self) -> Bool { @cora.send(Server.handovers.list(@campaign_id)).is_settled }
+
+// Here and below, `at` is a handover's place among the latest round's.
+pub fn City.handover(self, at: Int) -> Seen<Handover> {
+  Seen.of(@cora.send(Server.handovers.list(@campaign_id)).items[at].handover)
 }
 
-pub fn City.confirm(self, receiver: TestClient, number: Int, arrived: Int) {
-  receiver.send(Server.handovers.confirm(@handover(number), arrived))
+pub fn City.set_sent(self, giver: TestClient, at: Int, is_sent: Bool) {
+  giver.send(Server.handovers.set_sent(@handover(at), is_sent))
 }
+
+pub fn City.confirm(self, receiver: TestClient, at: Int, arrived: Int) {
+  receiver.send(Server.handovers.confirm(@handover(at), arrived))
+}
+
+pub fn City.say_never_arrived(self, receiver: TestClient, at: Int) {
+  receiver.send(Server.handovers.report_never_arrived(@handover(at)))
+}
+
+// ## Corrections and further rounds
 
 // A negative number is for copies that are short.
 pub fn correction(regular: Int, large_print: Int) -> Correction {
@@ -149,7 +223,7 @@ pub fn City.correct(self, person: TestClient, regular: Int, large_print: Int) {
   _ = person.send(@correcting(person, regular, large_print))
 }
 
-pub fn City.late_count(
+pub fn City.counting_late(
   self,
   lender: Lender,
   regular: CopyCount,
@@ -160,7 +234,11 @@ pub fn City.late_count(
   Server.corrections.send_late_count(own.since, lender.id, change)
 }
 
-pub fn City.withdrawal(self, person: TestClient) -> ExportCall<()> {
+pub fn City.count_late(self, lender: Lender, regular: CopyCount, large_print: CopyCount) {
+  _ = lender.person.send(@counting_late(lender, regular, large_print))
+}
+
+pub fn City.withdrawing(self, person: TestClient) -> ExportCall<()> {
   own = @reporter(person)
   waiting = own.waiting else panic("there's one to withdraw")
   Server.corrections.withdraw(Seen.of(Waiting {
@@ -169,6 +247,8 @@ pub fn City.withdrawal(self, person: TestClient) -> ExportCall<()> {
     correction: waiting,
   }))
 }
+
+pub fn City.withdraw(self, person: TestClient) { person.send(@withdrawing(person)) }
 
 // This is from the preview as it is now.
 pub fn City.settling_again(self, spares_trips: Bool = false) -> ExportCall<()> {
@@ -179,17 +259,4 @@ pub fn City.settling_again(self, spares_trips: Bool = false) -> ExportCall<()> {
 
 pub fn City.settle_again(self, spares_trips: Bool = false) {
   @cora.send(@settling_again(spares_trips: spares_trips))
-}
-
-pub fn City.is_settled(self) -> Bool { @cora.send(Server.handovers.list(@campaign_id)).is_settled }
-
-// What each partner in the latest round held, and its loss.
-pub fn City.shares(self, edition: Edition) -> List<(Int, Int)> {
-  shown = @cora.send(Server.statements.statement(@campaign_id)) else panic("the count is closed")
-  shown.editions[Int(edition)].lines.filter_map(line => (try line.held, try line.loss))
-}
-
-// The newest come first.
-pub fn City.deeds(self) -> List<Text> {
-  @library.person.send(Server.history.page(@campaign_id, "")).deeds.map(deed => deed.text)
 }

@@ -2,13 +2,11 @@ import test_tabs { css }
 import server/backend
 import server/scenarios
 import ./cities { city_without_school, closed_city, closed_regular_city, school_to_library }
-import ./city { correction, deadline }
-import ./handovers
+import ./city { add_partner, correction, seat }
 import ./main { play }
 import ./people { invited }
-import ./seats { seat }
+import ./seats
 import ./settling { Stake }
-import ./stages
 
 with scenarios
 
@@ -69,11 +67,11 @@ test "a correction can be replaced or withdrawn, and the history has none of its
     town = closed_regular_city()
     cy = town.shop.person
     town.correct(cy, 9, 0)
-    stale = town.withdrawal(cy)
+    stale = town.withdrawing(cy)
     town.correct(cy, -8, 100_000)
     expect cy.send(stale) fails e and e.code == "changed_elsewhere"
     expect town.reporter(cy).waiting == correction(-8, 100_000)
-    if each(true, false) { cy.send(town.withdrawal(cy)) } else { town.correct(cy, 0, 0) }
+    if each(true, false) { town.withdraw(cy) } else { town.correct(cy, 0, 0) }
     expect town.reporter(cy).waiting is none
     expect town.correct(cy, 0, 0) fails e and e.kind is :invalid
     expect town.deeds()[..4] == [
@@ -89,7 +87,7 @@ test "a correction can't leave less than none, going by the copies that have bee
   play(() => {
     town = closed_city()
     (ann, bo) = (town.library.person, town.school.person)
-    bo.send(Server.handovers.set_sent(town.handover(school_to_library), true))
+    town.set_sent(bo, school_to_library, true)
     town.confirm(ann, school_to_library, 15)
     town.confirm(town.cora, 3, 2)
     for (person, regular, large_print) in [
@@ -112,11 +110,11 @@ test "only its own people correct a partner, and only a coordinator the campaign
     town.correct(town.cora, 1, 0)
     for outsider in [copy town.cora, copy town.library.person] {
       expect outsider.send(town.correcting(town.shop.person, 8, 0)) fails e and e.kind is :forbidden
-      expect outsider.send(town.withdrawal(town.shop.person)) fails e and e.kind is :forbidden
+      expect outsider.send(town.withdrawing(town.shop.person)) fails e and e.kind is :forbidden
     }
 
     expect town.shop.person.send(town.correcting(town.cora, 2, 0)) fails e and e.kind is :forbidden
-    expect town.shop.person.send(town.withdrawal(town.cora)) fails e and e.kind is :forbidden
+    expect town.shop.person.send(town.withdrawing(town.cora)) fails e and e.kind is :forbidden
   })
 }
 
@@ -125,11 +123,11 @@ test "a set-aside lender sends a late count, which may be 0, and nobody else doe
     town = city_without_school()
     bo = town.school.person
     expect town.correct(bo, 110, 0) fails e and e.message.contains("send its late count instead")
-    expect town.cora.send(town.late_count(town.school, 110, 0)) fails e and e.kind is :forbidden
-    expect town.shop.person.send(town.late_count(town.shop, 5, 0)) fails e and e.kind is :invalid
-    _ = bo.send(town.late_count(town.school, 0, 0))
+    expect town.cora.send(town.counting_late(town.school, 110, 0)) fails e and e.kind is :forbidden
+    expect town.shop.person.send(town.counting_late(town.shop, 5, 0)) fails e and e.kind is :invalid
+    town.count_late(town.school, 0, 0)
     expect town.reporter(bo).waiting == no_correction
-    bo.send(town.withdrawal(bo))
+    town.withdraw(bo)
     expect town.deeds()[..2]
       == ["withdrew the late count for Hill School", "sent a late count for Hill School"]
   })
@@ -141,11 +139,11 @@ test "reopening discards what's waiting, and a page from before that can't bring
     stale = town.correcting(town.shop.person, 9, 0)
     town.correct(town.shop.person, 9, 0)
     town.correct(town.cora, 1, 0)
-    town.cora.send(Server.stages.reopen_count(town.seen(), deadline))
+    town.reopen_count()
     expect town.deeds()[..2]
       == ["reopened the count", "discarded the corrections that were waiting"]
     expect town.shop.person.send(stale) fails e and e.message.contains("while the count is closed")
-    town.cora.send(town.closing())
+    town.close_count()
     expect town.shop.person.send(stale) fails e and e.message.contains("settled again")
     expect town.reporter(town.shop.person).waiting is none
       and town.reporter(town.cora).waiting is none
@@ -155,13 +153,13 @@ test "reopening discards what's waiting, and a page from before that can't bring
 test "a partner whose only figure is a correction has taken part" {
   play(() => {
     (town, (dev, dev_id)) = (closed_regular_city(), invited("dev", :coordinator))
-    cafe_id = partners.add_partner(town.cora, "Dock Cafe")
+    cafe_id = add_partner(town.cora, "Dock Cafe")
     seat(dev, dev, cafe_id)
     town.correct(dev, 15, 0)
     dev.send(Server.seats.remove(cafe_id, dev_id))
     cafe = Seen.of(dev.send(Server.partners.one(cafe_id)).partner)
     expect dev.send(Server.partners.remove(cafe)) fails e and e.message.contains("has taken part")
-    dev.send(Server.seats.ask(partners.add_partner(town.cora, "Night Market")))
+    dev.send(Server.seats.ask(add_partner(town.cora, "Night Market")))
     expect dev.send(Server.seats.applicants()).is_empty()
   })
 }

@@ -20,7 +20,7 @@ test "a week's deadline can't be cut to under a second, so as to close over a le
     cutting = Server.stages.open_count(town.seen(), server_time() + 900ms)
     expect town.cora.send(cutting) fails e and e.kind is :invalid
     wait(1s)
-    expect town.cora.send(town.closing()) fails e and e.message.contains("have until the deadline")
+    expect town.close_count() fails e and e.message.contains("have until the deadline")
   })
 }
 
@@ -64,7 +64,7 @@ test "bringing a deadline forward takes 48 hours, as does opening again, but put
     expect_too_soon(town, march(2, "09:00"), march(3, "09:00"))
     set_deadline(town, march(2, "09:00"), march(4, "09:00"))
     set_deadline(town, march(4, "08:00"), march(4, "10:00"))
-    town.cora.send(Server.stages.reopen_lending(town.seen()))
+    town.reopen_lending()
     expect_too_soon(town, march(4, "08:00"), march(4, "10:00"))
   })
 }
@@ -76,8 +76,8 @@ test "a deadline that's put off, or set by reopening, still has to be in the fut
     set_deadline(town, server_time(), march(4, "09:00"))
     expect set_deadline(town, march(5, "09:00"), march(5, "08:00")) fails e
       and e.message == "Choose a time that hasn't passed."
-    town.cora.send(town.closing())
-    expect town.cora.send(Server.stages.reopen_count(town.seen(), march(5, "08:00"))) fails e
+    town.close_count()
+    expect town.reopen_count(due: march(5, "08:00")) fails e
       and e.message == "Choose a time that hasn't passed."
   })
 }
@@ -115,9 +115,9 @@ test "the mail about a moved deadline gives the new one, by UTC" with test_tabs 
 test "the mail about a reopened count gives its deadline" {
   play(() => {
     town = counted_city()
-    town.cora.send(town.closing())
+    town.close_count()
     reopened = checkpoint()
-    town.cora.send(Server.stages.reopen_count(town.seen(), march(1, "17:05")))
+    town.reopen_count(due: march(1, "17:05"))
     expect mail_to("bo", reopened).contains("Counts are due by Monday 1 March 2027 at 17:05 UTC.")
   })
 }

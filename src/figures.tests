@@ -1,10 +1,9 @@
 import test_tabs { css }
 import server/scenarios { becomes_true, wait }
 import ./account { joined }
-import ./city { new_city }
+import ./city { new_city, seat }
 import ./main { play }
 import ./screens { table_rows }
-import ./seats { seat }
 
 with scenarios
 
@@ -42,7 +41,7 @@ test "nobody records another partner's loan, not even a coordinator" with test_t
     town = new_city()
     expect not town.cora.open_tab(town.address()).is_visible("Save loan")
     for outsider in [copy town.cora, copy town.shop.person, joined("mal")] {
-      expect outsider.send(town.loan(town.library, 1, 1)) fails e and e.kind is :forbidden
+      expect outsider.send(town.lending(town.library, 1, 1)) fails e and e.kind is :forbidden
     }
   })
 }
@@ -51,7 +50,7 @@ test "a colleague's loan isn't overwritten from a screen that's out of date" wit
   play(() => {
     (town, di) = (new_city(), joined("di"))
     seat(town.cora, di, town.library.id)
-    (tab, stale) = (di.open_tab(town.address()), town.loan(town.library, 7, 0))
+    (tab, stale) = (di.open_tab(town.address()), town.lending(town.library, 7, 0))
     tab.type("Regular print", "40")
     town.lend(town.library, 50, 0)
     wait(5s)

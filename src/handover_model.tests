@@ -4,13 +4,12 @@
 import calls { Seen }
 import random
 import server/scenarios { TestClient }
-import ./city { City, deadline, new_city }
+import ./city { City, new_city, seat }
 import ./handovers { Handover }
+import ./home
 import ./main { play }
 import ./people { invited }
-import ./seats { seat }
-import ./home
-import ./stages
+import ./seats
 
 with scenarios
 
@@ -106,9 +105,9 @@ fn Scene.new() -> Scene {
   town.lend(town.library, 10, 0)
   town.lend(town.shop, 10, 0)
   town.open_count()
-  town.report(town.library, 8, 0)
-  town.report(town.shop, 15, 0)
-  town.cora.send(town.closing())
+  town.count(town.library, 8, 0)
+  town.count(town.shop, 15, 0)
+  town.close_count()
   Scene {
     people: Person.all.map(
       it => invited(it.name, if it.is_coordinator { :coordinator } else { :member })
@@ -138,8 +137,8 @@ fn Scene.attempt(self, model: Model, step: Step) {
       @people[Int(person)].0.send(Server.handovers.set_sent(@seen(model, trip), is_sent))
     :confirm(person, trip, arrived) =>
       @people[Int(person)].0.send(Server.handovers.confirm(@seen(model, trip), arrived))
-    :reopen => @town.cora.send(Server.stages.reopen_count(@town.seen(), deadline))
-    :close => @town.cora.send(@town.closing())
+    :reopen => @town.reopen_count()
+    :close => @town.close_count()
   }
 }
 

@@ -2,19 +2,18 @@ import calls { Edit }
 import test_tabs { css }
 import server/scenarios { anonymous, becomes_true, checkpoint, wait }
 import ./account { joined, mailed_code, signed_in }
-import ./campaigns { CampaignDetails, book }
+import ./campaigns { CampaignDetails }
 import ./cities {
   city_with_dev_at_shop, closed_city, counted_city, school_to_campaign, school_to_library,
   shop_to_library,
 }
-import ./city { City, deadline, new_city }
+import ./city { City, book, new_city, seat }
 import ./main { play }
 import ./partners { PartnerDetails }
-import ./people { invited }
+import ./people { id_of, invited }
 import ./reset
 import ./screens { offers_reopening, table_rows }
-import ./seats { seat }
-import ./stages
+import ./seats
 
 with scenarios
 
@@ -92,9 +91,7 @@ test "a handover is complete only when its receiver has confirmed every copy" wi
 test "the campaign is settled by the last confirmation" with test_tabs {
   play(() => {
     town = closed_city()
-    for number, copies in [18, 6, 5] {
-      town.library.person.send(Server.handovers.confirm(town.handover(number), copies))
-    }
+    for number, copies in [18, 6, 5] { town.confirm(town.library.person, number, copies) }
 
     tab = town.cora.open_tab(town.address())
     expect tab.texts(css("[aria-current=step] .step-name")) == ["Hand over"]
@@ -112,9 +109,9 @@ test "a campaign isn't settled while one copy is unconfirmed, though it's marked
     for number, copies in [18, 6, 5, 2] {
       giver = if number == shop_to_library { town.shop.person } else { town.school.person }
       receiver = if number == school_to_campaign { town.cora } else { town.library.person }
-      giver.send(Server.handovers.set_sent(town.handover(number), true))
+      town.set_sent(giver, number, true)
       arrived = if number == short { copies - 1 } else { copies }
-      receiver.send(Server.handovers.confirm(town.handover(number), arrived))
+      town.confirm(receiver, number, arrived)
     }
 
     tab = town.school.person.open_tab(town.address())
@@ -161,7 +158,7 @@ test "a coordinator doesn't confirm the extras that their own partner gives" {
 fn count_extras(town: City) {
   town.lend(town.shop, 10, 0)
   town.open_count()
-  town.report(town.shop, 15, 0)
+  town.count(town.shop, 15, 0)
 }
 
 type WhenToLeave = before_closing | before_sending | after_sending | after_taking_it_back
@@ -173,14 +170,10 @@ test "a coordinator can't leave the giver and then confirm its extras" with test
     leaving = Server.seats.remove(town.shop.id, dev_id)
     count_extras(town)
     if moment is :before_closing { dev.send(leaving) }
-    dev.send(town.closing())
-    if moment is :after_sending | :after_taking_it_back {
-      dev.send(Server.handovers.set_sent(town.handover(0), true))
-    }
+    dev.send(town.closing_count())
+    if moment is :after_sending | :after_taking_it_back { town.set_sent(dev, 0, true) }
 
-    if moment is :after_taking_it_back {
-      dev.send(Server.handovers.set_sent(town.handover(0), false))
-    }
+    if moment is :after_taking_it_back { town.set_sent(dev, 0, false) }
 
     dev.send(leaving)
     confirming = Server.handovers.confirm(town.handover(0), 5)
@@ -194,7 +187,7 @@ test "a coordinator can't leave the giver and then confirm its extras" with test
 test "nor can someone who is removed from the giver, and then made a coordinator" {
   play(() => {
     town = closed_city()
-    bo_id = copy town.cora.send(Server.partners.one(town.school.id)).people[0].id
+    bo_id = id_of(town.cora, "bo")
     town.cora.send(Server.seats.remove(town.school.id, bo_id))
     town.cora.send(Server.people.set_role(bo_id, :coordinator))
     confirming = Server.handovers.confirm(town.handover(school_to_campaign), 2)
@@ -210,7 +203,7 @@ test "a coordinator who left the giver before a campaign was started can confirm
     if each(true, false) { town.cora.send(Server.campaigns.delete(town.seen())) }
     later = City { ..town, campaign_id: dev.send(Server.campaigns.start(book("Dawn"))) }
     count_extras(later)
-    dev.send(later.closing())
+    dev.send(later.closing_count())
     dev.send(Server.handovers.confirm(later.handover(0), 5))
     expect later.handover(0).value.received == 5
   })
@@ -219,9 +212,8 @@ test "a coordinator who left the giver before a campaign was started can confirm
 test "someone can't mark copies as sent, move to their receiver, and confirm them" with test_tabs {
   play(() => {
     town = closed_city()
-    (cy, cy_id) =
-      (copy town.shop.person, copy town.cora.send(Server.partners.one(town.shop.id)).people[0].id)
-    cy.send(Server.handovers.set_sent(town.handover(shop_to_library), true))
+    (cy, cy_id) = (copy town.shop.person, id_of(town.cora, "cy"))
+    town.set_sent(cy, shop_to_library, true)
     cy.send(Server.seats.remove(town.shop.id, cy_id))
     seat(town.cora, cy, town.library.id)
     confirming = Server.handovers.confirm(town.handover(shop_to_library), 6)
@@ -233,7 +225,7 @@ test "someone can't mark copies as sent, move to their receiver, and confirm the
 
     // A colleague confirms those, and Cy can still confirm what other partners bring.
     town.library.person.send(confirming)
-    cy.send(Server.handovers.confirm(town.handover(school_to_library), 18))
+    town.confirm(cy, school_to_library, 18)
   })
 }
 
@@ -248,7 +240,7 @@ test "someone who was first invited to the giver by mistake can confirm for the 
 
     wait(1m)
     since = checkpoint()
-    town.cora.send(Server.people.invite_to_partner(town.library.id, "di", "di@example.com"))
+    town.invite(town.library, "di")
     anonymous().send(Server.reset.set_password(mailed_code("di", since), "a-password"))
     signed_in("di").send(Server.handovers.confirm(town.handover(shop_to_library), 6))
     expect town.handover(shop_to_library).value.received == 6
@@ -260,12 +252,11 @@ test "a receiver can't confirm none, fewer than none or more than there are" {
     town = closed_city()
     ann = town.library.person
     for arrived in [0, -1, 19, Int.max_value()] {
-      expect ann.send(Server.handovers.confirm(town.handover(school_to_library), arrived)) fails e
-        and e.kind is :invalid
+      expect town.confirm(ann, school_to_library, arrived) fails e and e.kind is :invalid
     }
 
-    ann.send(Server.handovers.confirm(town.handover(school_to_library), 18))
-    expect ann.send(Server.handovers.confirm(town.handover(school_to_library), 1)) fails e
+    town.confirm(ann, school_to_library, 18)
+    expect town.confirm(ann, school_to_library, 1) fails e
       and e.message == "Those copies have already been received."
   })
 }
@@ -274,8 +265,7 @@ test "the count can't be reopened while a handover is sent, or once one is recei
     with test_tabs {
   play(() => {
     town = closed_city()
-    (seen, reopening) =
-      (town.handover(shop_to_library), Server.stages.reopen_count(town.seen(), deadline))
+    (seen, reopening) = (town.handover(shop_to_library), town.reopening_count())
     town.shop.person.send(Server.handovers.set_sent(seen, true))
     expect town.cora.send(reopening) fails e and e.message.contains("begun to change hands")
     expect not offers_reopening(town)
@@ -291,14 +281,12 @@ test "the count can be reopened once every giver has taken its mark back" {
   play(() => {
     town = closed_city()
     marks = [(copy town.shop, shop_to_library), (copy town.school, school_to_campaign)]
-    for (giver, number) in marks {
-      giver.person.send(Server.handovers.set_sent(town.handover(number), true))
-    }
+    for (giver, number) in marks { town.set_sent(giver.person, number, true) }
 
-    reopening = Server.stages.reopen_count(town.seen(), deadline)
+    reopening = town.reopening_count()
     for (giver, number) in marks {
       expect town.cora.send(reopening) fails e and e.message.contains("begun to change hands")
-      giver.person.send(Server.handovers.set_sent(town.handover(number), false))
+      town.set_sent(giver.person, number, false)
     }
 
     town.cora.send(reopening)
@@ -310,10 +298,10 @@ test "a handover from an earlier settlement can't be confirmed" {
   play(() => {
     town = closed_city()
     stale = Server.handovers.confirm(town.handover(shop_to_library), 6)
-    town.cora.send(Server.stages.reopen_count(town.seen(), deadline))
+    town.reopen_count()
     expect town.library.person.send(stale) fails e and e.message.contains("the count was reopened")
-    town.report(town.shop, 30, 2)
-    town.cora.send(town.closing())
+    town.count(town.shop, 30, 2)
+    town.close_count()
     expect town.library.person.send(stale) fails e and e.code == "changed_elsewhere"
   })
 }
@@ -321,10 +309,10 @@ test "a handover from an earlier settlement can't be confirmed" {
 test "a campaign in which everyone holds their share is settled at once" with test_tabs {
   play(() => {
     town = counted_city()
-    town.report(town.library, 45, 8)
-    town.report(town.school, 27, 0)
-    town.report(town.shop, 18, 2)
-    town.cora.send(town.closing())
+    town.count(town.library, 45, 8)
+    town.count(town.school, 27, 0)
+    town.count(town.shop, 18, 2)
+    town.close_count()
     expect town.shop.person.open_tab(town.address())
       .has_text(css(".alert"), "No copies need to change hands")
   })

@@ -6,7 +6,6 @@ import ./account { joined }
 import ./cities { closed_city, school_to_campaign, shop_to_library }
 import ./city { new_city }
 import ./figures
-import ./handovers
 import ./main { play }
 
 with scenarios
@@ -14,9 +13,9 @@ with scenarios
 test "the history says who did what, newest first, without any count's numbers" with test_tabs {
   play(() => {
     town = closed_city()
-    town.shop.person.send(Server.handovers.set_sent(town.handover(shop_to_library), true))
-    town.library.person.send(Server.handovers.confirm(town.handover(shop_to_library), 4))
-    town.cora.send(Server.handovers.confirm(town.handover(school_to_campaign), 1))
+    town.set_sent(town.shop.person, shop_to_library, true)
+    town.confirm(town.library.person, shop_to_library, 4)
+    town.confirm(town.cora, school_to_campaign, 1)
     tab = town.school.person.open_tab(town.address())
     tab.click("History")
     deeds = tab.texts(css(".history p"))

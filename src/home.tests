@@ -32,15 +32,13 @@ test "each is prompted for their own handovers, until the campaign is settled" {
   play(() => {
     town = closed_city()
     expect prompts(town.shop.person) == ["Handing over", "1 handover is waiting for you"]
-    town.shop.person.send(Server.handovers.set_sent(town.handover(shop_to_library), true))
+    town.set_sent(town.shop.person, shop_to_library, true)
     expect prompts(town.shop.person) == ["Handing over"]
     expect prompts(town.library.person) == ["Handing over", "3 handovers are waiting for you"]
-    for number, copies in [18, 6, 5] {
-      town.library.person.send(Server.handovers.confirm(town.handover(number), copies))
-    }
+    for number, copies in [18, 6, 5] { town.confirm(town.library.person, number, copies) }
 
     expect prompts(town.library.person) == ["Handing over"]
-    town.cora.send(Server.handovers.confirm(town.handover(3), 2))
+    town.confirm(town.cora, 3, 2)
     expect prompts(town.school.person) == ["Settled"]
   })
 }

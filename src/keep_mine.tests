@@ -50,7 +50,7 @@ test "case 4: 5 short stays short, though a colleague has withdrawn it or made i
     town.correct(cy, -2, 0)
     tab = al.open_tab(town.address())
     tab.type(number_field, "5")
-    if each(true, false) { cy.send(town.withdrawal(cy)) } else { town.correct(cy, 2, 0) }
+    if each(true, false) { town.withdraw(cy) } else { town.correct(cy, 2, 0) }
     wait(5s)
     save_with(tab, "Keep mine")
     expect town.reporter(al).waiting == city.correction(-5, 0)

@@ -3,24 +3,19 @@ import calls { Seen }
 import random
 import server/scenarios { wait }
 import ./cities { closed_regular_city, reopened_city, school_to_library, shop_to_library }
-import ./city { City, deadline, server_time }
+import ./city { City, server_time }
 import ./handovers
 import ./inbox { begin_outage, end_outage, news_for, quiet_moment }
 import ./main { play, play_with_relay }
 import ./relay { Mailroom, Mood, Relay, Step, use_relay }
-import ./stages
 
 with scenarios, Relay = Mailroom()
-
-fn reopen(town: City) {
-  town.cora.send(Server.stages.reopen_count(town.seen(), deadline))
-}
 
 test "case 6: held-up closing mail gives only what's still unconfirmed" {
   play(() => {
     (town, since) = (reopened_city(), quiet_moment())
     begin_outage()
-    town.cora.send(town.closing())
+    town.close_count()
     town.confirm(town.library.person, school_to_library, 18)
     town.confirm(town.library.person, shop_to_library, 4)
     end_outage()
@@ -50,7 +45,7 @@ test "so does mail about copies that never arrived" {
     (town, since) = (closed_regular_city(), quiet_moment())
     begin_outage()
     ann = town.library.person
-    ann.send(Server.handovers.report_never_arrived(town.handover(school_to_library)))
+    town.say_never_arrived(ann, school_to_library)
     town.confirm(ann, school_to_library, 10)
     end_outage()
     expect news_for("bo", since) == [
@@ -64,12 +59,12 @@ test "case 7: if the relay is slow with the closing mail, its withdrawal still c
     town = reopened_city()
     use_relay()
     Relay.set_mood(Mood { to: "bo@", step: each(:recipient, :end_of_mail), delay: 20s })
-    town.cora.send(town.closing())
+    town.close_count()
     wait(8s)
     Relay.set_mood(none)
     is_reopened = each(true, false)
     if is_reopened {
-      reopen(town)
+      town.reopen_count()
     } else {
       town.correct(town.shop.person, 9, 0)
       town.settle_again()
@@ -97,13 +92,13 @@ fn schools_trips(town: City) -> List<handovers.Handover> {
 // Does one thing that the school may be mailed about. Returns true if that ends a plan.
 fn take_step(town: City, edit rng: random.Rng) -> Bool {
   if town.seen().value.stage is not :closed {
-    town.cora.send(town.closing())
+    town.close_count()
     return true
   }
 
   match rng.below(8) {
     0 | 1 | 2 => {
-      reopen(town) catch _ { return false }  // It's refused once handing over has begun.
+      town.reopen_count() catch _ { return false }  // It's refused once handing over has begun.
       return true
     }
     3 => {

@@ -3,7 +3,6 @@ import random
 import server/scenarios { checkpoint, day, wait }
 import ./cities { closed_regular_city, school_to_library }
 import ./city { City, deadline, new_city, server_time }
-import ./handovers
 import ./inbox { begin_outage, end_outage, mails_to }
 import ./main { play, play_with_relay }
 import ./people
@@ -16,7 +15,7 @@ with scenarios, Relay = Mailroom()
 fn settle_again_and_invite(town: City) {
   town.correct(town.shop.person, 9, 0)
   town.settle_again()
-  town.cora.send(Server.people.invite_to_partner(town.school.id, "dee", "dee@example.com"))
+  town.invite(town.school, "dee")
 }
 
 fn has_both(mails: [Text]) -> Bool {
@@ -72,20 +71,18 @@ fn mail_school(kind: Kind, mood: Mood) -> City {
   (cora, ann) = (copy town.cora, copy town.library.person)
   if is_early { town.lend_as_usual() } else { town.correct(town.school.person, -9, 0) }
   if kind is :deadline_moved { town.open_count() }
-  if kind is :count_closed { cora.send(Server.stages.reopen_count(town.seen(), deadline)) }
+  if kind is :count_closed { town.reopen_count() }
   use_relay()
   Relay.set_mood(mood)
   match kind {
     :count_opened => town.open_count()
     :deadline_moved => cora.send(Server.stages.open_count(town.seen(), deadline + 1h))
-    :count_closed => cora.send(town.closing())
-    :count_reopened => cora.send(Server.stages.reopen_count(town.seen(), deadline))
-    :never_arrived =>
-      ann.send(Server.handovers.report_never_arrived(town.handover(school_to_library)))
+    :count_closed => town.close_count()
+    :count_reopened => town.reopen_count()
+    :never_arrived => town.say_never_arrived(ann, school_to_library)
     :needs_checking => town.confirm(ann, school_to_library, 1)
     :settled_again => town.settle_again()
-    :seat_changed =>
-      cora.send(Server.people.invite_to_partner(town.school.id, "dee", "dee@example.com"))
+    :seat_changed => town.invite(town.school, "dee")
   }
 
   town
@@ -133,11 +130,11 @@ test "addresses that are refused hold up nobody else" {
 
     use_relay()
     Relay.set_mood(Mood { to: "bo", step: :recipient, reply: refusals[each(0..12)] })
-    town.cora.send(Server.stages.reopen_count(town.seen(), deadline))
+    town.reopen_count()
     wait(5s)
     expect Relay.mail_for("ann").size == 1 and Relay.mail_for("cy").size == 1
     wait(30m)
-    town.cora.send(town.closing())
+    town.close_count()
     wait(5s)
     expect Relay.mail_for("ann").size == 2 and Relay.mail_for("cy").size == 2
   })

@@ -2,19 +2,13 @@
 import test_tabs { css }
 import server/scenarios { checkpoint }
 import ./cities { city_where_shop_lent_none }
-import ./city { City, deadline, new_city, new_lender, pass_deadline }
+import ./city { deadline, new_city, new_lender, pass_deadline }
 import ./inbox { mail_to }
 import ./main { play }
 import ./screens { prompts }
 import ./stages
-import ./statements
 
 with scenarios, test_tabs
-
-fn losses(town: City) -> List<Int> {
-  shown = town.cora.send(Server.statements.statement(town.campaign_id)) else panic("it's closed")
-  shown.editions[0].lines.filter(line => line.lent > 0).filter_map(line => line.loss)
-}
 
 test "it's mailed and prompted, and the coordinator is told of it but needn't wait" {
   play(() => {
@@ -29,7 +23,7 @@ test "it's mailed and prompted, and the coordinator is told of it but needn't wa
     expect tab.has_text(css("dialog"), "Bay Books lent nothing and hasn't answered.")
     expect not tab.has_text(css("dialog"), "set aside")
     tab.click("Close and settle")
-    expect losses(town) == [12, 8]
+    expect town.losses() == [12, 8]
     expect town.trips() == ["Central Library brings Hill School 2 regular copies"]
     expect prompts(town.shop.person) == ["Handing over"]
   })
@@ -38,11 +32,11 @@ test "it's mailed and prompted, and the coordinator is told of it but needn't wa
 test "once it has counted, its prompt goes and its copies aren't shared as lost" {
   play(() => {
     town = city_where_shop_lent_none()
-    town.report(town.shop, 12, 0)
+    town.count(town.shop, 12, 0)
     expect prompts(town.shop.person) == ["Counting"]
     expect not town.cora.open_tab(town.address()).screen().contains("lent nothing")
-    town.cora.send(town.closing())
-    expect losses(town) == [5, 3]
+    town.close_count()
+    expect town.losses() == [5, 3, 0]
     expect town.trips() == [
       "Bay Books brings Hill School 7 regular copies",
       "Bay Books brings Central Library 5 regular copies",
@@ -53,7 +47,7 @@ test "once it has counted, its prompt goes and its copies aren't shared as lost"
 test "it's mailed about a new deadline unless it has reported, even a count of none" {
   play(() => {
     town = city_where_shop_lent_none()
-    town.report(new_lender(town.cora, "Dock Cafe", "di"), 0, 0)
+    town.count(new_lender(town.cora, "Dock Cafe", "di"), 0, 0)
     moved = checkpoint()
     town.cora.send(Server.stages.open_count(town.seen(), deadline + 24h))
     expect mail_to("cy", moved).lines()[..3] == [
@@ -72,7 +66,7 @@ test "the warning before closing keeps them apart from the silent lenders" {
     town.lend(town.library, 60, 0)
     town.lend(town.school, 40, 0)
     town.open_count()
-    town.report(town.library, 50, 0)
+    town.count(town.library, 50, 0)
     pass_deadline()
     tab = town.cora.open_tab(town.address())
     expect tab.is_visible("Waiting for Hill School.")

@@ -18,7 +18,7 @@ test "partners are asked to count, and reminded if the deadline moves before the
     expect mail_to("ann", opened).contains("https://app.example{town.address()}")
     expect mail_to("bo", opened).contains("how many copies Hill School is holding")
 
-    town.report(town.shop, 20, 0)
+    town.count(town.shop, 20, 0)
     moved = checkpoint()
     town.cora.send(Server.stages.open_count(town.seen(), deadline + 24h))
     expect mail_to("ann", moved).contains("still waiting for Central Library")
@@ -29,7 +29,7 @@ test "partners are asked to count, and reminded if the deadline moves before the
 test "each partner is mailed its own handovers, and told if they're withdrawn" {
   play(() => {
     (town, closed) = (counted_city(), checkpoint())
-    town.cora.send(town.closing())
+    town.close_count()
     expect mail_to("bo", closed).lines()[2..5] == [
       "Bring 18 regular copies to Central Library.",
       "Bring 5 large print copies to Central Library.",
@@ -42,7 +42,7 @@ test "each partner is mailed its own handovers, and told if they're withdrawn" {
       "",
     ]
 
-    town.cora.send(Server.stages.reopen_count(town.seen(), deadline))
+    town.reopen_count()
     expect mail_to("bo", closed).contains("its handovers are withdrawn")
   })
 }
@@ -52,11 +52,11 @@ test "a lender that never reported is told that it was set aside" {
     town = new_city()
     town.lend_as_usual()
     town.open_count()
-    town.report(town.library, 50, 8)
-    town.report(town.shop, 20, 2)
+    town.count(town.library, 50, 8)
+    town.count(town.shop, 20, 2)
     pass_deadline()
     closed = checkpoint()
-    town.cora.send(town.closing())
+    town.close_count()
     expect mail_to("bo", closed)
       .lines()[2]
       .starts_with("There was no count from Hill School, so it was set aside.")
@@ -69,8 +69,8 @@ test "partners hear that handovers are withdrawn, though lending reopens before 
     town = closed_city()
     reopened = quiet_moment()
     begin_outage()
-    town.cora.send(Server.stages.reopen_count(town.seen(), deadline))
-    town.cora.send(Server.stages.reopen_lending(town.seen()))
+    town.reopen_count()
+    town.reopen_lending()
     end_outage()
     expect mail_to("bo", reopened).contains("its handovers are withdrawn")
     expect mail_to("bo", reopened).contains("There will be a new deadline once lending has ended.")
@@ -86,7 +86,7 @@ fn make_each_move(town: City) {
     :counting(due) => match each(0..3) {
       0 => Server.stages.open_count(seen, due + 1h)
       1 => Server.stages.reopen_lending(seen)
-      else => town.closing()
+      else => town.closing_count()
     }
   })
 }
@@ -95,7 +95,7 @@ test "whatever happens while mail is held up, the last word on the handovers is 
   set_time_limit(5m)
   play(() => {
     (town, since) = (counted_city(), checkpoint())
-    town.cora.send(town.closing())
+    town.close_count()
     wait(20s)
     begin_outage()
     for _ in 0..each(1..5) { make_each_move(town) }

@@ -3,14 +3,11 @@ import test_tabs { css }
 import unicode
 import server/scenarios { TestClient }
 import ./account { joined, signed_in }
+import ./city { add_partner }
 import ./main { play }
 import ./seats
 
 with scenarios
-
-pub fn add_partner(coordinator: TestClient, name: Str) -> Text {
-  coordinator.send(Server.partners.add(PartnerDetails { name }))
-}
 
 test "a coordinator adds, edits and removes a partner" with test_tabs {
   play(() => {

@@ -1,8 +1,8 @@
 import test_tabs { open_tab }
 import server/scenarios { TestClient, anonymous, checkpoint }
 import ./account { mailed_code, signed_in }
+import ./city { add_partner }
 import ./main { play }
-import ./partners { add_partner }
 import ./people
 import ./reset
 import ./roles { Role }

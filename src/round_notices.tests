@@ -4,15 +4,13 @@ import ./cities {
   city_three_short, city_where_shop_found, city_with_late_count, city_without_school,
   closed_regular_city, school_to_library,
 }
-import ./city { deadline, new_city, new_lender }
+import ./city { new_city, new_lender, seat }
 import ./handovers
 import ./inbox { begin_outage, end_outage, mail_to, mails_to, news_for, quiet_moment }
 import ./main { play }
-import ./partners
-import ./people { invited }
+import ./people { id_of, invited }
 import ./screens { prompts }
-import ./seats { seat }
-import ./stages
+import ./seats
 
 with scenarios
 
@@ -20,14 +18,14 @@ test "a receiver says that the rest never arrived, and can still confirm it" wit
   play(() => {
     town = closed_regular_city()
     (ann, bo) = (town.library.person, town.school.person)
-    bo.send(Server.handovers.set_sent(town.handover(school_to_library), true))
+    town.set_sent(bo, school_to_library, true)
     town.confirm(ann, school_to_library, 15)
     expect prompts(bo) == ["Handing over"]
     (since, tab) = (quiet_moment(), ann.open_tab(town.address()))
     tab.click("The rest never arrived: Receive 18 regular copies from Hill School")
     expect tab.is_visible("Say that 3 regular copies never arrived?")
     tab.click("They never arrived")
-    ann.send(Server.handovers.report_never_arrived(town.handover(school_to_library)))
+    town.say_never_arrived(ann, school_to_library)
     expect tab.texts(css(".handover .status")) == ["3 of 18 never arrived", "Not sent yet"]
     expect mail_to("bo", since).lines()[..3] == [
       "In the campaign for Kindred, we've been told that 3 regular copies from Hill School never arrived at Central Library.",
@@ -41,7 +39,7 @@ test "a receiver says that the rest never arrived, and can still confirm it" wit
 
     town.confirm(ann, school_to_library, 3)
     expect bo.open_tab(town.address()).texts(css(".handover .status")) == ["Received"]
-    expect ann.send(Server.handovers.report_never_arrived(town.handover(school_to_library))) fails e
+    expect town.say_never_arrived(ann, school_to_library) fails e
       and e.message == "Those copies have already been received."
   })
 }
@@ -55,7 +53,7 @@ test "only someone who may confirm a handover says that it never arrived" {
       expect outsider.send(saying) fails e and e.kind is :forbidden
     }
 
-    bo_id = copy town.cora.send(Server.partners.one(town.school.id)).people[0].id
+    bo_id = id_of(town.cora, "bo")
     bo.send(Server.seats.remove(town.school.id, bo_id))
     seat(town.cora, bo, town.library.id)
     expect bo.send(saying) fails e and e.kind is :forbidden
@@ -67,11 +65,9 @@ test "reopening the count forgets that copies never arrived, and drops the mail 
     town = closed_regular_city()
     since = quiet_moment()
     begin_outage()
-    town.library.person.send(
-      Server.handovers.report_never_arrived(town.handover(school_to_library))
-    )
-    town.cora.send(Server.stages.reopen_count(town.seen(), deadline))
-    town.cora.send(town.closing())
+    town.say_never_arrived(town.library.person, school_to_library)
+    town.reopen_count()
+    town.close_count()
     end_outage()
     expect not town.cora.send(Server.handovers.list(town.campaign_id)).items.any(it => it.is_short)
     expect not mails_to("bo", since).any(it => it.contains("never"))
@@ -136,7 +132,7 @@ test "a lender is mailed when it's no longer set aside, and not before" {
     since = quiet_moment()
     town.settle_again()
     expect mail_to("bo", since) == ""
-    _ = town.school.person.send(town.late_count(town.school, 120, 4))
+    town.count_late(town.school, 120, 4)
     town.settle_again()
     expect news_for("bo", since)[1..]
       == ["In round 3, Hill School bears no loss.", "You have nothing to hand over or receive."]
@@ -148,7 +144,7 @@ test "every coordinator is mailed if what the campaign hands back never arrives"
     (town, _) = (city_with_late_count(), invited("dev", :coordinator))
     town.settle_again()
     since = quiet_moment()
-    town.school.person.send(Server.handovers.report_never_arrived(town.handover(1)))
+    town.say_never_arrived(town.school.person, 1)
     for name in ["admin", "dev"] {
       expect mail_to(name, since).contains("3 large print copies from the campaign never arrived")
     }
@@ -161,9 +157,7 @@ test "mail that's held up over two rounds says what each withdrew, and asks only
   play(() => {
     (town, since) = (city_three_short(), quiet_moment())
     begin_outage()
-    town.library.person.send(
-      Server.handovers.report_never_arrived(town.handover(school_to_library))
-    )
+    town.say_never_arrived(town.library.person, school_to_library)
     town.settle_again()
     town.correct(town.school.person, 14, 0)
     town.settle_again()

@@ -6,13 +6,12 @@ import ./cities {
   city_three_short, city_to_cut, city_where_shop_found, city_with_cafe, city_with_late_count,
   city_without_school, closed_regular_city, confirm_after_cafe, school_to_library, shop_to_library,
 }
-import ./city { deadline, new_city }
+import ./city { new_city, seat }
 import ./main { play }
 import ./partners
 import ./people { invited }
 import ./screens { open_preview, prompts, start_round, table_rows }
-import ./seats { seat }
-import ./stages
+import ./seats
 
 with scenarios
 
@@ -107,8 +106,7 @@ test "4: a partner that never answered joins in, and the count can no longer be 
       "Hill School brings Central Library 15 regular copies",
       "Dock Cafe brings Central Library 15 regular copies",
     ]
-    expect town.cora.send(Server.stages.reopen_count(town.seen(), deadline)) fails e
-      and e.message.contains("settled again")
+    expect town.reopen_count() fails e and e.message.contains("settled again")
   })
 }
 
@@ -157,8 +155,8 @@ test "8: a round isn't started from a preview that's out of date" {
     deeds = town.deeds()
     expect town.cora.send(stale) fails e and e.code == "changed_elsewhere"
     expect town.deeds() == deeds and town.reporter(town.shop.person).since.round == 1
-    town.cora.send(Server.stages.reopen_count(town.seen(), deadline))
-    town.cora.send(town.closing())
+    town.reopen_count()
+    town.close_count()
     expect town.cora.send(Server.rounds.preview(town.campaign_id, false)) is none
     expect town.shares(:regular) == [(20, 6), (45, 3), (24, 2)]
   })
@@ -185,7 +183,7 @@ test "a confirmation, another's correction or another round also puts a preview 
 test "a page from before a round can't report the same copies again" {
   play(() => {
     town = city_without_school()
-    (found, late) = (town.correcting(town.shop.person, 9, 0), town.late_count(town.school, 0, 0))
+    (found, late) = (town.correcting(town.shop.person, 9, 0), town.counting_late(town.school, 0, 0))
     _ = town.shop.person.send(found)
     town.settle_again()
     expect town.shop.person.send(found) fails e and e.message.contains("settled again")
@@ -193,7 +191,7 @@ test "a page from before a round can't report the same copies again" {
     // The school stays set aside until a round takes in its count, which may be 0.
     expect town.shares(:regular) == [(170, 7), (52, 1)]
     expect town.school.person.send(late) fails e and e.message.contains("settled again")
-    _ = town.school.person.send(town.late_count(town.school, 0, 0))
+    town.count_late(town.school, 0, 0)
     town.settle_again()
     expect town.shares(:regular) == [(170, 73), (0, 44), (52, 11)]
     expect not town.reporter(town.school.person).is_set_aside

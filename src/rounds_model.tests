@@ -56,12 +56,12 @@ fn Run.new(edit rng: random.Rng) -> Run {
       piles[i].is_silent = i < 3
     } else {
       piles[i].held = few(edit rng)
-      town.report(partner, CopyCount(piles[i].held[0]), CopyCount(piles[i].held[1]))
+      town.count(partner, CopyCount(piles[i].held[0]), CopyCount(piles[i].held[1]))
     }
   }
 
   pass_deadline()
-  town.cora.send(town.closing())
+  town.close_count()
   var run = Run { town, partners, piles }
   run.begin_round(none)
   run
@@ -152,11 +152,11 @@ fn Run.correct(edit self, edit rng: random.Rng) {
   party = rng.below(5)
   person = @person(party)
   if @piles[party].waiting is not none and rng.below(3) == 0 {
-    person.send(@town.withdrawal(person))
+    @town.withdraw(person)
     @piles[party].waiting = none
   } else if @piles[party].is_silent {
     count = few(edit rng)
-    _ = person.send(@town.late_count(@partners[party], CopyCount(count[0]), CopyCount(count[1])))
+    @town.count_late(@partners[party], CopyCount(count[0]), CopyCount(count[1]))
     @piles[party].waiting = count
   } else {
     change: List<Int> = [rng.below(12) - 7, rng.below(4) - 1]

@@ -2,12 +2,13 @@ import calls { Seen }
 import tasks
 import server/scenarios { Checkpoint, TestClient, anonymous, checkpoint, kill, start, wait }
 import ./account { has_code, joined, mailed_code, signed_in }
+import ./city { add_partner, seat }
 import ./inbox { begin_outage, end_outage, quiet_moment }
 import ./main { play }
-import ./partners { add_partner }
+import ./partners
 import ./people { id_of, invited }
 import ./reset
-import ./seats { seat }
+import ./seats
 
 with scenarios
 

@@ -1,28 +1,17 @@
 import test_tabs { css, role }
 import server/scenarios { TestClient, anonymous, becomes_true, checkpoint }
 import ./account { joined, mailed_code, signed_in }
-import ./campaigns { book }
-import ./main { play }
-import ./partners { add_partner }
-import ./people { invited }
-import ./city { Lender, new_city }
+import ./campaigns
+import ./city { Lender, add_partner, book, new_city, seat }
 import ./home
+import ./main { play }
+import ./people { id_of, invited }
 import ./reset
 
 with scenarios
 
 fn last_applicant(decider: TestClient) -> Seen<Applicant> {
   Seen.of(decider.send(Server.seats.applicants()).last() else panic("nobody is waiting"))
-}
-
-// Has someone ask to join a partner, and lets them in.
-pub fn seat(coordinator: TestClient, person: TestClient, partner_id: Str) {
-  person.send(Server.seats.ask(partner_id))
-  name = person.send(Server.account.me()).name
-  waiting = coordinator.send(Server.seats.applicants())
-  coordinator.send(
-    Server.seats.admit(Seen.of(waiting.first_where(it => it.name == name) else never))
-  )
 }
 
 test "a newcomer adds their shop, and then lets a colleague in" with test_tabs {
@@ -102,7 +91,7 @@ test "a coordinator can't take over a lender, even by removing its people first"
     admitting = Server.seats.admit(last_applicant(dev))
     expect town.cora.send(admitting) fails e and e.kind is :not_found
     town.lend(town.shop, 5, 0)
-    cy_id = copy town.cora.send(Server.partners.one(town.shop.id)).people[0].id
+    cy_id = id_of(town.cora, "cy")
     town.cora.send(Server.seats.remove(town.shop.id, cy_id))
     expect town.cora.send(admitting) fails e and e.kind is :not_found
   })
@@ -111,7 +100,7 @@ test "a coordinator can't take over a lender, even by removing its people first"
 test "nor a partner that has yet to report" {
   play(() => {
     town = new_city()
-    cy_id = copy town.cora.send(Server.partners.one(town.shop.id)).people[0].id
+    cy_id = id_of(town.cora, "cy")
     town.cora.send(Server.seats.remove(town.shop.id, cy_id))
     town.cora.send(Server.seats.ask(town.shop.id))
     expect town.cora.send(Server.seats.applicants()).is_empty()

@@ -5,14 +5,13 @@ import ./cities { city_without_school, overdue_city }
 import ./city { new_city, pass_deadline, server_time }
 import ./main { play }
 import ./screens { open_settlement, table_rows }
-import ./stages
 
 with scenarios
 
 test "nobody has to bring copies to a lender that never reported" {
   play(() => {
     town = overdue_city()
-    town.cora.send(town.closing())
+    town.close_count()
     expect town.trips() == []
   })
 }
@@ -20,7 +19,7 @@ test "nobody has to bring copies to a lender that never reported" {
 test "the preview and the settlement list it, and share the loss among the rest" with test_tabs {
   play(() => {
     town = overdue_city()
-    if each(false, true) { town.cora.send(town.closing()) }
+    if each(false, true) { town.close_count() }
     tab = open_settlement(town, town.cora)
     expect tab.has_text(
       css(".alert.warning"),
@@ -43,7 +42,7 @@ test "the preview and the settlement list it, and share the loss among the rest"
 test "each loan in the spreadsheet is the sum of its parts" with test_tabs {
   play(() => {
     town = overdue_city()
-    town.cora.send(town.closing())
+    town.close_count()
     tab = open_settlement(town, town.cora)
     tab.click("Download as a spreadsheet")
     expect tab.downloads()[0].text().lines() == [
@@ -58,10 +57,10 @@ test "each loan in the spreadsheet is the sum of its parts" with test_tabs {
 test "it's back in if the count is reopened for an hour, and it reports" with test_tabs {
   play(() => {
     town = overdue_city()
-    town.cora.send(town.closing())
-    town.cora.send(Server.stages.reopen_count(town.seen(), server_time() + 1h))
-    town.report(town.school, 110, 0)
-    town.cora.send(town.closing())
+    town.close_count()
+    town.reopen_count(due: server_time() + 1h)
+    town.count(town.school, 110, 0)
+    town.close_count()
     tab = open_settlement(town, town.cora)
     expect tab.texts(css(".regular figcaption span"))[..3]
       == ["350 lent", "323 came back", "27 missing"]
@@ -101,12 +100,12 @@ test "an edition's verdict speaks only of what's known, and of who lent it" with
     town.open_count()
     expect open_settlement(town, town.cora).texts(css(".verdict"))
       == ["No lender of this edition has counted.", "No lender of this edition has counted."]
-    town.report(town.library, 5, 1)
+    town.count(town.library, 5, 1)
     expect open_settlement(town, town.cora).texts(css(".verdict")) == [
       "The partners that counted lent 5 and hold 5, so they bear no loss.",
       "The partners that counted lent 0 and hold 1, so 1 extra copy goes to the campaign, and may belong to Hill School.",
     ]
-    town.report(town.library, 7, 0)
+    town.count(town.library, 7, 0)
     expect open_settlement(town, town.cora)
       .has_text(css(".regular .verdict"), "Bay Books or Hill School.")
   })
@@ -118,7 +117,7 @@ test "a count that nobody answered closes with no handovers" {
     town.lend_as_usual()
     town.open_count()
     pass_deadline()
-    town.cora.send(town.closing())
+    town.close_count()
     expect town.trips() == []
   })
 }

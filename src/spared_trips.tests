@@ -77,10 +77,10 @@ test "7: a trip that closing the count asked for is withdrawn, and then spared" 
     town.lend(town.school, 60, 0)
     town.lend(town.shop, 20, 0)
     town.open_count()
-    town.report(town.library, 56, 1)
-    town.report(town.school, 55, 0)
-    town.report(town.shop, 19, 0)
-    town.cora.send(town.closing())
+    town.count(town.library, 56, 1)
+    town.count(town.school, 55, 0)
+    town.count(town.shop, 19, 0)
+    town.close_count()
     expect town.shares(:regular) == [(56, 4), (55, 4), (19, 2)]
     expect town.trips() == ["Bay Books brings Hill School 1 regular copy"]
     town.correct(town.library.person, 0, 1)
@@ -319,8 +319,8 @@ test "closing the count has no such box, and spares nothing" with test_tabs {
     town = new_city()
     for lender in [copy town.library, copy town.school] { town.lend(lender, 10, 0) }
     town.open_count()
-    town.report(town.library, 10, 0)
-    town.report(town.school, 9, 0)
+    town.count(town.library, 10, 0)
+    town.count(town.school, 9, 0)
     tab = open_settlement(town, town.cora)
     expect tab.count(css("input[type=checkbox]")) == 0
     tab.click("Overview")

@@ -46,10 +46,10 @@ test "loans and counts are each refused outside their stage" {
     ann = town.library.person
     expect town.open_count() fails e and e.message.contains("nothing to count")
     town.lend_as_usual()
-    expect ann.send(town.count(town.library, 1, 1)) fails e
+    expect ann.send(town.counting(town.library, 1, 1)) fails e
       and e.message == "The count isn't open yet."
     town.open_count()
-    expect ann.send(town.loan(town.library, 1, 1)) fails e
+    expect ann.send(town.lending(town.library, 1, 1)) fails e
       and e.message.starts_with("Lending has ended.")
   })
 }
@@ -60,7 +60,7 @@ test "nobody reports another partner's count, not even a coordinator" {
     town.lend_as_usual()
     town.open_count()
     for outsider in [copy town.cora, copy town.shop.person] {
-      expect outsider.send(town.count(town.library, 1, 1)) fails e and e.kind is :forbidden
+      expect outsider.send(town.counting(town.library, 1, 1)) fails e and e.kind is :forbidden
     }
   })
 }
@@ -70,7 +70,7 @@ test "lending is reopened to correct a loan, and the counts are kept" with test_
     town = new_city()
     town.lend_as_usual()
     town.open_count()
-    town.report(town.shop, 25, 1)
+    town.count(town.shop, 25, 1)
     tab = town.cora.open_tab(town.address())
     tab.click("Reopen lending")
     tab.click("Reopen")
@@ -100,7 +100,7 @@ test "a count is still taken after the deadline, which the coordinator can move"
     town.lend_as_usual()
     town.open_count()
     pass_deadline()
-    town.report(town.shop, 25, 1)
+    town.count(town.shop, 25, 1)
     tab = town.cora.open_tab(town.address())
     expect tab.has_text(css(".alert"), "Counts were due by Mar 4, 2027")
     tab.click("Move the deadline")

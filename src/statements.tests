@@ -81,9 +81,9 @@ test "the spreadsheet doesn't say that a silent lender counted none" with test_t
     town.lend(town.library, 30, 0)
     town.lend(town.shop, 10, 2)
     town.open_count()
-    town.report(town.library, 0, 0)
+    town.count(town.library, 0, 0)
     pass_deadline()
-    town.cora.send(town.closing())
+    town.close_count()
     tab = open_settlement(town, town.shop.person)
     tab.click("Download as a spreadsheet")
     expect tab.downloads()[0].text().lines()[1..] == [
@@ -112,10 +112,10 @@ test "a silent lender is waited for until the deadline, and then set aside" with
     town.lend(town.library, 30, 0)
     town.lend(town.shop, 10, 0)
     town.open_count()
-    town.report(town.library, 32, 0)
+    town.count(town.library, 32, 0)
     tab = town.cora.open_tab(town.address())
     expect tab.is_disabled("Close the count")
-    expect town.cora.send(town.closing()) fails e and e.message.contains("have until the deadline")
+    expect town.close_count() fails e and e.message.contains("have until the deadline")
 
     tab.close()
     pass_deadline()
@@ -136,9 +136,9 @@ test "a silent lender is waited for until the deadline, and then set aside" with
 test "copies that turn up at a partner that lent none are counted" with test_tabs {
   play(() => {
     town = counted_city()
-    town.report(new_lender(town.cora, "Dock Cafe", "di"), 11, 0)
+    town.count(new_lender(town.cora, "Dock Cafe", "di"), 11, 0)
     expect town.cora.open_tab(town.address()).is_visible("3 of 3 lenders have counted")
-    town.cora.send(town.closing())
+    town.close_count()
     tab = open_settlement(town, town.cora)
     expect tab.texts(css(".regular .verdict")) == ["Every copy came back."]
     expect table_rows(tab, ".regular")[2] == "Dock Cafe | 0 | 0 | 11 | Gives 11"
@@ -149,19 +149,19 @@ test "copies that turn up at a partner that lent none are counted" with test_tab
 test "the count isn't closed on figures that the coordinator hasn't seen, or by a partner" {
   play(() => {
     town = counted_city()
-    stale = town.closing()
-    town.report(town.shop, 4, 2)
+    stale = town.closing_count()
+    town.count(town.shop, 4, 2)
     expect town.cora.send(stale) fails e and e.code == "changed_elsewhere"
-    expect town.shop.person.send(town.closing()) fails e and e.kind is :forbidden
+    expect town.shop.person.send(town.closing_count()) fails e and e.kind is :forbidden
   })
 }
 
 test "a closed count is fixed until the coordinator reopens it" with test_tabs {
   play(() => {
     town = closed_city()
-    expect town.report(town.shop, 35, 2) fails e
+    expect town.count(town.shop, 35, 2) fails e
       and e.message.starts_with("The count has been closed")
-    expect town.cora.send(town.closing()) fails e and e.message == "The count isn't open."
+    expect town.close_count() fails e and e.message == "The count isn't open."
     expect town.open_count() fails e and e.message == "The count has been closed."
 
     tab = open_settlement(town, town.cora)
@@ -170,8 +170,8 @@ test "a closed count is fixed until the coordinator reopens it" with test_tabs {
     tab.type("Counts are due by", "2027-03-09T12:00")
     tab.click("Reopen")
     expect town.shop.person.send(Server.statements.statement(town.campaign_id)) is none
-    town.report(town.shop, 35, 2)
-    town.cora.send(town.closing())
+    town.count(town.shop, 35, 2)
+    town.close_count()
     expect becomes_true(15s, () => tab.is_visible("Every copy came back."))
   })
 }
@@ -289,7 +289,7 @@ test "case 2: earlier rounds stay readable, with what was planned, confirmed and
     tab = town.shop.person.open_tab(town.address())
     expect not tab.is_visible("Earlier rounds")
     first = town.cora.send(Server.statements.statement(town.campaign_id))
-    town.library.person.send(Server.handovers.report_never_arrived(town.handover(0)))
+    town.say_never_arrived(town.library.person, 0)
     town.settle_again()
     town.correct(town.library.person, 2, 0)
     town.settle_again()

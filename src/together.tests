@@ -7,14 +7,13 @@ import ./cities {
   city_three_short, city_with_trip_to_spare, closed_city, closed_regular_city, counted_city,
   school_to_library,
 }
-import ./city { City, deadline }
+import ./city { City, seat }
 import ./handovers
 import ./main { play }
-import ./partners
+import ./people { id_of }
 import ./rounds
 import ./screens { table_rows }
-import ./seats { seat }
-import ./stages
+import ./seats
 import ./statements
 
 with scenarios
@@ -35,7 +34,7 @@ test "of three colleagues who confirm the same box at once, one is counted" {
 test "if a count and the closing race, just one of them happens" {
   play(() => {
     town = counted_city()
-    (counting, closing) = (town.count(town.shop, 4, 2), town.closing())
+    (counting, closing) = (town.counting(town.shop, 4, 2), town.closing_count())
     worked = simulate(only: [], () => tasks.map_index(2, i => {
       reply = if i == 0 {
         town.shop.person.post_call(counting)
@@ -56,7 +55,7 @@ test "if a confirmation and a reopening race, just one of them happens" {
   play(() => {
     town = closed_city()
     confirming = Server.handovers.confirm(town.handover(school_to_library), 18)
-    reopening = Server.stages.reopen_count(town.seen(), deadline)
+    reopening = town.reopening_count()
     worked = simulate(only: [], () => tasks.map_index(2, i => {
       reply = if i == 0 {
         town.library.person.post_call(confirming)
@@ -76,7 +75,7 @@ test "if a giver's mark and a reopening race, just one of them happens" {
   play(() => {
     town = closed_city()
     marking = Server.handovers.set_sent(town.handover(school_to_library), true)
-    reopening = Server.stages.reopen_count(town.seen(), deadline)
+    reopening = town.reopening_count()
     worked = simulate(only: [], () => tasks.map_index(2, i => {
       reply = if i == 0 {
         town.school.person.post_call(marking)
@@ -120,7 +119,7 @@ test "a confirmation is saved once, even if the server crashes or its disk fails
 test "a settlement and its receipts outlast a restart" {
   play(() => {
     town = closed_city()
-    town.library.person.send(Server.handovers.confirm(town.handover(school_to_library), 5))
+    town.confirm(town.library.person, school_to_library, 5)
     (statement, listed) =
       (Server.statements.statement(town.campaign_id), Server.handovers.list(town.campaign_id))
     before = (town.shop.person.send(statement), town.shop.person.send(listed))
@@ -137,7 +136,7 @@ test "a count that arrives just after the closing is refused in plain words" wit
     tab.type("Regular print", "30")
     tab.set_network(:late_request(2s))
     tab.click("Save count")
-    town.cora.send(town.closing())
+    town.close_count()
     expect becomes_true(
       15s,
       () => tab.has_text(css("body"), "The count has been closed, so it can't be changed."),
@@ -151,7 +150,7 @@ test "a coordinator is stopped once if a count changes while they decide to clos
     town = counted_city()
     tab = town.cora.open_tab(town.address())
     tab.click("Close the count")
-    town.report(town.shop, 4, 2)
+    town.count(town.shop, 4, 2)
     wait(5s)
     tab.click("Close and settle")
     expect tab.has_text(css("body"), "has changed since")
@@ -167,7 +166,7 @@ test "someone who has been removed from a partner can't act from the screen that
   play(() => {
     town = closed_city()
     confirming = Server.handovers.confirm(town.handover(school_to_library), 18)
-    ann_id = copy town.cora.send(Server.partners.one(town.library.id)).people[0].id
+    ann_id = id_of(town.cora, "ann")
     town.cora.send(Server.seats.remove(town.library.id, ann_id))
     expect town.library.person.send(confirming) fails e and e.kind is :forbidden
   })
@@ -221,7 +220,7 @@ test "of a reopening and two rounds that are asked for at once, one happens" {
     town = closed_regular_city()
     town.correct(town.shop.person, 9, 0)
     asked = [
-      Server.stages.reopen_count(town.seen(), deadline),
+      town.reopening_count(),
       town.settling_again(),
       town.settling_again(),
     ]
@@ -251,9 +250,7 @@ test "a correction is taken in once, even if the server crashes or its disk fail
   set_time_limit(5m)
   play(() => {
     town = city_three_short()
-    town.library.person.send(
-      Server.handovers.report_never_arrived(town.handover(school_to_library))
-    )
+    town.say_never_arrived(town.library.person, school_to_library)
     settling = town.settling_again()
     same_call = town.cora.with_header("idempotency-key", "second-round")
     _ = simulate(() => same_call.post_call(settling))

@@ -36,12 +36,12 @@ test "every partner that counts ends with its fair share, and the campaign with 
     town.open_count()
     for i, stock in stocks {
       if not stock.is_silent {
-        town.report(lenders[i], stock.regular.held, stock.large_print.held)
+        town.count(lenders[i], stock.regular.held, stock.large_print.held)
       }
     }
 
     if stocks.any(stock => stock.is_silent) { pass_deadline() }
-    town.cora.send(town.closing())
+    town.close_count()
 
     // The silent are left out from here on, so a handover that names one fails the test.
     counted = [0, 1, 2].filter(i => not stocks[i].is_silent)
@@ -79,7 +79,7 @@ fn carry_out(town: City, lenders: [Lender], piles: [Pile], planned: [Handover]) 
     holding[from] -= handover.copies
     holding[to] += handover.copies
     receiver = lenders.get(to)?.person else town.cora
-    receiver.send(Server.handovers.confirm(town.handover(handover.number), handover.copies))
+    town.confirm(receiver, handover.number, handover.copies)
   }
 
   holding
