@@ -15,8 +15,7 @@ import ./seats
 import ./stages
 
 // This fails if a user can see or change what's another's, or use what's only for staff. It finds
-// each export by itself, so keep it when you replace the example. If the app is meant to share
-// something, list that here.
+// each export by itself, and the list is of what's meant to be shared.
 test "each route keeps users apart" with scenarios {
   set_time_limit(5m)
   access_test.run(play, set_up_users, [
@@ -44,9 +43,8 @@ test "each route keeps users apart" with scenarios {
   ])
 }
 
-// The test above lets a `:shared` route send anything. This one plays a scene twice, changing only
-// a secret, and fails if any route then sends an outsider something different. Copy it for each
-// thing that your app hides, such as a private title or a bid.
+// The test above lets a `:shared` route send anything. Each of those below plays a scene twice,
+// changing only a secret, and fails if any route then sends an outsider something different.
 test "only staff can tell what a member's email address is" with scenarios {
   set_time_limit(5m)
   two_worlds.run(play, worlds => {
@@ -136,7 +134,7 @@ fn try_proposing(outsiders: [TestClient]) {
   }
 }
 
-// Nor settling again, and it doesn't try every preview.
+// two_worlds can't make up a call to settle again, and doesn't try every preview.
 fn try_settling_again(outsiders: [TestClient], campaign_id: Str) {
   basis = Basis {
     since: Since { campaign_id, revision: 2, round: 1 },

@@ -41,7 +41,7 @@ test "the preview warns of copies that were reported found, and then confirmed" 
   })
 }
 
-test "case 1: the coordinator may go ahead in spite of the warning" {
+test "a coordinator may settle again in spite of a correction that needs checking" {
   play(() => {
     town = city_eighteen_short()
     confirm_everything(town)
@@ -55,7 +55,7 @@ test "case 1: the coordinator may go ahead in spite of the warning" {
   })
 }
 
-test "a round is refused if its preview didn't warn" {
+test "a round is refused if its preview didn't warn of a correction that needs checking" {
   play(() => {
     town = city_eighteen_short()
     early = town.settling_again()
@@ -68,7 +68,7 @@ test "a round is refused if its preview didn't warn" {
   })
 }
 
-test "case 3: a correction that can't cover the confirmed copies doesn't need checking" {
+test "a correction that can't cover the confirmed copies doesn't need checking" {
   play(() => {
     town = closed_regular_city()
     (ann, bo, cy) = (town.library.person, town.school.person, town.shop.person)
@@ -96,7 +96,7 @@ test "case 3: a correction that can't cover the confirmed copies doesn't need ch
   })
 }
 
-test "case 1: its people are prompted and told why, until they withdraw it" {
+test "a partner is prompted to check its correction, and told why, until it's withdrawn" {
   play(() => {
     town = city_eighteen_short()
     (ann, bo, cy) = (town.library.person, town.school.person, town.shop.person)
@@ -117,7 +117,7 @@ test "case 1: its people are prompted and told why, until they withdraw it" {
   })
 }
 
-test "case 2: saving it unchanged ends the prompt and the warning" {
+test "saving a correction unchanged ends the prompt to check it, and the warning" {
   play(() => {
     town = closed_regular_city()
     tab = town.school.person.open_tab(town.address())
@@ -160,7 +160,7 @@ test "every correction card says to confirm arrivals first, and to give the tota
   })
 }
 
-test "case 1: its people are mailed once, and again only if they've saved it since" {
+test "a partner is mailed once to check its correction, and again only if it has saved it since" {
   play(() => {
     town = city_eighteen_short()
     seat(town.cora, joined("di"), town.school.id)

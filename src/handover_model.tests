@@ -160,7 +160,7 @@ fn Scene.check_shown(self, model: Model) {
   }
 }
 
-test "the server accepts just the steps that the model allows" (seed: u32) {
+test "the server accepts just the steps in handing over that the model allows" (seed: u32) {
   set_time_limit(5m)
   play(() => {
     scene = Scene()

@@ -184,7 +184,7 @@ test "a coordinator can't leave the giver and then confirm its extras" with test
   })
 }
 
-test "nor can someone who is removed from the giver, and then made a coordinator" {
+test "someone who is removed from the giver, and made a coordinator, can't confirm its extras" {
   play(() => {
     town = closed_city()
     bo_id = id_of(town.cora, "bo")

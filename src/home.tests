@@ -28,7 +28,7 @@ test "the coordinator is prompted once every lender has counted" {
   })
 }
 
-test "each is prompted for their own handovers, until the campaign is settled" {
+test "everyone is prompted for their own handovers, until the campaign is settled" {
   play(() => {
     town = closed_city()
     expect prompts(town.shop.person) == ["Handing over", "1 handover is waiting for you"]

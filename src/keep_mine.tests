@@ -23,7 +23,7 @@ fn save_with(tab: BrowserTab, answer: Str) {
   tab.click("Save correction")
 }
 
-test "case 4: 5 found stays found, though a colleague has saved 2 short" {
+test "a correction of 5 found stays found, though a colleague has saved 2 short" {
   play(() => {
     (town, al) = city_with_al()
     tab = al.open_tab(town.address())
@@ -43,7 +43,7 @@ test "case 4: 5 found stays found, though a colleague has saved 2 short" {
   })
 }
 
-test "case 4: 5 short stays short, though a colleague has withdrawn it or made it found" {
+test "a correction of 5 short stays short, though a colleague has withdrawn it or made it found" {
   play(() => {
     (town, al) = city_with_al()
     cy = town.shop.person

@@ -11,7 +11,7 @@ import ./relay { Mailroom, Mood, Relay, Step, use_relay }
 
 with scenarios, Relay = Mailroom()
 
-test "case 6: held-up closing mail gives only what's still unconfirmed" {
+test "held-up closing mail gives only what's still unconfirmed" {
   play(() => {
     (town, since) = (reopened_city(), quiet_moment())
     begin_outage()
@@ -25,7 +25,7 @@ test "case 6: held-up closing mail gives only what's still unconfirmed" {
   })
 }
 
-test "case 6: so does a round's" {
+test "held-up mail about a round gives only what's still unconfirmed" {
   play(() => {
     (town, since) = (closed_regular_city(), quiet_moment())
     begin_outage()
@@ -40,7 +40,7 @@ test "case 6: so does a round's" {
   })
 }
 
-test "so does mail about copies that never arrived" {
+test "held-up mail about copies that never arrived gives only what's still unconfirmed" {
   play(() => {
     (town, since) = (closed_regular_city(), quiet_moment())
     begin_outage()
@@ -54,7 +54,7 @@ test "so does mail about copies that never arrived" {
   })
 }
 
-test "case 7: if the relay is slow with the closing mail, its withdrawal still comes last" {
+test "if the relay is slow with the closing mail, its withdrawal still comes last" {
   play_with_relay(() => {
     town = reopened_city()
     use_relay()

@@ -37,7 +37,7 @@ fn share_by_sorting(missing: Int, lent: [CopyCount]) -> List<Int> {
   losses
 }
 
-test "it agrees with sorting by remainder" (loans: List<u8>, drawn: u16) {
+test "sharing the losses agrees with sorting by remainder" (loans: List<u8>, drawn: u16) {
   lent = loans.map(copies => CopyCount(copies % 12))
   missing = Int(drawn) % (lent.sum() + 1)
   expect share(missing, lent) == share_by_sorting(missing, lent)

@@ -23,7 +23,7 @@ fn has_both(mails: [Text]) -> Bool {
     and mails.any(it => it.contains("has invited dee"))
 }
 
-test "case 5: mail that's refused for two seconds comes within the hour, and holds up no other" {
+test "mail that's refused for two seconds comes within the hour, and holds up no other" {
   play_with_relay(() => {
     town = closed_regular_city()
     use_relay()
@@ -39,7 +39,7 @@ test "case 5: mail that's refused for two seconds comes within the hour, and hol
   })
 }
 
-test "case 5: mail comes within an hour of the end of a 74-hour outage" {
+test "mail comes within an hour of the end of a 74-hour outage" {
   play(() => {
     town = closed_regular_city()
     wait(20s)
@@ -140,7 +140,7 @@ test "addresses that are refused hold up nobody else" {
   })
 }
 
-test "case 5: an address that's always refused is tried hourly for 30 days, and no longer" {
+test "an address that's always refused is tried hourly for 30 days, and no longer" {
   set_time_limit(5m)
   play_with_relay(() => {
     town = closed_regular_city()

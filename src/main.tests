@@ -3,7 +3,6 @@ import server/scenarios
 import ./account { joined }  // so that stet eval has it
 import ./relay
 
-// Put any settings that the server needs here, as in "LIMIT=5".
 fn test_settings() -> List<Text> {
   [
     "ADMIN_EMAIL=admin@example.com",

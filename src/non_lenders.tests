@@ -10,7 +10,7 @@ import ./stages
 
 with scenarios, test_tabs
 
-test "it's mailed and prompted, and the coordinator is told of it but needn't wait" {
+test "a partner that lent nothing is mailed and prompted, but the coordinator needn't wait" {
   play(() => {
     (since, town) = (checkpoint(), city_where_shop_lent_none())
     expect mail_to("cy", since).contains("how many copies Bay Books is holding")
@@ -29,7 +29,7 @@ test "it's mailed and prompted, and the coordinator is told of it but needn't wa
   })
 }
 
-test "once it has counted, its prompt goes and its copies aren't shared as lost" {
+test "once a partner that lent nothing counts, its prompt goes and its copies aren't lost" {
   play(() => {
     town = city_where_shop_lent_none()
     town.count(town.shop, 12, 0)
@@ -44,7 +44,7 @@ test "once it has counted, its prompt goes and its copies aren't shared as lost"
   })
 }
 
-test "it's mailed about a new deadline unless it has reported, even a count of none" {
+test "a partner that lent nothing is mailed about a new deadline unless it has counted, even 0" {
   play(() => {
     town = city_where_shop_lent_none()
     town.count(new_lender(town.cora, "Dock Cafe", "di"), 0, 0)
@@ -59,7 +59,7 @@ test "it's mailed about a new deadline unless it has reported, even a count of n
   })
 }
 
-test "the warning before closing keeps them apart from the silent lenders" {
+test "the warning before closing keeps those that lent nothing apart from the silent lenders" {
   play(() => {
     town = new_city()
     _ = new_lender(town.cora, "Dock Cafe", "di")

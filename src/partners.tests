@@ -88,7 +88,7 @@ test "however a name is spaced or given, it's saved once, as a page would draw i
   })
 }
 
-test "case 8: a name that reads as another partner's, or as the campaign, is refused" {
+test "a name that reads as another partner's, or as the campaign, is refused" {
   play(() => {
     (cora, way) = (signed_in("admin"), Way.all[each(0..3)])
     _ = add_partner(cora, "Library")
@@ -109,13 +109,13 @@ fn saved_earlier(names: [Str]) -> State {
   db
 }
 
-test "case 8: a name that was saved with a doubled space can't be taken again" {
+test "a name that was saved with a doubled space can't be taken again" {
   expect vetted(saved_earlier(["Hill  School"]), "new", PartnerDetails {
     name: "Hill School",
   }) fails _
 }
 
-test "case 8: names that are already saved stay, and don't stop a change of address" {
+test "look-alike names that are already saved stay, and don't stop a change of address" {
   names = ["Hill  School", "Hill School", "Hill\u{200b} School", "The Campaign"]
   db = saved_earlier(names)
   for name in names {

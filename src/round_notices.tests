@@ -74,7 +74,7 @@ test "reopening the count forgets that copies never arrived, and drops the mail 
   })
 }
 
-test "case 1: each partner is mailed its new loss and handovers" {
+test "after a round, each partner is mailed its new loss and handovers" {
   play(() => {
     (town, since) = (city_where_shop_found(9), quiet_moment())
     town.settle_again()
@@ -92,7 +92,7 @@ test "case 1: each partner is mailed its new loss and handovers" {
   })
 }
 
-test "case 4: a partner is told what's withdrawn" {
+test "after a round, a partner is told which of its handovers are withdrawn" {
   play(() => {
     town = new_city()
     cafe = new_lender(town.cora, "Dock Cafe", "di")
@@ -112,7 +112,7 @@ test "case 4: a partner is told what's withdrawn" {
   })
 }
 
-test "a partner isn't mailed if its loss and what it has left to do are the same" {
+test "a round doesn't mail a partner whose loss and unfinished handovers are the same" {
   play(() => {
     town = closed_regular_city()
     town.confirm(town.library.person, school_to_library, 3)

@@ -1,5 +1,5 @@
-// The ticket's cases, by their numbers. round_notices.tests has their mail, and statements.tests
-// what every partner reads.
+// Settling again, with figures that were worked out by hand. round_notices.tests has the mail about
+// a round, and statements.tests what every partner reads.
 import test_tabs { css }
 import server/scenarios { becomes_true, wait }
 import ./cities {
@@ -15,7 +15,7 @@ import ./seats
 
 with scenarios
 
-test "1: copies that turn up after the campaign is settled are shared out again" {
+test "copies that turn up after the campaign is settled are shared out again" {
   play(() => {
     town = city_where_shop_found(9)
     expect town.is_settled()
@@ -37,7 +37,7 @@ test "1: copies that turn up after the campaign is settled are shared out again"
   })
 }
 
-test "2: a round waits for a handover that's marked as sent, until the rest never arrived" {
+test "a round waits for a handover that's marked as sent, until the rest never arrived" {
   play(() => {
     town = city_three_short()
     (ann, left_open) = (town.library.person, town.handover(school_to_library))
@@ -75,7 +75,7 @@ test "a new mark doesn't cancel that the rest never arrived" {
   })
 }
 
-test "3: a late count brings a lender in, and the campaign hands its extras back" {
+test "a late count brings a lender in, and the campaign hands its extras back" {
   play(() => {
     town = city_with_late_count()
     town.settle_again()
@@ -97,7 +97,7 @@ test "3: a late count brings a lender in, and the campaign hands its extras back
   })
 }
 
-test "4: a partner that never answered joins in, and the count can no longer be reopened" {
+test "a partner that never answered joins in, and the count can no longer be reopened" {
   play(() => {
     (town, _) = city_with_cafe()
     expect town.shares(:regular) == [(20, 0), (45, 0), (24, 0), (15, 0)]
@@ -110,7 +110,7 @@ test "4: a partner that never answered joins in, and the count can no longer be 
   })
 }
 
-test "5: the campaign's own copies are corrected, and go back in a third round" {
+test "the campaign's own copies are corrected, and go back in a third round" {
   play(() => {
     (town, _) = city_with_cafe()
     confirm_after_cafe(town)
@@ -125,7 +125,7 @@ test "5: the campaign's own copies are corrected, and go back in a third round" 
   })
 }
 
-test "6: a correction is cut if its copies have been confirmed since" {
+test "a correction is cut if its copies have been confirmed since" {
   play(() => {
     town = city_to_cut()
     town.settle_again()
@@ -134,7 +134,7 @@ test "6: a correction is cut if its copies have been confirmed since" {
   })
 }
 
-test "7: losses are worked out afresh, even if that raises one" {
+test "losses are worked out afresh, even if that raises one" {
   play(() => {
     town = new_city()
     town.close_with([(60, 55), (60, 55), (20, 19)])
@@ -146,7 +146,7 @@ test "7: losses are worked out afresh, even if that raises one" {
   })
 }
 
-test "8: a round isn't started from a preview that's out of date" {
+test "a round isn't started from a preview that's out of date" {
   play(() => {
     town = closed_regular_city()
     town.correct(town.shop.person, 9, 0)
@@ -162,7 +162,7 @@ test "8: a round isn't started from a preview that's out of date" {
   })
 }
 
-test "a confirmation, another's correction or another round also puts a preview out of date" {
+test "a confirmation, another's correction or another round puts a preview out of date" {
   play(() => {
     town = closed_regular_city()
     town.correct(town.shop.person, 9, 0)

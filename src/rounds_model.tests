@@ -1,5 +1,5 @@
 // Plays generated runs of corrections, handovers and rounds, against a model that's written from
-// the ticket. It keeps a pile of copies for each party, and knows nothing of how a round is saved.
+// NOTES.md. It keeps a pile of copies for each party, and knows nothing of how a round is saved.
 import random
 import server/scenarios { TestClient }
 import ../share/copies { CopyCount }
@@ -85,7 +85,7 @@ fn Run.dues(self, edition: Int) -> List<Int> {
   dues
 }
 
-// Rules 2 and 3, for what each party would end with.
+// Rules 2 and 3 in NOTES.md, for what each party would end with.
 fn Run.is_fair(self, edition: Int, dues: [Int]) -> Bool {
   lent = @piles.map(pile => if pile.is_silent { 0 } else { pile.lent[edition] })
   (missing, total) = (max(lent.sum() - dues.sum(), 0), max(lent.sum(), 1))

@@ -60,7 +60,7 @@ test "a partner's people hear when a coordinator invites or removes someone" {
   })
 }
 
-test "they hear when a coordinator admits someone, even one who is their colleague" {
+test "a partner's people hear when a coordinator admits someone, even if that's their colleague" {
   play(() => {
     library = new_library()
     seat(library.ann, library.cora, library.id)

@@ -97,7 +97,7 @@ test "a coordinator can't take over a lender, even by removing its people first"
   })
 }
 
-test "nor a partner that has yet to report" {
+test "a coordinator can't take over a partner that has yet to report, by removing its people" {
   play(() => {
     town = new_city()
     cy_id = id_of(town.cora, "cy")

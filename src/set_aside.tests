@@ -16,7 +16,8 @@ test "nobody has to bring copies to a lender that never reported" {
   })
 }
 
-test "the preview and the settlement list it, and share the loss among the rest" with test_tabs {
+test "the preview and the settlement list a silent lender, and share the loss among the rest"
+    with test_tabs {
   play(() => {
     town = overdue_city()
     if each(false, true) { town.close_count() }
@@ -54,7 +55,8 @@ test "each loan in the spreadsheet is the sum of its parts" with test_tabs {
   })
 }
 
-test "it's back in if the count is reopened for an hour, and it reports" with test_tabs {
+test "a set-aside lender is back in if the count is reopened for an hour, and it reports"
+    with test_tabs {
   play(() => {
     town = overdue_city()
     town.close_count()

@@ -1,4 +1,4 @@
-// Rounds that spare trips for one copy. The numbered tests are the ticket's cases.
+// Rounds that spare trips for one copy.
 import calls { Seen }
 import test_tabs { BrowserTab, css }
 import server/scenarios { becomes_true, wait }
@@ -12,7 +12,7 @@ import ./screens { losses_shown, open_preview, open_settlement, start_round, tab
 
 with scenarios
 
-test "1: with its only trip spared, a round is settled at once, and mails just the library" {
+test "with its only trip spared, a round is settled at once, and mails just the library" {
   play(() => {
     (town, since) = (city_with_trip_to_spare(), quiet_moment())
     town.settle_again(spares_trips: true)
@@ -27,7 +27,7 @@ test "1: with its only trip spared, a round is settled at once, and mails just t
   })
 }
 
-test "3: a bigger handover stays, and the round is settled once that's confirmed" {
+test "sparing leaves a bigger handover, and the round is settled once that's confirmed" {
   play(() => {
     (town, since) = (city_where_shop_found(3), quiet_moment())
     town.settle_again(spares_trips: true)
@@ -47,7 +47,7 @@ test "3: a bigger handover stays, and the round is settled once that's confirmed
   })
 }
 
-test "4: with nothing to spare, the round and its history are as usual" {
+test "with no trip to spare, a ticked round and its history are as usual" {
   play(() => {
     town = city_where_shop_found(9)
     town.settle_again(spares_trips: true)
@@ -60,7 +60,7 @@ test "4: with nothing to spare, the round and its history are as usual" {
   })
 }
 
-test "5: each edition's trips are spared" {
+test "each edition's trips are spared" {
   play(() => {
     town = city_with_two_trips_to_spare()
     town.settle_again(spares_trips: true)
@@ -70,7 +70,7 @@ test "5: each edition's trips are spared" {
   })
 }
 
-test "7: a trip that closing the count asked for is withdrawn, and then spared" {
+test "a trip that closing the count asked for is withdrawn, and then spared" {
   play(() => {
     town = new_city()
     town.lend(town.library, 60, 2)
@@ -122,7 +122,8 @@ const shop_kept_one = "Bay Books kept 1 regular copy that Hill School would have
 
 fn spared(tab: BrowserTab) -> List<Text> { tab.texts(css(".spared li")) }
 
-test "1: every partner can read who kept a copy, and it isn't among the handovers" with test_tabs {
+test "every partner can read who kept a spared copy, which isn't among the handovers"
+    with test_tabs {
   play(() => {
     town = city_with_trip_to_spare()
     town.settle_again(spares_trips: true)
@@ -142,7 +143,7 @@ test "1: every partner can read who kept a copy, and it isn't among the handover
   })
 }
 
-test "3: both spreadsheets give the round after sparing" with test_tabs {
+test "both spreadsheets give the round after sparing" with test_tabs {
   play(() => {
     town = city_where_shop_found(3)
     town.settle_again(spares_trips: true)
@@ -159,7 +160,7 @@ test "3: both spreadsheets give the round after sparing" with test_tabs {
   })
 }
 
-test "6: nobody is owed a spared copy, and the round that spared it still says so" with test_tabs {
+test "nobody is owed a spared copy, and the round that spared it still says so" with test_tabs {
   play(() => {
     town = city_with_trip_to_spare()
     town.settle_again(spares_trips: true)
@@ -178,7 +179,8 @@ const box = "Spare trips for one copy"
 
 fn summary(tab: BrowserTab) -> Text { tab.texts(css(".sparing p")).join("") }
 
-test "1 and 6: the preview follows the box, which starts unticked for each round" with test_tabs {
+test "the preview follows the box for sparing trips, which starts unticked for each round"
+    with test_tabs {
   play(() => {
     town = city_with_trip_to_spare()
     tab = open_preview(town)
@@ -199,7 +201,7 @@ test "1 and 6: the preview follows the box, which starts unticked for each round
   })
 }
 
-test "2: a box that's ticked and then unticked leaves no trace" with test_tabs {
+test "ticking the box for sparing trips and then unticking it leaves no trace" with test_tabs {
   play(() => {
     town = city_with_trip_to_spare()
     tab = open_preview(town)
@@ -215,8 +217,7 @@ test "2: a box that's ticked and then unticked leaves no trace" with test_tabs {
   })
 }
 
-test "3 and 4: a ticked preview says how many trips are spared, even if that's none"
-    with test_tabs {
+test "a ticked preview says how many trips are spared, even if that's none" with test_tabs {
   play(() => {
     town = city_where_shop_found(3)
     tab = open_preview(town)
@@ -239,7 +240,7 @@ test "3 and 4: a ticked preview says how many trips are spared, even if that's n
   })
 }
 
-test "5: the preview counts both editions' trips" with test_tabs {
+test "the preview counts both editions' spared trips" with test_tabs {
   play(() => {
     tab = open_preview(city_with_two_trips_to_spare())
     expect table_rows(tab, ".records") == [
@@ -314,7 +315,7 @@ test "a tick doesn't carry over to a round that was reached from another screen"
   })
 }
 
-test "closing the count has no such box, and spares nothing" with test_tabs {
+test "closing the count has no box for sparing trips, and spares none" with test_tabs {
   play(() => {
     town = new_city()
     for lender in [copy town.library, copy town.school] { town.lend(lender, 10, 0) }

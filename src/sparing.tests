@@ -2,7 +2,7 @@ import ./settling { in_words, settled }
 
 fn losses(outcome: Outcome) -> List<Int> { outcome.shares.map(share => share.loss) }
 
-test "the giver keeps the copy, and its receiver goes without it" {
+test "a spared trip's giver keeps the copy, and its receiver goes without it" {
   usual = settled([("library", 50, 44), ("school", 30, 27), ("shop", 20, 21)])
   expect losses(usual) == [4, 2, 2]
   outcome = spare(usual)
@@ -11,7 +11,7 @@ test "the giver keeps the copy, and its receiver goes without it" {
   expect in_words(outcome.spared) == ["shop gives school 1"]
 }
 
-test "a handover of two copies stays whole" {
+test "sparing leaves a handover of two copies whole" {
   usual = settled([("library", 10, 11), ("shop", 10, 8)])
   expect losses(usual) == [1, 0] and in_words(usual.handovers) == ["library gives shop 2"]
   expect spare(usual) == usual

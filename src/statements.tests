@@ -94,7 +94,7 @@ test "the spreadsheet doesn't say that a silent lender counted none" with test_t
   })
 }
 
-test "only a coordinator gets a preview" with test_tabs {
+test "only a coordinator gets a preview of the settlement" with test_tabs {
   play(() => {
     town = counted_city()
     expect town.shop.person.send(Server.statements.statement(town.campaign_id)) is none
@@ -201,7 +201,7 @@ test "a count that an earlier release closed over a silent lender is shown as it
   expect shown.editions[0].lines.map(it => it.reported.counted) == [some(32), none]
 }
 
-test "case 5: the page and the spreadsheet give the latest round, with all corrections so far"
+test "the page and the spreadsheet give the latest round, with all corrections so far"
     with test_tabs {
   play(() => {
     (town, _) = city_with_cafe()
@@ -238,7 +238,7 @@ test "case 5: the page and the spreadsheet give the latest round, with all corre
   })
 }
 
-test "case 3: a late count is shown as a count" with test_tabs {
+test "a late count is shown as a count" with test_tabs {
   play(() => {
     town = city_with_late_count()
     town.settle_again()
@@ -252,7 +252,7 @@ test "case 3: a late count is shown as a count" with test_tabs {
   })
 }
 
-test "case 6: a correction that was cut is shown as reported, and as taken" with test_tabs {
+test "a correction that was cut is shown as reported, and as taken" with test_tabs {
   play(() => {
     town = city_to_cut()
     town.settle_again()
@@ -282,8 +282,7 @@ test "a lender that's still silent stays set aside, and the campaign keeps the e
   })
 }
 
-test "case 2: earlier rounds stay readable, with what was planned, confirmed and withdrawn"
-    with test_tabs {
+test "earlier rounds stay readable, with what was planned, confirmed and withdrawn" with test_tabs {
   play(() => {
     town = city_three_short()
     tab = town.shop.person.open_tab(town.address())
