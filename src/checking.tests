@@ -4,11 +4,11 @@ import test_tabs { css }
 import server/scenarios { becomes_true }
 import ./account { joined }
 import ./cities {
-  city_eighteen_short, city_with_extras_twice, closed_city, closed_regular_city, school_to_campaign,
-  school_to_library, shop_to_library,
+  city_eighteen_short, city_with_extras_twice, city_with_five_extra, closed_city,
+  closed_regular_city, school_to_campaign, school_to_library, shop_to_library,
 }
 import ./city { City, seat }
-import ./inbox { begin_outage, end_outage, mail_counts, mail_to, mails_to, quiet_moment }
+import ./inbox { begin_outage, end_outage, mail_counts, mail_to, mails_to, news_for, quiet_moment }
 import ./main { play }
 import ./people { id_of, invited }
 import ./rounds { Basis }
@@ -211,5 +211,66 @@ test "held-up mail is dropped once there's nothing to check, or its reader has l
     end_outage()
     expect mails_to("bo", since).count(it => it.contains("needs checking"))
       == if ending == 4 { 1 } else { 0 }
+  })
+}
+
+test "a partner is asked to check a correction of extras that the campaign then confirms" {
+  play(() => {
+    (town, since) = (city_with_five_extra(), quiet_moment())
+    town.say_never_arrived(town.cora, 0)
+    expect mail_to("cy", since)
+      .contains("5 regular copies from Bay Books never arrived at the campaign")
+    town.correct(town.shop.person, -5, 0)
+    town.confirm(town.cora, 0, 2)
+    expect mail_to("cy", since).contains("the correction for Bay Books needs checking")
+    expect warnings(town) == ["The correction for Bay Books needs checking"]
+
+    town.settle_again()
+    expect town.losses() == [0, 0, 0]
+    expect news_for("cy", since) == [
+      "These weren't confirmed, and were withdrawn when round 2 began:",
+      "3 regular copies to the campaign.",
+      "In round 2, Bay Books bears no loss.",
+      "Expect 2 regular copies from the campaign.",
+    ]
+    expect mail_counts(["cy", "ann", "bo"], since) == [3, 0, 0]
+  })
+}
+
+test "one confirmation has both sides check their corrections, and each ends its own warning" {
+  play(() => {
+    (town, since) = (closed_regular_city(), quiet_moment())
+    ann = town.library.person
+    town.correct(town.school.person, -3, 0)
+    town.correct(ann, 2, 0)
+    town.confirm(ann, school_to_library, 15)
+    expect mail_counts(["ann", "bo", "cy"], since) == [1, 1, 0]
+    expect warnings(town) == [
+      "The correction for Central Library needs checking",
+      "The correction for Hill School needs checking",
+    ]
+
+    town.correct(ann, 2, 0)
+    expect warnings(town) == ["The correction for Hill School needs checking"]
+    town.settle_again()
+    expect town.losses() == [6, 4, 2]
+    expect town.trips() == [
+      "Bay Books brings Central Library 6 regular copies",
+      "Hill School brings Central Library 1 regular copy",
+    ]
+  })
+}
+
+test "held-up mail about the campaign's correction isn't sent to a former coordinator" {
+  play(() => {
+    (town, (_, dev_id)) = (city_with_five_extra(), invited("dev", :coordinator))
+    since = quiet_moment()
+    begin_outage()
+    town.correct(town.cora, 5, 0)
+    town.confirm(town.cora, 0, 5)
+    town.cora.send(Server.people.set_role(dev_id, :member))
+    end_outage()
+    expect mail_to("admin", since).contains("the correction for the campaign needs checking")
+    expect mail_to("dev", since) == ""
   })
 }

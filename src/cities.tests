@@ -100,6 +100,13 @@ pub fn city_without_school() -> City {
   town
 }
 
+// Its only handover has the shop bring the campaign 5 regular copies.
+pub fn city_with_five_extra() -> City {
+  town = new_city()
+  town.close_with([(50, 50), (30, 30), (20, 25)])
+  town
+}
+
 // ## With a correction waiting
 
 // The first round is complete, and the shop has then reported some regular copies found.

@@ -1,5 +1,5 @@
 // Mail that's held up asks only for what's still owed, and never follows its own withdrawal.
-import calls { Seen }
+import calls { Edit, Seen }
 import random
 import server/scenarios { wait }
 import ./cities { closed_regular_city, reopened_city, school_to_library, shop_to_library }
@@ -8,6 +8,7 @@ import ./handovers
 import ./inbox { begin_outage, end_outage, news_for, quiet_moment }
 import ./main { play, play_with_relay }
 import ./relay { Mailroom, Mood, Relay, Step, use_relay }
+import ./partners { PartnerDetails }
 
 with scenarios, Relay = Mailroom()
 
@@ -51,6 +52,27 @@ test "held-up mail about copies that never arrived gives only what's still uncon
     expect news_for("bo", since) == [
       "Some have since been received, which leaves 8 regular copies. Please bring them, or report being short. They can still be confirmed until the next round.",
     ]
+  })
+}
+
+test "held-up mail and the handovers give a partner's new name, and the history its old one" {
+  play(() => {
+    (town, since) = (reopened_city(), quiet_moment())
+    ann = town.library.person
+    begin_outage()
+    town.close_count()
+    town.confirm(ann, school_to_library, 10)
+    details = ann.send(Server.partners.one(town.library.id)).partner.details
+    renaming = Edit.of(details, PartnerDetails { ..details, name: "Main Library" })
+    _ = ann.send(Server.partners.update(town.library.id, renaming))
+    expect town.trips() == [
+      "Hill School brings Main Library 18 regular copies",
+      "Bay Books brings Main Library 6 regular copies",
+    ]
+    end_outage()
+    expect news_for("bo", since) == ["Bring 8 regular copies to Main Library."]
+    expect town.deeds()[0]
+      == "confirmed that Central Library received 10 regular copies from Hill School"
   })
 }
 

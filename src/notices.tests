@@ -1,8 +1,10 @@
 import server/scenarios { checkpoint, wait }
-import ./cities { closed_city, counted_city }
-import ./city { City, deadline, new_city, pass_deadline }
-import ./inbox { begin_outage, end_outage, mail_to, mails_to, quiet_moment }
+import ./account { joined }
+import ./cities { closed_city, counted_city, reopened_city }
+import ./city { City, deadline, new_city, pass_deadline, seat }
+import ./inbox { begin_outage, end_outage, mail_counts, mail_to, mails_to, quiet_moment }
 import ./main { play }
+import ./people { id_of }
 import ./stages
 
 with scenarios
@@ -119,4 +121,24 @@ test "nothing is written about an earlier stage, or to someone who has left" {
   expect write(db, notice) is not none
   expect write(db, Notice { ..notice, revision: 2, news: :count_closed }) is none
   expect write(db, Notice { ..notice, person_id: "di" }) is none
+}
+
+test "someone who is disabled is mailed only about who speaks for their partner" {
+  play(() => {
+    town = reopened_city()
+    seat(town.school.person, joined("di"), town.school.id)
+    (di_id, since) = (id_of(town.cora, "di"), quiet_moment())
+    town.cora.send(Server.people.set_disabled(di_id, true))
+    town.close_count()
+    expect mail_to("bo", since).contains("is closed")
+    town.correct(town.shop.person, 9, 0)
+    town.settle_again()
+    expect mail_to("bo", since).contains("has been settled again")
+    town.invite(town.school, "eli")
+    for name in ["bo", "di"] { expect mail_to(name, since).contains("has invited eli") }
+
+    town.cora.send(Server.people.set_disabled(di_id, false))
+    wait(1h)
+    expect mail_counts(["bo", "di"], since) == [3, 1]
+  })
 }

@@ -151,6 +151,19 @@ test "a request that has changed since it was seen isn't granted" {
   })
 }
 
+test "a request to add a partner whose name has since been taken can only be declined" {
+  play(() => {
+    (cora, di) = (signed_in("admin"), joined("di"))
+    di.send(Server.seats.propose(PartnerDetails { name: "Dock Cafe" }))
+    _ = add_partner(cora, "DOCK CAFE")
+    expect cora.send(Server.seats.admit(last_applicant(cora))) fails e
+      and e.message == "There's already a partner with that name."
+    expect di.send(Server.seats.application()).asked_for == "Dock Cafe"
+    cora.send(Server.seats.decline(last_applicant(cora)))
+    expect di.send(Server.seats.application()).asked_for is none
+  })
+}
+
 test "a partner isn't removed while it has people, and its requests go with it" {
   play(() => {
     (cora, (ann, ann_id), bo) = (signed_in("admin"), invited("ann"), joined("bo"))

@@ -4,8 +4,8 @@ import server/backend
 import server/scenarios { becomes_true }
 import ../share/copies { Copies }
 import ./cities {
-  city_three_short, city_to_cut, city_with_cafe, city_with_late_count, city_without_school,
-  closed_city, confirm_after_cafe, counted_city,
+  city_three_short, city_to_cut, city_with_cafe, city_with_five_extra, city_with_late_count,
+  city_without_school, closed_city, confirm_after_cafe, counted_city,
 }
 import ./city { new_city, new_lender, pass_deadline }
 import ./handovers
@@ -326,6 +326,29 @@ test "earlier rounds stay readable, with what was planned, confirmed and withdra
       "2,Regular print,Hill School,Central Library,1,0,1",
       "2,Regular print,Bay Books,Central Library,1,0,1",
       "3,Regular print,Hill School,Central Library,1,0,0",
+    ]
+  })
+}
+
+test "the campaign is named on its card, in the tables and in both spreadsheets" with test_tabs {
+  play(() => {
+    town = city_with_five_extra()
+    town.say_never_arrived(town.cora, 0)
+    town.correct(town.shop.person, -5, 0)
+    town.confirm(town.cora, 0, 2)
+    town.settle_again()
+    tab = town.cora.open_tab(town.address())
+    expect tab.texts(css(".handover h3"))
+      == ["Bring 2 regular copies to Bay Books, from the campaign"]
+    expect table_rows(tab) == ["The campaign | Bay Books | Regular print | 2 | Not sent yet"]
+
+    tab.click("Settlement")
+    tab.click("Download as a spreadsheet")
+    tab.click("Download every round's handovers")
+    expect tab.downloads()[0].text().lines().last() == "Regular print,The campaign,0,0,0,,0,2"
+    expect tab.downloads()[1].text().lines()[1..] == [
+      "1,Regular print,Bay Books,the campaign,5,2,3",
+      "2,Regular print,the campaign,Bay Books,2,0,0",
     ]
   })
 }
