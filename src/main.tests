@@ -16,6 +16,15 @@ fn test_settings() -> List<Text> {
 // Starts the server and runs a scene.
 pub fn play(scene: fn()) { scenarios.run(main, settings: test_settings(), scene) }
 
+// Starts the server on data that has already been saved. Each file is a name and its bytes.
+pub fn play_on_data(files: [(Str, [u8])], scene: fn()) {
+  scenarios.run(main, autostart: false, settings: test_settings(), () => {
+    for (name, bytes) in files { scenarios.write_file("data/{name}", bytes) }
+    scenarios.start([])
+    scene()
+  })
+}
+
 // The store's time never goes back, so a scene that needs 09:00 sharp has to start before then.
 pub fn play_an_hour_early(scene: fn()) {
   scenarios.run(main, autostart: false, settings: test_settings(), () => {
