@@ -66,8 +66,8 @@ pub fn Viewer.parties(self) -> List<Party> {
 
 // ## Partners
 
-// Even a newcomer sees these, to choose their own.
-pub fn partner_names(db: State) -> List<(Text, Text)> {
+// Each partner's id and name. Even a newcomer sees these, to choose their own.
+pub fn partner_choices(db: State) -> List<(Text, Text)> {
   db.partners.all().map(row => (row.key(), Text(row.value().details.name)))
 }
 

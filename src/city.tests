@@ -12,6 +12,7 @@ import time
 import server/scenarios { TestClient, checkpoint, wait }
 import ../share/copies { Copies, CopyCount, Edition }
 import ../share/correction { Change, Correction, TypedCorrection, no_correction }
+import ../share/label { name_of }
 import ./account { joined, signed_in }
 import ./campaigns { CampaignDetails, Shown }
 import ./corrections { Reporter, Waiting }
@@ -166,7 +167,7 @@ pub fn City.losses(self) -> List<Int> { @shares(:regular).map(share => share.1) 
 pub fn City.trips(self) -> List<Text> {
   @cora.send(Server.handovers.list(@campaign_id)).items.map(listed => {
     trip = listed.handover
-    "{handovers.giver_name(trip)} brings {handovers.receiver_name(trip)} {trip.edition.describe(trip.copies)}"
+    "{name_of(trip.giver)} brings {name_of(trip.receiver)} {trip.edition.describe(trip.copies)}"
   })
 }
 

@@ -4,11 +4,11 @@ import calls { Edit, Seen }
 import server/backend { Tx, User }
 import ../share/copies { Copies, Edition }
 import ../share/correction { Correction, TypedCorrection, no_correction }
+import ../share/label { Label }
 import ./access { Viewer }
 import ./history
 import ./holdings
-import ./notices
-import ./partners { Label }
+import ./naming
 import ./round_fairness { holds, waiting_for }
 import ./settlement { Settlement }
 import ./settling { Party }
@@ -46,7 +46,7 @@ export query reporters(user: User, db: State, campaign_id: Text) -> List<Reporte
   viewer.parties().map(party => Reporter {
     since: Since(campaign_id, campaign, latest),
     party,
-    partner: partners.label_of(db, viewer, party),
+    partner: naming.party_label(db, viewer, party),
     is_set_aside: latest.is_silent(party),
     held: Holding {
       regular: regular.get(party) else 0,
@@ -88,7 +88,7 @@ export mutation report(
 
   (viewer, campaign_id) = (access.viewer(db, user), since.campaign_id)
   latest = settlement_to_correct(db, viewer, since, party)
-  name = notices.party_name(db, party)
+  name = naming.party_name(db, party)
   if latest.is_silent(party) {
     fail calls.invalid("There's no count from {name} to correct, so send its late count instead.")
   }
@@ -140,7 +140,7 @@ export mutation send_late_count(
   held = change.over(access.correction_of(db, viewer, campaign_id, party)?.as_count())
     else fail calls.invalid("Enter how many you hold of each edition, even if it's 0.")
   db.put_report(campaign_id, party, Report { correction: Correction.found(held) })
-  deed = "sent a late count for {notices.party_name(db, party)}"
+  deed = "sent a late count for {naming.party_name(db, party)}"
   history.record(edit db, edit tx, campaign_id, deed)
   held
 }
@@ -180,6 +180,6 @@ fn take_back(edit db: State, edit tx: Tx, campaign_id: Str, party: Party, what: 
     :campaign => db.campaign_corrections.remove(campaign_id)
   }
 
-  deed = "withdrew the {what} for {notices.party_name(db, party)}"
+  deed = "withdrew the {what} for {naming.party_name(db, party)}"
   history.record(edit db, edit tx, campaign_id, deed)
 }

@@ -7,6 +7,7 @@ import ./main { play }
 import ./people { invited }
 import ./seats
 import ./settling { Stake }
+import ./partners
 
 with scenarios
 

@@ -3,10 +3,11 @@ import calls { Edit }
 import server/backend { Now, Tx, User }
 import server/private_rows { Private }
 import ../share/copies { Copies, no_copies }
+import ../share/label { Label }
 import ./access { Viewer }
 import ./fairness
 import ./history
-import ./partners { Label }
+import ./naming
 import ./state { Count, Loan, State }
 
 // `held` is none if the partner hasn't counted, or if its count is hidden from the user.
@@ -28,7 +29,7 @@ export query tally(user: User, db: State, now: Now, campaign_id: Text) -> Tally 
 }
 
 fn unanswered(db: State, campaign_id: Str) -> List<Text> {
-  access.partner_names(db)
+  access.partner_choices(db)
     .filter(
       ((id, _)) => not db.loans.has((campaign_id, id)) and not db.counts.has((campaign_id, id))
     )
@@ -42,7 +43,7 @@ pub fn all_figures(db: State, viewer: Viewer, campaign_id: Str) -> List<Figures>
 
 fn figures_of(db: State, viewer: Viewer, campaign_id: Str, partner_id: Str) -> Figures {
   Figures {
-    partner: Label(db, viewer, partner_id),
+    partner: naming.partner_label(db, viewer, partner_id),
     lent: db.lent_by(campaign_id, partner_id),
     held: access.held_by(db, viewer, campaign_id, partner_id),
     has_lent: db.loans.has((campaign_id, partner_id)),
@@ -80,7 +81,7 @@ export mutation record_loan(
     db.loans.put((campaign_id, partner_id), Loan { lent })
   }
 
-  name = access.partner(db, viewer, partner_id).name
+  name = naming.partner_name(db, partner_id)
   deed = "recorded that {name} lends {lent.regular} regular and {lent.large_print} in large print"
   history.record(edit db, edit tx, campaign_id, deed)
   lent
@@ -112,7 +113,7 @@ export mutation record_count(
   held = change.over(access.held_by(db, viewer, campaign_id, partner_id))
     else fail calls.invalid("Enter how many you hold of each edition, even if it's 0.")
   db.counts.put((campaign_id, partner_id), Private(partner_id, Count { held }))
-  name = access.partner(db, viewer, partner_id).name
+  name = naming.partner_name(db, partner_id)
   history.record(edit db, edit tx, campaign_id, "reported the count for {name}")
   held
 }

@@ -4,6 +4,7 @@ import ./account { joined }
 import ./city { new_city, seat }
 import ./main { play }
 import ./screens { table_rows }
+import ./partners
 
 with scenarios
 

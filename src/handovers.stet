@@ -3,9 +3,10 @@
 import calls { Seen }
 import server/backend { Tx, User }
 import ../share/copies { Edition }
+import ../share/label { Label, name_of }
 import ./access { Viewer }
 import ./history
-import ./partners { Label }
+import ./naming
 import ./progress
 import ./round_notices
 import ./settlement { Settlement }
@@ -155,8 +156,8 @@ fn shown_in(
     campaign_id,
     number,
     edition,
-    giver: partners.label_of(db, viewer, planned.giver()),
-    receiver: partners.label_of(db, viewer, planned.receiver),
+    giver: naming.party_label(db, viewer, planned.giver()),
+    receiver: naming.party_label(db, viewer, planned.receiver),
     copies: planned.copies,
     received: db.received(campaign_id, number),
   }
@@ -187,7 +188,8 @@ export mutation set_sent(
 
   (copies, status) =
     (handover.edition.describe(handover.copies), if is_sent { "sent" } else { "not sent" })
-  deed = "marked {copies} from {giver_name(handover)} to {receiver_name(handover)} as {status}"
+  deed =
+    "marked {copies} from {name_of(handover.giver)} to {name_of(handover.receiver)} as {status}"
   history.record(edit db, edit tx, campaign_id, deed)
 }
 
@@ -220,7 +222,8 @@ export mutation confirm(
 
   db.receipts.put((campaign_id, number), Receipt { copies: handover.received + arrived })
   copies = handover.edition.describe(arrived)
-  deed = "confirmed that {receiver_name(handover)} received {copies} from {giver_name(handover)}"
+  deed =
+    "confirmed that {name_of(handover.receiver)} received {copies} from {name_of(handover.giver)}"
   history.record(edit db, edit tx, campaign_id, deed)
   if access.flag_correction(edit db, campaign_id, planned.giver(), handover.edition, :short) {
     round_notices.ask_to_check(db, edit tx, campaign_id, planned.giver())
@@ -246,7 +249,7 @@ export mutation report_never_arrived(
   if db.shortages.has((campaign_id, number)) { return }
   db.shortages.put((campaign_id, number), Shortage {})
   rest = handover.edition.describe(handover.copies - handover.received)
-  news = "{rest} from {giver_name(handover)} never arrived at {receiver_name(handover)}"
+  news = "{rest} from {name_of(handover.giver)} never arrived at {name_of(handover.receiver)}"
   history.record(edit db, edit tx, campaign_id, "said that {news}")
   round_notices.announce_shortage(db, edit tx, campaign_id, number, planned.giver(), news)
 }
@@ -258,6 +261,3 @@ fn check_unfinished(seen: Seen<Handover>, handover: Handover) {
 
   seen.check_unchanged(handover)
 }
-
-pub fn giver_name(handover: Handover) -> Text { handover.giver?.name else "the campaign" }
-pub fn receiver_name(handover: Handover) -> Text { handover.receiver?.name else "the campaign" }

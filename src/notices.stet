@@ -6,7 +6,7 @@ import server/jobs
 import ../share/copies { Edition }
 import ./mail_settings { Mailer }
 import ./mailing { Letter }
-import ./settling { Party }
+import ./naming
 import ./state { database, Campaign, Stage, State }
 
 pub type News = count_opened | deadline_moved | count_closed | count_reopened
@@ -64,7 +64,7 @@ fn write(db: State, notice: Notice) -> Letter? {
   campaign = try db.campaigns.get(notice.campaign_id)
   if not notice.is_still_news(campaign) { return none }
   partner_id = try db.partner_of(notice.person_id)
-  (title, name) = (campaign.details.title, partner_name(db, partner_id))
+  (title, name) = (campaign.details.title, naming.partner_name(db, partner_id))
   match notice.news {
     :count_opened => Letter {
       subject: "Please count your copies",
@@ -100,7 +100,7 @@ fn deadline_line(stage: Stage) -> Text {
 pub fn handover_lines(db: State, campaign_id: Str, partner_id: Str) -> Text {
   settled = db.settlements.get(campaign_id) else panic("a closed campaign has a settlement")
   if settled.sets_aside(partner_id) {
-    return "There was no count from {partner_name(db, partner_id)}, so it was set aside. Its loan was left out of the settlement, and it neither gives nor receives any copies."
+    return "There was no count from {naming.partner_name(db, partner_id)}, so it was set aside. Its loan was left out of the settlement, and it neither gives nor receives any copies."
   }
 
   var lines = List<Text>()
@@ -112,20 +112,12 @@ pub fn handover_lines(db: State, campaign_id: Str, partner_id: Str) -> Text {
       if rest == 0 { continue }
       copies = edition.describe(rest)
       if is_giver {
-        lines.push("Bring {copies} to {party_name(db, handover.receiver)}.")
+        lines.push("Bring {copies} to {naming.party_name(db, handover.receiver)}.")
       } else {
-        lines.push("Expect {copies} from {party_name(db, handover.giver())}.")
+        lines.push("Expect {copies} from {naming.party_name(db, handover.giver())}.")
       }
     }
   }
 
   if lines.is_empty() { "You have nothing to hand over or receive." } else { lines.join("\n") }
-}
-
-pub fn party_name(db: State, party: Party) -> Text {
-  if party is :partner(id) { partner_name(db, id) } else { "the campaign" }
-}
-
-pub fn partner_name(db: State, id: Str) -> Text {
-  db.partners.get(id)?.details.name else panic("a partner stays while it has people or figures")
 }

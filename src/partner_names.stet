@@ -1,8 +1,8 @@
-// Handovers go by name, so no partner may take one that reads as another's.
+// Handovers go by name, so no partner may take one that reads as another's, or as the campaign.
 import unicode
+import ../share/label { campaign_name }
 
-// Handovers call the campaign this.
-pub const campaign_key = "the campaign"
+pub const campaign_key = key_of(campaign_name)
 
 const blank_braille = "\u{2800}"
 

@@ -1,29 +1,14 @@
 // The libraries, schools and shops that take part. They stay from one campaign to the next.
 import calls { Edit, Seen }
 import server/backend { Staff, Tx, User }
-import ../share/partner_kind { PartnerKind }
 import ./access
 import ./account
 import ./partner_names
-import ./settling { Party }
 import ./state { State }
 
 pub type PartnerDetails = state.PartnerDetails
 
 pub data Partner { key id: Text, details: PartnerDetails }
-
-// Enough of a partner to name it in a list.
-pub data Label { id: Text, name: Text, kind: PartnerKind }
-
-pub fn Label.new(db: State, viewer: access.Viewer, id: Str) -> Label {
-  details = access.partner(db, viewer, id)
-  Label { id, name: details.name, kind: details.kind }
-}
-
-// Returns none for the campaign.
-pub fn label_of(db: State, viewer: access.Viewer, party: Party) -> Label? {
-  if party is :partner(id) { Label(db, viewer, id) } else { none }
-}
 
 pub data Colleague { key id: Text, name: Text, is_me: Bool, may_remove: Bool }
 

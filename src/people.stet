@@ -11,6 +11,7 @@ import server/password_reset
 import ./account
 import ./account { Name }
 import ./account_mail
+import ./naming
 import ./roles
 import ./roles { Role }
 import ./seat_notices
@@ -45,7 +46,7 @@ export query list(staff: Staff) -> List<Person> {
     name: account.name_of(database.state(), member.id),
     email: member.name,
     role: roles.with_rank(member.role),
-    partner: partner_name(database.state(), member.id),
+    partner: spoken_for(database.state(), member.id),
     is_invited: member.invited,
     is_disabled: member.disabled,
     may_change: member.role < staff.role
@@ -53,8 +54,9 @@ export query list(staff: Staff) -> List<Person> {
   })
 }
 
-fn partner_name(db: State, user_id: Str) -> Text? {
-  db.partners.get(try db.partner_of(user_id))?.details.name
+// The name of the partner that someone speaks for.
+fn spoken_for(db: State, user_id: Str) -> Text? {
+  naming.partner_name(db, try db.partner_of(user_id))
 }
 
 // Adds a member, and mails them a link. Until they've used it, inviting them again sends a new one.

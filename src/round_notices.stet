@@ -7,6 +7,7 @@ import ../share/copies { Edition }
 import ./access
 import ./mail_settings { Mailer }
 import ./mailing { Letter }
+import ./naming
 import ./notices
 import ./roles { Role }
 import ./settlement { Settlement }
@@ -103,9 +104,9 @@ fn withdrawn_lines(db: State, partner_id: Str, lot: Lot, round: Int) -> Text {
   lines = lot.unfinished.keys().map(((edition, handover)) => {
     copies = edition.describe(handover.copies)
     if handover.giver_id == partner_id {
-      "{copies} to {notices.party_name(db, handover.receiver)}."
+      "{copies} to {naming.party_name(db, handover.receiver)}."
     } else {
-      "{copies} from {notices.party_name(db, handover.giver())}."
+      "{copies} from {naming.party_name(db, handover.giver())}."
     }
   })
 
@@ -165,7 +166,7 @@ fn write(db: State, member: Member, notice: RoundNotice) -> Letter? {
     :needs_checking if not access.needs_checking(db, reader, notice.campaign_id, party) => none
     :needs_checking => Letter {
       subject: "Please check your correction",
-      text: "In the campaign for {title}, the correction for {notices.party_name(db, party)} needs checking.\n\nCopies that it may cover have been confirmed since it was saved, so they may be counted twice. Please change it, withdraw it, or save it again if it's still right.",
+      text: "In the campaign for {title}, the correction for {naming.party_name(db, party)} needs checking.\n\nCopies that it may cover have been confirmed since it was saved, so they may be counted twice. Please change it, withdraw it, or save it again if it's still right.",
     }
   }
 }
@@ -196,5 +197,5 @@ fn standing(db: State, campaign_id: Str, partner_id: Str) -> Text {
 
   loss = if losses.is_empty() { "bears no loss" } else { "goes without {losses.join(" and ")}" }
   handovers = notices.handover_lines(db, campaign_id, partner_id)
-  "In round {latest.round}, {notices.partner_name(db, partner_id)} {loss}.\n{handovers}"
+  "In round {latest.round}, {naming.partner_name(db, partner_id)} {loss}.\n{handovers}"
 }

@@ -6,8 +6,8 @@ import ./consistency
 import ./corrections { Since }
 import ./handovers { Record }
 import ./history
+import ./naming
 import ./next_round { Pending }
-import ./notices
 import ./roles { Role }
 import ./round_fairness
 import ./round_notices
@@ -111,7 +111,7 @@ fn basis_of(db: State, viewer: Viewer, campaign_id: Str, latest: Settlement) -> 
     waiting,
     to_check: waiting
       .filter(it => access.needs_checking(db, viewer, campaign_id, it.party))
-      .map(it => Warning { party: it.party, name: notices.party_name(db, it.party) }),
+      .map(it => Warning { party: it.party, name: naming.party_name(db, it.party) }),
     confirmed: db.receipts.all().under(campaign_id).values().sum(receipt => receipt.copies),
   }
 }
@@ -132,7 +132,7 @@ fn obstacle(db: State, campaign_id: Str, latest: Settlement) -> Text? {
   names = numbers.map(number => {
     handover = latest.handover(number) else panic("it's one of this round's")
     copies = latest.edition_of(number).describe(handover.copies)
-    "{copies} from {notices.party_name(db, handover.giver())} to {notices.party_name(db, handover.receiver)}"
+    "{copies} from {naming.party_name(db, handover.giver())} to {naming.party_name(db, handover.receiver)}"
   })
 
   "The next round has to wait for what's marked as sent: {names.join("; ")}. Its receiver can confirm it, or say that the rest never arrived."

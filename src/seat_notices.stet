@@ -6,7 +6,7 @@ import server/jobs
 import ./account
 import ./mail_settings { Mailer }
 import ./mailing { Letter }
-import ./notices
+import ./naming
 import ./state { State }
 
 pub type SeatChange = invited | admitted | removed
@@ -27,7 +27,7 @@ SeatNotices is jobs.Queue {
 // Call this in a coordinator's change, after the person is seated or before they're unseated.
 pub fn announce(db: State, edit tx: Tx, person_id: Str, change: SeatChange) {
   partner_id = db.partner_of(person_id) else return
-  partner = one_line(notices.partner_name(db, partner_id))
+  partner = one_line(naming.partner_name(db, partner_id))
   person = one_line(account.name_of(db, person_id))
   coordinator = one_line(account.name_of(db, tx.user_id))
   text = "{coordinator}, who is a coordinator, {describe(change, person, partner)}"

@@ -16,7 +16,7 @@ pub data Application { choices: List<Choice>, asked_for: Text? }
 
 export query application(user: User, db: State) -> Application {
   Application {
-    choices: access.partner_names(db).map(((id, name)) => Choice { id, name }),
+    choices: access.partner_choices(db).map(((id, name)) => Choice { id, name }),
     asked_for: access.own_request(db, user).map(request => wished_partner(db, request.wish).name),
   }
 }

@@ -2,8 +2,9 @@
 import server/backend { User }
 import ../share/copies { Edition }
 import ../share/correction { Correction }
+import ../share/label { Label }
 import ./access { Viewer }
-import ./partners { Label }
+import ./naming
 import ./settlement { Settlement }
 import ./settling { Party }
 import ./state { State }
@@ -77,7 +78,7 @@ pub fn Statement.new(
   Statement {
     round: settled.round,
     corrections: settled.corrections.map(it => ListedCorrection {
-      partner: partners.label_of(db, viewer, it.party),
+      partner: naming.party_label(db, viewer, it.party),
       is_late_count: it.is_late_count,
       reported: it.reported,
       taken: it.taken,
@@ -102,11 +103,14 @@ pub fn Statement.new(
 fn spared_trip(db: State, viewer: Viewer, dropped: settling.Handover) -> SparedTrip {
   (:partner(giver_id), :partner(receiver_id)) =
     (dropped.giver(), dropped.receiver) else panic("the campaign's handovers are never spared")
-  SparedTrip { giver: Label(db, viewer, giver_id), receiver: Label(db, viewer, receiver_id) }
+  SparedTrip {
+    giver: naming.partner_label(db, viewer, giver_id),
+    receiver: naming.partner_label(db, viewer, receiver_id),
+  }
 }
 
 fn names(db: State, viewer: Viewer, partner_ids: [Text]) -> List<Text> {
-  partner_ids.map(id => Label(db, viewer, id).name).sorted()
+  partner_ids.map(id => naming.partner_label(db, viewer, id).name).sorted()
 }
 
 fn reports_up_to(
@@ -172,7 +176,7 @@ fn share_lines(
   })
 
   shares.map(share => Line {
-    partner: Label(db, viewer, share.stake.partner_id),
+    partner: naming.partner_label(db, viewer, share.stake.partner_id),
     lent: share.stake.lent,
     held: if settled.uncounted.has(share.stake.partner_id) { none } else { share.stake.held },
     loss: share.loss,
@@ -190,7 +194,7 @@ fn set_aside_lines(
   edition: Edition,
 ) -> List<Line> {
   lines = partner_ids.map(id => Line {
-    partner: Label(db, viewer, id),
+    partner: naming.partner_label(db, viewer, id),
     lent: db.lent_by(campaign_id, id).in_edition(edition),
     held: none,
     loss: none,

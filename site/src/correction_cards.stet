@@ -4,11 +4,12 @@ import editing { Draft }
 import widgets/toasts
 import ../../share/copies { Edition }
 import ../../share/correction { Correction, Direction, TypedChange, no_correction }
+import ../../share/label { name_of }
 import ../../src/corrections { Reporter, Waiting }
 import ./layout { Field }
 
 pub view CorrectionCard(reporter: Reporter) {
-  live name = reporter.partner?.name else "the campaign"
+  live name = name_of(reporter.partner)
   live regular = Edition.regular.describe(reporter.held.regular)
   var draft = Draft.of((reporter.waiting else no_correction).as_typed())
 

@@ -1,8 +1,8 @@
 // What each partner has reported.
 import fields
 import extra/data_table { Column }
+import ../../share/label { Label }
 import ../../src/figures { Figures }
-import ../../src/partners { Label }
 import ./partner_link { PartnerLink }
 
 data Row {

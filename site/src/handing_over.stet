@@ -1,10 +1,11 @@
 // A campaign's first tab once its count is closed: who hands how many copies to whom.
 import fields
 import extra/data_table
+import ../../share/label { name_of }
 import ../../src/corrections { Reporter }
 import ../../src/handovers { ListedHandover }
 import ./correction_cards { CorrectionCard, LateCountCard }
-import ./handover_card { HandoverCard, HandoverStatus, giver_name, receiver_name }
+import ./handover_card { HandoverCard, HandoverStatus }
 import ./partner_link { PartyLink }
 
 pub view HandingOver(
@@ -94,8 +95,8 @@ view HandoversTable(listed: List<ListedHandover>) {
     it = listed[position]
     Row {
       position,
-      giver: giver_name(it.handover),
-      receiver: receiver_name(it.handover),
+      giver: name_of(it.handover.giver),
+      receiver: name_of(it.handover.receiver),
       edition: it.handover.edition.label,
       copies: it.handover.copies,
       is_complete: it.is_complete,

@@ -3,11 +3,9 @@
 import calls
 import widgets/dialog
 import widgets/toasts
+import ../../share/label { campaign_name, name_of }
 import ../../src/handovers { Handover, ListedHandover }
 import ./layout { Field }
-
-pub fn giver_name(handover: Handover) -> Text { handover.giver?.name else "the campaign" }
-pub fn receiver_name(handover: Handover) -> Text { handover.receiver?.name else "the campaign" }
 
 pub view HandoverStatus(listed: ListedHandover) {
   handover = listed.handover
@@ -34,13 +32,13 @@ pub view HandoverCard(listed: ListedHandover, may_correct: Bool) {
   live decision = calls.deciding_on(@handover)
   live copies = @handover.edition.describe(@handover.copies)
   live title = if listed.is_giver and @handover.giver is none {
-    "Bring {@copies} to {receiver_name(@handover)}, from the campaign"
+    "Bring {@copies} to {name_of(@handover.receiver)}, from {campaign_name}"
   } else if listed.is_giver {
-    "Bring {@copies} to {receiver_name(@handover)}"
+    "Bring {@copies} to {name_of(@handover.receiver)}"
   } else if @handover.receiver is none {
-    "Receive {@copies} from {giver_name(@handover)}, for the campaign"
+    "Receive {@copies} from {name_of(@handover.giver)}, for {campaign_name}"
   } else {
-    "Receive {@copies} from {giver_name(@handover)}"
+    "Receive {@copies} from {name_of(@handover.giver)}"
   }
 
   var is_confirming = false
@@ -49,7 +47,7 @@ pub view HandoverCard(listed: ListedHandover, may_correct: Bool) {
     rest = @handover.edition.describe(@handover.copies - @handover.received)
     is_sure = await dialog.confirm(
       "Say that {rest} never arrived?",
-      detail: "We'll mail {giver_name(@handover)}. If they turn up, you can still confirm them until the next round.",
+      detail: "We'll mail {name_of(@handover.giver)}. If they turn up, you can still confirm them until the next round.",
       accept: "They never arrived",
     )
     if is_sure { await Server.handovers.report_never_arrived(@decision.seen) }
@@ -70,7 +68,7 @@ pub view HandoverCard(listed: ListedHandover, may_correct: Bool) {
       }
       if listed.needs_colleague and not listed.is_complete {
         <small class="muted">
-          "You've spoken for {giver_name(@handover)} during this campaign, so a colleague has to confirm these."
+          "You've spoken for {name_of(@handover.giver)} during this campaign, so a colleague has to confirm these."
         </small>
       }
     </div>
@@ -126,7 +124,7 @@ view ReceiptDialog(handover: Handover, on.confirm: Int, on.close) {
   }
 
   <dialog.Dialog aria-label="Confirm receipt" on.close={on.close()}>
-    <h2>"{handover.edition.label} from {giver_name(handover)}"</h2>
+    <h2>"{handover.edition.label} from {name_of(handover.giver)}"</h2>
     // allow(unchecked-edit): The number is only a suggestion, and it replaces nothing that's saved.
     <form on.submit={await confirm(form)}>
       <p>

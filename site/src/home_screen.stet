@@ -1,5 +1,6 @@
 // The first screen lists the campaigns, and whoever is waiting to be let in.
 import icons { Icon }
+import ../../share/label { campaign_name }
 import ../../src/account
 import ../../src/home { Summary, ToDo }
 import ../../src/seats
@@ -83,7 +84,7 @@ fn prompt(to_do: ToDo) -> Text {
     :close_count => "Close the count"
     :handovers(count) => "{count.with_noun("handover is", "handovers are")} waiting for you"
     :check_correction(:partner(_)) => "Check your correction"
-    :check_correction(:campaign) => "Check the campaign's correction"
+    :check_correction(:campaign) => "Check {campaign_name}'s correction"
     :settle_again => "Settle again, to take in what's been reported"
   }
 }

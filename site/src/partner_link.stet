@@ -1,10 +1,10 @@
 // A partner's name, with the icon for its kind.
 import icons { Icon }
-import ../../src/partners { Label }
+import ../../share/label { Label, campaign_heading }
 
 // `partner` is none for the campaign.
 pub view PartyLink(partner: Label?) {
-  if partner is some(named) { <PartnerLink partner={named}/> } else { "The campaign" }
+  if partner is some(named) { <PartnerLink partner={named}/> } else { "{campaign_heading}" }
 }
 
 pub view PartnerLink(partner: Label) {

@@ -2,9 +2,10 @@
 import fields
 import icons { Icon }
 import extra/data_table
+import ../../share/label { Label }
 import ../../share/partner_kind { PartnerKind }
 import ../../src/account
-import ../../src/partners { Label, Partner }
+import ../../src/partners { Partner }
 import ./layout { Shell }
 import ./partner_forms { NewPartnerDialog }
 import ./partner_link { PartnerLink }

@@ -1,8 +1,8 @@
 // The handovers of a round that has ended, or is about to end or begin.
 import fields
 import extra/data_table
+import ../../share/label { name_of }
 import ../../src/handovers { Record }
-import ./handover_card { giver_name, receiver_name }
 import ./partner_link { PartyLink }
 
 data Row {
@@ -23,8 +23,8 @@ pub view RecordsTable(records: List<Record>, label: Str, has_ended: Bool) {
     it = records[position]
     Row {
       position,
-      giver: giver_name(it.handover),
-      receiver: receiver_name(it.handover),
+      giver: name_of(it.handover.giver),
+      receiver: name_of(it.handover.receiver),
       edition: it.handover.edition.label,
       planned: it.handover.copies,
       confirmed: it.handover.received,

@@ -1,6 +1,7 @@
 // How the missing copies were shared, with enough detail for a partner to check it.
 import icons { Icon }
 import locale
+import ../../share/label { heading_of }
 import ../../src/statements { EditionStatement, ListedCorrection, Statement }
 import ./shares_table { SharesTable }
 import ./shelf { Shelf }
@@ -44,7 +45,7 @@ pub view RoundFigures(statement: Statement) {
       <h2>"Corrections in round {statement.round}"</h2>
       <ul>
         for correction in statement.corrections key (correction.partner?.id else "") {
-          <li><b>{correction.partner?.name else "The campaign"}</b> ": {describe(correction)}"</li>
+          <li><b>{heading_of(correction.partner)}</b> ": {describe(correction)}"</li>
         }
       </ul>
     </div>

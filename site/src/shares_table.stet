@@ -2,7 +2,7 @@
 import fields
 import locale
 import extra/data_table
-import ../../src/partners { Label }
+import ../../share/label { Label, campaign_heading }
 import ../../src/statements { EditionStatement }
 import ./partner_link { PartyLink }
 
@@ -52,7 +52,7 @@ pub fn rows_of(statement: EditionStatement) -> List<Row> {
     extras = max(all_held(statement) - all_lent, 0)
     rows.push(Row {
       partner: none,
-      name: "The campaign",
+      name: campaign_heading,
       is_own: false,
       lent: 0,
       exact_loss: 0.0,

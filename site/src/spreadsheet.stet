@@ -1,8 +1,8 @@
 // The settlement and its handovers as files, for a partner's own stock records.
 import csv
+import ../../share/label { name_of }
 import ../../src/handovers
 import ../../src/statements { Statement }
-import ./handover_card { giver_name, receiver_name }
 import ./shares_table
 
 pub fn download(title: Str, statement: Statement) {
@@ -50,8 +50,8 @@ pub fn download_handovers(campaign_id: Text, title: Text, latest_round: Int) {
       handover = record.handover
       sheet.write_cell("{round}")
       sheet.write_cell(handover.edition.label)
-      sheet.write_cell(giver_name(handover))
-      sheet.write_cell(receiver_name(handover))
+      sheet.write_cell(name_of(handover.giver))
+      sheet.write_cell(name_of(handover.receiver))
       for copies in [handover.copies, handover.received, record.withdrawn] {
         sheet.write_cell("{copies}")
       }
