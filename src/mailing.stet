@@ -3,9 +3,10 @@ import error
 import smtp
 import server/jobs
 import server/mail
+import server/members { Member }
 import server/slots
 import ./mail_settings { Mailer }
-import ./state { database }
+import ./state { database, State }
 
 pub data Letter { subject: Text, text: Text }
 
@@ -43,6 +44,20 @@ pub fn deliver(mailer: Mailer, email: Str, link: Href, write: fn() -> Letter?) {
 
   // Waiting here would keep other people's mail waiting too.
   if sent is none { fail jobs.again_in(2s) }
+}
+
+// Like `deliver`, for mail to an account about a campaign. One that's disabled or gone gets none.
+pub fn deliver_to_member(
+  mailer: Mailer,
+  site_url: Href,
+  campaign_id: Str,
+  person_id: Str,
+  write: fn(State, Member) -> Letter?,
+) {
+  member = database.members().get(person_id) else return
+  if member.disabled { return }
+  link: Href = "{site_url}/campaigns/{campaign_id}"
+  deliver(mailer, member.name, link, () => write(database.state(), member))
 }
 
 fn hand_to_relay(mailer: Mailer, email: Str, letter: Letter, link: Href) {

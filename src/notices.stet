@@ -3,11 +3,11 @@ import json { Json }
 import zone
 import server/backend { Tx }
 import server/jobs
-import ../share/copies { Edition }
 import ./mail_settings { Mailer }
 import ./mailing { Letter }
 import ./naming
-import ./state { database, Campaign, Stage, State }
+import ./state { Campaign, Stage, State }
+import ./unfinished { Rest }
 
 pub type News = count_opened | deadline_moved | count_closed | count_reopened
 
@@ -44,10 +44,13 @@ pub fn announce(db: State, edit tx: Tx, campaign_id: Str, revision: Int, news: N
 pub fn send_all() { mailing.run(Notices {}, send) }
 
 fn send(mailer: Mailer, site_url: Href, notice: Notice) {
-  member = database.members().get(notice.person_id) else return
-  if member.disabled { return }
-  link: Href = "{site_url}/campaigns/{notice.campaign_id}"
-  mailing.deliver(mailer, member.name, link, () => write(database.state(), notice))
+  mailing.deliver_to_member(
+    mailer,
+    site_url,
+    notice.campaign_id,
+    notice.person_id,
+    (db, _) => write(db, notice),
+  )
 }
 
 // No other mail says that handovers are withdrawn, so that stays news until there are new ones.
@@ -103,21 +106,20 @@ pub fn handover_lines(db: State, campaign_id: Str, partner_id: Str) -> Text {
     return "There was no count from {naming.partner_name(db, partner_id)}, so it was set aside. Its loan was left out of the settlement, and it neither gives nor receives any copies."
   }
 
-  var lines = List<Text>()
-  for edition in Edition.all {
-    for at, handover in settled.in_edition(edition).handovers {
-      is_giver = handover.giver_id == partner_id
-      if not is_giver and handover.receiver != :partner(partner_id) { continue }
-      rest = handover.copies - db.received(campaign_id, settled.number_of(edition, at))
-      if rest == 0 { continue }
-      copies = edition.describe(rest)
-      if is_giver {
-        lines.push("Bring {copies} to {naming.party_name(db, handover.receiver)}.")
-      } else {
-        lines.push("Expect {copies} from {naming.party_name(db, handover.giver())}.")
-      }
-    }
-  }
+  lines = unfinished.of_partner(db, campaign_id, settled, partner_id).map(rest => {
+    verb = if rest.giver == :partner(partner_id) { "Bring" } else { "Expect" }
+    "{verb} {describe(db, rest, partner_id)}."
+  })
 
   if lines.is_empty() { "You have nothing to hand over or receive." } else { lines.join("\n") }
+}
+
+// From one partner's side, as in "3 regular copies to Hill School".
+pub fn describe(db: State, rest: Rest, partner_id: Str) -> Text {
+  copies = rest.edition.describe(rest.copies)
+  if rest.giver == :partner(partner_id) {
+    "{copies} to {naming.party_name(db, rest.receiver)}"
+  } else {
+    "{copies} from {naming.party_name(db, rest.giver)}"
+  }
 }

@@ -11,8 +11,9 @@ import ./naming
 import ./notices
 import ./roles { Role }
 import ./settlement { Settlement }
-import ./settling { Handover, Party }
-import ./state { database, State }
+import ./settling { Party }
+import ./state { State }
+import ./unfinished { Rest }
 
 type RoundNews = never_arrived(number: Int) | settled_again | needs_checking
 
@@ -58,7 +59,7 @@ pub fn ask_to_check(db: State, edit tx: Tx, campaign_id: Str, party: Party) {
 
 // What a round asks of a partner: its loss in each edition, and what it has left to bring or
 // receive.
-data Lot { losses: List<Int> = [0, 0], unfinished: Set<(Edition, Handover)> = Set() }
+data Lot { losses: List<Int> = [0, 0], rests: Set<Rest> = Set() }
 
 // Call this in the change that saves `next`.
 pub fn announce_round(
@@ -80,36 +81,22 @@ pub fn announce_round(
 fn lots(db: State, campaign_id: Str, settled: Settlement) -> Map<Text, Lot> {
   var found = Map<Text, Lot>()
   for edition in Edition.all {
-    outcome = settled.in_edition(edition)
-    for share in outcome.shares {
+    for share in settled.in_edition(edition).shares {
       found.get_or_insert(share.stake.partner_id, Lot {}).losses[Int(edition)] = share.loss
     }
+  }
 
-    for at, handover in outcome.handovers {
-      rest = handover.copies - db.received(campaign_id, settled.number_of(edition, at))
-      for party in [handover.giver(), copy handover.receiver] {
-        if rest > 0 and party is :partner(id) {
-          found.get_or_insert(id, Lot {}).unfinished
-            .add((edition, Handover { ..handover, copies: rest }))
-        }
-      }
-    }
+  for rest in unfinished.of_everyone(db, campaign_id, settled) {
+    if rest.giver is :partner(id) { found.get_or_insert(id, Lot {}).rests.add(rest) }
+    if rest.receiver is :partner(id) { found.get_or_insert(id, Lot {}).rests.add(rest) }
   }
 
   found
 }
 
 fn withdrawn_lines(db: State, partner_id: Str, lot: Lot, round: Int) -> Text {
-  if lot.unfinished.size == 0 { return "Round {round} withdrew none of your handovers." }
-  lines = lot.unfinished.keys().map(((edition, handover)) => {
-    copies = edition.describe(handover.copies)
-    if handover.giver_id == partner_id {
-      "{copies} to {naming.party_name(db, handover.receiver)}."
-    } else {
-      "{copies} from {naming.party_name(db, handover.giver())}."
-    }
-  })
-
+  if lot.rests.size == 0 { return "Round {round} withdrew none of your handovers." }
+  lines = lot.rests.keys().map(rest => "{notices.describe(db, rest, partner_id)}.")
   "These weren't confirmed, and were withdrawn when round {round} began:\n{lines.join("\n")}"
 }
 
@@ -140,10 +127,13 @@ fn is_coordinator(rank: Int) -> Bool { rank >= Role.coordinator.rank() }
 pub fn send_all() { mailing.run(RoundNotices {}, send) }
 
 fn send(mailer: Mailer, site_url: Href, notice: RoundNotice) {
-  member = database.members().get(notice.person_id) else return
-  if member.disabled { return }
-  link: Href = "{site_url}/campaigns/{notice.campaign_id}"
-  mailing.deliver(mailer, member.name, link, () => write(database.state(), member, notice))
+  mailing.deliver_to_member(
+    mailer,
+    site_url,
+    notice.campaign_id,
+    notice.person_id,
+    (db, member) => write(db, member, notice),
+  )
 }
 
 // Returns none if it's no longer news, or the person no longer acts for whom it's about.
