@@ -5,10 +5,9 @@ import server/jobs
 import server/mail
 import server/members { Member }
 import server/slots
+import ./letters { Letter }
 import ./mail_settings { Mailer }
 import ./state { database, State }
-
-pub data Letter { subject: Text, text: Text }
 
 const time_to_try = 720h
 

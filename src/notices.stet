@@ -1,13 +1,11 @@
-// Mail that tells a partner's people when a campaign needs something from them.
+// The queue of mail about a campaign's stages.
 import json { Json }
-import zone
 import server/backend { Tx }
 import server/jobs
+import ./letters { Letter }
 import ./mail_settings { Mailer }
-import ./mailing { Letter }
-import ./naming
-import ./state { Campaign, Stage, State }
-import ./unfinished { Rest }
+import ./mailing
+import ./state { Campaign, State }
 
 pub type News = count_opened | deadline_moved | count_closed | count_reopened
 
@@ -67,59 +65,10 @@ fn write(db: State, notice: Notice) -> Letter? {
   campaign = try db.campaigns.get(notice.campaign_id)
   if not notice.is_still_news(campaign) { return none }
   partner_id = try db.partner_of(notice.person_id)
-  (title, name) = (campaign.details.title, naming.partner_name(db, partner_id))
   match notice.news {
-    :count_opened => Letter {
-      subject: "Please count your copies",
-      text: "The count for {title} is open. Please report how many copies {name} is holding, whoever lent them.\n\n{deadline_line(campaign.stage)}",
-    }
-    :deadline_moved if not db.loans.has((notice.campaign_id, partner_id)) => Letter {
-      subject: "The count has a new deadline",
-      text: "Copies of {title} may have turned up at {name}, though it lent none. Please report how many it's holding.\n\n{deadline_line(campaign.stage)}",
-    }
-    :deadline_moved => Letter {
-      subject: "The count has a new deadline",
-      text: "We're still waiting for {name} to count its copies of {title}.\n\n{deadline_line(campaign.stage)}",
-    }
-    :count_closed => Letter {
-      subject: "The count is closed",
-      text: "The count for {title} is closed.\n\n{handover_lines(db, notice.campaign_id, partner_id)}",
-    }
-    :count_reopened => Letter {
-      subject: "Please don't hand over any copies yet",
-      text: "The count for {title} has been reopened, so its handovers are withdrawn. Please check the count for {name}.\n\n{deadline_line(campaign.stage)}",
-    }
-  }
-}
-
-// The server doesn't know the reader's time zone. A held-up mail about a reopening can be sent
-// after lending has been reopened too.
-fn deadline_line(stage: Stage) -> Text {
-  :counting(deadline) = stage else return "There will be a new deadline once lending has ended."
-  "Counts are due by {zone.format("%A %-d %B %Y at %H:%M", deadline)} UTC."
-}
-
-// Gives only what hasn't been confirmed, since the mail may have been held up.
-pub fn handover_lines(db: State, campaign_id: Str, partner_id: Str) -> Text {
-  settled = db.settlements.get(campaign_id) else panic("a closed campaign has a settlement")
-  if settled.sets_aside(partner_id) {
-    return "There was no count from {naming.partner_name(db, partner_id)}, so it was set aside. Its loan was left out of the settlement, and it neither gives nor receives any copies."
-  }
-
-  lines = unfinished.of_partner(db, campaign_id, settled, partner_id).map(rest => {
-    verb = if rest.giver == :partner(partner_id) { "Bring" } else { "Expect" }
-    "{verb} {describe(db, rest, partner_id)}."
-  })
-
-  if lines.is_empty() { "You have nothing to hand over or receive." } else { lines.join("\n") }
-}
-
-// From one partner's side, as in "3 regular copies to Hill School".
-pub fn describe(db: State, rest: Rest, partner_id: Str) -> Text {
-  copies = rest.edition.describe(rest.copies)
-  if rest.giver == :partner(partner_id) {
-    "{copies} to {naming.party_name(db, rest.receiver)}"
-  } else {
-    "{copies} from {naming.party_name(db, rest.giver)}"
+    :count_opened => letters.count_opened(db, notice.campaign_id, partner_id)
+    :deadline_moved => letters.deadline_moved(db, notice.campaign_id, partner_id)
+    :count_closed => letters.count_closed(db, notice.campaign_id, partner_id)
+    :count_reopened => letters.count_reopened(db, notice.campaign_id, partner_id)
   }
 }

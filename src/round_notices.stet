@@ -1,14 +1,13 @@
-// Mail about what happens once the count is closed.
+// The queue of mail about what happens once the count is closed.
 import json { Json }
 import server/backend { Tx }
 import server/jobs
 import server/members { Member }
 import ../share/copies { Edition }
 import ./access
+import ./letters { Letter }
 import ./mail_settings { Mailer }
-import ./mailing { Letter }
-import ./naming
-import ./notices
+import ./mailing
 import ./roles { Role }
 import ./settlement { Settlement }
 import ./settling { Party }
@@ -73,7 +72,7 @@ pub fn announce_round(
   for partner_id, lot in lots(db, campaign_id, next) {
     earlier = earlier_lots.get(partner_id) else Lot {}
     if lot == earlier and not last.uncounted.has(partner_id) { continue }
-    text = withdrawn_lines(db, partner_id, earlier, next.round)
+    text = letters.withdrawn_lines(db, partner_id, earlier.rests.keys(), next.round)
     announce(db, edit tx, campaign_id, :partner(partner_id), :settled_again, text)
   }
 }
@@ -92,12 +91,6 @@ fn lots(db: State, campaign_id: Str, settled: Settlement) -> Map<Text, Lot> {
   }
 
   found
-}
-
-fn withdrawn_lines(db: State, partner_id: Str, lot: Lot, round: Int) -> Text {
-  if lot.rests.size == 0 { return "Round {round} withdrew none of your handovers." }
-  lines = lot.rests.keys().map(rest => "{notices.describe(db, rest, partner_id)}.")
-  "These weren't confirmed, and were withdrawn when round {round} began:\n{lines.join("\n")}"
 }
 
 fn announce(
@@ -143,49 +136,12 @@ fn write(db: State, member: Member, notice: RoundNotice) -> Letter? {
   party: Party = if notice.partner_id is some(id) { :partner(id) } else { :campaign }
   reader = try access.mail_reader(db, member)
   if not reader.acts_for(party) { return none }
-  title = campaign.details.title
   match notice.news {
-    :never_arrived(number) => Letter {
-      subject: "Some copies never arrived",
-      text: "In the campaign for {title}, we've been told that {notice.text}.\n\n{advice(db, notice, number)}",
-    }
-    :settled_again => Letter {
-      subject: "The campaign has been settled again",
-      text: "The campaign for {title} has been settled again.\n\n{notice.text}\n\n{standing(db, notice.campaign_id, try notice.partner_id)}",
-    }
+    :never_arrived(number) =>
+      letters.never_arrived(db, notice.campaign_id, number, notice.text, notice.received)
+    :settled_again =>
+      letters.settled_again(db, notice.campaign_id, try notice.partner_id, notice.text)
     :needs_checking if not access.needs_checking(db, reader, notice.campaign_id, party) => none
-    :needs_checking => Letter {
-      subject: "Please check your correction",
-      text: "In the campaign for {title}, the correction for {naming.party_name(db, party)} needs checking.\n\nCopies that it may cover have been confirmed since it was saved, so they may be counted twice. Please change it, withdraw it, or save it again if it's still right.",
-    }
+    :needs_checking => letters.needs_checking(db, notice.campaign_id, party)
   }
-}
-
-fn advice(db: State, notice: RoundNotice, number: Int) -> Text {
-  latest = db.settlements.get(notice.campaign_id) else panic("a closed campaign has a settlement")
-  handover = latest.handover(number) else return "That handover has since been withdrawn."
-  received = db.received(notice.campaign_id, number)
-  if received >= handover.copies { return "They have since been received." }
-  request = if latest.takes_corrections() {
-    "Please bring them, or report being short. They can still be confirmed until the next round."
-  } else {
-    "Please bring them, and they can still be confirmed."
-  }
-
-  if received == notice.received { return request }
-  rest = latest.edition_of(number).describe(handover.copies - received)
-  "Some have since been received, which leaves {rest}. {request}"
-}
-
-fn standing(db: State, campaign_id: Str, partner_id: Str) -> Text {
-  latest = db.settlements.get(campaign_id) else panic("it isn't reopened after a further round")
-  losses = Edition.all.filter_map(edition => {
-    share =
-      try latest.in_edition(edition).shares.first_where(it => it.stake.partner_id == partner_id)
-    if share.loss > 0 { edition.describe(share.loss) } else { none }
-  })
-
-  loss = if losses.is_empty() { "bears no loss" } else { "goes without {losses.join(" and ")}" }
-  handovers = notices.handover_lines(db, campaign_id, partner_id)
-  "In round {latest.round}, {naming.partner_name(db, partner_id)} {loss}.\n{handovers}"
 }

@@ -1,15 +1,11 @@
-// Mail that tells a partner's people when a coordinator changes who speaks for it.
+// The queue of mail that tells a partner's people when a coordinator changes who speaks for it.
 import json { Json }
-import unicode
 import server/backend { Tx }
 import server/jobs
-import ./account
+import ./letters { Letter, SeatChange }
 import ./mail_settings { Mailer }
-import ./mailing { Letter }
-import ./naming
+import ./mailing
 import ./state { State }
-
-pub type SeatChange = invited | admitted | removed
 
 // The mail is written at once, since the account or the partner may be gone by the time that it's
 // sent. `partner_id` is none for someone who can no longer open that partner's page.
@@ -27,10 +23,7 @@ SeatNotices is jobs.Queue {
 // Call this in a coordinator's change, after the person is seated or before they're unseated.
 pub fn announce(db: State, edit tx: Tx, person_id: Str, change: SeatChange) {
   partner_id = db.partner_of(person_id) else return
-  partner = one_line(naming.partner_name(db, partner_id))
-  person = one_line(account.name_of(db, person_id))
-  coordinator = one_line(account.name_of(db, tx.user_id))
-  text = "{coordinator}, who is a coordinator, {describe(change, person, partner)}"
+  letter = letters.seat_changed(db, partner_id, person_id, tx.user_id, change)
   for reader_id in db.seats.all_with_key(it => it.partner, partner_id).keys() {
     is_person = reader_id == person_id
     if reader_id == tx.user_id or (is_person and change is not :removed) { continue }
@@ -39,23 +32,12 @@ pub fn announce(db: State, edit tx: Tx, person_id: Str, change: SeatChange) {
     reader = tx.members.get(reader_id) else continue
     SeatNotices {}.add(edit tx, partner_id, SeatNotice {
       email: reader.name,
-      subject: "A change to who speaks for {partner}",
-      text,
+      subject: letter.subject,
+      text: letter.text,
       partner_id: if is_person { none } else { partner_id },
     })
   }
 }
-
-fn describe(change: SeatChange, person: Str, partner: Str) -> Text {
-  match change {
-    :invited => "has invited {person} to speak for {partner}."
-    :admitted => "has let {person} in to speak for {partner}."
-    :removed => "has removed {person} from {partner}."
-  }
-}
-
-// So that a name can't add lines of its own to someone else's mail.
-fn one_line(name: Str) -> Text { unicode.words(name).join(" ") }
 
 pub fn send_all() { mailing.run(SeatNotices {}, send) }
 
