@@ -249,9 +249,9 @@ export mutation report_never_arrived(
   if db.shortages.has((campaign_id, number)) { return }
   db.shortages.put((campaign_id, number), Shortage {})
   rest = handover.edition.describe(handover.copies - handover.received)
-  news = "{rest} from {name_of(handover.giver)} never arrived at {name_of(handover.receiver)}"
-  history.record(edit db, edit tx, campaign_id, "said that {news}")
-  round_notices.announce_shortage(db, edit tx, campaign_id, number, planned.giver(), news)
+  said = "{rest} from {name_of(handover.giver)} never arrived at {name_of(handover.receiver)}"
+  history.record(edit db, edit tx, campaign_id, "said that {said}")
+  round_notices.announce_shortage(db, edit tx, campaign_id, number, planned.giver(), said)
 }
 
 fn check_unfinished(seen: Seen<Handover>, handover: Handover) {

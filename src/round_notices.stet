@@ -14,24 +14,29 @@ import ./settling { Party }
 import ./state { State }
 import ./unfinished { Rest }
 
-type RoundNews = never_arrived(number: Int) | settled_again | needs_checking
+// Each case holds what happened. What to do about it is only added when the mail is sent, so that
+// one which was held up doesn't mislead. letters.stet says what each value is.
+type RoundNews =
+  | never_arrived(number: Int, said: Text, received: Int)
+  | settled_again(withdrawn: Text)
+  | needs_checking
 
-RoundNews is Json { is_saved = true }
+RoundNews is Json
 
-// `text` says what happened. What to do about it is only added when the mail is sent, so that one
-// which was held up doesn't mislead. `partner_id` is none if it's for the campaign's coordinators.
-// `received` is how many of a handover's copies had been confirmed when the rest never arrived.
+// `partner_id` is none if it's for the campaign's coordinators.
 data RoundNotice {
   campaign_id: Text,
   revision: Int,
   person_id: Text,
   partner_id: Text?,
   news: RoundNews,
-  text: Text,
-  received: Int = 0,
 }
 
-RoundNotice is Json { is_saved = true }
+RoundNotice is Json {
+  is_saved = true
+  version = 2
+  fn upgrade(take old: RoundNoticeV1) -> RoundNotice { old.upgraded() }
+}
 
 data RoundNotices {}
 
@@ -46,14 +51,14 @@ pub fn announce_shortage(
   campaign_id: Str,
   number: Int,
   giver: Party,
-  text: Str,
+  said: Str,
 ) {
   received = db.received(campaign_id, number)
-  announce(db, edit tx, campaign_id, giver, :never_arrived(number), text, received: received)
+  announce(db, edit tx, campaign_id, giver, :never_arrived(number, said, received))
 }
 
 pub fn ask_to_check(db: State, edit tx: Tx, campaign_id: Str, party: Party) {
-  announce(db, edit tx, campaign_id, party, :needs_checking, "")
+  announce(db, edit tx, campaign_id, party, :needs_checking)
 }
 
 // What a round asks of a partner: its loss in each edition, and what it has left to bring or
@@ -72,8 +77,8 @@ pub fn announce_round(
   for partner_id, lot in lots(db, campaign_id, next) {
     earlier = earlier_lots.get(partner_id) else Lot {}
     if lot == earlier and not last.uncounted.has(partner_id) { continue }
-    text = letters.withdrawn_lines(db, partner_id, earlier.rests.keys(), next.round)
-    announce(db, edit tx, campaign_id, :partner(partner_id), :settled_again, text)
+    withdrawn = letters.withdrawn_lines(db, partner_id, earlier.rests.keys(), next.round)
+    announce(db, edit tx, campaign_id, :partner(partner_id), :settled_again(withdrawn))
   }
 }
 
@@ -93,15 +98,7 @@ fn lots(db: State, campaign_id: Str, settled: Settlement) -> Map<Text, Lot> {
   found
 }
 
-fn announce(
-  db: State,
-  edit tx: Tx,
-  campaign_id: Str,
-  party: Party,
-  news: RoundNews,
-  text: Str,
-  received: Int = 0,
-) {
+fn announce(db: State, edit tx: Tx, campaign_id: Str, party: Party, news: RoundNews) {
   revision = db.campaigns.get(campaign_id)?.revision else panic("a closed campaign stays")
   partner_id: Text? = if party is :partner(id) { id } else { none }
   people = match party {
@@ -110,7 +107,7 @@ fn announce(
   }
 
   for person_id in people {
-    notice = RoundNotice { campaign_id, revision, person_id, partner_id, news, text, received }
+    notice = RoundNotice { campaign_id, revision, person_id, partner_id, news }
     RoundNotices {}.add(edit tx, campaign_id, notice)
   }
 }
@@ -137,11 +134,44 @@ fn write(db: State, member: Member, notice: RoundNotice) -> Letter? {
   reader = try access.mail_reader(db, member)
   if not reader.acts_for(party) { return none }
   match notice.news {
-    :never_arrived(number) =>
-      letters.never_arrived(db, notice.campaign_id, number, notice.text, notice.received)
-    :settled_again =>
-      letters.settled_again(db, notice.campaign_id, try notice.partner_id, notice.text)
+    :never_arrived(number, said, received) =>
+      letters.never_arrived(db, notice.campaign_id, number, said, received)
+    :settled_again(withdrawn) =>
+      letters.settled_again(db, notice.campaign_id, try notice.partner_id, withdrawn)
     :needs_checking if not access.needs_checking(db, reader, notice.campaign_id, party) => none
     :needs_checking => letters.needs_checking(db, notice.campaign_id, party)
+  }
+}
+
+// ## Mail that an earlier release left waiting
+
+// These are saved, so their fields and cases can't change.
+type RoundNewsV1 = never_arrived(number: Int) | settled_again | needs_checking
+
+RoundNewsV1 is Json { is_saved = true }
+
+data RoundNoticeV1 {
+  campaign_id: Text,
+  revision: Int,
+  person_id: Text,
+  partner_id: Text?,
+  news: RoundNewsV1,
+  text: Text,
+  received: Int = 0,
+}
+
+RoundNoticeV1 is Json
+
+fn RoundNoticeV1.upgraded(self) -> RoundNotice {
+  RoundNotice {
+    campaign_id: @campaign_id,
+    revision: @revision,
+    person_id: @person_id,
+    partner_id: @partner_id,
+    news: match @news {
+      :never_arrived(number) => :never_arrived(number: number, said: @text, received: @received)
+      :settled_again => :settled_again(withdrawn: @text)
+      :needs_checking => :needs_checking
+    },
   }
 }
