@@ -46,7 +46,8 @@ spec fn has_every_round(db: State) -> Bool {
 // be taken for one of the next settlement's.
 spec fn has_no_stray_marks(db: State) -> Bool {
   every id: Text, number: Int {
-    if db.dispatches.row((id, number)) is not none or db.shortages.row((id, number)) is not none {
+    if db.dispatches.row((id, number)) is not none
+        or db.never_arrived.row((id, number)) is not none {
       is_planned(db, id, number)
     }
   }

@@ -11,7 +11,7 @@ import ./progress
 import ./round_notices
 import ./settlement { Settlement }
 import ./settling
-import ./state { Dispatch, Receipt, Shortage, State }
+import ./state { Dispatch, Receipt, NeverArrived, State }
 
 // A handover as someone saw it, which the page passes back with a decision. `giver` or
 // `receiver` is none if that's the campaign.
@@ -26,13 +26,13 @@ pub data Handover {
 }
 
 // `directions` says where to bring the copies. `needs_colleague` says that they're for the user's
-// partner, but that the user has spoken for their giver and so can't confirm them. `is_short` says
-// that their receiver has said that the rest never arrived.
+// partner, but that the user has spoken for their giver and so can't confirm them.
+// `rest_never_arrived` is what their receiver has said.
 pub data ListedHandover {
   handover: Handover,
   directions: Text,
   is_sent: Bool,
-  is_short: Bool,
+  rest_never_arrived: Bool,
   is_complete: Bool,
   is_giver: Bool,
   is_receiver: Bool,
@@ -88,7 +88,7 @@ fn listed(
       :campaign => drop_off
     },
     is_sent: db.dispatches.has((campaign_id, number)),
-    is_short: db.shortages.has((campaign_id, number)),
+    rest_never_arrived: db.never_arrived.has((campaign_id, number)),
     is_complete: is_complete(handover),
     is_giver: viewer.acts_for(planned.giver()),
     is_receiver,
@@ -246,12 +246,12 @@ export mutation report_never_arrived(
   planned = access.handover_to_confirm(db, viewer, campaign_id, number)
   handover = shown(db, viewer, campaign_id, number, planned)
   check_unfinished(seen, handover)
-  if db.shortages.has((campaign_id, number)) { return }
-  db.shortages.put((campaign_id, number), Shortage {})
+  if db.never_arrived.has((campaign_id, number)) { return }
+  db.never_arrived.put((campaign_id, number), NeverArrived {})
   rest = handover.edition.describe(handover.copies - handover.received)
   said = "{rest} from {name_of(handover.giver)} never arrived at {name_of(handover.receiver)}"
   history.record(edit db, edit tx, campaign_id, "said that {said}")
-  round_notices.announce_shortage(db, edit tx, campaign_id, number, planned.giver(), said)
+  round_notices.announce_never_arrived(db, edit tx, campaign_id, number, planned.giver(), said)
 }
 
 fn check_unfinished(seen: Seen<Handover>, handover: Handover) {

@@ -105,12 +105,12 @@ test "the campaign is settled by the last confirmation" with test_tabs {
 test "a campaign isn't settled while one copy is unconfirmed, though it's marked as sent"
     with test_tabs {
   play(() => {
-    (town, short) = (closed_city(), each(shop_to_library, school_to_campaign))
+    (town, unfinished) = (closed_city(), each(shop_to_library, school_to_campaign))
     for number, copies in [18, 6, 5, 2] {
       giver = if number == shop_to_library { town.shop.person } else { town.school.person }
       receiver = if number == school_to_campaign { town.cora } else { town.library.person }
       town.set_sent(giver, number, true)
-      arrived = if number == short { copies - 1 } else { copies }
+      arrived = if number == unfinished { copies - 1 } else { copies }
       town.confirm(receiver, number, arrived)
     }
 

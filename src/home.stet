@@ -66,8 +66,9 @@ fn while_counting(db: State, viewer: Viewer, campaign_id: Str) -> ToDo? {
 }
 
 fn while_handing_over(unfinished: [ListedHandover]) -> ToDo? {
-  waiting =
-    unfinished.count(it => it.is_receiver or (it.is_giver and (it.is_short or not it.is_sent)))
+  waiting = unfinished.count(
+    it => it.is_receiver or (it.is_giver and (it.rest_never_arrived or not it.is_sent))
+  )
   if waiting > 0 { :handovers(waiting) } else { none }
 }
 

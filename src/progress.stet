@@ -52,7 +52,7 @@ pub spec fn is_true_item(
     and shown.copies == planned.copies
     and shown.received == confirmed(db, campaign_id, number)
     and item.is_sent == (db.dispatches.row((campaign_id, number)) is not none)
-    and item.is_short == (db.shortages.row((campaign_id, number)) is not none)
+    and item.rest_never_arrived == (db.never_arrived.row((campaign_id, number)) is not none)
     and item.is_complete == (confirmed(db, campaign_id, number) >= planned.copies)
 }
 

@@ -45,7 +45,7 @@ RoundNotices is jobs.Queue {
   Value = RoundNotice
 }
 
-pub fn announce_shortage(
+pub fn announce_never_arrived(
   db: State,
   edit tx: Tx,
   campaign_id: Str,

@@ -69,7 +69,8 @@ test "reopening the count forgets that copies never arrived, and drops the mail 
     town.reopen_count()
     town.close_count()
     end_outage()
-    expect not town.cora.send(Server.handovers.list(town.campaign_id)).items.any(it => it.is_short)
+    expect not town.cora.send(Server.handovers.list(town.campaign_id)).items
+      .any(it => it.rest_never_arrived)
     expect not mails_to("bo", since).any(it => it.contains("never"))
   })
 }

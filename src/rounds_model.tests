@@ -20,7 +20,7 @@ data Pile {
   needs_checking: Bool = false,
 }
 
-data Trip { from: Int, to: Int, edition: Int, rest: Int, is_sent: Bool, is_short: Bool }
+data Trip { from: Int, to: Int, edition: Int, rest: Int, is_sent: Bool, rest_never_arrived: Bool }
 
 // The campaign is the last party. `earlier` is how each round looked when it ended.
 type Run {
@@ -101,7 +101,7 @@ fn Run.trip_for(self, handover: Handover) -> Trip {
     edition: Int(handover.edition),
     rest: handover.copies,
     is_sent: false,
-    is_short: false,
+    rest_never_arrived: false,
   }
 }
 
@@ -185,7 +185,7 @@ fn Run.hand_over(edit self, edit rng: random.Rng) {
     }
     2 => {
       @person(trip.to).send(Server.handovers.report_never_arrived(seen))
-      @trips[at].is_short = true
+      @trips[at].rest_never_arrived = true
     }
     else => {
       arrived = min(1 + rng.below(8), trip.rest)
@@ -214,7 +214,7 @@ fn Run.settle_again(edit self, spares_trips: Bool) {
   })
 
   expect warned == List.filled_by(5, party => party).filter(party => @piles[party].needs_checking)
-  if @trips.any(trip => trip.is_sent and trip.rest > 0 and not trip.is_short) {
+  if @trips.any(trip => trip.is_sent and trip.rest > 0 and not trip.rest_never_arrived) {
     expect @town.settle_again(spares_trips: spares_trips) fails e and e.message == preview.obstacle
     return
   }

@@ -389,13 +389,13 @@ pub fn receipts_only_grow(before: State, after: State) -> Bool {
 
 // It stands until the count is reopened, and mustn't then be taken for one of the next
 // settlement's.
-pub fn receivers_report_shortages(before: State, after: State, tx: Tx) -> Bool {
-  after.shortages.all_changes(before.shortages, (key, _, shortage) => {
-    if shortage is none { return not after.settlements.has(key.0) }
+pub fn receivers_say_never_arrived(before: State, after: State, tx: Tx) -> Bool {
+  after.never_arrived.all_changes(before.never_arrived, (key, _, said) => {
+    if said is none { return not after.settlements.has(key.0) }
     before.handover(key.0, key.1) is some(handover) and is_by_receiver(before, tx, key.0, handover)
   })
     and after.settlements.all_changes(before.settlements, (id, _, settled) => {
-      settled is not none or after.shortages.count_under(id) == 0
+      settled is not none or after.never_arrived.count_under(id) == 0
     })
 }
 

@@ -10,7 +10,7 @@ import ./settlement { Entry, Settlement }
 import ./settling { Outcome, Party }
 import ./state {
   Count, Deed, Departure, Dispatch, Loan, Receipt, Campaign, CampaignDetails, Partner,
-  PartnerDetails, Report, Request, Seat, Shortage, Stage,
+  PartnerDetails, Report, Request, Seat, NeverArrived, Stage,
 }
 
 const now = Moment.epoch() + 1000h
@@ -352,11 +352,14 @@ test "the count isn't reopened while a handover is marked as sent, or once a cop
 test "only its receiver says that the rest of a handover never arrived" {
   rule = "only its receiver says that the rest of a handover never arrived"
   var before = city_handing_over()
-  expect refusal(before, "ann", db => db.shortages.put(("read", 0), Shortage {})) == ""
-  expect refusal(before, each("bo", "cora"), db => db.shortages.put(("read", 0), Shortage {}))
-    == rule
-  before.shortages.put(("read", 0), Shortage {})
-  expect refusal(before, "bo", db => db.shortages.remove(("read", 0))) == rule
+  expect refusal(before, "ann", db => db.never_arrived.put(("read", 0), NeverArrived {})) == ""
+  expect refusal(
+    before,
+    each("bo", "cora"),
+    db => db.never_arrived.put(("read", 0), NeverArrived {}),
+  ) == rule
+  before.never_arrived.put(("read", 0), NeverArrived {})
+  expect refusal(before, "bo", db => db.never_arrived.remove(("read", 0))) == rule
   expect refusal(before, "cora", reopen) == rule
 }
 
@@ -484,7 +487,7 @@ test "a coordinator settles again, when a correction is waiting and no copies ar
   if each(true, false) {
     receive(edit before, 0, 10)
   } else {
-    before.shortages.put(("read", 0), Shortage {})
+    before.never_arrived.put(("read", 0), NeverArrived {})
   }
 
   expect refusal(before, "cora", settle_again) == ""

@@ -87,7 +87,7 @@ export mutation reopen_count(
   }
 
   db.clear_corrections(seen.value.id)
-  _ = db.shortages.remove_range(:under(seen.value.id))
+  _ = db.never_arrived.remove_range(:under(seen.value.id))
   db.settlements.remove(seen.value.id)
   move(edit db, edit tx, seen.value.id, campaign, :counting(deadline))
 }

@@ -94,7 +94,7 @@ pub data Dispatch {}
 pub data Receipt { copies: Int }
 
 // A receiver has said that the rest of a handover never arrived.
-pub data Shortage {}
+pub data NeverArrived {}
 
 // A line in a campaign's history. A deadline is kept apart, to be shown in the reader's time zone.
 pub data Deed { at: Moment, author_id: Text, text: Text, deadline: Moment? = none }
@@ -143,13 +143,14 @@ pub type State {
   // By campaign and the handover's number, which runs on from one round to the next.
   pub dispatches: store.Table<(Text, Int), Dispatch> = store.Table(),
   pub receipts: store.Table<(Text, Int), Receipt> = store.Table(),
-  pub shortages: store.Table<(Text, Int), Shortage> = store.Table(),
+  pub never_arrived: store.Table<(Text, Int), NeverArrived> = store.Table(),
 
   // By campaign, and an id that sorts by time.
   pub history: store.Table<(Text, Text), Deed, store.InMemory, DeedIndexes> = store.Table(),
 }
 
-pub State is store.Tables
+// The saved data still calls `never_arrived` by its first name.
+pub State is store.Tables { never_arrived as "shortages" }
 
 // ## Reading the tables
 
@@ -318,7 +319,7 @@ pub fn State.on_their_way(self, campaign_id: Str, latest: Settlement) -> List<In
   claim every number: Int {
     result.has(number)
       == (@dispatches.row((campaign_id, number)) is not none
-        and @shortages.row((campaign_id, number)) is none
+        and @never_arrived.row((campaign_id, number)) is none
         and latest.all_handovers().get(number - latest.first_number) is some(handover)
         and (@receipts.row((campaign_id, number))?.copies else 0) < handover.copies)
   }
@@ -326,7 +327,7 @@ pub fn State.on_their_way(self, campaign_id: Str, latest: Settlement) -> List<In
   @dispatches.all().under(campaign_id).keys().map(key => key.1).filter(number => {
     latest.handover(number) is some(handover)
       and @received(campaign_id, number) < handover.copies
-      and not @shortages.has((campaign_id, number))
+      and not @never_arrived.has((campaign_id, number))
   })
 }
 
@@ -401,7 +402,7 @@ pub State is saved_state.Stored {
       campaign_corrections: _,
       dispatches: _,
       receipts: _,
-      shortages: _,
+      never_arrived: _,
       history: _,
     } = after
 
@@ -541,11 +542,11 @@ pub State is saved_state.Stored {
     )
     proved require kept_receipts
 
-    kept_shortages = tx.keeps_rule(
+    kept_never_arrived = tx.keeps_rule(
       "only its receiver says that the rest of a handover never arrived",
-      rules.receivers_report_shortages(before, after, tx),
+      rules.receivers_say_never_arrived(before, after, tx),
     )
-    proved require kept_shortages
+    proved require kept_never_arrived
 
     kept_begun = tx.keeps_rule(
       "the count isn't reopened while a handover is marked as sent, or once a copy is confirmed",

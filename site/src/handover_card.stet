@@ -12,7 +12,7 @@ pub view HandoverStatus(listed: ListedHandover) {
 
   if listed.is_complete {
     <span class="status success">"Received"</span>
-  } else if listed.is_short {
+  } else if listed.rest_never_arrived {
     <span class="status danger">
       "{(handover.copies - handover.received).with_commas()} of {handover.copies.with_commas()} never arrived"
     </span>
@@ -58,7 +58,7 @@ pub view HandoverCard(listed: ListedHandover, may_correct: Bool) {
       <h3 class="edition">{@title}</h3>
       <HandoverStatus listed={listed}/>
       if listed.is_giver and not listed.is_complete {
-        if listed.is_short and may_correct {
+        if listed.rest_never_arrived and may_correct {
           <p>"Please bring the rest, or report being short."</p>
         }
         if not listed.directions.is_blank() { <p class="directions">{listed.directions}</p> }
@@ -82,7 +82,7 @@ pub view HandoverCard(listed: ListedHandover, may_correct: Bool) {
           >
             "Confirm receipt"
           </button>
-          if not listed.is_short {
+          if not listed.rest_never_arrived {
             <button
               class="link"
               aria-label="The rest never arrived: {@title}"
