@@ -7,12 +7,12 @@ import server/private_rows
 import ../share/copies { Copies, Edition }
 import ../share/correction { Correction, Direction }
 import ./fairness
-import ./next_round { Pending }
+import ./next_round { CorrectionToSettle }
 import ./round_fairness
 import ./roles { Role }
 import ./settlement { Entry, Settlement }
 import ./settling { Handover, Party }
-import ./state { Campaign, PartnerDetails, Report, Request, State }
+import ./state { Campaign, PartnerDetails, Request, SavedCorrection, State }
 
 // A coordinator, or someone who speaks for a partner. Only this module can make one, so an export
 // can't skip the check.
@@ -235,7 +235,7 @@ pub fn correction_of(db: State, viewer: Viewer, campaign_id: Str, party: Party) 
   }
 
   if not viewer.is_coordinator and not viewer.acts_for(party) { return none }
-  waiting_report(db, campaign_id, party)?.correction
+  saved_correction(db, campaign_id, party)?.correction
 }
 
 // This is as private as the correction, since it tells found from short.
@@ -245,7 +245,7 @@ pub fn needs_checking(db: State, viewer: Viewer, campaign_id: Str, party: Party)
       and round_fairness.needs_checking(db, campaign_id, party))
 
   (viewer.is_coordinator or viewer.acts_for(party))
-    and waiting_report(db, campaign_id, party)?.needs_checking == true
+    and saved_correction(db, campaign_id, party)?.needs_checking == true
 }
 
 // Call this when copies are confirmed, with `:short` for their giver and `:found` for their
@@ -258,7 +258,7 @@ pub fn flag_correction(
   edition: Edition,
   direction: Direction,
 ) -> Bool {
-  spec earlier = round_fairness.report_for(old db, campaign_id, party)
+  spec earlier = round_fairness.saved_for(old db, campaign_id, party)
   claim result
     == (earlier is some(it) and not it.needs_checking and match direction {
       :short => it.correction.in_edition(edition) < 0
@@ -266,11 +266,11 @@ pub fn flag_correction(
     })
 
   claim every id: Text, other: Party {
-    round_fairness.report_for(db, id, other)
+    round_fairness.saved_for(db, id, other)
       == if result and id == campaign_id and other == party {
-        earlier.map(it => Report { ..it, needs_checking: true })
+        earlier.map(it => SavedCorrection { ..it, needs_checking: true })
       } else {
-        round_fairness.report_for(old db, id, other)
+        round_fairness.saved_for(old db, id, other)
       }
   }
 
@@ -284,16 +284,16 @@ pub fn flag_correction(
       or (result and id == campaign_id and party is :campaign)
   }
 
-  report = waiting_report(db, campaign_id, party) else return false
-  change = report.correction.in_edition(edition)
+  saved = saved_correction(db, campaign_id, party) else return false
+  change = saved.correction.in_edition(edition)
   may_cover = if direction is :short { change < 0 } else { change > 0 }
-  if report.needs_checking or not may_cover { return false }
-  db.put_report(campaign_id, party, Report { ..report, needs_checking: true })
+  if saved.needs_checking or not may_cover { return false }
+  db.put_correction(campaign_id, party, SavedCorrection { ..saved, needs_checking: true })
   true
 }
 
-fn waiting_report(db: State, campaign_id: Str, party: Party) -> Report? {
-  claim result == round_fairness.report_for(db, campaign_id, party)
+fn saved_correction(db: State, campaign_id: Str, party: Party) -> SavedCorrection? {
+  claim result == round_fairness.saved_for(db, campaign_id, party)
 
   match party {
     :partner(id) => (try db.corrections.get((campaign_id, id))).read(private_rows.read_as(id))
@@ -304,7 +304,11 @@ fn waiting_report(db: State, campaign_id: Str, party: Party) -> Report? {
 
 // Those that the viewer may see, in the order that the partners were added, and the campaign's
 // last.
-pub fn waiting_corrections(db: State, viewer: Viewer, campaign_id: Str) -> List<Pending> {
+pub fn waiting_corrections(
+  db: State,
+  viewer: Viewer,
+  campaign_id: Str,
+) -> List<CorrectionToSettle> {
   claim if viewer.is_coordinator { next_round.lists_what_waits(db, campaign_id, result) }
 
   ids = db.corrections.all().under(campaign_id).keys().map(key => key.1)
@@ -316,7 +320,7 @@ pub fn waiting_corrections(db: State, viewer: Viewer, campaign_id: Str) -> List<
     every j in 0..ids.size { i == j or ids[i] != ids[j] }
   }
 
-  var waiting = List<Pending>()
+  var waiting = List<CorrectionToSettle>()
   for done, id in ids {
     invariant every it in waiting { it.party is :partner(earlier) and ids[..done].has(earlier) }
     invariant every i in 0..waiting.size {
@@ -335,11 +339,11 @@ pub fn waiting_corrections(db: State, viewer: Viewer, campaign_id: Str) -> List<
     }
 
     correction = correction_of(db, viewer, campaign_id, :partner(id)) else continue
-    waiting.push(Pending { party: :partner(id), correction })
+    waiting.push(CorrectionToSettle { party: :partner(id), correction })
   }
 
   if correction_of(db, viewer, campaign_id, :campaign) is some(correction) {
-    waiting.push(Pending { party: :campaign, correction })
+    waiting.push(CorrectionToSettle { party: :campaign, correction })
   }
 
   waiting

@@ -15,7 +15,7 @@ import ../share/correction { Change, Correction, TypedCorrection, no_correction 
 import ../share/label { name_of }
 import ./account { joined, signed_in }
 import ./campaigns { CampaignDetails, Shown }
-import ./corrections { Reporter, Waiting }
+import ./corrections { Reporter, ShownCorrection }
 import ./figures { Figures }
 import ./handovers { Handover }
 import ./history
@@ -242,7 +242,7 @@ pub fn City.count_late(self, lender: Lender, regular: CopyCount, large_print: Co
 pub fn City.withdrawing(self, person: TestClient) -> ExportCall<()> {
   own = @reporter(person)
   waiting = own.waiting else panic("there's one to withdraw")
-  Server.corrections.withdraw(Seen.of(Waiting {
+  Server.corrections.withdraw(Seen.of(ShownCorrection {
     since: own.since,
     party: own.party,
     correction: waiting,

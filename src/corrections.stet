@@ -12,7 +12,7 @@ import ./naming
 import ./round_fairness { holds, waiting_for }
 import ./settlement { Settlement }
 import ./settling { Party }
-import ./state { Campaign, Report, State }
+import ./state { Campaign, SavedCorrection, State }
 
 // The settlement that a correction is made to. The page passes this back, since the same numbers
 // would be counted twice if a round or a new count had taken them in meanwhile.
@@ -113,7 +113,7 @@ export mutation report(
     }
   }
 
-  db.put_report(campaign_id, party, Report { correction })
+  db.put_correction(campaign_id, party, SavedCorrection { correction })
   history.record(edit db, edit tx, campaign_id, "reported a correction for {name}")
   correction.as_typed()
 }
@@ -139,20 +139,20 @@ export mutation send_late_count(
 
   held = change.over(access.correction_of(db, viewer, campaign_id, party)?.as_count())
     else fail calls.invalid("Enter how many you hold of each edition, even if it's 0.")
-  db.put_report(campaign_id, party, Report { correction: Correction.found(held) })
+  db.put_correction(campaign_id, party, SavedCorrection { correction: Correction.found(held) })
   deed = "sent a late count for {naming.party_name(db, party)}"
   history.record(edit db, edit tx, campaign_id, deed)
   held
 }
 
-// A correction or a late count, as someone saw it.
-pub data Waiting { since: Since, party: Party, correction: Correction }
+// A waiting correction or late count as someone saw it, which the page passes back to withdraw it.
+pub data ShownCorrection { since: Since, party: Party, correction: Correction }
 
-export mutation withdraw(user: User, edit db: State, edit tx: Tx, seen: Seen<Waiting>) {
+export mutation withdraw(user: User, edit db: State, edit tx: Tx, seen: Seen<ShownCorrection>) {
   (viewer, since, party) = (access.viewer(db, user), seen.value.since, seen.value.party)
   latest = settlement_to_correct(db, viewer, since, party)
   correction = access.correction_of(db, viewer, since.campaign_id, party) else return
-  seen.check_unchanged(Waiting { since, party, correction })
+  seen.check_unchanged(ShownCorrection { since, party, correction })
   what = if latest.is_silent(party) { "late count" } else { "correction" }
   take_back(edit db, edit tx, since.campaign_id, party, what)
 }

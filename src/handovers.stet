@@ -11,7 +11,7 @@ import ./progress
 import ./round_notices
 import ./settlement { Settlement }
 import ./settling
-import ./state { Dispatch, Receipt, NeverArrived, State }
+import ./state { Dispatch, NeverArrived, Receipt, State }
 
 // A handover as someone saw it, which the page passes back with a decision. `giver` or
 // `receiver` is none if that's the campaign.

@@ -8,9 +8,11 @@ import ./settling { Outcome, Party, Stake }
 import ./sparing { leaves_none_to_spare, only_drops_single_copies }
 import ./state { State }
 
-pub data Pending { party: Party, correction: Correction }
+// A waiting correction and whose it is, as a round is given it. The round then keeps it as a
+// SettledCorrection.
+pub data CorrectionToSettle { party: Party, correction: Correction }
 
-pub spec fn lists_what_waits(db: State, campaign_id: Str, waiting: [Pending]) -> Bool {
+pub spec fn lists_what_waits(db: State, campaign_id: Str, waiting: [CorrectionToSettle]) -> Bool {
   are_distinct = every i in 0..waiting.size {
     every j in 0..waiting.size { i == j or waiting[i].party != waiting[j].party }
   }
@@ -26,7 +28,7 @@ pub fn plan(
   db: State,
   campaign_id: Str,
   latest: Settlement,
-  waiting: [Pending],
+  waiting: [CorrectionToSettle],
   spares_trips: Bool,
 ) -> Settlement {
   claim result.round == latest.round + 1
@@ -67,7 +69,12 @@ pub fn plan(
   }
 }
 
-fn as_usual(db: State, campaign_id: Str, latest: Settlement, waiting: [Pending]) -> Settlement {
+fn as_usual(
+  db: State,
+  campaign_id: Str,
+  latest: Settlement,
+  waiting: [CorrectionToSettle],
+) -> Settlement {
   claim result.round == latest.round + 1
   claim result.first_number == latest.first_number + latest.all_handovers().size
   claim result.regular.spared.is_empty() and result.large_print.spared.is_empty()
@@ -109,7 +116,7 @@ fn cut(change: Change, held: Int) -> Change {
 }
 
 // Whoever had a share or has a correction waiting, in the order that they were added.
-fn partner_ids(latest: Settlement, waiting: [Pending]) -> List<Text> {
+fn partner_ids(latest: Settlement, waiting: [CorrectionToSettle]) -> List<Text> {
   claim every id: Text {
     result.has(id)
       == (latest.regular.has_share(id) or (any it in waiting { it.party == :partner(id) }))
@@ -119,13 +126,13 @@ fn partner_ids(latest: Settlement, waiting: [Pending]) -> List<Text> {
 
   var ids = Set.of(latest.regular.shares.map(share => share.stake.partner_id))
   prove every id: Text { ids.has(id) == latest.regular.has_share(id) }
-  for done, pending in waiting {
+  for done, to_settle in waiting {
     invariant every id: Text {
       ids.has(id)
         == (latest.regular.has_share(id) or (any i in 0..done { waiting[i].party == :partner(id) }))
     }
 
-    if pending.party is :partner(id) { ids.add(id) }
+    if to_settle.party is :partner(id) { ids.add(id) }
   }
 
   ids.keys().sorted()

@@ -6,7 +6,7 @@ import ../share/correction { Correction }
 import ./progress
 import ./settlement { SettledCorrection, Settlement }
 import ./settling { Outcome, Party, Share }
-import ./state { Report, State }
+import ./state { SavedCorrection, State }
 
 pub spec fn is_fair_round(db: State, campaign_id: Str, last: Settlement, next: Settlement) -> Bool {
   keeps_the_silent = every id: Text {
@@ -168,14 +168,14 @@ pub spec fn part_for(party: Party, owner: Party, copies: Int) -> Int {
 }
 
 pub spec fn waiting_for(db: State, campaign_id: Str, party: Party) -> Correction? {
-  report_for(db, campaign_id, party)?.correction
+  saved_for(db, campaign_id, party)?.correction
 }
 
 pub spec fn needs_checking(db: State, campaign_id: Str, party: Party) -> Bool {
-  report_for(db, campaign_id, party)?.needs_checking == true
+  saved_for(db, campaign_id, party)?.needs_checking == true
 }
 
-pub spec fn report_for(db: State, campaign_id: Str, party: Party) -> Report? {
+pub spec fn saved_for(db: State, campaign_id: Str, party: Party) -> SavedCorrection? {
   match party {
     :partner(id) => (try db.corrections.row((campaign_id, id))).read(private_rows.read_as(id))
     :campaign =>

@@ -7,7 +7,7 @@ import ./corrections { Since }
 import ./handovers { Record }
 import ./history
 import ./naming
-import ./next_round { Pending }
+import ./next_round { CorrectionToSettle }
 import ./roles { Role }
 import ./round_fairness
 import ./round_notices
@@ -19,7 +19,12 @@ import ./statements { Statement }
 // Everything saved that the next round's figures rest on. A confirmation is never taken back, so
 // the number of copies that have been `confirmed` tells whether there has been another. The preview
 // warns of each correction that's in `to_check`.
-pub data Basis { since: Since, waiting: List<Pending>, to_check: List<Warning>, confirmed: Int }
+pub data Basis {
+  since: Since,
+  waiting: List<CorrectionToSettle>,
+  to_check: List<Warning>,
+  confirmed: Int,
+}
 
 pub data Warning { party: Party, name: Text }
 

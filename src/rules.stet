@@ -12,7 +12,7 @@ import ./round_fairness
 import ./settlement { Entry, Settlement }
 import ./settling { Handover, Outcome, Party, Stake }
 import ./sparing
-import ./state { Report, Stage, State, max_deeds_a_day }
+import ./state { SavedCorrection, Stage, State, max_deeds_a_day }
 
 fn is_by_coordinator(tx: Tx) -> Bool { tx.role >= Role.coordinator.rank() }
 
@@ -226,8 +226,8 @@ fn afresh(db: State, campaign_id: Str, last: Settlement, edition: Edition) -> Ou
     .map(((key, row)) => (Party.partner(key.1), row))
   if db.campaign_corrections.get(campaign_id) is some(row) { waiting.push((:campaign, row)) }
   for (party, row) in waiting {
-    report = row.read(private_rows.read_as(row.owner)) else panic("its owner can read it")
-    held[party] = max((held.get(party) else 0) + report.correction.in_edition(edition), 0)
+    saved = row.read(private_rows.read_as(row.owner)) else panic("its owner can read it")
+    held[party] = max((held.get(party) else 0) + saved.correction.in_edition(edition), 0)
   }
 
   var stakes = List<Stake>()
@@ -306,16 +306,16 @@ pub fn confirmations_flag_corrections(before: State, after: State) -> Bool {
 }
 
 fn is_flagged_if_due(before: State, after: State, key: (Text, Int), party: Party) -> Bool {
-  report = waiting_report(after, key.0, party) else return true
-  report.needs_checking or not may_cover(before, key, party, report.correction)
+  saved = saved_correction(after, key.0, party) else return true
+  saved.needs_checking or not may_cover(before, key, party, saved.correction)
 }
 
 // This is all that someone else's change may do to a correction that goes on waiting.
 fn is_only_flagged(before: State, after: State, campaign_id: Str, party: Party) -> Bool {
-  report = waiting_report(before, campaign_id, party) else return false
-  waiting_report(after, campaign_id, party) == Report { ..report, needs_checking: true }
+  saved = saved_correction(before, campaign_id, party) else return false
+  saved_correction(after, campaign_id, party) == SavedCorrection { ..saved, needs_checking: true }
     and newly_confirmed(before, after, campaign_id)
-      .any(number => may_cover(before, (campaign_id, number), party, report.correction))
+      .any(number => may_cover(before, (campaign_id, number), party, saved.correction))
 }
 
 // The numbers of the handovers that this change confirms more of.
@@ -342,8 +342,8 @@ fn may_cover(db: State, key: (Text, Int), party: Party, correction: Correction) 
   (change < 0 and party == handover.giver()) or (change > 0 and party == handover.receiver)
 }
 
-fn waiting_report(db: State, campaign_id: Str, party: Party) -> Report? {
-  claim result == round_fairness.report_for(db, campaign_id, party)
+fn saved_correction(db: State, campaign_id: Str, party: Party) -> SavedCorrection? {
+  claim result == round_fairness.saved_for(db, campaign_id, party)
 
   match party {
     :partner(id) => (try db.corrections.get((campaign_id, id))).read(private_rows.read_as(id))

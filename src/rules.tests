@@ -5,12 +5,12 @@ import server/saved_state
 import ../share/copies { Copies, CopyCount, no_copies }
 import ../share/correction { Correction, no_correction }
 import ./city as town
-import ./next_round { Pending }
+import ./next_round { CorrectionToSettle }
 import ./settlement { Entry, Settlement }
 import ./settling { Outcome, Party }
 import ./state {
-  Count, Deed, Departure, Dispatch, Loan, Receipt, Campaign, CampaignDetails, Partner,
-  PartnerDetails, Report, Request, Seat, NeverArrived, Stage,
+  Campaign, CampaignDetails, Count, Deed, Departure, Dispatch, Loan, NeverArrived, Partner,
+  PartnerDetails, Receipt, Request, SavedCorrection, Seat, Stage,
 }
 
 const now = Moment.epoch() + 1000h
@@ -87,7 +87,7 @@ test "a campaign or a partner isn't removed while it has figures or people" {
   if each(true, false) {
     before.loans.put(library_key, Loan { lent: ten })
   } else {
-    report(edit before, "library", ten)
+    count(edit before, "library", ten)
   }
 
   expect refusal(before, "cora", db => db.partners.remove("library")) == rule
@@ -158,18 +158,18 @@ test "a partner records only its own loan, while lending is open" {
     == rule
 }
 
-fn report(edit db: State, owner: Str, held: Copies) {
+fn count(edit db: State, owner: Str, held: Copies) {
   db.counts.put(library_key, Private(owner, Count { held }))
 }
 
 test "a partner reports only its own count, while the count is open" {
   (rule, counting) =
     ("a partner reports only its own count, while the count is open", city(:counting(now)))
-  expect refusal(counting, "ann", db => report(edit db, "library", ten)) == ""
-  expect refusal(counting, each("bo", "cora", "di"), db => report(edit db, "library", ten)) == rule
-  expect refusal(counting, "ann", db => report(edit db, "shop", ten)) == rule
-  expect refusal(city(:lending), "ann", db => report(edit db, "library", ten)) == rule
-  expect refusal(city(:closed), "ann", db => report(edit db, "library", ten)) == rule
+  expect refusal(counting, "ann", db => count(edit db, "library", ten)) == ""
+  expect refusal(counting, each("bo", "cora", "di"), db => count(edit db, "library", ten)) == rule
+  expect refusal(counting, "ann", db => count(edit db, "shop", ten)) == rule
+  expect refusal(city(:lending), "ann", db => count(edit db, "library", ten)) == rule
+  expect refusal(city(:closed), "ann", db => count(edit db, "library", ten)) == rule
 }
 
 fn step(from: Stage, to: Stage) -> Text {
@@ -199,7 +199,7 @@ test "a deadline is 48 hours away when the count is opened, or when it's brought
 fn city_to_close(deadline: Moment, held: Copies?) -> State {
   var sample = city(:counting(deadline))
   sample.loans.put(library_key, Loan { lent: ten })
-  if held is some(copies) { report(edit sample, "library", copies) }
+  if held is some(copies) { count(edit sample, "library", copies) }
   sample
 }
 
@@ -364,11 +364,15 @@ test "only its receiver says that the rest of a handover never arrived" {
 }
 
 fn correct(edit db: State, owner: Str) {
-  db.corrections.put(library_key, Private(owner, Report { correction: Correction.found(ten) }))
+  db.corrections.put(library_key, Private(owner, SavedCorrection {
+    correction: Correction.found(ten),
+  }))
 }
 
 fn correct_campaign(edit db: State) {
-  db.campaign_corrections.put("read", Private("read", Report { correction: Correction.found(ten) }))
+  db.campaign_corrections.put("read", Private("read", SavedCorrection {
+    correction: Correction.found(ten),
+  }))
 }
 
 test "a partner or the campaign corrects only its own copies, while the count is closed" {
@@ -395,8 +399,11 @@ test "a partner or the campaign corrects only its own copies, while the count is
 }
 
 // This is for regular copies, and a negative number is short.
-fn put_report(edit db: State, party: Party, regular: Int, needs_checking: Bool) {
-  db.put_report("read", party, Report { correction: town.correction(regular, 0), needs_checking })
+fn put_correction(edit db: State, party: Party, regular: Int, needs_checking: Bool) {
+  db.put_correction("read", party, SavedCorrection {
+    correction: town.correction(regular, 0),
+    needs_checking,
+  })
 }
 
 test "a correction needs checking once copies that it may cover are confirmed" {
@@ -406,12 +413,12 @@ test "a correction needs checking once copies that it may cover are confirmed" {
     (:campaign, 3, 1, "cora"),
   ] {
     var before = city_handing_over()
-    put_report(edit before, party, regular, false)
+    put_correction(edit before, party, regular, false)
     expect refusal(before, confirmer, db => receive(edit db, number, 1))
       == "a correction needs checking once copies that it may cover are confirmed"
     expect refusal(before, confirmer, db => {
       receive(edit db, number, 1)
-      put_report(edit db, party, regular, true)
+      put_correction(edit db, party, regular, true)
     }) == ""
   }
 }
@@ -420,22 +427,23 @@ test "whoever confirms copies does nothing else to another's correction" {
   rule = "a partner or the campaign corrects only its own copies, while the count is closed"
   var before = city_handing_over()
   shop: Party = :partner("shop")
-  put_report(edit before, shop, -3, false)
-  expect refusal(before, "ann", db => put_report(edit db, shop, -3, true)) == rule
+  put_correction(edit before, shop, -3, false)
+  expect refusal(before, "ann", db => put_correction(edit db, shop, -3, true)) == rule
   expect refusal(before, "ann", db => {
     receive(edit db, 0, 1)
-    put_report(edit db, shop, -2, true)
+    put_correction(edit db, shop, -2, true)
   }) == rule
 
-  put_report(edit before, shop, 3, false)
+  put_correction(edit before, shop, 3, false)
   expect refusal(before, "ann", db => {
     receive(edit db, 0, 1)
-    put_report(edit db, shop, 3, true)
+    put_correction(edit db, shop, 3, true)
   }) == rule
 
-  put_report(edit before, shop, -3, true)
-  expect refusal(before, each("ann", "cora"), db => put_report(edit db, shop, -3, false)) == rule
-  expect refusal(before, "bo", db => put_report(edit db, shop, -3, false)) == ""
+  put_correction(edit before, shop, -3, true)
+  expect refusal(before, each("ann", "cora"), db => put_correction(edit db, shop, -3, false))
+    == rule
+  expect refusal(before, "bo", db => put_correction(edit db, shop, -3, false)) == ""
 }
 
 test "no correction outlasts the settlement that it corrects" {
@@ -452,7 +460,7 @@ test "no correction outlasts the settlement that it corrects" {
 fn city_to_settle_again() -> State {
   var sample = city_handing_over()
   sample.loans.put(library_key, Loan { lent: ten })
-  report(edit sample, "library", no_copies)
+  count(edit sample, "library", no_copies)
   sample.counts.put(("read", "shop"), Private("shop", Count {
     held: Copies { ..ten, regular: 12 },
   }))
@@ -463,7 +471,7 @@ fn city_to_settle_again() -> State {
 
 fn settle_with(edit db: State, found: Copies) {
   last = db.settlements.get("read") else panic("it's closed")
-  waiting = [Pending { party: :partner("library"), correction: Correction.found(found) }]
+  waiting = [CorrectionToSettle { party: :partner("library"), correction: Correction.found(found) }]
   save_round(edit db, next_round.plan(db, "read", last, waiting, false))
 }
 
@@ -510,24 +518,27 @@ fn city_with_two_single_trips() -> State {
   var sample = city(:closed)
   var entries = List<Entry>()
   for (partner_id, held) in [("library", 10), ("shop", 9)] {
-    (lent, count) = (
+    (lent, counted) = (
       Copies { regular: 10, large_print: 10 },
       Copies { regular: CopyCount(held), large_print: CopyCount(held) },
     )
     sample.loans.put(("read", partner_id), Loan { lent })
-    sample.counts.put(("read", partner_id), Private(partner_id, Count { held: count }))
-    entries.push(Entry { partner_id, lent, held: count })
+    sample.counts.put(("read", partner_id), Private(partner_id, Count { held: counted }))
+    entries.push(Entry { partner_id, lent, held: counted })
   }
 
   sample.settlements.put("read", Settlement(entries))
-  sample.campaign_corrections.put("read", Private("read", Report { correction: no_correction }))
+  sample.campaign_corrections.put("read", Private("read", SavedCorrection {
+    correction: no_correction,
+  }))
+
   sample
 }
 
 test "a round spares every trip that it can or none, and says which" {
   before = city_with_two_single_trips()
   last = before.settlements.get("read") else panic("it's closed")
-  waiting = [Pending { party: :campaign, correction: no_correction }]
+  waiting = [CorrectionToSettle { party: :campaign, correction: no_correction }]
   usual = next_round.plan(before, "read", last, waiting, false)
   ticked = next_round.plan(before, "read", last, waiting, true)
   expect usual.handover_count() == 2 and ticked.spared_count() == 2

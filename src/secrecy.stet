@@ -10,7 +10,7 @@ import ./rounds
 import ./statements
 import ./roles { Role }
 import ./settling { Party }
-import ./state { Count, Report, State }
+import ./state { Count, SavedCorrection, State }
 import ./access
 
 // A refusal could give a count away too, so those are compared as well.
@@ -72,7 +72,7 @@ pub fn statement_keeps_secret(
 
 // Some partner's waiting correction, or the campaign's, with any numbers, and whether or not it
 // needs checking. Here it needn't even have been there before.
-pub data Recorrection { campaign_id: Text, party: Party, report: Report }
+pub data Recorrection { campaign_id: Text, party: Party, saved: SavedCorrection }
 
 fn is_anothers(db: State, user: User, other: Recorrection) -> Bool {
   user.role < Role.coordinator.rank()
@@ -80,7 +80,7 @@ fn is_anothers(db: State, user: User, other: Recorrection) -> Bool {
 }
 
 fn save_correction(edit db: State, other: Recorrection) {
-  db.put_report(other.campaign_id, other.party, other.report)
+  db.put_correction(other.campaign_id, other.party, other.saved)
 }
 
 pub fn reporters_keeps_secret(

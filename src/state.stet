@@ -83,9 +83,9 @@ pub data Loan { lent: Copies }
 // How many copies a partner says that it's holding, whoever lent them.
 pub data Count { held: Copies }
 
-// A correction or a late count that no round has taken in yet. It needs checking if copies that it
-// may cover have been confirmed since it was saved.
-pub data Report { correction: Correction, needs_checking: Bool = false }
+// The row for a correction or a late count that no round has taken in yet. It needs checking if
+// copies that it may cover have been confirmed since it was saved.
+pub data SavedCorrection { correction: Correction, needs_checking: Bool = false }
 
 // A giver has said that a handover is on its way.
 pub data Dispatch {}
@@ -137,8 +137,8 @@ pub type State {
 
   // What's waiting for the next round, by campaign and partner, and then by campaign for its own
   // copies. A row's owner is the last part of its key.
-  pub corrections: store.Table<(Text, Text), Private<Report>> = store.Table(),
-  pub campaign_corrections: store.Table<Text, Private<Report>> = store.Table(),
+  pub corrections: store.Table<(Text, Text), Private<SavedCorrection>> = store.Table(),
+  pub campaign_corrections: store.Table<Text, Private<SavedCorrection>> = store.Table(),
 
   // By campaign and the handover's number, which runs on from one round to the next.
   pub dispatches: store.Table<(Text, Int), Dispatch> = store.Table(),
@@ -341,10 +341,10 @@ pub fn State.has_corrections(self, campaign_id: Str) -> Bool {
 
 // ## Changing the tables
 
-pub fn State.put_report(edit self, campaign_id: Str, party: Party, report: Report) {
+pub fn State.put_correction(edit self, campaign_id: Str, party: Party, saved: SavedCorrection) {
   match party {
-    :partner(id) => @corrections.put((campaign_id, id), Private(id, report))
-    :campaign => @campaign_corrections.put(campaign_id, Private(campaign_id, report))
+    :partner(id) => @corrections.put((campaign_id, id), Private(id, saved))
+    :campaign => @campaign_corrections.put(campaign_id, Private(campaign_id, saved))
   }
 }
 

@@ -5,7 +5,7 @@ import widgets/toasts
 import ../../share/copies { Edition }
 import ../../share/correction { Correction, Direction, TypedChange, no_correction }
 import ../../share/label { name_of }
-import ../../src/corrections { Reporter, Waiting }
+import ../../src/corrections { Reporter, ShownCorrection }
 import ./layout { Field }
 
 pub view CorrectionCard(reporter: Reporter) {
@@ -154,7 +154,7 @@ view WaitingNote(words: Str) {
 
 view WithdrawButton(reporter: Reporter, correction: Correction) {
   live decision =
-    calls.deciding_on(Waiting { since: reporter.since, party: reporter.party, correction })
+    calls.deciding_on(ShownCorrection { since: reporter.since, party: reporter.party, correction })
 
   <button type="button" class="link" on.click={await Server.corrections.withdraw(@decision.seen)}>
     "Withdraw it"
