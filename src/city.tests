@@ -17,7 +17,7 @@ import ./account { joined, signed_in }
 import ./campaigns { CampaignDetails, Shown }
 import ./corrections { Reporter, ShownCorrection }
 import ./figures { Figures }
-import ./handovers { Handover }
+import ./handovers { ShownHandover }
 import ./history
 import ./partners { PartnerDetails }
 import ./people
@@ -174,7 +174,7 @@ pub fn City.trips(self) -> List<Text> {
 pub fn City.is_settled(self) -> Bool { @cora.send(Server.handovers.list(@campaign_id)).is_settled }
 
 // Here and below, `at` is a handover's place among the latest round's.
-pub fn City.handover(self, at: Int) -> Seen<Handover> {
+pub fn City.handover(self, at: Int) -> Seen<ShownHandover> {
   Seen.of(@cora.send(Server.handovers.list(@campaign_id)).items[at].handover)
 }
 

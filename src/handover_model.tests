@@ -5,7 +5,7 @@ import calls { Seen }
 import random
 import server/scenarios { TestClient }
 import ./city { City, new_city, seat }
-import ./handovers { Handover }
+import ./handovers { ShownHandover }
 import ./home
 import ./main { play }
 import ./people { invited }
@@ -98,7 +98,7 @@ fn every_step() -> List<Step> {
 // ## The server
 
 // `people` has each Person's client and id. `planned` is the handovers as they were first listed.
-type Scene { town: City, people: List<(TestClient, Text)>, planned: List<Handover> }
+type Scene { town: City, people: List<(TestClient, Text)>, planned: List<ShownHandover> }
 
 fn Scene.new() -> Scene {
   town = new_city()
@@ -121,8 +121,8 @@ fn Scene.id_of(self, place: Place) -> Text {
   if place is :shop { @town.shop.id } else { @town.library.id }
 }
 
-fn Scene.seen(self, model: Model, trip: Trip) -> Seen<Handover> {
-  Seen.of(Handover { ..@planned[Int(trip)], received: model.received[Int(trip)] })
+fn Scene.seen(self, model: Model, trip: Trip) -> Seen<ShownHandover> {
+  Seen.of(ShownHandover { ..@planned[Int(trip)], received: model.received[Int(trip)] })
 }
 
 // Fails if the server refuses.

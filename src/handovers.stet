@@ -10,12 +10,12 @@ import ./naming
 import ./progress
 import ./round_notices
 import ./settlement { Settlement }
-import ./settling
+import ./settling { Handover }
 import ./state { Dispatch, NeverArrived, Receipt, State }
 
 // A handover as someone saw it, which the page passes back with a decision. `giver` or
 // `receiver` is none if that's the campaign.
-pub data Handover {
+pub data ShownHandover {
   campaign_id: Text,
   number: Int,
   edition: Edition,
@@ -25,11 +25,32 @@ pub data Handover {
   received: Int,
 }
 
+fn ShownHandover.new(
+  db: State,
+  viewer: Viewer,
+  campaign_id: Str,
+  number: Int,
+  edition: Edition,
+  planned: Handover,
+) -> ShownHandover {
+  ShownHandover {
+    campaign_id,
+    number,
+    edition,
+    giver: naming.party_label(db, viewer, planned.giver()),
+    receiver: naming.party_label(db, viewer, planned.receiver),
+    copies: planned.copies,
+    received: db.received(campaign_id, number),
+  }
+}
+
+fn ShownHandover.is_complete(self) -> Bool { @received >= @copies }
+
 // `directions` says where to bring the copies. `needs_colleague` says that they're for the user's
 // partner, but that the user has spoken for their giver and so can't confirm them.
 // `rest_never_arrived` is what their receiver has said.
 pub data ListedHandover {
-  handover: Handover,
+  handover: ShownHandover,
   directions: Text,
   is_sent: Bool,
   rest_never_arrived: Bool,
@@ -72,14 +93,15 @@ fn listed(
   viewer: Viewer,
   campaign_id: Str,
   number: Int,
-  planned: settling.Handover,
+  planned: Handover,
   drop_off: Str,
 ) -> ListedHandover {
   claim if succeeds {
     progress.is_true_item(db, campaign_id, number, planned, result)
   }
 
-  handover = shown(db, viewer, campaign_id, number, planned)
+  edition = db.edition_of(campaign_id, number) else panic("it has a settlement")
+  handover = ShownHandover(db, viewer, campaign_id, number, edition, planned)
   is_receiver = viewer.may_confirm(db, campaign_id, planned)
   ListedHandover {
     handover,
@@ -89,7 +111,7 @@ fn listed(
     },
     is_sent: db.dispatches.has((campaign_id, number)),
     rest_never_arrived: db.never_arrived.has((campaign_id, number)),
-    is_complete: is_complete(handover),
+    is_complete: handover.is_complete(),
     is_giver: viewer.acts_for(planned.giver()),
     is_receiver,
     needs_colleague: planned.receiver is :partner(id) and viewer.speaks_for(id) and not is_receiver,
@@ -97,7 +119,7 @@ fn listed(
 }
 
 // What became of a handover. `withdrawn` is the copies that were unconfirmed when its round ended.
-pub data Record { handover: Handover, withdrawn: Int, is_complete: Bool }
+pub data Record { handover: ShownHandover, withdrawn: Int, is_complete: Bool }
 
 export query of_round(user: User, db: State, campaign_id: Text, round: Int) -> List<Record> {
   claim if succeeds { progress.is_recorded_truly(db, campaign_id, round, result) }
@@ -117,57 +139,24 @@ pub fn records(
   List.filled_by(settled.handover_count(), at => {
     number = settled.first_number + at
     planned = settled.handover(number) else panic("it's one of this round's")
-    handover = shown_in(db, viewer, campaign_id, number, settled.edition_of(number), planned)
+    handover = ShownHandover(db, viewer, campaign_id, number, settled.edition_of(number), planned)
     Record {
       withdrawn: if has_ended { handover.copies - handover.received } else { 0 },
-      is_complete: is_complete(handover),
+      is_complete: handover.is_complete(),
       handover,
     }
   })
 }
 
-fn is_complete(handover: Handover) -> Bool { handover.received >= handover.copies }
-
 fn directions_to(partner: state.PartnerDetails) -> Text {
   [partner.address.trim(), partner.contact.trim()].filter(part => not part.is_empty()).join("\n")
-}
-
-// For one of the latest round's.
-fn shown(
-  db: State,
-  viewer: Viewer,
-  campaign_id: Str,
-  number: Int,
-  planned: settling.Handover,
-) -> Handover {
-  edition = db.edition_of(campaign_id, number) else panic("it has a settlement")
-  shown_in(db, viewer, campaign_id, number, edition, planned)
-}
-
-fn shown_in(
-  db: State,
-  viewer: Viewer,
-  campaign_id: Str,
-  number: Int,
-  edition: Edition,
-  planned: settling.Handover,
-) -> Handover {
-  Handover {
-    campaign_id,
-    number,
-    edition,
-    giver: naming.party_label(db, viewer, planned.giver()),
-    receiver: naming.party_label(db, viewer, planned.receiver),
-    copies: planned.copies,
-    received: db.received(campaign_id, number),
-  }
 }
 
 export mutation set_sent(
   user: User,
   edit db: State,
   edit tx: Tx,
-  seen: Seen<Handover>,
+  seen: Seen<ShownHandover>,
   is_sent: Bool,
 ) {
   spec key = (seen.value.campaign_id, seen.value.number)
@@ -177,8 +166,7 @@ export mutation set_sent(
   viewer = access.viewer(db, user)
   (campaign_id, number) = (seen.value.campaign_id, seen.value.number)
   planned = access.handover_to_send(db, viewer, campaign_id, number)
-  handover = shown(db, viewer, campaign_id, number, planned)
-  check_unfinished(seen, handover)
+  handover = unfinished_as_seen(db, viewer, seen, planned)
   if is_sent == db.dispatches.has((campaign_id, number)) { return }
   if is_sent {
     db.dispatches.put((campaign_id, number), Dispatch {})
@@ -198,7 +186,7 @@ export mutation confirm(
   user: User,
   edit db: State,
   edit tx: Tx,
-  seen: Seen<Handover>,
+  seen: Seen<ShownHandover>,
   arrived: Int,
 ) {
   // It adds just what the receiver said, to just that handover.
@@ -212,8 +200,7 @@ export mutation confirm(
   viewer = access.viewer(db, user)
   (campaign_id, number) = (seen.value.campaign_id, seen.value.number)
   planned = access.handover_to_confirm(db, viewer, campaign_id, number)
-  handover = shown(db, viewer, campaign_id, number, planned)
-  check_unfinished(seen, handover)
+  handover = unfinished_as_seen(db, viewer, seen, planned)
   awaited = handover.copies - handover.received
   if arrived < 1 or arrived > awaited {
     message = "Enter a number from 1 to {awaited}, which is how many are still to come."
@@ -239,13 +226,12 @@ export mutation report_never_arrived(
   user: User,
   edit db: State,
   edit tx: Tx,
-  seen: Seen<Handover>,
+  seen: Seen<ShownHandover>,
 ) {
   viewer = access.viewer(db, user)
   (campaign_id, number) = (seen.value.campaign_id, seen.value.number)
   planned = access.handover_to_confirm(db, viewer, campaign_id, number)
-  handover = shown(db, viewer, campaign_id, number, planned)
-  check_unfinished(seen, handover)
+  handover = unfinished_as_seen(db, viewer, seen, planned)
   if db.never_arrived.has((campaign_id, number)) { return }
   db.never_arrived.put((campaign_id, number), NeverArrived {})
   rest = handover.edition.describe(handover.copies - handover.received)
@@ -254,10 +240,20 @@ export mutation report_never_arrived(
   round_notices.announce_never_arrived(db, edit tx, campaign_id, number, planned.giver(), said)
 }
 
-fn check_unfinished(seen: Seen<Handover>, handover: Handover) {
-  if is_complete(handover) {
+// Refuses a decision about a handover that's complete, or has changed since it was seen.
+fn unfinished_as_seen(
+  db: State,
+  viewer: Viewer,
+  seen: Seen<ShownHandover>,
+  planned: Handover,
+) -> ShownHandover {
+  (campaign_id, number) = (seen.value.campaign_id, seen.value.number)
+  edition = db.edition_of(campaign_id, number) else panic("it has a settlement")
+  handover = ShownHandover(db, viewer, campaign_id, number, edition, planned)
+  if handover.is_complete() {
     fail calls.invalid("Those copies have already been received.")
   }
 
   seen.check_unchanged(handover)
+  handover
 }

@@ -137,7 +137,7 @@ test "only the receiver confirms, and only the giver sends" {
       and e.kind is :forbidden
 
     // What the browser says about the handover doesn't make its sender the receiver.
-    forged = Seen.of(Handover { ..seen.value, receiver: seen.value.giver })
+    forged = Seen.of(ShownHandover { ..seen.value, receiver: seen.value.giver })
     expect town.shop.person.send(Server.handovers.confirm(forged, 6)) fails e
       and e.kind is :forbidden
   })

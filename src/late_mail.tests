@@ -4,7 +4,7 @@ import random
 import server/scenarios { wait }
 import ./cities { closed_regular_city, reopened_city, school_to_library, shop_to_library }
 import ./city { City, server_time }
-import ./handovers
+import ./handovers { ShownHandover }
 import ./inbox { begin_outage, end_outage, news_for, quiet_moment }
 import ./main { play, play_with_relay }
 import ./relay { Mailroom, Mood, Relay, Step, use_relay }
@@ -105,7 +105,7 @@ test "if the relay is slow with the closing mail, its withdrawal still comes las
 // rounds so far.
 data Owed { from: Moment, plan: Int, copies: Int }
 
-fn schools_trips(town: City) -> List<handovers.Handover> {
+fn schools_trips(town: City) -> List<ShownHandover> {
   town.cora.send(Server.handovers.list(town.campaign_id)).items
     .map(it => it.handover)
     .filter(it => it.giver?.id == town.school.id and it.received < it.copies)

@@ -4,7 +4,7 @@ import random
 import server/scenarios { TestClient }
 import ../share/copies { CopyCount }
 import ./city { City, Lender, new_city, new_lender, pass_deadline }
-import ./handovers { Handover, Record }
+import ./handovers { Record, ShownHandover }
 import ./main { play }
 import ./rounds
 import ./statements { Statement }
@@ -94,7 +94,7 @@ fn Run.is_fair(self, edition: Int, dues: [Int]) -> Bool {
   })
 }
 
-fn Run.trip_for(self, handover: Handover) -> Trip {
+fn Run.trip_for(self, handover: ShownHandover) -> Trip {
   Trip {
     from: @party_of(handover.giver?.id),
     to: @party_of(handover.receiver?.id),

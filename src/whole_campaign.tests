@@ -2,7 +2,7 @@
 import server/scenarios
 import ../share/copies { Edition }
 import ./city { City, Lender, new_city, pass_deadline }
-import ./handovers { Handover }
+import ./handovers { ShownHandover }
 import ./main { play }
 import ./home
 
@@ -65,7 +65,7 @@ test "every partner that counts ends with its fair share, and the campaign with 
 }
 
 // Returns what each lender holds afterward, and then what the campaign does.
-fn carry_out(town: City, lenders: [Lender], piles: [Pile], planned: [Handover]) -> List<Int> {
+fn carry_out(town: City, lenders: [Lender], piles: [Pile], planned: [ShownHandover]) -> List<Int> {
   var holding = piles.map(pile => Int(pile.held)) + [0]
   for handover in planned {
     from = lenders.find_where(it => it.id == handover.giver?.id) else panic("its giver counted")

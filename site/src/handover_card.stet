@@ -4,7 +4,7 @@ import calls
 import widgets/dialog
 import widgets/toasts
 import ../../share/label { campaign_name, name_of }
-import ../../src/handovers { Handover, ListedHandover }
+import ../../src/handovers { ListedHandover, ShownHandover }
 import ./layout { Field }
 
 pub view HandoverStatus(listed: ListedHandover) {
@@ -114,7 +114,7 @@ pub view HandoverCard(listed: ListedHandover, may_correct: Bool) {
   </li>
 }
 
-view ReceiptDialog(handover: Handover, on.confirm: Int, on.close) {
+view ReceiptDialog(handover: ShownHandover, on.confirm: Int, on.close) {
   live awaited = handover.copies - handover.received
 
   fn confirm(arrived: Int) {
