@@ -10,7 +10,7 @@ import ./fairness
 import ./next_round { CorrectionToSettle }
 import ./round_fairness
 import ./roles { Role }
-import ./settlement { Entry, Settlement }
+import ./settlement { Settlement }
 import ./settling { Handover, Party }
 import ./state { Campaign, PartnerDetails, Request, SavedCorrection, State }
 
@@ -180,38 +180,8 @@ pub fn round(db: State, viewer: Viewer, campaign_id: Str, number: Int) -> Settle
   found else fail calls.not_found("There's no such round.")
 }
 
-// What closing the count now would save. It gives every count away, so it's only for coordinators.
-pub fn preview(db: State, viewer: Viewer, campaign_id: Str) -> Settlement? {
-  claim if result is not none { viewer.is_coordinator }
-  claim if result is some(settled) { fairness.is_fair(db, campaign_id, settled) }
-  claim if result is some(settled) { settled.round == 1 and settled.first_number == 0 }
-  claim if viewer.is_coordinator and db.campaigns.row(campaign_id)?.stage is some(:counting(_)) {
-    result is not none
-  }
-
-  if not viewer.is_coordinator or db.stage_of(campaign_id) is not some(:counting(_)) { return none }
-  entries = db.taking_part(campaign_id).map(partner_id => Entry {
-    partner_id,
-    lent: db.lent_by(campaign_id, partner_id),
-    held: held_by(db, viewer, campaign_id, partner_id),
-  })
-
-  prove entries.strictly_sorted((a, b) => a.partner_id < b.partner_id)
-  prove entries
-    .filter(entry => entry.held is not none)
-    .strictly_sorted((a, b) => a.partner_id < b.partner_id)
-  settled = Settlement(entries)
-  prove every id: Text {
-    settled.regular.has_share(id) == (fairness.count_of(db, campaign_id, id) is not none)
-  }
-
-  prove every id: Text {
-    settled.large_print.has_share(id) == settled.regular.has_share(id)
-  }
-
-  prove settled.regular.has_distinct_partners() and settled.large_print.has_distinct_partners()
-  settled
-}
+// A round that hasn't begun gives away every count, or every waiting correction.
+pub fn Viewer.may_preview(self) -> Bool { @is_coordinator }
 
 // ## Corrections
 

@@ -41,7 +41,7 @@ pub data Preview {
 // Returns none unless the user is a coordinator, and a correction is waiting.
 export query preview(user: User, db: State, campaign_id: Text, spares_trips: Bool) -> Preview? {
   viewer = access.viewer(db, user)
-  if not viewer.is_coordinator or not db.has_corrections(campaign_id) { return none }
+  if not viewer.may_preview() or not db.has_corrections(campaign_id) { return none }
   latest = try access.settlement(db, viewer, campaign_id)
   basis = basis_of(db, viewer, campaign_id, latest)
   next = next_round.plan(db, campaign_id, latest, basis.waiting, spares_trips)

@@ -5,6 +5,7 @@ import ./access
 import ./campaigns { Shown }
 import ./fairness
 import ./figures { Figures }
+import ./first_round
 import ./history
 import ./notices { News }
 import ./state { Campaign, Stage, State }
@@ -52,7 +53,8 @@ export mutation close_count(staff: Staff, edit db: State, edit tx: Tx, seen: See
   })
 
   :counting(deadline) = campaign.stage else fail calls.invalid("The count isn't open.")
-  settled = access.preview(db, viewer, id) else panic("a coordinator can preview an open count")
+  settled =
+    first_round.preview(db, viewer, id) else panic("a coordinator can preview an open count")
   if not settled.uncounted.is_empty() and tx.now <= deadline {
     fail calls.invalid("Some lenders haven't counted yet, and they have until the deadline.")
   }

@@ -4,6 +4,7 @@ import ../share/copies { Edition }
 import ../share/correction { Correction }
 import ../share/label { Label }
 import ./access { Viewer }
+import ./first_round
 import ./naming
 import ./settlement { Settlement }
 import ./settling { Party }
@@ -58,8 +59,8 @@ pub data Statement {
 // Gives the latest round. Returns none if there's nothing yet that the user may see.
 export query statement(user: User, db: State, campaign_id: Text) -> Statement? {
   viewer = access.viewer(db, user)
-  settled =
-    try (access.settlement(db, viewer, campaign_id) else access.preview(db, viewer, campaign_id))
+  settled = try (access.settlement(db, viewer, campaign_id)
+    else first_round.preview(db, viewer, campaign_id))
   Statement(db, viewer, campaign_id, settled)
 }
 
