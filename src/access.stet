@@ -4,15 +4,15 @@ import calls
 import server/backend { User }
 import server/members { Member }
 import server/private_rows
-import ../share/copies { Copies, Edition }
-import ../share/correction { Correction, Direction }
+import ../share/copies { Copies }
+import ../share/correction { Correction }
 import ./fairness
 import ./next_round { CorrectionToSettle }
 import ./round_fairness
 import ./roles { Role }
 import ./settlement { Settlement }
 import ./settling { Handover, Party }
-import ./state { Campaign, PartnerDetails, Request, SavedCorrection, State }
+import ./state { Campaign, PartnerDetails, Request, State }
 
 // A coordinator, or someone who speaks for a partner. Only this module can make one, so an export
 // can't skip the check.
@@ -205,71 +205,17 @@ pub fn correction_of(db: State, viewer: Viewer, campaign_id: Str, party: Party) 
   }
 
   if not viewer.is_coordinator and not viewer.acts_for(party) { return none }
-  saved_correction(db, campaign_id, party)?.correction
+  db.saved_correction(campaign_id, party)?.correction
 }
 
-// This is as private as the correction, since it tells found from short.
+// This is as private as the correction, since it tells found from short. checking.stet sets it.
 pub fn needs_checking(db: State, viewer: Viewer, campaign_id: Str, party: Party) -> Bool {
   claim result
     == ((viewer.is_coordinator or (party is :partner(id) and viewer.partner_id == id))
       and round_fairness.needs_checking(db, campaign_id, party))
 
   (viewer.is_coordinator or viewer.acts_for(party))
-    and saved_correction(db, campaign_id, party)?.needs_checking == true
-}
-
-// Call this when copies are confirmed, with `:short` for their giver and `:found` for their
-// receiver. Returns true if that has made the correction need checking, which whoever confirmed
-// them mustn't learn.
-pub fn flag_correction(
-  edit db: State,
-  campaign_id: Str,
-  party: Party,
-  edition: Edition,
-  direction: Direction,
-) -> Bool {
-  spec earlier = round_fairness.saved_for(old db, campaign_id, party)
-  claim result
-    == (earlier is some(it) and not it.needs_checking and match direction {
-      :short => it.correction.in_edition(edition) < 0
-      :found => it.correction.in_edition(edition) > 0
-    })
-
-  claim every id: Text, other: Party {
-    round_fairness.saved_for(db, id, other)
-      == if result and id == campaign_id and other == party {
-        earlier.map(it => SavedCorrection { ..it, needs_checking: true })
-      } else {
-        round_fairness.saved_for(old db, id, other)
-      }
-  }
-
-  claim every id: Text, partner_id: Text {
-    db.corrections.row((id, partner_id)) == (old db).corrections.row((id, partner_id))
-      or (result and id == campaign_id and party == :partner(partner_id))
-  }
-
-  claim every id: Text {
-    db.campaign_corrections.row(id) == (old db).campaign_corrections.row(id)
-      or (result and id == campaign_id and party is :campaign)
-  }
-
-  saved = saved_correction(db, campaign_id, party) else return false
-  change = saved.correction.in_edition(edition)
-  may_cover = if direction is :short { change < 0 } else { change > 0 }
-  if saved.needs_checking or not may_cover { return false }
-  db.put_correction(campaign_id, party, SavedCorrection { ..saved, needs_checking: true })
-  true
-}
-
-fn saved_correction(db: State, campaign_id: Str, party: Party) -> SavedCorrection? {
-  claim result == round_fairness.saved_for(db, campaign_id, party)
-
-  match party {
-    :partner(id) => (try db.corrections.get((campaign_id, id))).read(private_rows.read_as(id))
-    :campaign =>
-      (try db.campaign_corrections.get(campaign_id)).read(private_rows.read_as(campaign_id))
-  }
+    and db.saved_correction(campaign_id, party)?.needs_checking == true
 }
 
 // Those that the viewer may see, in the order that the partners were added, and the campaign's

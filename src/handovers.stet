@@ -5,6 +5,7 @@ import server/backend { Tx, User }
 import ../share/copies { Edition }
 import ../share/label { Label, name_of }
 import ./access { Viewer }
+import ./checking
 import ./history
 import ./naming
 import ./progress
@@ -212,13 +213,7 @@ export mutation confirm(
   deed =
     "confirmed that {name_of(handover.receiver)} received {copies} from {name_of(handover.giver)}"
   history.record(edit db, edit tx, campaign_id, deed)
-  if access.flag_correction(edit db, campaign_id, planned.giver(), handover.edition, :short) {
-    round_notices.ask_to_check(db, edit tx, campaign_id, planned.giver())
-  }
-
-  if access.flag_correction(edit db, campaign_id, planned.receiver, handover.edition, :found) {
-    round_notices.ask_to_check(db, edit tx, campaign_id, planned.receiver)
-  }
+  checking.after_confirming(edit db, edit tx, campaign_id, handover.edition, planned)
 }
 
 // The copies can still be confirmed, but a further round no longer waits for them.

@@ -15,6 +15,7 @@ import server/private_rows
 import server/saved_state
 import ./access
 import ./account_mail
+import ./checking
 import ./corrections
 import ./figures
 import ./handovers
@@ -34,7 +35,7 @@ claim never uses private_rows.read_as except [
   access.held_by,
   access.correction_of,
   access.needs_checking,
-  access.flag_correction,
+  checking.flag,
   state.State.rules,
 ]
 
@@ -65,8 +66,9 @@ claim never uses access.needs_checking except [
 
 claim never uses access.mail_reader except [round_notices.send_all]
 
-// This one acts on a correction that its caller may not see.
-claim never uses access.flag_correction except [handovers.confirm]
+// These act on a correction that their caller may not see.
+claim never uses checking.flag except [checking.after_confirming]
+claim never uses checking.after_confirming except [handovers.confirm]
 
 // Any other mail goes through mailing.stet, which keeps each address's in order.
 claim never uses mail.try_send except [

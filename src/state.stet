@@ -12,6 +12,7 @@ import ./consistency
 import ./fairness
 import ./partner_names
 import ./roles { Role }
+import ./round_fairness
 import ./rules
 import ./settlement { Settlement }
 import ./settling { Handover, Party }
@@ -337,6 +338,17 @@ pub fn State.has_corrections(self, campaign_id: Str) -> Bool {
       or (any id: Text { @corrections.row((campaign_id, id)) is not none }))
 
   @campaign_corrections.has(campaign_id) or @corrections.count_under(campaign_id) > 0
+}
+
+// This asks nobody's permission, so main.stet lets only access.stet and checking.stet reach it.
+pub fn State.saved_correction(self, campaign_id: Str, party: Party) -> SavedCorrection? {
+  claim result == round_fairness.saved_for(self, campaign_id, party)
+
+  match party {
+    :partner(id) => (try @corrections.get((campaign_id, id))).read(private_rows.read_as(id))
+    :campaign =>
+      (try @campaign_corrections.get(campaign_id)).read(private_rows.read_as(campaign_id))
+  }
 }
 
 // ## Changing the tables
