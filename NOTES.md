@@ -21,7 +21,7 @@
 ### Reporting
 6. Partners report only their own loans, counts and corrections. Not even a coordinator can do it for them. Only a coordinator corrects the campaign's own copies.
 7. Loans change only while lending is open, counts only while the count is open, and corrections only while it's closed. A late count is a kind of correction.
-8. A partner's count is hidden from the other partners until the count is closed. So are a correction's numbers, and whether it needs checking, until a round takes it in. The history says who reported for whom, but gives none of that.
+8. A partner's count is hidden from the other partners until the count is closed. So are a correction's numbers, until a round takes it in, and they can't tell whether it needs checking. The history says who reported for whom, but gives none of that.
 9. Only a coordinator starts or changes a campaign, and it moves one stage at a time: lending, counting, closed.
 10. The count isn't closed before its deadline while a lender has yet to report. A deadline is at least 48 hours away whenever lending ends, and when it's brought forward, so no lender is set aside unless it has had 48 hours to report. Putting it off, or reopening a closed count, needs only a time in the future.
 
@@ -91,6 +91,6 @@ Mail for a partner goes to each of its people, and mail for the campaign to ever
 | A further round begins | Each partner whose loss has changed, that's no longer set aside, or whose new handovers differ from what it had left to bring or receive | Never |
 | A coordinator invites, lets in or removes someone else | The partner's people, and the person too if they're removed, but not that coordinator | Never |
 
-- Mail about a campaign isn't sent to someone who by then is disabled, or no longer has a partner. For the three kinds that follow a closed count, they must still act for the same partner, or for the campaign.
+- Mail about a campaign isn't sent to someone who is disabled by then. For the first four kinds they must still speak for some partner, and for the next three still act for the one that it's about, or for the campaign.
 - A deadline is given in UTC, and the mail says so. If lending has been reopened meanwhile, it says that there will be a new one.
 - Mail about a partner's people names the partner, the person and the coordinator, and gives nobody's address. It goes even to those who haven't accepted their invitation or are disabled, or a coordinator could keep a change quiet by disabling them first.

@@ -1,94 +1,101 @@
 # Books Lent to the City
 
-Libraries, schools and shops pool copies of one book for a citywide read. Each partner records what it lent and, at the end, how many it holds. When the coordinator closes the count, the app shares the missing copies in proportion to the loans, and lists who should hand how many to whom. A lender that never reports is set aside. Receivers confirm what arrives. If copies turn up late or never arrive, partners report corrections, and a coordinator settles again in a further round, with a warning of any correction that may count copies twice. There they can choose to spare people the trip for a single copy, wherever the losses stay fair without it.
+This is a web app for a citywide read. Libraries, schools and shops, which it calls partners, pool their copies of one book, and those copies wander all over town. Each partner records how many it lent and, at the end, how many it holds. A coordinator then closes the count. The app shares the missing copies in proportion to the loans, and lists who should hand how many to whom. Regular and large print are settled separately, and any extra copies go to the campaign.
 
-## Starting it
-It's written in Stet, and its tests and `stet run --watch` need Node 22.15 or later.
+## A small campaign
+The app is written in Stet, so you need `stet` to run it. Start the server from this folder:
 
-    ADMIN_EMAIL=you@example.com ADMIN_PASSWORD=a-long-password stet run --watch
+    ADMIN_EMAIL=you@example.com ADMIN_PASSWORD=a-long-password stet run
 
-Open http://127.0.0.1:8081 and sign in as that admin, who is also a coordinator. Start a campaign, then add partners and invite their people, or let people create accounts and ask to join. Mail is printed in the terminal. With no settings the server starts too, but has no coordinator.
+It saves its data in data/, and prints each mail in the terminal. You'll play three people. Use a separate browser profile for each, or press **Sign out** between them.
 
-    stet prove          # proves the claims
-    stet test           # runs the tests, and with --scripts also opens the built app in Chromium
-    stet accept         # records the saved types, after they change
+1. Open http://127.0.0.1:8080, and sign in with that address and password. You're now the admin, who is also a coordinator.
+2. Press **Start a campaign**. Enter the title Kindred and the author Octavia E. Butler, and press **Open for lending**.
+3. Under **Partners**, press **Add a partner**, enter Central Library and press **Add**. Add Hill School in the same way.
+4. Open Central Library, press **Invite someone**, and invite Ann at ann@example.com. Invite Bo to Hill School at bo@example.com.
+5. The terminal now shows a link for each of them. Open it, choose a password, and sign in as that person.
+6. As Ann and then as Bo, open Kindred, enter the loan from the table below, and press **Save loan**.
+7. As the admin, open Kindred, choose a deadline that's three days away, and press **Open the count**.
+8. As Ann and then as Bo, enter the count from the table, and press **Save count**.
+9. As the admin, press **Close the count** and then **Close and settle**. Everyone has counted, so you needn't wait for the deadline.
 
-NOTES.md has the rules, and what was decided where the brief is silent. In src/, start at state.stet, rules.stet and access.stet, which have the data, how it may change and who may see it. The arithmetic is in losses.stet, moves.stet and settling.stet, and for a further round in holdings.stet, next_round.stet and sparing.stet. mailing.stet sends the mail. The page is in site/.
+| Partner | Lends regular | Lends large print | Counts regular | Counts large print |
+|-|-|-|-|-|
+| Central Library (Ann) | 30 | 4 | 12 | 4 |
+| Hill School (Bo) | 20 | 0 | 33 | 1 |
+
+They lent 50 regular copies and hold 45, so 5 are missing. The **Settlement** tab shows that the library goes without 3 and gets back 27, and that the school goes without 2 and gets back 18. No large print is missing, and one copy is extra. So Bo's page lists two handovers:
+
+    Bring 15 regular copies to Central Library
+    Bring 1 large print copy to the campaign
+
+10. As Bo, press **Mark as sent** on each. That doesn't complete them, since only a receiver can.
+11. As Ann, press **Confirm receipt** and then **Confirm**, for the 15 copies.
+12. As the admin, confirm the campaign's one copy in the same way. The page now says "Every handover has been received, so this campaign is settled."
+
+### When things go less smoothly
+If a lender hasn't counted by the deadline, the coordinator can close without it. It's then set aside, and neither gives nor receives. If copies turn up late or never arrive, a partner reports a correction, and a set-aside lender can send a late count. A coordinator then previews a further round, and settles again. The preview warns of any correction that may count copies twice, and can spare people the trip for a single copy wherever the losses stay fair without it.
+
+People don't have to be invited, since they can also create an account and ask to join a partner. NOTES.md has all of the rules.
 
 ## Limits
-- **A correction can still be wrong.** The app can't know which copies one covers. It only asks for a check when copies that it may cover are confirmed afterward, and a coordinator may go ahead anyway.
+- **The app can't know whether a count or a correction is true,** or which copies a correction covers. It only asks for a check when copies that it may cover are confirmed afterward, and a coordinator may go ahead anyway.
+- **Coordinators are trusted with who gets in.** One could invite a second address of their own into any partner, and an admin could make that address a coordinator. The partner's people are mailed about it, but aren't asked. An admin can demote or disable any other.
 - **Mail is tried for 30 days,** and then given up, which only the log shows. Tries come about every ten minutes, but only eight mails from each queue are tried at once, so a long queue is slower if the relay hangs. Codes to join and links to choose a password don't get those 30 days.
-- **Nobody is mailed when an account is disabled,** and two people may share a name.
+- **A wrong mail login is tried again for each waiting mail,** so a provider might lock the account.
+- **Nobody is mailed when an account is disabled.**
+- **Two people may share a name.** Partners' names that only look alike, as with a letter from another alphabet, count as different.
 - **Reopening the count discards a late count,** which has to be sent again as a count.
 - **Reopening lending lets a loan change after the counts were seen,** and that partner's count stands.
-- **Deleting a campaign forgets who left a partner during it.**
+- **Deleting a campaign forgets who left a partner during it,** unless another was running too.
+- **A loan, a count or a correction has at most 100,000 copies** of each edition.
+- **One person can add 2,000 lines to the histories in a day,** by UTC. Whatever would add another is refused until the next day.
 - **A lopsided campaign of 3,600 partners can fail to close in time.**
 
 ## What's proved
-The proofs are about what the server saves, and some of its replies. The losses that people read, in the settlement's tables, the spreadsheets and the mail, are drawn from what's saved by code that's only tested.
+Stet's prover has shown that these hold for every input. They're about what the server saves, and a few of its replies.
 
-**Closing the count** (fairness.stet):
-- Every partner that counted has one share, with the figures that it saved, and nobody else has any. Just the lenders that didn't count are set aside, and no handover is to or from one of them.
-- Each edition is settled from its own figures. The losses add up to the missing copies, and each is less than one copy from the partner's exact share.
-- The handovers leave each partner that counted with what it lent less its loss, and so never with more than it lent. The campaign gets exactly the extras.
-- Nobody is asked for more copies than they counted, or to both give and receive one edition. No trip is spared.
+- **The losses are fair.** They add up to the missing copies, and each is less than one copy from that partner's exact share. They're worked out from the figures that the partners saved, and a lender that didn't count is left out.
+- **The handovers are right.** They leave each partner that counted with what it lent less its loss, so nobody gets back more than they lent. The campaign gets just the extras. Nobody is asked for copies that they don't hold, or to both give and receive one edition.
+- **A further round is as fair as the first, and neither makes nor loses a copy.** It takes in each waiting correction once, and allows for the copies that have been confirmed. It never changes an earlier round or a confirmation.
+- **Sparing trips is fair too.** The arithmetic only drops handovers of one copy between two partners, and keeps such a handover only if dropping it would make a loss unfair.
+- **Partners report only their own figures,** and only at the right stage. Only a coordinator opens or closes the count, settles again, or corrects the campaign's own copies.
+- **A lender has at least 48 hours to count.** Nobody is set aside before the deadline, or within 48 hours of the end of lending.
+- **Only the receiver confirms a handover,** and never from an account that has spoken for the giving partner during that campaign. A confirmation is never taken back, or for too many copies. The server calls a campaign settled just when the count is closed and every copy in the latest round has been confirmed.
+- **Copies that are on their way aren't forgotten.** The count isn't reopened while a handover is marked as sent, or once a copy is confirmed. A further round waits for an unfinished one that's marked as sent, unless its receiver has said that the rest never arrived.
+- **A correction is flagged if later confirmations may overlap it.** When copies are confirmed, the giver's waiting correction is flagged if it's short in that edition, and the receiver's if it's found. A round is refused unless the preview that it's started from lists each flagged correction.
+- **Counts and corrections are private.** Only a partner's own people and the coordinators can read its count until the count is first closed, or its correction until a round takes it in. The replies that carry those figures are the same for anyone else, whatever the numbers are.
+- **Only a coordinator or a colleague lets someone into a partner.** A coordinator can't let themselves into one that has people or figures.
+- **The record stays.** A campaign's history is never rewritten, and a partner or a campaign can't be removed while it has figures.
 
-**Settling again** (round_fairness.stet):
-- A round takes in each waiting correction once, and no other. A correction is cut only if it would leave less than none, and then to leave none.
-- Each partner that had a share, or has sent a correction or a late count, has one share, with its original loan. The other lenders stay set aside, and no handover is to or from them.
-- Each partner, and the campaign, is taken to hold what it did in the round before, plus confirmed copies in, less confirmed copies out, plus its correction.
-- No copy is made or lost: all that's held adds up to the counts plus the corrections that have been taken in.
-- Whether or not it spares trips, a round is as fair as the first, with the campaign's copies counted in. The campaign is left with exactly the extras, and isn't asked for copies that it doesn't hold.
-
-**Sparing trips** (next_round.stet and sparing.stet):
-- Unticked, a round spares no trip. Ticked, each handover that it would have had is either there unchanged or listed as spared, and there's no other.
-- Only a handover of one copy between two partners is spared. Its giver goes without one fewer and its receiver without one more, and no other loss changes.
-- A ticked round keeps such a handover only if sparing it too would put a loss a whole copy or more from its exact share.
-- That much is proved of the arithmetic. It's only tested that the round follows the box, that it's what its preview showed, and which of a partner's trips is the one spared.
-
-**Who may change what, and when** (rules.stet):
-- Only a partner's own people record its loan, its count or its correction, each in its own stage. Only a coordinator corrects the campaign's copies.
-- When copies are confirmed, the giver's waiting correction needs checking if it's short in that edition, and the receiver's if it's found. Nothing else that an outsider does changes a correction that goes on waiting, so only its own people can end that, or a coordinator for the campaign's.
-- A correction waits until it's replaced or withdrawn, a round begins or the count is reopened, and no longer.
-- Only a coordinator changes a campaign, one stage at a time. The count isn't closed before its deadline while a lender has yet to report.
-- A deadline is at least 48 hours away when lending ends, or when it's brought forward. When it's put off, or a closed count is reopened, it only has to be in the future.
-- The count isn't reopened while a handover is marked as sent, once a copy has been confirmed, or after a further round.
-- Only a coordinator settles again, and only while a correction is waiting. The round waits for any unfinished handover that's marked as sent, unless its receiver has said that the rest never arrived.
-- Only the giver marks a handover as sent, and only the receiver confirms it or says that the rest never arrived, and only in the latest round. Coordinators do these for the campaign.
-- A confirmation is never taken back, or for more copies than the handover has. What a partner gives is never confirmed from an account that has spoken for it since the campaign was started.
-- Only a coordinator or a colleague lets someone into a partner. A coordinator lets themselves in only where there are no people or figures, and no campaign remembers anyone else leaving. They can't once they've left a partner that has figures.
-- No partner is removed while it has people, a loan, a count or a correction. No campaign is removed while it has a loan or a count.
-- A campaign's history is never rewritten, and goes only with the campaign. The histories never hold more than 2,000 lines from one account for one day.
-
-**After any run of changes** (consistency.stet):
-- A campaign has a settlement just while it's closed, and its loans and counts don't change meanwhile. The settlement changes only by a further round.
-- The latest round's losses and handovers are fair for its figures. No round changes a confirmation, and nothing changes an earlier round or its confirmations.
-- Every mark and confirmation belongs to a handover in one of the campaign's rounds, and a correction waits only while the count is closed.
-- No lender is set aside within 48 hours of the end of lending, however the deadline is moved. Those hours run even if nobody there can read its mail or sign in, and reopening a closed count doesn't start them again.
-- A campaign never forgets that someone has spoken for a partner.
-
-**What the server tells people** (progress.stet and secrecy.stet):
-- It lists every handover of the latest round, and calls one complete just when all of its copies have been confirmed. It calls a campaign settled just when the count is closed and each of those handovers is complete.
-- For any round, it gives each handover's copies planned and confirmed. In an earlier round, any that weren't confirmed are given as withdrawn, and that handover isn't called complete. Who gave and received them, and in which edition, is only tested there and in the spreadsheet of handovers.
-- A confirmation adds just the number that was sent, to just that handover. No correction is accepted that would leave less than none.
-- Saving a correction leaves it not needing checking. A round is refused unless the preview that it's started from lists just the corrections that do (rounds.stet). That the page warns of each of those is only tested.
-- A loan, a count or a correction is saved just as the server's reply gives it. That this is what was typed is only tested.
-- Only a partner's own people and the coordinators can read its count until the count is first closed, or its correction until a round takes it in. The replies that carry those figures are the same for anyone else, whatever the numbers are, and whether or not the correction needs checking. So is the first screen's prompt about corrections. It's only tested that the history and the other replies don't give them away.
-
-**Where the proofs stop:**
-- They don't show that a fair request is accepted, and they say nothing of the page or the mail.
+### Where the proofs stop
+- They don't show that a fair request is accepted, and they say nothing of the page or the mail. So the losses that people read, in the tables, the spreadsheets and the mail, are drawn from what's saved by code that's only tested.
 - They know accounts, and not people, so someone with two accounts counts as two.
+- The 48 hours run even if nobody at a partner can read its mail or sign in, and reopening a closed count doesn't start them again.
 - They take the store's word for how it keeps rows, for the time, and for who is calling and in what role.
 - They assume that this release saved all of the data, and older data isn't checked at a start. So if an earlier release closed a count, a further round's fairness rests on the check below and on the proofs of the arithmetic.
-- A count that an earlier release opened keeps its deadline, however short. Where an earlier release took a silent lender to hold nothing, that settlement stays unless the count is reopened, and has no further rounds. Anyone who left a partner under the first release counts as an outsider, and may confirm what that partner gives.
-
-## What's checked on every save
-The rules in rules.stet also run on every save. Two of them aren't proved. One is that a new or changed name doesn't read as another partner's, or as "the campaign". How a name reads is only tested, and the rule shares that with the code. The other is that a new settlement or round has exactly the shares and handovers that the arithmetic gives, down to its ties and trips, and that it spares either no trip or just those that ticking the box would. It reads the tables for itself, and adds up what's held from the counts and every round since. It shares the arithmetic with the code that it checks, and a few helpers that look up a row.
 
 ## What's only tested
-Everything else. Besides what's named above, that includes how ties are broken, keeping the trips few, that a preview is refused once it's out of date, that the box starts unticked for each round, that a page from before a round can't report the same copies again, the first screen's prompts, asking the partners that lent nothing, that a correction's form keeps one person's number with their "found" or "short", and all of the mail. That covers that a partner hears when a coordinator changes its people, the 30 days of tries, and that no mail asks for confirmed copies or follows its own withdrawal. It also includes that only an admin gives out roles, that each deed is written in the history, that newcomers see no campaigns, and what happens in races, lost replies and crashes. src/handover_model.tests plays generated runs of joining, leaving, sending, confirming and reopening against a model, and src/rounds_model.tests does the same for corrections and rounds, ticked and unticked. keep_mine.tests, lost_mail.tests and late_mail.tests draw two people's entries in one form, and relays that refuse or are slow.
+Two rules aren't proved, but are checked on every save. One is that a partner's new name doesn't read as another's, or as "the campaign". The other is that a new round has exactly the losses and handovers that the arithmetic gives, down to its ties. Each shares some code with what it checks: how a name reads, the arithmetic, and a few helpers that look up a row.
 
-The app can't know whether a count or a correction is true. Coordinators are trusted with who gets in, so one could invite a second address of their own into any partner, and an admin could make such an address a coordinator. The partner's people are mailed about whoever a coordinator lets in or removes, but aren't asked. Names that only look alike, as with a letter from another alphabet, count as different. An admin can demote or disable any other.
+Everything else is only tested. That includes:
+- every screen, prompt and spreadsheet, that what's saved is what was typed, and that the page warns of each flagged correction;
+- all of the mail, with its 30 days of tries, and that it never asks for copies that have been confirmed;
+- how ties are broken, that the trips are few, and which of a partner's trips is spared;
+- that a round is what its preview showed and follows the box for sparing trips, and that an out-of-date page is refused;
+- that the history and the other replies don't give a count or a correction away, and that newcomers see no campaigns;
+- that only an admin gives out roles, and that each deed is written in the history;
+- what happens in races, lost replies, crashes and upgrades.
+
+Some tests play generated runs of handovers and rounds against a simple model of the rules, and others use a mail relay that refuses or is slow. src/readme.tests plays the campaign above.
+
+## Working on it
+AGENTS.md says where things are in the code. The tests and `--watch` need Node 22.15 or later.
+
+    stet run --watch    # serves the app at http://127.0.0.1:8081, and follows your edits
+    stet prove          # proves the claims
+    stet test           # runs the tests, and with --scripts also opens the built app in Chromium
+    stet accept         # records the saved types, after they change
 
 ## Stet's parts
 The page uses the look, data_table, tabs, menus, dialog, toasts, combobox, relative_time, avatar and icons. It leaves out tooltips, since every control has words beside it or is a standard menu button. The People screen is the starter's list, since each row is mostly buttons. Stet has no chart here, so the shelves are drawn in CSS.
@@ -100,7 +107,12 @@ For a hosting service, run `stet release --verify --target x86_64-linux-gnu` and
 - HOST=0.0.0.0 serves other machines, and PORT is 8080 by default. HOSTS lists the names that people call it by, separated by commas, such as books.example.com. The server refuses any other, apart from an address or a local name such as localhost.
 - STET_BEHIND_PROXY=https says that a proxy in front of it handles TLS. With no proxy, as on a local network, set it to `none`. Passwords and cookies then travel unencrypted.
 - DATA is the folder that it saves in, which has to be on a disk that lasts. After the first start, set DATA_THERE=1, so that it won't start empty if that disk is missing. Back it up with `out/backup --from FOLDER --to NEW_FOLDER`, and never with cp.
-- ADMIN_EMAIL and ADMIN_PASSWORD add an admin. Use an address that's yours, since its mail can reset the password. If no admin can sign in, a new address adds another.
+- ADMIN_EMAIL and ADMIN_PASSWORD add an admin, without whom there's no coordinator. Use an address that's yours, since its mail can reset the password. If no admin can sign in, a new address adds another.
 - SMTP is the mail relay's HOST:PORT, and SMTP_LOGIN is user:password@HOST if it needs a login. MAIL_FROM is the sender's address, and SITE_URL is where a mail's links lead.
 
-Earlier releases can't open all that this one saves, so going back to one takes a backup.
+### Upgrading
+This release opens what earlier ones saved, and sends the mail that they left waiting, though not any that they gave up on. They can't read all that it saves, so going back to one takes a backup. Some older data keeps the rules that it was saved under:
+- A count that's already open keeps its deadline, however short.
+- A settlement that took a silent lender to hold nothing is shown as it was, and takes no corrections or further rounds. If its count is reopened, it's settled by today's rules.
+- Anyone who left a partner under the first release counts as an outsider, and may confirm what that partner gives.
+- A correction from before the app flagged them is only flagged by a later confirmation.
